@@ -1,0 +1,18 @@
+# Notes
+
+## Open questions
+- SPEC.md calls a whole window opaque or not, and also speaks of shadows. An opaque window with a
+  shadow is taken to be two windows here: a translucent one, and an opaque one just above it.
+
+## Rules that must always hold
+1. **No ghosts.** After I paint what a frame asks for, the screen is what a complete repaint would
+   give, whatever I opened, moved, raised, closed or drew in since the last one.
+2. **Hidden changes are free.** A change under an opaque window causes no painting at all, and I'm
+   never asked to paint a part of a window that an opaque one covers.
+3. **Translucent windows are redrawn with what's beneath them.** A pixel is repainted in every layer
+   that shows there, from the bottom up, or in none.
+4. **Nothing is painted twice.** The rectangles for one window never overlap, and never leave that
+   window or the screen.
+5. **A small change costs a small repaint.** A blinking cursor repaints just the cursor, and
+   scattered damage never piles up into more rectangles than I allowed.
+6. **A bad call can't take my compositor down.** It's refused, and changes nothing.
