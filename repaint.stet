@@ -1,1 +1,66 @@
 // Tracks what changed on a compositor's screen, and works out what each window has to redraw.
+
+import ./src/rect { Rect }
+import ./src/region { Region }
+import ./src/stack { Frame, Window, WindowId, plan_frame, visible_part }
+
+// Why a call was refused. Such a call changes nothing.
+pub type Problem =
+  // No open window has this id.
+  | unknown_window
+  // An open window already has this id.
+  | id_in_use
+  // The rectangle's right is less than its left, or its bottom is less than its top.
+  | inside_out_rect
+
+// A screen's windows, and what has changed on it since the last frame.
+pub type Screen { bounds: Rect, windows: List<Window>, damage: Region }
+
+// Returns a screen with no windows. Its first frame paints all of it.
+export fn Screen.new(bounds: Rect) -> Screen fails Problem {
+  check_rect(bounds)
+  Screen { bounds, windows: [], damage: Region.of(bounds) }
+}
+
+// Opens a window on top of the others. It may be partly or wholly off the screen.
+export fn Screen.open(edit self, id: WindowId, rect: Rect, is_opaque: Bool) fails Problem {
+  check_rect(rect)
+  if @windows.any(window => window.id == id) { fail :id_in_use }
+
+  @add_damage(rect, @windows.size)
+  @windows.push(Window { id, rect, is_opaque })
+}
+
+// Reports that a window's contents changed in `part`, which counts from the window's own top left
+// corner. Whatever reaches outside the window is ignored.
+export fn Screen.damage_window(edit self, id: WindowId, part: Rect) fails Problem {
+  check_rect(part)
+  level = @level_of(id)
+  @add_damage(@windows[level].rect.part(part), level + 1)
+}
+
+// Reports that the desktop changed in `rect`.
+export fn Screen.damage_desktop(edit self, rect: Rect) fails Problem {
+  check_rect(rect)
+  @add_damage(rect, 0)
+}
+
+// Returns what has to be painted to bring the last frame up to date, and forgets that damage.
+export fn Screen.take_frame(edit self) -> Frame {
+  plan_frame(@windows, replace(edit @damage, Region.empty()))
+}
+
+// An inside-out rectangle is probably a position and a size, so taking it as empty would hide a
+// bug.
+fn check_rect(rect: Rect) fails Problem {
+  if rect.is_inside_out() { fail :inside_out_rect }
+}
+
+fn Screen.level_of(self, id: WindowId) -> Size fails Problem {
+  @windows.find_where(window => window.id == id) else fail :unknown_window
+}
+
+// Records a change in `rect`, beneath the windows from `level` up.
+fn Screen.add_damage(edit self, rect: Rect, level: Size) {
+  @damage = @damage.union(visible_part(rect.intersection(@bounds), @windows[level..]))
+}

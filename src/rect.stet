@@ -22,3 +22,19 @@ pub fn Rect.intersection(self, other: Rect) -> Rect {
 }
 
 pub fn Rect.overlaps(self, other: Rect) -> Bool { not @intersection(other).is_empty() }
+
+pub fn Rect.is_inside_out(self) -> Bool { @left > @right or @top > @bottom }
+
+// Returns the pixels of this rectangle that `part` names, counting from its top left corner.
+pub fn Rect.part(self, part: Rect) -> Rect {
+  Rect {
+    left: offset_within(@left, @right, part.left),
+    top: offset_within(@top, @bottom, part.top),
+    right: offset_within(@left, @right, part.right),
+    bottom: offset_within(@top, @bottom, part.bottom),
+  }
+}
+
+fn offset_within(start: i32, end: i32, offset: i32) -> i32 {
+  i32(max(Int(start), min(Int(start) + offset, Int(end))))
+}
