@@ -22,6 +22,14 @@ export fn Screen.new(bounds: Rect) -> Screen fails Problem {
   Screen { bounds, windows: [], damage: Region.of(bounds) }
 }
 
+// Gives the screen new bounds, or the same ones after its pixels were lost. The windows stay where
+// they are, and the next frame paints everything.
+export fn Screen.reset(edit self, bounds: Rect) fails Problem {
+  check_rect(bounds)
+  @bounds = bounds
+  @damage = Region.of(bounds)
+}
+
 // Opens a window on top of the others. It may be partly or wholly off the screen.
 export fn Screen.open(edit self, id: WindowId, rect: Rect, is_opaque: Bool) fails Problem {
   check_rect(rect)
@@ -29,6 +37,42 @@ export fn Screen.open(edit self, id: WindowId, rect: Rect, is_opaque: Bool) fail
 
   @add_damage(rect, @windows.size)
   @windows.push(Window { id, rect, is_opaque })
+}
+
+// Closes a window. Its id is then free to use again.
+export fn Screen.close(edit self, id: WindowId) fails Problem {
+  level = @level_of(id)
+  @add_damage(@windows[level].rect, level + 1)
+  _ = @windows.remove(level)
+}
+
+// Moves or resizes a window. An empty rectangle hides it, and keeps its place in the stack.
+export fn Screen.place(edit self, id: WindowId, rect: Rect) fails Problem {
+  check_rect(rect)
+  level = @level_of(id)
+  @replace_window(level, Window { ..@windows[level], rect })
+}
+
+// Makes a window opaque or translucent.
+export fn Screen.set_opaque(edit self, id: WindowId, is_opaque: Bool) fails Problem {
+  level = @level_of(id)
+  @replace_window(level, Window { ..@windows[level], is_opaque })
+}
+
+// Puts a window on top of the others.
+export fn Screen.raise(edit self, id: WindowId) fails Problem {
+  level = @level_of(id)
+  @restack(level, @windows.size - 1)
+}
+
+// Puts a window beneath the others.
+export fn Screen.lower(edit self, id: WindowId) fails Problem { @restack(@level_of(id), 0) }
+
+// Puts a window just beneath `sibling`. If they're the same window, it stays where it is.
+export fn Screen.put_below(edit self, id: WindowId, sibling: WindowId) fails Problem {
+  level = @level_of(id)
+  sibling_level = @level_of(sibling)
+  @restack(level, if level < sibling_level { sibling_level - 1 } else { sibling_level })
 }
 
 // Reports that a window's contents changed in `part`, which counts from the window's own top left
@@ -58,6 +102,28 @@ fn check_rect(rect: Rect) fails Problem {
 
 fn Screen.level_of(self, id: WindowId) -> Size fails Problem {
   @windows.find_where(window => window.id == id) else fail :unknown_window
+}
+
+fn Screen.replace_window(edit self, level: Size, window: Window) {
+  if window == @windows[level] { return }
+
+  @add_damage(@windows[level].rect, level + 1)
+  @add_damage(window.rect, level + 1)
+  @windows[level] = window
+}
+
+// Moves a window from one level to another. That only shows where it overlaps one that it passes.
+fn Screen.restack(edit self, from: Size, to: Size) {
+  window = @windows[from]
+  above = max(from, to) + 1
+  for passed in min(from, to)..above {
+    if passed != from {
+      @add_damage(window.rect.intersection(@windows[passed].rect), above)
+    }
+  }
+
+  _ = @windows.remove(from)
+  @windows.insert(to, window)
 }
 
 // Records a change in `rect`, beneath the windows from `level` up.

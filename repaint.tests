@@ -64,12 +64,80 @@ test "damage stays inside its window, however far it reaches" {
   expect screen.painted() == [(cover, [ltrb(40, 40, 90, 50)])]
 }
 
+test "a move repaints the window and what it uncovers" {
+  var screen = editor_and_cover(true)
+  screen.place(cover, ltrb(50, 40, 100, 90))
+  expect screen.painted() == [
+    (0, [ltrb(40, 60, 50, 90)]),
+    (editor, [ltrb(40, 40, 50, 60)]),
+    (cover, [ltrb(50, 40, 100, 90)]),
+  ]
+}
+
+test "closing a window shows a change that it was hiding" {
+  var screen = editor_and_cover(true)
+  screen.damage_window(editor, ltrb(30, 30, 50, 50))
+  expect screen.painted() == []
+  screen.close(cover)
+  expect screen.painted()
+    == [(0, [ltrb(60, 40, 90, 60), ltrb(40, 60, 90, 90)]), (editor, [ltrb(40, 40, 60, 60)])]
+}
+
+test "restacking repaints only where the windows overlap" {
+  var screen = editor_and_cover(true)
+  match each(0..3) {
+    0 => screen.raise(editor)
+    1 => screen.lower(cover)
+    else => screen.put_below(cover, editor)
+  }
+
+  expect screen.painted() == [(editor, [ltrb(40, 40, 60, 60)])]
+}
+
+test "a call that leaves things as they were paints nothing" {
+  var screen = editor_and_cover(false)
+  screen.raise(cover)
+  screen.lower(editor)
+  screen.put_below(editor, cover)
+  screen.put_below(cover, cover)
+  screen.set_opaque(cover, false)
+  screen.place(editor, ltrb(10, 10, 60, 60))
+  expect screen.painted() == []
+}
+
+test "a window can come, move and go unseen beneath an opaque one" {
+  var screen = editor_and_cover(true)
+  screen.open(3, ltrb(0, 0, 0, 0), false)
+  screen.put_below(3, cover)
+  screen.place(3, ltrb(40, 40, 50, 50))
+  screen.place(3, ltrb(55, 55, 90, 90))
+  screen.lower(3)
+  screen.close(3)
+  expect screen.painted() == []
+}
+
+test "a smaller screen drops the damage that's now outside it" {
+  var screen = editor_and_cover(true)
+  screen.damage_window(cover, cursor)
+  screen.reset(ltrb(10, 10, 30, 30))
+  expect screen.painted() == [(editor, [ltrb(10, 10, 30, 30)])]
+}
+
 test "a bad call is refused, and paints nothing" {
   inside_out = each(ltrb(20, 0, 10, 10), ltrb(0, 20, 10, 10))
   var screen = editor_and_cover(true)
   expect Screen.new(inside_out) fails :inside_out_rect
   expect screen.open(3, inside_out, true) fails :inside_out_rect
   expect screen.open(editor, whole, true) fails :id_in_use
+  expect screen.reset(inside_out) fails :inside_out_rect
+  expect screen.close(3) fails :unknown_window
+  expect screen.place(3, whole) fails :unknown_window
+  expect screen.place(editor, inside_out) fails :inside_out_rect
+  expect screen.set_opaque(3, true) fails :unknown_window
+  expect screen.raise(3) fails :unknown_window
+  expect screen.lower(3) fails :unknown_window
+  expect screen.put_below(3, editor) fails :unknown_window
+  expect screen.put_below(cover, 3) fails :unknown_window
   expect screen.damage_window(3, cursor) fails :unknown_window
   expect screen.damage_window(editor, inside_out) fails :inside_out_rect
   expect screen.damage_desktop(inside_out) fails :inside_out_rect
