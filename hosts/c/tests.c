@@ -1,0 +1,141 @@
+// Drives the library from C, and compares every frame with a complete repaint.
+#include <stdio.h>
+
+#include "compositor.h"
+
+enum { WIDTH = 96, HEIGHT = 64 };
+
+static const Color WHITE = 0xffffffff, BLACK = 0xff000000, SHADE = 0x60000000;
+
+// Paints a frame, checks it, and returns how many pixels that took.
+static long checked_frame(Compositor *c) {
+  long pixels = paint_frame(c).pixels;
+  require(matches_complete_repaint(c), "the frame matches a complete repaint");
+  return pixels;
+}
+
+static void test_what_a_cursor_costs(void) {
+  Compositor c;
+  compositor_start(&c, WIDTH, HEIGHT);
+  Window *editor = open_window(&c, rect_at(4, 4, 60, 40), WHITE, true);
+  require(checked_frame(&c) == WIDTH * HEIGHT, "the first frame paints each pixel once");
+  require(checked_frame(&c) == 0, "an idle frame paints nothing");
+
+  Rect cursor = rect_at(30, 20, 2, 8);
+  draw(&c, editor, cursor, BLACK);
+  require(checked_frame(&c) == 16, "a cursor paints only itself");
+
+  Window *cover = open_window(&c, rect_at(20, 10, 40, 40), SHADE, false);
+  checked_frame(&c);
+  draw(&c, editor, cursor, WHITE);
+  require(checked_frame(&c) == 32, "a cursor beneath a translucent window redraws both");
+
+  set_opaque(&c, cover, true);
+  checked_frame(&c);
+  draw(&c, editor, cursor, BLACK);
+  require(checked_frame(&c) == 0, "a cursor beneath an opaque window paints nothing");
+
+  close_window(&c, cover);
+  require(checked_frame(&c) == 40 * 40, "closing the cover paints only what it hid");
+  compositor_stop(&c);
+}
+
+static void test_the_comparison_sees_a_ghost(void) {
+  Compositor c;
+  compositor_start(&c, WIDTH, HEIGHT);
+  Window *window = open_window(&c, rect_at(4, 4, 20, 20), SHADE, false);
+  checked_frame(&c);
+  move_window(&c, window, 5, 4);
+  require(!matches_complete_repaint(&c), "a screen that's out of date doesn't match");
+  compositor_stop(&c);
+}
+
+static bool is_refused(repaint_NothingOrProblem result, repaint_Problem problem) {
+  return result.kind == repaint_NothingOrProblem_failed && result.failed == problem;
+}
+
+static void test_bad_calls_are_refused(void) {
+  Rect plane = {INT32_MIN, INT32_MIN, INT32_MAX, INT32_MAX}, inside_out = {9, 9, 1, 1};
+  repaint_Screen screen = repaint_Screen_new(&plane).ok;
+  require(repaint_Screen_open(&screen, UINT64_MAX, &plane, true).kind == repaint_NothingOrProblem_ok,
+          "a window can be as large as the plane");
+  require(is_refused(repaint_Screen_open(&screen, UINT64_MAX, &plane, true), repaint_Problem_id_in_use),
+          "an id can't be used twice");
+  require(is_refused(repaint_Screen_raise(&screen, 0), repaint_Problem_unknown_window),
+          "an unknown window is refused");
+  require(is_refused(repaint_Screen_damage_desktop(&screen, &inside_out), repaint_Problem_inside_out_rect),
+          "an inside-out rectangle is refused");
+  repaint_drop_Screen(&screen);
+}
+
+// ---- Random sessions ----
+
+static uint64_t random_state;
+
+static int below(int limit) {
+  random_state = random_state * 6364136223846793005u + 1442695040888963407u;
+  return (int)((random_state >> 33) % (uint64_t)limit);
+}
+
+static Color random_color(void) { return (Color)below(1 << 16) << 16 | (Color)below(1 << 16); }
+
+// It may be empty, and may hang over any edge of the screen.
+static Rect random_rect(int max_size) {
+  int x = below(WIDTH + 20) - 20, y = below(HEIGHT + 20) - 20;
+  int width = below(max_size + 1), height = below(max_size + 1);
+  return rect_at(x, y, width, height);
+}
+
+static void scatter(Compositor *c, Window *window, int count, int max_size) {
+  while (count-- > 0) {
+    Rect part = random_rect(max_size);
+    draw(c, window, part, random_color());
+  }
+}
+
+static void random_change(Compositor *c) {
+  Rect rect = random_rect(60);
+  Color color = random_color();
+  if (below(24) >= c->window_count * 2) {
+    open_window(c, rect, color, below(2));
+    return;
+  }
+
+  Window *window = c->windows[below(c->window_count)];
+  switch (below(11)) {
+    case 0: close_window(c, window); break;
+    case 1: move_window(c, window, rect.left, rect.top); break;
+    case 2: move_window(c, window, window->rect.left + below(3) - 1, window->rect.top); break;
+    case 3: resize_window(c, window, width_of(rect), height_of(rect), color); break;
+    case 4: set_opaque(c, window, below(2)); break;
+    case 5: raise_window(c, window); break;
+    case 6: lower_window(c, window); break;
+    case 7: put_below(c, window, c->windows[below(c->window_count)]); break;
+    case 8: scatter(c, window, 1, 40); break;
+    case 9: scatter(c, window, below(100), 3); break;
+    default: scatter(c, &c->desktop, below(100), 3); break;
+  }
+}
+
+static void test_random_session(int seed) {
+  random_state = (uint64_t)seed;
+  Compositor c;
+  compositor_start(&c, WIDTH, HEIGHT);
+  for (int frame = 0; frame < 200; frame++) {
+    for (int changes = below(5); changes > 0; changes--) random_change(&c);
+    paint_frame(&c);
+
+    char what[80];
+    snprintf(what, sizeof what, "frame %d of seed %d matches a complete repaint", frame, seed);
+    require(matches_complete_repaint(&c), what);
+  }
+  compositor_stop(&c);
+}
+
+int main(void) {
+  test_what_a_cursor_costs();
+  test_the_comparison_sees_a_ghost();
+  test_bad_calls_are_refused();
+  for (int seed = 0; seed < 100; seed++) test_random_session(seed);
+  puts("Every frame matched a complete repaint.");
+}

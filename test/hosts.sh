@@ -1,0 +1,14 @@
+#!/bin/sh
+# Builds the library, and runs the C programs that call it. It runs in the package's folder.
+set -eu
+
+stet build --lib c repaint.stet -o dist/c
+
+compile() {
+  name=$1
+  shift
+  cc -O2 -Wall -Wextra -Werror -iquote dist/c "$@" dist/c/librepaint.a -pthread -o "dist/$name"
+}
+
+compile tests hosts/c/tests.c hosts/c/compositor.c
+dist/tests
