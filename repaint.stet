@@ -1,7 +1,7 @@
 // Tracks what changed on a compositor's screen, and works out what each window has to redraw.
 
+import ./src/damage { Damage, RectLimit }
 import ./src/rect { Rect }
-import ./src/region { Region }
 import ./src/stack { Frame, Window, WindowId, plan_frame, visible_part }
 
 // Why a call was refused. Such a call changes nothing.
@@ -12,14 +12,23 @@ pub type Problem =
   | id_in_use
   // The rectangle's right is less than its left, or its bottom is less than its top.
   | inside_out_rect
+  // `max_rects` is less than 1.
+  | bad_max_rects
+
+// A value for `max_rects` that suits most compositors.
+export const default_max_rects = 128
 
 // A screen's windows, and what has changed on it since the last frame.
-pub type Screen { bounds: Rect, windows: List<Window>, damage: Region }
+pub type Screen { bounds: Rect, windows: List<Window>, damage: Damage }
 
 // Returns a screen with no windows. Its first frame paints all of it.
-export fn Screen.new(bounds: Rect) -> Screen fails Problem {
+//
+// A frame's damage is exact while it fits in `max_rects` rectangles. Beyond that, nearby ones are
+// merged, so some pixels are repainted that didn't change.
+export fn Screen.new(bounds: Rect, max_rects: Int) -> Screen fails Problem {
   check_rect(bounds)
-  Screen { bounds, windows: [], damage: Region.of(bounds) }
+  limit = RectLimit.of(max_rects) else fail :bad_max_rects
+  Screen { bounds, windows: [], damage: Damage.new(bounds, limit) }
 }
 
 // Gives the screen new bounds, or the same ones after its pixels were lost. The windows stay where
@@ -27,7 +36,7 @@ export fn Screen.new(bounds: Rect) -> Screen fails Problem {
 export fn Screen.reset(edit self, bounds: Rect) fails Problem {
   check_rect(bounds)
   @bounds = bounds
-  @damage = Region.of(bounds)
+  @damage = Damage.new(bounds, @damage.max_rects)
 }
 
 // Opens a window on top of the others. It may be partly or wholly off the screen.
@@ -90,9 +99,7 @@ export fn Screen.damage_desktop(edit self, rect: Rect) fails Problem {
 }
 
 // Returns what has to be painted to bring the last frame up to date, and forgets that damage.
-export fn Screen.take_frame(edit self) -> Frame {
-  plan_frame(@windows, replace(edit @damage, Region.empty()))
-}
+export fn Screen.take_frame(edit self) -> Frame { plan_frame(@windows, @damage.take_region()) }
 
 // An inside-out rectangle is probably a position and a size, so taking it as empty would hide a
 // bug.
@@ -128,5 +135,5 @@ fn Screen.restack(edit self, from: Size, to: Size) {
 
 // Records a change in `rect`, beneath the windows from `level` up.
 fn Screen.add_damage(edit self, rect: Rect, level: Size) {
-  @damage = @damage.union(visible_part(rect.intersection(@bounds), @windows[level..]))
+  @damage.add(visible_part(rect.intersection(@bounds), @windows[level..]))
 }

@@ -7,7 +7,7 @@ const cover: WindowId = 2
 
 // Returns a screen that's up to date, with an opaque editor whose corner is beneath another window.
 fn editor_and_cover(is_cover_opaque: Bool) -> Screen {
-  var screen = Screen.new(whole)
+  var screen = Screen.new(whole, default_max_rects)
   screen.open(editor, ltrb(10, 10, 60, 60), true)
   screen.open(cover, ltrb(40, 40, 90, 90), is_cover_opaque)
   _ = screen.take_frame()
@@ -23,7 +23,7 @@ fn Screen.painted(edit self) -> List<(WindowId, List<Rect>)> {
 }
 
 test "the first frame paints the whole screen, and the next paints nothing" {
-  var screen = Screen.new(whole)
+  var screen = Screen.new(whole, default_max_rects)
   screen.open(editor, ltrb(-10, -10, 200, 30), true)
   expect screen.painted() == [(0, [ltrb(0, 30, 100, 100)]), (editor, [ltrb(0, 0, 100, 30)])]
   expect screen.painted() == []
@@ -123,10 +123,23 @@ test "a smaller screen drops the damage that's now outside it" {
   expect screen.painted() == [(editor, [ltrb(10, 10, 30, 30)])]
 }
 
+test "hidden changes don't make the visible ones any coarser" {
+  var screen = editor_and_cover(true)
+  screen.damage_window(editor, cursor)
+  for y in 40..90 by 2 {
+    for x in 40..90 by 2 {
+      screen.damage_desktop(ltrb(i32(x), i32(y), i32(x + 1), i32(y + 1)))
+    }
+  }
+
+  expect screen.painted() == [(editor, [ltrb(15, 15, 17, 25)])]
+}
+
 test "a bad call is refused, and paints nothing" {
   inside_out = each(ltrb(20, 0, 10, 10), ltrb(0, 20, 10, 10))
   var screen = editor_and_cover(true)
-  expect Screen.new(inside_out) fails :inside_out_rect
+  expect Screen.new(inside_out, 1) fails :inside_out_rect
+  expect Screen.new(whole, each(0, -1)) fails :bad_max_rects
   expect screen.open(3, inside_out, true) fails :inside_out_rect
   expect screen.open(editor, whole, true) fails :id_in_use
   expect screen.reset(inside_out) fails :inside_out_rect

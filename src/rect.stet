@@ -38,3 +38,16 @@ pub fn Rect.part(self, part: Rect) -> Rect {
 fn offset_within(start: i32, end: i32, offset: i32) -> i32 {
   i32(max(Int(start), min(Int(start) + offset, Int(end))))
 }
+
+// Returns the smallest rectangle that holds both.
+pub fn Rect.hull(self, other: Rect) -> Rect {
+  if @is_empty() { return other }
+  if other.is_empty() { return self }
+
+  Rect {
+    left: min(@left, other.left),
+    top: min(@top, other.top),
+    right: max(@right, other.right),
+    bottom: max(@bottom, other.bottom),
+  }
+}

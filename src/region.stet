@@ -14,6 +14,15 @@ pub fn Region.of(rect: Rect) -> Region {
   if rect.is_empty() { Region.empty() } else { Region { rects: [rect] } }
 }
 
+// Returns the union of any rectangles. Halving them keeps it from taking quadratic time.
+pub fn Region.of_all(rects: [Rect]) -> Region {
+  if rects.is_empty() { return Region.empty() }
+  if rects.size == 1 { return Region.of(rects[0]) }
+
+  half = rects.size / 2
+  Region.of_all(rects[..half]).union(Region.of_all(rects[half..]))
+}
+
 pub fn Region.union(self, other: Region) -> Region { combine(self, other, :union) }
 
 pub fn Region.inside(self, rect: Rect) -> Region { combine(self, Region.of(rect), :intersection) }

@@ -50,5 +50,6 @@ test "a set has the same rectangles however it was made" (all: List<Corners>, cu
   rects = all.map(corners => corners.rect())
   region = union_of(rects)
   expect union_of(rects.reversed()).rects == region.rects
+  expect Region.of_all(rects).rects == region.rects
   expect region.inside(cut.rect()).union(region.outside(cut.rect())).rects == region.rects
 }

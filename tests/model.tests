@@ -116,10 +116,24 @@ fn painted_ids(frame: Frame, pixel: Pixel) -> List<u64> {
   ids
 }
 
-fn check_steps(steps: [Step]) {
+fn box_around(grid: [Pixel], is_chosen: [Bool]) -> Rect {
+  var box = ltrb(99, 99, -99, -99)
+  for at, pixel in grid {
+    if not is_chosen[at] { continue }
+    (x, y) = (i32(pixel.x), i32(pixel.y))
+    box = ltrb(min(box.left, x), min(box.top, y), max(box.right, x + 1), max(box.bottom, y + 1))
+  }
+
+  box
+}
+
+// This is a rectangle for every pixel, so damage is never merged.
+const no_limit = 14 * 14
+
+fn check_steps(steps: [Step], max_rects: Int) {
   grid = pixels()
   var model = Model { bounds: ltrb(0, 0, 8, 8) }
-  var screen = Screen.new(model.bounds)
+  var screen = Screen.new(model.bounds, max_rects)
   var has_changed = List.filled(grid.size, true)
   for step in steps {
     after = model.after(step)
@@ -133,10 +147,13 @@ fn check_steps(steps: [Step]) {
     if step is not :frame { continue }
 
     frame = screen.take_frame()
+    extent = box_around(grid, has_changed)
     expect frame.windows.map(redraw => redraw.id) == model.layers.map(layer => layer.window.id)
     for at, pixel in grid {
       shown = model.paints(pixel).map(paint => paint.window.id)
-      expect painted_ids(frame, pixel) == if has_changed[at] { shown } else { [] }
+      painted = painted_ids(frame, pixel)
+      is_merged_in = max_rects < no_limit and extent.has(pixel) and not painted.is_empty()
+      expect painted == if has_changed[at] or is_merged_in { shown } else { [] }
     }
 
     has_changed.fill(false)
@@ -157,5 +174,15 @@ test "a frame paints each layer that shows at a changed pixel once, and nothing 
   windows: [(Corners, Bool); 3],
   steps: List<Step>,
 ) {
-  check_steps(session(windows, steps))
+  check_steps(session(windows, steps), no_limit)
+}
+
+type SmallLimit = Int where 1 <= it <= 4
+
+test "merged damage still paints every layer once, and stays in the box around the changes" (
+  windows: [(Corners, Bool); 3],
+  steps: List<Step>,
+  max_rects: SmallLimit,
+) {
+  check_steps(session(windows, steps), max_rects)
 }

@@ -97,9 +97,9 @@ bool matches_complete_repaint(const Compositor *c) {
 
 // ---- Windows ----
 
-void compositor_start(Compositor *c, int width, int height) {
+void compositor_start(Compositor *c, int width, int height, int max_rects) {
   Rect bounds = rect_at(0, 0, width, height);
-  repaint_ScreenOrProblem made = repaint_Screen_new(&bounds);
+  repaint_ScreenOrProblem made = repaint_Screen_new(&bounds, max_rects);
   require(made.kind == repaint_ScreenOrProblem_ok, "the library accepts the screen");
   *c = (Compositor){
     .desktop = {.rect = bounds, .is_opaque = true, .pixels = new_pixels(bounds, 0x3a6ea5)},

@@ -40,7 +40,7 @@ static inline int height_of(Rect rect) { return rect.bottom - rect.top; }
 // Ends the program with a message, unless the condition holds.
 void require(bool condition, const char *what);
 
-void compositor_start(Compositor *c, int width, int height);
+void compositor_start(Compositor *c, int width, int height, int max_rects);
 void compositor_stop(Compositor *c);
 
 Window *open_window(Compositor *c, Rect rect, Color color, bool is_opaque);

@@ -16,7 +16,7 @@ static long checked_frame(Compositor *c) {
 
 static void test_what_a_cursor_costs(void) {
   Compositor c;
-  compositor_start(&c, WIDTH, HEIGHT);
+  compositor_start(&c, WIDTH, HEIGHT, repaint_default_max_rects);
   Window *editor = open_window(&c, rect_at(4, 4, 60, 40), WHITE, true);
   require(checked_frame(&c) == WIDTH * HEIGHT, "the first frame paints each pixel once");
   require(checked_frame(&c) == 0, "an idle frame paints nothing");
@@ -42,7 +42,7 @@ static void test_what_a_cursor_costs(void) {
 
 static void test_the_comparison_sees_a_ghost(void) {
   Compositor c;
-  compositor_start(&c, WIDTH, HEIGHT);
+  compositor_start(&c, WIDTH, HEIGHT, repaint_default_max_rects);
   Window *window = open_window(&c, rect_at(4, 4, 20, 20), SHADE, false);
   checked_frame(&c);
   move_window(&c, window, 5, 4);
@@ -56,7 +56,7 @@ static bool is_refused(repaint_NothingOrProblem result, repaint_Problem problem)
 
 static void test_bad_calls_are_refused(void) {
   Rect plane = {INT32_MIN, INT32_MIN, INT32_MAX, INT32_MAX}, inside_out = {9, 9, 1, 1};
-  repaint_Screen screen = repaint_Screen_new(&plane).ok;
+  repaint_Screen screen = repaint_Screen_new(&plane, 1).ok;
   require(repaint_Screen_open(&screen, UINT64_MAX, &plane, true).kind == repaint_NothingOrProblem_ok,
           "a window can be as large as the plane");
   require(is_refused(repaint_Screen_open(&screen, UINT64_MAX, &plane, true), repaint_Problem_id_in_use),
@@ -118,9 +118,10 @@ static void random_change(Compositor *c) {
 }
 
 static void test_random_session(int seed) {
+  static const int limits[] = {1, 4, 16, repaint_default_max_rects, WIDTH * HEIGHT};
   random_state = (uint64_t)seed;
   Compositor c;
-  compositor_start(&c, WIDTH, HEIGHT);
+  compositor_start(&c, WIDTH, HEIGHT, limits[seed % 5]);
   for (int frame = 0; frame < 200; frame++) {
     for (int changes = below(5); changes > 0; changes--) random_change(&c);
     paint_frame(&c);

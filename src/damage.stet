@@ -1,0 +1,82 @@
+// Collects a frame's damage, and keeps it to a limited number of rectangles.
+//
+// Damage is exact until it passes the limit. Then it's made coarser: rectangles grow up and down to
+// fill rows of the same height, so that they share bands, and narrow gaps in each band are filled.
+// The rows double in height until the set is small enough. A rectangle that's far from the others
+// keeps its width, which a grid of tiles or one bounding box wouldn't allow.
+
+import ./rect { Rect }
+import ./region { Region }
+
+pub type RectLimit = Int where it >= 1
+
+// Rows of this height are as coarse as damage gets, short of being one rectangle.
+const max_row_height = 1 << 32
+
+type RowHeight = Int where 1 <= it <= max_row_height
+
+// Gaps of up to this many times the height of a row are filled.
+const gap_per_row_height = 4
+
+const nothing = Rect { left: 0, top: 0, right: 0, bottom: 0 }
+
+pub type Damage {
+  pub readonly region: Region,
+  pub readonly max_rects: RectLimit,
+  // The box around what really changed. The region never grows beyond it.
+  pub readonly extent: Rect,
+  // This is 1 while the damage is exact.
+  row_height: RowHeight = 1,
+}
+
+pub fn Damage.new(changed: Rect, max_rects: RectLimit) -> Damage {
+  Damage { region: Region.of(changed), max_rects, extent: changed }
+}
+
+pub fn Damage.add(edit self, changed: Region) {
+  if changed.rects.is_empty() { return }
+
+  for rect in changed.rects { @extent = @extent.hull(rect) }
+  @region = @region.union(fill_rows(changed, @row_height, @extent))
+  if @region.rects.size > @max_rects { @coarsen() }
+}
+
+// Returns the damage, and begins again with none.
+pub fn Damage.take_region(edit self) -> Region {
+  taken = replace(edit self, Damage.new(nothing, @max_rects))
+  taken.region
+}
+
+// This leaves some room, or else each change that followed would set it off again.
+fn Damage.coarsen(edit self) {
+  target = @max_rects - @max_rects / 4
+  loop {
+    @region = fill_gaps(fill_rows(@region, @row_height, @extent), @row_height * gap_per_row_height)
+    if @region.rects.size <= target { return }
+    if @row_height > max_row_height / 2 { break }
+    @row_height *= 2
+  }
+
+  @region = Region.of(@extent)
+}
+
+// Stretches each rectangle to the top and bottom of the rows that it touches, within `extent`.
+fn fill_rows(region: Region, height: RowHeight, extent: Rect) -> Region {
+  Region.of_all(region.rects.map(rect => Rect {
+    ..rect,
+    top: i32(max(Int(rect.top) - Int(rect.top).floor_mod(height), Int(extent.top))),
+    bottom: i32(min(Int(rect.bottom) + (-Int(rect.bottom)).floor_mod(height), Int(extent.bottom))),
+  }))
+}
+
+// Stretches each rectangle to meet the next in its band, if that's near enough.
+fn fill_gaps(region: Region, max_gap: Int) -> Region {
+  var rects = copy region.rects
+  for at in 1..rects.size {
+    next = rects[at]
+    edit rect = rects[at - 1]
+    if next.top == rect.top and Int(next.left) - rect.right <= max_gap { rect.right = next.left }
+  }
+
+  Region.of_all(rects)
+}
