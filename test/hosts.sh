@@ -12,3 +12,6 @@ compile() {
 
 compile tests hosts/c/tests.c hosts/c/compositor.c
 dist/tests
+
+compile bench hosts/c/bench.c
+dist/bench

@@ -1,0 +1,130 @@
+// Times the library on a 4K screen, with no pixels, and shows how much each load repaints.
+#include <stdio.h>
+#include <stdlib.h>
+#include <time.h>
+
+#include "repaint.h"
+
+enum { WIDTH = 3840, HEIGHT = 2160 };
+
+static uint64_t random_state;
+
+static int below(int limit) {
+  random_state = random_state * 6364136223846793005u + 1442695040888963407u;
+  return (int)((random_state >> 33) % (uint64_t)limit);
+}
+
+static repaint_Rect rect_at(int x, int y, int width, int height) {
+  return (repaint_Rect){.left = x, .top = y, .right = x + width, .bottom = y + height};
+}
+
+static repaint_Rect random_rect(int width, int height) {
+  int x = below(WIDTH - width), y = below(HEIGHT - height);
+  return rect_at(x, y, width, height);
+}
+
+static void require_ok(repaint_NothingOrProblem result) {
+  if (result.kind != repaint_NothingOrProblem_ok) abort();
+}
+
+// ---- Loads. Each makes one frame's changes, to windows whose ids are 0 to `windows - 1`. ----
+
+static void blink(repaint_Screen *screen, int windows) {
+  repaint_Rect cursor = rect_at(40, 40, 2, 16);
+  require_ok(repaint_Screen_damage_window(screen, windows - 1, &cursor));
+}
+
+static void drag(repaint_Screen *screen, int windows) {
+  repaint_Rect rect = rect_at(1000 + below(20), 800 + below(20), 800, 600);
+  require_ok(repaint_Screen_place(screen, windows - 1, &rect));
+}
+
+static void raise_one(repaint_Screen *screen, int windows) {
+  require_ok(repaint_Screen_raise(screen, below(windows)));
+}
+
+static void play_videos(repaint_Screen *screen, int windows) {
+  repaint_Rect all = rect_at(0, 0, WIDTH, HEIGHT);
+  for (int id = 0; id < windows; id++) require_ok(repaint_Screen_damage_window(screen, id, &all));
+}
+
+static void type_glyphs(repaint_Screen *screen, int windows) {
+  for (int count = 0; count < 1000; count++) {
+    int column = below(100), row = below(37);
+    repaint_Rect glyph = rect_at(column * 8, row * 16, 8, 16);
+    require_ok(repaint_Screen_damage_window(screen, windows - 1, &glyph));
+  }
+}
+
+static void snow(repaint_Screen *screen, int flakes) {
+  for (int count = 0; count < flakes; count++) {
+    repaint_Rect flake = random_rect(4, 4);
+    require_ok(repaint_Screen_damage_desktop(screen, &flake));
+  }
+}
+
+static void light_snow(repaint_Screen *screen, int windows) { (void)windows, snow(screen, 200); }
+static void heavy_snow(repaint_Screen *screen, int windows) { (void)windows, snow(screen, 10000); }
+
+// ---- Measuring ----
+
+static double seconds_now(void) {
+  struct timespec now;
+  clock_gettime(CLOCK_MONOTONIC, &now);
+  return (double)now.tv_sec + (double)now.tv_nsec / 1e9;
+}
+
+static double area_of(repaint_RectList rects) {
+  double area = 0;
+  for (size_t at = 0; at < rects.size; at++) {
+    repaint_Rect rect = rects.data[at];
+    area += (double)(rect.right - rect.left) * (rect.bottom - rect.top);
+  }
+  return area;
+}
+
+// Takes a frame, and returns how many pixels it paints.
+static double take_frame(repaint_Screen *screen) {
+  repaint_Frame frame = repaint_Screen_take_frame(screen);
+  double area = area_of(frame.desktop);
+  for (size_t at = 0; at < frame.windows.size; at++) area += area_of(frame.windows.data[at].rects);
+  repaint_drop_Frame(&frame);
+  return area;
+}
+
+static void measure(const char *name, void (*load)(repaint_Screen *, int), int windows) {
+  random_state = 1;
+  repaint_Rect bounds = rect_at(0, 0, WIDTH, HEIGHT);
+  repaint_Screen screen = repaint_Screen_new(&bounds, repaint_default_max_rects).ok;
+  for (int id = 0; id < windows; id++) {
+    repaint_Rect rect = random_rect(800, 600);
+    require_ok(repaint_Screen_open(&screen, id, &rect, (windows - id) % 4 != 0));
+  }
+  take_frame(&screen);
+
+  double start = seconds_now(), elapsed, area = 0;
+  int frames = 0;
+  do {
+    load(&screen, windows);
+    area += take_frame(&screen);
+    frames++;
+  } while ((elapsed = seconds_now() - start) < 0.1);
+
+  printf("%-24s %7d %10.1f us %9.4f%%\n", name, windows, elapsed / frames * 1e6,
+         area / frames / (WIDTH * HEIGHT) * 100);
+  repaint_drop_Screen(&screen);
+}
+
+int main(void) {
+  printf("%-24s %7s %13s %10s\n", "Each frame", "Windows", "Time", "Painted");
+  for (int windows = 20; windows <= 1000; windows *= 50) {
+    measure("a cursor blinks", blink, windows);
+    measure("a window is dragged", drag, windows);
+    measure("a window is raised", raise_one, windows);
+    measure("every window changes", play_videos, windows);
+    measure("1,000 glyphs change", type_glyphs, windows);
+  }
+  measure("200 snowflakes", light_snow, 0);
+  measure("10,000 snowflakes", heavy_snow, 0);
+  measure("10,000 snowflakes", heavy_snow, 20);
+}
