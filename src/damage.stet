@@ -34,7 +34,8 @@ pub fn Damage.new(changed: Rect, max_rects: RectLimit) -> Damage {
 }
 
 pub fn Damage.add(edit self, changed: Region) {
-  if changed.rects.is_empty() { return }
+  // Once damage is coarse, most changes fall inside it.
+  if changed.rects.all(rect => @region.rects.any(own => own.contains(rect))) { return }
 
   for rect in changed.rects { @extent = @extent.hull(rect) }
   @region = @region.union(fill_rows(changed, @row_height, @extent))

@@ -51,3 +51,7 @@ pub fn Rect.hull(self, other: Rect) -> Rect {
     bottom: max(@bottom, other.bottom),
   }
 }
+
+pub fn Rect.contains(self, other: Rect) -> Bool {
+  @left <= other.left and other.right <= @right and @top <= other.top and other.bottom <= @bottom
+}

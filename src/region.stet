@@ -25,9 +25,16 @@ pub fn Region.of_all(rects: [Rect]) -> Region {
 
 pub fn Region.union(self, other: Region) -> Region { combine(self, other, :union) }
 
-pub fn Region.inside(self, rect: Rect) -> Region { combine(self, Region.of(rect), :intersection) }
+pub fn Region.inside(self, rect: Rect) -> Region {
+  if @overlaps(rect) { combine(self, Region.of(rect), :intersection) } else { Region.empty() }
+}
 
-pub fn Region.outside(self, rect: Rect) -> Region { combine(self, Region.of(rect), :difference) }
+pub fn Region.subtract(edit self, rect: Rect) {
+  if @overlaps(rect) { self = combine(self, Region.of(rect), :difference) }
+}
+
+// Most windows miss most damage, and finding that out is much cheaper than a sweep.
+fn Region.overlaps(self, rect: Rect) -> Bool { @rects.any(own => own.overlaps(rect)) }
 
 type Operation = union | intersection | difference
 

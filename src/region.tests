@@ -6,6 +6,12 @@ fn union_of(rects: [Rect]) -> Region {
   region
 }
 
+fn Region.outside(self, rect: Rect) -> Region {
+  var rest = copy self
+  rest.subtract(rect)
+  rest
+}
+
 test "rectangles that overlap are cut into bands" {
   expect union_of([ltrb(0, 0, 4, 4), ltrb(2, 2, 6, 6)]).rects
     == [ltrb(0, 0, 4, 2), ltrb(0, 2, 6, 4), ltrb(2, 4, 6, 6)]

@@ -20,7 +20,8 @@ pub data Frame { desktop: List<Rect>, windows: List<Redraw> }
 pub fn visible_part(rect: Rect, above: [Window]) -> Region {
   var visible = Region.of(rect)
   for window in above {
-    if window.is_opaque and window.rect.overlaps(rect) { visible = visible.outside(window.rect) }
+    if visible.rects.is_empty() { break }
+    if window.is_opaque { visible.subtract(window.rect) }
   }
 
   visible
@@ -31,7 +32,7 @@ pub fn plan_frame(windows: [Window], take damaged: Region) -> Frame {
   var redraws = windows.map(window => Redraw { id: window.id, rects: [] })
   for level, window in reverse windows {
     redraws[level].rects = damaged.inside(window.rect).rects
-    if window.is_opaque { damaged = damaged.outside(window.rect) }
+    if window.is_opaque { damaged.subtract(window.rect) }
   }
 
   Frame { desktop: damaged.rects, windows: redraws }
