@@ -1,8 +1,8 @@
 // Collects a frame's damage, and keeps it to a limited number of rectangles.
 //
 // Damage is exact until it passes the limit. Then it's made coarser: rectangles grow up and down to
-// fill rows of the same height, so that they share bands, and narrow gaps in each band are filled.
-// The rows double in height until the set is small enough. A rectangle that's far from the others
+// fill rows of the same height, so that they share bands, and the narrowest gaps are filled.
+// The rows double in height until that's enough. A rectangle that's far from the others
 // keeps its width, which a grid of tiles or one bounding box wouldn't allow.
 
 import ./rect { Rect }
@@ -50,12 +50,16 @@ pub fn Damage.take_region(edit self) -> Region {
 
 // This leaves some room, or else each change that followed would set it off again.
 fn Damage.coarsen(edit self) {
-  target = @max_rects - @max_rects / 4
+  target = RectLimit(@max_rects - @max_rects / 4)
   loop {
-    @region = fill_gaps(fill_rows(@region, @row_height, @extent), @row_height * gap_per_row_height)
+    if gap_to_fit(@region.rects, target) is some(gap) and gap <= @row_height * gap_per_row_height {
+      @region = fill_gaps(@region, gap)
+    }
+
     if @region.rects.size <= target { return }
     if @row_height > max_row_height / 2 { break }
     @row_height *= 2
+    @region = fill_rows(@region, @row_height, @extent)
   }
 
   @region = Region.of(@extent)
@@ -70,13 +74,30 @@ fn fill_rows(region: Region, height: RowHeight, extent: Rect) -> Region {
   }))
 }
 
+// Returns the widest gap that has to be filled to leave `target` rectangles. Returns none if
+// filling them all wouldn't be enough, or if there are few enough already.
+fn gap_to_fit(rects: [Rect], target: RectLimit) -> Int? {
+  var gaps = List<Int>()
+  for at in 1..rects.size {
+    if gap_between(rects[at - 1], rects[at]) is some(gap) { gaps.push(gap) }
+  }
+
+  gaps.sort()
+  gaps.get(rects.size - target - 1)
+}
+
+// Returns none if they're in different bands.
+fn gap_between(rect: Rect, next: Rect) -> Int? {
+  if next.top == rect.top { Int(next.left) - rect.right } else { none }
+}
+
 // Stretches each rectangle to meet the next in its band, if that's near enough.
 fn fill_gaps(region: Region, max_gap: Int) -> Region {
   var rects = copy region.rects
   for at in 1..rects.size {
     next = rects[at]
     edit rect = rects[at - 1]
-    if next.top == rect.top and Int(next.left) - rect.right <= max_gap { rect.right = next.left }
+    if gap_between(rect, next) is some(gap) and gap <= max_gap { rect.right = next.left }
   }
 
   Region.of_all(rects)

@@ -1,3 +1,4 @@
+import random
 import ./grid { Corners, ltrb, pixels, times_covered }
 
 fn dot(x: Int, y: Int) -> Rect { ltrb(i32(x), i32(y), i32(x + 1), i32(y + 1)) }
@@ -16,6 +17,19 @@ test "damage is exact up to the limit" {
 test "past the limit, near changes are merged and far ones are left alone" {
   dots = [dot(0, 0), dot(2, 0), dot(4, 0), dot(900, 3), dot(5, 700)]
   expect damage_from(dots, 4).region.rects == [ltrb(0, 0, 5, 1), dot(900, 3), dot(5, 700)]
+}
+
+test "only the narrowest gaps are filled" {
+  dots = [dot(0, 0), dot(2, 0), dot(7, 0), dot(10, 0), dot(15, 0)]
+  expect damage_from(dots, 4).region.rects == [ltrb(0, 0, 3, 1), ltrb(7, 0, 11, 1), dot(15, 0)]
+}
+
+test "dots all over a 4K screen don't repaint most of it" {
+  var rng = random.new(each(1, 2, 3))
+  dots = List.filled_by(200, _ => dot(rng.below(3840), rng.below(2160)))
+  kept = damage_from(dots, 128).region.rects
+  area = kept.sum(rect => Int(rect.right - rect.left) * (rect.bottom - rect.top))
+  expect kept.size <= 128 and area < 3840 * 2160 / 4
 }
 
 test "with a limit of one, damage is the box around the changes" {
