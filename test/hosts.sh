@@ -13,5 +13,8 @@ compile() {
 compile tests hosts/c/tests.c hosts/c/compositor.c
 dist/tests
 
+compile demo hosts/c/demo.c hosts/c/compositor.c
+dist/demo
+
 compile bench hosts/c/bench.c
 dist/bench
