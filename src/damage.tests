@@ -4,7 +4,7 @@ import ./grid { Corners, ltrb, pixels, times_covered }
 fn dot(x: Int, y: Int) -> Rect { ltrb(i32(x), i32(y), i32(x + 1), i32(y + 1)) }
 
 fn damage_from(rects: [Rect], max_rects: RectLimit) -> Damage {
-  var damage = Damage.new(nothing, max_rects)
+  var damage = Damage.new(Rect.empty(), max_rects)
   for rect in rects { damage.add(Region.of(rect)) }
   damage
 }

@@ -5,6 +5,8 @@ pub data Pixel { x: Int, y: Int }
 // The pixels with left <= x < right and top <= y < bottom.
 pub data Rect { left: i32, top: i32, right: i32, bottom: i32 }
 
+pub fn Rect.empty() -> Rect { Rect { left: 0, top: 0, right: 0, bottom: 0 } }
+
 pub fn Rect.has(self, pixel: Pixel) -> Bool {
   @left <= pixel.x < @right and @top <= pixel.y < @bottom
 }
@@ -55,3 +57,5 @@ pub fn Rect.hull(self, other: Rect) -> Rect {
 pub fn Rect.contains(self, other: Rect) -> Bool {
   @left <= other.left and other.right <= @right and @top <= other.top and other.bottom <= @bottom
 }
+
+pub spec fn Rect.is_within(self, box: Rect) -> Bool { @is_empty() or box.contains(self) }

@@ -25,6 +25,24 @@ pub type Region { pub readonly rects: List<Rect> }
 
 pub spec fn Region.has(self, pixel: Pixel) -> Bool { covers(@rects, pixel) }
 
+pub spec fn Region.is_within(self, box: Rect) -> Bool {
+  every rect in @rects { box.contains(rect) }
+}
+
+// A rectangle is inside a box if its corners are, so it makes no difference whether a claim speaks
+// of a region's rectangles or its pixels.
+pub proof fn within_by_pixels(region: Region, box: Rect) {
+  about region.is_within(box)
+  claim region.is_within(box) == every pixel: Pixel {
+    if region.has(pixel) { box.has(pixel) }
+  }
+
+  prove every rect in region.rects {
+    region.has(Pixel { x: rect.left, y: rect.top })
+      and region.has(Pixel { x: rect.right - 1, y: rect.bottom - 1 })
+  }
+}
+
 pub fn Region.empty() -> Region { Region { rects: [] } }
 
 pub fn Region.of(rect: Rect) -> Region {
@@ -43,6 +61,16 @@ pub fn Region.of_all(rects: [Rect]) -> Region {
 
   half = rects.size / 2
   Region.of_all(rects[..half]).union(Region.of_all(rects[half..]))
+}
+
+// Returns the smallest rectangle that holds the region.
+pub fn Region.extent(self) -> Rect {
+  claim every box: Rect { result.is_within(box) == @is_within(box) }
+  claim @is_within(result)
+
+  var extent = Rect.empty()
+  for rect in @rects { extent = extent.hull(rect) }
+  extent
 }
 
 pub fn Region.union(self, other: Region) -> Region {
