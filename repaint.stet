@@ -20,6 +20,8 @@ export const default_max_rects = 128
 
 // A screen's windows, and what has changed on it since the last frame.
 pub type Screen { bounds: Rect, windows: List<Window>, damage: Damage }
+  // Nothing is ever painted off the screen.
+  claim @damage.extent.is_within(@bounds) and @damage.region.is_within(@bounds)
 
 // Returns a screen with no windows. Its first frame paints all of it.
 //
@@ -99,7 +101,12 @@ export fn Screen.damage_desktop(edit self, rect: Rect) fails Problem {
 }
 
 // Returns what has to be painted to bring the last frame up to date, and forgets that damage.
-export fn Screen.take_frame(edit self) -> Frame { plan_frame(@windows, @damage.take_region()) }
+export fn Screen.take_frame(edit self) -> Frame {
+  claim result.repaints(@windows, old @damage.region)
+  claim @damage.region.rects.is_empty() and @windows == old @windows and @bounds == old @bounds
+
+  plan_frame(@windows, @damage.take_region())
+}
 
 // An inside-out rectangle is probably a position and a size, so taking it as empty would hide a
 // bug.

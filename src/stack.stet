@@ -1,7 +1,7 @@
 // Works out what shows in a stack of windows, which is listed from the bottom up.
 
-import ./rect { Rect }
-import ./region { Region }
+import ./rect { Pixel, Rect }
+import ./region { Region, covers }
 
 // Any number that you choose for a window, such as its address.
 pub type WindowId = u64
@@ -16,10 +16,51 @@ pub data Redraw { id: WindowId, rects: List<Rect> }
 // up. Every open window is listed, and one that has nothing to redraw has no rectangles.
 pub data Frame { desktop: List<Rect>, windows: List<Redraw> }
 
+// Whether an opaque window in `above` is over the pixel.
+pub spec fn is_hidden(pixel: Pixel, above: [Window]) -> Bool {
+  any window in above { window.is_opaque and window.rect.has(pixel) }
+}
+
+pub spec fn never_overlap(rects: [Rect]) -> Bool {
+  every pixel: Pixel {
+    every j in 0..rects.size {
+      every i in 0..j { not (rects[i].has(pixel) and rects[j].has(pixel)) }
+    }
+  }
+}
+
+// Whether a frame paints each damaged pixel once in every layer that shows there, and nothing else.
+pub spec fn Frame.repaints(self, windows: [Window], damaged: Region) -> Bool {
+  @windows.size == windows.size
+    and never_overlap(@desktop)
+    and (every pixel: Pixel {
+      covers(@desktop, pixel) == (damaged.has(pixel) and not is_hidden(pixel, windows))
+    })
+    and every level, redraw in @windows { redraw.repaints(windows, level, damaged) }
+}
+
+spec fn Redraw.repaints(self, windows: [Window], level: Int, damaged: Region) -> Bool {
+  0 <= level < windows.size
+    and @id == windows[level].id
+    and never_overlap(@rects)
+    and every pixel: Pixel {
+      is_showing = windows[level].rect.has(pixel) and not is_hidden(pixel, windows[level + 1..])
+      covers(@rects, pixel) == (damaged.has(pixel) and is_showing)
+    }
+}
+
 // Returns the pixels of `rect` that no opaque window in `above` hides.
 pub fn visible_part(rect: Rect, above: [Window]) -> Region {
+  claim every pixel: Pixel {
+    result.has(pixel) == (rect.has(pixel) and not is_hidden(pixel, above))
+  }
+
   var visible = Region.of(rect)
-  for window in above {
+  for level, window in above {
+    invariant every pixel: Pixel {
+      visible.has(pixel) == (rect.has(pixel) and not is_hidden(pixel, above[..level]))
+    }
+
     if visible.rects.is_empty() { break }
     if window.is_opaque { visible.subtract(window.rect) }
   }
@@ -29,8 +70,17 @@ pub fn visible_part(rect: Rect, above: [Window]) -> Region {
 
 // Gives each damaged pixel to the windows over it, from the top down to the first that's opaque.
 pub fn plan_frame(windows: [Window], take damaged: Region) -> Frame {
+  claim result.repaints(windows, old damaged)
+
   var redraws = windows.map(window => Redraw { id: window.id, rects: [] })
   for level, window in reverse windows {
+    invariant redraws.size == windows.size
+    invariant every at in 0..level { redraws[at].id == windows[at].id }
+    invariant every at in level..windows.size { redraws[at].repaints(windows, at, old damaged) }
+    invariant every pixel: Pixel {
+      damaged.has(pixel) == ((old damaged).has(pixel) and not is_hidden(pixel, windows[level..]))
+    }
+
     redraws[level].rects = damaged.inside(window.rect).rects
     if window.is_opaque { damaged.subtract(window.rect) }
   }
