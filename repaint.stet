@@ -1,8 +1,8 @@
 // Tracks what changed on a compositor's screen, and works out what each window has to redraw.
 
 import ./src/damage { Damage, RectLimit }
-import ./src/rect { Rect }
-import ./src/stack { Frame, Window, WindowId, plan_frame, visible_part }
+import ./src/rect { Pixel, Rect }
+import ./src/stack { Frame, Window, WindowId, is_hidden, is_restacked, layers_at }
 
 // Why a call was refused. Such a call changes nothing.
 pub type Problem =
@@ -22,6 +22,32 @@ export const default_max_rects = 128
 pub type Screen { bounds: Rect, windows: List<Window>, damage: Damage }
   // Nothing is ever painted off the screen.
   claim @damage.extent.is_within(@bounds) and @damage.region.is_within(@bounds)
+  // **No ghosts.** Until the next frame, a pixel that's damaged stays so, and any other pixel keeps
+  // the same windows, in the same places and the same order.
+  claim every method except [take_frame] {
+    every pixel: Pixel {
+      if @bounds.has(pixel) and not @damage.has(pixel) {
+        (old @bounds).has(pixel)
+          and not (old @damage).has(pixel)
+          and layers_at(pixel, @windows) == layers_at(pixel, old @windows)
+      }
+    }
+  }
+
+// Whether the pixel is off the screen, is damaged, or looks as it did with the windows `before`.
+spec fn Screen.is_up_to_date(self, pixel: Pixel, before: [Window]) -> Bool {
+  not @bounds.has(pixel)
+    or @damage.has(pixel)
+    or layers_at(pixel, @windows) == layers_at(pixel, before)
+}
+
+spec fn Screen.has_damage(self, rect: Rect, level: Int) -> Bool {
+  0 <= level <= @windows.size and every pixel: Pixel {
+    if rect.has(pixel) and @bounds.has(pixel) and not is_hidden(pixel, @windows[level..]) {
+      @damage.has(pixel)
+    }
+  }
+}
 
 // Returns a screen with no windows. Its first frame paints all of it.
 //
@@ -54,7 +80,11 @@ export fn Screen.open(edit self, id: WindowId, rect: Rect, is_opaque: Bool) fail
 export fn Screen.close(edit self, id: WindowId) fails Problem {
   level = @level_of(id)
   @add_damage(@windows[level].rect, level + 1)
+  spec before = @windows
   _ = @windows.remove(level)
+  prove every pixel: Pixel { @is_up_to_date(pixel, before) } by {
+    stack.removal_is_unseen(pixel, before, level)
+  }
 }
 
 // Moves or resizes a window. An empty rectangle hides it, and keeps its place in the stack.
@@ -105,7 +135,7 @@ export fn Screen.take_frame(edit self) -> Frame {
   claim result.repaints(@windows, old @damage.region)
   claim @damage.region.rects.is_empty() and @windows == old @windows and @bounds == old @bounds
 
-  plan_frame(@windows, @damage.take_region())
+  stack.plan_frame(@windows, @damage.take_region())
 }
 
 // An inside-out rectangle is probably a position and a size, so taking it as empty would hide a
@@ -123,14 +153,30 @@ fn Screen.replace_window(edit self, level: Size, window: Window) {
 
   @add_damage(@windows[level].rect, level + 1)
   @add_damage(window.rect, level + 1)
+  spec before = @windows
   @windows[level] = window
+  prove every pixel: Pixel { @is_up_to_date(pixel, before) } by {
+    stack.removal_is_unseen(pixel, before, level)
+    stack.removal_is_unseen(pixel, @windows, level)
+  }
 }
 
 // Moves a window from one level to another. That only shows where it overlaps one that it passes.
 fn Screen.restack(edit self, from: Size, to: Size) {
+  proved require from < @windows.size, to < @windows.size
+  claim is_restacked(old @windows, @windows, from, to)
+
   window = @windows[from]
   above = max(from, to) + 1
   for passed in min(from, to)..above {
+    invariant every pixel: Pixel {
+      if (old @damage).has(pixel) { @damage.has(pixel) }
+    }
+
+    invariant every level in min(from, to)..passed {
+      level == from or @has_damage(window.rect.intersection(@windows[level].rect), above)
+    }
+
     if passed != from {
       @add_damage(window.rect.intersection(@windows[passed].rect), above)
     }
@@ -138,9 +184,15 @@ fn Screen.restack(edit self, from: Size, to: Size) {
 
   _ = @windows.remove(from)
   @windows.insert(to, window)
+  prove every pixel: Pixel { @is_up_to_date(pixel, old @windows) } by {
+    stack.restack_is_unseen(pixel, old @windows, @windows, from, to)
+  }
 }
 
 // Records a change in `rect`, beneath the windows from `level` up.
 fn Screen.add_damage(edit self, rect: Rect, level: Size) {
-  @damage.add(visible_part(rect.intersection(@bounds), @windows[level..]))
+  proved require level <= @windows.size
+  claim @has_damage(rect, level) and @windows == old @windows and @bounds == old @bounds
+
+  @damage.add(stack.visible_part(rect.intersection(@bounds), @windows[level..]))
 }

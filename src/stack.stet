@@ -1,5 +1,7 @@
 // Works out what shows in a stack of windows, which is listed from the bottom up.
 
+part proofs/layers
+
 import ./rect { Pixel, Rect }
 import ./region { Region, covers }
 
@@ -19,6 +21,21 @@ pub data Frame { desktop: List<Rect>, windows: List<Redraw> }
 // Whether an opaque window in `above` is over the pixel.
 pub spec fn is_hidden(pixel: Pixel, above: [Window]) -> Bool {
   any window in above { window.is_opaque and window.rect.has(pixel) }
+}
+
+// The windows that a complete repaint would show at a pixel, from the bottom up.
+pub spec fn layers_at(pixel: Pixel, windows: [Window]) -> [Window] {
+  top = windows.last() else return []
+  beneath = layers_at(pixel, windows[..windows.size - 1])
+  if not top.rect.has(pixel) { beneath } else if top.is_opaque { [top] } else { beneath + [top] }
+}
+
+// Whether one window went from level `from` to level `to`, and the others kept their order.
+pub spec fn is_restacked(before: [Window], after: [Window], from: Int, to: Int) -> Bool {
+  0 <= from < before.size
+    and 0 <= to < after.size
+    and after[to] == before[from]
+    and after.without(to) == before.without(from)
 }
 
 pub spec fn never_overlap(rects: [Rect]) -> Bool {

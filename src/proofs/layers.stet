@@ -1,0 +1,69 @@
+// Lemmas on which changes to a stack of windows leave a pixel looking the same.
+
+part of stack
+
+pub proof fn layers_of_join(pixel: Pixel, below: [Window], above: [Window]) {
+  claim layers_at(pixel, below + above)
+    == if is_hidden(pixel, above) {
+      layers_at(pixel, above)
+    } else {
+      layers_at(pixel, below) + layers_at(pixel, above)
+    }
+
+  if not above.is_empty() { layers_of_join(pixel, below, above[..above.size - 1]) }
+}
+
+proof fn no_layers(pixel: Pixel, windows: [Window]) {
+  claim if every window in windows { not window.rect.has(pixel) } {
+    layers_at(pixel, windows).is_empty()
+  }
+}
+
+// Taking a window out makes no difference where it doesn't show.
+pub proof fn removal_is_unseen(pixel: Pixel, windows: [Window], level: Int) {
+  require 0 <= level < windows.size
+  claim if not windows[level].rect.has(pixel) or is_hidden(pixel, windows[level + 1..]) {
+    layers_at(pixel, windows.without(level)) == layers_at(pixel, windows)
+  }
+
+  layers_of_join(pixel, windows[..level], windows[level + 1..])
+  layers_of_join(pixel, windows[..level + 1], windows[level + 1..])
+}
+
+// Nor does moving one in the stack, unless it passes another that's there, and they aren't hidden.
+pub proof fn restack_is_unseen(
+  pixel: Pixel,
+  before: [Window],
+  after: [Window],
+  from: Int,
+  to: Int,
+) {
+  require is_restacked(before, after, from, to)
+
+  spec low = min(from, to)
+  spec high = max(from, to) + 1
+  claim if is_hidden(pixel, before[high..])
+      or not before[from].rect.has(pixel)
+      or every level in low..high { level == from or not before[level].rect.has(pixel) } {
+    layers_at(pixel, after) == layers_at(pixel, before)
+  }
+
+  removal_is_unseen(pixel, before, from)
+  removal_is_unseen(pixel, after, to)
+  if from < to {
+    passed = before[from + 1..to + 1]
+    no_layers(pixel, passed)
+    layers_of_join(pixel, before[..from + 1], passed)
+    layers_of_join(pixel, before[..from], passed)
+  }
+
+  if to < from {
+    passed = before[to..from]
+    no_layers(pixel, passed)
+    layers_of_join(pixel, after[..to + 1], passed)
+    layers_of_join(pixel, after[..to], passed)
+  }
+
+  layers_of_join(pixel, before[..high], before[high..])
+  layers_of_join(pixel, after[..high], after[high..])
+}
