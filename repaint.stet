@@ -1,5 +1,8 @@
 // Tracks what changed on a compositor's screen, and works out what each window has to redraw.
 
+// A panic would end the compositor, and every program on its screen.
+must not panic
+
 import ./src/damage { Damage, RectLimit }
 import ./src/rect { Pixel, Rect }
 import ./src/stack { Frame, Window, WindowId, is_hidden, is_restacked, layers_at }
@@ -22,6 +25,16 @@ export const default_max_rects = 128
 pub type Screen { bounds: Rect, windows: List<Window>, damage: Damage }
   // Nothing is ever painted off the screen.
   claim @damage.extent.is_within(@bounds) and @damage.region.is_within(@bounds)
+  // An id names one window.
+  claim every j in 0..@windows.size {
+    every i in 0..j { @windows[i].id != @windows[j].id }
+  }
+  claim every method except [reset] { @bounds == old @bounds }
+  claim every method { @damage.max_rects == old @damage.max_rects }
+  // A call that's refused changes nothing.
+  claim every method {
+    if fails { identical(self, old self) }
+  }
   // **No ghosts.** Until the next frame, a pixel that's damaged stays so, and any other pixel keeps
   // the same windows, in the same places and the same order.
   claim every method except [take_frame] {
@@ -34,6 +47,21 @@ pub type Screen { bounds: Rect, windows: List<Window>, damage: Damage }
     }
   }
 
+spec fn Screen.is_open(self, id: WindowId) -> Bool {
+  any window in @windows { window.id == id }
+}
+
+spec fn Screen.is_all_damaged(self) -> Bool {
+  every pixel: Pixel { @damage.has(pixel) == @bounds.has(pixel) }
+}
+
+// Whether this is the screen `before`, with a change in `rect` beneath the windows from `level` up.
+spec fn Screen.records(self, before: Screen, rect: Rect, level: Int) -> Bool {
+  @has_damage(rect, level)
+    and @windows == before.windows
+    and (identical(self, before) or any pixel: Pixel { @shows(pixel, rect, level) })
+}
+
 // Whether the pixel is off the screen, is damaged, or looks as it did with the windows `before`.
 spec fn Screen.is_up_to_date(self, pixel: Pixel, before: [Window]) -> Bool {
   not @bounds.has(pixel)
@@ -42,11 +70,17 @@ spec fn Screen.is_up_to_date(self, pixel: Pixel, before: [Window]) -> Bool {
 }
 
 spec fn Screen.has_damage(self, rect: Rect, level: Int) -> Bool {
-  0 <= level <= @windows.size and every pixel: Pixel {
-    if rect.has(pixel) and @bounds.has(pixel) and not is_hidden(pixel, @windows[level..]) {
-      @damage.has(pixel)
-    }
+  every pixel: Pixel {
+    if @shows(pixel, rect, level) { @damage.has(pixel) }
   }
+}
+
+// Whether the pixel is in `rect` and on the screen, and no window from `level` up hides it.
+spec fn Screen.shows(self, pixel: Pixel, rect: Rect, level: Int) -> Bool {
+  0 <= level <= @windows.size
+    and rect.has(pixel)
+    and @bounds.has(pixel)
+    and not is_hidden(pixel, @windows[level..])
 }
 
 // Returns a screen with no windows. Its first frame paints all of it.
@@ -54,6 +88,13 @@ spec fn Screen.has_damage(self, rect: Rect, level: Int) -> Bool {
 // A frame's damage is exact while it fits in `max_rects` rectangles. Beyond that, nearby ones are
 // merged, so some pixels are repainted that didn't change.
 export fn Screen.new(bounds: Rect, max_rects: Int) -> Screen fails Problem {
+  claim fails == (bounds.is_inside_out() or max_rects < 1)
+  claim if succeeds {
+    result.bounds == bounds and result.is_all_damaged() and result.windows.is_empty()
+  }
+
+  claim if succeeds { result.damage.max_rects == max_rects }
+
   check_rect(bounds)
   limit = RectLimit.of(max_rects) else fail :bad_max_rects
   Screen { bounds, windows: [], damage: Damage.new(bounds, limit) }
@@ -62,6 +103,11 @@ export fn Screen.new(bounds: Rect, max_rects: Int) -> Screen fails Problem {
 // Gives the screen new bounds, or the same ones after its pixels were lost. The windows stay where
 // they are, and the next frame paints everything.
 export fn Screen.reset(edit self, bounds: Rect) fails Problem {
+  claim fails == bounds.is_inside_out()
+  claim if succeeds {
+    @bounds == bounds and @is_all_damaged() and @windows == old @windows
+  }
+
   check_rect(bounds)
   @bounds = bounds
   @damage = Damage.new(bounds, @damage.max_rects)
@@ -69,6 +115,9 @@ export fn Screen.reset(edit self, bounds: Rect) fails Problem {
 
 // Opens a window on top of the others. It may be partly or wholly off the screen.
 export fn Screen.open(edit self, id: WindowId, rect: Rect, is_opaque: Bool) fails Problem {
+  claim fails == (rect.is_inside_out() or (old self).is_open(id))
+  claim if succeeds { @windows == old @windows + [Window { id, rect, is_opaque }] }
+
   check_rect(rect)
   if @windows.any(window => window.id == id) { fail :id_in_use }
 
@@ -78,6 +127,11 @@ export fn Screen.open(edit self, id: WindowId, rect: Rect, is_opaque: Bool) fail
 
 // Closes a window. Its id is then free to use again.
 export fn Screen.close(edit self, id: WindowId) fails Problem {
+  claim succeeds == (old self).is_open(id)
+  claim every at, window in old @windows {
+    if window.id == id { @windows == (old @windows).without(at) }
+  }
+
   level = @level_of(id)
   @add_damage(@windows[level].rect, level + 1)
   spec before = @windows
@@ -89,6 +143,13 @@ export fn Screen.close(edit self, id: WindowId) fails Problem {
 
 // Moves or resizes a window. An empty rectangle hides it, and keeps its place in the stack.
 export fn Screen.place(edit self, id: WindowId, rect: Rect) fails Problem {
+  claim succeeds == ((old self).is_open(id) and not rect.is_inside_out())
+  claim every at, window in old @windows {
+    if succeeds and window.id == id {
+      @windows == (old @windows).with_item_at(at, Window { ..window, rect })
+    }
+  }
+
   check_rect(rect)
   level = @level_of(id)
   @replace_window(level, Window { ..@windows[level], rect })
@@ -96,21 +157,50 @@ export fn Screen.place(edit self, id: WindowId, rect: Rect) fails Problem {
 
 // Makes a window opaque or translucent.
 export fn Screen.set_opaque(edit self, id: WindowId, is_opaque: Bool) fails Problem {
+  claim succeeds == (old self).is_open(id)
+  claim every at, window in old @windows {
+    if window.id == id {
+      @windows == (old @windows).with_item_at(at, Window { ..window, is_opaque })
+    }
+  }
+
   level = @level_of(id)
   @replace_window(level, Window { ..@windows[level], is_opaque })
 }
 
 // Puts a window on top of the others.
 export fn Screen.raise(edit self, id: WindowId) fails Problem {
+  claim succeeds == (old self).is_open(id)
+  claim every at, window in old @windows {
+    if window.id == id { is_restacked(old @windows, @windows, at, @windows.size - 1) }
+  }
+
   level = @level_of(id)
   @restack(level, @windows.size - 1)
 }
 
 // Puts a window beneath the others.
-export fn Screen.lower(edit self, id: WindowId) fails Problem { @restack(@level_of(id), 0) }
+export fn Screen.lower(edit self, id: WindowId) fails Problem {
+  claim succeeds == (old self).is_open(id)
+  claim every at, window in old @windows {
+    if window.id == id { is_restacked(old @windows, @windows, at, 0) }
+  }
+
+  @restack(@level_of(id), 0)
+}
 
 // Puts a window just beneath `sibling`. If they're the same window, it stays where it is.
 export fn Screen.put_below(edit self, id: WindowId, sibling: WindowId) fails Problem {
+  claim succeeds == ((old self).is_open(id) and (old self).is_open(sibling))
+  claim if id == sibling { @windows == old @windows }
+  claim every at, window in old @windows {
+    if succeeds and window.id == id and id != sibling {
+      any to in 0..@windows.size - 1 {
+        is_restacked(old @windows, @windows, at, to) and @windows[to + 1].id == sibling
+      }
+    }
+  }
+
   level = @level_of(id)
   sibling_level = @level_of(sibling)
   @restack(level, if level < sibling_level { sibling_level - 1 } else { sibling_level })
@@ -119,6 +209,11 @@ export fn Screen.put_below(edit self, id: WindowId, sibling: WindowId) fails Pro
 // Reports that a window's contents changed in `part`, which counts from the window's own top left
 // corner. Whatever reaches outside the window is ignored.
 export fn Screen.damage_window(edit self, id: WindowId, part: Rect) fails Problem {
+  claim succeeds == ((old self).is_open(id) and not part.is_inside_out())
+  claim every at, window in old @windows {
+    if succeeds and window.id == id { @records(old self, window.rect.part(part), at + 1) }
+  }
+
   check_rect(part)
   level = @level_of(id)
   @add_damage(@windows[level].rect.part(part), level + 1)
@@ -126,6 +221,9 @@ export fn Screen.damage_window(edit self, id: WindowId, part: Rect) fails Proble
 
 // Reports that the desktop changed in `rect`.
 export fn Screen.damage_desktop(edit self, rect: Rect) fails Problem {
+  claim fails == rect.is_inside_out()
+  claim if succeeds { @records(old self, rect, 0) }
+
   check_rect(rect)
   @add_damage(rect, 0)
 }
@@ -133,13 +231,12 @@ export fn Screen.damage_desktop(edit self, rect: Rect) fails Problem {
 // Returns what has to be painted to bring the last frame up to date, and forgets that damage.
 export fn Screen.take_frame(edit self) -> Frame {
   claim result.repaints(@windows, old @damage.region)
-  claim @damage.region.rects.is_empty() and @windows == old @windows and @bounds == old @bounds
+  claim @damage.region.rects.is_empty() and @windows == old @windows
 
   stack.plan_frame(@windows, @damage.take_region())
 }
 
-// An inside-out rectangle is probably a position and a size, so taking it as empty would hide a
-// bug.
+// An inside-out rectangle is probably a position and a size. Taking it as empty would hide that.
 fn check_rect(rect: Rect) fails Problem {
   if rect.is_inside_out() { fail :inside_out_rect }
 }
@@ -149,6 +246,9 @@ fn Screen.level_of(self, id: WindowId) -> Size fails Problem {
 }
 
 fn Screen.replace_window(edit self, level: Size, window: Window) {
+  proved require level < @windows.size, window.id == @windows[level].id
+  claim @windows == (old @windows).with_item_at(level, window)
+
   if window == @windows[level] { return }
 
   @add_damage(@windows[level].rect, level + 1)
@@ -192,7 +292,7 @@ fn Screen.restack(edit self, from: Size, to: Size) {
 // Records a change in `rect`, beneath the windows from `level` up.
 fn Screen.add_damage(edit self, rect: Rect, level: Size) {
   proved require level <= @windows.size
-  claim @has_damage(rect, level) and @windows == old @windows and @bounds == old @bounds
+  claim @records(old self, rect, level)
 
   @damage.add(stack.visible_part(rect.intersection(@bounds), @windows[level..]))
 }

@@ -29,6 +29,13 @@ pub fn Rect.is_inside_out(self) -> Bool { @left > @right or @top > @bottom }
 
 // Returns the pixels of this rectangle that `part` names, counting from its top left corner.
 pub fn Rect.part(self, part: Rect) -> Rect {
+  claim every pixel: Pixel {
+    result.has(pixel)
+      == (@has(pixel)
+        and part.left <= pixel.x - @left < part.right
+        and part.top <= pixel.y - @top < part.bottom)
+  }
+
   Rect {
     left: offset_within(@left, @right, part.left),
     top: offset_within(@top, @bottom, part.top),

@@ -52,15 +52,28 @@ pub fn Region.of(rect: Rect) -> Region {
   if rect.is_empty() { Region.empty() } else { Region { rects: [rect] } }
 }
 
-// Returns the union of any rectangles. Halving them keeps it from taking quadratic time.
+// Returns the union of any rectangles. Joining them in pairs is faster than adding each in turn.
 pub fn Region.of_all(rects: [Rect]) -> Region {
   claim every pixel: Pixel { result.has(pixel) == covers(rects, pixel) }
 
-  if rects.is_empty() { return Region.empty() }
-  if rects.size == 1 { return Region.of(rects[0]) }
+  var queue = Deque<Region>()
+  for at, rect in rects {
+    invariant every pixel: Pixel {
+      (any part in queue { part.has(pixel) }) == covers(rects[..at], pixel)
+    }
 
-  half = rects.size / 2
-  Region.of_all(rects[..half]).union(Region.of_all(rects[half..]))
+    queue.push_back(Region.of(rect))
+  }
+
+  loop {
+    invariant every pixel: Pixel {
+      (any part in queue { part.has(pixel) }) == covers(rects, pixel)
+    }
+
+    first = queue.pop_front() else return Region.empty()
+    second = queue.pop_front() else return first
+    queue.push_back(first.union(second))
+  }
 }
 
 // Returns the smallest rectangle that holds the region.
