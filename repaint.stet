@@ -269,10 +269,6 @@ fn Screen.restack(edit self, from: Size, to: Size) {
   window = @windows[from]
   above = max(from, to) + 1
   for passed in min(from, to)..above {
-    invariant every pixel: Pixel {
-      if (old @damage).has(pixel) { @damage.has(pixel) }
-    }
-
     invariant every level in min(from, to)..passed {
       level == from or @has_damage(window.rect.intersection(@windows[level].rect), above)
     }

@@ -72,7 +72,6 @@ fn coarsen(edit region: Region, edit row_height: RowHeight, extent: Rect, target
   claim grows_within(old region, region, extent) and region.rects.size <= target
 
   loop {
-    invariant grows_within(old region, region, extent)
     decreases max_row_height - row_height
 
     if gap_to_fit(region.rects, target) is some(gap) and gap <= row_height * gap_per_row_height {

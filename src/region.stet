@@ -128,8 +128,8 @@ fn combine(a: Region, b: Region, operation: Operation) -> Region {
   var bands = Bands {}, band = List<Rect>()
   var a_at: Size = 0, b_at: Size = 0, top = i32.min_value()
   while a_at < a.rects.size or b_at < b.rects.size {
+    // Everything above `top` is finished, and nothing below it has been begun.
     invariant is_swept_to(a.rects, a_at, top) and is_swept_to(b.rects, b_at, top)
-    invariant every rect in bands.rects { rect.bottom <= top }
     invariant every pixel: Pixel {
       covers(bands.rects, pixel) == (pixel.y < top and operation.keeps(a.has(pixel), b.has(pixel)))
     }
@@ -193,11 +193,7 @@ fn strip_at(rects: [Rect], at: Size, top: i32) -> Strip {
   if top < first.top { return Strip { end: at, bottom: first.top } }
 
   var end = at + 1
-  while end < rects.size and rects[end].top == first.top {
-    invariant every i in at..end { rects[i].top == first.top }
-
-    end += 1
-  }
+  while end < rects.size and rects[end].top == first.top { end += 1 }
 
   Strip { end, bottom: first.bottom }
 }
@@ -221,7 +217,6 @@ fn combine_strip(
   var a_at: Size = 0, b_at: Size = 0, left = i32.min_value()
   while a_at < a.size or b_at < b.size {
     invariant is_swept_across(a, a_at, left) and is_swept_across(b, b_at, left)
-    invariant is_band(band, top, bottom) and every rect in band { rect.right <= left }
     invariant every x: Int {
       has_column(band, x) == (x < left and operation.keeps(has_column(a, x), has_column(b, x)))
     }

@@ -73,11 +73,7 @@ pub fn visible_part(rect: Rect, above: [Window]) -> Region {
   }
 
   var visible = Region.of(rect)
-  for level, window in above {
-    invariant every pixel: Pixel {
-      visible.has(pixel) == (rect.has(pixel) and not is_hidden(pixel, above[..level]))
-    }
-
+  for window in above {
     if visible.rects.is_empty() { break }
     if window.is_opaque { visible.subtract(window.rect) }
   }
@@ -91,8 +87,6 @@ pub fn plan_frame(windows: [Window], take damaged: Region) -> Frame {
 
   var redraws = windows.map(window => Redraw { id: window.id, rects: [] })
   for level, window in reverse windows {
-    invariant redraws.size == windows.size
-    invariant every at in 0..level { redraws[at].id == windows[at].id }
     invariant every at in level..windows.size { redraws[at].repaints(windows, at, old damaged) }
     invariant every pixel: Pixel {
       damaged.has(pixel) == ((old damaged).has(pixel) and not is_hidden(pixel, windows[level..]))

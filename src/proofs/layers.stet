@@ -25,9 +25,6 @@ pub proof fn removal_is_unseen(pixel: Pixel, windows: [Window], level: Int) {
   claim if not windows[level].rect.has(pixel) or is_hidden(pixel, windows[level + 1..]) {
     layers_at(pixel, windows.without(level)) == layers_at(pixel, windows)
   }
-
-  layers_of_join(pixel, windows[..level], windows[level + 1..])
-  layers_of_join(pixel, windows[..level + 1], windows[level + 1..])
 }
 
 // Nor does moving one in the stack, unless it passes another that's there, and they aren't hidden.
