@@ -16,3 +16,14 @@
 5. **A small change costs a small repaint.** A blinking cursor repaints just the cursor, and
    scattered damage never piles up into more rectangles than I allowed.
 6. **A bad call can't take my compositor down.** It's refused, and changes nothing.
+
+## Other rules
+- Moving or resizing a window, or changing whether it's opaque, repaints all that shows of it.
+  Restacking repaints only where it overlaps the windows that it passes.
+- A call that leaves a window as it was, such as raising the top one, paints nothing.
+- Each change is judged when it's reported. One that's undone before the next frame, such as a move
+  there and back, is still repainted, and so is one that's only covered afterward.
+- Damage is merged as soon as it passes `max_rects`, even if later changes would have simplified it.
+  The next frame begins exact again.
+- Merging may spread to any window inside the box around the visible changes, even an opaque one
+  that didn't change.
