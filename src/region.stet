@@ -89,13 +89,17 @@ pub fn Region.extent(self) -> Rect {
 pub fn Region.union(self, other: Region) -> Region {
   claim every pixel: Pixel { result.has(pixel) == (@has(pixel) or other.has(pixel)) }
 
-  combine(self, other, :union)
+  combine(@rects, other.rects, :union)
 }
 
 pub fn Region.inside(self, rect: Rect) -> Region {
   claim every pixel: Pixel { result.has(pixel) == (@has(pixel) and rect.has(pixel)) }
 
-  if @overlaps(rect) { combine(self, Region.of(rect), :intersection) } else { Region.empty() }
+  (start, end) = @bands_near(rect)
+  near = @rects[start..end]
+  if not near.any(own => own.overlaps(rect)) { return Region.empty() }
+
+  combine(near, [rect], :intersection)
 }
 
 pub fn Region.subtract(edit self, rect: Rect) {
@@ -103,11 +107,29 @@ pub fn Region.subtract(edit self, rect: Rect) {
     @has(pixel) == ((old self).has(pixel) and not rect.has(pixel))
   }
 
-  if @overlaps(rect) { self = combine(self, Region.of(rect), :difference) }
+  (start, end) = @bands_near(rect)
+  near = @rects[start..end]
+  if not near.any(own => own.overlaps(rect)) { return }
+
+  rest = combine(near, [rect], :difference)
+  prove every own in rest.rects {
+    covers(near, Pixel { x: own.left, y: own.top })
+      and covers(near, Pixel { x: own.left, y: own.bottom - 1 })
+  }
+
+  below = @rects.split_off(end)
+  @rects.truncate(start)
+  @rects.extend(rest.rects)
+  @rects.extend(below)
 }
 
-// Most windows miss most damage, and finding that out is much cheaper than a sweep.
-fn Region.overlaps(self, rect: Rect) -> Bool { @rects.any(own => own.overlaps(rect)) }
+// Returns the range of rectangles in the bands that share a row with `rect`, so that a small window
+// doesn't cost a sweep of a large set. It includes those just above and below, which an edit may
+// have to merge with.
+fn Region.bands_near(self, rect: Rect) -> (Size, Size) {
+  start = @rects.partition_point(own => own.bottom < rect.top)
+  (start, max(start, @rects.partition_point(own => own.top <= rect.bottom)))
+}
 
 type Operation = union | intersection | difference
 
@@ -120,25 +142,27 @@ fn Operation.keeps(self, is_in_a: Bool, is_in_b: Bool) -> Bool {
 }
 
 // Sweeps down the plane, in strips that end wherever a band of either set begins or ends.
-fn combine(a: Region, b: Region, operation: Operation) -> Region {
+fn combine(a: [Rect], b: [Rect], operation: Operation) -> Region {
+  proved require is_banded(a), is_banded(b)
   claim every pixel: Pixel {
-    result.has(pixel) == operation.keeps(a.has(pixel), b.has(pixel))
+    result.has(pixel) == operation.keeps(covers(a, pixel), covers(b, pixel))
   }
 
   var bands = Bands {}, band = List<Rect>()
   var a_at: Size = 0, b_at: Size = 0, top = i32.min_value()
-  while a_at < a.rects.size or b_at < b.rects.size {
+  while a_at < a.size or b_at < b.size {
     // Everything above `top` is finished, and nothing below it has been begun.
-    invariant is_swept_to(a.rects, a_at, top) and is_swept_to(b.rects, b_at, top)
+    invariant is_swept_to(a, a_at, top) and is_swept_to(b, b_at, top)
     invariant every pixel: Pixel {
-      covers(bands.rects, pixel) == (pixel.y < top and operation.keeps(a.has(pixel), b.has(pixel)))
+      covers(bands.rects, pixel)
+        == (pixel.y < top and operation.keeps(covers(a, pixel), covers(b, pixel)))
     }
 
-    a_strip = strip_at(a.rects, a_at, top)
-    b_strip = strip_at(b.rects, b_at, top)
+    a_strip = strip_at(a, a_at, top)
+    b_strip = strip_at(b, b_at, top)
     bottom = min(a_strip.bottom, b_strip.bottom)
-    a_band = a.rects[a_at..a_strip.end]
-    b_band = b.rects[b_at..b_strip.end]
+    a_band = a[a_at..a_strip.end]
+    b_band = b[b_at..b_strip.end]
     combine_strip(a_band, b_band, operation, top, bottom, edit band)
     bands.add(band, top, bottom)
 

@@ -66,6 +66,12 @@ static void snow(repaint_Screen *screen, int flakes) {
 static void light_snow(repaint_Screen *screen, int windows) { (void)windows, snow(screen, 200); }
 static void heavy_snow(repaint_Screen *screen, int windows) { (void)windows, snow(screen, 10000); }
 
+static void reset(repaint_Screen *screen, int windows) {
+  (void)windows;
+  repaint_Rect bounds = rect_at(0, 0, WIDTH, HEIGHT);
+  require_ok(repaint_Screen_reset(screen, &bounds));
+}
+
 // ---- Measuring ----
 
 static double seconds_now(void) {
@@ -92,12 +98,12 @@ static double take_frame(repaint_Screen *screen) {
   return area;
 }
 
-static void measure(const char *name, void (*load)(repaint_Screen *, int), int windows) {
+static void measure(const char *name, void (*load)(repaint_Screen *, int), int windows, int size) {
   random_state = 1;
   repaint_Rect bounds = rect_at(0, 0, WIDTH, HEIGHT);
   repaint_Screen screen = repaint_Screen_new(&bounds, repaint_default_max_rects).ok;
   for (int id = 0; id < windows; id++) {
-    repaint_Rect rect = random_rect(800, 600);
+    repaint_Rect rect = random_rect(size, size * 3 / 4);
     require_ok(repaint_Screen_open(&screen, id, &rect, (windows - id) % 4 != 0));
   }
   take_frame(&screen);
@@ -118,13 +124,14 @@ static void measure(const char *name, void (*load)(repaint_Screen *, int), int w
 int main(void) {
   printf("%-24s %7s %13s %10s\n", "Each frame", "Windows", "Time", "Painted");
   for (int windows = 20; windows <= 1000; windows *= 50) {
-    measure("a cursor blinks", blink, windows);
-    measure("a window is dragged", drag, windows);
-    measure("a window is raised", raise_one, windows);
-    measure("every window changes", play_videos, windows);
-    measure("1,000 glyphs change", type_glyphs, windows);
+    measure("a cursor blinks", blink, windows, 800);
+    measure("a window is dragged", drag, windows, 800);
+    measure("a window is raised", raise_one, windows, 800);
+    measure("every window changes", play_videos, windows, 800);
+    measure("1,000 glyphs change", type_glyphs, windows, 800);
   }
-  measure("200 snowflakes", light_snow, 0);
-  measure("10,000 snowflakes", heavy_snow, 0);
-  measure("10,000 snowflakes", heavy_snow, 20);
+  measure("all of it, with icons", reset, 500, 48);
+  measure("200 snowflakes", light_snow, 0, 800);
+  measure("10,000 snowflakes", heavy_snow, 0, 800);
+  measure("10,000 snowflakes", heavy_snow, 20, 800);
 }
