@@ -82,18 +82,19 @@ These are from hosts/c/bench.c, on a 4K screen with the default limit of 128:
 
 | Each frame | Time with 20 windows | With 1,000 |
 |-|-:|-:|
-| A cursor blinks | 0.5 µs | 6 µs |
-| A window is dragged | 2 µs | 8 µs |
-| Every window changes | 55 µs | 4 ms |
-| 1,000 letters change in one window | 2 ms | 3 ms |
+| A cursor blinks | 0.7 µs | 10 µs |
+| A window is dragged | 2 µs | 12 µs |
+| Every window changes | 50 µs | 4 ms |
+| 1,000 letters change in one window | 3 ms | 3 ms |
 
-On a bare desktop, 200 specks all over the screen take 0.8 ms and repaint 15% of it, and 10,000 take
-5 ms and repaint nearly all of it. A higher limit paints less, and makes each change cost more.
+On a bare desktop, 200 specks all over the screen take 1 ms and repaint 15% of it, and 10,000 take
+6 ms and repaint nearly all of it. A higher limit paints less, and makes each change cost more.
 
 ## What's proved
 
 - **No ghosts.** A pixel that the next frame won't repaint has the same windows showing as at the
-  last one, in the same places and order, and no reported change to its contents was visible.
+  last one, in the same places and order, and every change to contents that was reported there
+  was hidden.
 - **A frame paints each damaged pixel once in every layer that shows there,** and paints nothing
   else. So a window's rectangles never overlap, leave the window or the screen, or lie under an
   opaque window, and a change beneath a translucent window redraws both.
