@@ -18,3 +18,7 @@ dist/demo
 
 compile bench hosts/c/bench.c
 dist/bench
+
+# The digest is of the frames that the first, untuned version of the library gave.
+compile busy hosts/c/busy.c
+test "$(dist/busy 2000)" = 7e3da54a4c8dda80
