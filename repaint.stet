@@ -4,6 +4,7 @@
 must not panic
 
 import ./src/damage { Damage, RectLimit }
+import ./src/plan
 import ./src/rect { Pixel, Rect }
 import ./src/stack { Frame, Window, WindowId, is_hidden, is_restacked, layers_at }
 
@@ -230,10 +231,10 @@ export fn Screen.damage_desktop(edit self, rect: Rect) fails Problem {
 
 // Returns what has to be painted to bring the last frame up to date, and forgets that damage.
 export fn Screen.take_frame(edit self) -> Frame {
-  claim result.repaints(@windows, old @damage.region)
+  claim result.repaints(@windows, old @damage.region.rects)
   claim @damage.region.rects.is_empty() and @windows == old @windows
 
-  stack.plan_frame(@windows, @damage.take_region())
+  plan.plan_frame(@windows, @damage.take_region())
 }
 
 // An inside-out rectangle is probably a position and a size. Taking it as empty would hide that.
@@ -290,5 +291,5 @@ fn Screen.add_damage(edit self, rect: Rect, level: Size) {
   proved require level <= @windows.size
   claim @records(old self, rect, level)
 
-  @damage.add(stack.visible_part(rect.intersection(@bounds), @windows[level..]))
+  @damage.add(plan.visible_part(rect.intersection(@bounds), @windows[level..]))
 }

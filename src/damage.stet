@@ -6,7 +6,7 @@
 // width, which a grid of tiles or one bounding box wouldn't allow.
 
 import ./rect { Pixel, Rect }
-import ./region { Region, covers }
+import ./region { Region }
 
 pub type RectLimit = Int where it >= 1
 

@@ -66,3 +66,7 @@ pub fn Rect.contains(self, other: Rect) -> Bool {
 }
 
 pub spec fn Rect.is_within(self, box: Rect) -> Bool { @is_empty() or box.contains(self) }
+
+pub spec fn covers(rects: [Rect], pixel: Pixel) -> Bool {
+  any rect in rects { rect.has(pixel) }
+}

@@ -4,11 +4,7 @@
 // them. Bands go from top to bottom, and two that touch are merged if they have the same columns.
 // So rectangles never overlap, and two sets can be combined in one pass over both.
 
-import ./rect { Pixel, Rect }
-
-pub spec fn covers(rects: [Rect], pixel: Pixel) -> Bool {
-  any rect in rects { rect.has(pixel) }
-}
+import ./rect { Pixel, Rect, covers }
 
 pub spec fn is_banded(rects: [Rect]) -> Bool {
   (every rect in rects { not rect.is_empty() }) and every j in 0..rects.size {

@@ -1,9 +1,8 @@
-// Works out what shows in a stack of windows, which is listed from the bottom up.
+// A stack of windows, which is listed from the bottom up, and the rules for what shows in it.
 
 part proofs/layers
 
-import ./rect { Pixel, Rect }
-import ./region { Region, covers }
+import ./rect { Pixel, Rect, covers }
 
 // Any number that you choose for a window, such as its address.
 pub type WindowId = u64
@@ -47,54 +46,21 @@ pub spec fn never_overlap(rects: [Rect]) -> Bool {
 }
 
 // Whether a frame paints each damaged pixel once in every layer that shows there, and nothing else.
-pub spec fn Frame.repaints(self, windows: [Window], damaged: Region) -> Bool {
+pub spec fn Frame.repaints(self, windows: [Window], damaged: [Rect]) -> Bool {
   @windows.size == windows.size
     and never_overlap(@desktop)
     and (every pixel: Pixel {
-      covers(@desktop, pixel) == (damaged.has(pixel) and not is_hidden(pixel, windows))
+      covers(@desktop, pixel) == (covers(damaged, pixel) and not is_hidden(pixel, windows))
     })
     and every level, redraw in @windows { redraw.repaints(windows, level, damaged) }
 }
 
-spec fn Redraw.repaints(self, windows: [Window], level: Int, damaged: Region) -> Bool {
+pub spec fn Redraw.repaints(self, windows: [Window], level: Int, damaged: [Rect]) -> Bool {
   0 <= level < windows.size
     and @id == windows[level].id
     and never_overlap(@rects)
     and every pixel: Pixel {
       is_showing = windows[level].rect.has(pixel) and not is_hidden(pixel, windows[level + 1..])
-      covers(@rects, pixel) == (damaged.has(pixel) and is_showing)
+      covers(@rects, pixel) == (covers(damaged, pixel) and is_showing)
     }
-}
-
-// Returns the pixels of `rect` that no opaque window in `above` hides.
-pub fn visible_part(rect: Rect, above: [Window]) -> Region {
-  claim every pixel: Pixel {
-    result.has(pixel) == (rect.has(pixel) and not is_hidden(pixel, above))
-  }
-
-  var visible = Region.of(rect)
-  for window in above {
-    if visible.rects.is_empty() { break }
-    if window.is_opaque { visible.subtract(window.rect) }
-  }
-
-  visible
-}
-
-// Gives each damaged pixel to the windows over it, from the top down to the first that's opaque.
-pub fn plan_frame(windows: [Window], take damaged: Region) -> Frame {
-  claim result.repaints(windows, old damaged)
-
-  var redraws = windows.map(window => Redraw { id: window.id, rects: [] })
-  for level, window in reverse windows {
-    invariant every at in level..windows.size { redraws[at].repaints(windows, at, old damaged) }
-    invariant every pixel: Pixel {
-      damaged.has(pixel) == ((old damaged).has(pixel) and not is_hidden(pixel, windows[level..]))
-    }
-
-    redraws[level].rects = damaged.inside(window.rect).rects
-    if window.is_opaque { damaged.subtract(window.rect) }
-  }
-
-  Frame { desktop: damaged.rects, windows: redraws }
 }

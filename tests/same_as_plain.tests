@@ -1,0 +1,151 @@
+// Makes the same calls of the library and of its plain version, and expects the same frames.
+
+import random
+import ../repaint { Screen, default_max_rects }
+import ../src/grid { ltrb }
+import ../src/rect { Rect }
+import ./plain/screen as plain
+
+type Call =
+  | open(u64, Rect, Bool)
+  | close(u64)
+  | place(u64, Rect)
+  | set_opaque(u64, Bool)
+  | raise(u64)
+  | lower(u64)
+  | put_below(u64, u64)
+  | draw(u64, Rect)
+  | draw_desktop(Rect)
+  | reset(Rect)
+  | frame
+
+type Pair { fast: Screen, plain: plain.Screen }
+
+fn Pair.new(bounds: Rect, max_rects: Int) -> Pair {
+  Pair { fast: Screen.new(bounds, max_rects), plain: plain.Screen.new(bounds, max_rects) }
+}
+
+fn Pair.make(edit self, call: Call) {
+  match call {
+    :open(id, rect, is_opaque) =>
+      both(() => @fast.open(id, rect, is_opaque), () => @plain.open(id, rect, is_opaque))
+    :close(id) => both(() => @fast.close(id), () => @plain.close(id))
+    :place(id, rect) => both(() => @fast.place(id, rect), () => @plain.place(id, rect))
+    :set_opaque(id, is_opaque) =>
+      both(() => @fast.set_opaque(id, is_opaque), () => @plain.set_opaque(id, is_opaque))
+    :raise(id) => both(() => @fast.raise(id), () => @plain.raise(id))
+    :lower(id) => both(() => @fast.lower(id), () => @plain.lower(id))
+    :put_below(id, sibling) =>
+      both(() => @fast.put_below(id, sibling), () => @plain.put_below(id, sibling))
+    :draw(id, part) =>
+      both(() => @fast.damage_window(id, part), () => @plain.damage_window(id, part))
+    :draw_desktop(rect) => both(() => @fast.damage_desktop(rect), () => @plain.damage_desktop(rect))
+    :reset(bounds) => both(() => @fast.reset(bounds), () => @plain.reset(bounds))
+    :frame => expect @fast.take_frame() == @plain.take_frame()
+  }
+}
+
+fn both(fast: fn() fails repaint.Problem, slow: fn() fails repaint.Problem) {
+  expect problem_of(fast) == problem_of(slow)
+}
+
+fn problem_of(call: fn() fails repaint.Problem) -> repaint.Problem? {
+  call() catch problem { return problem }
+  none
+}
+
+const plane = ltrb(i32.min_value(), i32.min_value(), i32.max_value(), i32.max_value())
+
+test "any calls give the same answers" (calls: List<Call>, limit: u8) {
+  var pair = Pair.new(plane, Int(limit) + 1)
+  pair.make(:frame)
+  for call in calls { pair.make(call) }
+  pair.make(:frame)
+}
+
+// Chooses rectangles on a grid of `size` by `size` cells, whose corner is at `origin` on both axes.
+// With few cells, edges often meet.
+type World { rng: random.Rng, origin: Int, size: Int, cell: Int }
+
+fn World.bounds(self) -> Rect { @cells(0, 0, @size, @size) }
+
+// The part of it that's past the end of the plane is left out.
+fn World.cells(self, x: Int, y: Int, width: Int, height: Int) -> Rect {
+  ltrb(@edge(x), @edge(y), @edge(x + width), @edge(y + height))
+}
+
+fn World.edge(self, cells: Int) -> i32 {
+  i32((@origin + cells * @cell).clamp(i32.min_value(), i32.max_value()))
+}
+
+fn World.any_rect(edit self, max_width: Int, max_height: Int) -> Rect {
+  (x, y) = (@rng.below(@size + 2) - 2, @rng.below(@size + 2) - 2)
+  (width, height) = (1 + @rng.below(max_width), 1 + @rng.below(max_height))
+  @cells(x, y, width, height)
+}
+
+// Returns a world of specks, letters, slivers or icons, or one that fills the plane.
+fn any_world(seed: u64) -> World {
+  var rng = random.new(seed)
+  (origin, size, cell) = rng.choice([
+    (0, 2000, 1),
+    (-37, 90, 1),
+    (3, 60, 16),
+    (-500, 24, 7),
+    (Int(i32.min_value()), 64, 1 << 26),
+  ]) else panic("the list isn't empty")
+  World { rng, origin, size, cell }
+}
+
+fn World.any_calls(edit self, windows: Int) -> List<Call> {
+  id = u64(@rng.below(windows))
+  large = @any_rect(@size / 2, @size / 2)
+  match @rng.below(12) {
+    0 => [:close(id), :open(id, large, @rng.below(4) > 0)]
+    1 => [:place(id, large)]
+    2 => [:set_opaque(id, @rng.below(2) > 0)]
+    3 => [:raise(id)]
+    4 => [:lower(id)]
+    5 => [:put_below(id, u64(@rng.below(windows)))]
+    6 => [:draw(id, plane), :place(id, large), :place(id, @any_rect(@size, @size))]
+    7 => [:draw_desktop(large)]
+    8 => List.filled_by(@rng.below(40), _ => :draw(id, @any_rect(4, 2)))
+    9 => List.filled_by(@rng.below(40), _ => :draw_desktop(@any_rect(2, @size / 2)))
+    10 => List.filled_by(@rng.below(40), _ => :draw_desktop(@any_rect(@size / 2, 2)))
+    else => List.filled_by(@rng.below(200), _ => :draw_desktop(@any_rect(2, 2)))
+  }
+}
+
+test "crowded screens give the same frames, at any limit" (seed: u64) {
+  var world = any_world(seed)
+  max_rects = [1, 2, 5, 16, 40, default_max_rects, 1000][world.rng.below(7)]
+  windows = [1, 4, 12, 30, 90][world.rng.below(5)]
+  window_size = world.size / [2, 4, 12][world.rng.below(3)]
+  var pair = Pair.new(world.bounds(), max_rects)
+  for id in 0..windows {
+    pair.make(:open(u64(id), world.any_rect(window_size, window_size), world.rng.below(4) > 0))
+  }
+
+  for _ in 0..6 {
+    pair.make(:frame)
+    for _ in 0..world.rng.below(8) {
+      for call in world.any_calls(windows) { pair.make(call) }
+    }
+  }
+
+  pair.make(:frame)
+}
+
+test "letters in reading order give the same frames" (seed: u64) {
+  var world = World { rng: random.new(seed), origin: Int(seed % 64) - 32, size: 48, cell: 16 }
+  var pair = Pair.new(world.bounds(), [8, 32, default_max_rects][world.rng.below(3)])
+  pair.make(:open(1, world.any_rect(20, 20), true))
+  pair.make(:frame)
+  one_in = 1 + world.rng.below(12)
+  for at in 0..world.size * world.size / 2 {
+    if world.rng.below(one_in) > 0 { continue }
+    pair.make(:draw_desktop(world.cells(at % world.size, at / world.size * 2, 1, 2)))
+  }
+
+  pair.make(:frame)
+}
