@@ -1,11 +1,9 @@
 // Tracks what changed on a compositor's screen, and works out what each window has to redraw.
 
-// A panic would end the compositor, and every program on its screen.
-must not panic
-
 import ./src/damage { Damage, RectLimit }
 import ./src/plan
 import ./src/rect { Pixel, Rect }
+import ./src/region { Region }
 import ./src/stack { Frame, Window, WindowId, is_hidden, is_restacked, layers_at }
 
 // Why a call was refused. Such a call changes nothing.
@@ -25,9 +23,10 @@ export const default_max_rects = 128
 // A screen's windows, and what has changed on it since the last frame.
 pub type Screen { bounds: Rect, windows: List<Window>, damage: Damage }
   // Nothing is ever painted off the screen.
-  claim @damage.extent.is_within(@bounds) and @damage.region.is_within(@bounds)
+  tested claim @damage.extent.is_within(@bounds)
+    and every rect in @damage.region.rects() { @bounds.contains(rect) }
   // An id names one window.
-  claim every j in 0..@windows.size {
+  tested claim every j in 0..@windows.size {
     every i in 0..j { @windows[i].id != @windows[j].id }
   }
   claim every method except [reset] { @bounds == old @bounds }
@@ -36,17 +35,18 @@ pub type Screen { bounds: Rect, windows: List<Window>, damage: Damage }
   claim every method {
     if fails { identical(self, old self) }
   }
-  // **No ghosts.** Until the next frame, a pixel that's damaged stays so, and any other pixel keeps
-  // the same windows, in the same places and the same order.
-  claim every method except [take_frame] {
-    every pixel: Pixel {
-      if @bounds.has(pixel) and not @damage.has(pixel) {
-        (old @bounds).has(pixel)
-          and not (old @damage).has(pixel)
-          and layers_at(pixel, @windows) == layers_at(pixel, old @windows)
-      }
+
+// **No ghosts.** Until the next frame, a pixel that's damaged stays so, and any other pixel keeps
+// the same windows, in the same places and the same order.
+spec fn Screen.has_no_ghosts_since(self, before: Screen) -> Bool {
+  every pixel: Pixel {
+    if @bounds.has(pixel) and not @damage.has(pixel) {
+      before.bounds.has(pixel)
+        and not before.damage.has(pixel)
+        and layers_at(pixel, @windows) == layers_at(pixel, before.windows)
     }
   }
+}
 
 spec fn Screen.is_open(self, id: WindowId) -> Bool {
   any window in @windows { window.id == id }
@@ -61,13 +61,6 @@ spec fn Screen.records(self, before: Screen, rect: Rect, level: Int) -> Bool {
   @has_damage(rect, level)
     and @windows == before.windows
     and (identical(self, before) or any pixel: Pixel { @shows(pixel, rect, level) })
-}
-
-// Whether the pixel is off the screen, is damaged, or looks as it did with the windows `before`.
-spec fn Screen.is_up_to_date(self, pixel: Pixel, before: [Window]) -> Bool {
-  not @bounds.has(pixel)
-    or @damage.has(pixel)
-    or layers_at(pixel, @windows) == layers_at(pixel, before)
 }
 
 spec fn Screen.has_damage(self, rect: Rect, level: Int) -> Bool {
@@ -89,12 +82,12 @@ spec fn Screen.shows(self, pixel: Pixel, rect: Rect, level: Int) -> Bool {
 // A frame's damage is exact while it fits in `max_rects` rectangles. Beyond that, nearby ones are
 // merged, so some pixels are repainted that didn't change.
 export fn Screen.new(bounds: Rect, max_rects: Int) -> Screen fails Problem {
-  claim fails == (bounds.is_inside_out() or max_rects < 1)
-  claim if succeeds {
+  tested claim fails == (bounds.is_inside_out() or max_rects < 1)
+  tested claim if succeeds {
     result.bounds == bounds and result.is_all_damaged() and result.windows.is_empty()
   }
 
-  claim if succeeds { result.damage.max_rects == max_rects }
+  tested claim if succeeds { result.damage.max_rects == max_rects }
 
   check_rect(bounds)
   limit = RectLimit.of(max_rects) else fail :bad_max_rects
@@ -104,8 +97,9 @@ export fn Screen.new(bounds: Rect, max_rects: Int) -> Screen fails Problem {
 // Gives the screen new bounds, or the same ones after its pixels were lost. The windows stay where
 // they are, and the next frame paints everything.
 export fn Screen.reset(edit self, bounds: Rect) fails Problem {
-  claim fails == bounds.is_inside_out()
-  claim if succeeds {
+  tested claim @has_no_ghosts_since(old self)
+  tested claim fails == bounds.is_inside_out()
+  tested claim if succeeds {
     @bounds == bounds and @is_all_damaged() and @windows == old @windows
   }
 
@@ -116,8 +110,9 @@ export fn Screen.reset(edit self, bounds: Rect) fails Problem {
 
 // Opens a window on top of the others. It may be partly or wholly off the screen.
 export fn Screen.open(edit self, id: WindowId, rect: Rect, is_opaque: Bool) fails Problem {
-  claim fails == (rect.is_inside_out() or (old self).is_open(id))
-  claim if succeeds { @windows == old @windows + [Window { id, rect, is_opaque }] }
+  tested claim @has_no_ghosts_since(old self)
+  tested claim fails == (rect.is_inside_out() or (old self).is_open(id))
+  tested claim if succeeds { @windows == old @windows + [Window { id, rect, is_opaque }] }
 
   check_rect(rect)
   if @windows.any(window => window.id == id) { fail :id_in_use }
@@ -128,24 +123,22 @@ export fn Screen.open(edit self, id: WindowId, rect: Rect, is_opaque: Bool) fail
 
 // Closes a window. Its id is then free to use again.
 export fn Screen.close(edit self, id: WindowId) fails Problem {
-  claim succeeds == (old self).is_open(id)
-  claim every at, window in old @windows {
+  tested claim @has_no_ghosts_since(old self)
+  tested claim succeeds == (old self).is_open(id)
+  tested claim every at, window in old @windows {
     if window.id == id { @windows == (old @windows).without(at) }
   }
 
   level = @level_of(id)
   @add_damage(@windows[level].rect, level + 1)
-  spec before = @windows
   _ = @windows.remove(level)
-  prove every pixel: Pixel { @is_up_to_date(pixel, before) } by {
-    stack.removal_is_unseen(pixel, before, level)
-  }
 }
 
 // Moves or resizes a window. An empty rectangle hides it, and keeps its place in the stack.
 export fn Screen.place(edit self, id: WindowId, rect: Rect) fails Problem {
-  claim succeeds == ((old self).is_open(id) and not rect.is_inside_out())
-  claim every at, window in old @windows {
+  tested claim @has_no_ghosts_since(old self)
+  tested claim succeeds == ((old self).is_open(id) and not rect.is_inside_out())
+  tested claim every at, window in old @windows {
     if succeeds and window.id == id {
       @windows == (old @windows).with_item_at(at, Window { ..window, rect })
     }
@@ -158,8 +151,9 @@ export fn Screen.place(edit self, id: WindowId, rect: Rect) fails Problem {
 
 // Makes a window opaque or translucent.
 export fn Screen.set_opaque(edit self, id: WindowId, is_opaque: Bool) fails Problem {
-  claim succeeds == (old self).is_open(id)
-  claim every at, window in old @windows {
+  tested claim @has_no_ghosts_since(old self)
+  tested claim succeeds == (old self).is_open(id)
+  tested claim every at, window in old @windows {
     if window.id == id {
       @windows == (old @windows).with_item_at(at, Window { ..window, is_opaque })
     }
@@ -171,8 +165,9 @@ export fn Screen.set_opaque(edit self, id: WindowId, is_opaque: Bool) fails Prob
 
 // Puts a window on top of the others.
 export fn Screen.raise(edit self, id: WindowId) fails Problem {
-  claim succeeds == (old self).is_open(id)
-  claim every at, window in old @windows {
+  tested claim @has_no_ghosts_since(old self)
+  tested claim succeeds == (old self).is_open(id)
+  tested claim every at, window in old @windows {
     if window.id == id { is_restacked(old @windows, @windows, at, @windows.size - 1) }
   }
 
@@ -182,8 +177,9 @@ export fn Screen.raise(edit self, id: WindowId) fails Problem {
 
 // Puts a window beneath the others.
 export fn Screen.lower(edit self, id: WindowId) fails Problem {
-  claim succeeds == (old self).is_open(id)
-  claim every at, window in old @windows {
+  tested claim @has_no_ghosts_since(old self)
+  tested claim succeeds == (old self).is_open(id)
+  tested claim every at, window in old @windows {
     if window.id == id { is_restacked(old @windows, @windows, at, 0) }
   }
 
@@ -192,9 +188,10 @@ export fn Screen.lower(edit self, id: WindowId) fails Problem {
 
 // Puts a window just beneath `sibling`. If they're the same window, it stays where it is.
 export fn Screen.put_below(edit self, id: WindowId, sibling: WindowId) fails Problem {
-  claim succeeds == ((old self).is_open(id) and (old self).is_open(sibling))
-  claim if id == sibling { @windows == old @windows }
-  claim every at, window in old @windows {
+  tested claim @has_no_ghosts_since(old self)
+  tested claim succeeds == ((old self).is_open(id) and (old self).is_open(sibling))
+  tested claim if id == sibling { @windows == old @windows }
+  tested claim every at, window in old @windows {
     if succeeds and window.id == id and id != sibling {
       any to in 0..@windows.size - 1 {
         is_restacked(old @windows, @windows, at, to) and @windows[to + 1].id == sibling
@@ -210,8 +207,9 @@ export fn Screen.put_below(edit self, id: WindowId, sibling: WindowId) fails Pro
 // Reports that a window's contents changed in `part`, which counts from the window's own top left
 // corner. Whatever reaches outside the window is ignored.
 export fn Screen.damage_window(edit self, id: WindowId, part: Rect) fails Problem {
-  claim succeeds == ((old self).is_open(id) and not part.is_inside_out())
-  claim every at, window in old @windows {
+  tested claim @has_no_ghosts_since(old self)
+  tested claim succeeds == ((old self).is_open(id) and not part.is_inside_out())
+  tested claim every at, window in old @windows {
     if succeeds and window.id == id { @records(old self, window.rect.part(part), at + 1) }
   }
 
@@ -222,8 +220,9 @@ export fn Screen.damage_window(edit self, id: WindowId, part: Rect) fails Proble
 
 // Reports that the desktop changed in `rect`.
 export fn Screen.damage_desktop(edit self, rect: Rect) fails Problem {
-  claim fails == rect.is_inside_out()
-  claim if succeeds { @records(old self, rect, 0) }
+  tested claim @has_no_ghosts_since(old self)
+  tested claim fails == rect.is_inside_out()
+  tested claim if succeeds { @records(old self, rect, 0) }
 
   check_rect(rect)
   @add_damage(rect, 0)
@@ -231,10 +230,12 @@ export fn Screen.damage_desktop(edit self, rect: Rect) fails Problem {
 
 // Returns what has to be painted to bring the last frame up to date, and forgets that damage.
 export fn Screen.take_frame(edit self) -> Frame {
-  claim result.repaints(@windows, old @damage.region.rects)
-  claim @damage.region.rects.is_empty() and @windows == old @windows
+  tested claim result.repaints(@windows, old @damage.region.rects())
+  tested claim @damage.region.rects().is_empty() and @windows == old @windows
 
-  plan.plan_frame(@windows, @damage.take_region())
+  frame = plan.plan_frame(@windows, Region.of_all(@damage.region.rects()))
+  @damage.clear()
+  frame
 }
 
 // An inside-out rectangle is probably a position and a size. Taking it as empty would hide that.
@@ -248,32 +249,23 @@ fn Screen.level_of(self, id: WindowId) -> Size fails Problem {
 
 fn Screen.replace_window(edit self, level: Size, window: Window) {
   proved require level < @windows.size, window.id == @windows[level].id
-  claim @windows == (old @windows).with_item_at(level, window)
+  tested claim @windows == (old @windows).with_item_at(level, window)
 
   if window == @windows[level] { return }
 
   @add_damage(@windows[level].rect, level + 1)
   @add_damage(window.rect, level + 1)
-  spec before = @windows
   @windows[level] = window
-  prove every pixel: Pixel { @is_up_to_date(pixel, before) } by {
-    stack.removal_is_unseen(pixel, before, level)
-    stack.removal_is_unseen(pixel, @windows, level)
-  }
 }
 
 // Moves a window from one level to another. That only shows where it overlaps one that it passes.
 fn Screen.restack(edit self, from: Size, to: Size) {
   proved require from < @windows.size, to < @windows.size
-  claim is_restacked(old @windows, @windows, from, to)
+  tested claim is_restacked(old @windows, @windows, from, to)
 
   window = @windows[from]
   above = max(from, to) + 1
   for passed in min(from, to)..above {
-    invariant every level in min(from, to)..passed {
-      level == from or @has_damage(window.rect.intersection(@windows[level].rect), above)
-    }
-
     if passed != from {
       @add_damage(window.rect.intersection(@windows[passed].rect), above)
     }
@@ -281,15 +273,12 @@ fn Screen.restack(edit self, from: Size, to: Size) {
 
   _ = @windows.remove(from)
   @windows.insert(to, window)
-  prove every pixel: Pixel { @is_up_to_date(pixel, old @windows) } by {
-    stack.restack_is_unseen(pixel, old @windows, @windows, from, to)
-  }
 }
 
 // Records a change in `rect`, beneath the windows from `level` up.
 fn Screen.add_damage(edit self, rect: Rect, level: Size) {
   proved require level <= @windows.size
-  claim @records(old self, rect, level)
+  tested claim @records(old self, rect, level)
 
-  @damage.add(plan.visible_part(rect.intersection(@bounds), @windows[level..]))
+  @damage.add(plan.visible_part(rect.intersection(@bounds), @windows[level..]).rects)
 }

@@ -30,6 +30,12 @@ pub fn Pool.new(room: Size) -> Pool {
 
 pub fn Pool.edges_of(self, row: Row) -> [i32] { @edges[row.start..row.start + row.size] }
 
+pub spec fn Pool.has(self, row: Row) -> Bool {
+  row.size % 2 == 0
+    and row.start + row.size <= @used <= @edges.size - lane_count
+    and every at in row.start + 1..row.start + row.size { @edges[at - 1] < @edges[at] }
+}
+
 pub fn Pool.clear(edit self) { @used = 0 }
 
 // Makes room for a row of up to `size` edges.
@@ -114,4 +120,52 @@ pub inline fn Pool.are_alike(self, a: Row, b: Row) -> Bool {
 
 pub inline fn Pool.are_same(self, a: Row, b: Row) -> Bool {
   @are_alike(a, b) and (a.size <= lane_count or @edges_of(a) == @edges_of(b))
+}
+
+// Returns the columns that are in either row.
+pub inline fn Pool.union(edit self, a: Row, b: Row) -> Row {
+  if (a.size == 0) | (b.size == 0) {
+    return if a.size == 0 { b } else { a }
+  }
+
+  @reserve(a.size + b.size)
+  edit edges = @edges[..]
+  var in_a = a.start, in_b = b.start, last = @used
+  (a_end, b_end) = (a.start + a.size, b.start + b.size)
+  var right = min(edges[in_a], edges[in_b])
+  edges[last] = right
+  for _ in 0..(a.size + b.size) / 2 {
+    is_from_a = (in_b == b_end) | ((in_a < a_end) & (edges[in_a] <= edges[in_b]))
+    next = if is_from_a { in_a } else { in_b }
+    in_a += 2 * Int(is_from_a)
+    in_b += 2 * Int(not is_from_a)
+
+    // These two edges are overwritten, unless there's a gap between them.
+    edges[last + 1] = right
+    edges[last + 2] = edges[next]
+    last += 2 * Int(edges[next] > right)
+    right = max(right, edges[next + 1])
+  }
+
+  edges[last + 1] = right
+  @finish_row(last + 2 - @used)
+}
+
+// Returns the row with each gap filled that's no wider than `max_gap`.
+pub inline fn Pool.fill_gaps(edit self, row: Row, max_gap: Int) -> Row {
+  if row.size <= 2 { return row }
+
+  @reserve(row.size)
+  edit edges = @edges[..]
+  var last = @used
+  edges[last] = edges[row.start]
+  for gap in 0..row.size / 2 - 1 {
+    (start, end) = (edges[row.start + 2 * gap + 1], edges[row.start + 2 * gap + 2])
+    edges[last + 1] = start
+    edges[last + 2] = end
+    last += 2 * Int(Int(end) - start > max_gap)
+  }
+
+  edges[last + 1] = edges[row.start + row.size - 1]
+  @finish_row(last + 2 - @used)
 }

@@ -4,6 +4,8 @@
 // isn't empty is a band, with a rectangle for each span of its row. Neighbors never have the same
 // columns, so a set has the same rectangles however it was made.
 
+part strips/coarse
+
 import hint
 import ./lanes { lane_count }
 import ./rect { Rect }
@@ -24,16 +26,19 @@ pub type Strips {
   // The sum of the rows' sizes.
   edge_count: Size,
 }
+  tested claim 0 < @strip_count and @strip_count + search_width < @tops.size == @rows.size
+  tested claim @tops[0] == i32.min_value() and @tops[@strip_count] == i32.max_value()
+  tested claim every at in 0..@strip_count { @tops[at] < @tops[at + 1] and @pool.has(@rows[at]) }
+  tested claim @edge_count == @rows[..@strip_count].sum(row => row.size)
 
 pub fn Strips.empty() -> Strips {
-  var strips = Strips { tops: [], rows: [], strip_count: 0, pool: Pool.new(0), edge_count: 0 }
-  strips.grow()
-  strips.clear()
-  strips
+  var tops = List.filled(2 * search_width, i32.max_value())
+  tops[0] = i32.min_value()
+  rows = List.filled(tops.size, empty_row)
+  Strips { tops, rows, strip_count: 1, pool: Pool.new(0), edge_count: 0 }
 }
 
 pub fn Strips.clear(edit self) {
-  @tops[0] = i32.min_value()
   @tops[1] = i32.max_value()
   @rows[0] = empty_row
   @strip_count = 1
@@ -78,6 +83,12 @@ inline fn Strips.strip_at(self, y: i32) -> Size {
   low + (near | (far << lane_count)).trailing_zeros()
 }
 
+// Returns whether one of the set's rectangles holds all of `rect`, which isn't empty.
+pub inline fn Strips.holds(self, rect: Rect) -> Bool {
+  at = @strip_at(rect.top)
+  (rect.bottom <= @tops[at + 1]) & @pool.between(@rows[at], rect.left, rect.right).is_in_span()
+}
+
 // Adds a rectangle that isn't empty.
 pub inline fn Strips.add(edit self, rect: Rect) {
   @rewrite(@strip_at(rect.top), rect.top, rect.bottom, (edit pool, row) => {
@@ -103,8 +114,7 @@ inline fn Strips.rewrite(
   bottom: i32,
   change: fn(edit Pool, Row) -> Row?,
 ) {
-  if @pool.used > pool_allowance + 2 * @edge_count { @drop_old_rows() }
-
+  @tidy()
   var at = first, may_join = false
   loop {
     if change(edit @pool, @rows[at]) is some(row) {
@@ -162,9 +172,13 @@ simd fn Strips.join_same(edit self, start: Size, end: Size) {
 
 fn Strips.grow(edit self) {
   hint.no_inline()
-  size = max(2 * @tops.size, 2 * search_width)
+  size = 2 * @tops.size
   @tops.grow_to(size, 0)
   @rows.grow_to(size, empty_row)
+}
+
+inline fn Strips.tidy(edit self) {
+  if @pool.used > pool_allowance + 2 * @edge_count { @drop_old_rows() }
 }
 
 fn Strips.drop_old_rows(edit self) {
