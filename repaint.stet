@@ -3,8 +3,8 @@
 import ./src/damage { Damage, RectLimit }
 import ./src/plan
 import ./src/rect { Pixel, Rect }
-import ./src/region { Region }
 import ./src/stack { Frame, Window, WindowId, is_hidden, is_restacked, layers_at }
+import ./src/strips { Strips }
 
 // Why a call was refused. Such a call changes nothing.
 pub type Problem =
@@ -21,7 +21,7 @@ pub type Problem =
 export const default_max_rects = 128
 
 // A screen's windows, and what has changed on it since the last frame.
-pub type Screen { bounds: Rect, windows: List<Window>, damage: Damage }
+pub type Screen { bounds: Rect, windows: List<Window>, damage: Damage, scratch: Strips }
   // Nothing is ever painted off the screen.
   tested claim @damage.extent.is_within(@bounds)
     and every rect in @damage.region.rects() { @bounds.contains(rect) }
@@ -60,7 +60,7 @@ spec fn Screen.is_all_damaged(self) -> Bool {
 spec fn Screen.records(self, before: Screen, rect: Rect, level: Int) -> Bool {
   @has_damage(rect, level)
     and @windows == before.windows
-    and (identical(self, before) or any pixel: Pixel { @shows(pixel, rect, level) })
+    and (identical(@damage, before.damage) or any pixel: Pixel { @shows(pixel, rect, level) })
 }
 
 spec fn Screen.has_damage(self, rect: Rect, level: Int) -> Bool {
@@ -91,7 +91,7 @@ export fn Screen.new(bounds: Rect, max_rects: Int) -> Screen fails Problem {
 
   check_rect(bounds)
   limit = RectLimit.of(max_rects) else fail :bad_max_rects
-  Screen { bounds, windows: [], damage: Damage.new(bounds, limit) }
+  Screen { bounds, windows: [], damage: Damage.new(bounds, limit), scratch: Strips.empty() }
 }
 
 // Gives the screen new bounds, or the same ones after its pixels were lost. The windows stay where
@@ -233,9 +233,7 @@ export fn Screen.take_frame(edit self) -> Frame {
   tested claim result.repaints(@windows, old @damage.region.rects())
   tested claim @damage.region.rects().is_empty() and @windows == old @windows
 
-  frame = plan.plan_frame(@windows, Region.of_all(@damage.region.rects()))
-  @damage.clear()
-  frame
+  @damage.take_frame(@windows)
 }
 
 // An inside-out rectangle is probably a position and a size. Taking it as empty would hide that.
@@ -280,5 +278,5 @@ fn Screen.add_damage(edit self, rect: Rect, level: Size) {
   proved require level <= @windows.size
   tested claim @records(old self, rect, level)
 
-  @damage.add(plan.visible_part(rect.intersection(@bounds), @windows[level..]).rects)
+  @damage.add(plan.visible_part(rect.intersection(@bounds), @windows[level..], edit @scratch))
 }

@@ -6,7 +6,9 @@
 // width, which a grid of tiles or one bounding box wouldn't allow.
 
 import hint
+import ./plan
 import ./rect { Pixel, Rect, covers }
+import ./stack { Frame, Window }
 import ./strips { Strips }
 
 pub type RectLimit = Int where it >= 1
@@ -66,11 +68,13 @@ pub simd fn Damage.add(edit self, changed: [Rect]) {
   }
 }
 
-// Begins again with no damage.
-pub fn Damage.clear(edit self) {
+// Returns what the windows have to redraw, and begins again with no damage.
+pub fn Damage.take_frame(edit self, windows: [Window]) -> Frame {
+  frame = plan.plan_frame(windows, edit @region, @extent)
   @region.clear()
   @extent = Rect.empty()
   @line_height = 1
+  frame
 }
 
 // Stretches a rectangle to the top and bottom of the lines that it touches, within the extent.

@@ -1,41 +1,47 @@
 // Works out what shows in a stack of windows, and what each has to redraw.
 
-import ./rect { Pixel, Rect }
-import ./region { Region }
+import ./rect { Pixel, Rect, covers }
 import ./stack { Frame, Redraw, Window, is_hidden }
+import ./strips { Strips }
 
-// Returns the pixels of `rect` that no opaque window in `above` hides.
-pub fn visible_part(rect: Rect, above: [Window]) -> Region {
-  claim every pixel: Pixel {
-    result.has(pixel) == (rect.has(pixel) and not is_hidden(pixel, above))
+// Returns the pixels of `rect` that no opaque window in `above` hides, as a banded set.
+pub simd fn visible_part(rect: Rect, above: [Window], edit scratch: Strips) -> List<Rect> {
+  tested claim every pixel: Pixel {
+    covers(result, pixel) == (rect.has(pixel) and not is_hidden(pixel, above))
   }
 
-  var visible = Region.of(rect)
+  if rect.is_empty() { return [] }
+
+  scratch.clear()
+  scratch.add(rect)
   for window in above {
-    if visible.rects.is_empty() { break }
-    if window.is_opaque { visible.subtract(window.rect) }
+    if window.is_opaque and window.rect.overlaps(rect) { scratch.subtract(window.rect) }
+    if scratch.is_empty() { break }
   }
 
-  visible
+  scratch.rects()
 }
 
 // Gives each damaged pixel to the windows over it, from the top down to the first that's opaque.
-pub fn plan_frame(windows: [Window], take damaged: Region) -> Frame {
-  claim result.repaints(windows, old damaged.rects)
-
-  var redraws = windows.map(window => Redraw { id: window.id, rects: [] })
-  for level, window in reverse windows {
-    invariant every at in level..windows.size {
-      redraws[at].repaints(windows, at, old damaged.rects)
-    }
-
-    invariant every pixel: Pixel {
-      damaged.has(pixel) == ((old damaged).has(pixel) and not is_hidden(pixel, windows[level..]))
-    }
-
-    redraws[level].rects = damaged.inside(window.rect).rects
-    if window.is_opaque { damaged.subtract(window.rect) }
+// `extent` is a box around the damage, which is used up.
+pub simd fn plan_frame(windows: [Window], edit damaged: Strips, extent: Rect) -> Frame {
+  tested claim if every rect in (old damaged).rects() { extent.contains(rect) } {
+    result.repaints(windows, (old damaged).rects())
   }
 
-  Frame { desktop: damaged.rects, windows: redraws }
+  var redraws = windows.map(window => Redraw { id: window.id, rects: [] })
+  var found = List<Rect>()
+  for level, window in reverse windows {
+    rect = window.rect.intersection(extent)
+    if rect.is_empty() { continue }
+
+    damaged.list_inside(rect, edit found)
+    if found.is_empty() { continue }
+
+    redraws[level].rects = copy found
+    if window.is_opaque { damaged.subtract(rect) }
+    if damaged.is_empty() { break }
+  }
+
+  Frame { desktop: damaged.rects(), windows: redraws }
 }

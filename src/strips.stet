@@ -69,6 +69,48 @@ pub fn Strips.rects(self) -> List<Rect> {
   rects
 }
 
+// Fills `found` with the pixels that are inside `rect`, which isn't empty, as a banded set.
+pub inline fn Strips.list_inside(self, rect: Rect, edit found: List<Rect>) {
+  found.clear()
+  var at = @strip_at(rect.top), last_band: Size = 0
+  loop {
+    row = @rows[at]
+    stretch = @pool.between(row, rect.left, rect.right)
+    if not stretch.is_in_gap() {
+      (top, bottom) = (max(@tops[at], rect.top), min(@tops[at + 1], rect.bottom))
+      band = found.size
+      edges = @pool.edges_of(row)
+      for span in stretch.from / 2..(stretch.to + 1) / 2 {
+        (left, right) = (max(edges[2 * span], rect.left), min(edges[2 * span + 1], rect.right))
+        found.push(Rect { left, top, right, bottom })
+      }
+
+      if is_continued_by(found[last_band..band], found[band..]) {
+        found.truncate(band)
+        for edit above in found[last_band..] { above.bottom = bottom }
+      } else {
+        last_band = band
+      }
+    }
+
+    at += 1
+    if @tops[at] >= rect.bottom { return }
+  }
+}
+
+// Returns whether `lower` begins where `upper` ends, and has the same columns.
+inline fn is_continued_by(upper: [Rect], lower: [Rect]) -> Bool {
+  if upper.size != lower.size { return false }
+  for at, above in upper {
+    below = lower[at]
+    if (above.bottom != below.top) | (above.left != below.left) | (above.right != below.right) {
+      return false
+    }
+  }
+
+  true
+}
+
 // Returns the strip that holds `y`, which can't be the greatest i32.
 inline fn Strips.strip_at(self, y: i32) -> Size {
   var low: Size = 0, count = @strip_count

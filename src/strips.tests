@@ -11,6 +11,12 @@ fn union_of(rects: [Rect]) -> Strips {
   strips
 }
 
+fn Strips.inside(self, rect: Rect) -> List<Rect> {
+  var found = List<Rect>()
+  if not rect.is_empty() { @list_inside(rect, edit found) }
+  found
+}
+
 fn Strips.outside(self, rect: Rect) -> Strips {
   var rest = copy self
   if not rect.is_empty() { rest.subtract(rect) }
@@ -42,10 +48,12 @@ test "a set can reach the ends of the plane" {
 test "each operation covers the right pixels, once" (all: List<Corners>, cut: Corners) {
   rects = all.map(corners => corners.rect())
   union = union_of(rects).rects()
+  inside = union_of(rects).inside(cut.rect())
   outside = union_of(rects).outside(cut.rect()).rects()
   for pixel in pixels() {
     is_in = times_covered(rects, pixel) > 0
     expect times_covered(union, pixel) == Int(is_in)
+    expect times_covered(inside, pixel) == Int(is_in and cut.rect().has(pixel))
     expect times_covered(outside, pixel) == Int(is_in and not cut.rect().has(pixel))
   }
 }
@@ -60,6 +68,7 @@ test "large sets have the plain version's rectangles" (seed: u64) {
   var rng = random.new(seed)
   (width, height) = rng.choice([(300, 6), (6, 300), (60, 60)]) else panic("the list isn't empty")
   var strips = Strips.empty(), region = Region.empty()
+  box = ltrb(2, 2, i32(width - 1), i32(height - 1))
   for _ in 0..200 {
     (x, y) = (i32(rng.below(width)), i32(rng.below(height)))
     reach = if rng.below(30) == 0 { 80 } else { 3 }
@@ -73,6 +82,7 @@ test "large sets have the plain version's rectangles" (seed: u64) {
     }
 
     expect strips.rects() == region.rects
+    expect strips.inside(box) == region.inside(box).rects
     expect strips.rect_count() == region.rects.size
   }
 }

@@ -1,4 +1,4 @@
-import ./grid { Corners, ltrb, pixels, times_covered }
+import /src/grid { Corners, ltrb, pixels, times_covered }
 
 fn union_of(rects: [Rect]) -> Region {
   var region = Region.empty()
