@@ -1,10 +1,11 @@
 // Tracks what changed on a compositor's screen, and works out what each window has to redraw.
 
+import hint
+import ./src/covers { Covers }
 import ./src/damage { Damage, RectLimit }
-import ./src/plan
+import ./src/holes
 import ./src/rect { Pixel, Rect }
 import ./src/stack { Frame, Window, WindowId, is_hidden, is_restacked, layers_at }
-import ./src/strips { Strips }
 
 // Why a call was refused. Such a call changes nothing.
 pub type Problem =
@@ -21,7 +22,15 @@ pub type Problem =
 export const default_max_rects = 128
 
 // A screen's windows, and what has changed on it since the last frame.
-pub type Screen { bounds: Rect, windows: List<Window>, damage: Damage, scratch: Strips }
+pub type Screen {
+  bounds: Rect,
+  windows: List<Window>,
+  covers: Covers = Covers.empty(),
+  damage: Damage,
+  // This is only kept to save allocating it for each change.
+  scratch: List<Rect> = [],
+}
+  tested claim @covers.are_of(@windows)
   // Nothing is ever painted off the screen.
   tested claim @damage.extent.is_within(@bounds)
     and every rect in @damage.region.rects() { @bounds.contains(rect) }
@@ -91,7 +100,7 @@ export fn Screen.new(bounds: Rect, max_rects: Int) -> Screen fails Problem {
 
   check_rect(bounds)
   limit = RectLimit.of(max_rects) else fail :bad_max_rects
-  Screen { bounds, windows: [], damage: Damage.new(bounds, limit), scratch: Strips.empty() }
+  Screen { bounds, windows: [], damage: Damage.new(bounds, limit) }
 }
 
 // Gives the screen new bounds, or the same ones after its pixels were lost. The windows stay where
@@ -119,6 +128,7 @@ export fn Screen.open(edit self, id: WindowId, rect: Rect, is_opaque: Bool) fail
 
   @add_damage(rect, @windows.size)
   @windows.push(Window { id, rect, is_opaque })
+  @covers.refresh(@windows, @windows.size - 1)
 }
 
 // Closes a window. Its id is then free to use again.
@@ -132,6 +142,7 @@ export fn Screen.close(edit self, id: WindowId) fails Problem {
   level = @level_of(id)
   @add_damage(@windows[level].rect, level + 1)
   _ = @windows.remove(level)
+  @covers.refresh(@windows, level)
 }
 
 // Moves or resizes a window. An empty rectangle hides it, and keeps its place in the stack.
@@ -253,7 +264,12 @@ fn Screen.replace_window(edit self, level: Size, window: Window) {
 
   @add_damage(@windows[level].rect, level + 1)
   @add_damage(window.rect, level + 1)
-  @windows[level] = window
+  before = replace(edit @windows[level], window)
+  if before.is_opaque != window.is_opaque {
+    @covers.refresh(@windows, level)
+  } else if window.is_opaque {
+    @covers.place(level, window.rect)
+  }
 }
 
 // Moves a window from one level to another. That only shows where it overlaps one that it passes.
@@ -271,12 +287,26 @@ fn Screen.restack(edit self, from: Size, to: Size) {
 
   _ = @windows.remove(from)
   @windows.insert(to, window)
+  @covers.refresh(@windows, min(from, to))
 }
 
 // Records a change in `rect`, beneath the windows from `level` up.
-fn Screen.add_damage(edit self, rect: Rect, level: Size) {
+simd fn Screen.add_damage(edit self, rect: Rect, level: Size) {
   proved require level <= @windows.size
   tested claim @records(old self, rect, level)
 
-  @damage.add(plan.visible_part(rect.intersection(@bounds), @windows[level..], edit @scratch))
+  on_screen = rect.intersection(@bounds)
+  if on_screen.is_empty() or @covers.any_holds(on_screen, level) { return }
+  if @covers.any_overlaps(on_screen, level) {
+    @add_visible_part(on_screen, level)
+  } else {
+    @damage.add_rect(on_screen)
+  }
+}
+
+simd fn Screen.add_visible_part(edit self, rect: Rect, level: Size) {
+  hint.no_inline()
+  @covers.list_over(rect, level, edit @scratch)
+  holes.invert(edit @scratch, rect)
+  @damage.add(@scratch)
 }

@@ -68,6 +68,18 @@ pub simd fn Damage.add(edit self, changed: [Rect]) {
   }
 }
 
+// Does what `add` would for a change that's one rectangle, as most are.
+pub simd fn Damage.add_rect(edit self, rect: Rect) {
+  hint.no_inline()
+  if @region.holds(rect) { return }
+
+  @extent = @extent.hull(rect)
+  @region.add(stretched(rect, @line_height, @extent))
+  if @region.rect_count() > @max_rects {
+    coarsen(edit @region, edit @line_height, @extent, @max_rects)
+  }
+}
+
 // Returns what the windows have to redraw, and begins again with no damage.
 pub fn Damage.take_frame(edit self, windows: [Window]) -> Frame {
   frame = plan.plan_frame(windows, edit @region, @extent)
