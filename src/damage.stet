@@ -29,6 +29,9 @@ pub type Damage {
   pub readonly extent: Rect,
   // This is 1 until the damage has to be coarser.
   line_height: LineHeight = 1,
+  // The line height at which the extent last grew taller. While it's still that, some rectangles
+  // may stop partway through a line. Otherwise, stretching one that's already damaged adds nothing.
+  ragged_height: Int = 0,
 }
   tested claim @region.rects().size <= @max_rects
   tested claim every rect in @region.rects() { @extent.contains(rect) }
@@ -58,10 +61,10 @@ pub simd fn Damage.add(edit self, changed: [Rect]) {
   tested claim if changed.is_empty() { identical(self, old self) }
   tested claim @max_rects == old @max_rects
 
-  // Once damage is coarse, most changes fall inside it.
-  if changed.all(rect => @region.holds(rect)) { return }
+  // Stretching could add to a change that's already damaged.
+  if @line_height > 1 and changed.all(rect => @region.holds(rect)) { return }
 
-  for rect in changed { @extent = @extent.hull(rect) }
+  for rect in changed { @extend_to(rect) }
   for rect in changed { @region.add(stretched(rect, @line_height, @extent)) }
   if @region.rect_count() > @max_rects {
     coarsen(edit @region, edit @line_height, @extent, @max_rects)
@@ -71,13 +74,22 @@ pub simd fn Damage.add(edit self, changed: [Rect]) {
 // Does what `add` would for a change that's one rectangle, as most are.
 pub simd fn Damage.add_rect(edit self, rect: Rect) {
   hint.no_inline()
-  if @region.holds(rect) { return }
+  if @ragged_height == @line_height and @region.holds(rect) { return }
 
-  @extent = @extent.hull(rect)
+  @extend_to(rect)
   @region.add(stretched(rect, @line_height, @extent))
   if @region.rect_count() > @max_rects {
     coarsen(edit @region, edit @line_height, @extent, @max_rects)
   }
+}
+
+inline fn Damage.extend_to(edit self, rect: Rect) {
+  if @extent.contains(rect) { return }
+  if @line_height > 1 and (rect.top < @extent.top or rect.bottom > @extent.bottom) {
+    @ragged_height = @line_height
+  }
+
+  @extent = @extent.hull(rect)
 }
 
 // Returns what the windows have to redraw, and begins again with no damage.
@@ -86,6 +98,7 @@ pub fn Damage.take_frame(edit self, windows: [Window]) -> Frame {
   @region.clear()
   @extent = Rect.empty()
   @line_height = 1
+  @ragged_height = 0
   frame
 }
 
@@ -98,9 +111,11 @@ fn stretched(rect: Rect, line_height: LineHeight, extent: Rect) -> Rect {
   }
 }
 
-// Grows `region` within `extent`, until it's well inside the limit.
+// Grows `region` within `extent`, until it's well inside the limit, unless joining it is enough.
 fn coarsen(edit region: Strips, edit line_height: LineHeight, extent: Rect, max_rects: RectLimit) {
   hint.no_inline()
+  region.join()
+  if region.rect_count() <= max_rects { return }
 
   // This leaves some room, or else each change that followed would set it off again.
   target = max_rects - max_rects / 4
@@ -112,5 +127,6 @@ fn coarsen(edit region: Strips, edit line_height: LineHeight, extent: Rect, max_
     region.fill_lines(line_height)
   }
 
+  region.clear()
   region.add(extent)
 }

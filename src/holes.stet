@@ -93,5 +93,6 @@ simd fn invert_in_strips(edit rects: List<Rect>, whole: Rect) {
     if rest.is_empty() { break }
   }
 
+  rest.join()
   rects = rest.rects()
 }

@@ -1,5 +1,7 @@
 // Works out what each window has to redraw.
 
+import cpu/simd512
+import ./bands { Bands }
 import ./rect { Rect }
 import ./stack { Frame, Redraw, Window }
 import ./strips { Strips }
@@ -11,19 +13,21 @@ pub simd fn plan_frame(windows: [Window], edit damaged: Strips, extent: Rect) ->
     result.repaints(windows, (old damaged).rects())
   }
 
+  simd512.enable()
   var redraws = windows.map(window => Redraw { id: window.id, rects: [] })
-  var found = List<Rect>()
+  damaged.join()
+  var outline = damaged.outline(extent), found = Bands.empty()
   for level, window in reverse windows {
     rect = window.rect.intersection(extent)
-    if rect.is_empty() { continue }
+    if (rect.left >= rect.right) | (rect.top >= rect.bottom) { continue }
 
-    damaged.list_inside(rect, edit found)
+    damaged.carve(edit outline, rect, window.is_opaque, edit found)
     if found.is_empty() { continue }
 
-    redraws[level].rects = copy found
-    if window.is_opaque { damaged.subtract(rect) }
-    if damaged.is_empty() { break }
+    redraws[level].rects = found.take_rects()
+    if damaged.is_empty() { return Frame { desktop: [], windows: redraws } }
   }
 
+  damaged.join()
   Frame { desktop: damaged.rects(), windows: redraws }
 }

@@ -6,120 +6,155 @@
 import hint
 import ./lanes { lane_count }
 
+// This is before and after each row, so that a search needn't look at the row's size.
+const fence = i32.max_value()
+
+// A pool always has this many spare edges, which is enough to edit a short row with whole vectors.
+const margin = 2 * lane_count + 4
+
 // Where a row's edges are in its pool.
 pub data Row { start: Size, size: Size }
 
-pub const empty_row = Row { start: 0, size: 0 }
+pub const empty_row = Row { start: 1, size: 0 }
+
+// A short row fits in a vector, with its fence.
+fn Row.is_short(self) -> Bool { @size < lane_count }
 
 // A row's edges from the index `from`, up to `to`. An odd index is inside a span of columns.
-pub data Stretch { from: Size, to: Size }
+pub data Stretch { from: Int, to: Int }
 
-pub fn Stretch.is_in_span(self) -> Bool { (@from == @to) & (@from % 2 == 1) }
+pub fn Stretch.is_in_span(self) -> Bool { (@from & 1) == 1 + @to - @from }
 
-pub fn Stretch.is_in_gap(self) -> Bool { (@from == @to) & (@from % 2 == 0) }
+pub fn Stretch.is_in_gap(self) -> Bool { (@from & -2) == @to }
 
 pub type Pool {
-  pub readonly edges: List<i32>,
+  edges: List<i32>,
   // The edges from here on are spare.
-  pub readonly used: Size,
+  pub readonly used: Size = empty_row.start + 1,
 }
 
-pub fn Pool.new(room: Size) -> Pool {
-  Pool { edges: List.filled(max(room, lane_count), 0), used: 0 }
-}
+pub fn Pool.new(room: Size) -> Pool { Pool { edges: List.filled(max(room, 2 * margin), fence) } }
+
+pub fn Pool.room(self) -> Size { @edges.size }
 
 pub fn Pool.edges_of(self, row: Row) -> [i32] { @edges[row.start..row.start + row.size] }
 
+// Returns the edges of the spans that a stretch is in or around.
+pub fn Pool.spans_at(self, row: Row, stretch: Stretch) -> [i32] {
+  @edges[row.start + (stretch.from & -2)..row.start + ((stretch.to + 1) & -2)]
+}
+
 pub spec fn Pool.has(self, row: Row) -> Bool {
   row.size % 2 == 0
-    and row.start + row.size <= @used <= @edges.size - lane_count
+    and 0 < row.start
+    and row.start + row.size < @used <= @edges.size - margin
+    and @edges[row.start - 1] == fence
+    and @edges[row.start + row.size] == fence
     and every at in row.start + 1..row.start + row.size { @edges[at - 1] < @edges[at] }
 }
 
-pub fn Pool.clear(edit self) { @used = 0 }
+pub fn Pool.clear(edit self) { @used = empty_row.start + 1 }
 
-// Makes room for a row of up to `size` edges.
+// Makes room for a row of up to `size` edges, and the margin after it.
 inline fn Pool.reserve(edit self, size: Size) {
-  if @used + size + lane_count > @edges.size { @grow(size) }
+  if @used + size + margin >= @edges.size {
+    hint.cold_path()
+    @grow(size)
+  }
 }
 
 fn Pool.grow(edit self, size: Size) {
   hint.no_inline()
-  @edges.grow_to(max(2 * @edges.size, @used + size + lane_count), 0)
+  @edges.grow_to(max(2 * @edges.size, @used + size + margin + 1), 0)
 }
 
+// Takes the next `size` edges as a row. Its fence has to follow them.
 inline fn Pool.finish_row(edit self, size: Size) -> Row {
   row = Row { start: @used, size }
-  @used += size
+  @used += size + 1
   row
 }
 
 // Copies in a row from another pool.
 pub inline fn Pool.adopt(edit self, other: Pool, row: Row) -> Row {
   @reserve(row.size)
-  @edges[@used..@used + row.size].copy_from(other.edges_of(row))
+  if row.is_short() {
+    lanes.store(edit @edges, @used, lanes.load(other.edges, row.start))
+  } else {
+    @edges[@used..=@used + row.size].copy_from(other.edges[row.start..=row.start + row.size])
+  }
+
   @finish_row(row.size)
 }
 
 // Returns the edges that are strictly between `left` and `right`.
 pub inline fn Pool.between(self, row: Row, left: i32, right: i32) -> Stretch {
-  @stretch(row, edge => edge <= left, edge => edge < right)
-}
+  if not row.is_short() {
+    hint.cold_path()
+    return between_in_long(@edges_of(row), left, right)
+  }
 
-// Counts the edges that pass each test.
-inline fn Pool.stretch(
-  self,
-  row: Row,
-  is_before: fn(i32) -> Bool,
-  is_before_end: fn(i32) -> Bool,
-) -> Stretch {
-  var from: Size = 0, to: Size = 0, done: Size = 0
-  loop {
-    own = lanes.first(row.size - done)
-    from += (lanes.passing(@edges, row.start + done, is_before) & own).count_ones()
-    to += (lanes.passing(@edges, row.start + done, is_before_end) & own).count_ones()
-    done += lane_count
-    if done >= row.size { return Stretch { from, to } }
+  edges = lanes.load(@edges, row.start)
+  Stretch {
+    from: lanes.first_where(lane => edges[lane] > left),
+    to: lanes.first_where(lane => edges[lane] >= right),
   }
 }
 
-// Returns the row with the columns from `left` to `right` added.
-pub inline fn Pool.add(edit self, row: Row, left: i32, right: i32) -> Row {
-  @splice(row, left, right, true)
+fn between_in_long(edges: [i32], left: i32, right: i32) -> Stretch {
+  hint.no_inline()
+  Stretch {
+    from: edges.partition_point(edge => edge <= left),
+    to: edges.partition_point(edge => edge < right),
+  }
 }
 
-// Returns the row without the columns from `left` to `right`.
-pub inline fn Pool.cut(edit self, row: Row, left: i32, right: i32) -> Row {
-  @splice(row, left, right, false)
-}
-
-// Returns the row with the columns from `left` to `right` all in, or all out.
-inline fn Pool.splice(edit self, row: Row, left: i32, right: i32, is_in: Bool) -> Row {
-  stretch = @stretch(row, edge => edge < left, edge => edge <= right)
+// Returns the row with the columns from `left` to `right` all in, or all out. `inner` is its edges
+// between those two.
+pub inline fn Pool.splice(
+  edit self,
+  row: Row,
+  inner: Stretch,
+  left: i32,
+  right: i32,
+  is_in: Bool,
+) -> Row {
   @reserve(row.size + 2)
   edit edges = @edges[..]
-  var end = @used
-  lanes.copy_roughly(edit edges, row.start, end, stretch.from)
-  end += stretch.from
+  from = inner.from - Int(edges[row.start + inner.from - 1] == left)
+  to = min(inner.to + Int(edges[row.start + inner.to] == right), row.size)
 
-  // Each edge is written whether or not it's needed, which saves a branch.
-  edges[end] = left
-  end += (stretch.from + Int(is_in)) % 2
-  edges[end] = right
-  end += (stretch.to + Int(is_in)) % 2
+  // Both edges are written whether or not they're needed, which saves a branch.
+  right_at = from + ((from + Int(is_in)) & 1)
+  rest_at = right_at + ((to + Int(is_in)) & 1)
+  if row.is_short() {
+    (head, rest) = (lanes.load(edges, row.start), lanes.load(edges, row.start + to))
+    edit new = edges[@used..@used + margin]
+    lanes.store(edit new, 0, head)
+    new[from] = left
+    new[right_at] = right
+    lanes.store(edit new, rest_at, rest)
+  } else {
+    hint.cold_path()
+    edges.copy_items(row.start, @used, from)
+    edges[@used + from] = left
+    edges[@used + right_at] = right
+    edges.copy_items(row.start + to, @used + rest_at, row.size + 1 - to)
+  }
 
-  rest = row.size - stretch.to
-  lanes.copy_roughly(edit edges, row.start + stretch.to, end, rest)
-  @finish_row(end + rest - @used)
-}
-
-// Returns true for rows that are the same, and for long ones that only begin the same.
-pub inline fn Pool.are_alike(self, a: Row, b: Row) -> Bool {
-  (a.size == b.size) & ((lanes.differing(@edges, a.start, b.start) & lanes.first(a.size)) == 0)
+  @finish_row(rest_at + row.size - to)
 }
 
 pub inline fn Pool.are_same(self, a: Row, b: Row) -> Bool {
-  @are_alike(a, b) and (a.size <= lane_count or @edges_of(a) == @edges_of(b))
+  (first, second) = (lanes.load(@edges, a.start), lanes.load(@edges, b.start))
+  matching = lanes.first_where(lane => first[lane] != second[lane])
+  if not a.is_short() {
+    hint.cold_path()
+    return matching == lane_count and @edges_of(a) == @edges_of(b)
+  }
+
+  // Their fences have to match too.
+  matching > a.size
 }
 
 // Returns the columns that are in either row.
@@ -130,42 +165,63 @@ pub inline fn Pool.union(edit self, a: Row, b: Row) -> Row {
 
   @reserve(a.size + b.size)
   edit edges = @edges[..]
-  var in_a = a.start, in_b = b.start, last = @used
-  (a_end, b_end) = (a.start + a.size, b.start + b.size)
+  var in_a: Int = a.start, in_b: Int = b.start, last: Int = @used
   var right = min(edges[in_a], edges[in_b])
   edges[last] = right
   for _ in 0..(a.size + b.size) / 2 {
-    is_from_a = (in_b == b_end) | ((in_a < a_end) & (edges[in_a] <= edges[in_b]))
-    next = if is_from_a { in_a } else { in_b }
-    in_a += 2 * Int(is_from_a)
-    in_b += 2 * Int(not is_from_a)
+    // A row that has run out is at its fence, which is right of any left edge.
+    next = if edges[in_a] <= edges[in_b] { in_a } else { in_b }
+    (in_a, in_b) = (next + 2, in_a + in_b - next)
 
     // These two edges are overwritten, unless there's a gap between them.
+    (next_left, next_right) = (edges[next], edges[next + 1])
     edges[last + 1] = right
-    edges[last + 2] = edges[next]
-    last += 2 * Int(edges[next] > right)
-    right = max(right, edges[next + 1])
+    edges[last + 2] = next_left
+    last += 2 * Int(next_left > right)
+    right = max(right, next_right)
   }
 
   edges[last + 1] = right
+  edges[last + 2] = fence
   @finish_row(last + 2 - @used)
 }
 
+// Writes the widths of the row's gaps at the start of `gaps`, and up to a vector of others.
+pub inline fn Pool.list_gaps(self, row: Row, edit gaps: [u32]) {
+  var done = 0
+  loop {
+    edges = lanes.load(@edges, row.start + 1 + 2 * done)
+    edit widths = gaps[done..done + lane_count / 2]
+    for gap in 0..lane_count / 2 {
+      // A width can be too much for an i32, but the difference of the bits is still right.
+      widths[gap] = u32.wrap(edges[2 * gap + 1]) -% u32.wrap(edges[2 * gap])
+    }
+
+    done += lane_count / 2
+    if 2 * done + 2 >= row.size { return }
+  }
+}
+
 // Returns the row with each gap filled that's no wider than `max_gap`.
-pub inline fn Pool.fill_gaps(edit self, row: Row, max_gap: Int) -> Row {
+pub inline fn Pool.fill_gaps(edit self, row: Row, max_gap: u32) -> Row {
   if row.size <= 2 { return row }
 
   @reserve(row.size)
-  edit edges = @edges[..]
-  var last = @used
-  edges[last] = edges[row.start]
-  for gap in 0..row.size / 2 - 1 {
-    (start, end) = (edges[row.start + 2 * gap + 1], edges[row.start + 2 * gap + 2])
-    edges[last + 1] = start
-    edges[last + 2] = end
-    last += 2 * Int(Int(end) - start > max_gap)
-  }
+  size = @edges.edit_split(@used, (edit earlier, edit new) => {
+    edges = earlier[row.start..row.start + row.size]
+    var last = 0
+    new[0] = edges[0]
+    for gap in 1..row.size / 2 {
+      (gap_left, gap_right) = (edges[2 * gap - 1], edges[2 * gap])
+      new[last + 1] = gap_left
+      new[last + 2] = gap_right
+      last += 2 * Int(Int(gap_right) - gap_left > max_gap)
+    }
 
-  edges[last + 1] = edges[row.start + row.size - 1]
-  @finish_row(last + 2 - @used)
+    new[last + 1] = edges[row.size - 1]
+    new[last + 2] = fence
+    last + 2
+  })
+
+  @finish_row(size)
 }

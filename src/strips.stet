@@ -1,18 +1,18 @@
 // Sets of pixels, kept as banded rectangles that are edited in place.
 //
 // The plane is cut into strips from top to bottom, and each has one row of columns. A strip that
-// isn't empty is a band, with a rectangle for each span of its row. Neighbors never have the same
-// columns, so a set has the same rectangles however it was made.
+// isn't empty is a band, with a rectangle for each span of its row. An edit may leave neighbors
+// with the same columns. Once `join` has merged those, a set has the same rectangles however it was
+// made.
 
-part strips/coarse
+part strips/carving, strips/coarse
 
 import hint
+import masks
+import ./bands { Bands }
 import ./lanes { lane_count }
 import ./rect { Rect }
 import ./rows { Pool, Row, empty_row }
-
-// A search looks at this many strips at once.
-const search_width = 2 * lane_count
 
 // Old rows are dropped from the pool once it has this many edges, plus twice those in use.
 const pool_allowance = 1024
@@ -26,13 +26,13 @@ pub type Strips {
   // The sum of the rows' sizes.
   edge_count: Size,
 }
-  tested claim 0 < @strip_count and @strip_count + search_width < @tops.size == @rows.size
+  tested claim 0 < @strip_count and @strip_count + lane_count < @tops.size == @rows.size
   tested claim @tops[0] == i32.min_value() and @tops[@strip_count] == i32.max_value()
   tested claim every at in 0..@strip_count { @tops[at] < @tops[at + 1] and @pool.has(@rows[at]) }
   tested claim @edge_count == @rows[..@strip_count].sum(row => row.size)
 
 pub fn Strips.empty() -> Strips {
-  var tops = List.filled(2 * search_width, i32.max_value())
+  var tops = List.filled(2 * lane_count, i32.max_value())
   tops[0] = i32.min_value()
   rows = List.filled(tops.size, empty_row)
   Strips { tops, rows, strip_count: 1, pool: Pool.new(0), edge_count: 0 }
@@ -69,28 +69,46 @@ pub fn Strips.rects(self) -> List<Rect> {
   rects
 }
 
-// Fills `found` with the pixels that are inside `rect`, which isn't empty, as a banded set.
-pub inline fn Strips.list_inside(self, rect: Rect, edit found: List<Rect>) {
-  found.clear()
-  var at = @strip_at(rect.top), last_band: Size = 0
+// Returns the strip that holds `y`, which can't be the greatest i32.
+inline fn Strips.strip_at(self, y: i32) -> Int {
+  var low = 0, count: Int = @strip_count
+  while count > lane_count {
+    half = count >> 1
+    low = if @tops[low + half] <= y { low + half } else { low }
+    count -= half
+  }
+
+  tops = lanes.load(@tops, low + 1)
+  low + lanes.first_where(lane => tops[lane] > y)
+}
+
+// Returns whether one of the set's rectangles would hold all of `rect` if the set were joined.
+pub inline fn Strips.holds(self, rect: Rect) -> Bool {
+  var at = @strip_at(rect.top)
+  row = @rows[at]
+  if not @pool.between(row, rect.left, rect.right).is_in_span() { return false }
+  loop {
+    at += 1
+    if @tops[at] >= rect.bottom { return true }
+    if not @pool.are_same(row, @rows[at]) { return false }
+  }
+}
+
+// Adds a rectangle that isn't empty.
+pub inline fn Strips.add(edit self, rect: Rect) { @fill(rect, true) }
+
+// Takes away a rectangle that isn't empty.
+pub inline fn Strips.subtract(edit self, rect: Rect) { @fill(rect, false) }
+
+// Puts all of a rectangle in the set, or out of it.
+inline fn Strips.fill(edit self, rect: Rect, is_in: Bool) {
+  @tidy()
+  var at = @strip_at(rect.top)
   loop {
     row = @rows[at]
-    stretch = @pool.between(row, rect.left, rect.right)
-    if not stretch.is_in_gap() {
-      (top, bottom) = (max(@tops[at], rect.top), min(@tops[at + 1], rect.bottom))
-      band = found.size
-      edges = @pool.edges_of(row)
-      for span in stretch.from / 2..(stretch.to + 1) / 2 {
-        (left, right) = (max(edges[2 * span], rect.left), min(edges[2 * span + 1], rect.right))
-        found.push(Rect { left, top, right, bottom })
-      }
-
-      if is_continued_by(found[last_band..band], found[band..]) {
-        found.truncate(band)
-        for edit above in found[last_band..] { above.bottom = bottom }
-      } else {
-        last_band = band
-      }
+    inner = @pool.between(row, rect.left, rect.right)
+    if not (if is_in { inner.is_in_span() } else { inner.is_in_gap() }) {
+      at = @replace_row(at, rect, @pool.splice(row, inner, rect.left, rect.right, is_in))
     }
 
     at += 1
@@ -98,96 +116,25 @@ pub inline fn Strips.list_inside(self, rect: Rect, edit found: List<Rect>) {
   }
 }
 
-// Returns whether `lower` begins where `upper` ends, and has the same columns.
-inline fn is_continued_by(upper: [Rect], lower: [Rect]) -> Bool {
-  if upper.size != lower.size { return false }
-  for at, above in upper {
-    below = lower[at]
-    if (above.bottom != below.top) | (above.left != below.left) | (above.right != below.right) {
-      return false
-    }
-  }
-
-  true
-}
-
-// Returns the strip that holds `y`, which can't be the greatest i32.
-inline fn Strips.strip_at(self, y: i32) -> Size {
-  var low: Size = 0, count = @strip_count
-  while count > search_width {
-    half = count / 2
-    low += half * Int(@tops[low + half] <= y)
-    count -= half
-  }
-
-  near = lanes.passing(@tops, low + 1, top => top > y)
-  far = lanes.passing(@tops, low + 1 + lane_count, top => top > y)
-  low + (near | (far << lane_count)).trailing_zeros()
-}
-
-// Returns whether one of the set's rectangles holds all of `rect`, which isn't empty.
-pub inline fn Strips.holds(self, rect: Rect) -> Bool {
-  at = @strip_at(rect.top)
-  (rect.bottom <= @tops[at + 1]) & @pool.between(@rows[at], rect.left, rect.right).is_in_span()
-}
-
-// Adds a rectangle that isn't empty.
-pub inline fn Strips.add(edit self, rect: Rect) {
-  @rewrite(@strip_at(rect.top), rect.top, rect.bottom, (edit pool, row) => {
-    if pool.between(row, rect.left, rect.right).is_in_span() { return none }
-    pool.add(row, rect.left, rect.right)
-  })
-}
-
-// Takes away a rectangle that isn't empty.
-pub inline fn Strips.subtract(edit self, rect: Rect) {
-  @rewrite(@strip_at(rect.top), rect.top, rect.bottom, (edit pool, row) => {
-    if pool.between(row, rect.left, rect.right).is_in_gap() { return none }
-    pool.cut(row, rect.left, rect.right)
-  })
-}
-
-// Changes each row from `top`, which is in the strip `first`, to `bottom`. `change` returns none to
-// leave a row as it is.
-inline fn Strips.rewrite(
-  edit self,
-  first: Size,
-  top: i32,
-  bottom: i32,
-  change: fn(edit Pool, Row) -> Row?,
-) {
-  @tidy()
-  var at = first, may_join = false
-  loop {
-    if change(edit @pool, @rows[at]) is some(row) {
-      if (@tops[at] < top) | (@tops[at + 1] > bottom) { at = @split(at, top, bottom) }
-      @edge_count = @edge_count + row.size - @rows[at].size
-      @rows[at] = row
-      may_join |= @pool.are_alike(row, @rows[max(at - 1, 0)])
-      may_join |= @pool.are_alike(row, @rows[min(at + 1, @strip_count - 1)])
-    }
-
-    at += 1
-    if @tops[at] >= bottom { break }
-  }
-
-  if may_join { @join_same(max(first - 1, 0), min(at + 1, @strip_count)) }
+// Gives a new row to the part of a strip that's level with `rect`, and returns where that part is.
+inline fn Strips.replace_row(edit self, at: Int, rect: Rect, row: Row) -> Int {
+  is_whole = (@tops[at] >= rect.top) & (@tops[at + 1] <= rect.bottom)
+  part = if is_whole { at } else { @split(at, rect.top, rect.bottom) }
+  @edge_count += row.size - replace(edit @rows[part], row).size
+  part
 }
 
 // Splits a strip at `top` and at `bottom`, where they're inside it. Returns the part between them.
-inline fn Strips.split(edit self, at: Size, top: i32, bottom: i32) -> Size {
-  if @strip_count + 3 + search_width > @tops.size { @grow() }
+simd fn Strips.split(edit self, at: Size, top: i32, bottom: i32) -> Int {
+  hint.no_inline()
+  if @strip_count + 3 + lane_count > @tops.size { @grow() }
 
-  (row, old_top) = (@rows[at], @tops[at])
+  (row, old_top, old_bottom) = (@rows[at], @tops[at], @tops[at + 1])
   middle = at + Int(old_top < top)
-  added = middle - at + Int(@tops[at + 1] > bottom)
-  for vector in reverse 0..(@strip_count - at) / lane_count + 1 {
-    from = at + vector * lane_count
-    lanes.copy_vector(edit @tops, from + 1, from + 1 + added)
-    lanes.copy_vector(edit @rows, from, from + added)
-  }
-
-  @tops[middle + 1] = min(bottom, @tops[at + added + 1])
+  added = middle - at + Int(old_bottom > bottom)
+  @tops.copy_items(at + 1, at + 1 + added, @strip_count - at)
+  @rows.copy_items(at, at + added, @strip_count - at)
+  @tops[middle + 1] = min(bottom, old_bottom)
   @tops[middle] = max(top, old_top)
   @rows[middle] = row
   @strip_count += added
@@ -195,21 +142,24 @@ inline fn Strips.split(edit self, at: Size, top: i32, bottom: i32) -> Size {
   middle
 }
 
-// Joins the neighbors that have the same columns, among the strips from `start` to `end`.
-simd fn Strips.join_same(edit self, start: Size, end: Size) {
-  var kept = start + 1
-  for at in start + 1..end {
-    row = @rows[at]
-    is_same = @pool.are_same(@rows[kept - 1], row)
-    @tops[kept] = @tops[at]
-    @rows[kept] = row
-    kept += Int(not is_same)
-    @edge_count -= row.size * Int(is_same)
+// Merges the neighbors that have the same columns.
+pub simd fn Strips.join(edit self) {
+  edit tops = @tops[..=@strip_count]
+  edit rows = @rows[..@strip_count]
+  var kept = 1, above = rows[0], edge_count: Int = above.size
+  for at in 1..rows.size {
+    row = rows[at]
+    is_new = not @pool.are_same(above, row)
+    tops[kept] = tops[at]
+    rows[kept] = row
+    kept += Int(is_new)
+    edge_count += row.size * Int(is_new)
+    above = row
   }
 
-  @tops.copy_items(end, kept, @strip_count + 1 - end)
-  @rows.copy_items(end, kept, @strip_count - end)
-  @strip_count -= end - kept
+  tops[kept] = i32.max_value()
+  @strip_count = kept
+  @edge_count = edge_count
 }
 
 fn Strips.grow(edit self) {
@@ -220,11 +170,14 @@ fn Strips.grow(edit self) {
 }
 
 inline fn Strips.tidy(edit self) {
-  if @pool.used > pool_allowance + 2 * @edge_count { @drop_old_rows() }
+  if @pool.used > pool_allowance + 2 * @edge_count {
+    hint.cold_path()
+    @drop_old_rows()
+  }
 }
 
-fn Strips.drop_old_rows(edit self) {
+simd fn Strips.drop_old_rows(edit self) {
   hint.no_inline()
-  old_pool = replace(edit @pool, Pool.new(@pool.edges.size))
+  old_pool = replace(edit @pool, Pool.new(@pool.room()))
   for edit row in @rows[..@strip_count] { row = @pool.adopt(old_pool, row) }
 }

@@ -8,18 +8,24 @@ fn union_of(rects: [Rect]) -> Strips {
     if not rect.is_empty() { strips.add(rect) }
   }
 
+  strips.join()
   strips
 }
 
-fn Strips.inside(self, rect: Rect) -> List<Rect> {
-  var found = List<Rect>()
-  if not rect.is_empty() { @list_inside(rect, edit found) }
-  found
+// Returns what's inside `rect`, and what's left once that's taken.
+fn Strips.carved(self, rect: Rect) -> (List<Rect>, List<Rect>) {
+  var rest = copy self, found = Bands.empty(), box = rect
+  for own in @rects() { box = box.hull(own) }
+  var outline = @outline(box)
+  if not rect.is_empty() { rest.carve(edit outline, rect, true, edit found) }
+  rest.join()
+  (found.take_rects(), rest.rects())
 }
 
 fn Strips.outside(self, rect: Rect) -> Strips {
   var rest = copy self
   if not rect.is_empty() { rest.subtract(rect) }
+  rest.join()
   rest
 }
 
@@ -33,6 +39,7 @@ test "a hole leaves four rectangles, and filling it leaves one" {
   var ring = union_of([ltrb(0, 0, 6, 6)]).outside(hole)
   expect ring.rects() == [ltrb(0, 0, 6, 2), ltrb(0, 2, 2, 4), ltrb(4, 2, 6, 4), ltrb(0, 4, 6, 6)]
   ring.add(hole)
+  ring.join()
   expect ring.rects() == [ltrb(0, 0, 6, 6)]
 }
 
@@ -42,14 +49,16 @@ test "a set can reach the ends of the plane" {
   var rest = union_of([plane]).outside(ltrb(0, 0, high, high))
   expect rest.rects() == [ltrb(low, low, high, 0), ltrb(low, 0, 0, high)]
   rest.add(plane)
+  rest.join()
   expect rest.rects() == [plane]
 }
 
 test "each operation covers the right pixels, once" (all: List<Corners>, cut: Corners) {
   rects = all.map(corners => corners.rect())
   union = union_of(rects).rects()
-  inside = union_of(rects).inside(cut.rect())
+  (inside, rest) = union_of(rects).carved(cut.rect())
   outside = union_of(rects).outside(cut.rect()).rects()
+  expect rest == outside
   for pixel in pixels() {
     is_in = times_covered(rects, pixel) > 0
     expect times_covered(union, pixel) == Int(is_in)
@@ -81,8 +90,10 @@ test "large sets have the plain version's rectangles" (seed: u64) {
       region.subtract(rect)
     }
 
-    expect strips.rects() == region.rects
-    expect strips.inside(box) == region.inside(box).rects
-    expect strips.rect_count() == region.rects.size
+    expect strips.carved(box).0 == region.inside(box).rects
+    expect strips.holds(rect) == region.rects.any(own => own.contains(rect))
+    var joined = copy strips
+    joined.join()
+    expect joined.rects() == region.rects and joined.rect_count() == region.rects.size
   }
 }

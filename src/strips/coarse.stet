@@ -58,19 +58,17 @@ pub simd fn Strips.fill_gaps(edit self, target: Int, max_gap: Int) {
   needed = @rect_count() - target
   if needed <= 0 or @rows[..@strip_count].count(row => row.size > 0) > target { return }
 
-  var gaps = List.filled(@rect_count() + lane_count, u32.max_value()), count: Size = 0
+  var gaps = List.filled(@rect_count() + lane_count, u32(0)), count = 0
   for row in @rows[..@strip_count] {
-    edges = @pool.edges_of(row)
-    for at in 1..row.size / 2 {
-      gap = Int(edges[2 * at]) - edges[2 * at - 1]
-      gaps[count] = u32(gap)
-      count += Int(gap <= max_gap)
-    }
+    @pool.list_gaps(row, edit gaps[count..])
+    count += max(row.size / 2 - 1, 0)
   }
 
-  if count < needed { return }
+  gaps[count..count + lane_count].fill(u32.max_value())
+  gaps.truncate(count.round_up(lane_count))
+  if gaps.count(gap => gap <= max_gap) < needed or count < needed { return }
 
-  widest = nth_least(gaps[..count.round_up(lane_count)], needed, max_gap)
+  widest = nth_least(gaps, needed, max_gap)
   @tidy()
   for edit row in @rows[..@strip_count] {
     filled = @pool.fill_gaps(row, widest)
@@ -78,7 +76,7 @@ pub simd fn Strips.fill_gaps(edit self, target: Int, max_gap: Int) {
     row = filled
   }
 
-  @join_same(0, @strip_count)
+  @join()
 }
 
 // Returns the number that would be in place `n` if they were sorted, counting from 1, given that
@@ -89,7 +87,8 @@ inline fn nth_least(numbers: [u32], n: Int, limit: Int) -> u32 {
     guess = found | (u32(1) << bit)
     var below = 0
     for at in 0..numbers.size by lane_count {
-      below += lanes.passing(numbers, at, number => number < guess).count_ones()
+      vector = numbers[at..at + lane_count]
+      below += masks.bitmask_x32(lane => vector[lane] < guess).count_ones()
     }
 
     found |= u32(below < n) << bit
