@@ -4,6 +4,7 @@ import hint
 import ./src/covers { Covers }
 import ./src/damage { Damage, RectLimit }
 import ./src/holes
+import ./src/levels { LevelCache }
 import ./src/rect { Pixel, Rect }
 import ./src/stack { Frame, Window, WindowId, is_hidden, is_restacked, layers_at }
 
@@ -26,6 +27,7 @@ pub type Screen {
   bounds: Rect,
   windows: List<Window>,
   covers: Covers = Covers.empty(),
+  levels: LevelCache = LevelCache.empty(),
   damage: Damage,
   // This is only kept to save allocating it for each change.
   scratch: List<Rect> = [],
@@ -225,7 +227,7 @@ export fn Screen.damage_window(edit self, id: WindowId, part: Rect) fails Proble
   }
 
   check_rect(part)
-  level = @level_of(id)
+  level = @levels.find(id, @windows) else fail :unknown_window
   @add_damage(@windows[level].rect.part(part), level + 1)
 }
 
