@@ -1,6 +1,7 @@
 // Tracks what changed on a compositor's screen, and works out what each window has to redraw.
 
 import hint
+import cpu/simd512
 import ./src/covers { Covers }
 import ./src/damage { Damage, RectLimit }
 import ./src/holes
@@ -22,6 +23,13 @@ pub type Problem =
 // A value for `max_rects` that suits most compositors.
 export const default_max_rects = 128
 
+// A change in `rect`, beneath the windows from `level` up.
+type Change { rect: Rect, level: Size }
+
+const max_pending = 32
+
+type PendingCount = Int where 0 <= it < max_pending
+
 // A screen's windows, and what has changed on it since the last frame.
 pub type Screen {
   bounds: Rect,
@@ -29,6 +37,9 @@ pub type Screen {
   covers: Covers = Covers.empty(),
   levels: LevelCache = LevelCache.empty(),
   damage: Damage,
+  // The first `pending_count` of these are changes that aren't in `damage` yet.
+  pending: [Change; max_pending] = [Change { rect: Rect.empty(), level: 0 }; max_pending],
+  pending_count: PendingCount = 0,
   // This is only kept to save allocating it for each change.
   scratch: List<Rect> = [],
 }
@@ -51,12 +62,23 @@ pub type Screen {
 // the same windows, in the same places and the same order.
 spec fn Screen.has_no_ghosts_since(self, before: Screen) -> Bool {
   every pixel: Pixel {
-    if @bounds.has(pixel) and not @damage.has(pixel) {
+    if @bounds.has(pixel) and not @is_damaged(pixel) {
       before.bounds.has(pixel)
-        and not before.damage.has(pixel)
+        and not before.is_damaged(pixel)
         and layers_at(pixel, @windows) == layers_at(pixel, before.windows)
     }
   }
+}
+
+spec fn Screen.is_damaged(self, pixel: Pixel) -> Bool {
+  @damage.has(pixel)
+    or any change in @pending[..@pending_count] { @shows(pixel, change.rect, change.level) }
+}
+
+// Returns the rectangles that the next frame would repaint.
+fn Screen.all_damage(take self) -> List<Rect> {
+  @catch_up()
+  @damage.region.rects()
 }
 
 spec fn Screen.is_open(self, id: WindowId) -> Bool {
@@ -64,19 +86,19 @@ spec fn Screen.is_open(self, id: WindowId) -> Bool {
 }
 
 spec fn Screen.is_all_damaged(self) -> Bool {
-  every pixel: Pixel { @damage.has(pixel) == @bounds.has(pixel) }
+  every pixel: Pixel { @is_damaged(pixel) == @bounds.has(pixel) }
 }
 
 // Whether this is the screen `before`, with a change in `rect` beneath the windows from `level` up.
 spec fn Screen.records(self, before: Screen, rect: Rect, level: Int) -> Bool {
   @has_damage(rect, level)
     and @windows == before.windows
-    and (identical(@damage, before.damage) or any pixel: Pixel { @shows(pixel, rect, level) })
+    and (@all_damage() == before.all_damage() or any pixel: Pixel { @shows(pixel, rect, level) })
 }
 
 spec fn Screen.has_damage(self, rect: Rect, level: Int) -> Bool {
   every pixel: Pixel {
-    if @shows(pixel, rect, level) { @damage.has(pixel) }
+    if @shows(pixel, rect, level) { @is_damaged(pixel) }
   }
 }
 
@@ -116,11 +138,12 @@ export fn Screen.reset(edit self, bounds: Rect) fails Problem {
 
   check_rect(bounds)
   @bounds = bounds
+  @pending_count = 0
   @damage = Damage.new(bounds, @damage.max_rects)
 }
 
 // Opens a window on top of the others. It may be partly or wholly off the screen.
-export fn Screen.open(edit self, id: WindowId, rect: Rect, is_opaque: Bool) fails Problem {
+export simd fn Screen.open(edit self, id: WindowId, rect: Rect, is_opaque: Bool) fails Problem {
   tested claim @has_no_ghosts_since(old self)
   tested claim fails == (rect.is_inside_out() or (old self).is_open(id))
   tested claim if succeeds { @windows == old @windows + [Window { id, rect, is_opaque }] }
@@ -128,13 +151,14 @@ export fn Screen.open(edit self, id: WindowId, rect: Rect, is_opaque: Bool) fail
   check_rect(rect)
   if @windows.any(window => window.id == id) { fail :id_in_use }
 
-  @add_damage(rect, @windows.size)
+  @queue(rect, @windows.size)
+  @catch_up()
   @windows.push(Window { id, rect, is_opaque })
   @covers.refresh(@windows, @windows.size - 1)
 }
 
 // Closes a window. Its id is then free to use again.
-export fn Screen.close(edit self, id: WindowId) fails Problem {
+export simd fn Screen.close(edit self, id: WindowId) fails Problem {
   tested claim @has_no_ghosts_since(old self)
   tested claim succeeds == (old self).is_open(id)
   tested claim every at, window in old @windows {
@@ -142,7 +166,8 @@ export fn Screen.close(edit self, id: WindowId) fails Problem {
   }
 
   level = @level_of(id)
-  @add_damage(@windows[level].rect, level + 1)
+  @queue(@windows[level].rect, level + 1)
+  @catch_up()
   _ = @windows.remove(level)
   @covers.refresh(@windows, level)
 }
@@ -219,7 +244,7 @@ export fn Screen.put_below(edit self, id: WindowId, sibling: WindowId) fails Pro
 
 // Reports that a window's contents changed in `part`, which counts from the window's own top left
 // corner. Whatever reaches outside the window is ignored.
-export fn Screen.damage_window(edit self, id: WindowId, part: Rect) fails Problem {
+export simd fn Screen.damage_window(edit self, id: WindowId, part: Rect) fails Problem {
   tested claim @has_no_ghosts_since(old self)
   tested claim succeeds == ((old self).is_open(id) and not part.is_inside_out())
   tested claim every at, window in old @windows {
@@ -228,24 +253,25 @@ export fn Screen.damage_window(edit self, id: WindowId, part: Rect) fails Proble
 
   check_rect(part)
   level = @levels.find(id, @windows) else fail :unknown_window
-  @add_damage(@windows[level].rect.part(part), level + 1)
+  @queue(@windows[level].rect.part(part), level + 1)
 }
 
 // Reports that the desktop changed in `rect`.
-export fn Screen.damage_desktop(edit self, rect: Rect) fails Problem {
+export simd fn Screen.damage_desktop(edit self, rect: Rect) fails Problem {
   tested claim @has_no_ghosts_since(old self)
   tested claim fails == rect.is_inside_out()
   tested claim if succeeds { @records(old self, rect, 0) }
 
   check_rect(rect)
-  @add_damage(rect, 0)
+  @queue(rect, 0)
 }
 
 // Returns what has to be painted to bring the last frame up to date, and forgets that damage.
 export fn Screen.take_frame(edit self) -> Frame {
-  tested claim result.repaints(@windows, old @damage.region.rects())
-  tested claim @damage.region.rects().is_empty() and @windows == old @windows
+  tested claim result.repaints(@windows, (old self).all_damage())
+  tested claim @all_damage().is_empty() and @windows == old @windows
 
+  @catch_up()
   @damage.take_frame(@windows)
 }
 
@@ -258,14 +284,15 @@ fn Screen.level_of(self, id: WindowId) -> Size fails Problem {
   @windows.find_where(window => window.id == id) else fail :unknown_window
 }
 
-fn Screen.replace_window(edit self, level: Size, window: Window) {
+simd fn Screen.replace_window(edit self, level: Size, window: Window) {
   proved require level < @windows.size, window.id == @windows[level].id
   tested claim @windows == (old @windows).with_item_at(level, window)
 
   if window == @windows[level] { return }
 
-  @add_damage(@windows[level].rect, level + 1)
-  @add_damage(window.rect, level + 1)
+  @queue(@windows[level].rect, level + 1)
+  @queue(window.rect, level + 1)
+  @catch_up()
   before = replace(edit @windows[level], window)
   if before.is_opaque != window.is_opaque {
     @covers.refresh(@windows, level)
@@ -275,34 +302,51 @@ fn Screen.replace_window(edit self, level: Size, window: Window) {
 }
 
 // Moves a window from one level to another. That only shows where it overlaps one that it passes.
-fn Screen.restack(edit self, from: Size, to: Size) {
+simd fn Screen.restack(edit self, from: Size, to: Size) {
   proved require from < @windows.size, to < @windows.size
   tested claim is_restacked(old @windows, @windows, from, to)
 
   window = @windows[from]
   above = max(from, to) + 1
   for passed in min(from, to)..above {
-    if passed != from {
-      @add_damage(window.rect.intersection(@windows[passed].rect), above)
-    }
+    overlap = window.rect.intersection(@windows[passed].rect)
+    if passed != from and not overlap.is_empty() { @queue(overlap, above) }
   }
 
+  @catch_up()
   _ = @windows.remove(from)
   @windows.insert(to, window)
   @covers.refresh(@windows, min(from, to))
 }
 
-// Records a change in `rect`, beneath the windows from `level` up.
-simd fn Screen.add_damage(edit self, rect: Rect, level: Size) {
-  proved require level <= @windows.size
-  tested claim @records(old self, rect, level)
+// Notes a change in `rect`, beneath the windows from `level` up. `catch_up` has to be called before
+// any window changes.
+inline fn Screen.queue(edit self, rect: Rect, level: Size) {
+  simd512.enable()
 
-  on_screen = rect.intersection(@bounds)
-  if on_screen.is_empty() or @covers.any_holds(on_screen, level) { return }
-  if @covers.any_overlaps(on_screen, level) {
-    @add_visible_part(on_screen, level)
-  } else {
-    @damage.add_rect(on_screen)
+  // Whether a change is hidden is hard to predict, so one that is gets overwritten, with no branch.
+  @pending[@pending_count] = Change { rect, level }
+  count = @pending_count + Int(not @covers.any_holds(rect, level))
+  if count < max_pending { @pending_count = count } else { @add_pending(count) }
+}
+
+fn Screen.catch_up(edit self) {
+  if @pending_count > 0 { @add_pending(@pending_count) }
+}
+
+// Adds what shows of the first `count` pending changes to the damage, one after another.
+simd fn Screen.add_pending(edit self, count: Size) {
+  hint.no_inline()
+  @pending_count = 0
+  for at in 0..count {
+    Change { rect, level } = @pending[at]
+    on_screen = rect.intersection(@bounds)
+    if on_screen.is_empty() { continue }
+    if @covers.any_overlaps(on_screen, level) {
+      @add_visible_part(on_screen, level)
+    } else {
+      @damage.add_rect(on_screen)
+    }
   }
 }
 

@@ -113,12 +113,15 @@ fn Covers.put(edit self, at: Size, rect: Rect) {
 inline fn Covers.any_above(self, level: Size, test: fn(Block) -> u32) -> Bool {
   first = @counts_below[level]
   var wanted = u32.max_value() <<% (first % block_size)
-  for block in @blocks[first / block_size..] {
-    if test(block) & wanted != 0 { return true }
+  var at = first / block_size
+  if at >= @blocks.size { return false }
+  loop {
+    found = test(@blocks[at]) & wanted
+    at += 1
+    if at == @blocks.size { return found != 0 }
+    if found != 0 { return true }
     wanted = u32.max_value()
   }
-
-  false
 }
 
 // Returns whether one cover from `level` up hides all of `rect`, which isn't empty.

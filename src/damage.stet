@@ -72,8 +72,7 @@ pub simd fn Damage.add(edit self, changed: [Rect]) {
 }
 
 // Does what `add` would for a change that's one rectangle, as most are.
-pub simd fn Damage.add_rect(edit self, rect: Rect) {
-  hint.no_inline()
+pub inline fn Damage.add_rect(edit self, rect: Rect) {
   if @ragged_height == @line_height and @region.holds(rect) { return }
 
   @extend_to(rect)
