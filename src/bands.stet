@@ -22,7 +22,7 @@ pub inline fn Bands.add(edit self, edges: [i32], band: Rect) {
   count = edges.size / 2
   if @size + count > @rects.size {
     hint.cold_path()
-    @rects.grow_to(2 * (@size + count) + 16, band)
+    @rects.grow_to(max(2 * (@size + count), 32), band)
   }
 
   edit rects = @rects[@last_band..@size + count]

@@ -9,10 +9,13 @@ part strips/carving, strips/coarse
 
 import hint
 import masks
+import cpu/simd512
 import ./bands { Bands }
 import ./lanes { lane_count }
 import ./rect { Rect }
 import ./rows { Pool, Row, empty_row }
+
+const strips_per_move = 16
 
 // Old rows are dropped from the pool once it has this many edges, plus twice those in use.
 const pool_allowance = 1024
@@ -127,13 +130,22 @@ inline fn Strips.replace_row(edit self, at: Int, rect: Rect, row: Row) -> Int {
 // Splits a strip at `top` and at `bottom`, where they're inside it. Returns the part between them.
 simd fn Strips.split(edit self, at: Size, top: i32, bottom: i32) -> Int {
   hint.no_inline()
+  simd512.enable()
   if @strip_count + 3 + lane_count > @tops.size { @grow() }
 
   (row, old_top, old_bottom) = (@rows[at], @tops[at], @tops[at + 1])
   middle = at + Int(old_top < top)
   added = middle - at + Int(old_bottom > bottom)
-  @tops.copy_items(at + 1, at + 1 + added, @strip_count - at)
-  @rows.copy_items(at, at + added, @strip_count - at)
+
+  // Moving a fixed number at a time is quicker than a call that has to look at the size.
+  var from = at + ((@strip_count - at - 1) & -strips_per_move)
+  loop {
+    @tops.copy_items(from + 1, from + 1 + added, strips_per_move)
+    @rows.copy_items(from, from + added, strips_per_move)
+    if from == at { break }
+    from -= strips_per_move
+  }
+
   @tops[middle + 1] = min(bottom, old_bottom)
   @tops[middle] = max(top, old_top)
   @rows[middle] = row

@@ -11,7 +11,9 @@ type Shift = Int where 0 <= it < 32
 // `box` has to hold the set.
 pub inline fn Strips.outline(self, box: Rect) -> Outline {
   shift = max(u64(max(Int(box.right) - box.left - 1, 0)).bit_width() - 5, 0)
-  var outline = Outline { left: box.left, shift, bits: List.filled(@strip_count + lane_count, 0) }
+  var outline = Outline { left: box.left, shift, bits: [] }
+  outline.bits.reserve_exact(@tops.size)
+  outline.bits.grow_to(@strip_count + lane_count, 0)
   for at, row in @rows[..@strip_count] {
     edges = @pool.edges_of(row)
     var bits: u32 = 0

@@ -14,42 +14,51 @@ pub simd fn Strips.fill_lines(edit self, height: Int) {
   (top, bottom) = (@tops[first], @tops[end])
 
   // The new strips are listed after the old ones, and each of those makes up to two.
-  var out = count + 1
-  while out + 2 * count + 2 > @tops.size { @grow() }
-  @tops[out] = i32.min_value()
-  @rows[out] = empty_row
+  start = count + 1
+  while start + 2 * count + 3 > @tops.size { @grow() }
+  edit tops = @tops[..]
+  edit rows = @rows[..tops.size]
+  tops[start] = i32.min_value()
+  rows[start] = empty_row
+  var out = start + first
 
-  // `line_row` has the columns of the earlier strips that reach into this one's first line.
+  // This has the columns of the earlier strips that reach into the next one's first line.
   var line_row = empty_row
   for at in first..end {
-    row = @rows[at]
-    line_top = Int(@tops[at]) & -height
-    strip_bottom = if at + 1 < end { Int(@tops[at + 1]) } else { (bottom + height - 1) & -height }
+    row = rows[at]
+    line_top = Int(tops[at]) & -height
+    strip_bottom = if at + 1 < end { Int(tops[at + 1]) } else { (bottom + height - 1) & -height }
+    reach = strip_bottom - line_top
     line_row = @pool.union(line_row, row)
-    if strip_bottom < line_top + height { continue }
 
-    out = @list_strip(out, i32(max(line_top, top)), line_row)
-    if strip_bottom >= line_top + 2 * height { out = @list_strip(out, i32(line_top + height), row) }
-
-    line_row = if strip_bottom & (height - 1) == 0 { empty_row } else { row }
+    // The strip may finish its first line, and may fill some more by itself. To save two branches,
+    // both are written, and then counted or not.
+    tops[out] = i32(max(line_top, top))
+    rows[out] = line_row
+    tops[out + 1] = i32(min(line_top + height, bottom))
+    rows[out + 1] = row
+    out += Int(reach >= height) + Int(reach >= 2 * height)
+    line_row = choose(reach < height, line_row, row)
+    line_row = choose(reach & (height - 1) == 0, empty_row, line_row)
   }
 
-  if end < count { out = @list_strip(out, bottom, empty_row) }
-
-  // If the set reaches the top of the plane, the first new strip has no height.
-  start = count + 2 - first
-  @strip_count = out + 1 - start
-  @tops.copy_items(start, 0, @strip_count)
-  @rows.copy_items(start, 0, @strip_count)
-  @tops[@strip_count] = i32.max_value()
-  @edge_count = @rows[..@strip_count].sum(row => row.size)
+  tops[out] = bottom
+  rows[out] = empty_row
+  new_count = out + (count - end) - start
+  tops.copy_items(start, 0, new_count)
+  rows.copy_items(start, 0, new_count)
+  tops[new_count] = i32.max_value()
+  @strip_count = new_count
+  @edge_count = rows[..new_count].sum(row => row.size)
+  @join()
 }
 
-// Puts a strip after the one at `last`, unless they're the same. Returns which is now the last.
-inline fn Strips.list_strip(edit self, last: Size, top: i32, row: Row) -> Size {
-  @tops[last + 1] = top
-  @rows[last + 1] = row
-  last + Int(not @pool.are_same(@rows[last], row))
+// Choosing each field by itself takes no branch.
+inline fn choose(is_first: Bool, a: Row, b: Row) -> Row {
+  Row {
+    start: if is_first { a.start } else { b.start },
+    size: if is_first { a.size } else { b.size },
+  }
 }
 
 // Fills the narrowest gaps between the rectangles of each band, so that at most `target` are left,
