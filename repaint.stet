@@ -40,6 +40,9 @@ pub type Screen {
   // The first `pending_count` of these are changes that aren't in `damage` yet.
   pending: [Change; max_pending] = [Change { rect: Rect.empty(), level: 0 }; max_pending],
   pending_count: PendingCount = 0,
+  // The windows that were moved or otherwise replaced since the last frame. All that shows of each
+  // is damaged, since any change that shows more of one damages that too.
+  replaced: List<WindowId> = [],
   // This is only kept to save allocating it for each change.
   scratch: List<Rect> = [],
 }
@@ -169,6 +172,7 @@ export simd fn Screen.close(edit self, id: WindowId) fails Problem {
   @queue(@windows[level].rect, level + 1)
   @catch_up()
   _ = @windows.remove(level)
+  @replaced.retain(other => other != id)
   @covers.refresh(@windows, level)
 }
 
@@ -272,6 +276,7 @@ export fn Screen.take_frame(edit self) -> Frame {
   tested claim @all_damage().is_empty() and @windows == old @windows
 
   @catch_up()
+  @replaced.clear()
   @damage.take_frame(@windows)
 }
 
@@ -290,7 +295,11 @@ simd fn Screen.replace_window(edit self, level: Size, window: Window) {
 
   if window == @windows[level] { return }
 
-  @queue(@windows[level].rect, level + 1)
+  // Damaging the same place again makes no difference, unless that would stretch it.
+  @catch_up()
+  was_replaced = @replaced.has(window.id)
+  if not (was_replaced and @damage.is_exact()) { @queue(@windows[level].rect, level + 1) }
+  if not was_replaced { @replaced.push(window.id) }
   @queue(window.rect, level + 1)
   @catch_up()
   before = replace(edit @windows[level], window)

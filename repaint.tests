@@ -74,6 +74,15 @@ test "a move repaints the window and what it uncovers" {
   ]
 }
 
+test "a second move in one frame repaints what was uncovered since the first" {
+  var screen = editor_and_cover(true)
+  screen.place(editor, ltrb(30, 40, 60, 60))
+  screen.place(cover, ltrb(0, 0, 0, 0))
+  screen.place(editor, ltrb(0, 0, 0, 0))
+  expect screen.painted()
+    == [(0, [ltrb(10, 10, 60, 40), ltrb(10, 40, 90, 60), ltrb(40, 60, 90, 90)])]
+}
+
 test "closing a window shows a change that it was hiding" {
   var screen = editor_and_cover(true)
   screen.damage_window(editor, ltrb(30, 30, 50, 50))

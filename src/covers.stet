@@ -133,18 +133,28 @@ pub inline fn Covers.any_overlaps(self, rect: Rect, level: Size) -> Bool {
   @any_above(level, block => block.overlapping(rect))
 }
 
-// Fills `found` with the parts of `rect` that each cover from `level` up hides, if any.
+// Fills `found` with parts of `rect` that together are all that the covers from `level` up hide.
 pub inline fn Covers.list_over(self, rect: Rect, level: Size, edit found: List<Rect>) {
-  found.clear()
   first = @counts_below[level]
-  var wanted = u32.max_value() <<% (first % block_size)
+  var wanted = u32.max_value() <<% (first % block_size), count = 0
   for block in @blocks[first / block_size..] {
-    var lanes = u64(block.overlapping(rect) & wanted)
-    while lanes != 0 {
-      found.push(block.get(masks.first_set_bit(lanes)).intersection(rect))
-      lanes = masks.clear_first_set_bit(lanes)
+    var needed = block.overlapping(rect) & wanted, unseen = needed
+    found.grow_to(count + needed.count_ones(), rect)
+    while unseen != 0 {
+      lane = unseen.trailing_zeros()
+      bit = u32(1) << lane
+      unseen ^= bit
+
+      // A part that another cover hides as well is overwritten.
+      part = block.get(lane).intersection(rect)
+      is_needed = block.holding(part) & needed == bit
+      found[count] = part
+      count += Int(is_needed)
+      needed ^= if is_needed { 0 } else { bit }
     }
 
     wanted = u32.max_value()
   }
+
+  found.truncate(count)
 }

@@ -44,6 +44,9 @@ pub fn Damage.new(changed: Rect, max_rects: RectLimit) -> Damage {
   damage
 }
 
+// Whether a change would be added as it is, and not stretched.
+pub fn Damage.is_exact(self) -> Bool { @line_height == 1 }
+
 // Adds one change, which is the rectangles of a banded set.
 pub simd fn Damage.add(edit self, changed: [Rect]) {
   // No damage is lost.
