@@ -28,6 +28,8 @@ type Change { rect: Rect, level: Size }
 
 const max_pending = 32
 
+const max_kept_scratch = 256
+
 type PendingCount = Int where 0 <= it < max_pending
 
 // A screen's windows, and what has changed on it since the last frame.
@@ -142,7 +144,7 @@ export fn Screen.reset(edit self, bounds: Rect) fails Problem {
   check_rect(bounds)
   @bounds = bounds
   @pending_count = 0
-  @damage = Damage.new(bounds, @damage.max_rects)
+  @damage.restart(bounds)
 }
 
 // Opens a window on top of the others. It may be partly or wholly off the screen.
@@ -364,4 +366,5 @@ simd fn Screen.add_visible_part(edit self, rect: Rect, level: Size) {
   @covers.list_over(rect, level, edit @scratch)
   holes.invert(edit @scratch, rect)
   @damage.add(@scratch)
+  if @scratch.size > max_kept_scratch { @scratch = [] }
 }

@@ -22,6 +22,9 @@ type LineHeight = Int where 1 <= it <= max_line_height
 // Gaps of up to this many times the height of a line are filled.
 const gap_per_line_height = 4
 
+// A band with this many rectangles is added whole.
+const long_band = 8
+
 pub type Damage {
   pub readonly region: Strips,
   pub readonly max_rects: RectLimit,
@@ -40,8 +43,16 @@ pub spec fn Damage.has(self, pixel: Pixel) -> Bool { covers(@region.rects(), pix
 
 pub fn Damage.new(changed: Rect, max_rects: RectLimit) -> Damage {
   var damage = Damage { region: Strips.empty(), max_rects, extent: Rect.empty() }
-  if not changed.is_empty() { damage.add([changed]) }
+  damage.restart(changed)
   damage
+}
+
+// Forgets all of the damage, and begins again with `changed`, which may be empty.
+pub fn Damage.restart(edit self, changed: Rect) {
+  @region.set_to(changed)
+  @extent = changed
+  @line_height = 1
+  @ragged_height = 0
 }
 
 // Whether a change would be added as it is, and not stretched.
@@ -68,7 +79,20 @@ pub simd fn Damage.add(edit self, changed: [Rect]) {
   if @line_height > 1 and changed.all(rect => @region.holds(rect)) { return }
 
   for rect in changed { @extend_to(rect) }
-  for rect in changed { @region.add(stretched(rect, @line_height, @extent)) }
+  var at = 0
+  while at < changed.size {
+    rect = stretched(changed[at], @line_height, @extent)
+    top = changed[at].top
+    if at + long_band <= changed.size and changed[at + long_band - 1].top == top {
+      end = changed.partition_point(other => other.top <= top)
+      @region.add_band(changed[at..end], rect.top, rect.bottom)
+      at = end
+    } else {
+      @region.add(rect)
+      at += 1
+    }
+  }
+
   if @region.rect_count() > @max_rects {
     coarsen(edit @region, edit @line_height, @extent, @max_rects)
   }
@@ -97,10 +121,8 @@ inline fn Damage.extend_to(edit self, rect: Rect) {
 // Returns what the windows have to redraw, and begins again with no damage.
 pub fn Damage.take_frame(edit self, windows: [Window]) -> Frame {
   frame = plan.plan_frame(windows, edit @region, @extent)
-  @region.clear()
-  @extent = Rect.empty()
-  @line_height = 1
-  @ragged_height = 0
+  @region.set_to(Rect.empty())
+  (@extent, @line_height, @ragged_height) = (Rect.empty(), 1, 0)
   frame
 }
 
@@ -129,6 +151,5 @@ fn coarsen(edit region: Strips, edit line_height: LineHeight, extent: Rect, max_
     region.fill_lines(line_height)
   }
 
-  region.clear()
-  region.add(extent)
+  region.set_to(extent)
 }

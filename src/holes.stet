@@ -87,7 +87,7 @@ inline fn sort_in(edge: i32, edges: Edges, edit sorted: Edges) -> Size {
 simd fn invert_in_strips(edit rects: List<Rect>, whole: Rect) {
   hint.no_inline()
   var rest = Strips.empty()
-  rest.add(whole)
+  rest.set_to(whole)
   for hole in rects {
     rest.subtract(hole)
     if rest.is_empty() { break }

@@ -15,6 +15,8 @@ pub simd fn plan_frame(windows: [Window], edit damaged: Strips, extent: Rect) ->
 
   simd512.enable()
   var redraws = windows.map(window => Redraw { id: window.id, rects: [] })
+  if damaged.is_empty() { return Frame { desktop: [], windows: redraws } }
+
   damaged.join()
   var outline = damaged.outline(extent), found = Bands.empty()
   for level, window in reverse windows {

@@ -5,6 +5,7 @@
 
 import hint
 import ./lanes { lane_count }
+import ./rect { Rect }
 
 // This is before and after each row, so that a search needn't look at the row's size.
 const fence = i32.max_value()
@@ -73,6 +74,18 @@ inline fn Pool.finish_row(edit self, size: Size) -> Row {
   row = Row { start: @used, size }
   @used += size + 1
   row
+}
+
+// Returns the columns of a band's rectangles.
+pub fn Pool.row_of(edit self, band: [Rect]) -> Row {
+  @reserve(2 * band.size)
+  for at, rect in band {
+    @edges[@used + 2 * at] = rect.left
+    @edges[@used + 2 * at + 1] = rect.right
+  }
+
+  @edges[@used + 2 * band.size] = fence
+  @finish_row(2 * band.size)
 }
 
 // Copies in a row from another pool.

@@ -15,10 +15,17 @@ import ./lanes { lane_count }
 import ./rect { Rect }
 import ./rows { Pool, Row, empty_row }
 
+// An edit of fewer strips than this is never followed by a `join`.
+const min_tall_edit = 24
+
 const strips_per_move = 16
 
 // Old rows are dropped from the pool once it has this many edges, plus twice those in use.
 const pool_allowance = 1024
+
+// A set that's reused keeps its memory, unless it grew past these sizes.
+const max_kept_strips = 1024
+const max_kept_edges = 8192
 
 pub type Strips {
   // Strip `at` goes from `tops[at]` to `tops[at + 1]`. Both lists have spare items at their ends.
@@ -41,12 +48,15 @@ pub fn Strips.empty() -> Strips {
   Strips { tops, rows, strip_count: 1, pool: Pool.new(0), edge_count: 0 }
 }
 
-pub fn Strips.clear(edit self) {
+// Makes the set one rectangle, which may be empty.
+pub fn Strips.set_to(edit self, rect: Rect) {
+  if @tops.size > max_kept_strips or @pool.room() > max_kept_edges { self = Strips.empty() }
   @tops[1] = i32.max_value()
   @rows[0] = empty_row
   @strip_count = 1
   @edge_count = 0
   @pool.clear()
+  if not rect.is_empty() { _ = @replace_row(0, rect, @pool.row_of([rect])) }
 }
 
 pub fn Strips.rect_count(self) -> Size { @edge_count / 2 }
@@ -106,7 +116,8 @@ pub inline fn Strips.subtract(edit self, rect: Rect) { @fill(rect, false) }
 // Puts all of a rectangle in the set, or out of it.
 inline fn Strips.fill(edit self, rect: Rect, is_in: Bool) {
   @tidy()
-  var at = @strip_at(rect.top)
+  (first, used) = (@strip_at(rect.top), @pool.used)
+  var at = first
   loop {
     row = @rows[at]
     inner = @pool.between(row, rect.left, rect.right)
@@ -115,8 +126,24 @@ inline fn Strips.fill(edit self, rect: Rect, is_in: Bool) {
     }
 
     at += 1
-    if @tops[at] >= rect.bottom { return }
+    if @tops[at] >= rect.bottom { break }
   }
+
+  // A tall edit may leave many strips the same, and each would slow down the next one.
+  if at - first > max(@strip_count / 4, min_tall_edit) and @pool.used > used { @join() }
+}
+
+// Adds a band of rectangles in one pass. That's quicker than adding each if there are many.
+pub simd fn Strips.add_band(edit self, band: [Rect], top: i32, bottom: i32) {
+  @tidy()
+  (row, rect) = (@pool.row_of(band), Rect { ..band[0], top, bottom })
+  var at = @strip_at(top)
+  loop {
+    at = @replace_row(at, rect, @pool.union(@rows[at], row)) + 1
+    if @tops[at] >= bottom { break }
+  }
+
+  @join()
 }
 
 // Gives a new row to the part of a strip that's level with `rect`, and returns where that part is.

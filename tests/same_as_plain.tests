@@ -136,6 +136,23 @@ test "crowded screens give the same frames, at any limit" (seed: u64) {
   pair.make(:frame)
 }
 
+test "changes behind a fence of thin windows give the same frames" (seed: u64) {
+  var world = any_world(seed)
+  var pair = Pair.new(world.bounds(), [16, default_max_rects, 1000][world.rng.below(3)])
+  for id in 0..40 {
+    pair.make(:open(u64(id), world.any_rect(1, world.size), true))
+  }
+
+  for _ in 0..4 {
+    pair.make(:frame)
+    for _ in 0..12 {
+      pair.make(:draw_desktop(world.any_rect(world.size, world.size / 4)))
+    }
+  }
+
+  pair.make(:frame)
+}
+
 test "letters in reading order give the same frames" (seed: u64) {
   var world = World { rng: random.new(seed), origin: Int(seed % 64) - 32, size: 48, cell: 16 }
   var pair = Pair.new(world.bounds(), [8, 32, default_max_rects][world.rng.below(3)])
