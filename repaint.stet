@@ -148,7 +148,7 @@ export fn Screen.reset(edit self, bounds: Rect) fails Problem {
 }
 
 // Opens a window on top of the others. It may be partly or wholly off the screen.
-export simd fn Screen.open(edit self, id: WindowId, rect: Rect, is_opaque: Bool) fails Problem {
+export fn Screen.open(edit self, id: WindowId, rect: Rect, is_opaque: Bool) fails Problem {
   tested claim @has_no_ghosts_since(old self)
   tested claim fails == (rect.is_inside_out() or (old self).is_open(id))
   tested claim if succeeds { @windows == old @windows + [Window { id, rect, is_opaque }] }
@@ -156,14 +156,13 @@ export simd fn Screen.open(edit self, id: WindowId, rect: Rect, is_opaque: Bool)
   check_rect(rect)
   if @windows.any(window => window.id == id) { fail :id_in_use }
 
-  @queue(rect, @windows.size)
-  @catch_up()
+  @add_damage(rect, @windows.size)
   @windows.push(Window { id, rect, is_opaque })
   @covers.refresh(@windows, @windows.size - 1)
 }
 
 // Closes a window. Its id is then free to use again.
-export simd fn Screen.close(edit self, id: WindowId) fails Problem {
+export fn Screen.close(edit self, id: WindowId) fails Problem {
   tested claim @has_no_ghosts_since(old self)
   tested claim succeeds == (old self).is_open(id)
   tested claim every at, window in old @windows {
@@ -171,8 +170,7 @@ export simd fn Screen.close(edit self, id: WindowId) fails Problem {
   }
 
   level = @level_of(id)
-  @queue(@windows[level].rect, level + 1)
-  @catch_up()
+  @add_damage(@windows[level].rect, level + 1)
   _ = @windows.remove(level)
   @replaced.retain(other => other != id)
   @covers.refresh(@windows, level)
@@ -291,7 +289,7 @@ fn Screen.level_of(self, id: WindowId) -> Size fails Problem {
   @windows.find_where(window => window.id == id) else fail :unknown_window
 }
 
-simd fn Screen.replace_window(edit self, level: Size, window: Window) {
+fn Screen.replace_window(edit self, level: Size, window: Window) {
   proved require level < @windows.size, window.id == @windows[level].id
   tested claim @windows == (old @windows).with_item_at(level, window)
 
@@ -300,10 +298,9 @@ simd fn Screen.replace_window(edit self, level: Size, window: Window) {
   // Damaging the same place again makes no difference, unless that would stretch it.
   @catch_up()
   was_replaced = @replaced.has(window.id)
-  if not (was_replaced and @damage.is_exact()) { @queue(@windows[level].rect, level + 1) }
+  if not (was_replaced and @damage.is_exact()) { @add_damage(@windows[level].rect, level + 1) }
   if not was_replaced { @replaced.push(window.id) }
-  @queue(window.rect, level + 1)
-  @catch_up()
+  @add_damage(window.rect, level + 1)
   before = replace(edit @windows[level], window)
   if before.is_opaque != window.is_opaque {
     @covers.refresh(@windows, level)
@@ -313,7 +310,7 @@ simd fn Screen.replace_window(edit self, level: Size, window: Window) {
 }
 
 // Moves a window from one level to another. That only shows where it overlaps one that it passes.
-simd fn Screen.restack(edit self, from: Size, to: Size) {
+fn Screen.restack(edit self, from: Size, to: Size) {
   proved require from < @windows.size, to < @windows.size
   tested claim is_restacked(old @windows, @windows, from, to)
 
@@ -321,13 +318,22 @@ simd fn Screen.restack(edit self, from: Size, to: Size) {
   above = max(from, to) + 1
   for passed in min(from, to)..above {
     overlap = window.rect.intersection(@windows[passed].rect)
-    if passed != from and not overlap.is_empty() { @queue(overlap, above) }
+    if passed != from and not overlap.is_empty() { @add_damage(overlap, above) }
   }
 
   @catch_up()
   _ = @windows.remove(from)
   @windows.insert(to, window)
   @covers.refresh(@windows, min(from, to))
+}
+
+// Records a change in `rect`, beneath the windows from `level` up, and any that were pending.
+simd fn Screen.add_damage(edit self, rect: Rect, level: Size) {
+  proved require level <= @windows.size
+  tested claim @records(old self, rect, level)
+
+  @queue(rect, level)
+  @catch_up()
 }
 
 // Notes a change in `rect`, beneath the windows from `level` up. `catch_up` has to be called before

@@ -23,3 +23,11 @@ pub inline fn store(edit items: [i32], at: Int, vector: Vector) {
 pub inline fn first_where(test: fn(Int) -> Bool) -> Int {
   masks.bitmask_x32(lane => test(lane)).trailing_zeros()
 }
+
+// Grows a list to a quarter more than `size`. A list that's kept for reuse would waste more if it
+// doubled.
+pub fn grow<T: Plain + Copy>(edit items: List<T>, size: Size, spare: T) {
+  roomy = size + size / 4
+  items.reserve_exact(roomy - items.size)
+  items.grow_to(roomy, spare)
+}

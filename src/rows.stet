@@ -34,7 +34,7 @@ pub type Pool {
   pub readonly used: Size = empty_row.start + 1,
 }
 
-pub fn Pool.new(room: Size) -> Pool { Pool { edges: List.filled(max(room, 2 * margin), fence) } }
+pub fn Pool.empty() -> Pool { Pool { edges: List.filled(2 * margin, fence) } }
 
 pub fn Pool.room(self) -> Size { @edges.size }
 
@@ -66,7 +66,7 @@ inline fn Pool.reserve(edit self, size: Size) {
 
 fn Pool.grow(edit self, size: Size) {
   hint.no_inline()
-  @edges.grow_to(max(2 * @edges.size, @used + size + margin + 1), 0)
+  lanes.grow(edit @edges, @used + size + margin + 1, 0)
 }
 
 // Takes the next `size` edges as a row. Its fence has to follow them.
@@ -88,16 +88,23 @@ pub fn Pool.row_of(edit self, band: [Rect]) -> Row {
   @finish_row(2 * band.size)
 }
 
-// Copies in a row from another pool.
-pub inline fn Pool.adopt(edit self, other: Pool, row: Row) -> Row {
-  @reserve(row.size)
-  if row.is_short() {
-    lanes.store(edit @edges, @used, lanes.load(other.edges, row.start))
-  } else {
-    @edges[@used..=@used + row.size].copy_from(other.edges[row.start..=row.start + row.size])
+// Drops all the rows but these, which are moved.
+pub inline fn Pool.keep_only(edit self, edit rows: [Row]) {
+  // They're copied to the end in order, and then to the start together.
+  (first, old_end) = (empty_row.start + 1, @used)
+  for edit row in rows {
+    @reserve(row.size)
+    if row.is_short() {
+      lanes.store(edit @edges, @used, lanes.load(@edges, row.start))
+    } else {
+      @edges.copy_items(row.start, @used, row.size + 1)
+    }
+
+    row.start = @finish_row(row.size).start - old_end + first
   }
 
-  @finish_row(row.size)
+  @edges.copy_items(old_end, first, @used - old_end)
+  @used -= old_end - first
 }
 
 // Returns the edges that are strictly between `left` and `right`.

@@ -21,7 +21,7 @@ const min_tall_edit = 24
 const strips_per_move = 16
 
 // Old rows are dropped from the pool once it has this many edges, plus twice those in use.
-const pool_allowance = 1024
+const pool_allowance = 768
 
 // A set that's reused keeps its memory, unless it grew past these sizes.
 const max_kept_strips = 1024
@@ -45,7 +45,7 @@ pub fn Strips.empty() -> Strips {
   var tops = List.filled(2 * lane_count, i32.max_value())
   tops[0] = i32.min_value()
   rows = List.filled(tops.size, empty_row)
-  Strips { tops, rows, strip_count: 1, pool: Pool.new(0), edge_count: 0 }
+  Strips { tops, rows, strip_count: 1, pool: Pool.empty(), edge_count: 0 }
 }
 
 // Makes the set one rectangle, which may be empty.
@@ -158,7 +158,7 @@ inline fn Strips.replace_row(edit self, at: Int, rect: Rect, row: Row) -> Int {
 simd fn Strips.split(edit self, at: Size, top: i32, bottom: i32) -> Int {
   hint.no_inline()
   simd512.enable()
-  if @strip_count + 3 + lane_count > @tops.size { @grow() }
+  @reserve(@strip_count + 2)
 
   (row, old_top, old_bottom) = (@rows[at], @tops[at], @tops[at + 1])
   middle = at + Int(old_top < top)
@@ -201,11 +201,18 @@ pub simd fn Strips.join(edit self) {
   @edge_count = edge_count
 }
 
-fn Strips.grow(edit self) {
+// Makes room for `count` strips, and the spare ones after them.
+inline fn Strips.reserve(edit self, count: Size) {
+  if count + lane_count >= @tops.size {
+    hint.cold_path()
+    @grow(count + lane_count + 1)
+  }
+}
+
+fn Strips.grow(edit self, size: Size) {
   hint.no_inline()
-  size = 2 * @tops.size
-  @tops.grow_to(size, 0)
-  @rows.grow_to(size, empty_row)
+  lanes.grow(edit @tops, size, 0)
+  lanes.grow(edit @rows, size, empty_row)
 }
 
 inline fn Strips.tidy(edit self) {
@@ -217,6 +224,5 @@ inline fn Strips.tidy(edit self) {
 
 simd fn Strips.drop_old_rows(edit self) {
   hint.no_inline()
-  old_pool = replace(edit @pool, Pool.new(@pool.room()))
-  for edit row in @rows[..@strip_count] { row = @pool.adopt(old_pool, row) }
+  @pool.keep_only(edit @rows[..@strip_count])
 }

@@ -13,21 +13,26 @@ pub simd fn Strips.fill_lines(edit self, height: Int) {
   end = count - Int(@rows[count - 1].size == 0)
   (top, bottom) = (@tops[first], @tops[end])
 
-  // The new strips are listed after the old ones, and each of those makes up to two.
-  start = count + 1
-  while start + 2 * count + 3 > @tops.size { @grow() }
+  // Each old strip makes up to two new ones, so the old ones are moved that far out of the way.
+  moved = count + 2
+  @reserve(moved + count)
   edit tops = @tops[..]
   edit rows = @rows[..tops.size]
-  tops[start] = i32.min_value()
-  rows[start] = empty_row
-  var out = start + first
+  tops.copy_items(0, moved, count)
+  rows.copy_items(0, moved, count)
+  var out = first
 
   // This has the columns of the earlier strips that reach into the next one's first line.
   var line_row = empty_row
-  for at in first..end {
+  for at in moved + first..moved + end {
     row = rows[at]
     line_top = Int(tops[at]) & -height
-    strip_bottom = if at + 1 < end { Int(tops[at + 1]) } else { (bottom + height - 1) & -height }
+    strip_bottom = if at + 1 < moved + end {
+      Int(tops[at + 1])
+    } else {
+      (bottom + height - 1) & -height
+    }
+
     reach = strip_bottom - line_top
     line_row = @pool.union(line_row, row)
 
@@ -44,9 +49,7 @@ pub simd fn Strips.fill_lines(edit self, height: Int) {
 
   tops[out] = bottom
   rows[out] = empty_row
-  new_count = out + (count - end) - start
-  tops.copy_items(start, 0, new_count)
-  rows.copy_items(start, 0, new_count)
+  new_count = out + count - end
   tops[new_count] = i32.max_value()
   @strip_count = new_count
   @edge_count = rows[..new_count].sum(row => row.size)
