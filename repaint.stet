@@ -26,11 +26,13 @@ export const default_max_rects = 128
 // A change in `rect`, beneath the windows from `level` up.
 type Change { rect: Rect, level: Size }
 
+// Changes to contents are added to the damage in batches of this many.
 const max_pending = 32
 
-const max_kept_scratch = 256
+type PendingCount = Int where 0 <= it <= max_pending
 
-type PendingCount = Int where 0 <= it < max_pending
+// A scratch list that grew longer than this is freed.
+const max_kept_scratch = 256
 
 // A screen's windows, and what has changed on it since the last frame.
 pub type Screen {
@@ -53,7 +55,7 @@ pub type Screen {
   tested claim @damage.extent.is_within(@bounds)
     and every rect in @damage.region.rects() { @bounds.contains(rect) }
   // An id names one window.
-  tested claim every j in 0..@windows.size {
+  claim every j in 0..@windows.size {
     every i in 0..j { @windows[i].id != @windows[j].id }
   }
   claim every method except [reset] { @bounds == old @bounds }
@@ -80,7 +82,7 @@ spec fn Screen.is_damaged(self, pixel: Pixel) -> Bool {
     or any change in @pending[..@pending_count] { @shows(pixel, change.rect, change.level) }
 }
 
-// Returns the rectangles that the next frame would repaint.
+// Returns the rectangles that the next frame would repaint. Only claims use this.
 fn Screen.all_damage(take self) -> List<Rect> {
   @catch_up()
   @damage.region.rects()
@@ -120,12 +122,12 @@ spec fn Screen.shows(self, pixel: Pixel, rect: Rect, level: Int) -> Bool {
 // A frame's damage is exact while it fits in `max_rects` rectangles. Beyond that, nearby ones are
 // merged, so some pixels are repainted that didn't change.
 export fn Screen.new(bounds: Rect, max_rects: Int) -> Screen fails Problem {
-  tested claim fails == (bounds.is_inside_out() or max_rects < 1)
-  tested claim if succeeds {
+  claim fails == (bounds.is_inside_out() or max_rects < 1)
+  claim if succeeds {
     result.bounds == bounds and result.is_all_damaged() and result.windows.is_empty()
   }
 
-  tested claim if succeeds { result.damage.max_rects == max_rects }
+  claim if succeeds { result.damage.max_rects == max_rects }
 
   check_rect(bounds)
   limit = RectLimit.of(max_rects) else fail :bad_max_rects
@@ -136,10 +138,9 @@ export fn Screen.new(bounds: Rect, max_rects: Int) -> Screen fails Problem {
 // they are, and the next frame paints everything.
 export fn Screen.reset(edit self, bounds: Rect) fails Problem {
   tested claim @has_no_ghosts_since(old self)
-  tested claim fails == bounds.is_inside_out()
-  tested claim if succeeds {
-    @bounds == bounds and @is_all_damaged() and @windows == old @windows
-  }
+  claim fails == bounds.is_inside_out()
+  claim if succeeds { @bounds == bounds and @windows == old @windows }
+  tested claim if succeeds { @is_all_damaged() }
 
   check_rect(bounds)
   @bounds = bounds
@@ -150,8 +151,8 @@ export fn Screen.reset(edit self, bounds: Rect) fails Problem {
 // Opens a window on top of the others. It may be partly or wholly off the screen.
 export fn Screen.open(edit self, id: WindowId, rect: Rect, is_opaque: Bool) fails Problem {
   tested claim @has_no_ghosts_since(old self)
-  tested claim fails == (rect.is_inside_out() or (old self).is_open(id))
-  tested claim if succeeds { @windows == old @windows + [Window { id, rect, is_opaque }] }
+  claim fails == (rect.is_inside_out() or (old self).is_open(id))
+  claim if succeeds { @windows == old @windows + [Window { id, rect, is_opaque }] }
 
   check_rect(rect)
   if @windows.any(window => window.id == id) { fail :id_in_use }
@@ -164,8 +165,8 @@ export fn Screen.open(edit self, id: WindowId, rect: Rect, is_opaque: Bool) fail
 // Closes a window. Its id is then free to use again.
 export fn Screen.close(edit self, id: WindowId) fails Problem {
   tested claim @has_no_ghosts_since(old self)
-  tested claim succeeds == (old self).is_open(id)
-  tested claim every at, window in old @windows {
+  claim succeeds == (old self).is_open(id)
+  claim every at, window in old @windows {
     if window.id == id { @windows == (old @windows).without(at) }
   }
 
@@ -179,8 +180,8 @@ export fn Screen.close(edit self, id: WindowId) fails Problem {
 // Moves or resizes a window. An empty rectangle hides it, and keeps its place in the stack.
 export fn Screen.place(edit self, id: WindowId, rect: Rect) fails Problem {
   tested claim @has_no_ghosts_since(old self)
-  tested claim succeeds == ((old self).is_open(id) and not rect.is_inside_out())
-  tested claim every at, window in old @windows {
+  claim succeeds == ((old self).is_open(id) and not rect.is_inside_out())
+  claim every at, window in old @windows {
     if succeeds and window.id == id {
       @windows == (old @windows).with_item_at(at, Window { ..window, rect })
     }
@@ -194,8 +195,8 @@ export fn Screen.place(edit self, id: WindowId, rect: Rect) fails Problem {
 // Makes a window opaque or translucent.
 export fn Screen.set_opaque(edit self, id: WindowId, is_opaque: Bool) fails Problem {
   tested claim @has_no_ghosts_since(old self)
-  tested claim succeeds == (old self).is_open(id)
-  tested claim every at, window in old @windows {
+  claim succeeds == (old self).is_open(id)
+  claim every at, window in old @windows {
     if window.id == id {
       @windows == (old @windows).with_item_at(at, Window { ..window, is_opaque })
     }
@@ -208,8 +209,8 @@ export fn Screen.set_opaque(edit self, id: WindowId, is_opaque: Bool) fails Prob
 // Puts a window on top of the others.
 export fn Screen.raise(edit self, id: WindowId) fails Problem {
   tested claim @has_no_ghosts_since(old self)
-  tested claim succeeds == (old self).is_open(id)
-  tested claim every at, window in old @windows {
+  claim succeeds == (old self).is_open(id)
+  claim every at, window in old @windows {
     if window.id == id { is_restacked(old @windows, @windows, at, @windows.size - 1) }
   }
 
@@ -220,8 +221,8 @@ export fn Screen.raise(edit self, id: WindowId) fails Problem {
 // Puts a window beneath the others.
 export fn Screen.lower(edit self, id: WindowId) fails Problem {
   tested claim @has_no_ghosts_since(old self)
-  tested claim succeeds == (old self).is_open(id)
-  tested claim every at, window in old @windows {
+  claim succeeds == (old self).is_open(id)
+  claim every at, window in old @windows {
     if window.id == id { is_restacked(old @windows, @windows, at, 0) }
   }
 
@@ -231,9 +232,9 @@ export fn Screen.lower(edit self, id: WindowId) fails Problem {
 // Puts a window just beneath `sibling`. If they're the same window, it stays where it is.
 export fn Screen.put_below(edit self, id: WindowId, sibling: WindowId) fails Problem {
   tested claim @has_no_ghosts_since(old self)
-  tested claim succeeds == ((old self).is_open(id) and (old self).is_open(sibling))
-  tested claim if id == sibling { @windows == old @windows }
-  tested claim every at, window in old @windows {
+  claim succeeds == ((old self).is_open(id) and (old self).is_open(sibling))
+  claim if id == sibling { @windows == old @windows }
+  claim every at, window in old @windows {
     if succeeds and window.id == id and id != sibling {
       any to in 0..@windows.size - 1 {
         is_restacked(old @windows, @windows, at, to) and @windows[to + 1].id == sibling
@@ -250,7 +251,7 @@ export fn Screen.put_below(edit self, id: WindowId, sibling: WindowId) fails Pro
 // corner. Whatever reaches outside the window is ignored.
 export simd fn Screen.damage_window(edit self, id: WindowId, part: Rect) fails Problem {
   tested claim @has_no_ghosts_since(old self)
-  tested claim succeeds == ((old self).is_open(id) and not part.is_inside_out())
+  claim succeeds == ((old self).is_open(id) and not part.is_inside_out())
   tested claim every at, window in old @windows {
     if succeeds and window.id == id { @records(old self, window.rect.part(part), at + 1) }
   }
@@ -263,7 +264,7 @@ export simd fn Screen.damage_window(edit self, id: WindowId, part: Rect) fails P
 // Reports that the desktop changed in `rect`.
 export simd fn Screen.damage_desktop(edit self, rect: Rect) fails Problem {
   tested claim @has_no_ghosts_since(old self)
-  tested claim fails == rect.is_inside_out()
+  claim fails == rect.is_inside_out()
   tested claim if succeeds { @records(old self, rect, 0) }
 
   check_rect(rect)
@@ -273,7 +274,7 @@ export simd fn Screen.damage_desktop(edit self, rect: Rect) fails Problem {
 // Returns what has to be painted to bring the last frame up to date, and forgets that damage.
 export fn Screen.take_frame(edit self) -> Frame {
   tested claim result.repaints(@windows, (old self).all_damage())
-  tested claim @all_damage().is_empty() and @windows == old @windows
+  claim @all_damage().is_empty() and @windows == old @windows
 
   @catch_up()
   @replaced.clear()
@@ -291,7 +292,7 @@ fn Screen.level_of(self, id: WindowId) -> Size fails Problem {
 
 fn Screen.replace_window(edit self, level: Size, window: Window) {
   proved require level < @windows.size, window.id == @windows[level].id
-  tested claim @windows == (old @windows).with_item_at(level, window)
+  claim @windows == (old @windows).with_item_at(level, window)
 
   if window == @windows[level] { return }
 
@@ -312,7 +313,7 @@ fn Screen.replace_window(edit self, level: Size, window: Window) {
 // Moves a window from one level to another. That only shows where it overlaps one that it passes.
 fn Screen.restack(edit self, from: Size, to: Size) {
   proved require from < @windows.size, to < @windows.size
-  tested claim is_restacked(old @windows, @windows, from, to)
+  claim is_restacked(old @windows, @windows, from, to)
 
   window = @windows[from]
   above = max(from, to) + 1
@@ -333,7 +334,7 @@ simd fn Screen.add_damage(edit self, rect: Rect, level: Size) {
   tested claim @records(old self, rect, level)
 
   @queue(rect, level)
-  @catch_up()
+  if @pending_count > 0 { @catch_up() }
 }
 
 // Notes a change in `rect`, beneath the windows from `level` up. `catch_up` has to be called before
@@ -343,19 +344,14 @@ inline fn Screen.queue(edit self, rect: Rect, level: Size) {
 
   // Whether a change is hidden is hard to predict, so one that is gets overwritten, with no branch.
   @pending[@pending_count] = Change { rect, level }
-  count = @pending_count + Int(not @covers.any_holds(rect, level))
-  if count < max_pending { @pending_count = count } else { @add_pending(count) }
+  @pending_count += Int(not @covers.any_holds(rect, level))
+  if @pending_count == max_pending { @catch_up() }
 }
 
-fn Screen.catch_up(edit self) {
-  if @pending_count > 0 { @add_pending(@pending_count) }
-}
-
-// Adds what shows of the first `count` pending changes to the damage, one after another.
-simd fn Screen.add_pending(edit self, count: Size) {
+// Adds what shows of the pending changes to the damage, one after another.
+simd fn Screen.catch_up(edit self) {
   hint.no_inline()
-  @pending_count = 0
-  for at in 0..count {
+  for at in 0..replace(edit @pending_count, 0) {
     Change { rect, level } = @pending[at]
     on_screen = rect.intersection(@bounds)
     if on_screen.is_empty() { continue }

@@ -124,7 +124,8 @@ inline fn Covers.any_above(self, level: Size, test: fn(Block) -> u32) -> Bool {
   }
 }
 
-// Returns whether one cover from `level` up hides all of `rect`, which isn't empty.
+// Returns whether one cover from `level` up hides all of `rect`. For an empty `rect`, it may
+// return either.
 pub inline fn Covers.any_holds(self, rect: Rect, level: Size) -> Bool {
   @any_above(level, block => block.holding(rect))
 }

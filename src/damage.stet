@@ -36,6 +36,7 @@ pub type Damage {
   // may stop partway through a line. Otherwise, stretching one that's already damaged adds nothing.
   ragged_height: Int = 0,
 }
+  tested claim @region.is_sound()
   tested claim @region.rects().size <= @max_rects
   tested claim every rect in @region.rects() { @extent.contains(rect) }
 
@@ -66,14 +67,14 @@ pub simd fn Damage.add(edit self, changed: [Rect]) {
   }
 
   // It only spreads within the box around the changes, and not at all if nothing changed.
-  tested claim every box: Rect {
+  claim every box: Rect {
     if (old @extent).is_within(box) and changed.all(rect => box.contains(rect)) {
       @extent.is_within(box)
     }
   }
 
   tested claim if changed.is_empty() { identical(self, old self) }
-  tested claim @max_rects == old @max_rects
+  claim @max_rects == old @max_rects
 
   // Stretching could add to a change that's already damaged.
   if @line_height > 1 and changed.all(rect => @region.holds(rect)) { return }

@@ -12,7 +12,7 @@ pub type LevelCache { guesses: [u16; 1 << hash_bits] }
 pub fn LevelCache.empty() -> LevelCache { LevelCache { guesses: [0; 1 << hash_bits] } }
 
 pub inline fn LevelCache.find(edit self, id: WindowId, windows: [Window]) -> Size? {
-  tested claim if result is some(level) {
+  claim if result is some(level) {
     level < windows.size and windows[level].id == id
   } else {
     identical(self, old self) and every window in windows { window.id != id }

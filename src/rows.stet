@@ -45,13 +45,21 @@ pub fn Pool.spans_at(self, row: Row, stretch: Stretch) -> [i32] {
   @edges[row.start + (stretch.from & -2)..row.start + ((stretch.to + 1) & -2)]
 }
 
-pub spec fn Pool.has(self, row: Row) -> Bool {
+pub fn Pool.has(self, row: Row) -> Bool {
   row.size % 2 == 0
     and 0 < row.start
     and row.start + row.size < @used <= @edges.size - margin
     and @edges[row.start - 1] == fence
     and @edges[row.start + row.size] == fence
-    and every at in row.start + 1..row.start + row.size { @edges[at - 1] < @edges[at] }
+    and is_rising(@edges_of(row))
+}
+
+pub fn is_rising(edges: [i32]) -> Bool {
+  for at in 1..edges.size {
+    if edges[at - 1] >= edges[at] { return false }
+  }
+
+  true
 }
 
 pub fn Pool.clear(edit self) { @used = empty_row.start + 1 }

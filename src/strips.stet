@@ -13,7 +13,7 @@ import cpu/simd512
 import ./bands { Bands }
 import ./lanes { lane_count }
 import ./rect { Rect }
-import ./rows { Pool, Row, empty_row }
+import ./rows { Pool, Row, empty_row, is_rising }
 
 // An edit of fewer strips than this is never followed by a `join`.
 const min_tall_edit = 24
@@ -36,10 +36,17 @@ pub type Strips {
   // The sum of the rows' sizes.
   edge_count: Size,
 }
-  tested claim 0 < @strip_count and @strip_count + lane_count < @tops.size == @rows.size
-  tested claim @tops[0] == i32.min_value() and @tops[@strip_count] == i32.max_value()
-  tested claim every at in 0..@strip_count { @tops[at] < @tops[at + 1] and @pool.has(@rows[at]) }
-  tested claim @edge_count == @rows[..@strip_count].sum(row => row.size)
+
+// Whether the fields agree with each other, as every method needs and leaves them.
+pub fn Strips.is_sound(self) -> Bool {
+  0 < @strip_count
+    and @strip_count + lane_count < @tops.size == @rows.size
+    and @tops[0] == i32.min_value()
+    and @tops[@strip_count] == i32.max_value()
+    and is_rising(@tops[..=@strip_count])
+    and @rows[..@strip_count].all(row => @pool.has(row))
+    and @edge_count == @rows[..@strip_count].sum(row => row.size)
+}
 
 pub fn Strips.empty() -> Strips {
   var tops = List.filled(2 * lane_count, i32.max_value())
@@ -133,7 +140,8 @@ inline fn Strips.fill(edit self, rect: Rect, is_in: Bool) {
   if at - first > max(@strip_count / 4, min_tall_edit) and @pool.used > used { @join() }
 }
 
-// Adds a band of rectangles in one pass. That's quicker than adding each if there are many.
+// Adds a band's columns from `top` to `bottom`, in one pass. That's quicker than adding each of its
+// rectangles if there are many.
 pub simd fn Strips.add_band(edit self, band: [Rect], top: i32, bottom: i32) {
   @tidy()
   (row, rect) = (@pool.row_of(band), Rect { ..band[0], top, bottom })

@@ -45,13 +45,11 @@ fn Pair.make(edit self, call: Call) {
   }
 }
 
-fn both(fast: fn() fails repaint.Problem, slow: fn() fails repaint.Problem) {
-  expect problem_of(fast) == problem_of(slow)
-}
-
-fn problem_of(call: fn() fails repaint.Problem) -> repaint.Problem? {
-  call() catch problem { return problem }
-  none
+fn both(fast: fn() fails repaint.Problem, slow: fn() fails plain.Problem) {
+  var fast_problem = "", plain_problem = ""
+  fast() catch problem { fast_problem = problem.name }
+  slow() catch problem { plain_problem = problem.name }
+  expect fast_problem == plain_problem
 }
 
 const plane = ltrb(i32.min_value(), i32.min_value(), i32.max_value(), i32.max_value())

@@ -3,11 +3,12 @@
 
 must not panic
 
-import /repaint { Problem }
 import /src/rect { Pixel, Rect }
 import /src/stack { Frame, Window, WindowId, is_hidden, is_restacked, layers_at }
 import ./damage { Damage, RectLimit }
 import ./plan
+
+pub type Problem = unknown_window | id_in_use | inside_out_rect | bad_max_rects
 
 // A screen's windows, and what has changed on it since the last frame.
 pub type Screen { bounds: Rect, windows: List<Window>, damage: Damage }
