@@ -1,7 +1,5 @@
 // Tracks what changed on a compositor's screen, and works out what each window has to redraw.
 
-import hint
-import cpu/simd512
 import ./src/covers { Covers }
 import ./src/damage { Damage, RectLimit }
 import ./src/holes
@@ -340,8 +338,6 @@ simd fn Screen.add_damage(edit self, rect: Rect, level: Size) {
 // Notes a change in `rect`, beneath the windows from `level` up. `catch_up` has to be called before
 // any window changes.
 inline fn Screen.queue(edit self, rect: Rect, level: Size) {
-  simd512.enable()
-
   // Whether a change is hidden is hard to predict, so one that is gets overwritten, with no branch.
   @pending[@pending_count] = Change { rect, level }
   @pending_count += Int(not @covers.any_holds(rect, level))
@@ -350,7 +346,6 @@ inline fn Screen.queue(edit self, rect: Rect, level: Size) {
 
 // Adds what shows of the pending changes to the damage, one after another.
 simd fn Screen.catch_up(edit self) {
-  hint.no_inline()
   for at in 0..replace(edit @pending_count, 0) {
     Change { rect, level } = @pending[at]
     on_screen = rect.intersection(@bounds)
@@ -364,7 +359,6 @@ simd fn Screen.catch_up(edit self) {
 }
 
 simd fn Screen.add_visible_part(edit self, rect: Rect, level: Size) {
-  hint.no_inline()
   @covers.list_over(rect, level, edit @scratch)
   holes.invert(edit @scratch, rect)
   @damage.add(@scratch)

@@ -1,6 +1,5 @@
 // Lists a banded set from the top down, and merges each band that continues the one above.
 
-import hint
 import ./rect { Rect }
 
 // The set is the first `size` of `rects`, and its last
@@ -20,10 +19,7 @@ pub fn Bands.take_rects(edit self) -> List<Rect> {
 // Adds the part of `band` that's in the spans whose edges these are. They all have to touch it.
 pub inline fn Bands.add(edit self, edges: [i32], band: Rect) {
   count = edges.size / 2
-  if @size + count > @rects.size {
-    hint.cold_path()
-    @rects.grow_to(max(2 * (@size + count), 32), band)
-  }
+  if @size + count > @rects.size { @rects.grow_to(max(2 * (@size + count), 32), band) }
 
   edit rects = @rects[@last_band..@size + count]
   above = @size - @last_band

@@ -5,7 +5,6 @@
 // The lines double in height until that's enough. A rectangle that's far from the others keeps its
 // width, which a grid of tiles or one bounding box wouldn't allow.
 
-import hint
 import ./plan
 import ./rect { Pixel, Rect, covers }
 import ./stack { Frame, Window }
@@ -138,7 +137,6 @@ fn stretched(rect: Rect, line_height: LineHeight, extent: Rect) -> Rect {
 
 // Grows `region` within `extent`, until it's well inside the limit, unless joining it is enough.
 fn coarsen(edit region: Strips, edit line_height: LineHeight, extent: Rect, max_rects: RectLimit) {
-  hint.no_inline()
   region.join()
   if region.rect_count() <= max_rects { return }
 

@@ -1,6 +1,5 @@
 // Cuts holes in a rectangle.
 
-import hint
 import masks
 import ./rect { Rect }
 import ./strips { Strips }
@@ -85,7 +84,6 @@ inline fn sort_in(edge: i32, edges: Edges, edit sorted: Edges) -> Size {
 }
 
 simd fn invert_in_strips(edit rects: List<Rect>, whole: Rect) {
-  hint.no_inline()
   var rest = Strips.empty()
   rest.set_to(whole)
   for hole in rects {

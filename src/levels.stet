@@ -1,6 +1,5 @@
 // Finds a window in the stack by its id, usually without a search.
 
-import hint
 import ./stack { Window, WindowId }
 
 const hash_bits = 9
@@ -23,7 +22,6 @@ pub inline fn LevelCache.find(edit self, id: WindowId, windows: [Window]) -> Siz
   guess = @guesses[hash]
   if guess < windows.size and windows[guess].id == id { return guess }
 
-  hint.cold_path()
   level = try windows.find_where(window => window.id == id)
   if u16.of(level) is some(small) { @guesses[hash] = small }
   level

@@ -1,6 +1,5 @@
 // Works out what each window has to redraw.
 
-import cpu/simd512
 import ./bands { Bands }
 import ./rect { Rect }
 import ./stack { Frame, Redraw, Window }
@@ -14,7 +13,6 @@ pub simd fn plan_frame(windows: [Window], edit damaged: Strips, extent: Rect) ->
     result.repaints(windows, (old damaged).rects())
   }
 
-  simd512.enable()
   var redraws = windows.map(window => Redraw { id: window.id, rects: [] })
   if damaged.is_empty() { return Frame { desktop: [], windows: redraws } }
 

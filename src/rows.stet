@@ -3,7 +3,6 @@
 // A row is its edges, in rising order: a left edge, a right edge, a left edge and so on. It never
 // changes, so strips can share one. An edit writes a new row at the end of the pool.
 
-import hint
 import ./lanes { lane_count }
 import ./rect { Rect }
 
@@ -66,16 +65,10 @@ pub fn Pool.clear(edit self) { @used = empty_row.start + 1 }
 
 // Makes room for a row of up to `size` edges, and the margin after it.
 inline fn Pool.reserve(edit self, size: Size) {
-  if @used + size + margin >= @edges.size {
-    hint.cold_path()
-    @grow(size)
-  }
+  if @used + size + margin >= @edges.size { @grow(size) }
 }
 
-fn Pool.grow(edit self, size: Size) {
-  hint.no_inline()
-  lanes.grow(edit @edges, @used + size + margin + 1, 0)
-}
+fn Pool.grow(edit self, size: Size) { lanes.grow(edit @edges, @used + size + margin + 1, 0) }
 
 // Takes the next `size` edges as a row. Its fence has to follow them.
 inline fn Pool.finish_row(edit self, size: Size) -> Row {
@@ -117,10 +110,7 @@ pub inline fn Pool.keep_only(edit self, edit rows: [Row]) {
 
 // Returns the edges that are strictly between `left` and `right`.
 pub inline fn Pool.between(self, row: Row, left: i32, right: i32) -> Stretch {
-  if not row.is_short() {
-    hint.cold_path()
-    return between_in_long(@edges_of(row), left, right)
-  }
+  if not row.is_short() { return between_in_long(@edges_of(row), left, right) }
 
   edges = lanes.load(@edges, row.start)
   Stretch {
@@ -130,7 +120,6 @@ pub inline fn Pool.between(self, row: Row, left: i32, right: i32) -> Stretch {
 }
 
 fn between_in_long(edges: [i32], left: i32, right: i32) -> Stretch {
-  hint.no_inline()
   Stretch {
     from: edges.partition_point(edge => edge <= left),
     to: edges.partition_point(edge => edge < right),
@@ -163,7 +152,6 @@ pub inline fn Pool.splice(
     new[right_at] = right
     lanes.store(edit new, rest_at, rest)
   } else {
-    hint.cold_path()
     edges.copy_items(row.start, @used, from)
     edges[@used + from] = left
     edges[@used + right_at] = right
@@ -177,7 +165,6 @@ pub inline fn Pool.are_same(self, a: Row, b: Row) -> Bool {
   (first, second) = (lanes.load(@edges, a.start), lanes.load(@edges, b.start))
   matching = lanes.first_where(lane => first[lane] != second[lane])
   if not a.is_short() {
-    hint.cold_path()
     return matching == lane_count and @edges_of(a) == @edges_of(b)
   }
 

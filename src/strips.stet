@@ -7,9 +7,7 @@
 
 part strips/carving, strips/coarse
 
-import hint
 import masks
-import cpu/simd512
 import ./bands { Bands }
 import ./lanes { lane_count }
 import ./rect { Rect }
@@ -66,6 +64,7 @@ pub fn Strips.set_to(edit self, rect: Rect) {
   if not rect.is_empty() { _ = @replace_row(0, rect, @pool.row_of([rect])) }
 }
 
+// Until the set is joined, this may be more than it needs.
 pub fn Strips.rect_count(self) -> Size { @edge_count / 2 }
 
 pub fn Strips.is_empty(self) -> Bool { @edge_count == 0 }
@@ -164,8 +163,6 @@ inline fn Strips.replace_row(edit self, at: Int, rect: Rect, row: Row) -> Int {
 
 // Splits a strip at `top` and at `bottom`, where they're inside it. Returns the part between them.
 simd fn Strips.split(edit self, at: Size, top: i32, bottom: i32) -> Int {
-  hint.no_inline()
-  simd512.enable()
   @reserve(@strip_count + 2)
 
   (row, old_top, old_bottom) = (@rows[at], @tops[at], @tops[at + 1])
@@ -211,26 +208,16 @@ pub simd fn Strips.join(edit self) {
 
 // Makes room for `count` strips, and the spare ones after them.
 inline fn Strips.reserve(edit self, count: Size) {
-  if count + lane_count >= @tops.size {
-    hint.cold_path()
-    @grow(count + lane_count + 1)
-  }
+  if count + lane_count >= @tops.size { @grow(count + lane_count + 1) }
 }
 
 fn Strips.grow(edit self, size: Size) {
-  hint.no_inline()
   lanes.grow(edit @tops, size, 0)
   lanes.grow(edit @rows, size, empty_row)
 }
 
 inline fn Strips.tidy(edit self) {
-  if @pool.used > pool_allowance + 2 * @edge_count {
-    hint.cold_path()
-    @drop_old_rows()
-  }
+  if @pool.used > pool_allowance + 2 * @edge_count { @drop_old_rows() }
 }
 
-simd fn Strips.drop_old_rows(edit self) {
-  hint.no_inline()
-  @pool.keep_only(edit @rows[..@strip_count])
-}
+simd fn Strips.drop_old_rows(edit self) { @pool.keep_only(edit @rows[..@strip_count]) }
