@@ -69,7 +69,7 @@ has an unknown id, an id that's already in use, an inside-out rectangle or a `ma
 Use a screen from one thread at a time. Running out of memory aborts the process, unless the calls
 are made inside the header's `repaint_TRY`.
 
-hosts/c/ has a compositor for a simulated screen, with its demo, tests and benchmark, and
+hosts/c/ has a compositor for a simulated screen, with its demo, tests and benchmarks, and
 test/hosts.sh runs them all. The demo shows how to give a window a shadow.
 
 ## Scattered damage
@@ -78,19 +78,45 @@ A frame's damage is exact while it fits in `max_rects` rectangles. Past that, ne
 merged, so some unchanged pixels are repainted too, in every layer that shows there. The limit is on
 the screen's damage as a whole. One window can get more, where opaque windows cut into it.
 
-These are from hosts/c/bench.c, on a 4K screen with the default limit of 128:
+On a bare 4K desktop, 200 specks all over the screen repaint 15% of it, and 10,000 repaint nearly all
+of it. A higher limit paints less, and makes each change cost more.
+
+## Speed and memory
+
+hosts/c/busy.c times a 4K desktop with 40 windows and their shadows, at the default limit of 128.
+The plain version is the library as it was before tuning, which tests/plain/ keeps.
+
+| The calls and the frame, when | The library | The plain version |
+|-|-:|-:|
+| A cursor blinks | 1.4 µs | 4 µs |
+| A window and its shadow are dragged 8 steps | 12 µs | 76 µs |
+| They're raised | 9 µs | 25 µs |
+| 200 widgets change | 31 µs | 245 µs |
+| 100 to 1,000 of a terminal's cells change | 38 µs | 1,050 µs |
+| 2,000 specks change on the desktop | 111 µs | 2,810 µs |
+
+These are from hosts/c/bench.c, on the same screen:
 
 | Each frame | Time with 20 windows | With 1,000 |
 |-|-:|-:|
-| A cursor blinks | 0.7 µs | 10 µs |
-| A window is dragged | 2 µs | 12 µs |
-| Every window changes | 50 µs | 4 ms |
-| 1,000 letters change in one window | 3 ms | 3 ms |
+| A cursor blinks | 0.5 µs | 5 µs |
+| A window is dragged | 1.5 µs | 7 µs |
+| Every window changes | 17 µs | 3.6 ms |
+| 1,000 letters change in one window | 120 µs | 120 µs |
 
-On a bare desktop, 200 specks all over the screen take 1 ms and repaint 15% of it, and 10,000 take
-6 ms and repaint nearly all of it. A higher limit paints less, and makes each change cost more.
+Both tables were timed on a shared machine with AVX-512, which is up to 1.6 times as fast when it's
+quiet. With AVX2 alone, the busy desktop takes about a fifth longer.
+
+A `repaint_Screen` is 2 KB, and keeps its working memory from one frame to the next, unless a frame
+needed unusually much. On the busy desktop, the heap peaks at 51 KB, including the frame.
 
 ## What's proved
+
+- Each call changes the stack of windows as the table of calls says. It's refused only for the
+  reasons above, and then changes nothing.
+- A new screen is all damaged, and taking a frame leaves no damage.
+
+These are proved of the plain version, and only tested of the library:
 
 - **No ghosts.** A pixel that the next frame won't repaint has the same windows showing as at the
   last one, in the same places and order, and every change to contents that was reported there
@@ -98,13 +124,15 @@ On a bare desktop, 200 specks all over the screen take 1 ms and repaint 15% of i
 - **A frame paints each damaged pixel once in every layer that shows there,** and paints nothing
   else. So a window's rectangles never overlap, leave the window or the screen, or lie under an
   opaque window, and a change beneath a translucent window redraws both.
-- **A change to contents that's wholly hidden does nothing at all.**
+- **A change to contents that's wholly hidden makes no difference to the next frame.**
 - The damage never has more than `max_rects` rectangles.
-- Each call changes the stack of windows as the table says. It's refused only for the reasons above,
-  and then changes nothing. No call panics.
+- No call panics. In the library, an index or a sum that isn't proved is checked as it runs, so a
+  bug there would abort the process.
 
 ## What's only tested
 
+- That the library gives the same frames as the plain version, rectangle for rectangle. The two are
+  compared on generated calls, and the busy desktop's frames have to match a digest of the plain ones.
 - That no more is damaged than has to be. A model that looks at every pixel checks that damage is
   exact below the limit, and stays in the box around the changes above it. That includes moving,
   restacking or closing a hidden window, which paints nothing.
