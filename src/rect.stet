@@ -70,3 +70,10 @@ pub spec fn Rect.is_within(self, box: Rect) -> Bool { @is_empty() or box.contain
 pub spec fn covers(rects: [Rect], pixel: Pixel) -> Bool {
   any rect in rects { rect.has(pixel) }
 }
+
+// Whether the rectangles go from left to right, with gaps between them.
+pub spec fn is_spaced(band: [Rect]) -> Bool {
+  (every rect in band { rect.left < rect.right }) and every j in 0..band.size {
+    every i in 0..j { band[i].right < band[j].left }
+  }
+}

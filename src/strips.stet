@@ -11,7 +11,8 @@ import masks
 import ./bands { Bands }
 import ./lanes { lane_count }
 import ./rect { Rect }
-import ./rows { Pool, Row, empty_row, is_rising }
+import ./edges { is_rising }
+import ./rows { Pool, Row, empty_row }
 
 // An edit of fewer strips than this is never followed by a `join`.
 const min_tall_edit = 24
@@ -36,13 +37,13 @@ pub type Strips {
 }
 
 // Whether the fields agree with each other, as every method needs and leaves them.
-pub fn Strips.is_sound(self) -> Bool {
+pub spec fn Strips.is_sound(self) -> Bool {
   0 < @strip_count
     and @strip_count + lane_count < @tops.size == @rows.size
     and @tops[0] == i32.min_value()
     and @tops[@strip_count] == i32.max_value()
     and is_rising(@tops[..=@strip_count])
-    and @rows[..@strip_count].all(row => @pool.has(row))
+    and (every row in @rows[..@strip_count] { @pool.has(row) })
     and @edge_count == @rows[..@strip_count].sum(row => row.size)
 }
 

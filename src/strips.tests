@@ -92,7 +92,6 @@ test "large sets have the plain version's rectangles" (seed: u64) {
 
     expect strips.carved(box).0 == region.inside(box).rects
     expect strips.holds(rect) == region.rects.any(own => own.contains(rect))
-    expect strips.is_sound()
     var joined = copy strips
     joined.join()
     expect joined.rects() == region.rects and joined.rect_count() == region.rects.size

@@ -1,0 +1,45 @@
+// What a rising list of edges means: they cut a line into pieces, and every second piece is a span.
+// Only claims use this.
+
+pub spec fn is_rising(edges: [i32]) -> Bool {
+  every j in 0..edges.size {
+    every i in 0..j { edges[i] < edges[j] }
+  }
+}
+
+// How many of some rising edges are at or before `x`.
+pub spec fn rank(edges: [i32], x: Int) -> Int {
+  opaque
+
+  claim 0 <= result <= edges.size
+  claim result == 0 or edges[result - 1] <= x
+  claim result == edges.size or x < edges[result]
+
+  edges.find_where(edge => edge > x) else edges.size
+}
+
+pub spec fn has_column(edges: [i32], x: Int) -> Bool { rank(edges, x) % 2 == 1 }
+
+pub spec fn is_row(edges: [i32]) -> Bool { edges.size % 2 == 0 and is_rising(edges) }
+
+// Whether `after` is `before` with some gaps filled.
+pub spec fn is_filled(before: [i32], after: [i32]) -> Bool {
+  after.size <= before.size and every x: Int {
+    (not has_column(before, x) or has_column(after, x))
+      and (not has_column(after, x) or before[0] <= x < before[before.size - 1])
+  }
+}
+
+pub proof fn rank_splits(edges: [i32], x: Int) {
+  require is_rising(edges)
+  claim every at in 0..edges.size { (edges[at] <= x) == (at < rank(edges, x)) }
+}
+
+// There are only so many i32s.
+pub proof fn rising_is_short(edges: [i32]) {
+  require is_rising(edges)
+  claim edges.size <= 1 << 32
+
+  prove every at in 0..edges.size { edges[at] >= i32.min_value() + at }
+  prove edges.size == 0 or edges[edges.size - 1] >= i32.min_value() + edges.size - 1
+}
