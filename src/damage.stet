@@ -35,7 +35,6 @@ pub type Damage {
   // may stop partway through a line. Otherwise, stretching one that's already damaged adds nothing.
   ragged_height: Int = 0,
 }
-  tested claim @region.is_sound()
   tested claim @region.rects().size <= @max_rects
   tested claim every rect in @region.rects() { @extent.contains(rect) }
 
@@ -93,7 +92,7 @@ pub simd fn Damage.add(edit self, changed: [Rect]) {
     }
   }
 
-  if @region.rect_count() > @max_rects {
+  if @region.rect_count > @max_rects {
     coarsen(edit @region, edit @line_height, @extent, @max_rects)
   }
 }
@@ -104,7 +103,7 @@ pub inline fn Damage.add_rect(edit self, rect: Rect) {
 
   @extend_to(rect)
   @region.add(stretched(rect, @line_height, @extent))
-  if @region.rect_count() > @max_rects {
+  if @region.rect_count > @max_rects {
     coarsen(edit @region, edit @line_height, @extent, @max_rects)
   }
 }
@@ -138,13 +137,13 @@ fn stretched(rect: Rect, line_height: LineHeight, extent: Rect) -> Rect {
 // Grows `region` within `extent`, until it's well inside the limit, unless joining it is enough.
 fn coarsen(edit region: Strips, edit line_height: LineHeight, extent: Rect, max_rects: RectLimit) {
   region.join()
-  if region.rect_count() <= max_rects { return }
+  if region.rect_count <= max_rects { return }
 
   // This leaves some room, or else each change that followed would set it off again.
   target = max_rects - max_rects / 4
   loop {
     region.fill_gaps(target, line_height * gap_per_line_height)
-    if region.rect_count() <= target { return }
+    if region.rect_count <= target { return }
     if line_height > max_line_height / 2 { break }
     line_height *= 2
     region.fill_lines(line_height)

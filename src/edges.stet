@@ -1,6 +1,8 @@
 // What a rising list of edges means: they cut a line into pieces, and every second piece is a span.
 // Only claims use this.
 
+import ./rect { Pixel, Rect, covers, is_banded }
+
 pub spec fn is_rising(edges: [i32]) -> Bool {
   every j in 0..edges.size {
     every i in 0..j { edges[i] < edges[j] }
@@ -30,9 +32,43 @@ pub spec fn is_filled(before: [i32], after: [i32]) -> Bool {
   }
 }
 
+// A rectangle from `top` to `bottom` for each span.
+pub spec fn band_of(edges: [i32], top: i32, bottom: i32) -> [Rect] {
+  claim result.size == edges.size / 2
+  claim every at, rect in result {
+    rect == Rect { left: edges[2 * at], top, right: edges[2 * at + 1], bottom }
+  }
+
+  range_list(0, edges.size / 2).map(at => {
+    Rect { left: edges[2 * at], top, right: edges[2 * at + 1], bottom }
+  })
+}
+
+pub proof fn band_has_columns(edges: [i32], top: i32, bottom: i32) {
+  require is_row(edges), top < bottom
+
+  spec band = band_of(edges, top, bottom)
+  claim is_banded(band)
+  claim every pixel: Pixel {
+    covers(band, pixel) == (top <= pixel.y < bottom and has_column(edges, pixel.x))
+  }
+
+  prove every pixel: Pixel {
+    if top <= pixel.y < bottom and has_column(edges, pixel.x) {
+      band[rank(edges, pixel.x) / 2].has(pixel)
+    }
+  }
+}
+
 pub proof fn rank_splits(edges: [i32], x: Int) {
   require is_rising(edges)
   claim every at in 0..edges.size { (edges[at] <= x) == (at < rank(edges, x)) }
+}
+
+pub proof fn edge_is_added(edges: [i32], edge: i32) {
+  require is_rising(edges), edges.size == 0 or edges[edges.size - 1] < edge
+  claim is_rising(edges + [edge])
+  claim every x: Int { rank(edges + [edge], x) == rank(edges, x) + Int(edge <= x) }
 }
 
 // There are only so many i32s.

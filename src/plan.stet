@@ -8,8 +8,7 @@ import ./strips { Strips }
 // Gives each damaged pixel to the windows over it, from the top down to the first that's opaque.
 // `extent` is a box around the damage, which is used up.
 pub simd fn plan_frame(windows: [Window], edit damaged: Strips, extent: Rect) -> Frame {
-  tested claim if (old damaged).is_sound()
-      and (old damaged).rects().all(rect => extent.contains(rect)) {
+  tested claim if (old damaged).rects().all(rect => extent.contains(rect)) {
     result.repaints(windows, (old damaged).rects())
   }
 

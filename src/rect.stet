@@ -71,9 +71,33 @@ pub spec fn covers(rects: [Rect], pixel: Pixel) -> Bool {
   any rect in rects { rect.has(pixel) }
 }
 
+pub spec fn spans(band: [Rect], x: Int) -> Bool {
+  any rect in band { rect.left <= x < rect.right }
+}
+
 // Whether the rectangles go from left to right, with gaps between them.
 pub spec fn is_spaced(band: [Rect]) -> Bool {
   (every rect in band { rect.left < rect.right }) and every j in 0..band.size {
     every i in 0..j { band[i].right < band[j].left }
   }
+}
+
+pub proof fn bands_are_stacked(upper: [Rect], lower: [Rect], y: Int) {
+  require is_banded(upper), every rect in upper { rect.bottom <= y }
+  require is_banded(lower), every rect in lower { rect.top >= y }
+  claim is_banded(upper + lower)
+  claim every pixel: Pixel {
+    covers(upper + lower, pixel) == (covers(upper, pixel) or covers(lower, pixel))
+  }
+}
+
+// Whether the rectangles are in bands from top to bottom, each of which is spaced.
+pub spec fn is_banded(rects: [Rect]) -> Bool {
+  (every rect in rects { not rect.is_empty() }) and every j in 0..rects.size {
+    every i in 0..j { comes_before(rects[i], rects[j]) }
+  }
+}
+
+pub spec fn comes_before(a: Rect, b: Rect) -> Bool {
+  a.bottom <= b.top or (a.top == b.top and a.bottom == b.bottom and a.right < b.left)
 }

@@ -7,9 +7,9 @@ must not panic
 
 part proofs/rows
 
-import ./edges { has_column, is_filled, is_rising, is_row, rank }
+import ./edges { edge_is_added, has_column, is_filled, is_rising, is_row, rank, rising_is_short }
 import ./lanes { lane_count }
-import ./rect { Rect, is_spaced }
+import ./rect { Rect, is_spaced, spans }
 
 // This is before and after each row, so that a search needn't look at the row's size.
 const fence = i32.max_value()
@@ -21,6 +21,8 @@ const margin = 2 * lane_count + 4
 pub data Row { start: Size, size: Size }
 
 pub const empty_row = Row { start: 1, size: 0 }
+
+pub fn Row.span_count(self) -> Size { @size / 2 }
 
 // A short row fits in a vector, with its fence.
 fn Row.is_short(self) -> Bool { @size < lane_count }
@@ -77,7 +79,12 @@ pub fn Pool.spans_at(self, row: Row, stretch: Stretch) -> [i32] {
 pub spec fn Pool.has(self, row: Row) -> Bool {
   opaque
 
-  claim if result { is_row(@view(row)) and @view(row).size == row.size }
+  claim if result {
+    is_row(@view(row)) and @view(row).size == row.size <= 1 << 32
+  } by {
+    if is_rising(@view(row)) { rising_is_short(@view(row)) }
+  }
+
   claim if row == empty_row { result }
 
   0 < row.start
@@ -138,9 +145,7 @@ inline fn Pool.finish_row(edit self, size: Size) -> Row {
 pub fn Pool.row_of(edit self, band: [Rect]) -> Row {
   proved require is_spaced(band)
   claim @extends(old self) and @has(result) and result.size == 2 * band.size
-  claim every x: Int {
-    has_column(@view(result), x) == any rect in band { rect.left <= x < rect.right }
-  }
+  claim every x: Int { has_column(@view(result), x) == spans(band, x) }
 
   @reserve(2 * band.size)
   for at, rect in band {

@@ -5,14 +5,20 @@
 // with the same columns. Once `join` has merged those, a set has the same rectangles however it was
 // made.
 
-part strips/carving, strips/coarse
+must not panic
+
+part strips/carving, strips/coarse, proofs/strips, proofs/carving, proofs/coarse
 
 import masks
-import ./bands { Bands }
+import ./bands { Bands, touches_all }
 import ./lanes { lane_count }
-import ./rect { Rect }
-import ./edges { is_rising }
-import ./rows { Pool, Row, empty_row }
+import ./lines
+import ./rect { Pixel, Rect, bands_are_stacked, covers, is_banded, is_spaced, spans }
+import ./edges {
+  band_has_columns, band_of, edge_is_added, has_column, is_filled, is_rising, is_row, rank,
+  rising_is_short,
+}
+import ./rows { Pool, Row, Stretch, empty_row }
 
 // An edit of fewer strips than this is never followed by a `join`.
 const min_tall_edit = 24
@@ -32,55 +38,126 @@ pub type Strips {
   rows: List<Row>,
   strip_count: Size,
   pool: Pool,
-  // The sum of the rows' sizes.
-  edge_count: Size,
+  // Until the set is joined, this may be more than it needs. Strips share rows, so it isn't limited
+  // by memory, as a Size is.
+  pub readonly rect_count: Int,
+}
+  claim 0 < @strip_count and @strip_count + lane_count < @tops.size == @rows.size
+  claim @tops[0] == i32.min_value() and @tops[@strip_count] == i32.max_value()
+  claim is_rising(@tops[..=@strip_count])
+  claim every at in 0..@strip_count { @pool.has(@rows[at]) }
+  claim 0 <= @rect_count == span_total(@rows[..@strip_count])
+
+spec fn span_total(rows: [Row]) -> Int { rows.sum(row => row.size / 2) }
+
+// The edges of one strip's columns.
+spec fn Strips.edges_in(self, at: Int) -> [i32] {
+  if 0 <= at < @strip_count { @pool.view(@rows[at]) } else { [] }
 }
 
-// Whether the fields agree with each other, as every method needs and leaves them.
-pub spec fn Strips.is_sound(self) -> Bool {
-  0 < @strip_count
-    and @strip_count + lane_count < @tops.size == @rows.size
-    and @tops[0] == i32.min_value()
-    and @tops[@strip_count] == i32.max_value()
-    and is_rising(@tops[..=@strip_count])
-    and (every row in @rows[..@strip_count] { @pool.has(row) })
-    and @edge_count == @rows[..@strip_count].sum(row => row.size)
+spec fn Strips.strip_of(self, y: Int) -> Int { rank(@tops[..=@strip_count], y) - 1 }
+
+pub spec fn Strips.has(self, pixel: Pixel) -> Bool {
+  has_column(@edges_in(@strip_of(pixel.y)), pixel.x)
+}
+
+pub spec fn Strips.is_within(self, box: Rect) -> Bool {
+  every pixel: Pixel {
+    if @has(pixel) { box.has(pixel) }
+  }
+}
+
+pub spec fn Strips.has_pixels_of(self, other: Strips) -> Bool {
+  every pixel: Pixel { @has(pixel) == other.has(pixel) }
+}
+
+// Whether this has all the pixels of `before`, and stays in the box around those.
+pub spec fn Strips.is_coarser_than(self, before: Strips) -> Bool {
+  (every pixel: Pixel {
+    if before.has(pixel) { @has(pixel) }
+  })
+    and every box: Rect {
+      if before.is_within(box) { @is_within(box) }
+    }
+}
+
+// Whether no two neighbors have the same columns.
+pub spec fn Strips.is_joined(self) -> Bool {
+  every at in 1..@strip_count { @edges_in(at - 1) != @edges_in(at) }
+}
+
+// The rectangles, band by band and from left to right.
+pub spec fn Strips.listed(self) -> [Rect] {
+  opaque
+
+  claim is_banded(result) and result.size == @rect_count by {
+    strips_are_listed(self, @strip_count)
+  }
+
+  claim every pixel: Pixel { covers(result, pixel) == @has(pixel) } by {
+    strips_are_listed(self, @strip_count)
+  }
+
+  @listed_to(@strip_count)
+}
+
+spec fn Strips.listed_to(self, end: Int) -> [Rect] {
+  require end <= @strip_count
+
+  if end <= 0 { return [] }
+  @listed_to(end - 1) + band_of(@edges_in(end - 1), @tops[end - 1], @tops[end])
 }
 
 pub fn Strips.empty() -> Strips {
+  claim result.rect_count == 0
+
   var tops = List.filled(2 * lane_count, i32.max_value())
   tops[0] = i32.min_value()
   rows = List.filled(tops.size, empty_row)
-  Strips { tops, rows, strip_count: 1, pool: Pool.empty(), edge_count: 0 }
+  Strips { tops, rows, strip_count: 1, pool: Pool.empty(), rect_count: 0 }
 }
 
 // Makes the set one rectangle, which may be empty.
 pub fn Strips.set_to(edit self, rect: Rect) {
+  claim every pixel: Pixel { @has(pixel) == rect.has(pixel) }
+  claim @rect_count == Int(not rect.is_empty())
+
   if @tops.size > max_kept_strips or @pool.room() > max_kept_edges { self = Strips.empty() }
   @tops[1] = i32.max_value()
   @rows[0] = empty_row
   @strip_count = 1
-  @edge_count = 0
+  @rect_count = 0
   @pool.clear()
   if not rect.is_empty() { _ = @replace_row(0, rect, @pool.row_of([rect])) }
 }
 
-// Until the set is joined, this may be more than it needs.
-pub fn Strips.rect_count(self) -> Size { @edge_count / 2 }
+pub fn Strips.is_empty(self) -> Bool {
+  claim result == (@rect_count == 0)
+  claim if result {
+    every pixel: Pixel { not @has(pixel) }
+  } by {
+    prove @listed().size == 0
+  }
 
-pub fn Strips.is_empty(self) -> Bool { @edge_count == 0 }
+  @rect_count == 0
+}
 
-// Returns the rectangles, band by band and from left to right.
 pub fn Strips.rects(self) -> List<Rect> {
+  claim result == @listed()
+
   var rects = List<Rect>()
-  rects.reserve_exact(@rect_count())
+  rects.reserve_exact(@rect_count)
   for at in 0..@strip_count {
+    invariant rects == @listed_to(at)
+
     edges = @pool.edges_of(@rows[at])
-    for edge in 0..edges.size by 2 {
+    for span in 0..edges.size / 2 {
+      invariant rects == @listed_to(at) + band_of(edges, @tops[at], @tops[at + 1])[..span]
+
       rects.push(Rect {
-        left: edges[edge],
+        left: edges[2 * span],
         top: @tops[at],
-        right: edges[edge + 1],
+        right: edges[2 * span + 1],
         bottom: @tops[at + 1],
       })
     }
@@ -89,47 +166,91 @@ pub fn Strips.rects(self) -> List<Rect> {
   rects
 }
 
-// Returns the strip that holds `y`, which can't be the greatest i32.
+// Returns the strip that holds `y`.
 inline fn Strips.strip_at(self, y: i32) -> Int {
+  proved require y < i32.max_value()
+  claim 0 <= result < @strip_count and @tops[result] <= y < @tops[result + 1]
+
   var low = 0, count: Int = @strip_count
   while count > lane_count {
+    invariant 0 <= low and 0 < count and low + count <= @strip_count
+    invariant @tops[low] <= y < @tops[low + count]
+
     half = count >> 1
     low = if @tops[low + half] <= y { low + half } else { low }
     count -= half
   }
 
   tops = lanes.load(@tops, low + 1)
+  prove tops[count - 1] > y
   low + lanes.first_where(lane => tops[lane] > y)
 }
 
 // Returns whether one of the set's rectangles would hold all of `rect` if the set were joined.
 pub inline fn Strips.holds(self, rect: Rect) -> Bool {
+  proved require not rect.is_empty()
+  claim if result {
+    every pixel: Pixel {
+      if rect.has(pixel) { @has(pixel) }
+    }
+  }
+
   var at = @strip_at(rect.top)
   row = @rows[at]
   if not @pool.between(row, rect.left, rect.right).is_in_span() { return false }
+  prove every x in rect.left..rect.right { has_column(@pool.view(row), x) }
   loop {
+    invariant 0 <= at < @strip_count
+    invariant every y in rect.top..@tops[at + 1] { @edges_in(@strip_of(y)) == @pool.view(row) }
+    decreases @strip_count - at
+
     at += 1
     if @tops[at] >= rect.bottom { return true }
     if not @pool.are_same(row, @rows[at]) { return false }
   }
 }
 
-// Adds a rectangle that isn't empty.
-pub inline fn Strips.add(edit self, rect: Rect) { @fill(rect, true) }
+pub inline fn Strips.add(edit self, rect: Rect) {
+  proved require not rect.is_empty()
+  claim every pixel: Pixel { @has(pixel) == ((old self).has(pixel) or rect.has(pixel)) }
 
-// Takes away a rectangle that isn't empty.
-pub inline fn Strips.subtract(edit self, rect: Rect) { @fill(rect, false) }
+  @fill(rect, true)
+}
+
+pub inline fn Strips.subtract(edit self, rect: Rect) {
+  proved require not rect.is_empty()
+  claim every pixel: Pixel {
+    @has(pixel) == ((old self).has(pixel) and not rect.has(pixel))
+  }
+
+  @fill(rect, false)
+}
 
 // Puts all of a rectangle in the set, or out of it.
 inline fn Strips.fill(edit self, rect: Rect, is_in: Bool) {
+  proved require not rect.is_empty()
+  claim every pixel: Pixel {
+    @has(pixel) == if rect.has(pixel) { is_in } else { (old self).has(pixel) }
+  }
+
   @tidy()
   (first, used) = (@strip_at(rect.top), @pool.used)
   var at = first
   loop {
+    invariant @crosses(at, rect)
+    invariant every pixel: Pixel {
+      @has(pixel)
+        == if rect.has(pixel) and pixel.y < @tops[at] { is_in } else { (old self).has(pixel) }
+    }
+
+    decreases i32.max_value() - @tops[at]
+
     row = @rows[at]
     inner = @pool.between(row, rect.left, rect.right)
     if not (if is_in { inner.is_in_span() } else { inner.is_in_gap() }) {
-      at = @replace_row(at, rect, @pool.splice(row, inner, rect.left, rect.right, is_in))
+      at = @fill_strip(at, rect, inner, is_in)
+    } else {
+      proof strip_is_even(self, at, rect, inner)
     }
 
     at += 1
@@ -140,14 +261,54 @@ inline fn Strips.fill(edit self, rect: Rect, is_in: Bool) {
   if at - first > max(@strip_count / 4, min_tall_edit) and @pool.used > used { @join() }
 }
 
+// Does the same for the part of `rect` that's in one strip, and returns where that part is.
+inline fn Strips.fill_strip(edit self, at: Int, rect: Rect, inner: Stretch, is_in: Bool) -> Int {
+  proved require @crosses(at, rect), rect.left < rect.right
+  proved require inner.is_between(@edges_in(at), rect.left, rect.right)
+  claim @is_split_from(old self, at, rect, result)
+  claim every pixel: Pixel {
+    @has(pixel)
+      == if rect.has(pixel) and (old self).strip_has(at, pixel.y) {
+        is_in
+      } else {
+        (old self).has(pixel)
+      }
+  }
+
+  row = @pool.splice(@rows[at], inner, rect.left, rect.right, is_in)
+  proof new_rows_are_unseen(old self, self)
+  proof strip_has_its_row(old self, at)
+  @replace_row(at, rect, row)
+}
+
 // Adds a band's columns from `top` to `bottom`, in one pass. That's quicker than adding each of its
 // rectangles if there are many.
 pub simd fn Strips.add_band(edit self, band: [Rect], top: i32, bottom: i32) {
+  proved require is_spaced(band), band.size > 0, top < bottom
+  claim every pixel: Pixel {
+    @has(pixel) == ((old self).has(pixel) or (top <= pixel.y < bottom and spans(band, pixel.x)))
+  }
+
   @tidy()
+  spec tidied = self
   (row, rect) = (@pool.row_of(band), Rect { ..band[0], top, bottom })
+  proof new_rows_are_unseen(tidied, self)
   var at = @strip_at(top)
   loop {
-    at = @replace_row(at, rect, @pool.union(@rows[at], row)) + 1
+    invariant @crosses(at, rect) and @pool.has(row)
+    invariant every x: Int { has_column(@pool.view(row), x) == spans(band, x) }
+    invariant every pixel: Pixel {
+      @has(pixel)
+        == ((old self).has(pixel) or (top <= pixel.y < @tops[at] and spans(band, pixel.x)))
+    }
+
+    decreases i32.max_value() - @tops[at]
+
+    spec before = self
+    union = @pool.union(@rows[at], row)
+    proof new_rows_are_unseen(before, self)
+    proof strip_has_its_row(before, at)
+    at = @replace_row(at, rect, union) + 1
     if @tops[at] >= bottom { break }
   }
 
@@ -156,69 +317,168 @@ pub simd fn Strips.add_band(edit self, band: [Rect], top: i32, bottom: i32) {
 
 // Gives a new row to the part of a strip that's level with `rect`, and returns where that part is.
 inline fn Strips.replace_row(edit self, at: Int, rect: Rect, row: Row) -> Int {
+  proved require @crosses(at, rect), @pool.has(row)
+  claim @is_split_from(old self, at, rect, result) and @rows[result] == row
+  claim identical(@pool, old @pool)
+  claim @rect_count >= row.size / 2
+  claim if old @rect_count == 0 { @rect_count == row.size / 2 }
+  claim every pixel: Pixel {
+    @has(pixel)
+      == if rect.top <= pixel.y < rect.bottom and (old self).strip_has(at, pixel.y) {
+        has_column(@pool.view(row), pixel.x)
+      } else {
+        (old self).has(pixel)
+      }
+  }
+
   is_whole = (@tops[at] >= rect.top) & (@tops[at + 1] <= rect.bottom)
   part = if is_whole { at } else { @split(at, rect.top, rect.bottom) }
-  @edge_count += row.size - replace(edit @rows[part], row).size
+  spec before = self
+  proof total_is_bounded(
+    @rows[..@strip_count].with_item_at(part, row),
+    @tops[..=@strip_count],
+    part,
+  )
+  proof total_is_bounded((old @rows)[..old @strip_count], (old @tops)[..=old @strip_count], at)
+  @rect_count += row.span_count() - replace(edit @rows[part], row).span_count()
+  prove @rows[..@strip_count] == before.rows[..@strip_count].with_item_at(part, row)
+  prove every y: Int { (@strip_of(y) == part) == @strip_has(part, y) }
   part
 }
 
-// Splits a strip at `top` and at `bottom`, where they're inside it. Returns the part between them.
+// Splits a strip at `rect`'s top and bottom, where they're inside it. Returns the part between
+// them.
 simd fn Strips.split(edit self, at: Size, top: i32, bottom: i32) -> Int {
+  spec rect = Rect { left: 0, top, right: 0, bottom }
+  proved require @crosses(at, rect)
+  claim @is_split_from(old self, at, rect, result) and @rows[result] == (old @rows)[at]
+  claim identical(@pool, old @pool) and @has_pixels_of(old self)
+  claim @rect_count
+    == old @rect_count + (@strip_count - old @strip_count) * ((old @rows)[at].size / 2)
+
   @reserve(@strip_count + 2)
 
   (row, old_top, old_bottom) = (@rows[at], @tops[at], @tops[at + 1])
   middle = at + Int(old_top < top)
   added = middle - at + Int(old_bottom > bottom)
-
-  // Moving a fixed number at a time is quicker than a call that has to look at the size.
-  var from = at + ((@strip_count - at - 1) & -strips_per_move)
-  loop {
-    @tops.copy_items(from + 1, from + 1 + added, strips_per_move)
-    @rows.copy_items(from, from + added, strips_per_move)
-    if from == at { break }
-    from -= strips_per_move
-  }
-
+  make_room(edit @tops, edit @rows, at, @strip_count, added)
   @tops[middle + 1] = min(bottom, old_bottom)
   @tops[middle] = max(top, old_top)
   @rows[middle] = row
   @strip_count += added
-  @edge_count += added * row.size
+  prove is_rising(@tops[..=@strip_count])
+  proof total_after_split((old @rows)[..old @strip_count], @rows[..@strip_count], at, added)
+  prove every i in 0..@strip_count { @pool.has(@rows[i]) }
+  proof total_is_bounded(@rows[..@strip_count], @tops[..=@strip_count], at)
+  @rect_count += added * row.span_count()
+  proof split_is_unseen(old self, self, at, rect, middle)
   middle
+}
+
+// Moves the rows from `at` on, and the tops after it, `added` places later.
+inline fn make_room(edit tops: [i32], edit rows: [Row], at: Size, count: Size, added: Int) {
+  proved require at < count, 0 <= added <= 2, count + lane_count < tops.size == rows.size
+  claim every i in 0..=at + added { tops[i] == (old tops)[i] }
+  claim every i in 0..at + added { rows[i] == (old rows)[i] }
+  claim every i in at + added + 1..=count + added { tops[i] == (old tops)[i - added] }
+  claim every i in at + added..count + added { rows[i] == (old rows)[i - added] }
+
+  // Moving a fixed number at a time is quicker than a call that has to look at the size.
+  var from = at + ((count - at - 1) & -strips_per_move)
+  loop {
+    spec end = from + strips_per_move + added
+
+    invariant at <= from < count and (from - at) % strips_per_move == 0
+    invariant every i in 0..=end { tops[i] == (old tops)[i] }
+    invariant every i in 0..end { rows[i] == (old rows)[i] }
+    invariant every i in end + 1..=count + added { tops[i] == (old tops)[i - added] }
+    invariant every i in end..count + added { rows[i] == (old rows)[i - added] }
+    decreases from
+
+    tops.copy_items(from + 1, from + 1 + added, strips_per_move)
+    rows.copy_items(from, from + added, strips_per_move)
+    if from == at { break }
+    from -= strips_per_move
+  }
 }
 
 // Merges the neighbors that have the same columns.
 pub simd fn Strips.join(edit self) {
+  claim @has_pixels_of(old self) and @is_joined() and @rect_count <= old @rect_count
+
+  proof total_is_bounded(@rows[..@strip_count], @tops[..=@strip_count], 0)
   edit tops = @tops[..=@strip_count]
   edit rows = @rows[..@strip_count]
-  var kept = 1, above = rows[0], edge_count: Int = above.size
+  var kept = 1, above = rows[0], rect_count: Int = above.span_count()
   for at in 1..rows.size {
+    invariant 1 <= kept <= at and @pool.has(above)
+    invariant every i in at..tops.size { tops[i] == (old @tops)[i] }
+    invariant every i in at..rows.size { rows[i] == (old @rows)[i] }
+    invariant tops[0] == i32.min_value()
+      and is_rising(tops[..kept])
+      and tops[kept - 1] < (old @tops)[at]
+    invariant every i in 0..kept { @pool.has(rows[i]) }
+    invariant every i in 1..kept { @pool.view(rows[i - 1]) != @pool.view(rows[i]) }
+    invariant @pool.view(rows[kept - 1]) == @pool.view(above)
+    invariant rect_count == span_total(rows[..kept]) and 0 <= rect_count <= at * (1 << 31)
+    invariant rect_count <= span_total((old @rows)[..at])
+    invariant every y in i32.min_value()..(old @tops)[at] {
+      rank(tops[..kept], y) > 0
+        and @pool.view(rows[rank(tops[..kept], y) - 1])
+          == (old self).edges_in((old self).strip_of(y))
+    }
+
+    spec (done_tops, done_rows) = (tops[..kept], rows[..kept])
+    proof edge_is_added(done_tops, tops[at])
     row = rows[at]
     is_new = not @pool.are_same(above, row)
     tops[kept] = tops[at]
     rows[kept] = row
     kept += Int(is_new)
-    edge_count += row.size * Int(is_new)
+    prove tops[..kept] == if is_new { done_tops + [tops[at]] } else { done_tops }
+    prove rows[..kept] == if is_new { done_rows + [row] } else { done_rows }
+    rect_count += row.span_count() * Int(is_new)
     above = row
   }
 
+  spec (done_tops, done_rows) = (tops[..kept], rows[..kept])
+  proof edge_is_added(done_tops, i32.max_value())
   tops[kept] = i32.max_value()
   @strip_count = kept
-  @edge_count = edge_count
+  @rect_count = rect_count
+  prove @tops[..=kept] == done_tops + [i32.max_value()] and @rows[..kept] == done_rows
+  prove every y: Int {
+    @edges_in(@strip_of(y)) == (old self).edges_in((old self).strip_of(y))
+  }
 }
 
 // Makes room for `count` strips, and the spare ones after them.
 inline fn Strips.reserve(edit self, count: Size) {
+  proved require count <= 1 << 50
+  claim count + lane_count < @tops.size and @only_grew_from(old self)
+
   if count + lane_count >= @tops.size { @grow(count + lane_count + 1) }
 }
 
 fn Strips.grow(edit self, size: Size) {
+  proved require @tops.size <= size
+  claim size <= @tops.size and @only_grew_from(old self)
+
   lanes.grow(edit @tops, size, 0)
   lanes.grow(edit @rows, size, empty_row)
+  prove @tops[..=@strip_count] == (old @tops)[..=@strip_count]
+  prove @rows[..@strip_count] == (old @rows)[..@strip_count]
 }
 
 inline fn Strips.tidy(edit self) {
-  if @pool.used > pool_allowance + 2 * @edge_count { @drop_old_rows() }
+  claim @has_strips_of(old self) and @has_pixels_of(old self)
+
+  if (@pool.used - pool_allowance) >> 2 > @rect_count { @drop_old_rows() }
 }
 
-simd fn Strips.drop_old_rows(edit self) { @pool.keep_only(edit @rows[..@strip_count]) }
+simd fn Strips.drop_old_rows(edit self) {
+  claim @has_strips_of(old self) and @has_pixels_of(old self)
+
+  @pool.keep_only(edit @rows[..@strip_count])
+  proof total_is_same(@rows[..@strip_count], (old @rows)[..@strip_count])
+}

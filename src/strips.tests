@@ -94,6 +94,6 @@ test "large sets have the plain version's rectangles" (seed: u64) {
     expect strips.holds(rect) == region.rects.any(own => own.contains(rect))
     var joined = copy strips
     joined.join()
-    expect joined.rects() == region.rects and joined.rect_count() == region.rects.size
+    expect joined.rects() == region.rects and joined.rect_count == region.rects.size
   }
 }

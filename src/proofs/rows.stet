@@ -55,9 +55,7 @@ proof fn edges_of_band(band: [Rect], edges: [i32]) {
   require is_spaced(band), edges.size == 2 * band.size
   require every at in 0..edges.size { edges[at] == edge_of(band, at) }
   claim is_row(edges)
-  claim every x: Int {
-    has_column(edges, x) == any rect in band { rect.left <= x < rect.right }
-  }
+  claim every x: Int { has_column(edges, x) == spans(band, x) }
 
   prove is_rising(edges)
   prove every at, rect in band {
@@ -118,12 +116,6 @@ proof fn splice_is_right(
   prove every x: Int {
     if right <= x { rank(after, x) == rank(before, x) - to + rest_at }
   }
-}
-
-proof fn edge_is_added(edges: [i32], edge: i32) {
-  require is_rising(edges), edges.size > 0, edges[edges.size - 1] < edge
-  claim is_rising(edges + [edge])
-  claim every x: Int { rank(edges + [edge], x) == rank(edges, x) + Int(edge <= x) }
 }
 
 proof fn gap_is_added(edges: [i32], left: i32, right: i32) {
