@@ -14,6 +14,7 @@ import ./bands { Bands, touches_all }
 import ./lanes { lane_count }
 import ./lines
 import ./rect { Pixel, Rect, bands_are_stacked, covers, is_banded, is_spaced, spans }
+import ./proofs/bitwise
 import ./edges {
   band_has_columns, band_of, edge_is_added, has_column, is_filled, is_rising, is_row, rank,
   rising_is_short,

@@ -63,11 +63,6 @@ proof fn columns_are_ordered(outline: Outline, x: Int, later: Int) {
   cases outline.shift
 }
 
-proof fn bits_are_combined(a: u32, b: u32) {
-  claim every k in 0..32 { has_bit32(a | b, k) == (has_bit32(a, k) or has_bit32(b, k)) }
-  claim every k in 0..32 { has_bit32(a & b, k) == (has_bit32(a, k) and has_bit32(b, k)) }
-}
-
 proof fn sides_are_kept(outline: Outline, rect: Rect, wanted: u32, kept: u32) {
   require kept == ~(wanted & (wanted <<% 1) & (wanted >> 1))
   require every k in 0..32 {
@@ -108,7 +103,7 @@ proof fn misses_are_empty(
     not (rect.has(pixel) and strips.tops[from] <= pixel.y < strips.tops[to] and strips.has(pixel))
   } by {
     prove from <= strips.strip_of(pixel.y) < to
-    bits_are_combined(outline.bits[strips.strip_of(pixel.y)], wanted)
+    bitwise.are_combined(outline.bits[strips.strip_of(pixel.y)], wanted)
   }
 }
 

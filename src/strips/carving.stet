@@ -54,7 +54,7 @@ pub inline fn Strips.outline(self, box: Rect) -> Outline {
       }
 
       proof columns_are_ordered(outline, edges[2 * span + 1] - 1, box.right - 1)
-      proof bits_are_combined(bits, outline.touched(edges[2 * span], edges[2 * span + 1]))
+      proof bitwise.are_combined(bits, outline.touched(edges[2 * span], edges[2 * span + 1]))
       bits |= outline.touched(edges[2 * span], edges[2 * span + 1])
     }
 
@@ -237,7 +237,7 @@ inline fn Strips.carve_strip(
   }
 
   outline.bits[part] = if @rows[part].size == 0 { 0 } else { old_bits & kept }
-  proof bits_are_combined(old_bits, kept)
+  proof bitwise.are_combined(old_bits, kept)
   proof strip_has_its_row(self, part)
   prove every x: Int {
     pixel = Pixel { x, y: @tops[part] }
