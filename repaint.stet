@@ -48,7 +48,7 @@ pub type Screen {
   // This is only kept to save allocating it for each change.
   scratch: List<Rect> = [],
 }
-  tested claim @covers.are_of(@windows)
+  claim @covers.windows == @windows
   // Nothing is ever painted off the screen.
   tested claim @damage.extent.is_within(@bounds)
     and every rect in @damage.region.rects() { @bounds.contains(rect) }

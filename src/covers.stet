@@ -1,8 +1,14 @@
 // The opaque windows' rectangles, laid out so that a change can be compared with many at once.
 
+must not panic
+
+part proofs/covers
+
 import masks
-import ./rect { Rect }
-import ./stack { Window }
+import ./holes { are_inside }
+import ./proofs/bitwise
+import ./rect { Pixel, Rect, covers }
+import ./stack { Window, is_hidden }
 
 const block_size = 32
 
@@ -29,11 +35,13 @@ const empty_block = Block {
   bottoms: [nowhere.bottom; block_size],
 }
 
-fn Block.get(self, lane: Size) -> Rect {
+fn Block.get(self, lane: masks.Lane32) -> Rect {
   Rect { left: @lefts[lane], top: @tops[lane], right: @rights[lane], bottom: @bottoms[lane] }
 }
 
 inline fn Block.holding(self, rect: Rect) -> u32 {
+  claim every lane in 0..block_size { has_bit32(result, lane) == @get(lane).contains(rect) }
+
   masks.bitmask_x32(lane => {
     (@lefts[lane] <= rect.left)
       & (@tops[lane] <= rect.top)
@@ -43,6 +51,8 @@ inline fn Block.holding(self, rect: Rect) -> u32 {
 }
 
 inline fn Block.overlapping(self, rect: Rect) -> u32 {
+  claim every lane in 0..block_size { has_bit32(result, lane) == seem_to_overlap(@get(lane), rect) }
+
   masks.bitmask_x32(lane => {
     (@lefts[lane] < rect.right)
       & (@tops[lane] < rect.bottom)
@@ -56,22 +66,24 @@ pub type Covers {
   blocks: List<Block>,
   // How many covers are beneath each level, and then how many there are in all.
   counts_below: List<Size>,
+  // The windows that these are the covers of.
+  pub readonly windows: ProofOnly<List<Window>>,
+}
+  claim are_covers_of(@windows, @blocks, @counts_below)
+  claim @blocks.size == @counts_below[@windows.size].ceil_div(block_size)
+  claim every at in @counts_below[@windows.size]..@blocks.size * block_size {
+    cover_at(@blocks, at) == nowhere
+  }
+
+pub fn Covers.empty() -> Covers {
+  claim result.windows.is_empty()
+
+  Covers { blocks: [], counts_below: [0], windows: proof_only([]) }
 }
 
-pub fn Covers.empty() -> Covers { Covers { blocks: [], counts_below: [0] } }
-
-// Whether these are the covers of `windows`.
-pub spec fn Covers.are_of(self, windows: [Window]) -> Bool {
-  rects = windows.filter(window => window.is_opaque).map(window => window.rect)
-  @counts_below.size == windows.size + 1
-    and @counts_below[0] == 0
-    and (every level, window in windows {
-      @counts_below[level + 1] == @counts_below[level] + Int(window.is_opaque)
-    })
-    and @blocks.size == rects.size.ceil_div(block_size)
-    and every at in 0..@blocks.size * block_size {
-      @blocks[at / block_size].get(at % block_size) == cover_of(rects.get(at) else nowhere)
-    }
+// Whether an opaque window from `level` up is over the pixel.
+pub spec fn Covers.hide(self, pixel: Pixel, level: Int) -> Bool {
+  0 <= level <= @windows.size and is_hidden(pixel, @windows[level..])
 }
 
 // An empty rectangle would seem to overlap those that it's inside.
@@ -81,12 +93,20 @@ fn cover_of(rect: Rect) -> Rect {
 
 // Catches up with any changes to the windows from the level `start` up.
 pub fn Covers.refresh(edit self, windows: [Window], start: Size) {
+  proved require start <= windows.size, start <= @windows.size
+  proved require every level in 0..start { windows[level] == @windows[level] }
+  claim @windows == windows
+
   @counts_below.truncate(start + 1)
   var count = @counts_below[start]
-  for window in windows[start..] {
+  for level in start..windows.size {
+    invariant are_covers_of(windows[..level], @blocks, @counts_below)
+    invariant count == @counts_below[level]
+
+    window = windows[level]
     if window.is_opaque {
       if count == @blocks.size * block_size { @blocks.push(empty_block) }
-      @put(count, window.rect)
+      put(edit @blocks, count, window.rect)
       count += 1
     }
 
@@ -94,29 +114,68 @@ pub fn Covers.refresh(edit self, windows: [Window], start: Size) {
   }
 
   @blocks.truncate(count.ceil_div(block_size))
-  for at in count..@blocks.size * block_size { @put(at, nowhere) }
+  for at in count..@blocks.size * block_size {
+    invariant are_covers_of(windows, @blocks, @counts_below)
+    invariant every spare in count..at { cover_at(@blocks, spare) == nowhere }
+
+    put(edit @blocks, at, nowhere)
+  }
+
+  @windows = proof_only(windows)
 }
 
 // Catches up with a move of the opaque window at `level`.
-pub fn Covers.place(edit self, level: Size, rect: Rect) { @put(@counts_below[level], rect) }
+pub fn Covers.place(edit self, level: Size, rect: Rect) {
+  proved require level < @windows.size, @windows[level].is_opaque
+  claim @windows == (old @windows).with_item_at(level, Window { ..(old @windows)[level], rect })
 
-fn Covers.put(edit self, at: Size, rect: Rect) {
+  put(edit @blocks, @counts_below[level], rect)
+  @windows = proof_only(@windows.with_item_at(level, Window { ..@windows[level], rect }))
+}
+
+fn put(edit blocks: [Block], at: Size, rect: Rect) {
+  proved require at < blocks.size * block_size
+  claim is_cover_of(cover_at(blocks, at), rect)
+  claim every other in 0..blocks.size * block_size {
+    other == at or cover_at(blocks, other) == cover_at(old blocks, other)
+  }
+
   (cover, lane) = (cover_of(rect), at % block_size)
-  edit block = @blocks[at / block_size]
+  edit block = blocks[at / block_size]
   block.lefts[lane] = cover.left
   block.tops[lane] = cover.top
   block.rights[lane] = cover.right
   block.bottoms[lane] = cover.bottom
 }
 
+inline fn lanes_from(first: masks.Lane32) -> u32 {
+  claim every lane in 0..block_size { has_bit32(result, lane) == (lane >= first) }
+
+  u32.max_value() <<% first
+}
+
 // Returns whether `test` finds any of the covers from `level` up.
 inline fn Covers.any_above(self, level: Size, test: fn(Block) -> u32) -> Bool {
+  proved require level <= @windows.size
+  claim result == any at, block in @blocks {
+    any lane in 0..block_size { @is_above(at, lane, level) and has_bit32(test(block), lane) }
+  }
+
   first = @counts_below[level]
-  var wanted = u32.max_value() <<% (first % block_size)
+  var wanted = lanes_from(first % block_size)
   var at = first / block_size
   if at >= @blocks.size { return false }
   loop {
+    invariant 0 <= at < @blocks.size and @are_wanted(wanted, at, level) and first / block_size <= at
+    invariant every earlier in 0..at {
+      every lane in 0..block_size {
+        not (@is_above(earlier, lane, level) and has_bit32(test(@blocks[earlier]), lane))
+      }
+    }
+
     found = test(@blocks[at]) & wanted
+    proof bitwise.are_combined(test(@blocks[at]), wanted)
+    proof bitwise.lowest_is_set(found)
     at += 1
     if at == @blocks.size { return found != 0 }
     if found != 0 { return true }
@@ -127,35 +186,120 @@ inline fn Covers.any_above(self, level: Size, test: fn(Block) -> u32) -> Bool {
 // Returns whether one cover from `level` up hides all of `rect`. For an empty `rect`, it may
 // return either.
 pub inline fn Covers.any_holds(self, rect: Rect, level: Size) -> Bool {
+  proved require level <= @windows.size
+  claim if result {
+    every pixel: Pixel {
+      if rect.has(pixel) { @hide(pixel, level) }
+    }
+  }
+
+  proof blocks_hide_the_same(self, level)
   @any_above(level, block => block.holding(rect))
 }
 
 pub inline fn Covers.any_overlaps(self, rect: Rect, level: Size) -> Bool {
+  proved require level <= @windows.size
+  claim result or every pixel: Pixel { not (rect.has(pixel) and @hide(pixel, level)) }
+
+  proof blocks_hide_the_same(self, level)
   @any_above(level, block => block.overlapping(rect))
 }
 
 // Fills `found` with parts of `rect` that together are all that the covers from `level` up hide.
 pub inline fn Covers.list_over(self, rect: Rect, level: Size, edit found: List<Rect>) {
-  first = @counts_below[level]
-  var wanted = u32.max_value() <<% (first % block_size), count = 0
-  for block in @blocks[first / block_size..] {
-    var needed = block.overlapping(rect) & wanted, unseen = needed
-    found.grow_to(count + needed.count_ones(), rect)
-    while unseen != 0 {
-      lane = unseen.trailing_zeros()
-      bit = u32(1) << lane
-      unseen ^= bit
+  proved require level <= @windows.size, not rect.is_empty()
+  claim are_inside(found, rect)
+  claim every pixel: Pixel {
+    covers(found, pixel) == (rect.has(pixel) and @hide(pixel, level))
+  }
 
-      // A part that another cover hides as well is overwritten.
-      part = block.get(lane).intersection(rect)
-      is_needed = block.holding(part) & needed == bit
-      found[count] = part
-      count += Int(is_needed)
-      needed ^= if is_needed { 0 } else { bit }
+  proof blocks_hide_the_same(self, level)
+  first = @counts_below[level]
+  var wanted = lanes_from(first % block_size), count = 0
+  for at in first / block_size..@blocks.size {
+    invariant 0 <= count <= found.size and are_inside(found[..count], rect)
+    invariant @are_wanted(wanted, at, level)
+    invariant every pixel: Pixel {
+      covers(found[..count], pixel) == (rect.has(pixel) and @blocks_hide(pixel, level, at))
     }
 
+    count = @blocks[at].list_over(rect, wanted, edit found, count)
     wanted = u32.max_value()
   }
 
   found.truncate(count)
+}
+
+// Does the same for the `wanted` lanes of one block. It writes after `found[..start]`, and returns
+// where it stopped.
+inline fn Block.list_over(
+  self,
+  rect: Rect,
+  wanted: u32,
+  edit found: List<Rect>,
+  start: Int,
+) -> Int {
+  proved require 0 <= start <= found.size, are_inside(found[..start], rect), not rect.is_empty()
+  proved require @has_no_empty_cover()
+  claim 0 <= result <= found.size and are_inside(found[..result], rect)
+  claim every pixel: Pixel {
+    covers(found[..result], pixel)
+      == (covers((old found)[..start], pixel) or (rect.has(pixel) and @hides(pixel, wanted)))
+  }
+
+  var needed = @overlapping(rect) & wanted, unseen = needed, count = start
+  proof bitwise.are_combined(@overlapping(rect), wanted)
+  found.grow_to(count + needed.count_ones(), rect)
+  while unseen != 0 {
+    invariant 0 <= count <= found.size - unseen.count_ones() and are_inside(found[..count], rect)
+    invariant every k in 0..block_size {
+      if has_bit32(unseen, k) {
+        has_bit32(needed, k) and has_bit32(wanted, k) and @get(k).overlaps(rect)
+      }
+    }
+
+    invariant every pixel: Pixel {
+      is_found = covers(found[..count], pixel)
+      (is_found or (rect.has(pixel) and @hides(pixel, unseen)))
+        == (covers((old found)[..start], pixel) or (rect.has(pixel) and @hides(pixel, wanted)))
+    }
+
+    invariant every pixel: Pixel {
+      every k in 0..block_size {
+        if has_bit32(needed, k)
+            and not has_bit32(unseen, k)
+            and @get(k).has(pixel)
+            and rect.has(pixel) {
+          covers(found[..count], pixel)
+        }
+      }
+    }
+
+    decreases unseen.count_ones()
+
+    proof bitwise.lowest_is_set(unseen)
+    lane = unseen.trailing_zeros()
+    bit = u32(1) << lane
+    proof bitwise.bit_is_cleared(unseen, lane)
+    unseen ^= bit
+
+    // A part that another cover hides as well is overwritten.
+    part = @get(lane).intersection(rect)
+    is_needed = @holding(part) & needed == bit
+    proof bitwise.are_combined(@holding(part), needed)
+    proof bitwise.bit_is_cleared(@holding(part) & needed, lane)
+    proof bitwise.lowest_is_set((@holding(part) & needed) ^ bit)
+    prove is_needed or any other in 0..block_size {
+      other != lane and has_bit32(needed, other) and @get(other).contains(part)
+    }
+
+    proof bitwise.bit_is_cleared(needed, lane)
+    spec earlier = found[..count]
+    found[count] = part
+    count += Int(is_needed)
+    prove found[..count] == if is_needed { earlier + [part] } else { earlier }
+    needed ^= if is_needed { 0 } else { bit }
+  }
+
+  count
 }

@@ -115,8 +115,12 @@ proof fn ones_are_counted(mask: u32, edges: Edges, x: i32, end: Int) {
   if end == 0 {
     prove mask == 0
   } else {
-    bitwise.bit_is_cleared(mask, end - 1)
-    ones_are_counted(mask & ~(u32(1) << (end - 1)), edges, x, end - 1)
+    if has_bit32(mask, end - 1) {
+      bitwise.bit_is_cleared(mask, end - 1)
+      ones_are_counted(mask ^ (u32(1) << (end - 1)), edges, x, end - 1)
+    } else {
+      ones_are_counted(mask, edges, x, end - 1)
+    }
   }
 }
 
