@@ -5,18 +5,17 @@
 // The lines double in height until that's enough. A rectangle that's far from the others keeps its
 // width, which a grid of tiles or one bounding box wouldn't allow.
 
+must not panic
+
+import ./lines
 import ./plan
-import ./rect { Pixel, Rect, covers }
+import ./rect { Pixel, Rect, covers, is_banded }
 import ./stack { Frame, Window }
 import ./strips { Strips }
 
 pub type RectLimit = Int where it >= 1
 
-// Lines of this height are as coarse as damage gets, short of being one rectangle.
-const max_line_height = 1 << 32
-
-// This is always a power of two.
-type LineHeight = Int where 1 <= it <= max_line_height
+type LineHeight = Int where 1 <= it <= lines.max_height
 
 // Gaps of up to this many times the height of a line are filled.
 const gap_per_line_height = 4
@@ -35,12 +34,44 @@ pub type Damage {
   // may stop partway through a line. Otherwise, stretching one that's already damaged adds nothing.
   ragged_height: Int = 0,
 }
-  tested claim @region.rects().size <= @max_rects
-  tested claim every rect in @region.rects() { @extent.contains(rect) }
+  claim @region.rect_count <= @max_rects and @region.is_within(@extent)
+  claim lines.is_height(@line_height)
+  claim every method { @max_rects == old @max_rects }
 
-pub spec fn Damage.has(self, pixel: Pixel) -> Bool { covers(@region.rects(), pixel) }
+pub spec fn Damage.has(self, pixel: Pixel) -> Bool { @region.has(pixel) }
+
+// Whether this is just `rect`, as it is when a frame begins.
+pub spec fn Damage.is_only(self, rect: Rect) -> Bool {
+  @is_exact() and @extent == rect and every pixel: Pixel { @has(pixel) == rect.has(pixel) }
+}
+
+// Whether this is the damage `before`, with a change added.
+pub spec fn Damage.adds(self, before: Damage, changed: [Rect]) -> Bool {
+  // No damage is lost.
+  (every pixel: Pixel {
+    if before.has(pixel) or covers(changed, pixel) { @has(pixel) }
+  })
+    // It only spreads within the box around the changes.
+    and (every box: Rect {
+      if before.extent.is_within(box) and (every rect in changed { box.contains(rect) }) {
+        @extent.is_within(box)
+      }
+    })
+    // It stays exact for as long as any banded set could hold it within the limit.
+    and every exact: List<Rect> {
+      is_exact = every pixel: Pixel {
+        covers(exact, pixel) == (before.has(pixel) or covers(changed, pixel))
+      }
+
+      if before.is_exact() and is_exact and is_banded(exact) and exact.size <= @max_rects {
+        @is_exact() and every pixel: Pixel { @has(pixel) == covers(exact, pixel) }
+      }
+    }
+}
 
 pub fn Damage.new(changed: Rect, max_rects: RectLimit) -> Damage {
+  claim result.is_only(changed) and result.max_rects == max_rects
+
   var damage = Damage { region: Strips.empty(), max_rects, extent: Rect.empty() }
   damage.restart(changed)
   damage
@@ -48,6 +79,8 @@ pub fn Damage.new(changed: Rect, max_rects: RectLimit) -> Damage {
 
 // Forgets all of the damage, and begins again with `changed`, which may be empty.
 pub fn Damage.restart(edit self, changed: Rect) {
+  claim @is_only(changed)
+
   @region.set_to(changed)
   @extent = changed
   @line_height = 1
@@ -57,48 +90,79 @@ pub fn Damage.restart(edit self, changed: Rect) {
 // Whether a change would be added as it is, and not stretched.
 pub fn Damage.is_exact(self) -> Bool { @line_height == 1 }
 
-// Adds one change, which is the rectangles of a banded set.
+// Adds one change.
 pub simd fn Damage.add(edit self, changed: [Rect]) {
-  // No damage is lost.
-  tested claim every pixel: Pixel {
-    if (old self).has(pixel) or covers(changed, pixel) { @has(pixel) }
-  }
-
-  // It only spreads within the box around the changes, and not at all if nothing changed.
-  claim every box: Rect {
-    if (old @extent).is_within(box) and changed.all(rect => box.contains(rect)) {
-      @extent.is_within(box)
-    }
-  }
-
-  tested claim if changed.is_empty() { identical(self, old self) }
-  claim @max_rects == old @max_rects
+  proved require is_banded(changed)
+  claim @adds(old self, changed)
+  claim if changed.is_empty() { identical(self, old self) }
 
   // Stretching could add to a change that's already damaged.
   if @line_height > 1 and changed.all(rect => @region.holds(rect)) { return }
 
-  for rect in changed { @extend_to(rect) }
-  var at = 0
-  while at < changed.size {
-    rect = stretched(changed[at], @line_height, @extent)
-    top = changed[at].top
-    if at + long_band <= changed.size and changed[at + long_band - 1].top == top {
-      end = changed.partition_point(other => other.top <= top)
-      @region.add_band(changed[at..end], rect.top, rect.bottom)
-      at = end
-    } else {
-      @region.add(rect)
-      at += 1
-    }
+  for at, rect in changed {
+    invariant @only_extended(old self, changed[..at])
+
+    @extend_to(rect)
   }
 
+  prove @extent.is_within(@extent)
+  add_stretched(edit @region, changed, @line_height, @extent)
   if @region.rect_count > @max_rects {
     coarsen(edit @region, edit @line_height, @extent, @max_rects)
   }
 }
 
+inline fn add_stretched(
+  edit region: Strips,
+  changed: [Rect],
+  line_height: LineHeight,
+  extent: Rect,
+) {
+  proved require is_banded(changed), every rect in changed { extent.contains(rect) }
+  proved require lines.is_height(line_height), region.is_within(extent)
+  claim has_stretched(region, old region, changed, line_height) and region.is_within(extent)
+  claim if changed.is_empty() { identical(region, old region) }
+
+  var at = 0
+  while at < changed.size {
+    invariant 0 <= at <= changed.size and region.is_within(extent)
+    invariant has_stretched(region, old region, changed[..at], line_height)
+    invariant at > 0 or identical(region, old region)
+    decreases changed.size - at
+
+    rect = stretched(changed[at], line_height, extent)
+    top = changed[at].top
+    if at + long_band <= changed.size and changed[at + long_band - 1].top == top {
+      end = changed.partition_point(other => other.top <= top)
+      prove at < end and every i in at..end {
+        changed[i].top == top and changed[i].bottom == changed[at].bottom
+      }
+
+      region.add_band(changed[at..end], rect.top, rect.bottom)
+      at = end
+    } else {
+      region.add(rect)
+      at += 1
+    }
+  }
+}
+
+// Whether `after` has the pixels of `before` and `changed`, and no others if lines are one high.
+spec fn has_stretched(after: Strips, before: Strips, changed: [Rect], line_height: Int) -> Bool {
+  every pixel: Pixel {
+    if before.has(pixel) or covers(changed, pixel) {
+      after.has(pixel)
+    } else {
+      line_height > 1 or not after.has(pixel)
+    }
+  }
+}
+
 // Does what `add` would for a change that's one rectangle, as most are.
 pub inline fn Damage.add_rect(edit self, rect: Rect) {
+  proved require not rect.is_empty()
+  claim @adds(old self, [rect])
+
   if @ragged_height == @line_height and @region.holds(rect) { return }
 
   @extend_to(rect)
@@ -108,7 +172,22 @@ pub inline fn Damage.add_rect(edit self, rect: Rect) {
   }
 }
 
+// Whether this is `before`, with its extent grown just enough to hold `changed`.
+spec fn Damage.only_extended(self, before: Damage, changed: [Rect]) -> Bool {
+  identical(@region, before.region)
+    and @line_height == before.line_height
+    and @max_rects == before.max_rects
+    and (changed.size > 0 or identical(self, before))
+    and every box: Rect {
+      @extent.is_within(box)
+        == (before.extent.is_within(box) and every rect in changed { box.contains(rect) })
+    }
+}
+
 inline fn Damage.extend_to(edit self, rect: Rect) {
+  proved require not rect.is_empty()
+  claim @only_extended(old self, [rect]) and @extent.contains(rect)
+
   if @extent.contains(rect) { return }
   if @line_height > 1 and (rect.top < @extent.top or rect.bottom > @extent.bottom) {
     @ragged_height = @line_height
@@ -119,6 +198,8 @@ inline fn Damage.extend_to(edit self, rect: Rect) {
 
 // Returns what the windows have to redraw, and begins again with no damage.
 pub fn Damage.take_frame(edit self, windows: [Window]) -> Frame {
+  claim result.repaints(windows, (old @region).listed()) and @is_only(Rect.empty())
+
   frame = plan.plan_frame(windows, edit @region, @extent)
   @region.set_to(Rect.empty())
   (@extent, @line_height, @ragged_height) = (Rect.empty(), 1, 0)
@@ -127,24 +208,54 @@ pub fn Damage.take_frame(edit self, windows: [Window]) -> Frame {
 
 // Stretches a rectangle to the top and bottom of the lines that it touches, within the extent.
 fn stretched(rect: Rect, line_height: LineHeight, extent: Rect) -> Rect {
+  proved require not rect.is_empty(), extent.contains(rect), lines.is_height(line_height)
+  claim result.contains(rect) and extent.contains(result)
+  claim result.left == rect.left and result.right == rect.right
+  claim if line_height == 1 { result == rect }
+
   Rect {
     ..rect,
-    top: i32(max(Int(rect.top) & -line_height, extent.top)),
-    bottom: i32(min((rect.bottom + line_height - 1) & -line_height, extent.bottom)),
+    top: i32(max(lines.top_of(rect.top, line_height), extent.top)),
+    bottom: i32(min(lines.bottom_of(rect.bottom, line_height), extent.bottom)),
   }
 }
 
 // Grows `region` within `extent`, until it's well inside the limit, unless joining it is enough.
 fn coarsen(edit region: Strips, edit line_height: LineHeight, extent: Rect, max_rects: RectLimit) {
+  proved require region.is_within(extent), lines.is_height(line_height)
+  claim region.rect_count <= max_rects and region.is_within(extent) and lines.is_height(line_height)
+  claim every pixel: Pixel {
+    if (old region).has(pixel) { region.has(pixel) }
+  }
+
+  claim every exact: List<Rect> {
+    if (old region).is_listed_by(exact) and exact.size <= max_rects {
+      region.has_pixels_of(old region) and line_height == old line_height
+    }
+  }
+
   region.join()
+  prove every exact: List<Rect> {
+    if (old region).is_listed_by(exact) { region.rect_count <= exact.size }
+  } by {
+    strips.joined_has_fewest(region, exact)
+  }
+
   if region.rect_count <= max_rects { return }
 
   // This leaves some room, or else each change that followed would set it off again.
   target = max_rects - max_rects / 4
   loop {
+    invariant region.is_joined() and region.is_within(extent) and lines.is_height(line_height)
+    invariant every pixel: Pixel {
+      if (old region).has(pixel) { region.has(pixel) }
+    }
+
+    decreases lines.max_height - line_height
+
     region.fill_gaps(target, line_height * gap_per_line_height)
     if region.rect_count <= target { return }
-    if line_height > max_line_height / 2 { break }
+    if line_height > lines.max_height / 2 { break }
     line_height *= 2
     region.fill_lines(line_height)
   }

@@ -2,8 +2,10 @@
 
 must not panic
 
+// Lines of this height are as coarse as damage gets, short of being one rectangle.
 pub const max_height = 1 << 32
 
+// A height is a power of two.
 pub spec fn is_height(height: Int) -> Bool {
   1 <= height <= max_height and height & (height - 1) == 0
 }

@@ -7,7 +7,7 @@
 
 must not panic
 
-part strips/carving, strips/coarse, proofs/strips, proofs/carving, proofs/coarse
+part strips/carving, strips/coarse, proofs/strips, proofs/carving, proofs/coarse, proofs/fewest
 
 import masks
 import ./bands { Bands, touches_all }
@@ -80,6 +80,10 @@ pub spec fn Strips.is_coarser_than(self, before: Strips) -> Bool {
     and every box: Rect {
       if before.is_within(box) { @is_within(box) }
     }
+}
+
+pub spec fn Strips.is_listed_by(self, rects: [Rect]) -> Bool {
+  is_banded(rects) and every pixel: Pixel { covers(rects, pixel) == @has(pixel) }
 }
 
 // Whether no two neighbors have the same columns.

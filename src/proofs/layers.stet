@@ -64,3 +64,8 @@ pub proof fn restack_is_unseen(
   layers_of_join(pixel, before[..high], before[high..])
   layers_of_join(pixel, after[..high], after[high..])
 }
+
+pub proof fn bands_never_overlap(rects: [Rect]) {
+  require is_banded(rects)
+  claim never_overlap(rects)
+}
