@@ -1,11 +1,18 @@
 // Tracks what changed on a compositor's screen, and works out what each window has to redraw.
 
-import ./src/covers { Covers }
+must not panic
+
+part src/proofs/screen
+
+import ./src/changes { Change }
+import ./src/covers as opaque_windows { Covers }
 import ./src/damage { Damage, RectLimit }
-import ./src/holes
 import ./src/levels { LevelCache }
-import ./src/rect { Pixel, Rect }
-import ./src/stack { Frame, Window, WindowId, is_hidden, is_restacked, layers_at }
+import ./src/rect { Pixel, Rect, covers }
+import ./src/reports { Report }
+import ./src/stack {
+  Frame, Window, WindowId, crossings, is_hidden, is_restacked, is_showing, layers_at,
+}
 
 // Why a call was refused. Such a call changes nothing.
 pub type Problem =
@@ -21,16 +28,10 @@ pub type Problem =
 // A value for `max_rects` that suits most compositors.
 export const default_max_rects = 128
 
-// A change in `rect`, beneath the windows from `level` up.
-type Change { rect: Rect, level: Size }
-
 // Changes to contents are added to the damage in batches of this many.
 const max_pending = 32
 
 type PendingCount = Int where 0 <= it <= max_pending
-
-// A scratch list that grew longer than this is freed.
-const max_kept_scratch = 256
 
 // A screen's windows, and what has changed on it since the last frame.
 pub type Screen {
@@ -47,11 +48,23 @@ pub type Screen {
   replaced: List<WindowId> = [],
   // This is only kept to save allocating it for each change.
   scratch: List<Rect> = [],
+  // Each change since the last frame, for the claims to speak of.
+  reported: ProofOnly<List<Report>>,
 }
-  claim @covers.windows == @windows
-  // Nothing is ever painted off the screen.
-  tested claim @damage.extent.is_within(@bounds)
-    and every rect in @damage.region.rects() { @bounds.contains(rect) }
+  claim @covers.windows == @windows and @scratch.is_empty()
+  claim every change in @pending[..@pending_count] { change.level <= @windows.size }
+  claim reports.are_within(@reported, @bounds)
+  claim if changes.damage_after(@damage, @pending[..@pending_count], @bounds, @covers)
+      is some(all) {
+        reports.accounts_for(all, @reported) and all.max_rects == @damage.max_rects
+      }
+  claim every id in @replaced {
+    every pixel: Pixel {
+      if @bounds.has(pixel) and is_showing(id, pixel, @windows) {
+        reports.has_changed(@reported, pixel)
+      }
+    }
+  }
   // An id names one window.
   claim every j in 0..@windows.size {
     every i in 0..j { @windows[i].id != @windows[j].id }
@@ -62,28 +75,28 @@ pub type Screen {
   claim every method {
     if fails { identical(self, old self) }
   }
-
-// **No ghosts.** Until the next frame, a pixel that's damaged stays so, and any other pixel keeps
-// the same windows, in the same places and the same order.
-spec fn Screen.has_no_ghosts_since(self, before: Screen) -> Bool {
-  every pixel: Pixel {
-    if @bounds.has(pixel) and not @is_damaged(pixel) {
-      before.bounds.has(pixel)
-        and not before.is_damaged(pixel)
-        and layers_at(pixel, @windows) == layers_at(pixel, before.windows)
+  // **No ghosts.** Until the next frame, a pixel that has changed stays so, and any other pixel
+  // keeps the same windows, in the same places and the same order.
+  claim every method except [take_frame] {
+    every pixel: Pixel {
+      if @bounds.has(pixel) and not @has_changed(pixel) {
+        (old @bounds).has(pixel)
+          and not (old self).has_changed(pixel)
+          and layers_at(pixel, @windows) == layers_at(pixel, old @windows)
+      }
     }
   }
+
+// Whether a change has shown at the pixel since the last frame.
+spec fn Screen.has_changed(self, pixel: Pixel) -> Bool { reports.has_changed(@reported, pixel) }
+
+spec fn Screen.next_damage(self) -> Damage? {
+  changes.damage_after(@damage, @pending[..@pending_count], @bounds, @covers)
 }
 
-spec fn Screen.is_damaged(self, pixel: Pixel) -> Bool {
-  @damage.has(pixel)
-    or any change in @pending[..@pending_count] { @shows(pixel, change.rect, change.level) }
-}
-
-// Returns the rectangles that the next frame would repaint. Only claims use this.
-fn Screen.all_damage(take self) -> List<Rect> {
-  @catch_up()
-  @damage.region.rects()
+// The rectangles that the next frame would repaint.
+spec fn Screen.all_damage(self) -> [Rect] {
+  if @next_damage() is some(all) { all.region.listed() } else { [] }
 }
 
 spec fn Screen.is_open(self, id: WindowId) -> Bool {
@@ -91,26 +104,41 @@ spec fn Screen.is_open(self, id: WindowId) -> Bool {
 }
 
 spec fn Screen.is_all_damaged(self) -> Bool {
-  every pixel: Pixel { @is_damaged(pixel) == @bounds.has(pixel) }
+  every pixel: Pixel { @has_changed(pixel) == @bounds.has(pixel) }
 }
 
-// Whether this is the screen `before`, with a change in `rect` beneath the windows from `level` up.
-spec fn Screen.records(self, before: Screen, rect: Rect, level: Int) -> Bool {
-  @has_damage(rect, level)
-    and @windows == before.windows
-    and (@all_damage() == before.all_damage() or any pixel: Pixel { @shows(pixel, rect, level) })
+// Whether all that has changed since `before` is what showed there of `rects`, beneath the windows
+// from `level` up. **Hidden changes are free:** if none of it showed, the damage is as it was.
+spec fn Screen.records(self, before: Screen, rects: [Rect], level: Int) -> Bool {
+  (every pixel: Pixel {
+    @has_changed(pixel) == (before.has_changed(pixel) or before.shows(pixel, rects, level))
+  })
+    and (@all_damage() == before.all_damage()
+      or any pixel: Pixel { before.shows(pixel, rects, level) })
 }
 
-spec fn Screen.has_damage(self, rect: Rect, level: Int) -> Bool {
-  every pixel: Pixel {
-    if @shows(pixel, rect, level) { @is_damaged(pixel) }
-  }
+// Whether the window at level `from` of `before` went to level `to`. That only changes where it
+// overlaps one that it passes.
+spec fn Screen.restacks(self, before: Screen, from: Int, to: Int) -> Bool {
+  is_restacked(before.windows, @windows, from, to)
+    and to < before.windows.size
+    and @records(before, crossings(before.windows, from, to), max(from, to) + 1)
 }
 
-// Whether the pixel is in `rect` and on the screen, and no window from `level` up hides it.
-spec fn Screen.shows(self, pixel: Pixel, rect: Rect, level: Int) -> Bool {
+// Whether the window at `level` of `before` became `window`. Unless they're the same, that changes
+// all that shows of either.
+spec fn Screen.replaces(self, before: Screen, level: Int, window: Window) -> Bool {
+  require 0 <= level < before.windows.size
+
+  was = before.windows[level]
+  @windows == before.windows.with_item_at(level, window)
+    and @records(before, if window == was { [] } else { [was.rect, window.rect] }, level + 1)
+}
+
+// Whether the pixel is in `rects` and on the screen, and no window from `level` up hides it.
+spec fn Screen.shows(self, pixel: Pixel, rects: [Rect], level: Int) -> Bool {
   0 <= level <= @windows.size
-    and rect.has(pixel)
+    and covers(rects, pixel)
     and @bounds.has(pixel)
     and not is_hidden(pixel, @windows[level..])
 }
@@ -129,28 +157,32 @@ export fn Screen.new(bounds: Rect, max_rects: Int) -> Screen fails Problem {
 
   check_rect(bounds)
   limit = RectLimit.of(max_rects) else fail :bad_max_rects
-  Screen { bounds, windows: [], damage: Damage.new(bounds, limit) }
+  damage = Damage.new(bounds, limit)
+  proof reports.begin_with(damage, bounds)
+  Screen { bounds, windows: [], damage, reported: proof_only([Report { rect: bounds, above: [] }]) }
 }
 
 // Gives the screen new bounds, or the same ones after its pixels were lost. The windows stay where
 // they are, and the next frame paints everything.
 export fn Screen.reset(edit self, bounds: Rect) fails Problem {
-  tested claim @has_no_ghosts_since(old self)
   claim fails == bounds.is_inside_out()
-  claim if succeeds { @bounds == bounds and @windows == old @windows }
-  tested claim if succeeds { @is_all_damaged() }
+  claim if succeeds {
+    @bounds == bounds and @windows == old @windows and @is_all_damaged()
+  }
 
   check_rect(bounds)
   @bounds = bounds
   @pending_count = 0
   @damage.restart(bounds)
+  @reported = proof_only([Report { rect: bounds, above: [] }])
+  proof reports.begin_with(@damage, bounds)
 }
 
 // Opens a window on top of the others. It may be partly or wholly off the screen.
 export fn Screen.open(edit self, id: WindowId, rect: Rect, is_opaque: Bool) fails Problem {
-  tested claim @has_no_ghosts_since(old self)
   claim fails == (rect.is_inside_out() or (old self).is_open(id))
   claim if succeeds { @windows == old @windows + [Window { id, rect, is_opaque }] }
+  claim if succeeds { @records(old self, [rect], old @windows.size) }
 
   check_rect(rect)
   if @windows.any(window => window.id == id) { fail :id_in_use }
@@ -162,10 +194,11 @@ export fn Screen.open(edit self, id: WindowId, rect: Rect, is_opaque: Bool) fail
 
 // Closes a window. Its id is then free to use again.
 export fn Screen.close(edit self, id: WindowId) fails Problem {
-  tested claim @has_no_ghosts_since(old self)
   claim succeeds == (old self).is_open(id)
   claim every at, window in old @windows {
-    if window.id == id { @windows == (old @windows).without(at) }
+    if window.id == id {
+      @windows == (old @windows).without(at) and @records(old self, [window.rect], at + 1)
+    }
   }
 
   level = @level_of(id)
@@ -173,16 +206,16 @@ export fn Screen.close(edit self, id: WindowId) fails Problem {
   _ = @windows.remove(level)
   @replaced.retain(other => other != id)
   @covers.refresh(@windows, level)
+  prove every pixel: Pixel { @is_up_to_date(pixel, old @windows) } by {
+    stack.removal_is_unseen(pixel, old @windows, level)
+  }
 }
 
 // Moves or resizes a window. An empty rectangle hides it, and keeps its place in the stack.
 export fn Screen.place(edit self, id: WindowId, rect: Rect) fails Problem {
-  tested claim @has_no_ghosts_since(old self)
   claim succeeds == ((old self).is_open(id) and not rect.is_inside_out())
   claim every at, window in old @windows {
-    if succeeds and window.id == id {
-      @windows == (old @windows).with_item_at(at, Window { ..window, rect })
-    }
+    if succeeds and window.id == id { @replaces(old self, at, Window { ..window, rect }) }
   }
 
   check_rect(rect)
@@ -192,12 +225,9 @@ export fn Screen.place(edit self, id: WindowId, rect: Rect) fails Problem {
 
 // Makes a window opaque or translucent.
 export fn Screen.set_opaque(edit self, id: WindowId, is_opaque: Bool) fails Problem {
-  tested claim @has_no_ghosts_since(old self)
   claim succeeds == (old self).is_open(id)
   claim every at, window in old @windows {
-    if window.id == id {
-      @windows == (old @windows).with_item_at(at, Window { ..window, is_opaque })
-    }
+    if window.id == id { @replaces(old self, at, Window { ..window, is_opaque }) }
   }
 
   level = @level_of(id)
@@ -206,10 +236,9 @@ export fn Screen.set_opaque(edit self, id: WindowId, is_opaque: Bool) fails Prob
 
 // Puts a window on top of the others.
 export fn Screen.raise(edit self, id: WindowId) fails Problem {
-  tested claim @has_no_ghosts_since(old self)
   claim succeeds == (old self).is_open(id)
   claim every at, window in old @windows {
-    if window.id == id { is_restacked(old @windows, @windows, at, @windows.size - 1) }
+    if window.id == id { @restacks(old self, at, @windows.size - 1) }
   }
 
   level = @level_of(id)
@@ -218,10 +247,9 @@ export fn Screen.raise(edit self, id: WindowId) fails Problem {
 
 // Puts a window beneath the others.
 export fn Screen.lower(edit self, id: WindowId) fails Problem {
-  tested claim @has_no_ghosts_since(old self)
   claim succeeds == (old self).is_open(id)
   claim every at, window in old @windows {
-    if window.id == id { is_restacked(old @windows, @windows, at, 0) }
+    if window.id == id { @restacks(old self, at, 0) }
   }
 
   @restack(@level_of(id), 0)
@@ -229,13 +257,12 @@ export fn Screen.lower(edit self, id: WindowId) fails Problem {
 
 // Puts a window just beneath `sibling`. If they're the same window, it stays where it is.
 export fn Screen.put_below(edit self, id: WindowId, sibling: WindowId) fails Problem {
-  tested claim @has_no_ghosts_since(old self)
   claim succeeds == ((old self).is_open(id) and (old self).is_open(sibling))
-  claim if id == sibling { @windows == old @windows }
+  claim if id == sibling { @windows == old @windows and @records(old self, [], 0) }
   claim every at, window in old @windows {
     if succeeds and window.id == id and id != sibling {
       any to in 0..@windows.size - 1 {
-        is_restacked(old @windows, @windows, at, to) and @windows[to + 1].id == sibling
+        @restacks(old self, at, to) and @windows[to + 1].id == sibling
       }
     }
   }
@@ -248,10 +275,10 @@ export fn Screen.put_below(edit self, id: WindowId, sibling: WindowId) fails Pro
 // Reports that a window's contents changed in `part`, which counts from the window's own top left
 // corner. Whatever reaches outside the window is ignored.
 export simd fn Screen.damage_window(edit self, id: WindowId, part: Rect) fails Problem {
-  tested claim @has_no_ghosts_since(old self)
   claim succeeds == ((old self).is_open(id) and not part.is_inside_out())
-  tested claim every at, window in old @windows {
-    if succeeds and window.id == id { @records(old self, window.rect.part(part), at + 1) }
+  claim @windows == old @windows
+  claim every at, window in old @windows {
+    if succeeds and window.id == id { @records(old self, [window.rect.part(part)], at + 1) }
   }
 
   check_rect(part)
@@ -261,9 +288,9 @@ export simd fn Screen.damage_window(edit self, id: WindowId, part: Rect) fails P
 
 // Reports that the desktop changed in `rect`.
 export simd fn Screen.damage_desktop(edit self, rect: Rect) fails Problem {
-  tested claim @has_no_ghosts_since(old self)
   claim fails == rect.is_inside_out()
-  tested claim if succeeds { @records(old self, rect, 0) }
+  claim @windows == old @windows
+  claim if succeeds { @records(old self, [rect], 0) }
 
   check_rect(rect)
   @queue(rect, 0)
@@ -271,11 +298,36 @@ export simd fn Screen.damage_desktop(edit self, rect: Rect) fails Problem {
 
 // Returns what has to be painted to bring the last frame up to date, and forgets that damage.
 export fn Screen.take_frame(edit self) -> Frame {
-  tested claim result.repaints(@windows, (old self).all_damage())
-  claim @all_damage().is_empty() and @windows == old @windows
+  spec damaged = (old self).all_damage()
+
+  // It paints each damaged pixel once in every layer that shows there, and nothing else.
+  claim result.repaints(@windows, damaged)
+
+  // Each pixel that changed is damaged, and none that's off the screen.
+  claim every pixel: Pixel {
+    if covers(damaged, pixel) { @bounds.has(pixel) } else { not (old self).has_changed(pixel) }
+  }
+
+  // The damage keeps to the limit, and to any box around the changes.
+  claim damaged.size <= @damage.max_rects
+  claim every box: Rect {
+    if reports.are_within(old @reported, box) {
+      every pixel: Pixel {
+        if covers(damaged, pixel) { box.has(pixel) }
+      }
+    }
+  }
+
+  // It's exact, unless the changes passed the limit.
+  claim if reports.always_fit(old @reported, @damage.max_rects) {
+    every pixel: Pixel { covers(damaged, pixel) == (old self).has_changed(pixel) }
+  }
+
+  claim @reported.is_empty() and @all_damage().is_empty() and @windows == old @windows
 
   @catch_up()
   @replaced.clear()
+  @reported = proof_only([])
   @damage.take_frame(@windows)
 }
 
@@ -290,32 +342,50 @@ fn Screen.level_of(self, id: WindowId) -> Size fails Problem {
 
 fn Screen.replace_window(edit self, level: Size, window: Window) {
   proved require level < @windows.size, window.id == @windows[level].id
-  claim @windows == (old @windows).with_item_at(level, window)
+  claim @replaces(old self, level, window)
 
   if window == @windows[level] { return }
 
   // Damaging the same place again makes no difference, unless that would stretch it.
   @catch_up()
   was_replaced = @replaced.has(window.id)
+  prove every pixel: Pixel {
+    (@bounds.has(pixel) and is_showing(window.id, pixel, @windows))
+      == @shows(pixel, [@windows[level].rect], level + 1)
+  } by {
+    stack.showing_is_at_a_level(window.id, pixel, @windows)
+  }
+
   if not (was_replaced and @damage.is_exact()) { @add_damage(@windows[level].rect, level + 1) }
   if not was_replaced { @replaced.push(window.id) }
   @add_damage(window.rect, level + 1)
   before = replace(edit @windows[level], window)
   if before.is_opaque != window.is_opaque {
     @covers.refresh(@windows, level)
-  } else if window.is_opaque {
-    @covers.place(level, window.rect)
+  } else {
+    @covers.place(level, window)
+  }
+
+  prove every pixel: Pixel { @is_up_to_date(pixel, old @windows) } by {
+    stack.removal_is_unseen(pixel, old @windows, level)
+    stack.removal_is_unseen(pixel, @windows, level)
   }
 }
 
-// Moves a window from one level to another. That only shows where it overlaps one that it passes.
+// Moves a window from one level to another.
 fn Screen.restack(edit self, from: Size, to: Size) {
   proved require from < @windows.size, to < @windows.size
-  claim is_restacked(old @windows, @windows, from, to)
+  claim @restacks(old self, from, to)
 
   window = @windows[from]
   above = max(from, to) + 1
   for passed in min(from, to)..above {
+    spec done = passed - min(from, to) - Int(from < passed)
+
+    invariant @windows == old @windows and @bounds == old @bounds
+    invariant @damage.max_rects == old @damage.max_rects
+    invariant @records(old self, crossings(@windows, from, to)[..done], above)
+
     overlap = window.rect.intersection(@windows[passed].rect)
     if passed != from and not overlap.is_empty() { @add_damage(overlap, above) }
   }
@@ -324,12 +394,21 @@ fn Screen.restack(edit self, from: Size, to: Size) {
   _ = @windows.remove(from)
   @windows.insert(to, window)
   @covers.refresh(@windows, min(from, to))
+  prove every level in min(from, to)..above {
+    level == from
+      or crossings(old @windows, from, to)[level - min(from, to) - Int(from < level)]
+        == (old @windows)[level].rect.intersection(window.rect)
+  }
+
+  prove every pixel: Pixel { @is_up_to_date(pixel, old @windows) } by {
+    stack.restack_is_unseen(pixel, old @windows, @windows, from, to)
+  }
 }
 
 // Records a change in `rect`, beneath the windows from `level` up, and any that were pending.
 simd fn Screen.add_damage(edit self, rect: Rect, level: Size) {
   proved require level <= @windows.size
-  tested claim @records(old self, rect, level)
+  claim @records(old self, [rect], level) and @windows == old @windows and @pending_count == 0
 
   @queue(rect, level)
   if @pending_count > 0 { @catch_up() }
@@ -338,29 +417,26 @@ simd fn Screen.add_damage(edit self, rect: Rect, level: Size) {
 // Notes a change in `rect`, beneath the windows from `level` up. `catch_up` has to be called before
 // any window changes.
 inline fn Screen.queue(edit self, rect: Rect, level: Size) {
-  // Whether a change is hidden is hard to predict, so one that is gets overwritten, with no branch.
-  @pending[@pending_count] = Change { rect, level }
-  @pending_count += Int(not @covers.any_holds(rect, level))
+  proved require level <= @windows.size
+  claim @records(old self, [rect], level) and @windows == old @windows
+
   if @pending_count == max_pending { @catch_up() }
+
+  // Whether a change is hidden is hard to predict, so one that is gets overwritten, with no branch.
+  spec before = self
+  change = Change { rect, level }
+  @pending[@pending_count] = change
+  @pending_count += Int(not @covers.any_holds(rect, level))
+  spec report = Report { rect: rect.intersection(@bounds), above: @windows[level..] }
+  @reported = proof_only(@reported + [report])
+  proof change_is_queued(before, @pending[..@pending_count], change, report)
 }
 
 // Adds what shows of the pending changes to the damage, one after another.
-simd fn Screen.catch_up(edit self) {
-  for at in 0..replace(edit @pending_count, 0) {
-    Change { rect, level } = @pending[at]
-    on_screen = rect.intersection(@bounds)
-    if on_screen.is_empty() { continue }
-    if @covers.any_overlaps(on_screen, level) {
-      @add_visible_part(on_screen, level)
-    } else {
-      @damage.add_rect(on_screen)
-    }
-  }
-}
+fn Screen.catch_up(edit self) {
+  claim identical(@next_damage(), (old self).next_damage())
+  claim @pending_count == 0 and @windows == old @windows and @reported == old @reported
 
-simd fn Screen.add_visible_part(edit self, rect: Rect, level: Size) {
-  @covers.list_over(rect, level, edit @scratch)
-  holes.invert(edit @scratch, rect)
-  @damage.add(@scratch)
-  if @scratch.size > max_kept_scratch { @scratch = [] }
+  changes.add_all(edit @damage, @pending[..@pending_count], @bounds, @covers, edit @scratch)
+  @pending_count = 0
 }

@@ -1,7 +1,5 @@
 // Lists a banded set from the top down, and merges each band that continues the one above.
 
-must not panic
-
 import ./edges { band_has_columns, band_of, has_column, is_row }
 import ./rect { Pixel, Rect, bands_are_stacked, covers, is_banded }
 

@@ -1,7 +1,5 @@
 // The opaque windows' rectangles, laid out so that a change can be compared with many at once.
 
-must not panic
-
 part proofs/covers
 
 import masks
@@ -124,13 +122,13 @@ pub fn Covers.refresh(edit self, windows: [Window], start: Size) {
   @windows = proof_only(windows)
 }
 
-// Catches up with a move of the opaque window at `level`.
-pub fn Covers.place(edit self, level: Size, rect: Rect) {
-  proved require level < @windows.size, @windows[level].is_opaque
-  claim @windows == (old @windows).with_item_at(level, Window { ..(old @windows)[level], rect })
+// Catches up with a move of the window at `level`.
+pub fn Covers.place(edit self, level: Size, window: Window) {
+  proved require level < @windows.size, window.is_opaque == @windows[level].is_opaque
+  claim @windows == (old @windows).with_item_at(level, window)
 
-  put(edit @blocks, @counts_below[level], rect)
-  @windows = proof_only(@windows.with_item_at(level, Window { ..@windows[level], rect }))
+  if window.is_opaque { put(edit @blocks, @counts_below[level], window.rect) }
+  @windows = proof_only(@windows.with_item_at(level, window))
 }
 
 fn put(edit blocks: [Block], at: Size, rect: Rect) {

@@ -5,8 +5,6 @@
 // The lines double in height until that's enough. A rectangle that's far from the others keeps its
 // width, which a grid of tiles or one bounding box wouldn't allow.
 
-must not panic
-
 import ./lines
 import ./plan
 import ./rect { Pixel, Rect, covers, is_banded }

@@ -1,7 +1,5 @@
 // Cuts holes in a rectangle.
 
-must not panic
-
 part proofs/holes
 
 import masks

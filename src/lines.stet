@@ -1,7 +1,5 @@
 // A grid of lines that all have the same height, which coarse damage is stretched to fill.
 
-must not panic
-
 // Lines of this height are as coarse as damage gets, short of being one rectangle.
 pub const max_height = 1 << 32
 

@@ -1,7 +1,5 @@
 // Works out what each window has to redraw.
 
-must not panic
-
 import ./bands { Bands }
 import ./rect { Pixel, Rect }
 import ./stack { Frame, Redraw, Window, bands_never_overlap, is_hidden }

@@ -3,8 +3,6 @@
 // A row is its edges, in rising order: a left edge, a right edge, a left edge and so on. It never
 // changes, so strips can share one. An edit writes a new row at the end of the pool.
 
-must not panic
-
 part proofs/rows
 
 import ./edges { edge_is_added, has_column, is_filled, is_rising, is_row, rank, rising_is_short }

@@ -29,6 +29,18 @@ pub spec fn layers_at(pixel: Pixel, windows: [Window]) -> [Window] {
   if not top.rect.has(pixel) { beneath } else if top.is_opaque { [top] } else { beneath + [top] }
 }
 
+pub spec fn is_showing(id: WindowId, pixel: Pixel, windows: [Window]) -> Bool {
+  any window in layers_at(pixel, windows) { window.id == id }
+}
+
+// Where the window at level `from` overlaps each that it passes on its way to level `to`.
+pub spec fn crossings(windows: [Window], from: Int, to: Int) -> [Rect] {
+  require 0 <= from < windows.size, 0 <= to < windows.size
+
+  passed = if from < to { windows[from + 1..=to] } else { windows[to..from] }
+  passed.map(window => window.rect.intersection(windows[from].rect))
+}
+
 // Whether one window went from level `from` to level `to`, and the others kept their order.
 pub spec fn is_restacked(before: [Window], after: [Window], from: Int, to: Int) -> Bool {
   0 <= from < before.size

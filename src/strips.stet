@@ -5,8 +5,6 @@
 // with the same columns. Once `join` has merged those, a set has the same rectangles however it was
 // made.
 
-must not panic
-
 part strips/carving, strips/coarse, proofs/strips, proofs/carving, proofs/coarse, proofs/fewest
 
 import masks

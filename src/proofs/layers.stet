@@ -19,6 +19,16 @@ proof fn no_layers(pixel: Pixel, windows: [Window]) {
   }
 }
 
+pub proof fn showing_is_at_a_level(id: WindowId, pixel: Pixel, windows: [Window]) {
+  claim is_showing(id, pixel, windows) == any level, window in windows {
+    window.id == id and window.rect.has(pixel) and not is_hidden(pixel, windows[level + 1..])
+  }
+
+  if not windows.is_empty() {
+    showing_is_at_a_level(id, pixel, windows[..windows.size - 1])
+  }
+}
+
 // Taking a window out makes no difference where it doesn't show.
 pub proof fn removal_is_unseen(pixel: Pixel, windows: [Window], level: Int) {
   require 0 <= level < windows.size

@@ -1,0 +1,52 @@
+// Steps in the proofs of Screen's claims.
+
+part of repaint
+
+// Whether the pixel is off the screen, has changed, or looks as it did with the windows `before`.
+spec fn Screen.is_up_to_date(self, pixel: Pixel, before: [Window]) -> Bool {
+  not @bounds.has(pixel)
+    or @has_changed(pixel)
+    or layers_at(pixel, @windows) == layers_at(pixel, before)
+}
+
+// `pending` is the screen's queue with the change added, or left out because it's hidden.
+proof fn change_is_queued(screen: Screen, pending: [Change], change: Change, report: Report) {
+  spec queued = screen.pending[..screen.pending_count]
+  spec is_hidden_change = every pixel: Pixel { not report.shows(pixel) }
+
+  require change.level <= screen.windows.size
+  require report.rect == change.rect.intersection(screen.bounds)
+  require report.above == screen.windows[change.level..]
+  require pending == queued + [change] or (pending == queued and is_hidden_change)
+
+  spec next = changes.damage_after(screen.damage, pending, screen.bounds, screen.covers)
+  spec more = screen.reported + [report]
+  claim every pixel: Pixel {
+    reports.has_changed(more, pixel)
+      == (screen.has_changed(pixel) or screen.shows(pixel, [change.rect], change.level))
+  }
+
+  claim if next is some(all) {
+    reports.accounts_for(all, more) and all.max_rects == screen.damage.max_rects
+  }
+
+  claim identical(next, screen.next_damage())
+    or any pixel: Pixel { screen.shows(pixel, [change.rect], change.level) }
+
+  reports.one_more(screen.reported, report, 0)
+  prove every pixel: Pixel {
+    report.shows(pixel) == change.shows(pixel, screen.bounds, screen.covers)
+      and report.shows(pixel) == screen.shows(pixel, [change.rect], change.level)
+  }
+
+  prove pending == queued or pending[..pending.size - 1] == queued
+  if is_hidden_change {
+    prove identical(next, screen.next_damage())
+    if next is some(all) { reports.one_is_hidden(all, screen.reported, report) }
+  } else {
+    if next is some(all) and screen.next_damage() is some(before) {
+      prove changes.has_added(all, before, change, screen.bounds, screen.covers)
+      reports.one_is_added(before, all, screen.reported, report)
+    }
+  }
+}
