@@ -148,6 +148,7 @@ spec fn Screen.shows(self, pixel: Pixel, rects: [Rect], level: Int) -> Bool {
 // A frame's damage is exact while it fits in `max_rects` rectangles. Beyond that, nearby ones are
 // merged, so some pixels are repainted that didn't change.
 export fn Screen.new(bounds: Rect, max_rects: Int) -> Screen fails Problem {
+  claim terminates
   claim fails == (bounds.is_inside_out() or max_rects < 1)
   claim if succeeds {
     result.bounds == bounds and result.is_all_damaged() and result.windows.is_empty()
@@ -165,6 +166,7 @@ export fn Screen.new(bounds: Rect, max_rects: Int) -> Screen fails Problem {
 // Gives the screen new bounds, or the same ones after its pixels were lost. The windows stay where
 // they are, and the next frame paints everything.
 export fn Screen.reset(edit self, bounds: Rect) fails Problem {
+  claim terminates
   claim fails == bounds.is_inside_out()
   claim if succeeds {
     @bounds == bounds and @windows == old @windows and @is_all_damaged()
@@ -180,6 +182,7 @@ export fn Screen.reset(edit self, bounds: Rect) fails Problem {
 
 // Opens a window on top of the others. It may be partly or wholly off the screen.
 export fn Screen.open(edit self, id: WindowId, rect: Rect, is_opaque: Bool) fails Problem {
+  claim terminates
   claim fails == (rect.is_inside_out() or (old self).is_open(id))
   claim if succeeds { @windows == old @windows + [Window { id, rect, is_opaque }] }
   claim if succeeds { @records(old self, [rect], old @windows.size) }
@@ -194,6 +197,7 @@ export fn Screen.open(edit self, id: WindowId, rect: Rect, is_opaque: Bool) fail
 
 // Closes a window. Its id is then free to use again.
 export fn Screen.close(edit self, id: WindowId) fails Problem {
+  claim terminates
   claim succeeds == (old self).is_open(id)
   claim every at, window in old @windows {
     if window.id == id {
@@ -213,6 +217,7 @@ export fn Screen.close(edit self, id: WindowId) fails Problem {
 
 // Moves or resizes a window. An empty rectangle hides it, and keeps its place in the stack.
 export fn Screen.place(edit self, id: WindowId, rect: Rect) fails Problem {
+  claim terminates
   claim succeeds == ((old self).is_open(id) and not rect.is_inside_out())
   claim every at, window in old @windows {
     if succeeds and window.id == id { @replaces(old self, at, Window { ..window, rect }) }
@@ -225,6 +230,7 @@ export fn Screen.place(edit self, id: WindowId, rect: Rect) fails Problem {
 
 // Makes a window opaque or translucent.
 export fn Screen.set_opaque(edit self, id: WindowId, is_opaque: Bool) fails Problem {
+  claim terminates
   claim succeeds == (old self).is_open(id)
   claim every at, window in old @windows {
     if window.id == id { @replaces(old self, at, Window { ..window, is_opaque }) }
@@ -236,6 +242,7 @@ export fn Screen.set_opaque(edit self, id: WindowId, is_opaque: Bool) fails Prob
 
 // Puts a window on top of the others.
 export fn Screen.raise(edit self, id: WindowId) fails Problem {
+  claim terminates
   claim succeeds == (old self).is_open(id)
   claim every at, window in old @windows {
     if window.id == id { @restacks(old self, at, @windows.size - 1) }
@@ -247,6 +254,7 @@ export fn Screen.raise(edit self, id: WindowId) fails Problem {
 
 // Puts a window beneath the others.
 export fn Screen.lower(edit self, id: WindowId) fails Problem {
+  claim terminates
   claim succeeds == (old self).is_open(id)
   claim every at, window in old @windows {
     if window.id == id { @restacks(old self, at, 0) }
@@ -257,6 +265,7 @@ export fn Screen.lower(edit self, id: WindowId) fails Problem {
 
 // Puts a window just beneath `sibling`. If they're the same window, it stays where it is.
 export fn Screen.put_below(edit self, id: WindowId, sibling: WindowId) fails Problem {
+  claim terminates
   claim succeeds == ((old self).is_open(id) and (old self).is_open(sibling))
   claim if id == sibling { @windows == old @windows and @records(old self, [], 0) }
   claim every at, window in old @windows {
@@ -275,6 +284,7 @@ export fn Screen.put_below(edit self, id: WindowId, sibling: WindowId) fails Pro
 // Reports that a window's contents changed in `part`, which counts from the window's own top left
 // corner. Whatever reaches outside the window is ignored.
 export simd fn Screen.damage_window(edit self, id: WindowId, part: Rect) fails Problem {
+  claim terminates
   claim succeeds == ((old self).is_open(id) and not part.is_inside_out())
   claim @windows == old @windows
   claim every at, window in old @windows {
@@ -288,6 +298,7 @@ export simd fn Screen.damage_window(edit self, id: WindowId, part: Rect) fails P
 
 // Reports that the desktop changed in `rect`.
 export simd fn Screen.damage_desktop(edit self, rect: Rect) fails Problem {
+  claim terminates
   claim fails == rect.is_inside_out()
   claim @windows == old @windows
   claim if succeeds { @records(old self, [rect], 0) }
@@ -298,6 +309,8 @@ export simd fn Screen.damage_desktop(edit self, rect: Rect) fails Problem {
 
 // Returns what has to be painted to bring the last frame up to date, and forgets that damage.
 export fn Screen.take_frame(edit self) -> Frame {
+  claim terminates
+
   spec damaged = (old self).all_damage()
 
   // It paints each damaged pixel once in every layer that shows there, and nothing else.
