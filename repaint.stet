@@ -69,23 +69,26 @@ pub type Screen {
   claim every j in 0..@windows.size {
     every i in 0..j { @windows[i].id != @windows[j].id }
   }
-  claim every method except [reset] { @bounds == old @bounds }
-  claim every method { @damage.max_rects == old @damage.max_rects }
-  // A call that's refused changes nothing.
-  claim every method {
-    if fails { identical(self, old self) }
-  }
-  // **No ghosts.** Until the next frame, a pixel that has changed stays so, and any other pixel
-  // keeps the same windows, in the same places and the same order.
-  claim every method except [take_frame] {
-    every pixel: Pixel {
-      if @bounds.has(pixel) and not @has_changed(pixel) {
-        (old @bounds).has(pixel)
-          and not (old self).has_changed(pixel)
-          and layers_at(pixel, @windows) == layers_at(pixel, old @windows)
-      }
+
+// The C header calls any `claim every method` "not proved", even if it is. So each call that
+// changes a screen states its own claims, and test/claims.sh checks that none leaves out the common
+// ones.
+
+// **No ghosts.** Until the next frame, a pixel that has changed stays so, and any other pixel keeps
+// the same windows, in the same places and the same order.
+spec fn Screen.has_no_ghosts_since(self, before: Screen) -> Bool {
+  every pixel: Pixel {
+    if @bounds.has(pixel) and not @has_changed(pixel) {
+      before.bounds.has(pixel)
+        and not before.has_changed(pixel)
+        and layers_at(pixel, @windows) == layers_at(pixel, before.windows)
     }
   }
+}
+
+spec fn Screen.has_settings_of(self, before: Screen) -> Bool {
+  @bounds == before.bounds and @damage.max_rects == before.damage.max_rects
+}
 
 // Whether a change has shown at the pixel since the last frame.
 spec fn Screen.has_changed(self, pixel: Pixel) -> Bool { reports.has_changed(@reported, pixel) }
@@ -167,6 +170,8 @@ export fn Screen.new(bounds: Rect, max_rects: Int) -> Screen fails Problem {
 // they are, and the next frame paints everything.
 export fn Screen.reset(edit self, bounds: Rect) fails Problem {
   claim terminates
+  claim if fails { identical(self, old self) }
+  claim @has_no_ghosts_since(old self) and @damage.max_rects == old @damage.max_rects
   claim fails == bounds.is_inside_out()
   claim if succeeds {
     @bounds == bounds and @windows == old @windows and @is_all_damaged()
@@ -183,6 +188,8 @@ export fn Screen.reset(edit self, bounds: Rect) fails Problem {
 // Opens a window on top of the others. It may be partly or wholly off the screen.
 export fn Screen.open(edit self, id: WindowId, rect: Rect, is_opaque: Bool) fails Problem {
   claim terminates
+  claim if fails { identical(self, old self) }
+  claim @has_no_ghosts_since(old self) and @has_settings_of(old self)
   claim fails == (rect.is_inside_out() or (old self).is_open(id))
   claim if succeeds { @windows == old @windows + [Window { id, rect, is_opaque }] }
   claim if succeeds { @records(old self, [rect], old @windows.size) }
@@ -198,6 +205,8 @@ export fn Screen.open(edit self, id: WindowId, rect: Rect, is_opaque: Bool) fail
 // Closes a window. Its id is then free to use again.
 export fn Screen.close(edit self, id: WindowId) fails Problem {
   claim terminates
+  claim if fails { identical(self, old self) }
+  claim @has_no_ghosts_since(old self) and @has_settings_of(old self)
   claim succeeds == (old self).is_open(id)
   claim every at, window in old @windows {
     if window.id == id {
@@ -218,6 +227,8 @@ export fn Screen.close(edit self, id: WindowId) fails Problem {
 // Moves or resizes a window. An empty rectangle hides it, and keeps its place in the stack.
 export fn Screen.place(edit self, id: WindowId, rect: Rect) fails Problem {
   claim terminates
+  claim if fails { identical(self, old self) }
+  claim @has_no_ghosts_since(old self) and @has_settings_of(old self)
   claim succeeds == ((old self).is_open(id) and not rect.is_inside_out())
   claim every at, window in old @windows {
     if succeeds and window.id == id { @replaces(old self, at, Window { ..window, rect }) }
@@ -231,6 +242,8 @@ export fn Screen.place(edit self, id: WindowId, rect: Rect) fails Problem {
 // Makes a window opaque or translucent.
 export fn Screen.set_opaque(edit self, id: WindowId, is_opaque: Bool) fails Problem {
   claim terminates
+  claim if fails { identical(self, old self) }
+  claim @has_no_ghosts_since(old self) and @has_settings_of(old self)
   claim succeeds == (old self).is_open(id)
   claim every at, window in old @windows {
     if window.id == id { @replaces(old self, at, Window { ..window, is_opaque }) }
@@ -243,6 +256,8 @@ export fn Screen.set_opaque(edit self, id: WindowId, is_opaque: Bool) fails Prob
 // Puts a window on top of the others.
 export fn Screen.raise(edit self, id: WindowId) fails Problem {
   claim terminates
+  claim if fails { identical(self, old self) }
+  claim @has_no_ghosts_since(old self) and @has_settings_of(old self)
   claim succeeds == (old self).is_open(id)
   claim every at, window in old @windows {
     if window.id == id { @restacks(old self, at, @windows.size - 1) }
@@ -255,6 +270,8 @@ export fn Screen.raise(edit self, id: WindowId) fails Problem {
 // Puts a window beneath the others.
 export fn Screen.lower(edit self, id: WindowId) fails Problem {
   claim terminates
+  claim if fails { identical(self, old self) }
+  claim @has_no_ghosts_since(old self) and @has_settings_of(old self)
   claim succeeds == (old self).is_open(id)
   claim every at, window in old @windows {
     if window.id == id { @restacks(old self, at, 0) }
@@ -266,6 +283,8 @@ export fn Screen.lower(edit self, id: WindowId) fails Problem {
 // Puts a window just beneath `sibling`. If they're the same window, it stays where it is.
 export fn Screen.put_below(edit self, id: WindowId, sibling: WindowId) fails Problem {
   claim terminates
+  claim if fails { identical(self, old self) }
+  claim @has_no_ghosts_since(old self) and @has_settings_of(old self)
   claim succeeds == ((old self).is_open(id) and (old self).is_open(sibling))
   claim if id == sibling { @windows == old @windows and @records(old self, [], 0) }
   claim every at, window in old @windows {
@@ -285,6 +304,8 @@ export fn Screen.put_below(edit self, id: WindowId, sibling: WindowId) fails Pro
 // corner. Whatever reaches outside the window is ignored.
 export simd fn Screen.damage_window(edit self, id: WindowId, part: Rect) fails Problem {
   claim terminates
+  claim if fails { identical(self, old self) }
+  claim @has_no_ghosts_since(old self) and @has_settings_of(old self)
   claim succeeds == ((old self).is_open(id) and not part.is_inside_out())
   claim @windows == old @windows
   claim every at, window in old @windows {
@@ -299,6 +320,8 @@ export simd fn Screen.damage_window(edit self, id: WindowId, part: Rect) fails P
 // Reports that the desktop changed in `rect`.
 export simd fn Screen.damage_desktop(edit self, rect: Rect) fails Problem {
   claim terminates
+  claim if fails { identical(self, old self) }
+  claim @has_no_ghosts_since(old self) and @has_settings_of(old self)
   claim fails == rect.is_inside_out()
   claim @windows == old @windows
   claim if succeeds { @records(old self, [rect], 0) }
@@ -336,7 +359,8 @@ export fn Screen.take_frame(edit self) -> Frame {
     every pixel: Pixel { covers(damaged, pixel) == (old self).has_changed(pixel) }
   }
 
-  claim @reported.is_empty() and @all_damage().is_empty() and @windows == old @windows
+  claim @reported.is_empty() and @all_damage().is_empty()
+  claim @windows == old @windows and @has_settings_of(old self)
 
   @catch_up()
   @replaced.clear()
@@ -356,6 +380,7 @@ fn Screen.level_of(self, id: WindowId) -> Size fails Problem {
 fn Screen.replace_window(edit self, level: Size, window: Window) {
   proved require level < @windows.size, window.id == @windows[level].id
   claim @replaces(old self, level, window)
+  claim @has_no_ghosts_since(old self) and @has_settings_of(old self)
 
   if window == @windows[level] { return }
 
@@ -389,14 +414,14 @@ fn Screen.replace_window(edit self, level: Size, window: Window) {
 fn Screen.restack(edit self, from: Size, to: Size) {
   proved require from < @windows.size, to < @windows.size
   claim @restacks(old self, from, to)
+  claim @has_no_ghosts_since(old self) and @has_settings_of(old self)
 
   window = @windows[from]
   above = max(from, to) + 1
   for passed in min(from, to)..above {
     spec done = passed - min(from, to) - Int(from < passed)
 
-    invariant @windows == old @windows and @bounds == old @bounds
-    invariant @damage.max_rects == old @damage.max_rects
+    invariant @windows == old @windows and @has_settings_of(old self)
     invariant @records(old self, crossings(@windows, from, to)[..done], above)
 
     overlap = window.rect.intersection(@windows[passed].rect)
@@ -422,6 +447,7 @@ fn Screen.restack(edit self, from: Size, to: Size) {
 simd fn Screen.add_damage(edit self, rect: Rect, level: Size) {
   proved require level <= @windows.size
   claim @records(old self, [rect], level) and @windows == old @windows and @pending_count == 0
+  claim @has_settings_of(old self)
 
   @queue(rect, level)
   if @pending_count > 0 { @catch_up() }
@@ -432,6 +458,7 @@ simd fn Screen.add_damage(edit self, rect: Rect, level: Size) {
 inline fn Screen.queue(edit self, rect: Rect, level: Size) {
   proved require level <= @windows.size
   claim @records(old self, [rect], level) and @windows == old @windows
+  claim @has_settings_of(old self)
 
   if @pending_count == max_pending { @catch_up() }
 
@@ -447,7 +474,7 @@ inline fn Screen.queue(edit self, rect: Rect, level: Size) {
 
 // Adds what shows of the pending changes to the damage, one after another.
 fn Screen.catch_up(edit self) {
-  claim identical(@next_damage(), (old self).next_damage())
+  claim identical(@next_damage(), (old self).next_damage()) and @has_settings_of(old self)
   claim @pending_count == 0 and @windows == old @windows and @reported == old @reported
 
   changes.add_all(edit @damage, @pending[..@pending_count], @bounds, @covers, edit @scratch)
