@@ -125,6 +125,24 @@ test "a window can come, move and go unseen beneath an opaque one" {
   expect screen.painted() == []
 }
 
+test "an opaque window with an empty rectangle neither hides a change nor cuts it up" {
+  var screen = Screen.new(whole, default_max_rects)
+  screen.open(editor, ltrb(0, 0, 10, 10), true)
+  empty = each(ltrb(50, 20, 50, 80), ltrb(20, 50, 80, 50), ltrb(50, 50, 50, 50))
+  screen.open(cover, each(empty, whole), true)
+  screen.place(cover, empty)
+
+  // With enough other windows over it, a change is cut up in another way.
+  for id in 0..each(0, 20) {
+    screen.open(u64(10 + id), ltrb(i32(10 + id), 0, i32(11 + id), 10), true)
+  }
+
+  _ = screen.take_frame()
+  screen.damage_desktop(whole)
+  desktop = screen.take_frame().desktop
+  expect desktop.last() == ltrb(0, 10, 100, 100) and desktop.size == 2
+}
+
 test "a smaller screen drops the damage that's now outside it" {
   var screen = editor_and_cover(true)
   screen.damage_window(cover, cursor)

@@ -82,6 +82,16 @@ fn World.any_rect(edit self, max_width: Int, max_height: Int) -> Rect {
   @cells(x, y, width, height)
 }
 
+// It has no width or no height, and may be long in the other direction.
+fn World.any_empty_rect(edit self) -> Rect {
+  rect = @any_rect(@size, @size)
+  if @rng.below(2) == 0 {
+    Rect { ..rect, right: rect.left }
+  } else {
+    Rect { ..rect, bottom: rect.top }
+  }
+}
+
 // Returns a world of specks, letters, slivers or icons, or one that fills the plane.
 fn any_world(seed: u64) -> World {
   var rng = random.new(seed)
@@ -98,7 +108,7 @@ fn any_world(seed: u64) -> World {
 fn World.any_calls(edit self, windows: Int) -> List<Call> {
   id = u64(@rng.below(windows))
   large = @any_rect(@size / 2, @size / 2)
-  match @rng.below(12) {
+  match @rng.below(15) {
     0 => [:close(id), :open(id, large, @rng.below(4) > 0)]
     1 => [:place(id, large)]
     2 => [:set_opaque(id, @rng.below(2) > 0)]
@@ -110,6 +120,9 @@ fn World.any_calls(edit self, windows: Int) -> List<Call> {
     8 => List.filled_by(@rng.below(40), _ => :draw(id, @any_rect(4, 2)))
     9 => List.filled_by(@rng.below(40), _ => :draw_desktop(@any_rect(2, @size / 2)))
     10 => List.filled_by(@rng.below(40), _ => :draw_desktop(@any_rect(@size / 2, 2)))
+    11 => [:place(id, @any_empty_rect())]
+    12 => [:close(id), :open(id, @any_empty_rect(), true), :draw_desktop(large)]
+    13 if @rng.below(4) == 0 => [:reset(@any_rect(@size, @size)), :frame, :reset(@bounds()), :frame]
     else => List.filled_by(@rng.below(200), _ => :draw_desktop(@any_rect(2, 2)))
   }
 }
@@ -160,6 +173,62 @@ test "letters in reading order give the same frames" (seed: u64) {
   for at in 0..world.size * world.size / 2 {
     if world.rng.below(one_in) > 0 { continue }
     pair.make(:draw_desktop(world.cells(at % world.size, at / world.size * 2, 1, 2)))
+  }
+
+  pair.make(:frame)
+}
+
+// Coarse damage stops at the box around the changes, even partway through a line. Once that box has
+// grown, damaging the same place again stretches it further.
+test "a window that moves again after coarse damage got taller gives the same frame" {
+  var pair = Pair.new(ltrb(0, 0, 400, 400), 8)
+  pair.make(:open(1, ltrb(0, 0, 0, 0), each(true, false)))
+  pair.make(:frame)
+  pair.make(:place(1, ltrb(300, 1, 310, 60)))
+  for y in 2..20 by 2 { pair.make(:draw_desktop(ltrb(0, i32(y), 1, i32(y + 1)))) }
+  pair.make(:draw_desktop(ltrb(100, 0, 101, 1)))
+  pair.make(:place(1, ltrb(0, 0, 0, 0)))
+  pair.make(:frame)
+}
+
+test "changes that spread from a dragged window give the same frames" (seed: u64) {
+  var world = any_world(seed)
+  var pair = Pair.new(world.bounds(), [4, 8, 16, 40][world.rng.below(4)])
+  for id in 0..3 {
+    pair.make(:open(u64(id), world.any_empty_rect(), world.rng.below(2) > 0))
+  }
+
+  for _ in 0..4 {
+    pair.make(:frame)
+    var reach = world.any_rect(world.size / 4, world.size / 2)
+    pair.make(:place(1, reach))
+    for _ in 0..4 {
+      for _ in 0..world.rng.below(40) {
+        speck = world.any_rect(2, 2)
+        if reach.top <= speck.top and speck.bottom <= reach.bottom {
+          pair.make(:draw_desktop(speck))
+        }
+      }
+
+      pair.make(:draw_desktop(world.any_rect(2, 2)))
+      reach = world.any_rect(world.size / 4, world.size / 2)
+      pair.make(:place(u64(world.rng.below(3)), reach))
+    }
+  }
+
+  pair.make(:frame)
+}
+
+// A band's gaps are listed a vector at a time. The widths are such that each gap counts.
+test "a band of any length has the same gaps filled" {
+  count = each(8..70)
+  max_rects = count - 1
+  narrow_count = count - (max_rects - max_rects / 4) - 1
+  var pair = Pair.new(ltrb(0, 0, 1000, 1), max_rects), left: i32 = 0
+  pair.make(:frame)
+  for at in 0..count {
+    pair.make(:draw_desktop(ltrb(left, 0, left + 1, 1)))
+    left += if at < narrow_count { 2 } else if at == narrow_count { 3 } else { 4 }
   }
 
   pair.make(:frame)
