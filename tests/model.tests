@@ -1,15 +1,16 @@
 // Compares the library with a model that knows nothing of damage, and looks at every pixel instead.
 
+import random
 import ../repaint { Screen }
-import ../src/grid { Corners, ltrb, pixels, times_covered }
+import ../src/grid { Corners, Edge, ltrb, pixels, times_covered }
 import ../src/rect { Pixel, Rect }
 import ../src/stack { Frame, Window }
 
-type Id = u64 where 1 <= it <= 4  // With so few, most steps name a window that's open.
+type FewIds = u64 where 1 <= it <= 4  // With so few, most steps name a window that's open.
 
 const desktop_id: u64 = 0
 
-type Step =
+type Step<Id> =
   | open(Id, Corners, Bool)
   | close(Id)
   | place(Id, Corners)
@@ -49,10 +50,10 @@ fn Model.paints(self, pixel: Pixel) -> List<Paint> {
   paints
 }
 
-fn Model.find(self, id: Id) -> Size? { @layers.find_where(layer => layer.window.id == id) }
+fn Model.find(self, id: u64) -> Size? { @layers.find_where(layer => layer.window.id == id) }
 
 // Returns none if the step should be refused.
-fn Model.after(self, step: Step) -> Model? {
+fn Model.after(self, step: Step<u64>) -> Model? {
   var next = copy self
   match step {
     :open(id, corners, is_opaque) => {
@@ -86,8 +87,23 @@ fn Model.after(self, step: Step) -> Model? {
   next
 }
 
+// A step may be several changes, and the limit applies after each. Returns where the ones before
+// its last are: a window's old place, or its overlap with each that it passes, from the bottom up.
+fn Model.stages(self, step: Step<u64>, next: Model) -> List<Rect> {
+  match step {
+    :place(id, _) => @layers.filter(layer => layer.window.id == id).map(layer => layer.window.rect)
+    :raise(id) | :lower(id) | :put_below(id, _) => {
+      (from, to) = (@find(id) else never, next.find(id) else never)
+      @layers[min(from, to)..=max(from, to)]
+        .filter(layer => layer.window.id != id)
+        .map(layer => layer.window.rect)
+    }
+    else => []
+  }
+}
+
 // Returns whether the library accepted the step.
-fn report(edit screen: Screen, step: Step) -> Bool {
+fn report(edit screen: Screen, step: Step<u64>) -> Bool {
   {
     match step {
       :open(id, corners, is_opaque) => screen.open(id, corners.rect(), is_opaque)
@@ -127,52 +143,96 @@ fn box_around(grid: [Pixel], is_chosen: [Bool]) -> Rect {
   box
 }
 
-// This is a rectangle for every pixel, so damage is never merged.
-const no_limit = 14 * 14
+const grid_size = 14
 
-fn check_steps(steps: [Step], max_rects: Int) {
+// Returns how many rectangles it takes to list some of the grid's pixels in bands.
+fn rect_count(is_chosen: [Bool]) -> Int {
+  var count = 0
+  for start in 0..is_chosen.size by grid_size {
+    line = is_chosen[start..start + grid_size]
+    if start > 0 and line == is_chosen[start - grid_size..start] { continue }
+    for x in 0..grid_size { count += Int(line[x] and (x == 0 or not line[x - 1])) }
+  }
+
+  count
+}
+
+// This is a rectangle for every pixel, so damage is never merged.
+const no_limit = grid_size * grid_size
+
+fn check_steps(steps: [Step<u64>], max_rects: Int) {
   grid = pixels()
   var model = Model { bounds: ltrb(0, 0, 8, 8) }
   var screen = Screen.new(model.bounds, max_rects)
-  var has_changed = List.filled(grid.size, true)
+  var paints = grid.map(pixel => model.paints(pixel))
+  var has_changed = grid.map(pixel => model.bounds.has(pixel)), has_passed_limit = false
   for step in steps {
     after = model.after(step)
     expect report(edit screen, step) == (after is not none)
     next = after else continue
-    for at, pixel in grid {
-      if step is :reset(_) or next.paints(pixel) != model.paints(pixel) { has_changed[at] = true }
+    next_paints = grid.map(pixel => next.paints(pixel))
+    var stages = model.stages(step, next)
+    stages.push(ltrb(-99, -99, 99, 99))
+    for stage in stages {
+      for at, pixel in grid {
+        if stage.has(pixel) and next_paints[at] != paints[at] { has_changed[at] = true }
+      }
+
+      if rect_count(has_changed) > max_rects { has_passed_limit = true }
     }
 
-    model = next
+    (model, paints) = (next, next_paints)
+    if step is :reset(_) {
+      (has_changed, has_passed_limit) = (grid.map(pixel => model.bounds.has(pixel)), false)
+    }
+
     if step is not :frame { continue }
 
     frame = screen.take_frame()
     extent = box_around(grid, has_changed)
     expect frame.windows.map(redraw => redraw.id) == model.layers.map(layer => layer.window.id)
+    painted = grid.map(pixel => painted_ids(frame, pixel))
+    expect rect_count(painted.map(ids => not ids.is_empty())) <= max_rects
     for at, pixel in grid {
-      shown = model.paints(pixel).map(paint => paint.window.id)
-      painted = painted_ids(frame, pixel)
-      is_merged_in = max_rects < no_limit and extent.has(pixel) and not painted.is_empty()
-      expect painted == if has_changed[at] or is_merged_in { shown } else { [] }
+      shown = paints[at].map(paint => paint.window.id)
+      is_merged_in = has_passed_limit and extent.has(pixel) and not painted[at].is_empty()
+      expect painted[at] == if has_changed[at] or is_merged_in { shown } else { [] }
     }
 
     has_changed.fill(false)
+    has_passed_limit = false
+  }
+}
+
+fn widened(step: Step<FewIds>) -> Step<u64> {
+  match step {
+    :open(id, corners, is_opaque) => :open(id, corners, is_opaque)
+    :close(id) => :close(id)
+    :place(id, corners) => :place(id, corners)
+    :set_opaque(id, is_opaque) => :set_opaque(id, is_opaque)
+    :raise(id) => :raise(id)
+    :lower(id) => :lower(id)
+    :put_below(id, sibling) => :put_below(id, sibling)
+    :draw(id, corners) => :draw(id, corners)
+    :draw_desktop(corners) => :draw_desktop(corners)
+    :reset(corners) => :reset(corners)
+    :frame => :frame
   }
 }
 
 // Begins with some windows already open and painted, so that the steps have something to act on.
-fn session(windows: [(Corners, Bool); 3], steps: [Step]) -> List<Step> {
-  var all = List<Step>()
-  for at, (corners, is_opaque) in windows { all.push(:open(Id(at + 1), corners, is_opaque)) }
+fn session(windows: [(Corners, Bool); 3], steps: [Step<FewIds>]) -> List<Step<u64>> {
+  var all = List<Step<u64>>()
+  for at, (corners, is_opaque) in windows { all.push(:open(u64(at + 1), corners, is_opaque)) }
   all.push(:frame)
-  all.extend(steps)
+  for step in steps { all.push(widened(step)) }
   all.push(:frame)
   all
 }
 
 test "a frame paints each layer that shows at a changed pixel once, and nothing else" (
   windows: [(Corners, Bool); 3],
-  steps: List<Step>,
+  steps: List<Step<FewIds>>,
 ) {
   check_steps(session(windows, steps), no_limit)
 }
@@ -181,8 +241,51 @@ type SmallLimit = Int where 1 <= it <= 4
 
 test "merged damage still paints every layer once, and stays in the box around the changes" (
   windows: [(Corners, Bool); 3],
-  steps: List<Step>,
+  steps: List<Step<FewIds>>,
   max_rects: SmallLimit,
 ) {
   check_steps(session(windows, steps), max_rects)
+}
+
+// Returns a rectangle of up to `max_size` by `max_size`. A few are empty.
+fn any_corners(edit rng: random.Rng, max_size: Int) -> Corners {
+  (x, y) = (rng.below(12) - 2, rng.below(12) - 2)
+  (width, height) =
+    (1 + rng.below(max_size), if rng.below(12) == 0 { 0 } else { 1 + rng.below(max_size) })
+  Corners { x1: edge(x), y1: edge(y), x2: edge(x + width), y2: edge(y + height) }
+}
+
+fn edge(at: Int) -> Edge { Edge(min(at, 10)) }
+
+fn any_step(edit rng: random.Rng, windows: Int, window_size: Int) -> Step<u64> {
+  id = u64(1 + rng.below(windows))
+  match rng.below(14) {
+    0 => :open(id, any_corners(edit rng, window_size), rng.below(4) > 0)
+    1 => :close(id)
+    2 | 3 => :place(id, any_corners(edit rng, window_size))
+    4 => :set_opaque(id, rng.below(2) > 0)
+    5 => :raise(id)
+    6 => :lower(id)
+    7 => :put_below(id, u64(1 + rng.below(windows)))
+    8 => :draw(id, Corners { x1: 0, y1: 0, x2: edge(rng.below(4)), y2: edge(rng.below(4)) })
+    9 => :draw_desktop(any_corners(edit rng, 12))
+    10 | 11 => :draw_desktop(any_corners(edit rng, 1))
+    else => :frame
+  }
+}
+
+// The largest of these have more opaque windows than a block of covers holds, and more over one
+// change than a grid of holes does.
+test "a crowded screen's damage is exact until it passes the limit, whatever that is" (seed: u64) {
+  var rng = random.new(seed)
+  (windows, window_size) = [(8, 6), (24, 4), (60, 2), (100, 1)][rng.below(4)]
+  var steps: List<Step<u64>> = [:reset(Corners { x1: -2, y1: -2, x2: 10, y2: 10 })]
+  for id in 1..=windows {
+    steps.push(:open(u64(id), any_corners(edit rng, window_size), rng.below(4) > 0))
+  }
+
+  steps.push(:frame)
+  for _ in 0..60 { steps.push(any_step(edit rng, windows, window_size)) }
+  steps.push(:frame)
+  check_steps(steps, 1 + rng.below([4, 12, 40][rng.below(3)]))
 }
