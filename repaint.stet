@@ -2,7 +2,7 @@
 
 must not panic
 
-part src/proofs/screen
+part src/proofs/laws, src/proofs/screen
 
 import ./src/changes { Change }
 import ./src/covers as opaque_windows { Covers }
@@ -307,7 +307,7 @@ export simd fn Screen.damage_window(edit self, id: WindowId, part: Rect) fails P
   claim if fails { identical(self, old self) }
   claim @has_no_ghosts_since(old self) and @has_settings_of(old self)
   claim succeeds == ((old self).is_open(id) and not part.is_inside_out())
-  claim @windows == old @windows
+  claim @windows == old @windows and (fails or @reported.size == old @reported.size + 1)
   claim every at, window in old @windows {
     if succeeds and window.id == id { @records(old self, [window.rect.part(part)], at + 1) }
   }
@@ -323,7 +323,7 @@ export simd fn Screen.damage_desktop(edit self, rect: Rect) fails Problem {
   claim if fails { identical(self, old self) }
   claim @has_no_ghosts_since(old self) and @has_settings_of(old self)
   claim fails == rect.is_inside_out()
-  claim @windows == old @windows
+  claim @windows == old @windows and (fails or @reported.size == old @reported.size + 1)
   claim if succeeds { @records(old self, [rect], 0) }
 
   check_rect(rect)
@@ -344,12 +344,12 @@ export fn Screen.take_frame(edit self) -> Frame {
     if covers(damaged, pixel) { @bounds.has(pixel) } else { not (old self).has_changed(pixel) }
   }
 
-  // The damage keeps to the limit, and to any box around the changes.
+  // The damage keeps to the limit, and nothing is painted outside any box around the changes.
   claim damaged.size <= @damage.max_rects
   claim every box: Rect {
     if reports.are_within(old @reported, box) {
       every pixel: Pixel {
-        if covers(damaged, pixel) { box.has(pixel) }
+        if result.paints(pixel) { box.has(pixel) }
       }
     }
   }
@@ -458,7 +458,7 @@ simd fn Screen.add_damage(edit self, rect: Rect, level: Size) {
 inline fn Screen.queue(edit self, rect: Rect, level: Size) {
   proved require level <= @windows.size
   claim @records(old self, [rect], level) and @windows == old @windows
-  claim @has_settings_of(old self)
+  claim @has_settings_of(old self) and @reported.size == old @reported.size + 1
 
   if @pending_count == max_pending { @catch_up() }
 

@@ -15,6 +15,8 @@ pub fn Rect.is_empty(self) -> Bool { @left >= @right or @top >= @bottom }
 
 // Returns the pixels that are in both. If there are none, the result may be inside out.
 pub fn Rect.intersection(self, other: Rect) -> Rect {
+  claim every pixel: Pixel { result.has(pixel) == (@has(pixel) and other.has(pixel)) }
+
   Rect {
     left: max(@left, other.left),
     top: max(@top, other.top),

@@ -68,6 +68,17 @@ pub proof fn begin_with(damage: Damage, rect: Rect) {
   }
 }
 
+pub proof fn one_rect_fits(reports: [Report], rect: Rect, limit: Int) {
+  require reports.size == 1, limit >= 1
+  require every pixel: Pixel { has_changed(reports, pixel) == rect.has(pixel) }
+  claim always_fit(reports, limit)
+
+  spec rects: [Rect] = if rect.is_empty() { [] } else { [rect] }
+  prove is_banded(rects) and every pixel: Pixel { covers(rects, pixel) == rect.has(pixel) }
+  prove reports[..1] == reports and fit(reports, limit)
+  unfold always_fit(reports, limit)
+}
+
 pub proof fn one_is_added(before: Damage, after: Damage, reports: [Report], report: Report) {
   require accounts_for(before, reports), after.max_rects == before.max_rects
   require any shown: List<Rect> {

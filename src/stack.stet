@@ -57,6 +57,10 @@ pub spec fn never_overlap(rects: [Rect]) -> Bool {
   }
 }
 
+pub spec fn Frame.paints(self, pixel: Pixel) -> Bool {
+  covers(@desktop, pixel) or any redraw in @windows { covers(redraw.rects, pixel) }
+}
+
 // Whether a frame paints each damaged pixel once in every layer that shows there, and nothing else.
 pub spec fn Frame.repaints(self, windows: [Window], damaged: [Rect]) -> Bool {
   @windows.size == windows.size

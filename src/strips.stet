@@ -135,7 +135,6 @@ pub fn Strips.set_to(edit self, rect: Rect) {
 }
 
 pub fn Strips.is_empty(self) -> Bool {
-  claim result == (@rect_count == 0)
   claim if result {
     every pixel: Pixel { not @has(pixel) }
   } by {

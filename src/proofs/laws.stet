@@ -1,0 +1,44 @@
+// Rules about several calls in a row, whatever the screen has been through. Nothing calls these.
+
+part of repaint
+
+// A cursor that blinks in the top window repaints just the cursor, at any limit.
+fn frame_after_blink(take screen: Screen, cursor: Rect) -> Frame fails Problem {
+  proved require screen.windows.size > 0, not cursor.is_inside_out()
+
+  spec top = (old screen).windows[(old screen).windows.size - 1]
+  spec changed = top.rect.part(cursor).intersection((old screen).bounds)
+  claim succeeds and result.repaints((old screen).windows, [changed])
+
+  _ = screen.take_frame()
+  screen.damage_window(screen.windows[screen.windows.size - 1].id, cursor)
+  proof reports.one_rect_fits(screen.reported, changed, screen.damage.max_rects)
+  screen.take_frame()
+}
+
+// A window can be drawn in, lowered, moved and closed beneath an opaque one, and nothing is
+// painted.
+fn frame_after_hidden_calls(take screen: Screen, level: Size, cover: Size, rect: Rect) -> Frame
+    fails Problem {
+  spec windows = (old screen).windows
+  proved require level < cover < windows.size, windows[cover].is_opaque, not rect.is_inside_out()
+  proved require windows[cover].rect.contains(windows[level].rect),
+    windows[cover].rect.contains(rect)
+  claim succeeds and every pixel: Pixel { not result.paints(pixel) }
+
+  id = screen.windows[level].id
+  _ = screen.take_frame()
+  screen.damage_window(id, rect)
+  prove every pixel: Pixel { not screen.has_changed(pixel) }
+  screen.lower(id)
+  prove every pixel: Pixel { not screen.has_changed(pixel) }
+  prove screen.windows[0] == windows[level] and screen.windows[cover] == windows[cover]
+  screen.place(id, rect)
+  prove every pixel: Pixel { not screen.has_changed(pixel) }
+  prove screen.windows[0].id == id
+    and screen.windows[0].rect == rect
+    and screen.windows[cover] == windows[cover]
+  screen.close(id)
+  prove reports.are_within(screen.reported, Rect.empty())
+  screen.take_frame()
+}
