@@ -473,7 +473,7 @@ inline fn Screen.queue(edit self, rect: Rect, level: Size) {
 }
 
 // Adds what shows of the pending changes to the damage, one after another.
-fn Screen.catch_up(edit self) {
+simd fn Screen.catch_up(edit self) {
   claim identical(@next_damage(), (old self).next_damage()) and @has_settings_of(old self)
   claim @pending_count == 0 and @windows == old @windows and @reported == old @reported
 

@@ -55,7 +55,7 @@ pub spec fn has_added(
   }
 }
 
-pub simd fn add_all(
+pub inline fn add_all(
   edit damage: Damage,
   changes: [Change],
   bounds: Rect,
