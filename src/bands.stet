@@ -49,7 +49,6 @@ pub inline fn Bands.add(edit self, edges: [i32], band: Rect) {
   edit rects = @rects[@last_band..@size + count]
   above = @size - @last_band
   var differences = Int(above != count) | Int(rects[0].bottom != band.top)
-  prove (differences == 0) == (above == count and rects[0].bottom == band.top)
   for span in 0..count {
     invariant every i in 0..above { rects[i] == (old @rects)[@last_band + i] }
     invariant every i in 0..span { rects[above + i] == new[i] }
@@ -110,11 +109,6 @@ proof fn clipped_has_columns(edges: [i32], band: Rect) {
   claim every pixel: Pixel {
     covers(clipped(edges, band), pixel) == (band.has(pixel) and has_column(edges, pixel.x))
   }
-
-  band_has_columns(edges, band.top, band.bottom)
-  prove every at, rect in band_of(edges, band.top, band.bottom) {
-    clipped(edges, band)[at] == rect.intersection(band)
-  }
 }
 
 // Stretching the last band down is the same as adding `new` beneath it.
@@ -134,6 +128,4 @@ proof fn band_is_continued(before: [Rect], after: [Rect], new: [Rect], band: Rec
   claim every pixel: Pixel {
     covers(after, pixel) == (covers(before, pixel) or covers(new, pixel))
   }
-
-  prove every i, rect in new { rect == Rect { ..after[start + i], top: band.top } }
 }

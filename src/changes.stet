@@ -105,10 +105,7 @@ inline fn add(
   claim if (old scratch).is_empty() { scratch.is_empty() }
 
   on_screen = change.rect.intersection(bounds)
-  if on_screen.is_empty() {
-    prove damage.adds(damage, [])
-    return
-  }
+  if on_screen.is_empty() { return }
 
   if over.any_overlaps(on_screen, change.level) {
     add_visible_part(edit damage, Change { ..change, rect: on_screen }, over, edit scratch)

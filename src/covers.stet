@@ -114,7 +114,6 @@ pub fn Covers.refresh(edit self, windows: [Window], start: Size) {
   @blocks.truncate(count.ceil_div(block_size))
   for at in count..@blocks.size * block_size {
     invariant are_covers_of(windows, @blocks, @counts_below)
-    invariant every spare in count..at { cover_at(@blocks, spare) == nowhere }
 
     put(edit @blocks, at, nowhere)
   }
@@ -172,8 +171,6 @@ inline fn Covers.any_above(self, level: Size, test: fn(Block) -> u32) -> Bool {
     }
 
     found = test(@blocks[at]) & wanted
-    proof bitwise.are_combined(test(@blocks[at]), wanted)
-    proof bitwise.lowest_is_set(found)
     at += 1
     if at == @blocks.size { return found != 0 }
     if found != 0 { return true }

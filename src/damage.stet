@@ -103,7 +103,6 @@ pub simd fn Damage.add(edit self, changed: [Rect]) {
     @extend_to(rect)
   }
 
-  prove @extent.is_within(@extent)
   add_stretched(edit @region, changed, @line_height, @extent)
   if @region.rect_count > @max_rects {
     coarsen(edit @region, edit @line_height, @extent, @max_rects)
@@ -124,8 +123,9 @@ inline fn add_stretched(
   var at = 0
   while at < changed.size {
     invariant 0 <= at <= changed.size and region.is_within(extent)
+
+    // The rectangles before `at` have been added.
     invariant has_stretched(region, old region, changed[..at], line_height)
-    invariant at > 0 or identical(region, old region)
     decreases changed.size - at
 
     rect = stretched(changed[at], line_height, extent)
@@ -245,9 +245,6 @@ fn coarsen(edit region: Strips, edit line_height: LineHeight, extent: Rect, max_
   target = max_rects - max_rects / 4
   loop {
     invariant region.is_joined() and region.is_within(extent) and lines.is_height(line_height)
-    invariant every pixel: Pixel {
-      if (old region).has(pixel) { region.has(pixel) }
-    }
 
     decreases lines.max_height - line_height
 

@@ -52,17 +52,6 @@ pub proof fn band_has_columns(edges: [i32], top: i32, bottom: i32) {
   claim every pixel: Pixel {
     covers(band, pixel) == (top <= pixel.y < bottom and has_column(edges, pixel.x))
   }
-
-  prove every pixel: Pixel {
-    if top <= pixel.y < bottom and has_column(edges, pixel.x) {
-      band[rank(edges, pixel.x) / 2].has(pixel)
-    }
-  }
-}
-
-pub proof fn rank_splits(edges: [i32], x: Int) {
-  require is_rising(edges)
-  claim every at in 0..edges.size { (edges[at] <= x) == (at < rank(edges, x)) }
 }
 
 pub proof fn edge_is_added(edges: [i32], edge: i32) {
@@ -77,5 +66,4 @@ pub proof fn rising_is_short(edges: [i32]) {
   claim edges.size <= 1 << 32
 
   prove every at in 0..edges.size { edges[at] >= i32.min_value() + at }
-  prove edges.size == 0 or edges[edges.size - 1] >= i32.min_value() + edges.size - 1
 }

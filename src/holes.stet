@@ -48,7 +48,6 @@ inline fn invert_on_grid(edit rects: List<Rect>, whole: Rect) {
 
   var xs = Axis.new(whole.left, whole.right), ys = Axis.new(whole.top, whole.bottom)
   for at, hole in rects {
-    invariant xs.goes_from(whole.left, whole.right) and ys.goes_from(whole.top, whole.bottom)
     invariant every i in 0..at {
       xs.edges[2 * i + 1] == rects[i].left
         and xs.edges[2 * i + 2] == rects[i].right
@@ -60,10 +59,8 @@ inline fn invert_on_grid(edit rects: List<Rect>, whole: Rect) {
     (ys.edges[2 * at + 1], ys.edges[2 * at + 2]) = (hole.top, hole.bottom)
   }
 
-  prove every hole in rects { has_edges(xs, ys, hole) }
   var lines = whole_grid(edit xs, edit ys, whole)
   for at, hole in rects {
-    invariant is_grid(lines, xs, ys) and every other in rects { has_edges(xs, ys, other) }
     invariant every pixel: Pixel {
       grid_has(lines, xs, ys, pixel) == (whole.has(pixel) and not covers(rects[..at], pixel))
     }
@@ -104,7 +101,6 @@ inline fn cut(edit lines: Lines, edit xs: Axis, edit ys: Axis, hole: Rect) {
 
   (left, right) = (xs.sort_in(hole.left), xs.sort_in(hole.right))
   (top, bottom) = (i32(ys.sort_in(hole.top)), i32(ys.sort_in(hole.bottom)))
-  proof places_are_ordered(xs.edges, hole.left, hole.right)
   columns = bits_between(left, right)
   for line in 0..max_edges {
     invariant every i in 0..max_edges {
@@ -124,8 +120,6 @@ inline fn cut(edit lines: Lines, edit xs: Axis, edit ys: Axis, hole: Rect) {
       has_bit32(lines[line], k)
         == (has_bit32((old lines)[line], k) and not (top <= line < bottom and left <= k < right))
     }
-  } by {
-    bitwise.are_combined((old lines)[line], columns)
   }
 }
 
@@ -151,7 +145,6 @@ inline fn list_grid(lines: Lines, xs: Axis, ys: Axis, edit rects: List<Rect>) {
     spec next = masks.first_set_bit(starts)
 
     invariant every k in 0..64 { has_bit(starts, k) == (k >= next and begins_band(lines, k)) }
-    invariant is_banded(rects)
     invariant starts == 0
       or (ys.is_placed(next) and every rect in rects { rect.bottom <= ys.sorted[next] })
     invariant every pixel: Pixel {
@@ -187,7 +180,6 @@ inline fn list_line(line: u32, xs: Axis, top: i32, bottom: i32, edit rects: List
   while edges != 0 {
     invariant 0 <= from <= max_edges and not has_bit32(line, from - 1)
     invariant every k in 0..64 { has_bit(edges, k) == (k >= from and is_edge(line, k)) }
-    invariant is_banded(rects)
     invariant every rect in rects {
       rect.bottom <= top
         or (rect.top == top and rect.bottom == bottom and cell(xs.edges, rect.right - 1) < from - 1)
@@ -211,9 +203,6 @@ inline fn list_line(line: u32, xs: Axis, top: i32, bottom: i32, edit rects: List
     proof edge_divides(xs, left)
     proof edge_divides(xs, right)
     rect = Rect { left: xs.sorted[left], top, right: xs.sorted[right], bottom }
-    prove every earlier in rects { comes_before(earlier, rect) } by {
-      places_are_ordered(xs.edges, rect.left, earlier.right)
-    }
 
     rects.push(rect)
     spec from = right + 1

@@ -18,8 +18,6 @@ pub simd fn plan_frame(windows: [Window], edit damaged: Strips, extent: Rect) ->
   var outline = damaged.outline(extent), found = Bands.empty()
   spec first_outline = outline
   for level, window in reverse windows {
-    invariant outline.maps(damaged) and outline.has_columns_of(first_outline) and found.is_empty()
-    invariant redraws.size == windows.size
     invariant every at in 0..level { redraws[at] == Redraw { id: windows[at].id, rects: [] } }
     invariant every at in level..windows.size {
       redraws[at].repaints(windows, at, (old damaged).listed())

@@ -60,7 +60,6 @@ pub proof fn begin_with(damage: Damage, rect: Rect) {
   claim accounts_for(damage, reports)
   claim every pixel: Pixel { has_changed(reports, pixel) == rect.has(pixel) }
 
-  prove every pixel: Pixel { has_changed(reports, pixel) == rect.has(pixel) }
   prove every box: Rect {
     if are_within(reports, box) { rect.is_within(box) }
   } by {
@@ -75,8 +74,6 @@ pub proof fn one_rect_fits(reports: [Report], rect: Rect, limit: Int) {
 
   spec rects: [Rect] = if rect.is_empty() { [] } else { [rect] }
   prove is_banded(rects) and every pixel: Pixel { covers(rects, pixel) == rect.has(pixel) }
-  prove reports[..1] == reports and fit(reports, limit)
-  unfold always_fit(reports, limit)
 }
 
 pub proof fn one_is_added(before: Damage, after: Damage, reports: [Report], report: Report) {
@@ -107,8 +104,6 @@ pub proof fn one_is_added(before: Damage, after: Damage, reports: [Report], repo
 pub proof fn one_is_hidden(damage: Damage, reports: [Report], report: Report) {
   require accounts_for(damage, reports), every pixel: Pixel { not report.shows(pixel) }
   claim accounts_for(damage, reports + [report])
-
-  one_more(reports, report, damage.max_rects)
 }
 
 pub proof fn one_more(reports: [Report], report: Report, limit: Int) {
@@ -118,11 +113,6 @@ pub proof fn one_more(reports: [Report], report: Report, limit: Int) {
   }
 
   claim if always_fit(more, limit) { always_fit(reports, limit) and fit(more, limit) }
-
-  unfold always_fit(more, limit)
-  unfold always_fit(reports, limit)
-  prove more[..more.size] == more
-    and every end in 1..=reports.size { more[..end] == reports[..end] }
 }
 
 proof fn corners_are_enough(reports: [Report], rect: Rect, box: Rect) {

@@ -156,9 +156,7 @@ pub fn Pool.row_of(edit self, band: [Rect]) -> Row {
 
   @edges[@used + 2 * band.size] = fence
   proof edges_of_band(band, @edges[@used..@used + 2 * band.size])
-  row = @finish_row(2 * band.size)
-  proof rows_stay(old self, self)
-  row
+  @finish_row(2 * band.size)
 }
 
 // Drops all the rows but these, which are moved.
@@ -170,7 +168,6 @@ pub inline fn Pool.keep_only(edit self, edit rows: [Row]) {
   (first, old_end) = (empty_row.start + 1, @used)
   for at in 0..rows.size {
     invariant @starts_with(old self)
-    invariant every i in at..rows.size { rows[i] == (old rows)[i] }
     invariant every i in 0..at {
       @has_moved(rows[i], old_end - first, (old self).view((old rows)[i]))
     }
@@ -195,7 +192,6 @@ inline fn Pool.copy_row(edit self, row: Row) -> Row {
   claim @starts_with(old self) and result == Row { start: old @used, size: row.size }
   claim @has(result) and @view(result) == (old self).view(row)
 
-  proof row_is_laid_out(self, row)
   @reserve(row.size)
   if row.is_short() {
     lanes.store(edit @edges, @used, lanes.load(@edges, row.start))
@@ -203,7 +199,6 @@ inline fn Pool.copy_row(edit self, row: Row) -> Row {
     @edges.copy_items(row.start, @used, row.size + 1)
   }
 
-  prove @edges[@used..@used + row.size] == (old self).view(row)
   @finish_row(row.size)
 }
 
@@ -261,9 +256,7 @@ pub inline fn Pool.splice(
   write_spliced(edit @edges, row, @used, Stretch { from, to }, left, right_at, right, rest_at)
   size = rest_at + row.size - to
   proof splice_is_right(source, @edges[@used..@used + size], from, to, left, right, is_in)
-  spliced = @finish_row(size)
-  proof rows_stay(old self, self)
-  spliced
+  @finish_row(size)
 }
 
 // Writes a row at `start`, with `left` and `right` in place of the edges that are `cut`. Each is
@@ -338,13 +331,8 @@ pub inline fn Pool.union(edit self, a: Row, b: Row) -> Row {
   }
 
   proof row_is_laid_out(self, a)
-  proof row_is_laid_out(self, b)
   @reserve(a.size + b.size)
-  prove @edges[a.start..a.start + a.size] == (old self).view(a)
-  prove @edges[b.start..b.start + b.size] == (old self).view(b)
-  union = @finish_row(write_union(edit @edges, a, b, @used))
-  proof rows_stay(old self, self)
-  union
+  @finish_row(write_union(edit @edges, a, b, @used))
 }
 
 // Writes the union of two rows at `start`, with its fence, and returns its size.
@@ -366,6 +354,8 @@ inline fn write_union(edit edges: [i32], a: Row, b: Row, start: Size) -> Size {
   var in_a: Int = a.start, in_b: Int = b.start, last: Int = start
   var right = min(edges[in_a], edges[in_b])
   edges[last] = right
+
+  // How many edges of each row have been taken.
   spec var i = 0
   spec var j = 0
   proof merge_begins(first, second, edges[start..=last], right)
@@ -394,17 +384,12 @@ inline fn write_union(edit edges: [i32], a: Row, b: Row, start: Size) -> Size {
     edges[last + 1] = right
     edges[last + 2] = span_left
     last += 2 * Int(span_left > right)
-    prove edges[start..=last] == if span_left > right { done + [right, span_left] } else { done }
+
+    // Whichever row the span came from, the merge has now taken one more of that row's.
     proof if from_first {
       merge_goes_on(first, i, second, j, done, right)
     } else {
-      merge_is_symmetric(first, i, second, j, done, right)
       merge_goes_on(second, j, first, i, done, right)
-      merge_is_symmetric(second, j + 2, first, i, edges[start..=last], max(right, span_right))
-    }
-
-    prove if pass == 0 { span_left <= right } by {
-      unfold is_merged(first, i, second, j, done, right)
     }
 
     right = max(right, span_right)
@@ -416,7 +401,6 @@ inline fn write_union(edit edges: [i32], a: Row, b: Row, start: Size) -> Size {
   proof merge_ends(first, second, done, right)
   edges[last + 1] = right
   edges[last + 2] = fence
-  prove edges[start..last + 2] == done + [right]
   last + 2 - start
 }
 
@@ -427,7 +411,6 @@ pub inline fn Pool.list_gaps(self, row: Row, edit gaps: [u32]) {
   proof row_is_laid_out(self, row)
   var done = 0
   loop {
-    invariant 0 <= 2 * done <= row.size
     decreases row.size - done
 
     edges = lanes.load(@edges, row.start + 1 + 2 * done)
@@ -449,17 +432,12 @@ pub inline fn Pool.fill_gaps(edit self, row: Row, max_gap: u32) -> Row {
 
   if row.size <= 2 { return row }
 
-  proof row_is_laid_out(self, row)
   @reserve(row.size)
-  prove @edges[..@used][row.start..row.start + row.size] == (old self).view(row)
   size = @edges.edit_split(@used, (edit earlier, edit new) => {
     write_filled(earlier[row.start..row.start + row.size], max_gap, edit new)
   })
 
-  prove @edges[@used..@used + size] == @edges[@used..][..size]
-  filled = @finish_row(size)
-  proof rows_stay(old self, self)
-  filled
+  @finish_row(size)
 }
 
 // Writes what `fill_gaps` returns, with its fence, and returns its size.
@@ -471,26 +449,20 @@ inline fn write_filled(edges: [i32], max_gap: u32, edit new: [i32]) -> Size {
   var last = 0
   new[0] = edges[0]
   for gap in 1..edges.size / 2 {
-    invariant 0 <= last <= 2 * gap - 2 and last % 2 == 0
     invariant is_rising(new[..=last]) and new[0] == edges[0] and new[last] <= edges[2 * gap - 2]
+
+    // No column is lost left of the span that's still open.
     invariant every x: Int {
       if x < new[last] and has_column(edges, x) { has_column(new[..=last], x) }
     }
 
-    spec done = new[..=last]
     (gap_left, gap_right) = (edges[2 * gap - 1], edges[2 * gap])
-    proof gap_is_added(done, gap_left, gap_right)
     new[last + 1] = gap_left
     new[last + 2] = gap_right
     last += 2 * Int(Int(gap_right) - gap_left > max_gap)
-    prove new[..=last] == done or new[..=last] == done + [gap_left, gap_right]
-    prove every x in gap_left..gap_right { not has_column(edges, x) }
   }
 
-  spec done = new[..=last]
-  proof edge_is_added(done, edges[edges.size - 1])
   new[last + 1] = edges[edges.size - 1]
   new[last + 2] = fence
-  prove new[..last + 2] == done + [edges[edges.size - 1]]
   last + 2
 }

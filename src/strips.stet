@@ -11,7 +11,7 @@ import masks
 import ./bands { Bands, touches_all }
 import ./lanes { lane_count }
 import ./lines
-import ./rect { Pixel, Rect, bands_are_stacked, covers, is_banded, is_spaced, spans }
+import ./rect { Pixel, Rect, covers, is_banded, is_spaced, spans }
 import ./proofs/bitwise
 import ./edges {
   band_has_columns, band_of, edge_is_added, has_column, is_filled, is_rising, is_row, rank,
@@ -137,8 +137,6 @@ pub fn Strips.set_to(edit self, rect: Rect) {
 pub fn Strips.is_empty(self) -> Bool {
   claim if result {
     every pixel: Pixel { not @has(pixel) }
-  } by {
-    prove @listed().size == 0
   }
 
   @rect_count == 0
@@ -184,7 +182,6 @@ inline fn Strips.strip_at(self, y: i32) -> Int {
   }
 
   tops = lanes.load(@tops, low + 1)
-  prove tops[count - 1] > y
   low + lanes.first_where(lane => tops[lane] > y)
 }
 
@@ -200,7 +197,6 @@ pub inline fn Strips.holds(self, rect: Rect) -> Bool {
   var at = @strip_at(rect.top)
   row = @rows[at]
   if not @pool.between(row, rect.left, rect.right).is_in_span() { return false }
-  prove every x in rect.left..rect.right { has_column(@pool.view(row), x) }
   loop {
     invariant 0 <= at < @strip_count
     invariant every y in rect.top..@tops[at + 1] { @edges_in(@strip_of(y)) == @pool.view(row) }
@@ -278,8 +274,6 @@ inline fn Strips.fill_strip(edit self, at: Int, rect: Rect, inner: Stretch, is_i
   }
 
   row = @pool.splice(@rows[at], inner, rect.left, rect.right, is_in)
-  proof new_rows_are_unseen(old self, self)
-  proof strip_has_its_row(old self, at)
   @replace_row(at, rect, row)
 }
 
@@ -292,9 +286,7 @@ pub simd fn Strips.add_band(edit self, band: [Rect], top: i32, bottom: i32) {
   }
 
   @tidy()
-  spec tidied = self
   (row, rect) = (@pool.row_of(band), Rect { ..band[0], top, bottom })
-  proof new_rows_are_unseen(tidied, self)
   var at = @strip_at(top)
   loop {
     invariant @crosses(at, rect) and @pool.has(row)
@@ -335,16 +327,12 @@ inline fn Strips.replace_row(edit self, at: Int, rect: Rect, row: Row) -> Int {
 
   is_whole = (@tops[at] >= rect.top) & (@tops[at + 1] <= rect.bottom)
   part = if is_whole { at } else { @split(at, rect.top, rect.bottom) }
-  spec before = self
   proof total_is_bounded(
     @rows[..@strip_count].with_item_at(part, row),
     @tops[..=@strip_count],
     part,
   )
-  proof total_is_bounded((old @rows)[..old @strip_count], (old @tops)[..=old @strip_count], at)
   @rect_count += row.span_count() - replace(edit @rows[part], row).span_count()
-  prove @rows[..@strip_count] == before.rows[..@strip_count].with_item_at(part, row)
-  prove every y: Int { (@strip_of(y) == part) == @strip_has(part, y) }
   part
 }
 
@@ -368,9 +356,7 @@ simd fn Strips.split(edit self, at: Size, top: i32, bottom: i32) -> Int {
   @tops[middle] = max(top, old_top)
   @rows[middle] = row
   @strip_count += added
-  prove is_rising(@tops[..=@strip_count])
   proof total_after_split((old @rows)[..old @strip_count], @rows[..@strip_count], at, added)
-  prove every i in 0..@strip_count { @pool.has(@rows[i]) }
   proof total_is_bounded(@rows[..@strip_count], @tops[..=@strip_count], at)
   @rect_count += added * row.span_count()
   proof split_is_unseen(old self, self, at, rect, middle)
@@ -413,14 +399,10 @@ pub simd fn Strips.join(edit self) {
   edit rows = @rows[..@strip_count]
   var kept = 1, above = rows[0], rect_count: Int = above.span_count()
   for at in 1..rows.size {
-    invariant 1 <= kept <= at and @pool.has(above)
     invariant every i in at..tops.size { tops[i] == (old @tops)[i] }
-    invariant every i in at..rows.size { rows[i] == (old @rows)[i] }
     invariant tops[0] == i32.min_value()
       and is_rising(tops[..kept])
       and tops[kept - 1] < (old @tops)[at]
-    invariant every i in 0..kept { @pool.has(rows[i]) }
-    invariant every i in 1..kept { @pool.view(rows[i - 1]) != @pool.view(rows[i]) }
     invariant @pool.view(rows[kept - 1]) == @pool.view(above)
     invariant rect_count == span_total(rows[..kept]) and 0 <= rect_count <= at * (1 << 31)
     invariant rect_count <= span_total((old @rows)[..at])
@@ -430,15 +412,11 @@ pub simd fn Strips.join(edit self) {
           == (old self).edges_in((old self).strip_of(y))
     }
 
-    spec (done_tops, done_rows) = (tops[..kept], rows[..kept])
-    proof edge_is_added(done_tops, tops[at])
     row = rows[at]
     is_new = not @pool.are_same(above, row)
     tops[kept] = tops[at]
     rows[kept] = row
     kept += Int(is_new)
-    prove tops[..kept] == if is_new { done_tops + [tops[at]] } else { done_tops }
-    prove rows[..kept] == if is_new { done_rows + [row] } else { done_rows }
     rect_count += row.span_count() * Int(is_new)
     above = row
   }
@@ -449,9 +427,6 @@ pub simd fn Strips.join(edit self) {
   @strip_count = kept
   @rect_count = rect_count
   prove @tops[..=kept] == done_tops + [i32.max_value()] and @rows[..kept] == done_rows
-  prove every y: Int {
-    @edges_in(@strip_of(y)) == (old self).edges_in((old self).strip_of(y))
-  }
 }
 
 // Makes room for `count` strips, and the spare ones after them.
@@ -468,8 +443,6 @@ fn Strips.grow(edit self, size: Size) {
 
   lanes.grow(edit @tops, size, 0)
   lanes.grow(edit @rows, size, empty_row)
-  prove @tops[..=@strip_count] == (old @tops)[..=@strip_count]
-  prove @rows[..@strip_count] == (old @rows)[..@strip_count]
 }
 
 inline fn Strips.tidy(edit self) {
@@ -482,5 +455,4 @@ simd fn Strips.drop_old_rows(edit self) {
   claim @has_strips_of(old self) and @has_pixels_of(old self)
 
   @pool.keep_only(edit @rows[..@strip_count])
-  proof total_is_same(@rows[..@strip_count], (old @rows)[..@strip_count])
 }

@@ -8,7 +8,7 @@ awk '
     if (index(body, "  claim " claim) == 0) { print name " has to claim " claim; failed = 1 }
   }
 
-  /^ *(tested claim|claim every (pub )?method)/ { print "Not proved in the header: " $0; failed = 1 }
+  /^ *(tested claim|claim every (pub )?method)/ { print "Not listed as proved: " $0; failed = 1 }
   /^export .*fn / { name = $0; body = ""; sub(/\(.*/, "", name) }
   name { body = body $0 "\n" }
   name && /}$/ && !/^ / {

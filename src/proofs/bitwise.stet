@@ -13,7 +13,7 @@ pub proof fn bit_is_cleared(word: u32, at: Int) {
 
   spec rest = word ^ (u32(1) << at)
   claim every k in 0..32 { has_bit32(rest, k) == (has_bit32(word, k) and k != at) }
-  claim word.count_ones() == rest.count_ones() + 1 by { cases at }
+  claim word.count_ones() == rest.count_ones() + 1
   claim (rest == 0) == (word == u32(1) << at)
 }
 

@@ -57,10 +57,6 @@ proof fn columns_are_ordered(outline: Outline, x: Int, later: Int) {
   require x <= later
   claim outline.column(x) <= outline.column(later)
   claim if outline.left <= x { 0 <= outline.column(x) }
-
-  unfold outline.column(x)
-  unfold outline.column(later)
-  cases outline.shift
 }
 
 proof fn sides_are_kept(outline: Outline, rect: Rect, wanted: u32, kept: u32) {
@@ -70,22 +66,6 @@ proof fn sides_are_kept(outline: Outline, rect: Rect, wanted: u32, kept: u32) {
   }
 
   claim outline.keeps_sides(kept, rect)
-
-  prove every k in 0..32 {
-    has_bit32(kept, k) or (has_bit32(wanted, k - 1) and has_bit32(wanted, k + 1))
-  } by bits
-
-  prove every x: Int {
-    if x < rect.left { outline.column(x) <= outline.column(rect.left) }
-  } by {
-    columns_are_ordered(outline, x, rect.left)
-  }
-
-  prove every x: Int {
-    if x >= rect.right { outline.column(rect.right - 1) <= outline.column(x) }
-  } by {
-    columns_are_ordered(outline, rect.right - 1, x)
-  }
 }
 
 proof fn misses_are_empty(
@@ -101,9 +81,6 @@ proof fn misses_are_empty(
   require every at in from..to { outline.bits[at] & wanted == 0 }
   claim every pixel: Pixel {
     not (rect.has(pixel) and strips.tops[from] <= pixel.y < strips.tops[to] and strips.has(pixel))
-  } by {
-    prove from <= strips.strip_of(pixel.y) < to
-    bitwise.are_combined(outline.bits[strips.strip_of(pixel.y)], wanted)
   }
 }
 
@@ -116,8 +93,4 @@ proof fn spans_are_inner(edges: [i32], inner: Stretch, band: Rect) {
   spec near = edges[start..inner.to + inner.to % 2]
   claim touches_all(band, near)
   claim every x in band.left..band.right { has_column(near, x) == has_column(edges, x) }
-
-  prove is_rising(near)
-  prove every x in band.left..band.right { inner.from <= rank(edges, x) <= inner.to }
-  prove every x in band.left..band.right { rank(near, x) == rank(edges, x) - start }
 }

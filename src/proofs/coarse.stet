@@ -62,14 +62,6 @@ proof fn ends_have_pixels(strips: Strips, first: Int, end: Int) {
     edges_are_within(strips, first, box)
     edges_are_within(strips, end - 1, box)
   }
-
-  prove count > 1 or strips.rows[0].size > 0
-  if count > 1 {
-    prove strips.edges_in(0) != strips.edges_in(1)
-    prove strips.edges_in(count - 2) != strips.edges_in(count - 1)
-  }
-
-  prove first < end and strips.edges_in(first).size > 0 and strips.edges_in(end - 1).size > 0
 }
 
 proof fn stretched_rows_stay(
@@ -83,9 +75,6 @@ proof fn stretched_rows_stay(
 ) {
   require strips.is_stretched_to(end, before, tops, rows, top), after.extends(before)
   claim strips.is_stretched_to(end, after, tops, rows, top)
-
-  unfold strips.is_stretched_to(end, before, tops, rows, top)
-  unfold strips.is_stretched_to(end, after, tops, rows, top)
 }
 
 proof fn strip_is_stretched(
@@ -105,10 +94,6 @@ proof fn strip_is_stretched(
   }
 
   claim strips.is_stretched_to(end, pool, tops + [i32(start)], rows + [row], top)
-
-  unfold strips.is_stretched_to(start, pool, tops, rows, top)
-  edge_is_added(tops, i32(start))
-  unfold strips.is_stretched_to(end, pool, tops + [i32(start)], rows + [row], top)
 }
 
 proof fn stretched_is_laid_out(
@@ -122,8 +107,6 @@ proof fn stretched_is_laid_out(
   require strips.is_stretched_to(end, pool, tops, rows, top), top < end
   claim tops.size > 0 and tops[0] == i32.min_value() and tops[tops.size - 1] < end
   claim is_rising(tops) and every row in rows { pool.has(row) }
-
-  unfold strips.is_stretched_to(end, pool, tops, rows, top)
 }
 
 // The first `count` strips of `after` are the stretched ones, and an empty one may follow.
@@ -140,11 +123,6 @@ proof fn stretched_is_coarser(before: Strips, after: Strips, count: Int, top: i3
   }
 
   claim after.is_coarser_than(before)
-
-  unfold before.is_stretched_to(bottom, after.pool, after.tops[..count], after.rows[..count], top)
-  prove every y: Int {
-    if y < bottom { after.strip_of(y) == rank(after.tops[..count], y) - 1 }
-  }
 
   prove every pixel: Pixel {
     if before.has(pixel) { after.has(pixel) }

@@ -89,13 +89,4 @@ proof fn blocks_hide_the_same(all: Covers, level: Int) {
         }
     }
   }
-
-  prove every own in level..windows.size {
-    (at, lane) = (counts[own] / block_size, counts[own] % block_size)
-    if windows[own].is_opaque {
-      at < all.blocks.size
-        and all.is_above(at, lane, level)
-        and is_cover_of(all.blocks[at].get(lane), windows[own].rect)
-    }
-  }
 }

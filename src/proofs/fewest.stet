@@ -8,7 +8,6 @@ pub proof fn joined_has_fewest(strips: Strips, rects: [Rect]) {
   claim strips.rect_count <= rects.size
 
   corners_are_needed(strips, rects, strips.strip_count)
-  unfold strips.listed()
   more_corners_take_more(strips.listed(), rects)
 }
 
@@ -50,11 +49,11 @@ proof fn corner_is_needed(strips: Strips, rects: [Rect], at: Int, span: Int) {
   spec (left, top) = (edges[2 * span], strips.tops[at])
   claim has_corner(rects, left, top)
 
-  strip_has_its_row(strips, at)
-  prove rank(edges, left) == 2 * span + 1 and rank(edges, left - 1) == 2 * span
   prove covers(rects, Pixel { x: left, y: top })
     and not covers(rects, Pixel { x: left - 1, y: top })
   own = rects[rects.find_where(rect => rect.has(Pixel { x: left, y: top })) else 0]
+
+  // The rectangle that has the corner can't reach further left, where the set has a gap.
   prove own.left == left
 
   // Otherwise the strip above would have the same columns, and the two would have been joined.
@@ -84,12 +83,5 @@ proof fn columns_decide_edges(a: [i32], b: [i32], end: Int) {
   if end > 0 {
     at = end - 1
     columns_decide_edges(a, b, at)
-    if at < a.size and (at >= b.size or a[at] < b[at]) {
-      prove rank(a, a[at]) == at + 1 and rank(b, a[at]) == at
-    }
-
-    if at < b.size and (at >= a.size or b[at] < a[at]) {
-      prove rank(b, b[at]) == at + 1 and rank(a, b[at]) == at
-    }
   }
 }

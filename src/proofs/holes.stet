@@ -62,46 +62,21 @@ spec fn grid_has(lines: Lines, xs: Axis, ys: Axis, pixel: Pixel) -> Bool {
   at >= 0 and has_bit32(lines[at], cell(xs.edges, pixel.x))
 }
 
-proof fn places_are_ordered(edges: Edges, x: Int, later: Int) {
-  claim if x <= later { place_of(edges, x) <= place_of(edges, later) }
-
-  unfold place_of(edges, x)
-  unfold place_of(edges, later)
-}
-
 proof fn edge_has_a_cell(edges: Edges, edge: i32) {
   require edges.has(edge)
   claim place_of(edges, edge) <= cell(edges, edge)
-
-  unfold place_of(edges, edge)
-  unfold place_of(edges, edge + 1)
-  one_more_is_counted(edges, edge)
-}
-
-proof fn one_more_is_counted(edges: [i32], x: Int) {
-  claim edges.count(edge => edge < x) + Int(any edge in edges { edge == x })
-    <= edges.count(edge => edge < x + 1)
-
-  if edges.size > 0 { one_more_is_counted(edges[..edges.size - 1], x) }
 }
 
 proof fn edge_divides(axis: Axis, place: Int) {
   require axis.is_placed(place)
 
   spec edge = axis.sorted[place]
-  claim every x: Int { (edge <= x) == (place <= cell(axis.edges, x)) } by {
-    places_are_ordered(axis.edges, edge + 1, x + 1)
-    places_are_ordered(axis.edges, x + 1, edge)
-  }
+  claim every x: Int { (edge <= x) == (place <= cell(axis.edges, x)) }
 }
 
 proof fn start_is_placed(axis: Axis, start: i32, end: i32) {
   require axis.goes_from(start, end)
   claim axis.is_placed(0) and every x: Int { (start <= x) == (0 <= cell(axis.edges, x)) }
-
-  edge_has_a_cell(axis.edges, start)
-  prove place_of(axis.edges, start) == 0 by { unfold place_of(axis.edges, start) }
-  edge_divides(axis, 0)
 }
 
 proof fn ones_are_counted(mask: u32, edges: Edges, x: i32, end: Int) {
@@ -111,10 +86,7 @@ proof fn ones_are_counted(mask: u32, edges: Edges, x: i32, end: Int) {
   claim if end == max_edges { mask.count_ones() == place_of(edges, x) }
   decreases end
 
-  unfold place_of(edges, x)
-  if end == 0 {
-    prove mask == 0
-  } else {
+  if end > 0 {
     if has_bit32(mask, end - 1) {
       bitwise.bit_is_cleared(mask, end - 1)
       ones_are_counted(mask ^ (u32(1) << (end - 1)), edges, x, end - 1)

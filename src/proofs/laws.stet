@@ -34,7 +34,6 @@ fn frame_after_hidden_calls(take screen: Screen, level: Size, cover: Size, rect:
   prove every pixel: Pixel { not screen.has_changed(pixel) }
   prove screen.windows[0] == windows[level] and screen.windows[cover] == windows[cover]
   screen.place(id, rect)
-  prove every pixel: Pixel { not screen.has_changed(pixel) }
   prove screen.windows[0].id == id
     and screen.windows[0].rect == rect
     and screen.windows[cover] == windows[cover]

@@ -5,15 +5,6 @@ part of rows
 proof fn rows_stay(before: Pool, after: Pool) {
   require after.starts_with(before)
   claim after.extends(before)
-
-  prove every row: Row {
-    if before.has(row) { after.has(row) and after.view(row) == before.view(row) }
-  } by {
-    unfold before.has(row)
-    unfold after.has(row)
-    unfold before.view(row)
-    unfold after.view(row)
-  }
 }
 
 proof fn row_is_laid_out(pool: Pool, row: Row) {
@@ -21,9 +12,6 @@ proof fn row_is_laid_out(pool: Pool, row: Row) {
   claim 0 < row.start and row.start + row.size < pool.used
   claim pool.edges[row.start - 1] == fence and pool.edges[row.start + row.size] == fence
   claim pool.view(row) == pool.edges[row.start..row.start + row.size]
-
-  unfold pool.has(row)
-  unfold pool.view(row)
 }
 
 // Whether the pool has these edges, `offset` after where `row` says.
@@ -39,10 +27,6 @@ proof fn row_is_moved(before: Pool, after: Pool, row: Row, offset: Int, edges: [
   require offset >= 0, before.has_moved(row, offset, edges), after.used == before.used - offset
   require every at in 2..after.used { after.edges[at] == before.edges[at + offset] }
   claim after.has(row) and after.view(row) == edges
-
-  row_is_laid_out(before, Row { ..row, start: row.start + offset })
-  prove after.view(row) == edges by { unfold after.view(row) }
-  unfold after.has(row)
 }
 
 spec fn edge_of(band: [Rect], at: Int) -> i32 {
@@ -56,11 +40,6 @@ proof fn edges_of_band(band: [Rect], edges: [i32]) {
   require every at in 0..edges.size { edges[at] == edge_of(band, at) }
   claim is_row(edges)
   claim every x: Int { has_column(edges, x) == spans(band, x) }
-
-  prove is_rising(edges)
-  prove every at, rect in band {
-    rect.left == edges[2 * at] and rect.right == edges[2 * at + 1]
-  }
 }
 
 // Whether the edges from the index `from` up to `to` are those from `left` to `right`, inclusive.
@@ -104,30 +83,10 @@ proof fn splice_is_right(
     has_column(after, x) == if left <= x < right { is_in } else { has_column(before, x) }
   }
 
-  prove is_rising(after)
-  prove every x: Int {
-    if x < left { rank(after, x) == rank(before, x) }
-  }
-
-  prove every x: Int {
-    if left <= x < right { rank(after, x) == right_at }
-  }
-
+  // Right of the cut, every rank moves by the same even number.
   prove every x: Int {
     if right <= x { rank(after, x) == rank(before, x) - to + rest_at }
   }
-}
-
-proof fn gap_is_added(edges: [i32], left: i32, right: i32) {
-  require is_rising(edges), edges.size % 2 == 1, edges[edges.size - 1] < left < right
-  claim is_rising(edges + [left, right])
-  claim every x: Int {
-    has_column(edges + [left, right], x) == (has_column(edges, x) and not (left <= x < right))
-  }
-
-  edge_is_added(edges, left)
-  edge_is_added(edges + [left], right)
-  prove edges + [left] + [right] == edges + [left, right]
 }
 
 spec fn next_left(edges: [i32], at: Int) -> i32 { edges.get(at) else fence }
@@ -150,19 +109,9 @@ spec fn is_merged(a: [i32], i: Int, b: [i32], j: Int, done: [i32], right: i32) -
     }
 }
 
-proof fn merge_is_symmetric(a: [i32], i: Int, b: [i32], j: Int, done: [i32], right: i32) {
-  require is_merged(a, i, b, j, done, right)
-  claim is_merged(b, j, a, i, done, right)
-
-  unfold is_merged(a, i, b, j, done, right)
-  unfold is_merged(b, j, a, i, done, right)
-}
-
 proof fn merge_begins(a: [i32], b: [i32], done: [i32], right: i32) {
   require done == [right], right == min(next_left(a, 0), next_left(b, 0))
   claim is_merged(a, 0, b, 0, done, right)
-
-  unfold is_merged(a, 0, b, 0, done, right)
 }
 
 proof fn merge_goes_on(a: [i32], i: Int, b: [i32], j: Int, done: [i32], right: i32) {
@@ -171,18 +120,6 @@ proof fn merge_goes_on(a: [i32], i: Int, b: [i32], j: Int, done: [i32], right: i
 
   spec more = if a[i] > right { done + [right, a[i]] } else { done }
   claim is_merged(a, i + 2, b, j, more, max(right, a[i + 1]))
-
-  unfold is_merged(a, i, b, j, done, right)
-  prove every x: Int {
-    has_column_before(a, i + 2, x) == (has_column_before(a, i, x) or a[i] <= x < a[i + 1])
-  }
-
-  prove every x: Int {
-    if x >= done[done.size - 1] { has_column(done, x) }
-  }
-
-  if a[i] > right { gap_is_added(done, right, a[i]) }
-  unfold is_merged(a, i + 2, b, j, more, max(right, a[i + 1]))
 }
 
 proof fn merge_ends(a: [i32], b: [i32], done: [i32], right: i32) {
@@ -191,7 +128,4 @@ proof fn merge_ends(a: [i32], b: [i32], done: [i32], right: i32) {
   claim every x: Int {
     has_column(done + [right], x) == (has_column(a, x) or has_column(b, x))
   }
-
-  unfold is_merged(a, a.size, b, b.size, done, right)
-  edge_is_added(done, right)
 }

@@ -33,7 +33,6 @@ proof fn change_is_queued(screen: Screen, pending: [Change], change: Change, rep
   claim identical(next, screen.next_damage())
     or any pixel: Pixel { screen.shows(pixel, [change.rect], change.level) }
 
-  reports.one_more(screen.reported, report, 0)
   prove every pixel: Pixel {
     report.shows(pixel) == change.shows(pixel, screen.bounds, screen.covers)
       and report.shows(pixel) == screen.shows(pixel, [change.rect], change.level)
@@ -41,7 +40,6 @@ proof fn change_is_queued(screen: Screen, pending: [Change], change: Change, rep
 
   prove pending == queued or pending[..pending.size - 1] == queued
   if is_hidden_change {
-    prove identical(next, screen.next_damage())
     if next is some(all) { reports.one_is_hidden(all, screen.reported, report) }
   } else {
     if next is some(all) and screen.next_damage() is some(before) {

@@ -54,10 +54,6 @@ proof fn strip_has_its_row(strips: Strips, at: Int) {
       strips.has(pixel) == has_column(strips.edges_in(at), pixel.x)
     }
   }
-
-  prove every y: Int {
-    if strips.strip_has(at, y) { strips.strip_of(y) == at }
-  }
 }
 
 proof fn edges_are_within(strips: Strips, at: Int, box: Rect) {
@@ -67,9 +63,7 @@ proof fn edges_are_within(strips: Strips, at: Int, box: Rect) {
   claim every edge in edges { box.left <= edge <= box.right }
   claim edges.size == 0 or (box.top <= strips.tops[at] and strips.tops[at + 1] <= box.bottom)
 
-  strip_has_its_row(strips, at)
   if edges.size > 0 {
-    prove rank(edges, edges[0]) == 1 and rank(edges, edges[edges.size - 1] - 1) == edges.size - 1
     prove strips.has(Pixel { x: edges[0], y: strips.tops[at] })
     prove strips.has(Pixel { x: edges[edges.size - 1] - 1, y: strips.tops[at + 1] - 1 })
   }
@@ -84,9 +78,6 @@ proof fn strip_is_even(strips: Strips, at: Int, rect: Rect, inner: Stretch) {
       strips.has(pixel) == (inner.from % 2 == 1)
     }
   }
-
-  strip_has_its_row(strips, at)
-  prove every x in rect.left..rect.right { rank(strips.edges_in(at), x) == inner.from }
 }
 
 proof fn new_rows_are_unseen(before: Strips, after: Strips) {
@@ -99,16 +90,6 @@ proof fn split_is_unseen(before: Strips, after: Strips, at: Int, rect: Rect, par
   require before.crosses(at, rect), after.is_split_from(before, at, rect, part)
   require after.rows[part] == before.rows[at]
   claim after.has_pixels_of(before)
-
-  spec added = after.strip_count - before.strip_count
-  prove every y: Int {
-    i = after.strip_of(y)
-    before.strip_of(y) == if i < at { i } else { max(at, i - added) }
-  }
-
-  prove every y: Int {
-    after.edges_in(after.strip_of(y)) == before.edges_in(before.strip_of(y))
-  }
 }
 
 // Even with a strip for every line of the plane, the count of rectangles fits in an Int.
@@ -120,13 +101,6 @@ proof fn total_is_bounded(rows: [Row], tops: [i32], at: Int) {
   rising_is_short(tops)
 }
 
-proof fn total_is_same(a: [Row], b: [Row]) {
-  require a.size == b.size, every at, row in a { row.size == b[at].size }
-  claim span_total(a) == span_total(b)
-
-  if a.size > 0 { total_is_same(a[..a.size - 1], b[..a.size - 1]) }
-}
-
 proof fn total_after_split(before: [Row], after: [Row], at: Int, added: Int) {
   require 0 <= at < before.size, 0 <= added <= 2, after.size == before.size + added
   require every i, row in after {
@@ -135,7 +109,6 @@ proof fn total_after_split(before: [Row], after: [Row], at: Int, added: Int) {
 
   claim span_total(after) == span_total(before) + added * (before[at].size / 2)
 
-  if added == 0 { prove after == before }
   if added == 1 { prove after.without(at) == before }
   if added == 2 { prove after.without(at).without(at) == before }
 }
@@ -152,12 +125,6 @@ proof fn strips_are_listed(strips: Strips, end: Int) {
 
   if end > 0 {
     strips_are_listed(strips, end - 1)
-    strip_has_its_row(strips, end - 1)
     band_has_columns(strips.edges_in(end - 1), strips.tops[end - 1], strips.tops[end])
-    bands_are_stacked(
-      strips.listed_to(end - 1),
-      band_of(strips.edges_in(end - 1), strips.tops[end - 1], strips.tops[end]),
-      strips.tops[end - 1],
-    )
   }
 }

@@ -85,10 +85,6 @@ inline fn Outline.touched(self, left: i32, right: i32) -> u32 {
   claim every x in left..right { has_bit32(result, @column(x)) }
 
   proof columns_are_ordered(self, left, right - 1)
-  prove every x in left..right { 0 <= @column(left) <= @column(x) <= @column(right - 1) } by {
-    columns_are_ordered(self, left, x)
-    columns_are_ordered(self, x, right - 1)
-  }
 
   (first, last) = ((Int(left) - @left) >> @shift, (Int(right) - 1 - @left) >> @shift)
   bits_from(first, last)
@@ -169,7 +165,6 @@ inline fn Strips.hits_from(
 
   (tops, bits) = (lanes.load(@tops, first), outline.bits[first..first + lane_count])
   count = lanes.first_where(lane => tops[lane] >= bottom)
-  prove first + lane_count <= @strip_count or tops[@strip_count - first] >= bottom
   hits = u64(masks.bitmask_x32(lane => bits[lane] & wanted != 0))
   (count, low_bits(hits, count))
 }

@@ -112,11 +112,7 @@ inline fn span_count_of(rows: [Row]) -> Int {
   claim result == span_total(rows)
 
   var count = 0
-  for at, row in rows {
-    invariant count == span_total(rows[..at]) and 0 <= count <= at * (1 << 31)
-
-    count += row.span_count()
-  }
+  for row in rows { count += row.span_count() }
 
   count
 }
@@ -137,11 +133,7 @@ pub simd fn Strips.fill_gaps(edit self, target: Int, max_gap: Int) {
 
   widest = @widest_gap_to_fill(target, max_gap) else return
   @tidy()
-  for at in 0..@strip_count {
-    invariant @is_coarser_than(old self) and @strip_count == old @strip_count
-
-    @fill_gaps_in(at, widest)
-  }
+  for at in 0..@strip_count { @fill_gaps_in(at, widest) }
 
   @join()
 }
@@ -158,7 +150,6 @@ inline fn Strips.widest_gap_to_fill(self, target: Int, max_gap: Int) -> u32? {
   for at, row in @rows[..@strip_count] {
     invariant 0 <= count <= span_total(@rows[..at]) and gaps.size == @rect_count + lane_count
 
-    prove span_total(@rows[..at + 1]) <= @rect_count
     @pool.list_gaps(row, edit gaps[count..])
     count += max(row.size / 2 - 1, 0)
   }
@@ -174,9 +165,7 @@ inline fn Strips.fill_gaps_in(edit self, at: Size, widest: u32) {
   claim @is_coarser_than(old self) and @strip_count == old @strip_count
 
   filled = @pool.fill_gaps(@rows[at], widest)
-  proof total_is_bounded(@rows[..@strip_count], @tops[..=@strip_count], at)
   @rect_count -= replace(edit @rows[at], filled).span_count() - filled.span_count()
-  prove @rows[..@strip_count] == (old @rows)[..@strip_count].with_item_at(at, filled)
   prove every box: Rect {
     if (old self).is_within(box) { @is_within(box) }
   } by {
@@ -194,8 +183,6 @@ inline fn nth_least(numbers: [u32], n: Int, limit: Int) -> u32 {
     guess = found | (u32(1) << bit)
     var below = 0
     for at in 0..numbers.size by lane_count {
-      invariant 0 <= below <= 2 * at
-
       vector = numbers[at..at + lane_count]
       below += masks.bitmask_x32(lane => vector[lane] < guess).count_ones()
     }
