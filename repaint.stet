@@ -53,11 +53,14 @@ pub type Screen {
 }
   claim @covers.windows == @windows and @scratch.is_empty()
   claim every change in @pending[..@pending_count] { change.level <= @windows.size }
+  // Only pixels on the screen change.
   claim reports.are_within(@reported, @bounds)
+  // Once the pending changes are added, the damage has each pixel that changed.
   claim if changes.damage_after(@damage, @pending[..@pending_count], @bounds, @covers)
       is some(all) {
         reports.accounts_for(all, @reported) and all.max_rects == @damage.max_rects
       }
+  // All that shows of a replaced window has changed.
   claim every id in @replaced {
     every pixel: Pixel {
       if @bounds.has(pixel) and is_showing(id, pixel, @windows) {
@@ -116,7 +119,7 @@ spec fn Screen.records(self, before: Screen, rects: [Rect], level: Int) -> Bool 
   (every pixel: Pixel {
     @has_changed(pixel) == (before.has_changed(pixel) or before.shows(pixel, rects, level))
   })
-    and (@all_damage() == before.all_damage()
+    and (identical(@next_damage(), before.next_damage())
       or any pixel: Pixel { before.shows(pixel, rects, level) })
 }
 
