@@ -112,30 +112,43 @@ needed unusually much. On the busy desktop, the heap peaks at 51 KB, including t
 
 ## What's proved
 
+These are proved of the library that C calls, for any windows, calls and limit. A pixel has
+*changed* if a change that was reported since the last frame showed there, on the screen and under
+no opaque window.
+
 - Each call changes the stack of windows as the table of calls says. It's refused only for the
   reasons above, and then changes nothing.
-- A new screen is all damaged, and taking a frame leaves no damage.
-
-These are proved of the plain version, and only tested of the library:
-
-- **No ghosts.** A pixel that the next frame won't repaint has the same windows showing as at the
-  last one, in the same places and order, and every change to contents that was reported there
-  was hidden.
+- **No ghosts.** A pixel that hasn't changed has the same windows showing as at the last frame, in
+  the same places and order. Every pixel that has changed is in the next frame's damage, and after
+  `new` or `reset` that's the whole screen.
 - **A frame paints each damaged pixel once in every layer that shows there,** and paints nothing
-  else. So a window's rectangles never overlap, leave the window or the screen, or lie under an
-  opaque window, and a change beneath a translucent window redraws both.
-- **A change to contents that's wholly hidden makes no difference to the next frame.**
-- The damage never has more than `max_rects` rectangles.
-- No call panics. In the library, an index or a sum that isn't proved is checked as it runs, so a
-  bug there would abort the process.
+  else. So no pixel is in two of a window's rectangles, or is painted outside the window or the
+  screen, or under an opaque window. A change beneath a translucent window redraws both.
+- **Hidden changes are free.** A call of which nothing shows leaves the damage as it was. That
+  covers drawing in a window or on the desktop, and opening, moving, restacking or closing a window.
+  A frame after only such calls paints nothing.
+- **A call changes no more than it should.** Drawing changes what shows of the part drawn, moving
+  changes what shows of the old and new places, and restacking changes only where the window
+  overlaps those that it passes.
+- **Damage is exact below the limit.** It's just the pixels that changed, if after each change those
+  could be listed in bands of at most `max_rects` rectangles in all. So a cursor in the top window
+  repaints just the cursor, at any limit.
+- The damage never has more than `max_rects` rectangles, and never leaves the box around the pixels
+  that changed. Taking a frame leaves none.
+- **No call panics, and every call finishes.**
+
+The proofs suppose that memory doesn't run out, and don't say how long a call takes. They're about
+the Stet source, so they stop at the C interface. repaint.stet has the claims on each call, which a
+released header lists too, and src/proofs/laws.stet has two about several calls in a row.
 
 ## What's only tested
 
-- That the library gives the same frames as the plain version, rectangle for rectangle. The two are
-  compared on generated calls, and the busy desktop's frames have to match a digest of the plain ones.
-- That no more is damaged than has to be. A model that looks at every pixel checks that damage is
-  exact below the limit, and stays in the box around the changes above it. That includes moving,
-  restacking or closing a hidden window, which paints nothing.
-- That merging paints little extra, that calls finish, and that a set uses as few bands as it can.
+- Which rectangles the library chooses, such as how it merges damage past the limit, that merging
+  paints little extra, and that a window's bands are as few as they can be. Its frames are compared
+  with the plain version's, rectangle for rectangle, on generated calls. The busy desktop's frames
+  have to match a digest of the plain ones.
+- How a call counts toward the limit: a move as two changes, the old place and then the new, and a
+  restack as one for each window that it passes. A model that looks at every pixel checks that,
+  along with the rules above, on up to 100 windows.
 - The C interface and the compositor. Their tests compare 20,000 random frames with a complete
   repaint, pixel for pixel.
