@@ -123,7 +123,8 @@ no opaque window.
   `new` or `reset` that's the whole screen.
 - **A frame paints each damaged pixel once in every layer that shows there,** and paints nothing
   else. So no pixel is in two of a window's rectangles, or is painted outside the window or the
-  screen, or under an opaque window. A change beneath a translucent window redraws both.
+  screen, or under an opaque window. A change beneath a translucent window redraws both. Each
+  layer's rectangles are in bands from top to bottom, and none is empty or inside out.
 - **Hidden changes are free.** A call of which nothing shows leaves the damage as it was. That
   covers drawing in a window or on the desktop, and opening, moving, restacking or closing a window.
   A frame after only such calls paints nothing.

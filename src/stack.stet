@@ -10,7 +10,8 @@ pub type WindowId = u64
 // An opaque window hides everything beneath its rectangle. Any other is blended over it.
 pub data Window { id: WindowId, rect: Rect, is_opaque: Bool }
 
-// The rectangles to paint one window in. They're in the screen's coordinates, and never overlap.
+// The rectangles to paint one window in. They're in the screen's coordinates, are never empty and
+// never overlap. They're listed in bands from top to bottom, and from left to right in each.
 pub data Redraw { id: WindowId, rects: List<Rect> }
 
 // What to paint: first the desktop, and then each window in this order, which is from the bottom
@@ -62,8 +63,10 @@ pub spec fn Frame.paints(self, pixel: Pixel) -> Bool {
 }
 
 // Whether a frame paints each damaged pixel once in every layer that shows there, and nothing else.
+// An empty or inside-out rectangle has no pixels, so only `is_banded` rules one out.
 pub spec fn Frame.repaints(self, windows: [Window], damaged: [Rect]) -> Bool {
   @windows.size == windows.size
+    and is_banded(@desktop)
     and never_overlap(@desktop)
     and (every pixel: Pixel {
       covers(@desktop, pixel) == (covers(damaged, pixel) and not is_hidden(pixel, windows))
@@ -74,6 +77,7 @@ pub spec fn Frame.repaints(self, windows: [Window], damaged: [Rect]) -> Bool {
 pub spec fn Redraw.repaints(self, windows: [Window], level: Int, damaged: [Rect]) -> Bool {
   0 <= level < windows.size
     and @id == windows[level].id
+    and is_banded(@rects)
     and never_overlap(@rects)
     and every pixel: Pixel {
       is_showing = windows[level].rect.has(pixel) and not is_hidden(pixel, windows[level + 1..])
