@@ -132,8 +132,9 @@ no opaque window.
   changes what shows of the old and new places, and restacking changes only where the window
   overlaps those that it passes.
 - **Damage is exact below the limit.** It's just the pixels that changed, if after each change those
-  could be listed in bands of at most `max_rects` rectangles in all. So a cursor in the top window
-  repaints just the cursor, at any limit.
+  could be listed in bands of at most `max_rects` rectangles in all. A move is two changes, the old
+  place and then the new, and a restack is one for each window that it passes, from the bottom up.
+  So a frame with only a cursor in the top window repaints just the cursor, at any limit.
 - The damage never has more than `max_rects` rectangles, and never leaves the box around the pixels
   that changed. Taking a frame leaves none.
 - **No call panics, and every call finishes.**
@@ -148,8 +149,7 @@ released header lists too, and src/proofs/laws.stet has two about several calls 
   paints little extra, and that a window's bands are as few as they can be. Its frames are compared
   with the plain version's, rectangle for rectangle, on generated calls. The busy desktop's frames
   have to match a digest of the plain ones.
-- How a call counts toward the limit: a move as two changes, the old place and then the new, and a
-  restack as one for each window that it passes. A model that looks at every pixel checks that,
-  along with the rules above, on up to 100 windows.
 - The C interface and the compositor. Their tests compare 20,000 random frames with a complete
   repaint, pixel for pixel.
+
+A model that looks at every pixel also tests the proved rules, on up to 100 windows.

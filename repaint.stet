@@ -8,7 +8,7 @@ import ./src/changes { Change }
 import ./src/covers as opaque_windows { Covers }
 import ./src/damage { Damage, RectLimit }
 import ./src/levels { LevelCache }
-import ./src/rect { Pixel, Rect, covers }
+import ./src/rect { Pixel, Rect, covers, is_banded }
 import ./src/reports { Report }
 import ./src/stack {
   Frame, Window, WindowId, crossings, is_hidden, is_restacked, is_showing, layers_at,
@@ -115,12 +115,32 @@ spec fn Screen.is_all_damaged(self) -> Bool {
 
 // Whether all that has changed since `before` is what showed there of `rects`, beneath the windows
 // from `level` up. **Hidden changes are free:** if none of it showed, the damage is as it was.
+// Each of `rects` counts as one change toward the limit.
 spec fn Screen.records(self, before: Screen, rects: [Rect], level: Int) -> Bool {
   (every pixel: Pixel {
     @has_changed(pixel) == (before.has_changed(pixel) or before.shows(pixel, rects, level))
   })
     and (identical(@next_damage(), before.next_damage())
       or any pixel: Pixel { before.shows(pixel, rects, level) })
+    and (@is_within_limit() or not before.stays_within_limit(rects, level))
+}
+
+// Whether the pixels that have changed were within the limit after each change. If so, the next
+// frame is exact.
+spec fn Screen.is_within_limit(self) -> Bool { reports.always_fit(@reported, @damage.max_rects) }
+
+// Whether that would still be so after a change in each of `rects` in turn.
+spec fn Screen.stays_within_limit(self, rects: [Rect], level: Int) -> Bool {
+  @is_within_limit() and every end in 1..=rects.size { @has_room_for(rects[..end], level) }
+}
+
+// Whether some banded set within the limit has just what has changed and what shows of `rects`.
+spec fn Screen.has_room_for(self, rects: [Rect], level: Int) -> Bool {
+  any all: List<Rect> {
+    is_banded(all) and all.size <= @damage.max_rects and every pixel: Pixel {
+      covers(all, pixel) == (@has_changed(pixel) or @shows(pixel, rects, level))
+    }
+  }
 }
 
 // Whether the window at level `from` of `before` went to level `to`. That only changes where it
@@ -358,7 +378,7 @@ export fn Screen.take_frame(edit self) -> Frame {
   }
 
   // It's exact, unless the changes passed the limit.
-  claim if reports.always_fit(old @reported, @damage.max_rects) {
+  claim if (old self).is_within_limit() {
     every pixel: Pixel { covers(damaged, pixel) == (old self).has_changed(pixel) }
   }
 
@@ -399,6 +419,9 @@ fn Screen.replace_window(edit self, level: Size, window: Window) {
 
   if not (was_replaced and @damage.is_exact()) { @add_damage(@windows[level].rect, level + 1) }
   if not was_replaced { @replaced.push(window.id) }
+  spec (between, old_place) = (self, @windows[level].rect)
+  prove @records(old self, [old_place], level + 1)
+  proof limit_holds_in_turn(old self, between, old_place, window.rect, level + 1)
   @add_damage(window.rect, level + 1)
   before = replace(edit @windows[level], window)
   if before.is_opaque != window.is_opaque {

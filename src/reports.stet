@@ -112,7 +112,7 @@ pub proof fn one_more(reports: [Report], report: Report, limit: Int) {
     has_changed(more, pixel) == (has_changed(reports, pixel) or report.shows(pixel))
   }
 
-  claim if always_fit(more, limit) { always_fit(reports, limit) and fit(more, limit) }
+  claim always_fit(more, limit) == (always_fit(reports, limit) and fit(more, limit))
 }
 
 proof fn corners_are_enough(reports: [Report], rect: Rect, box: Rect) {

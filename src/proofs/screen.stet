@@ -48,3 +48,24 @@ proof fn change_is_queued(screen: Screen, pending: [Change], change: Change, rep
     }
   }
 }
+
+// Two changes stay within the limit only if the first does, and then the second.
+proof fn limit_holds_in_turn(
+  before: Screen,
+  between: Screen,
+  first: Rect,
+  second: Rect,
+  level: Int,
+) {
+  require between.records(before, [first], level)
+  require between.has_settings_of(before), between.windows == before.windows
+  claim if before.stays_within_limit([first, second], level) {
+    between.stays_within_limit([second], level)
+  }
+
+  prove [first, second][..1] == [first] and [first, second][..2] == [first, second]
+  prove every pixel: Pixel {
+    (before.has_changed(pixel) or before.shows(pixel, [first, second], level))
+      == (between.has_changed(pixel) or between.shows(pixel, [second], level))
+  }
+}
