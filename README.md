@@ -69,6 +69,10 @@ has an unknown id, an id that's already in use, an inside-out rectangle or a `ma
 Use a screen from one thread at a time. Running out of memory aborts the process, unless the calls
 are made inside the header's `repaint_TRY`.
 
+Each call is judged as it's made, so a window that's opened and then lowered repaints whatever now
+covers it. To open one behind the others, open it with an empty rectangle, restack it, and then
+place it.
+
 hosts/c/ has a compositor for a simulated screen, with its demo, tests and benchmarks, and
 test/hosts.sh runs them all. The demo shows how to give a window a shadow.
 
@@ -126,8 +130,9 @@ no opaque window.
   screen, or under an opaque window. A change beneath a translucent window redraws both. Each
   layer's rectangles are in bands from top to bottom, and none is empty or inside out.
 - **Hidden changes are free.** A call of which nothing shows leaves the damage as it was. That
-  covers drawing in a window or on the desktop, and opening, moving, restacking or closing a window.
-  A frame after only such calls paints nothing.
+  covers drawing in a window or on the desktop, and moving, restacking or closing a window. A frame
+  after only such calls paints nothing. Opening a window beneath an opaque one is free too, if it's
+  done in the three calls above.
 - **A call changes no more than it should.** Drawing changes what shows of the part drawn, moving
   changes what shows of the old and new places, and restacking changes only where the window
   overlaps those that it passes.
@@ -141,7 +146,7 @@ no opaque window.
 
 The proofs suppose that memory doesn't run out, and don't say how long a call takes. They're about
 the Stet source, so they stop at the C interface. repaint.stet has the claims on each call, which a
-released header lists too, and src/proofs/laws.stet has two about several calls in a row.
+released header lists too, and src/proofs/laws.stet has three about several calls in a row.
 
 ## What's only tested
 

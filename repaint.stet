@@ -209,6 +209,9 @@ export fn Screen.reset(edit self, bounds: Rect) fails Problem {
 }
 
 // Opens a window on top of the others. It may be partly or wholly off the screen.
+//
+// All of it that's on the screen is repainted, even if it's lowered before the next frame. To open
+// one further down, give it an empty rectangle, restack it, and then place it.
 export fn Screen.open(edit self, id: WindowId, rect: Rect, is_opaque: Bool) fails Problem {
   claim terminates
   claim if fails { identical(self, old self) }

@@ -41,3 +41,26 @@ fn frame_after_hidden_calls(take screen: Screen, level: Size, cover: Size, rect:
   prove reports.are_within(screen.reported, Rect.empty())
   screen.take_frame()
 }
+
+// A window opens on top, but it can be brought in beneath an opaque one with nothing painted: open
+// it with an empty rectangle, put it below, and then place it.
+fn frame_after_opening_behind(take screen: Screen, window: Window, cover: Size) -> Frame
+    fails Problem {
+  spec windows = (old screen).windows
+  proved require cover < windows.size, windows[cover].is_opaque, not screen.is_open(window.id)
+  proved require windows[cover].rect.contains(window.rect), not window.rect.is_inside_out()
+  claim succeeds and every pixel: Pixel { not result.paints(pixel) }
+
+  _ = screen.take_frame()
+  screen.open(window.id, Rect.empty(), window.is_opaque)
+  prove every pixel: Pixel { not screen.has_changed(pixel) }
+  prove screen.windows[windows.size] == Window { ..window, rect: Rect.empty() }
+  prove screen.windows[cover] == windows[cover]
+  screen.put_below(window.id, screen.windows[cover].id)
+  prove every pixel: Pixel { not screen.has_changed(pixel) }
+  prove screen.windows[cover] == Window { ..window, rect: Rect.empty() }
+    and screen.windows[cover + 1] == windows[cover]
+  screen.place(window.id, window.rect)
+  prove reports.are_within(screen.reported, Rect.empty())
+  screen.take_frame()
+}
