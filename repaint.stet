@@ -450,7 +450,6 @@ fn Screen.restack(edit self, from: Size, to: Size) {
   for passed in min(from, to)..above {
     spec done = passed - min(from, to) - Int(from < passed)
 
-    invariant @windows == old @windows and @has_settings_of(old self)
     invariant @records(old self, crossings(@windows, from, to)[..done], above)
 
     overlap = window.rect.intersection(@windows[passed].rect)
@@ -461,6 +460,8 @@ fn Screen.restack(edit self, from: Size, to: Size) {
   _ = @windows.remove(from)
   @windows.insert(to, window)
   @covers.refresh(@windows, min(from, to))
+
+  // Its overlap with each window that it passed has changed, and no other pixel looks different.
   prove every level in min(from, to)..above {
     level == from
       or crossings(old @windows, from, to)[level - min(from, to) - Int(from < level)]

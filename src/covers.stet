@@ -112,11 +112,7 @@ pub fn Covers.refresh(edit self, windows: [Window], start: Size) {
   }
 
   @blocks.truncate(count.ceil_div(block_size))
-  for at in count..@blocks.size * block_size {
-    invariant are_covers_of(windows, @blocks, @counts_below)
-
-    put(edit @blocks, at, nowhere)
-  }
+  for at in count..@blocks.size * block_size { put(edit @blocks, at, nowhere) }
 
   @windows = proof_only(windows)
 }

@@ -330,7 +330,6 @@ pub inline fn Pool.union(edit self, a: Row, b: Row) -> Row {
     return if a.size == 0 { b } else { a }
   }
 
-  proof row_is_laid_out(self, a)
   @reserve(a.size + b.size)
   @finish_row(write_union(edit @edges, a, b, @used))
 }
@@ -358,6 +357,8 @@ inline fn write_union(edit edges: [i32], a: Row, b: Row, start: Size) -> Size {
   // How many edges of each row have been taken.
   spec var i = 0
   spec var j = 0
+
+  // At first, nothing is merged but the leftmost edge.
   proof merge_begins(first, second, edges[start..=last], right)
   for pass in 0..(a.size + b.size) / 2 {
     invariant every at in 0..start { edges[at] == (old edges)[at] }
@@ -397,6 +398,7 @@ inline fn write_union(edit edges: [i32], a: Row, b: Row, start: Size) -> Size {
     spec j += if from_first { 0 } else { 2 }
   }
 
+  // Both rows are used up, so ending the last span makes their union.
   spec done = edges[start..=last]
   proof merge_ends(first, second, done, right)
   edges[last + 1] = right

@@ -359,7 +359,6 @@ simd fn Strips.split(edit self, at: Size, top: i32, bottom: i32) -> Int {
   proof total_after_split((old @rows)[..old @strip_count], @rows[..@strip_count], at, added)
   proof total_is_bounded(@rows[..@strip_count], @tops[..=@strip_count], at)
   @rect_count += added * row.span_count()
-  proof split_is_unseen(old self, self, at, rect, middle)
   middle
 }
 
@@ -421,12 +420,9 @@ pub simd fn Strips.join(edit self) {
     above = row
   }
 
-  spec (done_tops, done_rows) = (tops[..kept], rows[..kept])
-  proof edge_is_added(done_tops, i32.max_value())
   tops[kept] = i32.max_value()
   @strip_count = kept
   @rect_count = rect_count
-  prove @tops[..=kept] == done_tops + [i32.max_value()] and @rows[..kept] == done_rows
 }
 
 // Makes room for `count` strips, and the spare ones after them.

@@ -63,7 +63,6 @@ proof fn limit_holds_in_turn(
     between.stays_within_limit([second], level)
   }
 
-  prove [first, second][..1] == [first] and [first, second][..2] == [first, second]
   prove every pixel: Pixel {
     (before.has_changed(pixel) or before.shows(pixel, [first, second], level))
       == (between.has_changed(pixel) or between.shows(pixel, [second], level))

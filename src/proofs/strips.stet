@@ -86,12 +86,6 @@ proof fn new_rows_are_unseen(before: Strips, after: Strips) {
   claim after.has_pixels_of(before)
 }
 
-proof fn split_is_unseen(before: Strips, after: Strips, at: Int, rect: Rect, part: Int) {
-  require before.crosses(at, rect), after.is_split_from(before, at, rect, part)
-  require after.rows[part] == before.rows[at]
-  claim after.has_pixels_of(before)
-}
-
 // Even with a strip for every line of the plane, the count of rectangles fits in an Int.
 proof fn total_is_bounded(rows: [Row], tops: [i32], at: Int) {
   require is_rising(tops), rows.size < tops.size, 0 <= at < rows.size
