@@ -67,7 +67,7 @@ cc -O2 -iquote out hosts/c/demo.c hosts/c/compositor.c out/librepaint.a -pthread
 A rectangle includes its left and top edges, and not its right and bottom. A call is refused if it
 has an unknown id, an id that's already in use, an inside-out rectangle or a `max_rects` below 1.
 Use a screen from one thread at a time. Running out of memory aborts the process, unless the calls
-are made inside the header's `repaint_TRY`.
+are made inside the header's `repaint_TRY`. Even then the screen is lost, and you need a new one.
 
 Each call is judged as it's made, so a window that's opened and then lowered repaints whatever now
 covers it. To open one behind the others, open it with an empty rectangle, restack it, and then
@@ -79,11 +79,16 @@ test/hosts.sh runs them all. The demo shows how to give a window a shadow.
 ## Scattered damage
 
 A frame's damage is exact while it fits in `max_rects` rectangles. Past that, nearby rectangles are
-merged, so some unchanged pixels are repainted too, in every layer that shows there. The limit is on
-the screen's damage as a whole. One window can get more, where opaque windows cut into it.
+merged, so some unchanged pixels are repainted too, in every layer that shows there. Those can be
+anywhere in the box around the changes, even in an opaque window that didn't change. One large
+change can pass the limit by itself, if it shows between many opaque windows.
+
+The limit is on the screen's damage as a whole. The desktop or one window can get many more
+rectangles, where opaque windows cut into it, so **don't size an array by `max_rects`.**
 
 On a bare 4K desktop, 200 specks all over the screen repaint 15% of it, and 10,000 repaint nearly all
-of it. A higher limit paints less, and makes each change cost more.
+of it. So do 129 evenly spaced lines across it. A higher limit paints less, and makes each change
+cost more.
 
 ## Speed and memory
 
@@ -150,10 +155,11 @@ released header lists too, and src/proofs/laws.stet has three about several call
 
 ## What's only tested
 
-- Which rectangles the library chooses, such as how it merges damage past the limit, that merging
-  paints little extra, and that a window's bands are as few as they can be. Its frames are compared
-  with the plain version's, rectangle for rectangle, on generated calls. The busy desktop's frames
-  have to match a digest of the plain ones.
+- Which rectangles the library chooses, such as how it merges damage past the limit, and that a
+  window's bands are as few as they can be. Its frames are compared with the plain version's,
+  rectangle for rectangle, on generated calls. The busy desktop's frames have to match a digest of
+  the plain ones. How much extra merging paints is only tested on a few patterns of specks.
+- Which reason a refused call gives.
 - The C interface and the compositor. Their tests compare 20,000 random frames with a complete
   repaint, pixel for pixel.
 
