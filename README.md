@@ -69,9 +69,12 @@ has an unknown id, an id that's already in use, an inside-out rectangle or a `ma
 Use a screen from one thread at a time. Running out of memory aborts the process, unless the calls
 are made inside the header's `repaint_TRY`. Even then the screen is lost, and you need a new one.
 
-Each call is judged as it's made, so a window that's opened and then lowered repaints whatever now
-covers it. To open one behind the others, open it with an empty rectangle, restack it, and then
-place it.
+Each call is judged as it's made, and a frame isn't compared with the last one. So a window that's
+opened and then lowered repaints whatever now covers it. To open one behind the others, open it with
+an empty rectangle, restack it, and then place it.
+
+A window is opaque or translucent as a whole. So one with a shadow is two windows: a translucent
+one, and an opaque one just above it.
 
 hosts/c/ has a compositor for a simulated screen, with its demo, tests and benchmarks, and
 test/hosts.sh runs them all. The demo shows how to give a window a shadow.
@@ -87,8 +90,8 @@ The limit is on the screen's damage as a whole. The desktop or one window can ge
 rectangles, where opaque windows cut into it, so **don't size an array by `max_rects`.**
 
 On a bare 4K desktop, 200 specks all over the screen repaint 15% of it, and 10,000 repaint nearly all
-of it. So do 129 evenly spaced lines across it. A higher limit paints less, and makes each change
-cost more.
+of it. So do 129 evenly spaced lines across it, since gaps of the same width are all filled at once.
+If you have such damage, raise the limit. That paints less, and makes each change cost more.
 
 ## Speed and memory
 
