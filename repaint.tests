@@ -183,3 +183,90 @@ test "a bad call is refused, and paints nothing" {
   expect screen.damage_desktop(inside_out) fails :inside_out_rect
   expect screen.painted() == []
 }
+
+// ---- Idle windows ----
+
+const window_a: WindowId = 1
+const window_b: WindowId = 2
+const narrow = ltrb(0, 0, 30, 10)
+const middle = ltrb(10, 0, 20, 10)
+const sides: List<Rect> = [ltrb(0, 0, 10, 10), ltrb(20, 0, 30, 10)]
+const inset = ltrb(12, 2, 16, 6)
+
+// Returns a screen that's up to date and has a limit of one, with A opaque in the middle. The
+// others are over it, and their ids count up from B's.
+fn around_a(others: [(Rect, Bool)]) -> Screen {
+  var screen = Screen.new(narrow, 1)
+  screen.open(window_a, middle, true)
+  for at, (rect, is_opaque) in others { screen.open(window_b + u64(at), rect, is_opaque) }
+  _ = screen.take_frame()
+  screen
+}
+
+fn area(rects: [Rect]) -> Int {
+  rects.sum(rect => Int(rect.right - rect.left) * (rect.bottom - rect.top))
+}
+
+test "a new wallpaper leaves 30 idle windows alone" {
+  bounds = ltrb(0, 0, 3840, 2160)
+  var screen = Screen.new(bounds, default_max_rects)
+  for column in 0..6 {
+    for row in 0..5 {
+      (x, y) = (i32(40 + 620 * column), i32(40 + 400 * row + 13 * column))
+      screen.open(u64(1 + 5 * column + row), ltrb(x, y, x + 400, y + 300), true)
+    }
+  }
+
+  _ = screen.take_frame()
+  screen.damage_desktop(bounds)
+  expect screen.painted().map(((id, rects)) => (id, area(rects))) == [(0, 4_694_400)]
+}
+
+test "merged damage leaves an idle window alone" {
+  var screen = around_a([])
+  screen.damage_desktop(narrow)
+  expect screen.painted() == [(0, sides)]
+}
+
+test "a translucent window isn't painted where an idle one shows through it" {
+  var screen = around_a([(ltrb(5, 0, 25, 10), false)])
+  screen.damage_desktop(narrow)
+  expect screen.painted() == [(0, sides), (window_b, [ltrb(5, 0, 10, 10), ltrb(20, 0, 25, 10)])]
+}
+
+test "an idle window is left alone between two that change" {
+  var screen = around_a([(sides[0], true), (sides[1], true)])
+  for id in [2, 3] { screen.damage_window(u64(id), ltrb(0, 0, 2, 2)) }
+  expect screen.painted() == [(2, [ltrb(0, 0, 10, 2)]), (3, [ltrb(20, 0, 22, 2)])]
+}
+
+test "a window that changed is repainted, and is idle again in the next frame" {
+  var screen = around_a([])
+  screen.damage_desktop(narrow)
+  screen.damage_window(window_a, ltrb(0, 0, 2, 2))
+  expect screen.painted() == [(0, sides), (window_a, [middle])]
+  screen.damage_desktop(narrow)
+  expect screen.painted() == [(0, sides)]
+}
+
+test "closing a window reaches the one that it uncovers" {
+  var screen = around_a([(inset, true)])
+  is_closed_first = each(true, false)
+  if is_closed_first { screen.close(window_b) }
+  screen.damage_desktop(narrow)
+  if not is_closed_first { screen.close(window_b) }
+  expect screen.painted() == [(0, sides), (window_a, [middle])]
+}
+
+test "a hidden change reaches no window" {
+  var screen = around_a([(inset, true)])
+  screen.damage_desktop(narrow)
+  screen.damage_window(window_a, ltrb(3, 3, 5, 5))
+  expect screen.painted() == [(0, sides)]
+}
+
+test "a reset reaches every window that shows" {
+  var screen = around_a([])
+  screen.reset(narrow)
+  expect screen.painted() == [(0, sides), (window_a, [middle])]
+}
