@@ -132,6 +132,16 @@ fn painted_ids(frame: Frame, pixel: Pixel) -> List<u64> {
   ids
 }
 
+// Returns the opaque windows that show at the chosen pixels. The desktop counts as one.
+fn opaque_ids(paints: [List<Paint>], is_chosen: [Bool]) -> Set<u64> {
+  var ids = Set<u64>()
+  for at, layers in paints {
+    if is_chosen[at] and layers.first() is some(bottom) { ids.add(bottom.window.id) }
+  }
+
+  ids
+}
+
 fn box_around(grid: [Pixel], is_chosen: [Bool]) -> Rect {
   var box = ltrb(99, 99, -99, -99)
   for at, pixel in grid {
@@ -166,6 +176,7 @@ fn check_steps(steps: [Step<u64>], max_rects: Int) {
   var screen = Screen.new(model.bounds, max_rects)
   var paints = grid.map(pixel => model.paints(pixel))
   var has_changed = grid.map(pixel => model.bounds.has(pixel)), has_passed_limit = false
+  var reached = Set<u64>()
   for step in steps {
     after = model.after(step)
     expect report(edit screen, step) == (after is not none)
@@ -181,6 +192,11 @@ fn check_steps(steps: [Step<u64>], max_rects: Int) {
       if rect_count(has_changed) > max_rects { has_passed_limit = true }
     }
 
+    // A change reaches the windows that show where it does, just before or just after the call.
+    is_changed = List.filled_by(grid.size, at => step is :reset(_) or next_paints[at] != paints[at])
+    reached.add_all(opaque_ids(paints, is_changed))
+    reached.add_all(opaque_ids(next_paints, is_changed))
+
     (model, paints) = (next, next_paints)
     if step is :reset(_) {
       (has_changed, has_passed_limit) = (grid.map(pixel => model.bounds.has(pixel)), false)
@@ -192,13 +208,19 @@ fn check_steps(steps: [Step<u64>], max_rects: Int) {
     extent = box_around(grid, has_changed)
     expect frame.windows.map(redraw => redraw.id) == model.layers.map(layer => layer.window.id)
     painted = grid.map(pixel => painted_ids(frame, pixel))
-    expect rect_count(painted.map(ids => not ids.is_empty())) <= max_rects
+    var may_be_cut = false
     for at, pixel in grid {
       shown = paints[at].map(paint => paint.window.id)
-      is_merged_in = has_passed_limit and extent.has(pixel) and not painted[at].is_empty()
+      is_idle = shown.first() is some(id) and id != desktop_id and not reached.has(id)
+      may_merge = has_passed_limit and extent.has(pixel)
+      is_merged_in = may_merge and not is_idle and not painted[at].is_empty()
       expect painted[at] == if has_changed[at] or is_merged_in { shown } else { [] }
+      if may_merge and is_idle { may_be_cut = true }
     }
 
+    // Only leaving out an idle window can take what's painted past the limit.
+    expect may_be_cut or rect_count(painted.map(ids => not ids.is_empty())) <= max_rects
+    reached.clear()
     has_changed.fill(false)
     has_passed_limit = false
   }
@@ -239,7 +261,7 @@ test "a frame paints each layer that shows at a changed pixel once, and nothing 
 
 type SmallLimit = Int where 1 <= it <= 4
 
-test "merged damage still paints every layer once, and stays in the box around the changes" (
+test "merged damage paints every layer once, in the box around the changes, but no idle window" (
   windows: [(Corners, Bool); 3],
   steps: List<Step<FewIds>>,
   max_rects: SmallLimit,
