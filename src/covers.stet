@@ -64,10 +64,13 @@ pub type Covers {
   blocks: List<Block>,
   // How many covers are beneath each level, and then how many there are in all.
   counts_below: List<Size>,
+  // The level of each cover's window.
+  levels: List<Size>,
   // The windows that these are the covers of.
   pub readonly windows: ProofOnly<List<Window>>,
 }
   claim are_covers_of(@windows, @blocks, @counts_below)
+  claim are_levels_of(@windows, @levels, @counts_below)
   claim @blocks.size == @counts_below[@windows.size].ceil_div(block_size)
   claim every at in @counts_below[@windows.size]..@blocks.size * block_size {
     cover_at(@blocks, at) == nowhere
@@ -76,7 +79,7 @@ pub type Covers {
 pub fn Covers.empty() -> Covers {
   claim result.windows.is_empty()
 
-  Covers { blocks: [], counts_below: [0], windows: proof_only([]) }
+  Covers { blocks: [], counts_below: [0], levels: [], windows: proof_only([]) }
 }
 
 // Whether an opaque window from `level` up is over the pixel.
@@ -97,14 +100,17 @@ pub fn Covers.refresh(edit self, windows: [Window], start: Size) {
 
   @counts_below.truncate(start + 1)
   var count = @counts_below[start]
+  @levels.truncate(count)
   for level in start..windows.size {
     invariant are_covers_of(windows[..level], @blocks, @counts_below)
+    invariant are_levels_of(windows[..level], @levels, @counts_below)
     invariant count == @counts_below[level]
 
     window = windows[level]
     if window.is_opaque {
       if count == @blocks.size * block_size { @blocks.push(empty_block) }
       put(edit @blocks, count, window.rect)
+      @levels.push(level)
       count += 1
     }
 
@@ -145,6 +151,20 @@ inline fn lanes_from(first: masks.Lane32) -> u32 {
   claim every lane in 0..block_size { has_bit32(result, lane) == (lane >= first) }
 
   u32.max_value() <<% first
+}
+
+inline fn lanes_to(last: masks.Lane32) -> u32 {
+  claim every lane in 0..block_size { has_bit32(result, lane) == (lane <= last) }
+
+  u32.max_value() >> (block_size - 1 - last)
+}
+
+inline fn last_lane(lanes: u32) -> masks.Lane32 {
+  proved require lanes != 0
+  claim has_bit32(lanes, result)
+  claim every lane in 0..block_size { lane <= result or not has_bit32(lanes, lane) }
+
+  block_size - 1 - lanes.leading_zeros()
 }
 
 // Returns whether `test` finds any of the covers from `level` up.
@@ -194,6 +214,39 @@ pub inline fn Covers.any_overlaps(self, rect: Rect, level: Size) -> Bool {
 
   proof blocks_hide_the_same(self, level)
   @any_above(level, block => block.overlapping(rect))
+}
+
+// Returns the level of the highest opaque window beneath `level` that overlaps `rect`.
+pub inline fn Covers.highest_beneath(self, rect: Rect, level: Size) -> Size? {
+  proved require level <= @windows.size, not rect.is_empty()
+  claim if result is some(top) { top < level and @windows[top].hides_any_of(rect) }
+  claim every other in 0..level {
+    if @windows[other].hides_any_of(rect) { result is some(top) and other <= top }
+  }
+
+  end = @counts_below[level]
+  if end == 0 { return none }
+  var at = (end - 1) / block_size, wanted = lanes_to((end - 1) % block_size)
+  loop {
+    invariant 0 <= at <= (end - 1) / block_size
+    invariant every lane in 0..block_size {
+      has_bit32(wanted, lane) == (at * block_size + lane < end)
+    }
+
+    invariant every later in (at + 1) * block_size..end {
+      not seem_to_overlap(cover_at(@blocks, later), rect)
+    }
+
+    decreases at
+
+    found = @blocks[at].overlapping(rect) & wanted
+    proof bitwise.are_combined(@blocks[at].overlapping(rect), wanted)
+    proof bitwise.lowest_is_set(found)
+    if found != 0 { return @levels[at * block_size + last_lane(found)] }
+    if at == 0 { return none }
+    at -= 1
+    wanted = u32.max_value()
+  }
 }
 
 // Fills `found` with parts of `rect` that together are all that the covers from `level` up hide.

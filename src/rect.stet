@@ -25,6 +25,21 @@ pub fn Rect.intersection(self, other: Rect) -> Rect {
   }
 }
 
+// Returns the pixels that are above, below, left and right of `hole`. Some may be inside out.
+pub inline fn Rect.around(self, hole: Rect) -> [Rect; 4] {
+  claim every pixel: Pixel {
+    covers(result, pixel) == (@has(pixel) and not hole.has(pixel))
+  }
+
+  (top, bottom) = (max(@top, hole.top), min(@bottom, hole.bottom))
+  [
+    Rect { ..self, bottom: min(@bottom, hole.top) },
+    Rect { ..self, top: max(@top, hole.bottom) },
+    Rect { left: @left, top, right: min(@right, hole.left), bottom },
+    Rect { left: max(@left, hole.right), top, right: @right, bottom },
+  ]
+}
+
 pub fn Rect.overlaps(self, other: Rect) -> Bool { not @intersection(other).is_empty() }
 
 pub fn Rect.is_inside_out(self) -> Bool { @left > @right or @top > @bottom }

@@ -23,6 +23,16 @@ pub spec fn is_hidden(pixel: Pixel, above: [Window]) -> Bool {
   any window in above { window.is_opaque and window.rect.has(pixel) }
 }
 
+pub spec fn Window.hides_any_of(self, rect: Rect) -> Bool { @is_opaque and @rect.overlaps(rect) }
+
+// Whether the window at `level` is opaque, and shows at the pixel. At most one window is so.
+pub spec fn is_backdrop(level: Int, pixel: Pixel, windows: [Window]) -> Bool {
+  0 <= level < windows.size
+    and windows[level].is_opaque
+    and windows[level].rect.has(pixel)
+    and not is_hidden(pixel, windows[level + 1..])
+}
+
 // The windows that a complete repaint would show at a pixel, from the bottom up.
 pub spec fn layers_at(pixel: Pixel, windows: [Window]) -> [Window] {
   top = windows.last() else return []

@@ -28,6 +28,14 @@ spec fn are_covers_of(windows: [Window], blocks: [Block], counts: [Size]) -> Boo
     }
 }
 
+spec fn are_levels_of(windows: [Window], levels: [Size], counts: [Size]) -> Bool {
+  counts.size == windows.size + 1
+    and levels.size == counts[windows.size]
+    and every at, level in levels {
+      level < windows.size and windows[level].is_opaque and counts[level] == at
+    }
+}
+
 // This is only whether they overlap if neither is empty.
 spec fn seem_to_overlap(a: Rect, b: Rect) -> Bool {
   a.left < b.right and a.top < b.bottom and a.right > b.left and a.bottom > b.top
