@@ -26,6 +26,8 @@ pub type Damage {
   pub readonly max_rects: RectLimit,
   // The box around what really changed. The region never grows beyond it.
   pub readonly extent: Rect,
+  // Whether it has passed the limit, and so may have pixels that didn't change.
+  is_merged: Bool = false,
   // This is 1 until the damage has to be coarser.
   line_height: LineHeight = 1,
   // The line height at which the extent last grew taller. While it's still that, some rectangles
@@ -33,7 +35,7 @@ pub type Damage {
   ragged_height: Int = 0,
 }
   claim @region.rect_count <= @max_rects and @region.is_within(@extent)
-  claim lines.is_height(@line_height)
+  claim lines.is_height(@line_height) and (@is_merged or @line_height == 1)
   claim every method { @max_rects == old @max_rects }
 
 pub spec fn Damage.has(self, pixel: Pixel) -> Bool { @region.has(pixel) }
@@ -55,6 +57,11 @@ pub spec fn Damage.adds(self, before: Damage, changed: [Rect]) -> Bool {
         @extent.is_within(box)
       }
     })
+    // While it's exact, it has nothing else.
+    and (every pixel: Pixel {
+      if @is_exact() and @has(pixel) { before.has(pixel) or covers(changed, pixel) }
+    })
+    and (before.is_exact() or not @is_exact())
     // It stays exact for as long as any banded set could hold it within the limit.
     and every exact: List<Rect> {
       is_exact = every pixel: Pixel {
@@ -81,12 +88,13 @@ pub fn Damage.restart(edit self, changed: Rect) {
 
   @region.set_to(changed)
   @extent = changed
+  @is_merged = false
   @line_height = 1
   @ragged_height = 0
 }
 
-// Whether a change would be added as it is, and not stretched.
-pub fn Damage.is_exact(self) -> Bool { @line_height == 1 }
+// Whether it's just the pixels that changed.
+pub fn Damage.is_exact(self) -> Bool { not @is_merged }
 
 // Adds one change.
 pub simd fn Damage.add(edit self, changed: [Rect]) {
@@ -105,7 +113,7 @@ pub simd fn Damage.add(edit self, changed: [Rect]) {
 
   add_stretched(edit @region, changed, @line_height, @extent)
   if @region.rect_count > @max_rects {
-    coarsen(edit @region, edit @line_height, @extent, @max_rects)
+    coarsen(edit @region, edit @is_merged, edit @line_height, @extent, @max_rects)
   }
 }
 
@@ -166,13 +174,14 @@ pub inline fn Damage.add_rect(edit self, rect: Rect) {
   @extend_to(rect)
   @region.add(stretched(rect, @line_height, @extent))
   if @region.rect_count > @max_rects {
-    coarsen(edit @region, edit @line_height, @extent, @max_rects)
+    coarsen(edit @region, edit @is_merged, edit @line_height, @extent, @max_rects)
   }
 }
 
 // Whether this is `before`, with its extent grown just enough to hold `changed`.
 spec fn Damage.only_extended(self, before: Damage, changed: [Rect]) -> Bool {
   identical(@region, before.region)
+    and @is_merged == before.is_merged
     and @line_height == before.line_height
     and @max_rects == before.max_rects
     and (changed.size > 0 or identical(self, before))
@@ -200,7 +209,7 @@ pub fn Damage.take_frame(edit self, windows: [Window]) -> Frame {
 
   frame = plan.plan_frame(windows, edit @region, @extent)
   @region.set_to(Rect.empty())
-  (@extent, @line_height, @ragged_height) = (Rect.empty(), 1, 0)
+  (@extent, @is_merged, @line_height, @ragged_height) = (Rect.empty(), false, 1, 0)
   frame
 }
 
@@ -219,17 +228,23 @@ fn stretched(rect: Rect, line_height: LineHeight, extent: Rect) -> Rect {
 }
 
 // Grows `region` within `extent`, until it's well inside the limit, unless joining it is enough.
-fn coarsen(edit region: Strips, edit line_height: LineHeight, extent: Rect, max_rects: RectLimit) {
+fn coarsen(
+  edit region: Strips,
+  edit is_merged: Bool,
+  edit line_height: LineHeight,
+  extent: Rect,
+  max_rects: RectLimit,
+) {
   proved require region.is_within(extent), lines.is_height(line_height)
   claim region.rect_count <= max_rects and region.is_within(extent) and lines.is_height(line_height)
   claim every pixel: Pixel {
     if (old region).has(pixel) { region.has(pixel) }
   }
 
+  claim is_merged
+    or (not old is_merged and region.has_pixels_of(old region) and line_height == old line_height)
   claim every exact: List<Rect> {
-    if (old region).is_listed_by(exact) and exact.size <= max_rects {
-      region.has_pixels_of(old region) and line_height == old line_height
-    }
+    if (old region).is_listed_by(exact) and exact.size <= max_rects { is_merged == old is_merged }
   }
 
   region.join()
@@ -240,6 +255,8 @@ fn coarsen(edit region: Strips, edit line_height: LineHeight, extent: Rect, max_
   }
 
   if region.rect_count <= max_rects { return }
+
+  is_merged = true
 
   // This leaves some room, or else each change that followed would set it off again.
   target = max_rects - max_rects / 4

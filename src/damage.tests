@@ -22,6 +22,12 @@ test "past the limit, near changes are merged and far ones are left alone" {
   expect damage_from(dots, 4).region.rects() == [ltrb(0, 0, 5, 1), dot(900, 3), dot(5, 700)]
 }
 
+test "damage says that it's exact until any gap is filled" {
+  dots = [dot(0, 0), dot(2, 0), dot(4, 0), dot(900, 3), dot(5, 700)]
+  expect damage_from(dots, 5).is_exact()
+  expect not damage_from(dots, 4).is_exact()
+}
+
 test "only the narrowest gaps are filled" {
   dots = [dot(0, 0), dot(2, 0), dot(7, 0), dot(10, 0), dot(15, 0)]
   expect damage_from(dots, 4).region.rects() == [ltrb(0, 0, 3, 1), ltrb(7, 0, 11, 1), dot(15, 0)]
@@ -46,7 +52,7 @@ test "a coarse frame is followed by an exact one" {
   _ = damage.take_frame([])
   dots = [dot(1, 1), dot(30, 30)]
   for rect in dots { damage.add([rect]) }
-  expect damage.region.rects() == dots
+  expect damage.region.rects() == dots and damage.is_exact()
 }
 
 type SmallLimit = Int where 1 <= it <= 8

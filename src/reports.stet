@@ -37,8 +37,8 @@ pub spec fn always_fit(reports: [Report], limit: Int) -> Bool {
   every end in 1..=reports.size { fit(reports[..end], limit) }
 }
 
-// Whether the damage has each pixel that changed, and stays in the box around those. It may only
-// have others if the changes passed its limit.
+// Whether the damage has each pixel that changed, and stays in the box around those. It only
+// has others if it says that it isn't exact, and then the changes have passed its limit.
 pub spec fn accounts_for(damage: Damage, reports: [Report]) -> Bool {
   (every pixel: Pixel {
     if has_changed(reports, pixel) { damage.has(pixel) }
@@ -46,11 +46,15 @@ pub spec fn accounts_for(damage: Damage, reports: [Report]) -> Bool {
     and (every box: Rect {
       if are_within(reports, box) { damage.extent.is_within(box) }
     })
-    and (is_exact_for(damage, reports) or not always_fit(reports, damage.max_rects))
+    and if damage.is_exact() {
+      is_exact_for(damage, reports)
+    } else {
+      not always_fit(reports, damage.max_rects)
+    }
 }
 
 pub spec fn is_exact_for(damage: Damage, reports: [Report]) -> Bool {
-  damage.is_exact() and every pixel: Pixel { damage.has(pixel) == has_changed(reports, pixel) }
+  every pixel: Pixel { damage.has(pixel) == has_changed(reports, pixel) }
 }
 
 pub proof fn begin_with(damage: Damage, rect: Rect) {
