@@ -1,15 +1,12 @@
 # Notes
 
 ## Open questions
-- **May merging repaint an opaque window that didn't change?** It does now, and one change can be
-  enough. At the default limit, a new wallpaper beneath 30 opaque windows of 400 by 300 repaints
-  parts of them, about 12% more pixels. At a limit of 16, five windows do it. SPEC.md leaves merging
-  to the builder, but also says that a hidden change paints nothing. Sparing such windows would mean
-  tracking which of them each change touches.
+None.
 
 ## Rules that must always hold
 1. **No ghosts.** After I paint what a frame asks for, the screen is what a complete repaint would
-   give, whatever I opened, moved, raised, closed or drew in since the last one.
+   give, whatever I opened, moved, raised, closed or drew in since the last one. Sparing an idle window
+   never leaves one.
 2. **Hidden changes are free.** A change under an opaque window causes no painting at all, and I'm
    never asked to paint a part of a window that an opaque one covers.
 3. **Translucent windows are redrawn with what's beneath them.** A pixel is repainted in every layer
@@ -17,8 +14,13 @@
 4. **Nothing is painted twice.** The rectangles for one window never overlap, and never leave that
    window or the screen.
 5. **A small change costs a small repaint.** A blinking cursor by itself repaints just the cursor,
-   and the screen's damage never piles up into more rectangles than I allowed.
+   and the damage that a screen keeps never piles up into more rectangles than I allowed. Nor does
+   its memory grow with the number of changes in a frame.
 6. **A bad call can't take my compositor down.** It's refused, and changes nothing.
+7. **Idle windows are left alone.** An opaque window that no change has reached since the last frame
+   is never repainted, however scattered the damage and however low the limit. Nor is a translucent
+   window, where that one shows through it. A change reaches an opaque window if it shows at a pixel
+   where the window shows too, just before or just after the call. A reset reaches all that show.
 
 ## Other rules
 - Moving or resizing a window, or changing whether it's opaque, repaints all that shows of it.
@@ -31,3 +33,5 @@
   The next frame begins exact again.
 - Once a frame's damage is merged, all of its changes may be stretched up and down, even a cursor
   that's far from the rest.
+- A window that's been reached stays so until the next frame, even if that part of it is then
+  covered. So merging may repaint a window whose only change was that another moved over it.

@@ -8,6 +8,7 @@ import ./src/changes { Change }
 import ./src/covers as opaque_windows { Covers }
 import ./src/damage { Damage, RectLimit }
 import ./src/levels { LevelCache }
+import ./src/reach { Reach }
 import ./src/rect { Pixel, Rect, covers, is_banded }
 import ./src/reports { Report }
 import ./src/stack {
@@ -40,6 +41,9 @@ pub type Screen {
   covers: Covers = Covers.empty(),
   levels: LevelCache = LevelCache.empty(),
   damage: Damage,
+  // Which opaque windows a change has reached since the last frame. A call that changes which of
+  // them show notes its change here twice, before that and after.
+  reach: Reach = Reach.empty(),
   // The first `pending_count` of these are changes that aren't in `damage` yet.
   pending: [Change; max_pending] = [Change { rect: Rect.empty(), level: 0 }; max_pending],
   pending_count: PendingCount = 0,
@@ -52,6 +56,7 @@ pub type Screen {
   reported: ProofOnly<List<Report>>,
 }
   claim @covers.windows == @windows and @scratch.is_empty()
+  claim @reach.flags.size == @windows.size
   claim every change in @pending[..@pending_count] { change.level <= @windows.size }
   // Only pixels on the screen change.
   claim reports.are_within(@reported, @bounds)
@@ -172,7 +177,8 @@ spec fn Screen.shows(self, pixel: Pixel, rects: [Rect], level: Int) -> Bool {
 // Returns a screen with no windows. Its first frame paints all of it.
 //
 // A frame's damage is exact while it fits in `max_rects` rectangles. Beyond that, nearby ones are
-// merged, so some pixels are repainted that didn't change.
+// merged, so some pixels are repainted that didn't change. None of those is in an opaque window
+// that no change has reached.
 export fn Screen.new(bounds: Rect, max_rects: Int) -> Screen fails Problem {
   claim terminates
   claim fails == (bounds.is_inside_out() or max_rects < 1)
@@ -201,6 +207,7 @@ export fn Screen.reset(edit self, bounds: Rect) fails Problem {
   }
 
   check_rect(bounds)
+  @reach.add(bounds, @windows.size, bounds, @windows, @covers)
   @bounds = bounds
   @pending_count = 0
   @damage.restart(bounds)
@@ -223,7 +230,9 @@ export fn Screen.open(edit self, id: WindowId, rect: Rect, is_opaque: Bool) fail
   check_rect(rect)
   if @windows.any(window => window.id == id) { fail :id_in_use }
 
+  @reach.add(rect, @windows.size, @bounds, @windows, @covers)
   @add_damage(rect, @windows.size)
+  @reach.insert(@windows.size, is_opaque and rect.overlaps(@bounds))
   @windows.push(Window { id, rect, is_opaque })
   @covers.refresh(@windows, @windows.size - 1)
 }
@@ -241,10 +250,13 @@ export fn Screen.close(edit self, id: WindowId) fails Problem {
   }
 
   level = @level_of(id)
+  @reach.add(@windows[level].rect, level + 1, @bounds, @windows, @covers)
   @add_damage(@windows[level].rect, level + 1)
-  _ = @windows.remove(level)
+  window = @windows.remove(level)
+  _ = @reach.remove(level)
   @replaced.retain(other => other != id)
   @covers.refresh(@windows, level)
+  if window.is_opaque { @reach.add(window.rect, level, @bounds, @windows, @covers) }
   prove every pixel: Pixel { @is_up_to_date(pixel, old @windows) } by {
     stack.removal_is_unseen(pixel, old @windows, level)
   }
@@ -340,7 +352,9 @@ export simd fn Screen.damage_window(edit self, id: WindowId, part: Rect) fails P
 
   check_rect(part)
   level = @levels.find(id, @windows) else fail :unknown_window
-  @queue(@windows[level].rect.part(part), level + 1)
+  rect = @windows[level].rect.part(part)
+  @reach.add(rect, level + 1, @bounds, @windows, @covers)
+  @queue(rect, level + 1)
 }
 
 // Reports that the desktop changed in `rect`.
@@ -389,9 +403,18 @@ export fn Screen.take_frame(edit self) -> Frame {
   claim @windows == old @windows and @has_settings_of(old self)
 
   @catch_up()
+
+  // Only merging can spread damage over an idle window.
+  spared: List<Rect> = if @damage.is_exact() {
+    []
+  } else {
+    @reach.idle_parts(@damage.extent, @windows, @covers)
+  }
+
+  @reach.clear()
   @replaced.clear()
   @reported = proof_only([])
-  @damage.take_frame(@windows)
+  @damage.take_frame(@windows, spared)
 }
 
 // An inside-out rectangle is probably a position and a size. Taking it as empty would hide that.
@@ -408,29 +431,41 @@ fn Screen.replace_window(edit self, level: Size, window: Window) {
   claim @replaces(old self, level, window)
   claim @has_no_ghosts_since(old self) and @has_settings_of(old self)
 
-  if window == @windows[level] { return }
+  before = @windows[level]
+  if window == before { return }
 
   // Damaging the same place again makes no difference, unless that would stretch it.
   @catch_up()
   was_replaced = @replaced.has(window.id)
   prove every pixel: Pixel {
     (@bounds.has(pixel) and is_showing(window.id, pixel, @windows))
-      == @shows(pixel, [@windows[level].rect], level + 1)
+      == @shows(pixel, [before.rect], level + 1)
   } by {
     stack.showing_is_at_a_level(window.id, pixel, @windows)
   }
 
-  if not (was_replaced and @damage.is_exact()) { @add_damage(@windows[level].rect, level + 1) }
+  if not was_replaced {
+    @reach.add(before.rect, level + 1, @bounds, @windows, @covers)
+  }
+
+  @reach.add_beyond(window.rect, before.rect, level + 1, @bounds, @windows, @covers)
+  if not (was_replaced and @damage.is_exact()) { @add_damage(before.rect, level + 1) }
   if not was_replaced { @replaced.push(window.id) }
-  spec (between, old_place) = (self, @windows[level].rect)
-  prove @records(old self, [old_place], level + 1)
-  proof limit_holds_in_turn(old self, between, old_place, window.rect, level + 1)
+  spec between = self
+  prove @records(old self, [before.rect], level + 1)
+  proof limit_holds_in_turn(old self, between, before.rect, window.rect, level + 1)
   @add_damage(window.rect, level + 1)
-  before = replace(edit @windows[level], window)
+  @windows[level] = window
   if before.is_opaque != window.is_opaque {
     @covers.refresh(@windows, level)
   } else {
     @covers.place(level, window)
+  }
+
+  // Only an opaque window changes which others show.
+  if before.is_opaque or window.is_opaque {
+    @reach.add(window.rect, level + 1, @bounds, @windows, @covers)
+    @reach.add_beyond(before.rect, window.rect, level + 1, @bounds, @windows, @covers)
   }
 
   prove every pixel: Pixel { @is_up_to_date(pixel, old @windows) } by {
@@ -447,19 +482,22 @@ fn Screen.restack(edit self, from: Size, to: Size) {
 
   window = @windows[from]
   above = max(from, to) + 1
-  for passed in min(from, to)..above {
-    spec done = passed - min(from, to) - Int(from < passed)
+  passed = if from < to { @windows[from + 1..=to] } else { @windows[to..from] }
+  overlaps = passed.map(other => other.rect.intersection(window.rect))
+  @reach.add_all(overlaps, above, @bounds, @windows, @covers)
+  for at, overlap in overlaps {
+    invariant @records(old self, overlaps[..at], above)
 
-    invariant @records(old self, crossings(@windows, from, to)[..done], above)
-
-    overlap = window.rect.intersection(@windows[passed].rect)
-    if passed != from and not overlap.is_empty() { @add_damage(overlap, above) }
+    if not overlap.is_empty() { @add_damage(overlap, above) }
   }
 
   @catch_up()
   _ = @windows.remove(from)
   @windows.insert(to, window)
+  was_reached = @reach.remove(from)
+  @reach.insert(to, was_reached)
   @covers.refresh(@windows, min(from, to))
+  if window.is_opaque { @reach.add_all(overlaps, above, @bounds, @windows, @covers) }
 
   // Its overlap with each window that it passed has changed, and no other pixel looks different.
   prove every level in min(from, to)..above {

@@ -203,14 +203,21 @@ inline fn Damage.extend_to(edit self, rect: Rect) {
   @extent = @extent.hull(rect)
 }
 
-// Returns what the windows have to redraw, and begins again with no damage.
-pub fn Damage.take_frame(edit self, windows: [Window]) -> Frame {
+// Returns what the windows have to redraw outside `spared`, and begins again with no damage.
+pub fn Damage.take_frame(edit self, windows: [Window], spared: [Rect]) -> Frame {
   claim result.repaints(windows, (old @region).listed()) and @is_only(Rect.empty())
 
+  if not spared.is_empty() { subtract_all(edit @region, spared) }
   frame = plan.plan_frame(windows, edit @region, @extent)
   @region.set_to(Rect.empty())
   (@extent, @is_merged, @line_height, @ragged_height) = (Rect.empty(), false, 1, 0)
   frame
+}
+
+simd fn subtract_all(edit region: Strips, rects: [Rect]) {
+  proved require every rect in rects { not rect.is_empty() }
+
+  for rect in rects { region.subtract(rect) }
 }
 
 // Stretches a rectangle to the top and bottom of the lines that it touches, within the extent.

@@ -40,6 +40,18 @@ static void test_what_a_cursor_costs(void) {
   compositor_stop(&c);
 }
 
+static void test_snow_leaves_an_idle_window_alone(void) {
+  Compositor c;
+  compositor_start(&c, WIDTH, HEIGHT, 1);
+  open_window(&c, rect_at(20, 10, 40, 30), WHITE, true);
+  checked_frame(&c);
+
+  draw(&c, &c.desktop, rect_at(0, 0, 1, 1), WHITE);
+  draw(&c, &c.desktop, rect_at(WIDTH - 1, HEIGHT - 1, 1, 1), WHITE);
+  require(checked_frame(&c) == WIDTH * HEIGHT - 40 * 30, "merged snow only paints the desktop");
+  compositor_stop(&c);
+}
+
 static void test_the_comparison_sees_a_ghost(void) {
   Compositor c;
   compositor_start(&c, WIDTH, HEIGHT, repaint_default_max_rects);
@@ -135,6 +147,7 @@ static void test_random_session(int seed) {
 
 int main(void) {
   test_what_a_cursor_costs();
+  test_snow_leaves_an_idle_window_alone();
   test_the_comparison_sees_a_ghost();
   test_bad_calls_are_refused();
   for (int seed = 0; seed < 100; seed++) test_random_session(seed);

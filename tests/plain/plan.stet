@@ -2,7 +2,7 @@
 
 import /src/rect { Pixel, Rect }
 import ./region { Region }
-import /src/stack { Frame, Redraw, Window, is_hidden }
+import /src/stack { Frame, Redraw, Window, WindowId, is_hidden }
 
 // Returns the pixels of `rect` that no opaque window in `above` hides.
 pub fn visible_part(rect: Rect, above: [Window]) -> Region {
@@ -38,4 +38,19 @@ pub fn plan_frame(windows: [Window], take damaged: Region) -> Frame {
   }
 
   Frame { desktop: damaged.rects, windows: redraws }
+}
+
+// Adds to `reached` each opaque window that shows in `changed`.
+pub fn add_reached(edit reached: List<WindowId>, windows: [Window], changed: Region) {
+  for level, redraw in plan_frame(windows, changed).windows {
+    if windows[level].is_opaque and not redraw.rects.is_empty() { reached.push_unique(redraw.id) }
+  }
+}
+
+// Takes out of `damaged` all that shows of each opaque window that isn't in `reached`.
+pub fn spare_idle(edit damaged: Region, windows: [Window], reached: [WindowId]) {
+  for level, window in windows {
+    if not window.is_opaque or reached.has(window.id) { continue }
+    for rect in visible_part(window.rect, windows[level + 1..]).rects { damaged.subtract(rect) }
+  }
 }

@@ -7,11 +7,18 @@ import /src/rect { Pixel, Rect }
 import /src/stack { Frame, Window, WindowId, is_hidden, is_restacked, layers_at }
 import ./damage { Damage, RectLimit }
 import ./plan
+import ./region { Region }
 
 pub type Problem = unknown_window | id_in_use | inside_out_rect | bad_max_rects
 
 // A screen's windows, and what has changed on it since the last frame.
-pub type Screen { bounds: Rect, windows: List<Window>, damage: Damage }
+pub type Screen {
+  bounds: Rect,
+  windows: List<Window>,
+  damage: Damage,
+  // The opaque windows that a change has reached. The others are idle.
+  reached: List<WindowId> = [],
+}
   // Nothing is ever painted off the screen.
   claim @damage.extent.is_within(@bounds) and @damage.region.is_within(@bounds)
   // An id names one window.
@@ -100,6 +107,7 @@ pub fn Screen.reset(edit self, bounds: Rect) fails Problem {
   check_rect(bounds)
   @bounds = bounds
   @damage = Damage.new(bounds, @damage.max_rects)
+  @add_reach(Region.of(bounds))
 }
 
 // Opens a window on top of the others. It may be partly or wholly off the screen.
@@ -110,8 +118,9 @@ pub fn Screen.open(edit self, id: WindowId, rect: Rect, is_opaque: Bool) fails P
   check_rect(rect)
   if @windows.any(window => window.id == id) { fail :id_in_use }
 
-  @add_damage(rect, @windows.size)
+  changed = @add_damage(rect, @windows.size)
   @windows.push(Window { id, rect, is_opaque })
+  @add_reach(changed)
 }
 
 // Closes a window. Its id is then free to use again.
@@ -122,9 +131,10 @@ pub fn Screen.close(edit self, id: WindowId) fails Problem {
   }
 
   level = @level_of(id)
-  @add_damage(@windows[level].rect, level + 1)
+  changed = @add_damage(@windows[level].rect, level + 1)
   spec before = @windows
   _ = @windows.remove(level)
+  @add_reach(changed)
   prove every pixel: Pixel { @is_up_to_date(pixel, before) } by {
     stack.removal_is_unseen(pixel, before, level)
   }
@@ -205,7 +215,7 @@ pub fn Screen.damage_window(edit self, id: WindowId, part: Rect) fails Problem {
 
   check_rect(part)
   level = @level_of(id)
-  @add_damage(@windows[level].rect.part(part), level + 1)
+  _ = @add_damage(@windows[level].rect.part(part), level + 1)
 }
 
 // Reports that the desktop changed in `rect`.
@@ -214,7 +224,7 @@ pub fn Screen.damage_desktop(edit self, rect: Rect) fails Problem {
   claim if succeeds { @records(old self, rect, 0) }
 
   check_rect(rect)
-  @add_damage(rect, 0)
+  _ = @add_damage(rect, 0)
 }
 
 // Returns what has to be painted to bring the last frame up to date, and forgets that damage.
@@ -222,7 +232,10 @@ pub fn Screen.take_frame(edit self) -> Frame {
   claim result.repaints(@windows, old @damage.region.rects)
   claim @damage.region.rects.is_empty() and @windows == old @windows
 
-  plan.plan_frame(@windows, @damage.take_region())
+  var due = @damage.take_region()
+  plan.spare_idle(edit due, @windows, @reached)
+  @reached.clear()
+  plan.plan_frame(@windows, due)
 }
 
 // An inside-out rectangle is probably a position and a size. Taking it as empty would hide that.
@@ -240,10 +253,11 @@ fn Screen.replace_window(edit self, level: Size, window: Window) {
 
   if window == @windows[level] { return }
 
-  @add_damage(@windows[level].rect, level + 1)
-  @add_damage(window.rect, level + 1)
+  old_place = @add_damage(@windows[level].rect, level + 1)
+  new_place = @add_damage(window.rect, level + 1)
   spec before = @windows
   @windows[level] = window
+  @add_reach(old_place.union(new_place))
   prove every pixel: Pixel { @is_up_to_date(pixel, before) } by {
     stack.removal_is_unseen(pixel, before, level)
     stack.removal_is_unseen(pixel, @windows, level)
@@ -257,27 +271,37 @@ fn Screen.restack(edit self, from: Size, to: Size) {
 
   window = @windows[from]
   above = max(from, to) + 1
+  var changed = Region.empty()
   for passed in min(from, to)..above {
     invariant every level in min(from, to)..passed {
       level == from or @has_damage(window.rect.intersection(@windows[level].rect), above)
     }
 
     if passed != from {
-      @add_damage(window.rect.intersection(@windows[passed].rect), above)
+      changed = changed.union(@add_damage(window.rect.intersection(@windows[passed].rect), above))
     }
   }
 
   _ = @windows.remove(from)
   @windows.insert(to, window)
+  @add_reach(changed)
   prove every pixel: Pixel { @is_up_to_date(pixel, old @windows) } by {
     stack.restack_is_unseen(pixel, old @windows, @windows, from, to)
   }
 }
 
-// Records a change in `rect`, beneath the windows from `level` up.
-fn Screen.add_damage(edit self, rect: Rect, level: Size) {
+// Records a change in `rect`, beneath the windows from `level` up, and returns what shows of it.
+fn Screen.add_damage(edit self, rect: Rect, level: Size) -> Region {
   proved require level <= @windows.size
   claim @records(old self, rect, level)
 
-  @damage.add(plan.visible_part(rect.intersection(@bounds), @windows[level..]))
+  changed = plan.visible_part(rect.intersection(@bounds), @windows[level..])
+  @damage.add(changed)
+  @add_reach(changed)
+  changed
+}
+
+// A change reaches the opaque windows that show where it does, just before the call or just after.
+fn Screen.add_reach(edit self, changed: Region) {
+  plan.add_reached(edit @reached, @windows, changed)
 }
