@@ -2,17 +2,18 @@
 
 must not panic
 
-part src/proofs/laws, src/proofs/screen
+part src/proofs/idle, src/proofs/laws, src/proofs/screen
 
 import ./src/changes { Change }
 import ./src/covers as opaque_windows { Covers }
 import ./src/damage { Damage, RectLimit }
 import ./src/levels { LevelCache }
 import ./src/reach { Reach }
-import ./src/rect { Pixel, Rect, covers, is_banded }
+import ./src/rect { Area, Pixel, Rect, covers, is_banded }
 import ./src/reports { Report }
 import ./src/stack {
-  Frame, Window, WindowId, crossings, is_hidden, is_restacked, is_showing, layers_at,
+  Frame, Window, WindowId, crossings, has_unique_ids, is_backdrop, is_hidden, is_restacked,
+  is_showing, layers_at, shows_opaque,
 }
 
 // Why a call was refused. Such a call changes nothing.
@@ -73,10 +74,11 @@ pub type Screen {
       }
     }
   }
-  // An id names one window.
-  claim every j in 0..@windows.size {
-    every i in 0..j { @windows[i].id != @windows[j].id }
+  // No pixel has changed where an idle window shows.
+  claim every pixel: Pixel {
+    not (reports.has_changed(@reported, pixel) and reach.shows_idle(pixel, @windows, @reach.flags))
   }
+  claim has_unique_ids(@windows)
 
 // The C header calls any `claim every method` "not proved", even if it is. So each call that
 // changes a screen states its own claims, and test/claims.sh checks that none leaves out the common
@@ -130,6 +132,35 @@ spec fn Screen.records(self, before: Screen, rects: [Rect], level: Int) -> Bool 
     and (@is_within_limit() or not before.stays_within_limit(rects, level))
 }
 
+// Whether a change has reached the window since the last frame.
+spec fn Screen.is_reached(self, id: WindowId) -> Bool {
+  any at, window in @windows { window.id == id and @reach.flags[at] }
+}
+
+// Whether an opaque window that no change has reached shows at the pixel.
+spec fn Screen.shows_idle(self, pixel: Pixel) -> Bool {
+  reach.shows_idle(pixel, @windows, @reach.flags)
+}
+
+// Whether the windows that have been reached since `before` are just those that a change in `rects`
+// reaches, beneath the windows from `level` up.
+spec fn Screen.reaches(self, before: Screen, rects: [Rect], level: Int) -> Bool {
+  opaque
+  every at, window in @windows {
+    @reach.flags[at]
+      == (before.is_reached(window.id) or before.would_reach(window.id, rects, level, @windows))
+  }
+}
+
+// A change reaches an opaque window if it shows at a pixel where that window shows too, either now
+// or once the windows are `after`.
+spec fn Screen.would_reach(self, id: WindowId, rects: [Rect], level: Int, after: [Window]) -> Bool {
+  any pixel: Pixel {
+    @shows(pixel, rects, level)
+      and (shows_opaque(id, pixel, @windows) or shows_opaque(id, pixel, after))
+  }
+}
+
 // Whether the pixels that have changed were within the limit after each change. If so, the next
 // frame is exact.
 spec fn Screen.is_within_limit(self) -> Bool { reports.always_fit(@reported, @damage.max_rects) }
@@ -154,6 +185,7 @@ spec fn Screen.restacks(self, before: Screen, from: Int, to: Int) -> Bool {
   is_restacked(before.windows, @windows, from, to)
     and to < before.windows.size
     and @records(before, crossings(before.windows, from, to), max(from, to) + 1)
+    and @reaches(before, crossings(before.windows, from, to), max(from, to) + 1)
 }
 
 // Whether the window at `level` of `before` became `window`. Unless they're the same, that changes
@@ -162,8 +194,10 @@ spec fn Screen.replaces(self, before: Screen, level: Int, window: Window) -> Boo
   require 0 <= level < before.windows.size
 
   was = before.windows[level]
+  places: [Rect] = if window == was { [] } else { [was.rect, window.rect] }
   @windows == before.windows.with_item_at(level, window)
-    and @records(before, if window == was { [] } else { [was.rect, window.rect] }, level + 1)
+    and @records(before, places, level + 1)
+    and @reaches(before, places, level + 1)
 }
 
 // Whether the pixel is in `rects` and on the screen, and no window from `level` up hides it.
@@ -206,6 +240,12 @@ export fn Screen.reset(edit self, bounds: Rect) fails Problem {
     @bounds == bounds and @windows == old @windows and @is_all_damaged()
   }
 
+  // It reaches every opaque window that shows.
+  claim every at, flag in @reach.flags {
+    shows = any pixel: Pixel { bounds.has(pixel) and is_backdrop(at, pixel, @windows) }
+    fails or flag == ((old @reach.flags)[at] or shows)
+  }
+
   check_rect(bounds)
   @reach.add(bounds, @windows.size, bounds, @windows, @covers)
   @bounds = bounds
@@ -226,15 +266,18 @@ export fn Screen.open(edit self, id: WindowId, rect: Rect, is_opaque: Bool) fail
   claim fails == (rect.is_inside_out() or (old self).is_open(id))
   claim if succeeds { @windows == old @windows + [Window { id, rect, is_opaque }] }
   claim if succeeds { @records(old self, [rect], old @windows.size) }
+  claim if succeeds { @reaches(old self, [rect], old @windows.size) }
 
   check_rect(rect)
   if @windows.any(window => window.id == id) { fail :id_in_use }
 
   @reach.add(rect, @windows.size, @bounds, @windows, @covers)
   @add_damage(rect, @windows.size)
+  spec noted = @reach.flags
   @reach.insert(@windows.size, is_opaque and rect.overlaps(@bounds))
   @windows.push(Window { id, rect, is_opaque })
   @covers.refresh(@windows, @windows.size - 1)
+  proof opening_is_noted(old self, Window { id, rect, is_opaque }, noted, @reach.flags)
 }
 
 // Closes a window. Its id is then free to use again.
@@ -245,7 +288,9 @@ export fn Screen.close(edit self, id: WindowId) fails Problem {
   claim succeeds == (old self).is_open(id)
   claim every at, window in old @windows {
     if window.id == id {
-      @windows == (old @windows).without(at) and @records(old self, [window.rect], at + 1)
+      @windows == (old @windows).without(at)
+        and @records(old self, [window.rect], at + 1)
+        and @reaches(old self, [window.rect], at + 1)
     }
   }
 
@@ -253,10 +298,12 @@ export fn Screen.close(edit self, id: WindowId) fails Problem {
   @reach.add(@windows[level].rect, level + 1, @bounds, @windows, @covers)
   @add_damage(@windows[level].rect, level + 1)
   window = @windows.remove(level)
+  spec noted = @reach.flags
   _ = @reach.remove(level)
   @replaced.retain(other => other != id)
   @covers.refresh(@windows, level)
   if window.is_opaque { @reach.add(window.rect, level, @bounds, @windows, @covers) }
+  proof closing_is_noted(old self, level, noted, @reach.flags)
   prove every pixel: Pixel { @is_up_to_date(pixel, old @windows) } by {
     stack.removal_is_unseen(pixel, old @windows, level)
   }
@@ -324,7 +371,10 @@ export fn Screen.put_below(edit self, id: WindowId, sibling: WindowId) fails Pro
   claim if fails { identical(self, old self) }
   claim @has_no_ghosts_since(old self) and @has_settings_of(old self)
   claim succeeds == ((old self).is_open(id) and (old self).is_open(sibling))
-  claim if id == sibling { @windows == old @windows and @records(old self, [], 0) }
+  claim if id == sibling {
+    @windows == old @windows and @records(old self, [], 0) and @reaches(old self, [], 0)
+  }
+
   claim every at, window in old @windows {
     if succeeds and window.id == id and id != sibling {
       any to in 0..@windows.size - 1 {
@@ -347,13 +397,17 @@ export simd fn Screen.damage_window(edit self, id: WindowId, part: Rect) fails P
   claim succeeds == ((old self).is_open(id) and not part.is_inside_out())
   claim @windows == old @windows and (fails or @reported.size == old @reported.size + 1)
   claim every at, window in old @windows {
-    if succeeds and window.id == id { @records(old self, [window.rect.part(part)], at + 1) }
+    if succeeds and window.id == id {
+      @records(old self, [window.rect.part(part)], at + 1)
+        and @reaches(old self, [window.rect.part(part)], at + 1)
+    }
   }
 
   check_rect(part)
   level = @levels.find(id, @windows) else fail :unknown_window
   rect = @windows[level].rect.part(part)
   @reach.add(rect, level + 1, @bounds, @windows, @covers)
+  proof drawing_is_noted(old self, [rect], level + 1, @reach.flags)
   @queue(rect, level + 1)
 }
 
@@ -364,9 +418,12 @@ export simd fn Screen.damage_desktop(edit self, rect: Rect) fails Problem {
   claim @has_no_ghosts_since(old self) and @has_settings_of(old self)
   claim fails == rect.is_inside_out()
   claim @windows == old @windows and (fails or @reported.size == old @reported.size + 1)
-  claim if succeeds { @records(old self, [rect], 0) }
+  claim if succeeds {
+    @records(old self, [rect], 0) and @reaches(old self, [rect], 0)
+  }
 
   check_rect(rect)
+  proof drawing_is_noted(old self, [rect], 0, @reach.flags)
   @queue(rect, 0)
 }
 
@@ -376,8 +433,20 @@ export fn Screen.take_frame(edit self) -> Frame {
 
   spec damaged = (old self).all_damage()
 
-  // It paints each damaged pixel once in every layer that shows there, and nothing else.
-  claim result.repaints(@windows, damaged)
+  // It paints each damaged pixel once in every layer that shows there, unless an idle window does,
+  // and paints nothing else.
+  claim any due: Area {
+    result.repaints(@windows, due.rects) and every pixel: Pixel {
+      covers(due.rects, pixel) == (covers(damaged, pixel) and not (old self).shows_idle(pixel))
+    }
+  }
+
+  // **Idle windows are left alone,** and that leaves out no pixel that changed.
+  claim every pixel: Pixel {
+    if (old self).shows_idle(pixel) {
+      not result.paints(pixel) and not (old self).has_changed(pixel)
+    }
+  }
 
   // Each pixel that changed is damaged, and none that's off the screen.
   claim every pixel: Pixel {
@@ -400,6 +469,7 @@ export fn Screen.take_frame(edit self) -> Frame {
   }
 
   claim @reported.is_empty() and @all_damage().is_empty()
+  claim every window in @windows { not @is_reached(window.id) }
   claim @windows == old @windows and @has_settings_of(old self)
 
   @catch_up()
@@ -432,6 +502,7 @@ fn Screen.replace_window(edit self, level: Size, window: Window) {
   claim @has_no_ghosts_since(old self) and @has_settings_of(old self)
 
   before = @windows[level]
+  proof drawing_is_noted(old self, [], level + 1, @reach.flags)
   if window == before { return }
 
   // Damaging the same place again makes no difference, unless that would stretch it.
@@ -455,6 +526,7 @@ fn Screen.replace_window(edit self, level: Size, window: Window) {
   prove @records(old self, [before.rect], level + 1)
   proof limit_holds_in_turn(old self, between, before.rect, window.rect, level + 1)
   @add_damage(window.rect, level + 1)
+  spec noted = @reach.flags
   @windows[level] = window
   if before.is_opaque != window.is_opaque {
     @covers.refresh(@windows, level)
@@ -468,6 +540,7 @@ fn Screen.replace_window(edit self, level: Size, window: Window) {
     @reach.add_beyond(before.rect, window.rect, level + 1, @bounds, @windows, @covers)
   }
 
+  proof replacing_is_noted(old self, level, window, noted, @reach.flags)
   prove every pixel: Pixel { @is_up_to_date(pixel, old @windows) } by {
     stack.removal_is_unseen(pixel, old @windows, level)
     stack.removal_is_unseen(pixel, @windows, level)
@@ -485,8 +558,10 @@ fn Screen.restack(edit self, from: Size, to: Size) {
   passed = if from < to { @windows[from + 1..=to] } else { @windows[to..from] }
   overlaps = passed.map(other => other.rect.intersection(window.rect))
   @reach.add_all(overlaps, above, @bounds, @windows, @covers)
+  spec noted = @reach.flags
+  prove overlaps == crossings(@windows, from, to)
   for at, overlap in overlaps {
-    invariant @records(old self, overlaps[..at], above)
+    invariant @records(old self, overlaps[..at], above) and @reach.flags == noted
 
     if not overlap.is_empty() { @add_damage(overlap, above) }
   }
@@ -498,22 +573,14 @@ fn Screen.restack(edit self, from: Size, to: Size) {
   @reach.insert(to, was_reached)
   @covers.refresh(@windows, min(from, to))
   if window.is_opaque { @reach.add_all(overlaps, above, @bounds, @windows, @covers) }
-
-  // Its overlap with each window that it passed has changed, and no other pixel looks different.
-  prove every level in min(from, to)..above {
-    level == from
-      or crossings(old @windows, from, to)[level - min(from, to) - Int(from < level)]
-        == (old @windows)[level].rect.intersection(window.rect)
-  }
-
-  prove every pixel: Pixel { @is_up_to_date(pixel, old @windows) } by {
-    stack.restack_is_unseen(pixel, old @windows, @windows, from, to)
-  }
+  proof restack_is_noted(old self, from, to, @windows, noted, @reach.flags)
 }
 
 // Records a change in `rect`, beneath the windows from `level` up, and any that were pending.
+// The windows that it reaches have to be noted first.
 simd fn Screen.add_damage(edit self, rect: Rect, level: Size) {
-  proved require level <= @windows.size
+  proved require level <= @windows.size,
+    reach.has_noted(@reach.flags, [rect], level, @bounds, @windows)
   claim @records(old self, [rect], level) and @windows == old @windows and @pending_count == 0
   claim @has_settings_of(old self)
 
@@ -524,7 +591,8 @@ simd fn Screen.add_damage(edit self, rect: Rect, level: Size) {
 // Notes a change in `rect`, beneath the windows from `level` up. `catch_up` has to be called before
 // any window changes.
 inline fn Screen.queue(edit self, rect: Rect, level: Size) {
-  proved require level <= @windows.size
+  proved require level <= @windows.size,
+    reach.has_noted(@reach.flags, [rect], level, @bounds, @windows)
   claim @records(old self, [rect], level) and @windows == old @windows
   claim @has_settings_of(old self) and @reported.size == old @reported.size + 1
 

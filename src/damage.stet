@@ -7,7 +7,7 @@
 
 import ./lines
 import ./plan
-import ./rect { Pixel, Rect, covers, is_banded }
+import ./rect { Area, Pixel, Rect, covers, is_banded }
 import ./stack { Frame, Window }
 import ./strips { Strips }
 
@@ -205,10 +205,23 @@ inline fn Damage.extend_to(edit self, rect: Rect) {
 
 // Returns what the windows have to redraw outside `spared`, and begins again with no damage.
 pub fn Damage.take_frame(edit self, windows: [Window], spared: [Rect]) -> Frame {
-  claim result.repaints(windows, (old @region).listed()) and @is_only(Rect.empty())
+  proved require every rect in spared { not rect.is_empty() }
+  claim any rest: Area {
+    result.repaints(windows, rest.rects) and every pixel: Pixel {
+      covers(rest.rects, pixel) == ((old self).has(pixel) and not covers(spared, pixel))
+    }
+  }
+
+  claim @is_only(Rect.empty())
 
   if not spared.is_empty() { subtract_all(edit @region, spared) }
+  spec due = Area { rects: @region.listed() }
+  prove every pixel: Pixel {
+    covers(due.rects, pixel) == ((old self).has(pixel) and not covers(spared, pixel))
+  }
+
   frame = plan.plan_frame(windows, edit @region, @extent)
+  prove frame.repaints(windows, due.rects)
   @region.set_to(Rect.empty())
   (@extent, @is_merged, @line_height, @ragged_height) = (Rect.empty(), false, 1, 0)
   frame
@@ -216,8 +229,17 @@ pub fn Damage.take_frame(edit self, windows: [Window], spared: [Rect]) -> Frame 
 
 simd fn subtract_all(edit region: Strips, rects: [Rect]) {
   proved require every rect in rects { not rect.is_empty() }
+  claim every pixel: Pixel {
+    region.has(pixel) == ((old region).has(pixel) and not covers(rects, pixel))
+  }
 
-  for rect in rects { region.subtract(rect) }
+  for at, rect in rects {
+    invariant every pixel: Pixel {
+      region.has(pixel) == ((old region).has(pixel) and not covers(rects[..at], pixel))
+    }
+
+    region.subtract(rect)
+  }
 }
 
 // Stretches a rectangle to the top and bottom of the lines that it touches, within the extent.

@@ -22,12 +22,7 @@ pub fn Patches.empty() -> Patches { Patches {} }
 // its part first, and then what's around that is searched beneath it.
 pub simd fn Patches.find(edit self, whole: Rect, windows: [Window], over: Covers) {
   proved require over.windows == windows
-  claim every patch in @found { patch.is_in(whole, windows) }
-  claim every pixel: Pixel {
-    if whole.has(pixel) and is_hidden(pixel, windows) {
-      any patch in @found { patch.rect.has(pixel) }
-    }
-  }
+  claim are_all_in(@found, whole, windows)
 
   @found.clear()
   @pieces.clear()
@@ -72,7 +67,16 @@ inline fn push_all(edit pieces: List<Piece>, rects: [Rect; 4], level: Size) {
   }
 }
 
-pub spec fn Patch.is_in(self, whole: Rect, windows: [Window]) -> Bool {
+// Whether the patches are just the parts of `whole` in which an opaque window shows.
+pub spec fn are_all_in(patches: [Patch], whole: Rect, windows: [Window]) -> Bool {
+  (every patch in patches { patch.is_in(whole, windows) }) and every pixel: Pixel {
+    if whole.has(pixel) and is_hidden(pixel, windows) {
+      any patch in patches { patch.rect.has(pixel) }
+    }
+  }
+}
+
+spec fn Patch.is_in(self, whole: Rect, windows: [Window]) -> Bool {
   not @rect.is_empty() and @level < windows.size and every pixel: Pixel {
     if @rect.has(pixel) { whole.has(pixel) and is_backdrop(@level, pixel, windows) }
   }

@@ -1,7 +1,9 @@
 // Tracks which opaque windows a change has reached since the last frame. The others are idle.
 
+part proofs/reach
+
 import ./covers as opaque_windows { Covers }
-import ./patches { Patches }
+import ./patches { Patch, Patches, are_all_in }
 import ./rect { Pixel, Rect, covers }
 import ./stack { Window, is_backdrop }
 
@@ -10,6 +12,46 @@ pub type Reach {
   pub readonly flags: List<Bool> = [],
   // This is only kept to save allocating it for each change.
   patches: Patches = Patches.empty(),
+}
+
+// Whether the opaque window at `at` shows anywhere in `rects` that's on the screen.
+pub spec fn shows_in(at: Int, rects: [Rect], bounds: Rect, windows: [Window]) -> Bool {
+  any pixel: Pixel {
+    covers(rects, pixel) and bounds.has(pixel) and is_backdrop(at, pixel, windows)
+  }
+}
+
+// Whether `after` is the flags `before`, and those of the windows that show where a change does.
+pub spec fn notes(
+  after: [Bool],
+  before: [Bool],
+  rects: [Rect],
+  level: Int,
+  bounds: Rect,
+  windows: [Window],
+) -> Bool {
+  after.size == before.size and every at, flag in after {
+    flag == (before[at] or (at < level and shows_in(at, rects, bounds, windows)))
+  }
+}
+
+// Whether noting a change would make no difference.
+pub spec fn has_noted(
+  flags: [Bool],
+  rects: [Rect],
+  level: Int,
+  bounds: Rect,
+  windows: [Window],
+) -> Bool {
+  every pixel: Pixel {
+    if covers(rects, pixel) and bounds.has(pixel) {
+      every at, flag in flags { flag or at >= level or not is_backdrop(at, pixel, windows) }
+    }
+  }
+}
+
+pub spec fn shows_idle(pixel: Pixel, windows: [Window], flags: [Bool]) -> Bool {
+  any at, flag in flags { not flag and is_backdrop(at, pixel, windows) }
 }
 
 pub fn Reach.empty() -> Reach {
@@ -51,6 +93,7 @@ pub inline fn Reach.add(
   over: Covers,
 ) {
   proved require over.windows == windows, level <= windows.size == @flags.size
+  claim notes(@flags, old @flags, [rect], level, bounds, windows)
 
   // Most changes are in an opaque window that's already reached, or are hidden.
   on_screen = rect.intersection(bounds)
@@ -74,8 +117,15 @@ pub simd fn Reach.add_beyond(
   over: Covers,
 ) {
   proved require over.windows == windows, level <= windows.size == @flags.size
+  proved require has_noted(@flags, [noted], level, bounds, windows)
+  claim notes(@flags, old @flags, [noted, rect], level, bounds, windows)
 
-  for part in rect.around(noted) { @add(part, level, bounds, windows, over) }
+  parts = rect.around(noted)
+  for at, part in parts {
+    invariant notes(@flags, old @flags, parts[..at], level, bounds, windows)
+
+    @add(part, level, bounds, windows, over)
+  }
 }
 
 // Notes a change in each of `rects`, in one search.
@@ -88,27 +138,49 @@ pub fn Reach.add_all(
   over: Covers,
 ) {
   proved require over.windows == windows, level <= windows.size == @flags.size
+  claim notes(@flags, old @flags, rects, level, bounds, windows)
 
   var box = Rect.empty()
-  for rect in rects { box = box.hull(rect) }
+  for at, rect in rects {
+    invariant every earlier in rects[..at] { earlier.is_within(box) }
+
+    box = box.hull(rect)
+  }
 
   @patches.find(box.intersection(bounds), windows, over)
-  for patch in @patches.found {
+  for done, patch in @patches.found {
+    invariant @flags.size == windows.size
+    invariant every at, flag in @flags {
+      flag == ((old @flags)[at] or (at < level and meets(at, @patches.found[..done], rects)))
+    }
+
     if patch.level < level and not @flags[patch.level] {
       @flags[patch.level] = rects.any(rect => rect.overlaps(patch.rect))
     }
   }
 
+  proof patches_are_met(@patches.found, box, rects, bounds, windows)
   @patches.trim()
 }
 
 // Returns the parts of `box` in which an idle window shows.
 pub fn Reach.idle_parts(edit self, box: Rect, windows: [Window], over: Covers) -> List<Rect> {
   proved require over.windows == windows, windows.size == @flags.size
+  claim @flags == old @flags and every part in result { not part.is_empty() }
+  claim every pixel: Pixel {
+    covers(result, pixel) == (box.has(pixel) and shows_idle(pixel, windows, @flags))
+  }
 
   @patches.find(box, windows, over)
   var parts = List<Rect>()
-  for patch in @patches.found {
+  for done, patch in @patches.found {
+    invariant every part in parts { not part.is_empty() }
+    invariant every pixel: Pixel {
+      covers(parts, pixel) == any earlier in @patches.found[..done] {
+        earlier.rect.has(pixel) and not @flags[earlier.level]
+      }
+    }
+
     if not @flags[patch.level] { parts.push(patch.rect) }
   }
 

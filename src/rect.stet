@@ -84,6 +84,9 @@ pub fn Rect.contains(self, other: Rect) -> Bool {
 
 pub spec fn Rect.is_within(self, box: Rect) -> Bool { @is_empty() or box.contains(self) }
 
+// A claim's `any` over this covers lists of every length.
+pub spec data Area { rects: List<Rect> }
+
 pub spec fn covers(rects: [Rect], pixel: Pixel) -> Bool {
   any rect in rects { rect.has(pixel) }
 }

@@ -18,6 +18,12 @@ pub data Redraw { id: WindowId, rects: List<Rect> }
 // up. Every open window is listed, and one that has nothing to redraw has no rectangles.
 pub data Frame { desktop: List<Rect>, windows: List<Redraw> }
 
+pub spec fn has_unique_ids(windows: [Window]) -> Bool {
+  every j in 0..windows.size {
+    every i in 0..j { windows[i].id != windows[j].id }
+  }
+}
+
 // Whether an opaque window in `above` is over the pixel.
 pub spec fn is_hidden(pixel: Pixel, above: [Window]) -> Bool {
   any window in above { window.is_opaque and window.rect.has(pixel) }
@@ -31,6 +37,10 @@ pub spec fn is_backdrop(level: Int, pixel: Pixel, windows: [Window]) -> Bool {
     and windows[level].is_opaque
     and windows[level].rect.has(pixel)
     and not is_hidden(pixel, windows[level + 1..])
+}
+
+pub spec fn shows_opaque(id: WindowId, pixel: Pixel, windows: [Window]) -> Bool {
+  any level, window in windows { window.id == id and is_backdrop(level, pixel, windows) }
 }
 
 // The windows that a complete repaint would show at a pixel, from the bottom up.

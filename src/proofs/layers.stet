@@ -79,3 +79,32 @@ pub proof fn bands_never_overlap(rects: [Rect]) {
   require is_banded(rects)
   claim never_overlap(rects)
 }
+
+pub proof fn backdrop_is_a_layer(id: WindowId, pixel: Pixel, windows: [Window]) {
+  claim (any window in layers_at(pixel, windows) { window.id == id and window.is_opaque })
+    == shows_opaque(id, pixel, windows)
+
+  if not windows.is_empty() { backdrop_is_a_layer(id, pixel, windows[..windows.size - 1]) }
+}
+
+// Where the window that's now at `level` was, before one went from `from` to `to`.
+pub spec fn level_before(level: Int, from: Int, to: Int) -> Int {
+  if level == to { from } else { level + Int(from <= level < to) - Int(to < level <= from) }
+}
+
+// Restacking a translucent window doesn't change which opaque ones show.
+pub proof fn restack_moves_levels(before: [Window], after: [Window], from: Int, to: Int) {
+  require is_restacked(before, after, from, to), to < before.size
+  claim after.size == before.size
+  claim every level, window in after { window == before[level_before(level, from, to)] }
+  claim every pixel: Pixel {
+    every level in 0..after.size {
+      if not before[from].is_opaque and is_backdrop(level, pixel, after) {
+        is_backdrop(level_before(level, from, to), pixel, before)
+      }
+    }
+  }
+
+  prove every level, window in after { window == before[level_before(level, from, to)] }
+  prove every level, window in before { window == after[level_before(level, to, from)] }
+}

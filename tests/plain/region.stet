@@ -88,6 +88,12 @@ pub fn Region.union(self, other: Region) -> Region {
   combine(@rects, other.rects, :union)
 }
 
+pub fn Region.without(self, other: Region) -> Region {
+  claim every pixel: Pixel { result.has(pixel) == (@has(pixel) and not other.has(pixel)) }
+
+  combine(@rects, other.rects, :difference)
+}
+
 pub fn Region.inside(self, rect: Rect) -> Region {
   claim every pixel: Pixel { result.has(pixel) == (@has(pixel) and rect.has(pixel)) }
 

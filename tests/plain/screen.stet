@@ -3,7 +3,7 @@
 
 must not panic
 
-import /src/rect { Pixel, Rect }
+import /src/rect { Pixel, Rect, covers }
 import /src/stack { Frame, Window, WindowId, is_hidden, is_restacked, layers_at }
 import ./damage { Damage, RectLimit }
 import ./plan
@@ -42,6 +42,18 @@ pub type Screen {
       }
     }
   }
+  // The same goes for a pixel that will be spared.
+  claim every method except [take_frame] {
+    every pixel: Pixel {
+      if @bounds.has(pixel) and @shows_idle(pixel) {
+        (old @bounds).has(pixel)
+          and (old self).shows_idle(pixel)
+          and layers_at(pixel, @windows) == layers_at(pixel, old @windows)
+      }
+    }
+  }
+
+spec fn Screen.shows_idle(self, pixel: Pixel) -> Bool { plan.shows_idle(pixel, @windows, @reached) }
 
 spec fn Screen.is_open(self, id: WindowId) -> Bool {
   any window in @windows { window.id == id }
@@ -58,16 +70,17 @@ spec fn Screen.records(self, before: Screen, rect: Rect, level: Int) -> Bool {
     and (identical(self, before) or any pixel: Pixel { @shows(pixel, rect, level) })
 }
 
-// Whether the pixel is off the screen, is damaged, or looks as it did with the windows `before`.
+// Whether the pixel is off the screen, will be painted, or looks as it did with the windows
+// `before`.
 spec fn Screen.is_up_to_date(self, pixel: Pixel, before: [Window]) -> Bool {
   not @bounds.has(pixel)
-    or @damage.has(pixel)
+    or (@damage.has(pixel) and not @shows_idle(pixel))
     or layers_at(pixel, @windows) == layers_at(pixel, before)
 }
 
 spec fn Screen.has_damage(self, rect: Rect, level: Int) -> Bool {
   every pixel: Pixel {
-    if @shows(pixel, rect, level) { @damage.has(pixel) }
+    if @shows(pixel, rect, level) { @damage.has(pixel) and not @shows_idle(pixel) }
   }
 }
 
@@ -229,7 +242,12 @@ pub fn Screen.damage_desktop(edit self, rect: Rect) fails Problem {
 
 // Returns what has to be painted to bring the last frame up to date, and forgets that damage.
 pub fn Screen.take_frame(edit self) -> Frame {
-  claim result.repaints(@windows, old @damage.region.rects)
+  claim any rest: List<Rect> {
+    result.repaints(@windows, rest) and every pixel: Pixel {
+      covers(rest, pixel) == ((old @damage).has(pixel) and not (old self).shows_idle(pixel))
+    }
+  }
+
   claim @damage.region.rects.is_empty() and @windows == old @windows
 
   var due = @damage.take_region()
@@ -277,6 +295,15 @@ fn Screen.restack(edit self, from: Size, to: Size) {
       level == from or @has_damage(window.rect.intersection(@windows[level].rect), above)
     }
 
+    invariant every pixel: Pixel {
+      every level in min(from, to)..passed {
+        overlap = window.rect.intersection(@windows[level].rect)
+        level == from or changed.has(pixel) or not @shows(pixel, overlap, above)
+      }
+    }
+
+    invariant every id in old @reached { @reached.has(id) }
+
     if passed != from {
       changed = changed.union(@add_damage(window.rect.intersection(@windows[passed].rect), above))
     }
@@ -294,6 +321,8 @@ fn Screen.restack(edit self, from: Size, to: Size) {
 fn Screen.add_damage(edit self, rect: Rect, level: Size) -> Region {
   proved require level <= @windows.size
   claim @records(old self, rect, level)
+  claim every id in old @reached { @reached.has(id) }
+  claim every pixel: Pixel { result.has(pixel) == @shows(pixel, rect, level) }
 
   changed = plan.visible_part(rect.intersection(@bounds), @windows[level..])
   @damage.add(changed)
@@ -303,5 +332,9 @@ fn Screen.add_damage(edit self, rect: Rect, level: Size) -> Region {
 
 // A change reaches the opaque windows that show where it does, just before the call or just after.
 fn Screen.add_reach(edit self, changed: Region) {
+  claim every pixel: Pixel { not (changed.has(pixel) and @shows_idle(pixel)) }
+  claim every id in old @reached { @reached.has(id) }
+  claim if changed.rects.is_empty() { identical(self, old self) }
+
   plan.add_reached(edit @reached, @windows, changed)
 }

@@ -1,0 +1,304 @@
+// Why noting a change before a call and after it flags just the windows that it reaches, and leaves
+// no changed pixel where an idle window shows. In each lemma, `noted` is the flags after the first
+// of those, and `flags` after the second.
+
+part of repaint
+
+// Whether `flags` is right for `windows`, after a change in `rects` on this screen.
+spec fn Screen.leads_to(self, windows: [Window], flags: [Bool], rects: [Rect], level: Int) -> Bool {
+  flags.size == windows.size and every at, window in windows {
+    flags[at] == (@is_reached(window.id) or @would_reach(window.id, rects, level, windows))
+  }
+}
+
+spec fn Screen.spares_no_change(
+  self,
+  windows: [Window],
+  flags: [Bool],
+  rects: [Rect],
+  level: Int,
+) -> Bool {
+  every pixel: Pixel {
+    if @has_changed(pixel) or @shows(pixel, rects, level) {
+      not reach.shows_idle(pixel, windows, flags)
+    }
+  }
+}
+
+// Whether each pixel where the change doesn't show looks the same with `windows`.
+spec fn Screen.only_differs_in(self, windows: [Window], rects: [Rect], level: Int) -> Bool {
+  every pixel: Pixel {
+    if @bounds.has(pixel) and not @shows(pixel, rects, level) {
+      layers_at(pixel, windows) == layers_at(pixel, @windows)
+    }
+  }
+}
+
+// `carried` is `noted`, with each flag moved to its window's new level.
+proof fn call_is_noted(
+  before: Screen,
+  rects: [Rect],
+  level: Int,
+  windows: [Window],
+  noted: [Bool],
+  carried: [Bool],
+  flags: [Bool],
+) {
+  spec new_level = level + windows.size - before.windows.size
+
+  require 0 <= level <= before.windows.size, new_level >= 0, has_unique_ids(windows)
+  require windows[new_level..] == before.windows[level..]
+  require reach.notes(noted, before.reach.flags, rects, level, before.bounds, before.windows)
+  require carried.size == windows.size,
+    every at, window in windows {
+      carried[at] == any was, same in before.windows { same.id == window.id and noted[was] }
+    }
+
+  require reach.notes(flags, carried, rects, new_level, before.bounds, windows)
+
+  claim before.leads_to(windows, flags, rects, level)
+
+  prove every at, window in before.windows {
+    (at < level and reach.shows_in(at, rects, before.bounds, before.windows)) == any pixel: Pixel {
+      before.shows(pixel, rects, level) and shows_opaque(window.id, pixel, before.windows)
+    }
+  } by {
+    reached_by_id(before, rects, level, before.windows, level, at)
+  }
+
+  prove every at, window in windows {
+    (at < new_level and reach.shows_in(at, rects, before.bounds, windows)) == any pixel: Pixel {
+      before.shows(pixel, rects, level) and shows_opaque(window.id, pixel, windows)
+    }
+  } by {
+    reached_by_id(before, rects, level, windows, new_level, at)
+  }
+}
+
+proof fn reached_by_id(
+  before: Screen,
+  rects: [Rect],
+  level: Int,
+  windows: [Window],
+  new_level: Int,
+  at: Int,
+) {
+  require 0 <= level <= before.windows.size, 0 <= new_level <= windows.size, 0 <= at < windows.size
+  require windows[new_level..] == before.windows[level..], has_unique_ids(windows)
+  claim (at < new_level and reach.shows_in(at, rects, before.bounds, windows)) == any pixel: Pixel {
+    before.shows(pixel, rects, level) and shows_opaque(windows[at].id, pixel, windows)
+  }
+
+  prove every pixel: Pixel {
+    shows_opaque(windows[at].id, pixel, windows) == is_backdrop(at, pixel, windows)
+  }
+
+  prove every pixel: Pixel {
+    if is_backdrop(at, pixel, windows) {
+      is_hidden(pixel, windows[new_level..]) == (at >= new_level)
+    }
+  }
+}
+
+proof fn no_change_is_spared(
+  before: Screen,
+  rects: [Rect],
+  level: Int,
+  windows: [Window],
+  flags: [Bool],
+) {
+  require before.leads_to(windows, flags, rects, level),
+    before.only_differs_in(windows, rects, level)
+  claim before.spares_no_change(windows, flags, rects, level)
+
+  prove every pixel: Pixel {
+    every at, window in windows {
+      if is_backdrop(at, pixel, windows)
+          and (before.has_changed(pixel) or before.shows(pixel, rects, level)) {
+        flags[at]
+      }
+    }
+  } by {
+    prove shows_opaque(window.id, pixel, windows)
+    stack.backdrop_is_a_layer(window.id, pixel, windows)
+    stack.backdrop_is_a_layer(window.id, pixel, before.windows)
+    prove before.shows(pixel, rects, level) or shows_opaque(window.id, pixel, before.windows)
+  }
+}
+
+proof fn drawing_is_noted(before: Screen, rects: [Rect], level: Int, flags: [Bool]) {
+  require 0 <= level <= before.windows.size
+  require reach.notes(flags, before.reach.flags, rects, level, before.bounds, before.windows)
+  claim before.leads_to(before.windows, flags, rects, level)
+
+  call_is_noted(before, rects, level, before.windows, flags, flags, flags)
+}
+
+proof fn opening_is_noted(before: Screen, window: Window, noted: [Bool], flags: [Bool]) {
+  spec (level, windows) = (before.windows.size, before.windows + [window])
+
+  require not before.is_open(window.id)
+  require reach.notes(
+    noted,
+    before.reach.flags,
+    [window.rect],
+    level,
+    before.bounds,
+    before.windows,
+  )
+  require flags == noted + [window.is_opaque and window.rect.overlaps(before.bounds)]
+
+  claim before.leads_to(windows, flags, [window.rect], level)
+  claim before.spares_no_change(windows, flags, [window.rect], level)
+
+  spec on_screen = window.rect.intersection(before.bounds)
+  spec corner = Pixel { x: on_screen.left, y: on_screen.top }
+  prove if flags[level] {
+    covers([window.rect], corner)
+      and before.bounds.has(corner)
+      and is_backdrop(level, corner, windows)
+  }
+
+  prove flags[level] == reach.shows_in(level, [window.rect], before.bounds, windows)
+  prove every pixel: Pixel {
+    every at in 0..level {
+      if is_backdrop(at, pixel, windows) { is_backdrop(at, pixel, before.windows) }
+    }
+  }
+
+  call_is_noted(before, [window.rect], level, windows, noted, noted + [false], flags)
+  no_change_is_spared(before, [window.rect], level, windows, flags)
+}
+
+proof fn closing_is_noted(before: Screen, level: Int, noted: [Bool], flags: [Bool]) {
+  require 0 <= level < before.windows.size
+
+  spec (window, windows) = (before.windows[level], before.windows.without(level))
+
+  require reach.notes(
+    noted,
+    before.reach.flags,
+    [window.rect],
+    level + 1,
+    before.bounds,
+    before.windows,
+  )
+  require if window.is_opaque {
+    reach.notes(flags, noted.without(level), [window.rect], level, before.bounds, windows)
+  } else {
+    flags == noted.without(level)
+  }
+
+  claim before.leads_to(windows, flags, [window.rect], level + 1)
+  claim before.spares_no_change(windows, flags, [window.rect], level + 1)
+
+  prove every pixel: Pixel {
+    every at in 0..level {
+      if not window.is_opaque and is_backdrop(at, pixel, windows) {
+        is_backdrop(at, pixel, before.windows)
+      }
+    }
+  }
+
+  prove every pixel: Pixel {
+    if before.bounds.has(pixel) and not before.shows(pixel, [window.rect], level + 1) {
+      layers_at(pixel, windows) == layers_at(pixel, before.windows)
+    }
+  } by {
+    stack.removal_is_unseen(pixel, before.windows, level)
+  }
+
+  call_is_noted(before, [window.rect], level + 1, windows, noted, noted.without(level), flags)
+  no_change_is_spared(before, [window.rect], level + 1, windows, flags)
+}
+
+proof fn replacing_is_noted(
+  before: Screen,
+  level: Int,
+  window: Window,
+  noted: [Bool],
+  flags: [Bool],
+) {
+  require 0 <= level < before.windows.size, window.id == before.windows[level].id
+
+  spec (was, windows) = (before.windows[level], before.windows.with_item_at(level, window))
+  spec places = [was.rect, window.rect]
+
+  require reach.notes(noted, before.reach.flags, places, level + 1, before.bounds, before.windows)
+  require if was.is_opaque or window.is_opaque {
+    reach.notes(flags, noted, places, level + 1, before.bounds, windows)
+  } else {
+    flags == noted
+  }
+
+  claim before.leads_to(windows, flags, places, level + 1)
+  claim before.spares_no_change(windows, flags, places, level + 1)
+
+  prove every pixel: Pixel {
+    every at in 0..=level {
+      if not (was.is_opaque or window.is_opaque) and is_backdrop(at, pixel, windows) {
+        is_backdrop(at, pixel, before.windows)
+      }
+    }
+  }
+
+  prove every pixel: Pixel {
+    if before.bounds.has(pixel) and not before.shows(pixel, places, level + 1) {
+      layers_at(pixel, windows) == layers_at(pixel, before.windows)
+    }
+  } by {
+    stack.removal_is_unseen(pixel, before.windows, level)
+    stack.removal_is_unseen(pixel, windows, level)
+  }
+
+  call_is_noted(before, places, level + 1, windows, noted, noted, flags)
+  no_change_is_spared(before, places, level + 1, windows, flags)
+}
+
+proof fn restack_is_noted(
+  before: Screen,
+  from: Int,
+  to: Int,
+  windows: [Window],
+  noted: [Bool],
+  flags: [Bool],
+) {
+  require is_restacked(before.windows, windows, from, to), to < before.windows.size
+
+  spec (rects, above) = (crossings(before.windows, from, to), max(from, to) + 1)
+
+  require reach.notes(noted, before.reach.flags, rects, above, before.bounds, before.windows)
+
+  spec carried = noted.without(from)[..to] + [noted[from]] + noted.without(from)[to..]
+
+  require if windows[to].is_opaque {
+    reach.notes(flags, carried, rects, above, before.bounds, windows)
+  } else {
+    flags == carried
+  }
+
+  claim before.leads_to(windows, flags, rects, above)
+  claim before.spares_no_change(windows, flags, rects, above)
+  claim before.only_differs_in(windows, rects, above) and has_unique_ids(windows)
+
+  stack.restack_moves_levels(before.windows, windows, from, to)
+  prove every at in 0..windows.size { carried[at] == noted[stack.level_before(at, from, to)] }
+
+  // Its overlap with each window that it passed has changed, and no other pixel looks different.
+  prove every level in min(from, to)..above {
+    level == from
+      or rects[level - min(from, to) - Int(from < level)]
+        == before.windows[level].rect.intersection(before.windows[from].rect)
+  }
+
+  prove every pixel: Pixel {
+    if before.bounds.has(pixel) and not before.shows(pixel, rects, above) {
+      layers_at(pixel, windows) == layers_at(pixel, before.windows)
+    }
+  } by {
+    stack.restack_is_unseen(pixel, before.windows, windows, from, to)
+  }
+
+  call_is_noted(before, rects, above, windows, noted, carried, flags)
+  no_change_is_spared(before, rects, above, windows, flags)
+}
