@@ -83,11 +83,18 @@ test/hosts.sh runs them all. The demo shows how to give a window a shadow.
 
 A frame's damage is exact while it fits in `max_rects` rectangles. Past that, nearby rectangles are
 merged, so some unchanged pixels are repainted too, in every layer that shows there. Those can be
-anywhere in the box around the changes, even in an opaque window that didn't change. One large
-change can pass the limit by itself, if it shows between many opaque windows.
+anywhere in the box around the changes, except where an idle window shows. One large change can pass
+the limit by itself, if it shows between many opaque windows.
 
-The limit is on the screen's damage as a whole. The desktop or one window can get many more
-rectangles, where opaque windows cut into it, so **don't size an array by `max_rects`.**
+An opaque window is *idle* if no change has reached it since the last frame. A change *reaches* it
+if it shows at a pixel where the window shows too, just before or just after the call. So drawing in
+a translucent window reaches the opaque one that shows through it, a hidden change reaches nothing,
+and a reset reaches every window that shows. At any limit, a frame paints nothing where an idle
+window shows, either in it or in the translucent windows over it.
+
+The limit is on the damage that a screen keeps, as a whole. The desktop or one window can get many
+more rectangles, where opaque windows cut into it or idle ones are left out, so **don't size an
+array by `max_rects`.**
 
 On a bare 4K desktop, 200 specks all over the screen repaint 15% of it, and 10,000 repaint nearly all
 of it. So do 129 evenly spaced lines across it, since gaps of the same width are all filled at once.
@@ -96,28 +103,31 @@ If you have such damage, raise the limit. That paints less, and makes each chang
 ## Speed and memory
 
 hosts/c/busy.c times a 4K desktop with 40 windows and their shadows, at the default limit of 128.
-The plain version is the library as it was before tuning, which tests/plain/ keeps.
+The plain version is the library without its tuning, which tests/plain/ keeps.
 
 | The calls and the frame, when | The library | The plain version |
 |-|-:|-:|
-| A cursor blinks | 1.4 µs | 4 µs |
-| A window and its shadow are dragged 8 steps | 12 µs | 76 µs |
-| They're raised | 9 µs | 25 µs |
-| 200 widgets change | 31 µs | 245 µs |
-| 100 to 1,000 of a terminal's cells change | 38 µs | 1,050 µs |
-| 2,000 specks change on the desktop | 111 µs | 2,810 µs |
+| A cursor blinks | 1 µs | 58 µs |
+| A window and its shadow are dragged 8 steps | 17 µs | 245 µs |
+| They're raised | 10 µs | 240 µs |
+| 200 widgets change | 30 µs | 360 µs |
+| 100 to 1,000 of a terminal's cells change | 35 µs | 1,300 µs |
+| 2,000 specks change on the desktop | 92 µs | 3,040 µs |
 
 These are from hosts/c/bench.c, on the same screen:
 
 | Each frame | Time with 20 windows | With 1,000 |
 |-|-:|-:|
-| A cursor blinks | 0.5 µs | 5 µs |
-| A window is dragged | 1.5 µs | 7 µs |
-| Every window changes | 17 µs | 3.6 ms |
-| 1,000 letters change in one window | 120 µs | 120 µs |
+| A cursor blinks | 0.4 µs | 4 µs |
+| A window is dragged | 1.5 µs | 6 µs |
+| Every window changes | 15 µs | 3.6 ms |
+| 1,000 letters change in one window | 95 µs | 95 µs |
 
-Both tables were timed on a shared machine with AVX-512, which is up to 1.6 times as fast when it's
-quiet. With AVX2 alone, the busy desktop takes about a fifth longer.
+Both tables were timed on a shared machine with AVX-512 while it was quiet, and it can take 1.6
+times as long when it's busy. With AVX2 alone, the busy desktop takes about a fifth longer.
+
+Finding the windows that a change reaches takes longer the more opaque windows show there. Opening
+a full-screen window over 1,000 icons takes about 1 ms.
 
 A `repaint_Screen` is 2 KB, and keeps its working memory from one frame to the next, unless a frame
 needed unusually much. On the busy desktop, the heap peaks at 51 KB, including the frame.
@@ -133,10 +143,14 @@ no opaque window.
 - **No ghosts.** A pixel that hasn't changed has the same windows showing as at the last frame, in
   the same places and order. Every pixel that has changed is in the next frame's damage, and after
   `new` or `reset` that's the whole screen.
-- **A frame paints each damaged pixel once in every layer that shows there,** and paints nothing
-  else. So no pixel is in two of a window's rectangles, or is painted outside the window or the
-  screen, or under an opaque window. A change beneath a translucent window redraws both. Each
-  layer's rectangles are in bands from top to bottom, and none is empty or inside out.
+- **A frame paints each damaged pixel once in every layer that shows there,** unless an idle window
+  does, and paints nothing else. So no pixel is in two of a window's rectangles, or is painted
+  outside the window or the screen, or under an opaque window. A change beneath a translucent window
+  redraws both. Each layer's rectangles are in bands from top to bottom, and none is empty or inside
+  out.
+- **Idle windows are left alone.** Each call reaches just the opaque windows that the rule above
+  says, and taking a frame makes them all idle again. No layer is painted where an idle window
+  shows. No pixel has changed there either, so sparing it leaves no ghost.
 - **Hidden changes are free.** A call of which nothing shows leaves the damage as it was. That
   covers drawing in a window or on the desktop, and moving, restacking or closing a window. A frame
   after only such calls paints nothing. Opening a window beneath an opaque one is free too, if it's
