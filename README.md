@@ -127,10 +127,10 @@ Both tables were timed on a shared machine with AVX-512 while it was quiet, and 
 times as long when it's busy. With AVX2 alone, the busy desktop takes about a fifth longer.
 
 Finding the windows that a change reaches takes longer the more opaque windows show there. Opening
-a full-screen window over 1,000 icons takes about 1 ms.
+a full-screen window over 1,000 icons takes about 1 ms, and over 16,000 it takes 150 ms.
 
 A `repaint_Screen` is 2 KB, and keeps its working memory from one frame to the next, unless a frame
-needed unusually much. On the busy desktop, the heap peaks at 51 KB, including the frame.
+needed unusually much. On the busy desktop, the heap peaks at 58 KB, including the frame.
 
 ## What's proved
 
@@ -180,4 +180,5 @@ released header lists too, and src/proofs/laws.stet has three about several call
 - The C interface and the compositor. Their tests compare 20,000 random frames with a complete
   repaint, pixel for pixel.
 
-A model that looks at every pixel also tests the proved rules, on up to 100 windows.
+A model that looks at every pixel also tests the proved rules, on up to 100 windows. That a screen's
+memory doesn't grow with the number of changes in a frame was only measured, up to a million.

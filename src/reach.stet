@@ -100,12 +100,39 @@ pub inline fn Reach.add(
   if level == 0 or on_screen.is_empty() { return }
   own = windows[level - 1]
   if @flags[level - 1] and own.is_opaque and own.rect.contains(on_screen) { return }
-  if over.any_holds(on_screen, level) { return }
+  if over.any_holds(on_screen, level) or not @may_reach_idle(on_screen, level, windows, over) {
+    return
+  }
 
   @add_all([rect], level, bounds, windows, over)
 }
 
-// Does the same, when a change in `noted` has been noted already. For a window that's being
+// Returns false if all the opaque windows that could show in `rect` beneath `level` are reached
+// already. That's much quicker to tell than where each shows, if a large change is repeated.
+simd fn Reach.may_reach_idle(
+  self,
+  rect: Rect,
+  level: Size,
+  windows: [Window],
+  over: Covers,
+) -> Bool {
+  proved require over.windows == windows, level <= windows.size == @flags.size, not rect.is_empty()
+  claim result or has_noted(@flags, [rect], level, rect, windows)
+
+  var beneath = level
+  loop {
+    invariant beneath <= level
+    invariant every at in beneath..level { @flags[at] or not windows[at].hides_any_of(rect) }
+    decreases beneath
+
+    top = over.highest_beneath(rect, beneath) else return false
+    if not @flags[top] { return true }
+    if windows[top].rect.contains(rect) { return false }
+    beneath = top
+  }
+}
+
+// Does what `add` would, when a change in `noted` has been noted already. For a window that's being
 // dragged, that leaves only a thin part to search.
 pub simd fn Reach.add_beyond(
   edit self,

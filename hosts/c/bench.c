@@ -66,6 +66,14 @@ static void snow(repaint_Screen *screen, int flakes) {
 static void light_snow(repaint_Screen *screen, int windows) { (void)windows, snow(screen, 200); }
 static void heavy_snow(repaint_Screen *screen, int windows) { (void)windows, snow(screen, 10000); }
 
+// The top window is a translucent one over the whole screen.
+static void redraw_overlay(repaint_Screen *screen, int windows) {
+  repaint_Rect all = rect_at(0, 0, WIDTH, HEIGHT);
+  require_ok(repaint_Screen_set_opaque(screen, windows - 1, false));
+  require_ok(repaint_Screen_place(screen, windows - 1, &all));
+  for (int count = 0; count < 100; count++) require_ok(repaint_Screen_damage_window(screen, windows - 1, &all));
+}
+
 static void reset(repaint_Screen *screen, int windows) {
   (void)windows;
   repaint_Rect bounds = rect_at(0, 0, WIDTH, HEIGHT);
@@ -131,6 +139,7 @@ int main(void) {
     measure("1,000 glyphs change", type_glyphs, windows, 800);
   }
   measure("all of it, with icons", reset, 500, 48);
+  measure("100 overlays on icons", redraw_overlay, 500, 48);
   measure("200 snowflakes", light_snow, 0, 800);
   measure("10,000 snowflakes", heavy_snow, 0, 800);
   measure("10,000 snowflakes", heavy_snow, 20, 800);

@@ -327,6 +327,8 @@ fn Screen.add_damage(edit self, rect: Rect, level: Size) -> Region {
   changed = plan.visible_part(rect.intersection(@bounds), @windows[level..])
   @damage.add(changed)
   @add_reach(changed)
+  prove @has_damage(rect, level)
+  prove every own in changed.rects { @shows(Pixel { x: own.left, y: own.top }, rect, level) }
   changed
 }
 
