@@ -423,7 +423,6 @@ export simd fn Screen.damage_desktop(edit self, rect: Rect) fails Problem {
   }
 
   check_rect(rect)
-  proof drawing_is_noted(old self, [rect], 0, @reach.flags)
   @queue(rect, 0)
 }
 

@@ -215,13 +215,8 @@ pub fn Damage.take_frame(edit self, windows: [Window], spared: [Rect]) -> Frame 
   claim @is_only(Rect.empty())
 
   if not spared.is_empty() { subtract_all(edit @region, spared) }
-  spec due = Area { rects: @region.listed() }
-  prove every pixel: Pixel {
-    covers(due.rects, pixel) == ((old self).has(pixel) and not covers(spared, pixel))
-  }
 
   frame = plan.plan_frame(windows, edit @region, @extent)
-  prove frame.repaints(windows, due.rects)
   @region.set_to(Rect.empty())
   (@extent, @is_merged, @line_height, @ragged_height) = (Rect.empty(), false, 1, 0)
   frame
@@ -233,13 +228,7 @@ simd fn subtract_all(edit region: Strips, rects: [Rect]) {
     region.has(pixel) == ((old region).has(pixel) and not covers(rects, pixel))
   }
 
-  for at, rect in rects {
-    invariant every pixel: Pixel {
-      region.has(pixel) == ((old region).has(pixel) and not covers(rects[..at], pixel))
-    }
-
-    region.subtract(rect)
-  }
+  for rect in rects { region.subtract(rect) }
 }
 
 // Stretches a rectangle to the top and bottom of the lines that it touches, within the extent.

@@ -121,7 +121,6 @@ simd fn Reach.may_reach_idle(
 
   var beneath = level
   loop {
-    invariant beneath <= level
     invariant every at in beneath..level { @flags[at] or not windows[at].hides_any_of(rect) }
     decreases beneath
 
@@ -168,15 +167,10 @@ pub fn Reach.add_all(
   claim notes(@flags, old @flags, rects, level, bounds, windows)
 
   var box = Rect.empty()
-  for at, rect in rects {
-    invariant every earlier in rects[..at] { earlier.is_within(box) }
-
-    box = box.hull(rect)
-  }
+  for rect in rects { box = box.hull(rect) }
 
   @patches.find(box.intersection(bounds), windows, over)
   for done, patch in @patches.found {
-    invariant @flags.size == windows.size
     invariant every at, flag in @flags {
       flag == ((old @flags)[at] or (at < level and meets(at, @patches.found[..done], rects)))
     }
@@ -201,7 +195,6 @@ pub fn Reach.idle_parts(edit self, box: Rect, windows: [Window], over: Covers) -
   @patches.find(box, windows, over)
   var parts = List<Rect>()
   for done, patch in @patches.found {
-    invariant every part in parts { not part.is_empty() }
     invariant every pixel: Pixel {
       covers(parts, pixel) == any earlier in @patches.found[..done] {
         earlier.rect.has(pixel) and not @flags[earlier.level]

@@ -1,6 +1,9 @@
 // Why noting a change before a call and after it flags just the windows that it reaches, and leaves
 // no changed pixel where an idle window shows. In each lemma, `noted` is the flags after the first
 // of those, and `flags` after the second.
+//
+// The prover could do without some steps here. They're kept because they give the argument, which
+// is the same for each kind of call.
 
 part of repaint
 

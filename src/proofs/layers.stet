@@ -104,7 +104,4 @@ pub proof fn restack_moves_levels(before: [Window], after: [Window], from: Int, 
       }
     }
   }
-
-  prove every level, window in after { window == before[level_before(level, from, to)] }
-  prove every level, window in before { window == after[level_before(level, to, from)] }
 }

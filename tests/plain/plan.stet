@@ -68,7 +68,6 @@ pub fn add_reached(edit reached: List<WindowId>, windows: [Window], changed: Reg
   if changed.rects.is_empty() { return }
   redraws = plan_frame(windows, changed).windows
   for level, redraw in redraws {
-    invariant every id in old reached { reached.has(id) }
     invariant every at in 0..level {
       if windows[at].is_opaque and not redraws[at].rects.is_empty() { reached.has(windows[at].id) }
     }

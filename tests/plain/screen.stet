@@ -302,8 +302,6 @@ fn Screen.restack(edit self, from: Size, to: Size) {
       }
     }
 
-    invariant every id in old @reached { @reached.has(id) }
-
     if passed != from {
       changed = changed.union(@add_damage(window.rect.intersection(@windows[passed].rect), above))
     }
@@ -327,7 +325,6 @@ fn Screen.add_damage(edit self, rect: Rect, level: Size) -> Region {
   changed = plan.visible_part(rect.intersection(@bounds), @windows[level..])
   @damage.add(changed)
   @add_reach(changed)
-  prove @has_damage(rect, level)
   prove every own in changed.rects { @shows(Pixel { x: own.left, y: own.top }, rect, level) }
   changed
 }
