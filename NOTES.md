@@ -4,23 +4,29 @@
 None.
 
 ## Rules that must always hold
-1. **No ghosts.** After I paint what a frame asks for, the screen is what a complete repaint would
-   give, whatever I opened, moved, raised, closed or drew in since the last one. Sparing an idle window
-   never leaves one.
-2. **Hidden changes are free.** A change under an opaque window causes no painting at all, and I'm
-   never asked to paint a part of a window that an opaque one covers.
+1. **No ghosts.** After I paint a frame into a buffer of the age that I gave, that buffer is what a
+   complete repaint would give, whatever I opened, moved, raised, closed or drew in since the frame
+   that it held. Sparing an idle window never leaves one.
+2. **Hidden changes are free.** A change under an opaque window causes no painting at all and needs
+   no frame, and I'm never asked to paint a part of a window that an opaque one covers.
 3. **Translucent windows are redrawn with what's beneath them.** A pixel is repainted in every layer
    that shows there, from the bottom up, or in none.
 4. **Nothing is painted twice.** The rectangles for one window never overlap, and never leave that
    window or the screen.
-5. **A small change costs a small repaint.** A blinking cursor by itself repaints just the cursor,
-   and the damage that a screen keeps never piles up into more rectangles than I allowed. Nor does
-   its memory grow with the number of changes in a frame.
+5. **A small change costs a small repaint.** A blinking cursor by itself updates just the cursor,
+   and a frame's own damage never piles up into more rectangles than I allowed. At an age N from 1
+   to 4, a frame paints just its update and the N - 1 before it. A screen's memory doesn't grow with
+   the number of frames or changes.
 6. **A bad call can't take my compositor down.** It's refused, and changes nothing.
-7. **Idle windows are left alone.** An opaque window that no change has reached since the last frame
-   is never repainted, however scattered the damage and however low the limit. Nor is a translucent
-   window, where that one shows through it. A change reaches an opaque window if it shows at a pixel
-   where the window shows too, just before or just after the call. A reset reaches all that show.
+7. **Idle windows are left alone.** At ages 1 to 4, an opaque window that no change has reached since
+   the frame that the buffer holds is never repainted, however scattered the damage and however low
+   the limit. Nor is a translucent window, where that one shows through it. A change reaches an opaque
+   window if it shows at a pixel where the window shows too, just before or just after the call. A
+   reset reaches all that show. Bringing a buffer up to date reaches none.
+8. **The update has all that's new.** Outside its update, a frame's picture is the same as the last
+   frame's. The buffer's age makes no difference to the update.
+9. **I can tell whether a frame is needed.** The answer is yes just when the next update wouldn't be
+   empty. Asking changes nothing, not even how damage is later merged.
 
 ## Other rules
 - Moving or resizing a window, or changing whether it's opaque, repaints all that shows of it.
@@ -35,3 +41,6 @@ None.
   that's far from the rest.
 - A window that's been reached stays so until the next frame, even if that part of it is then
   covered. So merging may repaint a window whose only change was that another moved over it.
+- A change that's undone or covered before the next frame still makes a frame needed, since it's in
+  the update.
+- A screen with no pixels never needs a frame, even when it's new or was just reset.
