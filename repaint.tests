@@ -270,3 +270,20 @@ test "a reset reaches every window that shows" {
   screen.reset(narrow)
   expect screen.painted() == [(0, sides), (window_a, [middle])]
 }
+
+// ---- Updates ----
+
+test "the update is one list in bands, whichever layers are painted" {
+  var screen = editor_and_cover(each(true, false))
+  screen.place(cover, ltrb(50, 50, 100, 100))
+  expect screen.take_frame().update
+    == [ltrb(40, 40, 90, 50), ltrb(40, 50, 100, 90), ltrb(50, 90, 100, 100)]
+  expect screen.take_frame().update == []
+}
+
+test "the update has what merging adds, except where an idle window shows" {
+  var screen = around_a([])
+  screen.damage_desktop(ltrb(0, 0, 1, 1))
+  screen.damage_desktop(ltrb(29, 9, 30, 10))
+  expect screen.take_frame().update == sides
+}

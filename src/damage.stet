@@ -216,7 +216,9 @@ pub fn Damage.take_frame(edit self, windows: [Window], spared: [Rect]) -> Frame 
 
   if not spared.is_empty() { subtract_all(edit @region, spared) }
 
-  frame = plan.plan_frame(windows, edit @region, @extent)
+  @region.join()
+  update = @region.rects()
+  frame = plan.plan_frame(windows, edit @region, @extent, update)
   @region.set_to(Rect.empty())
   (@extent, @is_merged, @line_height, @ragged_height) = (Rect.empty(), false, 1, 0)
   frame

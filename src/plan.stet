@@ -6,15 +6,19 @@ import ./stack { Frame, Redraw, Window, bands_never_overlap, is_hidden }
 import ./strips { Strips }
 
 // Gives each damaged pixel to the windows over it, from the top down to the first that's opaque.
-// `extent` is a box around the damage, which is used up.
-pub simd fn plan_frame(windows: [Window], edit damaged: Strips, extent: Rect) -> Frame {
+// `extent` is a box around the damage, which is used up. This is quickest if the damage is joined.
+pub simd fn plan_frame(
+  windows: [Window],
+  edit damaged: Strips,
+  extent: Rect,
+  take update: List<Rect>,
+) -> Frame {
   proved require damaged.is_within(extent)
-  claim result.repaints(windows, (old damaged).listed())
+  claim result.repaints(windows, (old damaged).listed()) and result.update == old update
 
   var redraws = windows.map(window => Redraw { id: window.id, rects: [] })
-  if damaged.is_empty() { return Frame { desktop: [], windows: redraws } }
+  if damaged.is_empty() { return Frame { desktop: [], windows: redraws, update } }
 
-  damaged.join()
   var outline = damaged.outline(extent), found = Bands.empty()
   spec first_outline = outline
   for level, window in reverse windows {
@@ -36,10 +40,10 @@ pub simd fn plan_frame(windows: [Window], edit damaged: Strips, extent: Rect) ->
 
     proof bands_never_overlap(found.listed())
     redraws[level].rects = found.take_rects()
-    if damaged.is_empty() { return Frame { desktop: [], windows: redraws } }
+    if damaged.is_empty() { return Frame { desktop: [], windows: redraws, update } }
   }
 
   damaged.join()
   proof bands_never_overlap(damaged.listed())
-  Frame { desktop: damaged.rects(), windows: redraws }
+  Frame { desktop: damaged.rects(), windows: redraws, update }
 }

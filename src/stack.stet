@@ -16,7 +16,10 @@ pub data Redraw { id: WindowId, rects: List<Rect> }
 
 // What to paint: first the desktop, and then each window in this order, which is from the bottom
 // up. Every open window is listed, and one that has nothing to redraw has no rectangles.
-pub data Frame { desktop: List<Rect>, windows: List<Redraw> }
+//
+// `update` is the part of the picture that's new since the last frame, to hand to the display. Its
+// rectangles are listed as a window's are.
+pub data Frame { desktop: List<Rect>, windows: List<Redraw>, update: List<Rect> }
 
 pub spec fn has_unique_ids(windows: [Window]) -> Bool {
   every j in 0..windows.size {

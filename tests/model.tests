@@ -215,8 +215,11 @@ fn check_steps(steps: [Step<u64>], max_rects: Int) {
       may_merge = has_passed_limit and extent.has(pixel)
       is_merged_in = may_merge and not is_idle and not painted[at].is_empty()
       expect painted[at] == if has_changed[at] or is_merged_in { shown } else { [] }
+      expect times_covered(frame.update, pixel) == Int(not painted[at].is_empty())
       if may_merge and is_idle { may_be_cut = true }
     }
+
+    expect frame.update.size == rect_count(painted.map(ids => not ids.is_empty()))
 
     // Only leaving out an idle window can take what's painted past the limit.
     expect may_be_cut or rect_count(painted.map(ids => not ids.is_empty())) <= max_rects

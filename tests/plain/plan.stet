@@ -20,8 +20,8 @@ pub fn visible_part(rect: Rect, above: [Window]) -> Region {
 }
 
 // Gives each damaged pixel to the windows over it, from the top down to the first that's opaque.
-pub fn plan_frame(windows: [Window], take damaged: Region) -> Frame {
-  claim result.repaints(windows, old damaged.rects)
+pub fn plan_frame(windows: [Window], take damaged: Region, update: Region) -> Frame {
+  claim result.repaints(windows, old damaged.rects) and result.update == update.rects
 
   var redraws = windows.map(window => Redraw { id: window.id, rects: [] })
   for level, window in reverse windows {
@@ -37,7 +37,7 @@ pub fn plan_frame(windows: [Window], take damaged: Region) -> Frame {
     if window.is_opaque { damaged.subtract(window.rect) }
   }
 
-  Frame { desktop: damaged.rects, windows: redraws }
+  Frame { desktop: damaged.rects, windows: redraws, update: update.rects }
 }
 
 pub spec fn shows_idle(pixel: Pixel, windows: [Window], reached: [WindowId]) -> Bool {
@@ -66,7 +66,7 @@ pub fn add_reached(edit reached: List<WindowId>, windows: [Window], changed: Reg
   claim if changed.rects.is_empty() { reached == old reached }
 
   if changed.rects.is_empty() { return }
-  redraws = plan_frame(windows, changed).windows
+  redraws = plan_frame(windows, changed, changed).windows
   for level, redraw in redraws {
     invariant every at in 0..level {
       if windows[at].is_opaque and not redraws[at].rects.is_empty() { reached.has(windows[at].id) }

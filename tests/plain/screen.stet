@@ -253,7 +253,7 @@ pub fn Screen.take_frame(edit self) -> Frame {
   var due = @damage.take_region()
   plan.spare_idle(edit due, @windows, @reached)
   @reached.clear()
-  plan.plan_frame(@windows, due)
+  plan.plan_frame(@windows, due, due)
 }
 
 // An inside-out rectangle is probably a position and a size. Taking it as empty would hide that.
