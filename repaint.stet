@@ -7,6 +7,7 @@ part src/proofs/idle, src/proofs/laws, src/proofs/screen
 import ./src/changes { Change }
 import ./src/covers as opaque_windows { Covers }
 import ./src/damage { Damage, RectLimit }
+import ./src/history { History }
 import ./src/levels { LevelCache }
 import ./src/reach { Reach }
 import ./src/rect { Area, Pixel, Rect, covers, is_banded }
@@ -26,6 +27,8 @@ pub type Problem =
   | inside_out_rect
   // `max_rects` is less than 1.
   | bad_max_rects
+  // The buffer's age is less than 0.
+  | negative_age
 
 // A value for `max_rects` that suits most compositors.
 export const default_max_rects = 128
@@ -51,6 +54,7 @@ pub type Screen {
   // The windows that were moved or otherwise replaced since the last frame. All that shows of each
   // is damaged, since any change that shows more of one damages that too.
   replaced: List<WindowId> = [],
+  history: History = History.empty(),
   // This is only kept to save allocating it for each change.
   scratch: List<Rect> = [],
   // Each change since the last frame, for the claims to speak of.
@@ -230,7 +234,7 @@ export fn Screen.new(bounds: Rect, max_rects: Int) -> Screen fails Problem {
 }
 
 // Gives the screen new bounds, or the same ones after its pixels were lost. The windows stay where
-// they are, and the next frame paints everything.
+// they are, and the next frame paints everything. So does any later one for a buffer from before.
 export fn Screen.reset(edit self, bounds: Rect) fails Problem {
   claim terminates
   claim if fails { identical(self, old self) }
@@ -251,6 +255,7 @@ export fn Screen.reset(edit self, bounds: Rect) fails Problem {
   @bounds = bounds
   @pending_count = 0
   @damage.restart(bounds)
+  @history = History.empty()
   @reported = proof_only([Report { rect: bounds, above: [] }])
   proof reports.begin_with(@damage, bounds)
 }
@@ -426,7 +431,7 @@ export simd fn Screen.damage_desktop(edit self, rect: Rect) fails Problem {
   @queue(rect, 0)
 }
 
-// Returns what has to be painted to bring the last frame up to date, and forgets that damage.
+// Does what `take_frame_at_age` does for a buffer that holds the last frame, whose age is 1.
 export fn Screen.take_frame(edit self) -> Frame {
   claim terminates
 
@@ -471,6 +476,20 @@ export fn Screen.take_frame(edit self) -> Frame {
   claim every window in @windows { not @is_reached(window.id) }
   claim @windows == old @windows and @has_settings_of(old self)
 
+  @take_frame_at_age(1) catch _ { never }
+}
+
+// Returns what has to be painted to bring a buffer up to date, and forgets the damage. At age 1 the
+// buffer holds the last frame, at age 2 the one before, and so on. Every frame that's taken counts.
+//
+// The whole screen is painted at age 0, which says that the buffer could hold anything. So it is at
+// an age above 4, or one that reaches back past the first frame or a reset.
+export fn Screen.take_frame_at_age(edit self, age: Int) -> Frame fails Problem {
+  claim terminates
+  claim if fails { identical(self, old self) }
+  claim fails == (age < 0)
+
+  if age < 0 { fail :negative_age }
   @catch_up()
 
   // Only merging can spread damage over an idle window.
@@ -483,7 +502,15 @@ export fn Screen.take_frame(edit self) -> Frame {
   @reach.clear()
   @replaced.clear()
   @reported = proof_only([])
-  @damage.take_frame(@windows, spared)
+  frame = if @history.missed_at(age) is some(missed) {
+    @damage.take_frame(@windows, spared, missed)
+  } else {
+    whole: List<Rect> = if @bounds.is_empty() { [] } else { [@bounds] }
+    @damage.take_frame(@windows, spared, [whole])
+  }
+
+  @history.add(frame.update)
+  frame
 }
 
 // An inside-out rectangle is probably a position and a size. Taking it as empty would hide that.

@@ -15,8 +15,13 @@ fn editor_and_cover(is_cover_opaque: Bool) -> Screen {
 }
 
 // Takes a frame, and lists the layers that have something to paint. The desktop is 0.
-fn Screen.painted(edit self) -> List<(WindowId, List<Rect>)> {
-  frame = @take_frame()
+fn Screen.painted(edit self) -> List<(WindowId, List<Rect>)> { layers_of(@take_frame()) }
+
+fn Screen.painted_at(edit self, age: Int) -> List<(WindowId, List<Rect>)> {
+  layers_of(@take_frame_at_age(age))
+}
+
+fn layers_of(frame: Frame) -> List<(WindowId, List<Rect>)> {
   var layers: List<(WindowId, List<Rect>)> = [(0, frame.desktop)]
   for redraw in frame.windows { layers.push((redraw.id, redraw.rects)) }
   layers.filter(((_, rects)) => not rects.is_empty())
@@ -181,6 +186,7 @@ test "a bad call is refused, and paints nothing" {
   expect screen.damage_window(3, cursor) fails :unknown_window
   expect screen.damage_window(editor, inside_out) fails :inside_out_rect
   expect screen.damage_desktop(inside_out) fails :inside_out_rect
+  expect screen.take_frame_at_age(each(-1, Int.min_value())) fails :negative_age
   expect screen.painted() == []
 }
 
@@ -286,4 +292,117 @@ test "the update has what merging adds, except where an idle window shows" {
   screen.damage_desktop(ltrb(0, 0, 1, 1))
   screen.damage_desktop(ltrb(29, 9, 30, 10))
   expect screen.take_frame().update == sides
+}
+
+// ---- Ages ----
+
+const corner = ltrb(0, 0, 2, 2)
+const corner_of_a = ltrb(10, 0, 12, 2)
+const far_corner = ltrb(28, 8, 30, 10)
+
+// Returns a screen with the windows of `around_a`, on which five frames have been taken.
+fn settled(others: [(Rect, Bool)], max_rects: Int = default_max_rects) -> Screen {
+  var screen = Screen.new(narrow, max_rects)
+  screen.open(window_a, middle, true)
+  for at, (rect, is_opaque) in others { screen.open(window_b + u64(at), rect, is_opaque) }
+  for _ in 0..5 { _ = screen.take_frame() }
+  screen
+}
+
+fn Screen.expect_frame(edit self, age: Int, layers: [(WindowId, List<Rect>)], update: [Rect]) {
+  frame = @take_frame_at_age(age)
+  expect layers_of(frame) == layers and frame.update == update
+}
+
+test "with two buffers, a change is painted twice and is in one update" {
+  var screen = settled([])
+  screen.damage_desktop(corner)
+  screen.expect_frame(2, [(0, [corner])], [corner])
+  screen.damage_window(window_a, corner)
+  screen.expect_frame(2, [(0, [corner]), (window_a, [corner_of_a])], [corner_of_a])
+  screen.expect_frame(2, [(window_a, [corner_of_a])], [])
+  screen.expect_frame(2, [], [])
+}
+
+test "an old buffer is repainted in each place that a window has been" {
+  (first, second, third) = (ltrb(0, 0, 4, 4), ltrb(22, 0, 26, 4), ltrb(26, 6, 30, 10))
+  var screen = settled([(first, true)])
+  screen.place(window_b, second)
+  _ = screen.take_frame()
+  screen.place(window_b, third)
+  screen.expect_frame(2, [(0, [first, second]), (window_b, [third])], [second, third])
+}
+
+test "an update from three frames ago is painted in every layer at age 4, and not at age 3" {
+  var screen = settled([(ltrb(5, 0, 25, 10), false)])
+  screen.damage_window(window_a, corner)
+  for _ in 0..3 { _ = screen.take_frame() }
+  var other = copy screen
+  expect screen.painted_at(4) == [(window_a, [corner_of_a]), (window_b, [corner_of_a])]
+  expect other.painted_at(3) == []
+}
+
+test "an old update is painted in the layers that show there now" {
+  place = ltrb(0, 0, 4, 4)
+  var screen = settled([])
+  screen.damage_desktop(corner)
+  _ = screen.take_frame()
+  screen.open(window_b, place, true)
+  expect screen.painted_at(2) == [(window_b, [place])]
+  screen.close(window_b)
+  _ = screen.take_frame()
+  frame = screen.take_frame_at_age(2)
+  expect frame.desktop == [place] and frame.windows == [stack.Redraw { id: window_a, rects: [] }]
+}
+
+test "an unknown or very old buffer is painted in full, and that's no change" {
+  var screen = settled([])
+  screen.expect_frame(each(0, 5, Int.max_value()), [(0, sides), (window_a, [middle])], [])
+  screen.expect_frame(2, [], [])
+}
+
+test "old updates spare idle windows, and aren't merged with each other" {
+  var screen = settled([], 1)
+  screen.damage_desktop(narrow)
+  expect screen.take_frame().update == sides
+  expect screen.painted_at(2) == [(0, sides)]
+  screen.damage_desktop(corner)
+  _ = screen.take_frame()
+  screen.damage_desktop(far_corner)
+  expect screen.painted_at(2) == [(0, [corner, far_corner])]
+}
+
+test "a buffer from before a reset is painted in full, and only on the new screen" {
+  half = ltrb(0, 0, 15, 10)
+  all: List<(WindowId, List<Rect>)> = [(0, [sides[0]]), (window_a, [ltrb(10, 0, 15, 10)])]
+  var screen = settled([])
+  screen.damage_desktop(far_corner)
+  _ = screen.take_frame()
+  screen.reset(half)
+  screen.expect_frame(2, all, [half])
+  screen.expect_frame(2, all, [])
+  screen.expect_frame(2, [], [])
+}
+
+test "a buffer from before the first frame is painted in full" {
+  age = each(1..=4)
+  var screen = Screen.new(narrow, default_max_rects)
+  for _ in 0..age { expect screen.painted_at(age) == [(0, [narrow])] }
+  expect screen.painted_at(age) == []
+}
+
+test "painting an old buffer doesn't reach a window" {
+  var screen = settled([], 1)
+  screen.damage_window(window_a, corner)
+  _ = screen.take_frame()
+  screen.damage_desktop(narrow)
+  screen.expect_frame(2, [(0, sides), (window_a, [corner_of_a])], sides)
+  screen.damage_desktop(narrow)
+  screen.expect_frame(2, [(0, sides)], sides)
+}
+
+test "a screen with no pixels paints nothing at any age" {
+  var screen = settled([])
+  screen.reset(ltrb(12, 0, 12, 10))
+  screen.expect_frame(each(0..=5), [], [])
 }

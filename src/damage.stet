@@ -203,9 +203,16 @@ inline fn Damage.extend_to(edit self, rect: Rect) {
   @extent = @extent.hull(rect)
 }
 
-// Returns what the windows have to redraw outside `spared`, and begins again with no damage.
-pub fn Damage.take_frame(edit self, windows: [Window], spared: [Rect]) -> Frame {
+// Returns a frame whose update is the damage outside `spared`, and begins again with no damage. The
+// frame paints that, and each of the `missed` sets too.
+pub fn Damage.take_frame(
+  edit self,
+  windows: [Window],
+  spared: [Rect],
+  missed: [List<Rect>],
+) -> Frame {
   proved require every rect in spared { not rect.is_empty() }
+  proved require every rects in missed { is_banded(rects) }
   claim any rest: Area {
     result.repaints(windows, rest.rects) and every pixel: Pixel {
       covers(rest.rects, pixel) == ((old self).has(pixel) and not covers(spared, pixel))
@@ -218,6 +225,8 @@ pub fn Damage.take_frame(edit self, windows: [Window], spared: [Rect]) -> Frame 
 
   @region.join()
   update = @region.rects()
+  if not missed.is_empty() { add_exactly(edit @region, edit @extent, missed) }
+
   frame = plan.plan_frame(windows, edit @region, @extent, update)
   @region.set_to(Rect.empty())
   (@extent, @is_merged, @line_height, @ragged_height) = (Rect.empty(), false, 1, 0)
@@ -231,6 +240,18 @@ simd fn subtract_all(edit region: Strips, rects: [Rect]) {
   }
 
   for rect in rects { region.subtract(rect) }
+}
+
+// Adds banded sets with nothing merged, however many rectangles that takes.
+simd fn add_exactly(edit region: Strips, edit extent: Rect, sets: [List<Rect>]) {
+  proved require region.is_within(extent), every rects in sets { is_banded(rects) }
+
+  for rects in sets {
+    for rect in rects { extent = extent.hull(rect) }
+    add_stretched(edit region, rects, 1, extent)
+  }
+
+  region.join()
 }
 
 // Stretches a rectangle to the top and bottom of the lines that it touches, within the extent.

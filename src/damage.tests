@@ -49,7 +49,7 @@ test "with a limit of one, damage is the box around the changes" {
 
 test "a coarse frame is followed by an exact one" {
   var damage = damage_from(List.filled_by(50, at => dot(at * 9, at * 7)), 4)
-  _ = damage.take_frame([], [])
+  _ = damage.take_frame([], [], [])
   dots = [dot(1, 1), dot(30, 30)]
   for rect in dots { damage.add([rect]) }
   expect damage.region.rects() == dots and damage.is_exact()

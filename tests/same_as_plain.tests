@@ -4,6 +4,7 @@ import random
 import ../repaint { Screen, default_max_rects }
 import ../src/grid { ltrb }
 import ../src/rect { Rect }
+import ../src/stack { Frame }
 import ./plain/screen as plain
 
 type Call =
@@ -18,6 +19,7 @@ type Call =
   | draw_desktop(Rect)
   | reset(Rect)
   | frame
+  | frame_at_age(Int)
 
 type Pair { fast: Screen, plain: plain.Screen }
 
@@ -42,6 +44,14 @@ fn Pair.make(edit self, call: Call) {
     :draw_desktop(rect) => both(() => @fast.damage_desktop(rect), () => @plain.damage_desktop(rect))
     :reset(bounds) => both(() => @fast.reset(bounds), () => @plain.reset(bounds))
     :frame => expect @fast.take_frame() == @plain.take_frame()
+    :frame_at_age(age) => {
+      var fast_frame: Frame? = none, plain_frame: Frame? = none
+      both(
+        () => { fast_frame = @fast.take_frame_at_age(age) },
+        () => { plain_frame = @plain.take_frame_at_age(age) },
+      )
+      expect fast_frame == plain_frame
+    }
   }
 }
 
@@ -145,6 +155,24 @@ test "crowded screens give the same frames, at any limit" (seed: u64) {
   }
 
   pair.make(:frame)
+}
+
+test "buffers of any age get the same frames" (seed: u64) {
+  var world = any_world(seed)
+  var pair = Pair.new(world.bounds(), [1, 5, 40, default_max_rects, 1000][world.rng.below(5)])
+  windows = [1, 4, 12, 30][world.rng.below(4)]
+  for id in 0..windows {
+    rect = world.any_rect([1, world.size / 4][world.rng.below(2)], world.size / 2)
+    pair.make(:open(u64(id), rect, world.rng.below(4) > 0))
+  }
+
+  for _ in 0..12 {
+    for _ in 0..world.rng.below(3) {
+      for call in world.any_calls(windows) { pair.make(call) }
+    }
+
+    pair.make(:frame_at_age(world.rng.below(7) - 1))
+  }
 }
 
 test "changes behind a fence of thin windows give the same frames" (seed: u64) {

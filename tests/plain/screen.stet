@@ -9,7 +9,7 @@ import ./damage { Damage, RectLimit }
 import ./plan
 import ./region { Region }
 
-pub type Problem = unknown_window | id_in_use | inside_out_rect | bad_max_rects
+pub type Problem = unknown_window | id_in_use | inside_out_rect | bad_max_rects | negative_age
 
 // A screen's windows, and what has changed on it since the last frame.
 pub type Screen {
@@ -18,6 +18,8 @@ pub type Screen {
   damage: Damage,
   // The opaque windows that a change has reached. The others are idle.
   reached: List<WindowId> = [],
+  // The update of every frame since the last reset, newest first.
+  updates: List<Region> = [],
 }
   // Nothing is ever painted off the screen.
   claim @damage.extent.is_within(@bounds) and @damage.region.is_within(@bounds)
@@ -33,7 +35,7 @@ pub type Screen {
   }
   // **No ghosts.** Until the next frame, a pixel that's damaged stays so, and any other pixel keeps
   // the same windows, in the same places and the same order.
-  claim every method except [take_frame] {
+  claim every method except [take_frame, take_frame_at_age, take_update] {
     every pixel: Pixel {
       if @bounds.has(pixel) and not @damage.has(pixel) {
         (old @bounds).has(pixel)
@@ -43,7 +45,7 @@ pub type Screen {
     }
   }
   // The same goes for a pixel that will be spared.
-  claim every method except [take_frame] {
+  claim every method except [take_frame, take_frame_at_age, take_update] {
     every pixel: Pixel {
       if @bounds.has(pixel) and @shows_idle(pixel) {
         (old @bounds).has(pixel)
@@ -121,6 +123,7 @@ pub fn Screen.reset(edit self, bounds: Rect) fails Problem {
   @bounds = bounds
   @damage = Damage.new(bounds, @damage.max_rects)
   @add_reach(Region.of(bounds))
+  @updates.clear()
 }
 
 // Opens a window on top of the others. It may be partly or wholly off the screen.
@@ -250,10 +253,30 @@ pub fn Screen.take_frame(edit self) -> Frame {
 
   claim @damage.region.rects.is_empty() and @windows == old @windows
 
-  var due = @damage.take_region()
-  plan.spare_idle(edit due, @windows, @reached)
+  update = @take_update()
+  plan.plan_frame(@windows, update, update)
+}
+
+// Does the same for a buffer that holds the frame from `age` frames ago.
+pub fn Screen.take_frame_at_age(edit self, age: Int) -> Frame fails Problem {
+  if age < 0 { fail :negative_age }
+
+  update = @take_update()
+  if age == 0 or age > 4 or age >= @updates.size {
+    return plan.plan_frame(@windows, Region.of(@bounds), update)
+  }
+
+  var due = Region.empty()
+  for recent in @updates[..age] { due = due.union(recent) }
+  plan.plan_frame(@windows, due, update)
+}
+
+fn Screen.take_update(edit self) -> Region {
+  var update = @damage.take_region()
+  plan.spare_idle(edit update, @windows, @reached)
   @reached.clear()
-  plan.plan_frame(@windows, due, due)
+  @updates.insert(0, update)
+  update
 }
 
 // An inside-out rectangle is probably a position and a size. Taking it as empty would hide that.
