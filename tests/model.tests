@@ -8,6 +8,8 @@ import ../src/stack { Frame, Window }
 
 type FewIds = u64 where 1 <= it <= 4  // With so few, most steps name a window that's open.
 
+type Age = Int where 0 <= it <= 5
+
 const desktop_id: u64 = 0
 
 type Step<Id> =
@@ -21,7 +23,7 @@ type Step<Id> =
   | draw(Id, Corners)
   | draw_desktop(Corners)
   | reset(Corners)
-  | frame
+  | frame(Age)
 
 // A window or the desktop, with each rectangle that was drawn in it, in its own coordinates.
 type Layer { window: Window, drawn: List<Rect> = [] }
@@ -81,7 +83,7 @@ fn Model.after(self, step: Step<u64>) -> Model? {
     :draw(id, corners) => next.layers[try @find(id)].drawn.push(corners.rect())
     :draw_desktop(corners) => next.desktop_drawn.push(corners.rect())
     :reset(corners) => next.bounds = corners.rect()
-    :frame => {}
+    :frame(_) => {}
   }
 
   next
@@ -116,7 +118,7 @@ fn report(edit screen: Screen, step: Step<u64>) -> Bool {
       :draw(id, corners) => screen.damage_window(id, corners.rect())
       :draw_desktop(corners) => screen.damage_desktop(corners.rect())
       :reset(corners) => screen.reset(corners.rect())
-      :frame => {}
+      :frame(_) => {}
     }
   } catch _ {
     return false
@@ -167,6 +169,34 @@ fn rect_count(is_chosen: [Bool]) -> Int {
   count
 }
 
+// A frame that was taken: its picture, its update, and the windows that its changes reached.
+type Shown { paints: List<List<Paint>>, update: List<Rect>, reached: Set<u64> }
+
+// Checks what the last of `frames` paints in a buffer of some age. They go back to the last reset.
+fn check_buffer(frame: Frame, age: Age, frames: [Shown]) {
+  now = frames[frames.size - 1]
+  is_known = 1 <= age <= 4 and age < frames.size
+  since = frames.last_items(age)
+  for at, pixel in pixels() {
+    painted = painted_ids(frame, pixel)
+    is_due = not is_known or since.any(shown => times_covered(shown.update, pixel) > 0)
+    expect painted == if is_due { now.paints[at].map(paint => paint.window.id) } else { [] }
+
+    // Whatever isn't painted is already right, in the buffer and outside the update.
+    if is_known and painted.is_empty() {
+      expect frames[frames.size - 1 - age].paints[at] == now.paints[at]
+    }
+
+    if frames.size > 1 and times_covered(frame.update, pixel) == 0 {
+      expect frames[frames.size - 2].paints[at] == now.paints[at]
+    }
+
+    if 1 <= age <= 4 and painted.first() is some(id) and id != desktop_id {
+      expect since.any(shown => shown.reached.has(id))
+    }
+  }
+}
+
 // This is a rectangle for every pixel, so damage is never merged.
 const no_limit = grid_size * grid_size
 
@@ -176,7 +206,7 @@ fn check_steps(steps: [Step<u64>], max_rects: Int) {
   var screen = Screen.new(model.bounds, max_rects)
   var paints = grid.map(pixel => model.paints(pixel))
   var has_changed = grid.map(pixel => model.bounds.has(pixel)), has_passed_limit = false
-  var reached = Set<u64>()
+  var reached = Set<u64>(), frames = List<Shown>()
   for step in steps {
     after = model.after(step)
     expect report(edit screen, step) == (after is not none)
@@ -200,29 +230,30 @@ fn check_steps(steps: [Step<u64>], max_rects: Int) {
     (model, paints) = (next, next_paints)
     if step is :reset(_) {
       (has_changed, has_passed_limit) = (grid.map(pixel => model.bounds.has(pixel)), false)
+      frames.clear()
     }
 
-    if step is not :frame { continue }
-
-    frame = screen.take_frame()
+    :frame(age) = step else continue
+    frame = screen.take_frame_at_age(age)
     extent = box_around(grid, has_changed)
     expect frame.windows.map(redraw => redraw.id) == model.layers.map(layer => layer.window.id)
-    painted = grid.map(pixel => painted_ids(frame, pixel))
+    is_updated = grid.map(pixel => times_covered(frame.update, pixel) > 0)
     var may_be_cut = false
     for at, pixel in grid {
       shown = paints[at].map(paint => paint.window.id)
       is_idle = shown.first() is some(id) and id != desktop_id and not reached.has(id)
       may_merge = has_passed_limit and extent.has(pixel)
-      is_merged_in = may_merge and not is_idle and not painted[at].is_empty()
-      expect painted[at] == if has_changed[at] or is_merged_in { shown } else { [] }
-      expect times_covered(frame.update, pixel) == Int(not painted[at].is_empty())
+      is_merged_in = may_merge and not is_idle and is_updated[at]
+      expect times_covered(frame.update, pixel) == Int(has_changed[at] or is_merged_in)
       if may_merge and is_idle { may_be_cut = true }
     }
 
-    expect frame.update.size == rect_count(painted.map(ids => not ids.is_empty()))
+    expect frame.update.size == rect_count(is_updated)
 
-    // Only leaving out an idle window can take what's painted past the limit.
-    expect may_be_cut or rect_count(painted.map(ids => not ids.is_empty())) <= max_rects
+    // Only leaving out an idle window can take the update past the limit.
+    expect may_be_cut or frame.update.size <= max_rects
+    frames.push(Shown { paints, update: frame.update, reached })
+    check_buffer(frame, age, frames)
     reached.clear()
     has_changed.fill(false)
     has_passed_limit = false
@@ -241,7 +272,7 @@ fn widened(step: Step<FewIds>) -> Step<u64> {
     :draw(id, corners) => :draw(id, corners)
     :draw_desktop(corners) => :draw_desktop(corners)
     :reset(corners) => :reset(corners)
-    :frame => :frame
+    :frame(age) => :frame(age)
   }
 }
 
@@ -249,9 +280,9 @@ fn widened(step: Step<FewIds>) -> Step<u64> {
 fn session(windows: [(Corners, Bool); 3], steps: [Step<FewIds>]) -> List<Step<u64>> {
   var all = List<Step<u64>>()
   for at, (corners, is_opaque) in windows { all.push(:open(u64(at + 1), corners, is_opaque)) }
-  all.push(:frame)
+  for _ in 0..2 { all.push(:frame(1)) }
   for step in steps { all.push(widened(step)) }
-  all.push(:frame)
+  for age in 1..=2 { all.push(:frame(age)) }
   all
 }
 
@@ -295,7 +326,7 @@ fn any_step(edit rng: random.Rng, windows: Int, window_size: Int) -> Step<u64> {
     8 => :draw(id, Corners { x1: 0, y1: 0, x2: edge(rng.below(4)), y2: edge(rng.below(4)) })
     9 => :draw_desktop(any_corners(edit rng, 12))
     10 | 11 => :draw_desktop(any_corners(edit rng, 1))
-    else => :frame
+    else => :frame(Age(rng.below(6)))
   }
 }
 
@@ -309,8 +340,8 @@ test "a crowded screen's damage is exact until it passes the limit, whatever tha
     steps.push(:open(u64(id), any_corners(edit rng, window_size), rng.below(4) > 0))
   }
 
-  steps.push(:frame)
+  steps.push(:frame(1))
   for _ in 0..60 { steps.push(any_step(edit rng, windows, window_size)) }
-  steps.push(:frame)
+  steps.push(:frame(1))
   check_steps(steps, 1 + rng.below([4, 12, 40][rng.below(3)]))
 }
