@@ -431,6 +431,18 @@ export simd fn Screen.damage_desktop(edit self, rect: Rect) fails Problem {
   @queue(rect, 0)
 }
 
+// Returns whether the next frame's update would have any pixels. Old buffers play no part in that.
+// It's quick enough to ask after every change, and asking makes no difference to any frame.
+export fn Screen.needs_frame(edit self) -> Bool {
+  claim terminates
+  claim @has_no_ghosts_since(old self) and @has_settings_of(old self)
+
+  // A pending change may be hidden by several windows together. Adding it finds that out just once,
+  // and the damage comes out the same whenever that's done.
+  if @damage.region.is_empty() and @pending_count > 0 { @catch_up() }
+  not @damage.region.is_empty()
+}
+
 // Does what `take_frame_at_age` does for a buffer that holds the last frame, whose age is 1.
 export fn Screen.take_frame(edit self) -> Frame {
   claim terminates

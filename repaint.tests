@@ -401,8 +401,45 @@ test "painting an old buffer doesn't reach a window" {
   screen.expect_frame(2, [(0, sides)], sides)
 }
 
-test "a screen with no pixels paints nothing at any age" {
+test "a screen with no pixels needs no frame, and paints nothing at any age" {
   var screen = settled([])
   screen.reset(ltrb(12, 0, 12, 10))
+  expect not screen.needs_frame()
   screen.expect_frame(each(0..=5), [], [])
+}
+
+// ---- Whether a frame is needed ----
+
+test "a frame is needed from when a change shows until one is taken" {
+  var screen = settled([])
+  screen.damage_desktop(ltrb(12, 2, 14, 4))
+  expect not screen.needs_frame()
+  screen.damage_desktop(corner)
+  for _ in 0..3 { expect screen.needs_frame() }
+  expect screen.take_frame_at_age(-1) fails :negative_age
+  expect screen.needs_frame()
+  expect screen.painted_at(1) == [(0, [corner])]
+  expect not screen.needs_frame()
+
+  // The refused frame didn't count, and an old buffer made none needed.
+  expect screen.painted_at(2) == [(0, [corner])]
+}
+
+test "no frame is needed for a change that's off the screen, or that two windows hide together" {
+  var screen = settled([(sides[0], true)])
+  screen.damage_desktop(each(ltrb(5, 0, 15, 10), ltrb(25, 10, 40, 20), ltrb(25, 0, 25, 10)))
+  expect not screen.needs_frame()
+}
+
+test "asking after every change doesn't alter how they're merged" {
+  var asked = settled([], each(1..=8))
+  var other = copy asked
+  for at in 0..50 {
+    (x, y) = (i32(at * 7 % 30), i32(at * 3 % 10))
+    asked.damage_desktop(ltrb(x, y, x + 1, y + 1))
+    other.damage_desktop(ltrb(x, y, x + 1, y + 1))
+    expect asked.needs_frame()
+  }
+
+  expect asked.take_frame() == other.take_frame()
 }

@@ -233,8 +233,14 @@ fn check_steps(steps: [Step<u64>], max_rects: Int) {
       frames.clear()
     }
 
+    // A copy is asked, so that the screen itself still has changes pending.
+    var asked = copy screen
+    is_needed = asked.needs_frame()
+    expect is_needed == has_changed.has(true)
+
     :frame(age) = step else continue
     frame = screen.take_frame_at_age(age)
+    expect is_needed == not frame.update.is_empty() and asked.take_frame_at_age(age) == frame
     extent = box_around(grid, has_changed)
     expect frame.windows.map(redraw => redraw.id) == model.layers.map(layer => layer.window.id)
     is_updated = grid.map(pixel => times_covered(frame.update, pixel) > 0)

@@ -20,6 +20,7 @@ type Call =
   | reset(Rect)
   | frame
   | frame_at_age(Int)
+  | ask
 
 type Pair { fast: Screen, plain: plain.Screen }
 
@@ -52,6 +53,7 @@ fn Pair.make(edit self, call: Call) {
       )
       expect fast_frame == plain_frame
     }
+    :ask => expect @fast.needs_frame() == @plain.needs_frame()
   }
 }
 
@@ -157,7 +159,7 @@ test "crowded screens give the same frames, at any limit" (seed: u64) {
   pair.make(:frame)
 }
 
-test "buffers of any age get the same frames" (seed: u64) {
+test "buffers of any age get the same frames, whenever it's asked if one is needed" (seed: u64) {
   var world = any_world(seed)
   var pair = Pair.new(world.bounds(), [1, 5, 40, default_max_rects, 1000][world.rng.below(5)])
   windows = [1, 4, 12, 30][world.rng.below(4)]
@@ -168,7 +170,10 @@ test "buffers of any age get the same frames" (seed: u64) {
 
   for _ in 0..12 {
     for _ in 0..world.rng.below(3) {
-      for call in world.any_calls(windows) { pair.make(call) }
+      for at, call in world.any_calls(windows) {
+        pair.make(call)
+        if at < 3 or world.rng.below(20) == 0 { pair.make(:ask) }
+      }
     }
 
     pair.make(:frame_at_age(world.rng.below(7) - 1))

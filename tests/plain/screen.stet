@@ -243,6 +243,13 @@ pub fn Screen.damage_desktop(edit self, rect: Rect) fails Problem {
   _ = @add_damage(rect, 0)
 }
 
+// Returns whether the next update would have any pixels.
+pub fn Screen.needs_frame(self) -> Bool {
+  var update = copy @damage.region
+  plan.spare_idle(edit update, @windows, @reached)
+  not update.rects.is_empty()
+}
+
 // Returns what has to be painted to bring the last frame up to date, and forgets that damage.
 pub fn Screen.take_frame(edit self) -> Frame {
   claim any rest: List<Rect> {
