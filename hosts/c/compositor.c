@@ -22,10 +22,16 @@ static const Window *window_of(uint64_t id) { return (const Window *)(uintptr_t)
 
 static size_t area_of(Rect rect) { return (size_t)width_of(rect) * (size_t)height_of(rect); }
 
+static const Color SPOILED = 0xff00ff;
+
+static void fill(Color *pixels, Rect rect, Color color) {
+  for (size_t at = 0; at < area_of(rect); at++) pixels[at] = color;
+}
+
 static Color *new_pixels(Rect rect, Color color) {
   Color *pixels = malloc((area_of(rect) + 1) * sizeof *pixels);  // malloc(0) may return NULL.
   require(pixels != NULL, "there's memory for the pixels");
-  for (size_t at = 0; at < area_of(rect); at++) pixels[at] = color;
+  fill(pixels, rect, color);
   return pixels;
 }
 
@@ -62,22 +68,54 @@ static void paint(const Compositor *c, Color *screen, const Window *window, Rect
 
 static void paint_rects(Compositor *c, const Window *window, repaint_RectList rects, Cost *cost) {
   for (size_t at = 0; at < rects.size; at++) {
-    paint(c, c->screen, window, rects.data[at]);
+    paint(c, c->buffers[c->front].pixels, window, rects.data[at]);
     cost->rects++;
     cost->pixels += (long)area_of(rects.data[at]);
   }
 }
 
-Cost paint_frame(Compositor *c) {
+static void show(Compositor *c, repaint_RectList update) {
+  const Color *pixels = c->buffers[c->front].pixels;
+  for (size_t at = 0; at < update.size; at++) {
+    Rect rect = update.data[at];
+    for (int y = rect.top; y < rect.bottom; y++) {
+      int start = y * width_of(c->desktop.rect) + rect.left;
+      memcpy(c->screen + start, pixels + start, (size_t)width_of(rect) * sizeof *pixels);
+    }
+  }
+}
+
+Cost paint_frame_into(Compositor *c, int buffer) {
+  long held = c->buffers[buffer].frame;
+  c->buffers[buffer].frame = ++c->frame_count;
+  c->front = buffer;
+  repaint_FrameOrProblem taken =
+      repaint_Screen_take_frame_at_age(&c->tracker, held == 0 ? 0 : c->frame_count - held);
+  require(taken.kind == repaint_FrameOrProblem_ok, "the library accepts the age");
+
   Cost cost = {0};
-  repaint_Frame frame = repaint_Screen_take_frame(&c->tracker);
+  repaint_Frame frame = taken.ok;
   paint_rects(c, &c->desktop, frame.desktop, &cost);
   for (size_t level = 0; level < frame.windows.size; level++) {
     const repaint_Redraw *redraw = &frame.windows.data[level];
     paint_rects(c, window_of(redraw->id), redraw->rects, &cost);
   }
+  show(c, frame.update);
   repaint_drop_Frame(&frame);
   return cost;
+}
+
+Cost paint_frame(Compositor *c) { return paint_frame_into(c, (c->front + 1) % c->buffer_count); }
+
+void lose_buffer(Compositor *c, int buffer) {
+  fill(c->buffers[buffer].pixels, c->desktop.rect, SPOILED);
+  c->buffers[buffer].frame = 0;
+}
+
+void reset_screen(Compositor *c) {
+  require_ok(repaint_Screen_reset(&c->tracker, &c->desktop.rect));
+  fill(c->screen, c->desktop.rect, SPOILED);
+  for (int at = 0; at < c->buffer_count; at++) fill(c->buffers[at].pixels, c->desktop.rect, SPOILED);
 }
 
 bool matches_complete_repaint(const Compositor *c) {
@@ -90,22 +128,27 @@ bool matches_complete_repaint(const Compositor *c) {
     if (width_of(on_screen) > 0) paint(c, expected, window, on_screen);
   }
 
-  bool is_same = memcmp(expected, c->screen, area_of(bounds) * sizeof *expected) == 0;
+  size_t size = area_of(bounds) * sizeof *expected;
+  bool is_same = memcmp(expected, c->screen, size) == 0 &&
+                 memcmp(expected, c->buffers[c->front].pixels, size) == 0;
   free(expected);
   return is_same;
 }
 
 // ---- Windows ----
 
-void compositor_start(Compositor *c, int width, int height, int max_rects) {
+void compositor_start(Compositor *c, int width, int height, int max_rects, int buffer_count) {
+  require(1 <= buffer_count && buffer_count <= MAX_BUFFERS, "there are one to three buffers");
   Rect bounds = rect_at(0, 0, width, height);
   repaint_ScreenOrProblem made = repaint_Screen_new(&bounds, max_rects);
   require(made.kind == repaint_ScreenOrProblem_ok, "the library accepts the screen");
   *c = (Compositor){
     .desktop = {.rect = bounds, .is_opaque = true, .pixels = new_pixels(bounds, 0x3a6ea5)},
-    .screen = new_pixels(bounds, 0xff00ff),
+    .buffer_count = buffer_count,
+    .screen = new_pixels(bounds, SPOILED),
     .tracker = made.ok,
   };
+  for (int at = 0; at < buffer_count; at++) c->buffers[at].pixels = new_pixels(bounds, SPOILED);
 }
 
 void compositor_stop(Compositor *c) {
@@ -113,6 +156,7 @@ void compositor_stop(Compositor *c) {
   repaint_drop_Screen(&c->tracker);
   free(c->desktop.pixels);
   free(c->screen);
+  for (int at = 0; at < c->buffer_count; at++) free(c->buffers[at].pixels);
 }
 
 static int level_of(const Compositor *c, const Window *window) {

@@ -1,11 +1,12 @@
 // A small compositor for a simulated screen. It owns the pixels, reports each change to the
-// library, and paints only what the library asks for.
+// library, and paints only what the library asks for. Its display flips between up to three buffers,
+// and only reads a frame's update from each.
 #ifndef COMPOSITOR_H
 #define COMPOSITOR_H
 
 #include "repaint.h"
 
-enum { MAX_WINDOWS = 64 };
+enum { MAX_WINDOWS = 64, MAX_BUFFERS = 3 };
 
 typedef repaint_Rect Rect;
 typedef uint32_t Color;  // 0xAARRGGBB. An opaque window ignores its alpha.
@@ -17,10 +18,19 @@ typedef struct {
 } Window;
 
 typedef struct {
+  Color *pixels;
+  long frame;  // The number of the frame that it holds, counting from 1, or 0 if it holds none.
+} Buffer;
+
+typedef struct {
   Window desktop;
   Window *windows[MAX_WINDOWS];  // From the bottom up.
   int window_count;
-  Color *screen;
+  Buffer buffers[MAX_BUFFERS];
+  int buffer_count;
+  int front;  // The buffer that was painted last.
+  long frame_count;
+  Color *screen;  // What the display shows.
   repaint_Screen tracker;
 } Compositor;
 
@@ -40,7 +50,7 @@ static inline int height_of(Rect rect) { return rect.bottom - rect.top; }
 // Ends the program with a message, unless the condition holds.
 void require(bool condition, const char *what);
 
-void compositor_start(Compositor *c, int width, int height, int max_rects);
+void compositor_start(Compositor *c, int width, int height, int max_rects, int buffer_count);
 void compositor_stop(Compositor *c);
 
 Window *open_window(Compositor *c, Rect rect, Color color, bool is_opaque);
@@ -55,10 +65,20 @@ void put_below(Compositor *c, Window *window, Window *sibling);
 // Fills a part of a window or of the desktop, in its own coordinates.
 void draw(Compositor *c, Window *window, Rect part, Color color);
 
-// Brings the screen up to date, by painting just what the library asks for.
+// Brings a buffer up to date, by painting just what the library asks for, and shows it.
+Cost paint_frame_into(Compositor *c, int buffer);
+
+// Does that with the buffer whose turn it is.
 Cost paint_frame(Compositor *c);
 
-// Paints everything afresh without the library, and returns whether the screen is the same.
+// Spoils a buffer's pixels. Its age is 0 until it's painted again.
+void lose_buffer(Compositor *c, int buffer);
+
+// Spoils the pixels of the display and of every buffer, and reports a reset. The ages count on.
+void reset_screen(Compositor *c);
+
+// Paints everything afresh without the library, and returns whether the screen and the buffer that
+// was painted last are both the same as that.
 bool matches_complete_repaint(const Compositor *c);
 
 #endif

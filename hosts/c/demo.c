@@ -56,7 +56,7 @@ static void save_screen(const Compositor *c, const char *path) {
 
 int main(int argc, char **argv) {
   Compositor c;
-  compositor_start(&c, WIDTH, HEIGHT, repaint_default_max_rects);
+  compositor_start(&c, WIDTH, HEIGHT, repaint_default_max_rects, 1);
   printf("%-44s %10s %8s\n", "Frame", "Rectangles", "Pixels");
 
   App editor = open_app(&c, 40, 40, 320, 240);

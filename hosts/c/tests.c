@@ -16,7 +16,7 @@ static long checked_frame(Compositor *c) {
 
 static void test_what_a_cursor_costs(void) {
   Compositor c;
-  compositor_start(&c, WIDTH, HEIGHT, repaint_default_max_rects);
+  compositor_start(&c, WIDTH, HEIGHT, repaint_default_max_rects, 1);
   Window *editor = open_window(&c, rect_at(4, 4, 60, 40), WHITE, true);
   require(checked_frame(&c) == WIDTH * HEIGHT, "the first frame paints each pixel once");
   require(checked_frame(&c) == 0, "an idle frame paints nothing");
@@ -42,7 +42,7 @@ static void test_what_a_cursor_costs(void) {
 
 static void test_snow_leaves_an_idle_window_alone(void) {
   Compositor c;
-  compositor_start(&c, WIDTH, HEIGHT, 1);
+  compositor_start(&c, WIDTH, HEIGHT, 1, 1);
   open_window(&c, rect_at(20, 10, 40, 30), WHITE, true);
   checked_frame(&c);
 
@@ -54,11 +54,42 @@ static void test_snow_leaves_an_idle_window_alone(void) {
 
 static void test_the_comparison_sees_a_ghost(void) {
   Compositor c;
-  compositor_start(&c, WIDTH, HEIGHT, repaint_default_max_rects);
+  compositor_start(&c, WIDTH, HEIGHT, repaint_default_max_rects, 1);
   Window *window = open_window(&c, rect_at(4, 4, 20, 20), SHADE, false);
   checked_frame(&c);
   move_window(&c, window, 5, 4);
   require(!matches_complete_repaint(&c), "a screen that's out of date doesn't match");
+  compositor_stop(&c);
+}
+
+static void test_a_drag_leaves_no_trail(int buffer_count) {
+  Compositor c;
+  compositor_start(&c, 1500, 700, repaint_default_max_rects, buffer_count);
+  Window *window = open_window(&c, rect_at(20, 50, 800, 600), WHITE, true);
+  for (int at = 0; at < buffer_count; at++) {
+    require(checked_frame(&c) == 1500 * 700, "a new buffer is painted in full");
+  }
+
+  for (int step = 1; step <= 60; step++) {
+    move_window(&c, window, 20 + 10 * step, 50);
+    int missed = step < buffer_count ? step : buffer_count;
+    require(checked_frame(&c) == (800 + 10 * missed) * 600, "a buffer gets just the steps that it missed");
+  }
+
+  require(!repaint_Screen_needs_frame(&c.tracker), "old buffers need no frame");
+  compositor_stop(&c);
+}
+
+static void test_the_comparison_sees_a_wrong_age(void) {
+  Compositor c;
+  compositor_start(&c, WIDTH, HEIGHT, repaint_default_max_rects, 2);
+  checked_frame(&c);
+  checked_frame(&c);
+  draw(&c, &c.desktop, rect_at(4, 4, 2, 8), WHITE);
+  checked_frame(&c);
+  c.buffers[1 - c.front].frame = c.frame_count;
+  paint_frame(&c);
+  require(!matches_complete_repaint(&c), "a buffer that's older than it says doesn't match");
   compositor_stop(&c);
 }
 
@@ -77,6 +108,9 @@ static void test_bad_calls_are_refused(void) {
           "an unknown window is refused");
   require(is_refused(repaint_Screen_damage_desktop(&screen, &inside_out), repaint_Problem_inside_out_rect),
           "an inside-out rectangle is refused");
+  repaint_FrameOrProblem taken = repaint_Screen_take_frame_at_age(&screen, -1);
+  require(taken.kind == repaint_FrameOrProblem_failed && taken.failed == repaint_Problem_negative_age,
+          "a negative age is refused");
   repaint_drop_Screen(&screen);
 }
 
@@ -129,17 +163,29 @@ static void random_change(Compositor *c) {
   }
 }
 
-static void test_random_session(int seed) {
+// An unruly display hands its buffers back in any order, and now and then loses one or all of them.
+static void test_random_session(int seed, int buffer_count, bool is_unruly) {
   static const int limits[] = {1, 4, 16, repaint_default_max_rects, WIDTH * HEIGHT};
   random_state = (uint64_t)seed;
   Compositor c;
-  compositor_start(&c, WIDTH, HEIGHT, limits[seed % 5]);
+  compositor_start(&c, WIDTH, HEIGHT, limits[seed % 5], buffer_count);
   for (int frame = 0; frame < 200; frame++) {
     for (int changes = below(5); changes > 0; changes--) random_change(&c);
-    paint_frame(&c);
+    if (is_unruly) {
+      if (below(40) == 0) reset_screen(&c);
 
-    char what[80];
-    snprintf(what, sizeof what, "frame %d of seed %d matches a complete repaint", frame, seed);
+      // If no frame is needed, the display has to be right without one.
+      if (repaint_Screen_needs_frame(&c.tracker) || below(2)) {
+        if (below(10) == 0) lose_buffer(&c, below(buffer_count));
+        paint_frame_into(&c, below(buffer_count));
+      }
+    } else {
+      paint_frame(&c);
+    }
+
+    char what[120];
+    snprintf(what, sizeof what, "frame %d of seed %d, with %d %s buffers, matches a complete repaint",
+             frame, seed, buffer_count, is_unruly ? "unruly" : "orderly");
     require(matches_complete_repaint(&c), what);
   }
   compositor_stop(&c);
@@ -150,6 +196,13 @@ int main(void) {
   test_snow_leaves_an_idle_window_alone();
   test_the_comparison_sees_a_ghost();
   test_bad_calls_are_refused();
-  for (int seed = 0; seed < 100; seed++) test_random_session(seed);
+  test_the_comparison_sees_a_wrong_age();
+  for (int buffers = 1; buffers <= MAX_BUFFERS; buffers++) {
+    test_a_drag_leaves_no_trail(buffers);
+    for (int seed = 0; seed < 100; seed++) {
+      test_random_session(seed, buffers, false);
+      test_random_session(seed, buffers, true);
+    }
+  }
   puts("Every frame matched a complete repaint.");
 }
