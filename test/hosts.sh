@@ -19,6 +19,7 @@ dist/demo
 compile bench hosts/c/bench.c
 dist/bench
 
-# The digest is of the frames that the plain version in tests/plain/ gives.
+# The digests are of the frames that the plain version in tests/plain/ gives.
 compile busy hosts/c/busy.c
 test "$(dist/busy 2000)" = 47841077877c6553
+test "$(dist/busy 2000 128 3)" = eb3631c59c37e52d

@@ -39,6 +39,18 @@ static void drag(repaint_Screen *screen, int windows) {
   require_ok(repaint_Screen_place(screen, windows - 1, &rect));
 }
 
+// The change is hidden by two windows together, so each time it has to be looked into.
+static void ask_of_hidden(repaint_Screen *screen, int windows) {
+  repaint_Rect left = rect_at(0, 0, WIDTH / 2, HEIGHT), right = rect_at(WIDTH / 2, 0, WIDTH / 2, HEIGHT);
+  require_ok(repaint_Screen_place(screen, windows - 1, &left));
+  require_ok(repaint_Screen_place(screen, windows - 2, &right));
+  repaint_Rect seam = rect_at(WIDTH / 2 - 8, 40, 16, 16);
+  for (int count = 0; count < 1000; count++) {
+    require_ok(repaint_Screen_damage_desktop(screen, &seam));
+    repaint_Screen_needs_frame(screen);
+  }
+}
+
 static void raise_one(repaint_Screen *screen, int windows) {
   require_ok(repaint_Screen_raise(screen, below(windows)));
 }
@@ -98,15 +110,15 @@ static double area_of(repaint_RectList rects) {
 }
 
 // Takes a frame, and returns how many pixels it paints.
-static double take_frame(repaint_Screen *screen) {
-  repaint_Frame frame = repaint_Screen_take_frame(screen);
+static double take_frame(repaint_Screen *screen, int age) {
+  repaint_Frame frame = repaint_Screen_take_frame_at_age(screen, age).ok;
   double area = area_of(frame.desktop);
   for (size_t at = 0; at < frame.windows.size; at++) area += area_of(frame.windows.data[at].rects);
   repaint_drop_Frame(&frame);
   return area;
 }
 
-static void measure(const char *name, void (*load)(repaint_Screen *, int), int windows, int size) {
+static void measure_at(int age, void (*load)(repaint_Screen *, int), int windows, int size) {
   random_state = 1;
   repaint_Rect bounds = rect_at(0, 0, WIDTH, HEIGHT);
   repaint_Screen screen = repaint_Screen_new(&bounds, repaint_default_max_rects).ok;
@@ -114,32 +126,41 @@ static void measure(const char *name, void (*load)(repaint_Screen *, int), int w
     repaint_Rect rect = random_rect(size, size * 3 / 4);
     require_ok(repaint_Screen_open(&screen, id, &rect, (windows - id) % 4 != 0));
   }
-  take_frame(&screen);
+  for (int frame = 0; frame < age; frame++) take_frame(&screen, age);
 
   double start = seconds_now(), elapsed, area = 0;
   int frames = 0;
   do {
     load(&screen, windows);
-    area += take_frame(&screen);
+    area += take_frame(&screen, age);
     frames++;
   } while ((elapsed = seconds_now() - start) < 0.1);
 
-  printf("%-24s %7d %10.1f us %9.4f%%\n", name, windows, elapsed / frames * 1e6,
-         area / frames / (WIDTH * HEIGHT) * 100);
+  printf(" %10.1f us %9.4f%%", elapsed / frames * 1e6, area / frames / (WIDTH * HEIGHT) * 100);
   repaint_drop_Screen(&screen);
 }
 
+static void measure(const char *name, void (*load)(repaint_Screen *, int), int windows, int size) {
+  printf("%-24s %7d", name, windows);
+  measure_at(1, load, windows, size);
+  measure_at(3, load, windows, size);
+  printf("\n");
+}
+
 int main(void) {
-  printf("%-24s %7s %13s %10s\n", "Each frame", "Windows", "Time", "Painted");
+  printf("%-24s %7s %13s %10s %13s %10s\n", "Each frame", "Windows", "At age 1", "Painted", "At age 3",
+         "Painted");
   for (int windows = 20; windows <= 1000; windows *= 50) {
     measure("a cursor blinks", blink, windows, 800);
     measure("a window is dragged", drag, windows, 800);
     measure("a window is raised", raise_one, windows, 800);
     measure("every window changes", play_videos, windows, 800);
     measure("1,000 glyphs change", type_glyphs, windows, 800);
+    measure("1,000 hidden, and asked", ask_of_hidden, windows, 800);
   }
   measure("all of it, with icons", reset, 500, 48);
   measure("100 overlays on icons", redraw_overlay, 500, 48);
+  measure("10,000 flakes on icons", heavy_snow, 1000, 48);
   measure("200 snowflakes", light_snow, 0, 800);
   measure("10,000 snowflakes", heavy_snow, 0, 800);
   measure("10,000 snowflakes", heavy_snow, 20, 800);

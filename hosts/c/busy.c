@@ -1,7 +1,7 @@
-// Times the library on a busy 4K desktop, with no pixels. Usage: busy [ROUNDS [MAX_RECTS]]
+// Times the library on a busy 4K desktop, with no pixels. Usage: busy [ROUNDS [MAX_RECTS [AGE]]]
 //
 // The times go to standard error. Standard output has a digest of every frame, which is the same
-// for two builds only if they give the same rectangles.
+// for two builds only if they give the same rectangles. If an age is given, it covers the updates too.
 #include <inttypes.h>
 #include <stdio.h>
 #include <stdlib.h>
@@ -23,6 +23,8 @@ typedef struct {
 } Change;
 
 static repaint_Screen screen;
+static bool has_age;
+static int age;
 static App apps[APPS];
 static App *top_app = &apps[APPS - 1];
 
@@ -87,9 +89,11 @@ static void mix_rects(repaint_RectList rects) {
 
 static void take_frame(Timing *timing) {
   timing->calls += lap();
-  repaint_Frame frame = repaint_Screen_take_frame(&screen);
+  repaint_Frame frame =
+      has_age ? repaint_Screen_take_frame_at_age(&screen, age).ok : repaint_Screen_take_frame(&screen);
   timing->frames += lap();
 
+  if (has_age) mix_rects(frame.update);
   mix_rects(frame.desktop);
   for (size_t at = 0; at < frame.windows.size; at++) {
     mix((int64_t)(frame.windows.data[at].id - (uintptr_t)apps));
@@ -194,7 +198,9 @@ int main(int argc, char **argv) {
   repaint_Rect bounds = rect_at(0, 0, WIDTH, HEIGHT);
   repaint_ScreenOrProblem made =
       repaint_Screen_new(&bounds, argc > 2 ? atoi(argv[2]) : repaint_default_max_rects);
-  if (rounds < 1 || made.kind != repaint_ScreenOrProblem_ok) return 2;
+  has_age = argc > 3;
+  if (has_age) age = atoi(argv[3]);
+  if (rounds < 1 || age < 0 || made.kind != repaint_ScreenOrProblem_ok) return 2;
   screen = made.ok;
 
   Timing untimed = {0}, timings[] = {
