@@ -145,6 +145,7 @@ inline fn add_stretched(
       }
 
       region.add_band(changed[at..end], rect.top, rect.bottom)
+      region.join()
       at = end
     } else {
       region.add(rect)
@@ -248,7 +249,7 @@ simd fn add_exactly(edit region: Strips, edit extent: Rect, sets: [List<Rect>]) 
 
   for rects in sets {
     for rect in rects { extent = extent.hull(rect) }
-    add_stretched(edit region, rects, 1, extent)
+    region.add_bands(rects)
   }
 
   region.join()

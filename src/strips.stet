@@ -305,8 +305,33 @@ pub simd fn Strips.add_band(edit self, band: [Rect], top: i32, bottom: i32) {
     at = @replace_row(at, rect, union) + 1
     if @tops[at] >= bottom { break }
   }
+}
 
-  @join()
+// Adds a banded set, one band at a time.
+pub fn Strips.add_bands(edit self, rects: [Rect]) {
+  proved require is_banded(rects)
+  claim every pixel: Pixel {
+    @has(pixel) == ((old self).has(pixel) or covers(rects, pixel))
+  }
+
+  var at = 0
+  while at < rects.size {
+    invariant 0 <= at <= rects.size
+    invariant every pixel: Pixel {
+      @has(pixel) == ((old self).has(pixel) or covers(rects[..at], pixel))
+    }
+
+    decreases rects.size - at
+
+    first = rects[at]
+    end = rects.partition_point(other => other.top <= first.top)
+    prove at < end and every i in at..end {
+      rects[i].top == first.top and rects[i].bottom == first.bottom
+    }
+
+    @add_band(rects[at..end], first.top, first.bottom)
+    at = end
+  }
 }
 
 // Gives a new row to the part of a strip that's level with `rect`, and returns where that part is.

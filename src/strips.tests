@@ -72,6 +72,17 @@ test "a set has the same rectangles however it was made" (all: List<Corners>) {
   expect union_of(rects.reversed()).rects() == union_of(rects).rects()
 }
 
+test "adding a banded set is the same as adding each of its rectangles" (
+  first: List<Corners>,
+  second: List<Corners>,
+) {
+  (rects, others) = (first.map(corners => corners.rect()), second.map(corners => corners.rect()))
+  var strips = union_of(rects)
+  strips.add_bands(union_of(others).rects())
+  strips.join()
+  expect strips.rects() == union_of(rects + others).rects()
+}
+
 // These have more strips, and more edges in a row, than a vector holds.
 test "large sets have the plain version's rectangles" (seed: u64) {
   var rng = random.new(seed)
