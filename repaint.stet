@@ -9,12 +9,13 @@ import ./src/covers as opaque_windows { Covers }
 import ./src/damage { Damage, RectLimit }
 import ./src/history { History }
 import ./src/levels { LevelCache }
+import ./src/past { Taken }
 import ./src/reach { Reach }
 import ./src/rect { Area, Pixel, Rect, covers, is_banded }
 import ./src/reports { Report }
 import ./src/stack {
   Frame, Window, WindowId, crossings, has_unique_ids, is_backdrop, is_hidden, is_restacked,
-  is_showing, layers_at, shows_opaque,
+  is_showing, layers_at, never_overlap, shows_opaque,
 }
 
 // Why a call was refused. Such a call changes nothing.
@@ -82,6 +83,11 @@ pub type Screen {
   claim every pixel: Pixel {
     not (reports.has_changed(@reported, pixel) and reach.shows_idle(pixel, @windows, @reach.flags))
   }
+  // A pixel that hasn't changed is as it was in the last frame, and so on back to the last reset.
+  claim past.follows(@windows, @reported, @history.frames, @bounds)
+  claim past.are_in_step(@history.frames, @bounds)
+  // There's no damage without a change.
+  claim @damage.region.is_empty() or any pixel: Pixel { reports.has_changed(@reported, pixel) }
   claim has_unique_ids(@windows)
 
 // The C header calls any `claim every method` "not proved", even if it is. So each call that
@@ -107,6 +113,10 @@ spec fn Screen.has_settings_of(self, before: Screen) -> Bool {
 // Whether a change has shown at the pixel since the last frame.
 spec fn Screen.has_changed(self, pixel: Pixel) -> Bool { reports.has_changed(@reported, pixel) }
 
+spec fn Screen.has_any_change(self) -> Bool {
+  any pixel: Pixel { @has_changed(pixel) }
+}
+
 spec fn Screen.next_damage(self) -> Damage? {
   changes.damage_after(@damage, @pending[..@pending_count], @bounds, @covers)
 }
@@ -114,6 +124,25 @@ spec fn Screen.next_damage(self) -> Damage? {
 // The rectangles that the next frame would repaint.
 spec fn Screen.all_damage(self) -> [Rect] {
   if @next_damage() is some(all) { all.region.listed() } else { [] }
+}
+
+// Whether the damage is on the screen, keeps to the limit, and stays in any box around the changes.
+// It has each pixel that changed, and no other unless the changes passed the limit.
+spec fn Screen.has_fair_damage(self) -> Bool {
+  damaged = @all_damage()
+  damaged.size <= @damage.max_rects
+    and (every pixel: Pixel {
+      if covers(damaged, pixel) {
+        @bounds.has(pixel) and (@has_changed(pixel) or not @is_within_limit())
+      } else {
+        not @has_changed(pixel)
+      }
+    })
+    and every box: Rect {
+      if reports.are_within(@reported, box) {
+        every pixel: Pixel { box.has(pixel) or not covers(damaged, pixel) }
+      }
+    }
 }
 
 spec fn Screen.is_open(self, id: WindowId) -> Bool {
@@ -212,6 +241,18 @@ spec fn Screen.shows(self, pixel: Pixel, rects: [Rect], level: Int) -> Bool {
     and not is_hidden(pixel, @windows[level..])
 }
 
+// Whether the newest frame is the one that was taken of `before`, and the others are a frame older.
+spec fn Screen.remembers(self, before: Screen, update: [Rect]) -> Bool {
+  taken = Taken {
+    windows: before.windows,
+    reported: before.reported,
+    flags: before.reach.flags,
+    update,
+  }
+
+  identical(@history.frames, [taken] + before.history.frames)
+}
+
 // Returns a screen with no windows. Its first frame paints all of it.
 //
 // A frame's damage is exact while it fits in `max_rects` rectangles. Beyond that, nearby ones are
@@ -224,7 +265,9 @@ export fn Screen.new(bounds: Rect, max_rects: Int) -> Screen fails Problem {
     result.bounds == bounds and result.is_all_damaged() and result.windows.is_empty()
   }
 
-  claim if succeeds { result.damage.max_rects == max_rects }
+  claim if succeeds {
+    result.damage.max_rects == max_rects and result.history.frames.is_empty()
+  }
 
   check_rect(bounds)
   limit = RectLimit.of(max_rects) else fail :bad_max_rects
@@ -241,7 +284,10 @@ export fn Screen.reset(edit self, bounds: Rect) fails Problem {
   claim @has_no_ghosts_since(old self) and @damage.max_rects == old @damage.max_rects
   claim fails == bounds.is_inside_out()
   claim if succeeds {
-    @bounds == bounds and @windows == old @windows and @is_all_damaged()
+    @bounds == bounds
+      and @windows == old @windows
+      and @is_all_damaged()
+      and @history.frames.is_empty()
   }
 
   // It reaches every opaque window that shows.
@@ -268,6 +314,7 @@ export fn Screen.open(edit self, id: WindowId, rect: Rect, is_opaque: Bool) fail
   claim terminates
   claim if fails { identical(self, old self) }
   claim @has_no_ghosts_since(old self) and @has_settings_of(old self)
+  claim identical(@history, old @history)
   claim fails == (rect.is_inside_out() or (old self).is_open(id))
   claim if succeeds { @windows == old @windows + [Window { id, rect, is_opaque }] }
   claim if succeeds { @records(old self, [rect], old @windows.size) }
@@ -290,6 +337,7 @@ export fn Screen.close(edit self, id: WindowId) fails Problem {
   claim terminates
   claim if fails { identical(self, old self) }
   claim @has_no_ghosts_since(old self) and @has_settings_of(old self)
+  claim identical(@history, old @history)
   claim succeeds == (old self).is_open(id)
   claim every at, window in old @windows {
     if window.id == id {
@@ -319,6 +367,7 @@ export fn Screen.place(edit self, id: WindowId, rect: Rect) fails Problem {
   claim terminates
   claim if fails { identical(self, old self) }
   claim @has_no_ghosts_since(old self) and @has_settings_of(old self)
+  claim identical(@history, old @history)
   claim succeeds == ((old self).is_open(id) and not rect.is_inside_out())
   claim every at, window in old @windows {
     if succeeds and window.id == id { @replaces(old self, at, Window { ..window, rect }) }
@@ -334,6 +383,7 @@ export fn Screen.set_opaque(edit self, id: WindowId, is_opaque: Bool) fails Prob
   claim terminates
   claim if fails { identical(self, old self) }
   claim @has_no_ghosts_since(old self) and @has_settings_of(old self)
+  claim identical(@history, old @history)
   claim succeeds == (old self).is_open(id)
   claim every at, window in old @windows {
     if window.id == id { @replaces(old self, at, Window { ..window, is_opaque }) }
@@ -348,6 +398,7 @@ export fn Screen.raise(edit self, id: WindowId) fails Problem {
   claim terminates
   claim if fails { identical(self, old self) }
   claim @has_no_ghosts_since(old self) and @has_settings_of(old self)
+  claim identical(@history, old @history)
   claim succeeds == (old self).is_open(id)
   claim every at, window in old @windows {
     if window.id == id { @restacks(old self, at, @windows.size - 1) }
@@ -362,6 +413,7 @@ export fn Screen.lower(edit self, id: WindowId) fails Problem {
   claim terminates
   claim if fails { identical(self, old self) }
   claim @has_no_ghosts_since(old self) and @has_settings_of(old self)
+  claim identical(@history, old @history)
   claim succeeds == (old self).is_open(id)
   claim every at, window in old @windows {
     if window.id == id { @restacks(old self, at, 0) }
@@ -375,6 +427,7 @@ export fn Screen.put_below(edit self, id: WindowId, sibling: WindowId) fails Pro
   claim terminates
   claim if fails { identical(self, old self) }
   claim @has_no_ghosts_since(old self) and @has_settings_of(old self)
+  claim identical(@history, old @history)
   claim succeeds == ((old self).is_open(id) and (old self).is_open(sibling))
   claim if id == sibling {
     @windows == old @windows and @records(old self, [], 0) and @reaches(old self, [], 0)
@@ -399,6 +452,7 @@ export simd fn Screen.damage_window(edit self, id: WindowId, part: Rect) fails P
   claim terminates
   claim if fails { identical(self, old self) }
   claim @has_no_ghosts_since(old self) and @has_settings_of(old self)
+  claim identical(@history, old @history)
   claim succeeds == ((old self).is_open(id) and not part.is_inside_out())
   claim @windows == old @windows and (fails or @reported.size == old @reported.size + 1)
   claim every at, window in old @windows {
@@ -421,6 +475,7 @@ export simd fn Screen.damage_desktop(edit self, rect: Rect) fails Problem {
   claim terminates
   claim if fails { identical(self, old self) }
   claim @has_no_ghosts_since(old self) and @has_settings_of(old self)
+  claim identical(@history, old @history)
   claim fails == rect.is_inside_out()
   claim @windows == old @windows and (fails or @reported.size == old @reported.size + 1)
   claim if succeeds {
@@ -436,6 +491,13 @@ export simd fn Screen.damage_desktop(edit self, rect: Rect) fails Problem {
 export fn Screen.needs_frame(edit self) -> Bool {
   claim terminates
   claim @has_no_ghosts_since(old self) and @has_settings_of(old self)
+  claim identical(@history, old @history)
+  claim result == (old self).has_any_change()
+
+  // It changes nothing but when the pending changes are added.
+  claim identical(@next_damage(), (old self).next_damage()) and @reported == old @reported
+  claim @windows == old @windows and @reach.flags == old @reach.flags
+  claim @replaced == old @replaced
 
   // A pending change may be hidden by several windows together. Adding it finds that out just once,
   // and the damage comes out the same whenever that's done.
@@ -456,6 +518,11 @@ export fn Screen.take_frame(edit self) -> Frame {
       covers(due.rects, pixel) == (covers(damaged, pixel) and not (old self).shows_idle(pixel))
     }
   }
+
+  // What it paints is its update, and it counts toward later ages.
+  claim is_banded(result.update) and never_overlap(result.update)
+  claim every pixel: Pixel { covers(result.update, pixel) == result.paints(pixel) }
+  claim @remembers(old self, result.update)
 
   // **Idle windows are left alone,** and that leaves out no pixel that changed.
   claim every pixel: Pixel {
@@ -488,7 +555,9 @@ export fn Screen.take_frame(edit self) -> Frame {
   claim every window in @windows { not @is_reached(window.id) }
   claim @windows == old @windows and @has_settings_of(old self)
 
-  @take_frame_at_age(1) catch _ { never }
+  frame = @take_frame_at_age(1) catch _ { never }
+  proof stack.due_is_painted(frame, @windows)
+  frame
 }
 
 // Returns what has to be painted to bring a buffer up to date, and forgets the damage. At age 1 the
@@ -501,6 +570,56 @@ export fn Screen.take_frame_at_age(edit self, age: Int) -> Frame fails Problem {
   claim if fails { identical(self, old self) }
   claim fails == (age < 0)
 
+  spec damaged = (old self).all_damage()
+
+  // At any age, the update is the damage, except where an idle window shows.
+  claim if succeeds {
+    is_banded(result.update) and never_overlap(result.update) and every pixel: Pixel {
+      covers(result.update, pixel) == (covers(damaged, pixel) and not (old self).shows_idle(pixel))
+    }
+  }
+
+  claim if succeeds { (old self).has_fair_damage() }
+  claim if succeeds { result.update.is_empty() != (old self).has_any_change() }
+
+  // It paints each pixel that's due at this age once in every layer that shows there, and no other.
+  claim if succeeds {
+    any due: Area {
+      result.repaints(@windows, due.rects) and every pixel: Pixel {
+        covers(due.rects, pixel)
+          == (@bounds.has(pixel) and past.is_due(@history.frames, age, pixel))
+      }
+    }
+  }
+
+  // **No ghosts.** What it doesn't paint is already right in the buffer.
+  claim every pixel: Pixel {
+    if succeeds and @bounds.has(pixel) and not result.paints(pixel) {
+      past.looks_the_same(@history.frames, age, pixel)
+    }
+  }
+
+  // **The update has all that's new.**
+  claim every pixel: Pixel {
+    if succeeds and @bounds.has(pixel) and not covers(result.update, pixel) {
+      past.looks_the_same(@history.frames, 1, pixel)
+    }
+  }
+
+  // **Idle windows are left alone,** if they've been idle since the frame that the buffer holds.
+  claim every id: WindowId {
+    if succeeds and 1 <= age <= 4 and past.has_been_idle(@history.frames, age, id) {
+      every pixel: Pixel {
+        not (shows_opaque(id, pixel, @windows) and result.paints(pixel))
+      }
+    }
+  }
+
+  claim if succeeds { @remembers(old self, result.update) }
+  claim if succeeds { @reported.is_empty() and @all_damage().is_empty() }
+  claim fails or every window in @windows { not @is_reached(window.id) }
+  claim @windows == old @windows and @has_settings_of(old self)
+
   if age < 0 { fail :negative_age }
   @catch_up()
 
@@ -511,6 +630,7 @@ export fn Screen.take_frame_at_age(edit self, age: Int) -> Frame fails Problem {
     @reach.idle_parts(@damage.extent, @windows, @covers)
   }
 
+  spec (reported, flags) = (@reported, @reach.flags)
   @reach.clear()
   @replaced.clear()
   @reported = proof_only([])
@@ -521,7 +641,11 @@ export fn Screen.take_frame_at_age(edit self, age: Int) -> Frame fails Problem {
     @damage.take_frame(@windows, spared, [whole])
   }
 
-  @history.add(frame.update)
+  spec taken = Taken { windows: @windows, reported, flags, update: frame.update }
+  @history.add(frame.update, proof_only(taken))
+  proof past.newest_is_in_step(taken, (old @history).frames, @bounds)
+  proof past.old_buffers_are_served(@history.frames, @bounds, age)
+  proof stack.due_is_painted(frame, @windows)
   frame
 }
 
@@ -653,4 +777,5 @@ simd fn Screen.catch_up(edit self) {
 
   changes.add_all(edit @damage, @pending[..@pending_count], @bounds, @covers, edit @scratch)
   @pending_count = 0
+  proof reports.damage_needs_a_change(@damage, @reported)
 }

@@ -214,9 +214,13 @@ pub fn Damage.take_frame(
 ) -> Frame {
   proved require every rect in spared { not rect.is_empty() }
   proved require every rects in missed { is_banded(rects) }
-  claim any rest: Area {
-    result.repaints(windows, rest.rects) and every pixel: Pixel {
-      covers(rest.rects, pixel) == ((old self).has(pixel) and not covers(spared, pixel))
+  claim is_banded(result.update) and every pixel: Pixel {
+    covers(result.update, pixel) == ((old self).has(pixel) and not covers(spared, pixel))
+  }
+
+  claim any due: Area {
+    result.repaints(windows, due.rects) and every pixel: Pixel {
+      covers(due.rects, pixel) == (covers(result.update, pixel) or any_covers(missed, pixel))
     }
   }
 
@@ -243,12 +247,28 @@ simd fn subtract_all(edit region: Strips, rects: [Rect]) {
   for rect in rects { region.subtract(rect) }
 }
 
+pub spec fn any_covers(sets: [List<Rect>], pixel: Pixel) -> Bool {
+  any rects in sets { covers(rects, pixel) }
+}
+
 // Adds banded sets with nothing merged, however many rectangles that takes.
 simd fn add_exactly(edit region: Strips, edit extent: Rect, sets: [List<Rect>]) {
   proved require region.is_within(extent), every rects in sets { is_banded(rects) }
+  claim region.is_within(extent) and every pixel: Pixel {
+    region.has(pixel) == ((old region).has(pixel) or any_covers(sets, pixel))
+  }
 
-  for rects in sets {
-    for rect in rects { extent = extent.hull(rect) }
+  for at, rects in sets {
+    invariant region.is_within(extent) and every pixel: Pixel {
+      region.has(pixel) == ((old region).has(pixel) or any_covers(sets[..at], pixel))
+    }
+
+    for done, rect in rects {
+      invariant region.is_within(extent) and every i in 0..done { extent.contains(rects[i]) }
+
+      extent = extent.hull(rect)
+    }
+
     region.add_bands(rects)
   }
 

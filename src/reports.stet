@@ -71,6 +71,17 @@ pub proof fn begin_with(damage: Damage, rect: Rect) {
   }
 }
 
+pub proof fn damage_needs_a_change(damage: Damage, reports: [Report]) {
+  require accounts_for(damage, reports)
+  claim damage.region.is_empty() != any pixel: Pixel { has_changed(reports, pixel) }
+
+  if not damage.region.is_empty() {
+    first = damage.region.listed()[0]
+    prove covers(damage.region.listed(), Pixel { x: first.left, y: first.top })
+    prove not are_within(reports, Rect.empty())
+  }
+}
+
 pub proof fn one_rect_fits(reports: [Report], rect: Rect, limit: Int) {
   require reports.size == 1, limit >= 1
   require every pixel: Pixel { has_changed(reports, pixel) == rect.has(pixel) }

@@ -2,7 +2,7 @@
 
 part proofs/layers
 
-import ./rect { Pixel, Rect, covers, is_banded }
+import ./rect { Area, Pixel, Rect, covers, is_banded }
 
 // Any number that you choose for a window, such as its address.
 pub type WindowId = u64

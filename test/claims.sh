@@ -15,6 +15,7 @@ awk '
     need("terminates")
     if (body ~ /\(\n? *edit self/ && name !~ /take_frame/) {
       need("@has_no_ghosts_since(old self)")
+      if (name !~ /reset/) need("identical(@history, old @history)")
       if (body ~ /fails Problem/) need("if fails { identical(self, old self) }")
     }
 

@@ -170,16 +170,16 @@ fn rect_count(is_chosen: [Bool]) -> Int {
 }
 
 // A frame that was taken: its picture, its update, and the windows that its changes reached.
-type Shown { paints: List<List<Paint>>, update: List<Rect>, reached: Set<u64> }
+type Taken { paints: List<List<Paint>>, update: List<Rect>, reached: Set<u64> }
 
 // Checks what the last of `frames` paints in a buffer of some age. They go back to the last reset.
-fn check_buffer(frame: Frame, age: Age, frames: [Shown]) {
+fn check_buffer(frame: Frame, age: Age, frames: [Taken]) {
   now = frames[frames.size - 1]
   is_known = 1 <= age <= 4 and age < frames.size
   since = frames.last_items(age)
   for at, pixel in pixels() {
     painted = painted_ids(frame, pixel)
-    is_due = not is_known or since.any(shown => times_covered(shown.update, pixel) > 0)
+    is_due = not is_known or since.any(taken => times_covered(taken.update, pixel) > 0)
     expect painted == if is_due { now.paints[at].map(paint => paint.window.id) } else { [] }
 
     // Whatever isn't painted is already right, in the buffer and outside the update.
@@ -192,7 +192,7 @@ fn check_buffer(frame: Frame, age: Age, frames: [Shown]) {
     }
 
     if 1 <= age <= 4 and painted.first() is some(id) and id != desktop_id {
-      expect since.any(shown => shown.reached.has(id))
+      expect since.any(taken => taken.reached.has(id))
     }
   }
 }
@@ -206,7 +206,7 @@ fn check_steps(steps: [Step<u64>], max_rects: Int) {
   var screen = Screen.new(model.bounds, max_rects)
   var paints = grid.map(pixel => model.paints(pixel))
   var has_changed = grid.map(pixel => model.bounds.has(pixel)), has_passed_limit = false
-  var reached = Set<u64>(), frames = List<Shown>()
+  var reached = Set<u64>(), frames = List<Taken>()
   for step in steps {
     after = model.after(step)
     expect report(edit screen, step) == (after is not none)
@@ -258,7 +258,7 @@ fn check_steps(steps: [Step<u64>], max_rects: Int) {
 
     // Only leaving out an idle window can take the update past the limit.
     expect may_be_cut or frame.update.size <= max_rects
-    frames.push(Shown { paints, update: frame.update, reached })
+    frames.push(Taken { paints, update: frame.update, reached })
     check_buffer(frame, age, frames)
     reached.clear()
     has_changed.fill(false)

@@ -64,3 +64,11 @@ fn frame_after_opening_behind(take screen: Screen, window: Window, cover: Size) 
   prove reports.are_within(screen.reported, Rect.empty())
   screen.take_frame()
 }
+
+// A frame is needed just when its update wouldn't be empty, whatever the buffer's age.
+fn is_needed_just_for_an_update(take screen: Screen, age: Size) -> Bool fails Problem {
+  claim succeeds and result
+
+  is_needed = screen.needs_frame()
+  is_needed != screen.take_frame_at_age(age).update.is_empty()
+}
