@@ -73,8 +73,6 @@ pub proof fn newest_is_in_step(newest: Taken, earlier: [Taken], bounds: Rect) {
   require are_in_step(earlier, bounds), newest.has_fair_update(bounds)
   require follows(newest.windows, newest.reported, earlier, bounds)
   claim are_in_step([newest] + earlier, bounds)
-
-  prove identical(([newest] + earlier)[1..], earlier)
 }
 
 // What isn't due is already right, and a window that has been idle has nothing due.
@@ -83,6 +81,7 @@ pub proof fn old_buffers_are_served(frames: [Taken], bounds: Rect, age: Int) {
   claim every pixel: Pixel {
     if bounds.has(pixel) and not is_due(frames, age, pixel) { looks_the_same(frames, age, pixel) }
   } by {
+    // This is why painting the missed updates leaves no ghost.
     only_updates_are_new(frames, bounds, age, pixel)
   }
 
@@ -108,8 +107,6 @@ pub proof fn old_buffers_are_served(frames: [Taken], bounds: Rect, age: Int) {
   claim every at, frame in frames { frame.has_fair_update(bounds) } by {
     each_is_in_step(frames, bounds, at)
   }
-
-  each_is_in_step(frames, bounds, 0)
 }
 
 proof fn each_is_in_step(frames: [Taken], bounds: Rect, at: Int) {
@@ -143,6 +140,8 @@ proof fn idle_is_in_no_update(frames: [Taken], bounds: Rect, age: Int, id: Windo
     idle_is_in_no_update(frames, bounds, age - 1, id, pixel)
     each_is_in_step(frames, bounds, age - 1)
     later = frames[age - 1]
+
+    // It was idle in that frame, so the pixel didn't change, and it showed there a frame earlier.
     prove reach.shows_idle(pixel, later.windows, later.flags)
     stack.backdrop_is_a_layer(id, pixel, later.windows)
     stack.backdrop_is_a_layer(id, pixel, frames[age].windows)

@@ -316,7 +316,6 @@ pub fn Strips.add_bands(edit self, rects: [Rect]) {
 
   var at = 0
   while at < rects.size {
-    invariant 0 <= at <= rects.size
     invariant every pixel: Pixel {
       @has(pixel) == ((old self).has(pixel) or covers(rects[..at], pixel))
     }
@@ -325,9 +324,6 @@ pub fn Strips.add_bands(edit self, rects: [Rect]) {
 
     first = rects[at]
     end = rects.partition_point(other => other.top <= first.top)
-    prove at < end and every i in at..end {
-      rects[i].top == first.top and rects[i].bottom == first.bottom
-    }
 
     @add_band(rects[at..end], first.top, first.bottom)
     at = end

@@ -87,24 +87,6 @@ pub proof fn due_is_painted(frame: Frame, windows: [Window]) {
       every pixel: Pixel { frame.paints(pixel) == covers(due.rects, pixel) }
     }
   }
-
-  prove every pixel: Pixel {
-    if is_hidden(pixel, windows) {
-      any level in 0..windows.size { is_backdrop(level, pixel, windows) }
-    }
-  } by {
-    hidden_has_a_backdrop(pixel, windows)
-  }
-}
-
-proof fn hidden_has_a_backdrop(pixel: Pixel, windows: [Window]) {
-  claim if is_hidden(pixel, windows) {
-    any level in 0..windows.size { is_backdrop(level, pixel, windows) }
-  }
-
-  if windows.find_last_where(window => window.is_opaque and window.rect.has(pixel)) is some(top) {
-    prove is_backdrop(top, pixel, windows)
-  }
 }
 
 pub proof fn backdrop_is_a_layer(id: WindowId, pixel: Pixel, windows: [Window]) {
