@@ -62,12 +62,15 @@ cc -O2 -iquote out hosts/c/demo.c hosts/c/compositor.c out/librepaint.a -pthread
 | `damage_window(id, part)` | its contents change. `part` counts from the window's own corner |
 | `damage_desktop(rect)` | the desktop changes |
 | `reset(bounds)` | the screen changes size, or its pixels are lost |
+| `needs_frame()` | you want to know whether there's anything new to show |
 | `take_frame()` | it's time to paint. Paint the desktop, and then the windows in the order given |
+| `take_frame_at_age(age)` | the same, if the buffer may not hold the last frame |
 
 A rectangle includes its left and top edges, and not its right and bottom. A call is refused if it
-has an unknown id, an id that's already in use, an inside-out rectangle or a `max_rects` below 1.
-Use a screen from one thread at a time. Running out of memory aborts the process, unless the calls
-are made inside the header's `repaint_TRY`. Even then the screen is lost, and you need a new one.
+has an unknown id, an id that's already in use, an inside-out rectangle, a `max_rects` below 1 or a
+negative age. Use a screen from one thread at a time. Running out of memory aborts the process,
+unless the calls are made inside the header's `repaint_TRY`. Even then the screen is lost, and you
+need a new one.
 
 Each call is judged as it's made, and a frame isn't compared with the last one. So a window that's
 opened and then lowered repaints whatever now covers it. To open one behind the others, open it with
@@ -76,8 +79,67 @@ an empty rectangle, restack it, and then place it.
 A window is opaque or translucent as a whole. So one with a shadow is two windows: a translucent
 one, and an opaque one just above it.
 
-hosts/c/ has a compositor for a simulated screen, with its demo, tests and benchmarks, and
-test/hosts.sh runs them all. The demo shows how to give a window a shadow.
+hosts/c/ has a compositor for a simulated screen with one to three buffers, and its demo, tests and
+benchmarks. test/hosts.sh runs them all. The demo shows how to give a window a shadow.
+
+## Two or three buffers
+
+If your display flips between buffers, give the *age* of the one that you're about to paint. Age 1
+means that it holds the last frame, age 2 the one before, and so on. `take_frame` is age 1. Every
+frame also has an `update`, which is one list of rectangles with the part of the picture that's new.
+Hand that to the display. It's the same at any age, and is what a frame of age 1 would paint.
+
+```c
+#include <stdio.h>
+#include "repaint.h"
+
+static void list(const char *what, int buffer, repaint_RectList rects) {
+  for (size_t at = 0; at < rects.size; at++) {
+    repaint_Rect r = rects.data[at];
+    printf("%s buffer %d in (%d, %d) to (%d, %d)\n", what, buffer, r.left, r.top, r.right, r.bottom);
+  }
+}
+
+int main(void) {
+  repaint_Rect bounds = {.right = 1920, .bottom = 1080};
+  repaint_ScreenOrProblem made = repaint_Screen_new(&bounds, repaint_default_max_rects);
+  if (made.kind != repaint_ScreenOrProblem_ok) return 1;
+  repaint_Screen *screen = &made.ok;
+
+  int back = 0, ages[2] = {0, 0};  // Your driver may tell you these. A new buffer's is 0.
+  for (int tick = 0; tick < 8; tick++) {
+    if (tick % 2 == 0) {
+      repaint_Rect letter = {.left = 10 * tick, .right = 10 * tick + 8, .bottom = 16};
+      if (repaint_Screen_damage_desktop(screen, &letter).kind != repaint_NothingOrProblem_ok) return 1;
+    }
+
+    if (!repaint_Screen_needs_frame(screen)) continue;  // Take no frame, and don't flip.
+
+    repaint_FrameOrProblem taken = repaint_Screen_take_frame_at_age(screen, ages[back]);
+    if (taken.kind != repaint_FrameOrProblem_ok) return 1;
+    repaint_Frame *frame = &taken.ok;
+    list("paint", back, frame->desktop);
+    for (size_t at = 0; at < frame->windows.size; at++) list("paint", back, frame->windows.data[at].rects);
+    list("show", back, frame->update);
+    repaint_drop_Frame(frame);
+
+    ages[back] = 2;  // That's how old it will be at its next turn.
+    back = 1 - back;
+  }
+
+  repaint_drop_Screen(screen);
+}
+```
+
+- At an age N from 1 to 4, a frame paints its own update and the N - 1 before it, in the layers that
+  show there now. They aren't merged with each other, even if together they pass the limit.
+- Give age 0 if you don't know what the buffer holds. That paints the whole screen, idle windows
+  too. So does an age above 4, or one that reaches back past the first frame or a reset.
+- What's painted only because of the age is in no update, and reaches no window. So if the display
+  itself has lost its picture, call `reset`.
+- Every frame that you take counts toward later ages, even an empty one, so **show each frame that
+  you take.** `needs_frame` says beforehand whether the update would have any pixels. Old buffers
+  don't make it true, and asking changes no frame.
 
 ## Scattered damage
 
@@ -89,12 +151,13 @@ the limit by itself, if it shows between many opaque windows.
 An opaque window is *idle* if no change has reached it since the last frame. A change *reaches* it
 if it shows at a pixel where the window shows too, just before or just after the call. So drawing in
 a translucent window reaches the opaque one that shows through it, a hidden change reaches nothing,
-and a reset reaches every window that shows. At any limit, a frame paints nothing where an idle
-window shows, either in it or in the translucent windows over it.
+and a reset reaches every window that shows. At any limit, a frame of age 1 paints nothing where an
+idle window shows, either in it or in the translucent windows over it. At ages 2 to 4, that goes for
+a window that no change has reached since the frame that the buffer holds.
 
-The limit is on the damage that a screen keeps, as a whole. The desktop or one window can get many
-more rectangles, where opaque windows cut into it or idle ones are left out, so **don't size an
-array by `max_rects`.**
+The limit is on each frame's own damage, as a whole. The update, the desktop or one window can get
+many more rectangles, where opaque windows cut into it, idle ones are left out or the buffer is old,
+so **don't size an array by `max_rects`.**
 
 On a bare 4K desktop, 200 specks all over the screen repaint 15% of it, and 10,000 repaint nearly all
 of it. So do 129 evenly spaced lines across it, since gaps of the same width are all filled at once.
@@ -103,34 +166,40 @@ If you have such damage, raise the limit. That paints less, and makes each chang
 ## Speed and memory
 
 hosts/c/busy.c times a 4K desktop with 40 windows and their shadows, at the default limit of 128.
-The plain version is the library without its tuning, which tests/plain/ keeps.
+The plain version is the library without its tuning, which tests/plain/ keeps. The loads take turns,
+so at age 3 each frame also paints the two before it, and the cursor's follows the specks'.
 
-| The calls and the frame, when | The library | The plain version |
-|-|-:|-:|
-| A cursor blinks | 1 µs | 58 µs |
-| A window and its shadow are dragged 8 steps | 17 µs | 245 µs |
-| They're raised | 10 µs | 240 µs |
-| 200 widgets change | 30 µs | 360 µs |
-| 100 to 1,000 of a terminal's cells change | 35 µs | 1,300 µs |
-| 2,000 specks change on the desktop | 92 µs | 3,040 µs |
+| The calls and the frame, when | At age 1 | At age 3 | The plain version, at age 1 |
+|-|-:|-:|-:|
+| A cursor blinks | 1.3 µs | 25 µs | 58 µs |
+| A window and its shadow are dragged 8 steps | 17 µs | 32 µs | 245 µs |
+| They're raised | 11 µs | 15 µs | 240 µs |
+| 200 widgets change | 32 µs | 42 µs | 360 µs |
+| 100 to 1,000 of a terminal's cells change | 37 µs | 59 µs | 1,300 µs |
+| 2,000 specks change on the desktop | 99 µs | 135 µs | 3,040 µs |
 
-These are from hosts/c/bench.c, on the same screen:
+These are from hosts/c/bench.c, on the same screen, with the same load in every frame:
 
-| Each frame | Time with 20 windows | With 1,000 |
-|-|-:|-:|
-| A cursor blinks | 0.4 µs | 4 µs |
-| A window is dragged | 1.5 µs | 6 µs |
-| Every window changes | 15 µs | 3.6 ms |
-| 1,000 letters change in one window | 95 µs | 95 µs |
+| Each frame | 20 windows, at age 1 | At age 3 | 1,000 windows, at age 1 | At age 3 |
+|-|-:|-:|-:|-:|
+| A cursor blinks | 0.5 µs | 0.5 µs | 4 µs | 4 µs |
+| A window is dragged | 1.5 µs | 2.6 µs | 5.5 µs | 6.5 µs |
+| Every window changes | 13 µs | 17 µs | 3.5 ms | 3.5 ms |
+| 1,000 letters change in one window | 85 µs | 90 µs | 95 µs | 95 µs |
 
 Both tables were timed on a shared machine with AVX-512 while it was quiet, and it can take 1.6
 times as long when it's busy. With AVX2 alone, the busy desktop takes about a fifth longer.
+
+`needs_frame` answers at once if it has said yes since the last frame. Until then, it works out what
+shows of the changes since you last asked, which the frame would have had to do. A change that two
+windows hide between them takes about 0.1 µs to report and ask about.
 
 Finding the windows that a change reaches takes longer the more opaque windows show there. Opening
 a full-screen window over 1,000 icons takes about 1 ms, and over 16,000 it takes 150 ms.
 
 A `repaint_Screen` is 2 KB, and keeps its working memory from one frame to the next, unless a frame
-needed unusually much. On the busy desktop, the heap peaks at 58 KB, including the frame.
+needed unusually much. It also keeps the last three updates, at 16 bytes for each rectangle. On the
+busy desktop, the heap peaks at 82 KB at age 1 and 125 KB at age 3, including the frame.
 
 ## What's proved
 
@@ -143,32 +212,41 @@ no opaque window.
 - **No ghosts.** A pixel that hasn't changed has the same windows showing as at the last frame, in
   the same places and order. Every pixel that has changed is in the next frame's damage, and after
   `new` or `reset` that's the whole screen.
-- **A frame paints each damaged pixel once in every layer that shows there,** unless an idle window
-  does, and paints nothing else. So no pixel is in two of a window's rectangles, or is painted
-  outside the window or the screen, or under an opaque window. A change beneath a translucent window
-  redraws both. Each layer's rectangles are in bands from top to bottom, and none is empty or inside
-  out.
+- **The update has all that's new.** At any age, it's just the damaged pixels where no idle window
+  shows, in bands that never overlap and are never empty. A pixel outside it hasn't changed.
+- **A frame paints each pixel that its age calls for once in every layer that shows there,** and
+  paints nothing else. Those are its last N updates or the whole screen, as the list above says. So
+  no pixel is in two of a window's rectangles, or is painted outside the window or the screen, or
+  under an opaque window. A change beneath a translucent window redraws both. Each layer's
+  rectangles are in bands from top to bottom, and none is empty or inside out.
+- **An old buffer has no ghosts either.** A pixel that a frame doesn't paint has the same windows
+  showing as in the frame that the buffer holds, in the same places and order, and no change has
+  shown there since.
+- **`needs_frame` is true just when the next update wouldn't be empty,** which is when some pixel
+  has changed. It leaves the windows, which of them are idle, the past frames, and the next frame's
+  damage and how coarse that is, all as they were.
 - **Idle windows are left alone.** Each call reaches just the opaque windows that the rule above
-  says, and taking a frame makes them all idle again. No layer is painted where an idle window
-  shows. No pixel has changed there either, so sparing it leaves no ghost.
+  says, and taking a frame makes them all idle again. At ages 1 to 4, no layer is painted where an
+  opaque window shows that no change has reached since the frame that the buffer holds. No pixel has
+  changed there either, so sparing it leaves no ghost.
 - **Hidden changes are free.** A call of which nothing shows leaves the damage as it was. That
-  covers drawing in a window or on the desktop, and moving, restacking or closing a window. A frame
-  after only such calls paints nothing. Opening a window beneath an opaque one is free too, if it's
-  done in the three calls above.
+  covers drawing in a window or on the desktop, and moving, restacking or closing a window. After only
+  such calls no frame is needed, and one of age 1 paints nothing. Opening a window beneath an opaque
+  one is free too, if it's done in the three calls above.
 - **A call changes no more than it should.** Drawing changes what shows of the part drawn, moving
   changes what shows of the old and new places, and restacking changes only where the window
   overlaps those that it passes.
 - **Damage is exact below the limit.** It's just the pixels that changed, if after each change those
   could be listed in bands of at most `max_rects` rectangles in all. A move is two changes, the old
   place and then the new, and a restack is one for each window that it passes, from the bottom up.
-  So a frame with only a cursor in the top window repaints just the cursor, at any limit.
+  So a frame of age 1 with only a cursor in the top window repaints just the cursor, at any limit.
 - The damage never has more than `max_rects` rectangles, and never leaves the box around the pixels
   that changed. Taking a frame leaves none.
 - **No call panics, and every call finishes.**
 
 The proofs suppose that memory doesn't run out, and don't say how long a call takes. They're about
 the Stet source, so they stop at the C interface. repaint.stet has the claims on each call, which a
-released header lists too, and src/proofs/laws.stet has three about several calls in a row.
+released header lists too, and src/proofs/laws.stet has four about several calls in a row.
 
 ## What's only tested
 
@@ -176,9 +254,13 @@ released header lists too, and src/proofs/laws.stet has three about several call
   window's bands are as few as they can be. Its frames are compared with the plain version's,
   rectangle for rectangle, on generated calls. The busy desktop's frames have to match a digest of
   the plain ones. How much extra merging paints is only tested on a few patterns of specks.
+- That a screen that's asked whether it needs a frame goes on to give the very same rectangles as
+  one that isn't.
 - Which reason a refused call gives.
-- The C interface and the compositor. Their tests compare 20,000 random frames with a complete
-  repaint, pixel for pixel.
+- The C interface and the compositor. Their tests compare over 100,000 random frames with a complete
+  repaint, pixel for pixel, in the buffer and on a display that only reads the updates. They use
+  one, two and three buffers, which also come back out of turn or are lost.
 
 A model that looks at every pixel also tests the proved rules, on up to 100 windows. That a screen's
-memory doesn't grow with the number of changes in a frame was only measured, up to a million.
+memory doesn't grow with the number of frames, or of changes in one, was only measured, up to a
+million of each.
