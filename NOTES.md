@@ -20,9 +20,9 @@ None.
 6. **A bad call can't take my compositor down.** It's refused, and changes nothing.
 7. **Idle windows are left alone.** At ages 1 to 4, an opaque window that no change has reached since
    the frame that the buffer holds is never repainted, however scattered the damage and however low
-   the limit. Nor is a translucent window, where that one shows through it. A change reaches an opaque
-   window if it shows at a pixel where the window shows too, just before or just after the call. A
-   reset reaches all that show. Bringing a buffer up to date reaches none.
+   the limit. Nor is a translucent window, where that one shows through it. A change reaches an
+   opaque window if it shows at a pixel where the window shows too, just before or just after the
+   call. A reset reaches all that show. Bringing a buffer up to date reaches none.
 8. **The update has all that's new.** Outside its update, a frame's picture is the same as the last
    frame's. The buffer's age makes no difference to the update.
 9. **I can tell whether a frame is needed.** The answer is yes just when the next update wouldn't be

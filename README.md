@@ -226,9 +226,9 @@ no opaque window.
   has changed. It leaves the windows, which of them are idle, the past frames, and the next frame's
   damage and how coarse that is, all as they were.
 - **Idle windows are left alone.** Each call reaches just the opaque windows that the rule above
-  says, and taking a frame makes them all idle again. At ages 1 to 4, no layer is painted where an
-  opaque window shows that no change has reached since the frame that the buffer holds. No pixel has
-  changed there either, so sparing it leaves no ghost.
+  says, and taking a frame makes them all idle again. At ages 1 to 4, no layer is painted where
+  an opaque window shows that no change has reached since the frame that the buffer holds. No pixel
+  has changed there either, so sparing it leaves no ghost.
 - **Hidden changes are free.** A call of which nothing shows leaves the damage as it was. That
   covers drawing in a window or on the desktop, and moving, restacking or closing a window. After only
   such calls no frame is needed, and one of age 1 paints nothing. Opening a window beneath an opaque
