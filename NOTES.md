@@ -14,9 +14,9 @@ None.
 4. **Nothing is painted twice.** The rectangles for one window never overlap, and never leave that
    window or the screen.
 5. **A small change costs a small repaint.** A blinking cursor by itself updates just the cursor,
-   and a frame's own damage never piles up into more rectangles than I allowed. At an age N from 1
-   to 4, a frame paints just its update and the N - 1 before it. A screen's memory doesn't grow with
-   the number of frames or changes.
+   and a frame's own damage never has more rectangles than the limit that I gave last. At an age N
+   from 1 to 4, a frame paints just its update and the N - 1 before it. A screen's memory doesn't
+   grow with the number of frames or changes.
 6. **A bad call can't take my compositor down.** It's refused, and changes nothing.
 7. **Idle windows are left alone.** At ages 1 to 4, an opaque window that no change has reached since
    the frame that the buffer holds is never repainted, however scattered the damage and however low
@@ -27,6 +27,10 @@ None.
    frame's. The buffer's age makes no difference to the update.
 9. **I can tell whether a frame is needed.** The answer is yes just when the next update wouldn't be
    empty. Asking changes nothing, not even how damage is later merged.
+10. **Setting the limit is no change, and no frame.** It never changes whether a frame is needed. The
+    windows, which of them are idle, my buffers' ages and the past updates all stay as they were.
+11. **A new limit is as good as a new screen.** If I set it just after taking a frame, then until I
+    set another, each update is the one that a screen made with that limit would give.
 
 ## Other rules
 - Moving or resizing a window, or changing whether it's opaque, repaints all that shows of it.
@@ -39,6 +43,9 @@ None.
   The next frame begins exact again.
 - Once a frame's damage is merged, all of its changes may be stretched up and down, even a cursor
   that's far from the rest.
+- A change counts against the limit that held when it was reported. Raising the limit afterward
+  undoes no merging, but the changes that follow are added as they are, until the new one is passed.
+- Lowering the limit merges the damage at once if it no longer fits, and otherwise leaves it alone.
 - A window that's been reached stays so until the next frame, even if that part of it is then
   covered. So merging may repaint a window whose only change was that another moved over it.
 - A change that's undone or covered before the next frame still makes a frame needed, since it's in
