@@ -306,6 +306,27 @@ export fn Screen.reset(edit self, bounds: Rect) fails Problem {
   proof reports.begin_with(@damage, bounds)
 }
 
+// Gives the screen a new limit, which it keeps through frames and resets. That isn't a change to
+// the picture, and the buffers keep their ages.
+//
+// If the damage since the last frame doesn't fit in a lower limit, it's merged. A higher one
+// doesn't undo any merging.
+export fn Screen.set_max_rects(edit self, max_rects: Int) fails Problem {
+  claim terminates
+  claim if fails { identical(self, old self) }
+  claim @has_no_ghosts_since(old self) and @bounds == old @bounds
+  claim identical(@history, old @history)
+  claim fails == (max_rects < 1)
+  claim if succeeds { @damage.max_rects == max_rects }
+
+  limit = RectLimit.of(max_rects) else fail :bad_max_rects
+  if limit == @damage.max_rects { return }
+
+  // The pending changes get the old limit, as they would have if `needs_frame` had added them.
+  @catch_up()
+  @damage.set_max_rects(limit)
+}
+
 // Opens a window on top of the others. It may be partly or wholly off the screen.
 //
 // All of it that's on the screen is repainted, even if it's lowered before the next frame. To open

@@ -443,3 +443,113 @@ test "asking after every change doesn't alter how they're merged" {
 
   expect asked.take_frame() == other.take_frame()
 }
+
+// ---- Changing the limit ----
+
+const dots: List<Rect> = [corner, far_corner]
+
+// Returns a screen with no windows, on which five frames have been taken.
+fn bare(max_rects: Int) -> Screen {
+  var screen = Screen.new(narrow, max_rects)
+  for _ in 0..5 { _ = screen.take_frame() }
+  screen
+}
+
+fn Screen.change_dots(edit self) {
+  for dot in dots { @damage_desktop(dot) }
+}
+
+test "raising the limit needs no frame, and keeps later changes apart" {
+  var screen = bare(1)
+  screen.set_max_rects(each(128, Int.max_value()))
+  expect not screen.needs_frame()
+  screen.change_dots()
+  expect screen.painted() == [(0, dots)]
+}
+
+test "a limit holds from frame to frame, until another is set" {
+  var screen = bare(128)
+  screen.set_max_rects(1)
+  for _ in 0..2 {
+    screen.change_dots()
+    expect screen.painted() == [(0, [narrow])]
+  }
+
+  screen.set_max_rects(2)
+  screen.change_dots()
+  expect screen.painted() == [(0, dots)]
+}
+
+test "a lower limit leaves an idle window alone, whether it's set before the changes or after" {
+  var screen = settled([], 128)
+  is_set_first = each(true, false)
+  if is_set_first { screen.set_max_rects(1) }
+  screen.change_dots()
+  if not is_set_first { screen.set_max_rects(1) }
+  expect screen.painted() == [(0, sides)]
+}
+
+test "a lower limit leaves the buffers' ages and the past updates as they were" {
+  var screen = bare(128)
+  screen.change_dots()
+  _ = screen.take_frame()
+  screen.set_max_rects(1)
+  expect not screen.needs_frame()
+  screen.expect_frame(2, [(0, dots)], [])
+}
+
+test "a limit below 1 is refused, and the old one stays" {
+  var screen = bare(2)
+  for max_rects in [0, -1, Int.min_value()] {
+    expect screen.set_max_rects(max_rects) fails :bad_max_rects
+  }
+
+  screen.change_dots()
+  expect screen.painted() == [(0, dots)]
+}
+
+test "a reset keeps the new limit" {
+  var screen = bare(128)
+  screen.set_max_rects(1)
+  screen.reset(narrow)
+  _ = screen.take_frame()
+  screen.change_dots()
+  expect screen.painted() == [(0, [narrow])]
+}
+
+test "a limit that's raised between two changes makes room for the second" {
+  var screen = bare(1)
+  screen.damage_desktop(corner)
+  screen.set_max_rects(2)
+  expect screen.needs_frame()
+  screen.damage_desktop(far_corner)
+  expect screen.painted() == [(0, dots)]
+}
+
+test "a lower limit merges the damage at once, unless it fits" {
+  max_rects = each(1, 2)
+  var screen = bare(128)
+  screen.change_dots()
+  screen.set_max_rects(max_rects)
+  screen.set_max_rects(each(max_rects, 128))
+  expect screen.needs_frame()
+  expect screen.take_frame().update == if max_rects == 2 { dots } else { [narrow] }
+}
+
+test "changes count against the limit that they were reported under, with or without asking" {
+  var screen = bare(1)
+  screen.change_dots()
+  if each(true, false) { expect screen.needs_frame() }
+  screen.set_max_rects(128)
+  expect screen.painted() == [(0, [narrow])]
+}
+
+test "after a merge, later changes are only stretched if the limit hasn't been raised" {
+  (speck, stretched) = (ltrb(20, 1, 21, 2), ltrb(20, 0, 21, 2))
+  (max_rects, painted) = each((5, speck), (4, stretched), (3, stretched))
+  var screen = bare(4)
+  for y in 0..10 by 2 { screen.damage_desktop(ltrb(0, i32(y), 1, i32(y + 1))) }
+  screen.set_max_rects(max_rects)
+  screen.damage_desktop(speck)
+  expect screen.take_frame().update.filter(rect => rect.left > 0) == [painted]
+}

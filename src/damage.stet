@@ -28,7 +28,7 @@ pub type Damage {
   pub readonly extent: Rect,
   // Whether it has passed the limit, and so may have pixels that didn't change.
   is_merged: Bool = false,
-  // This is 1 until the damage has to be coarser.
+  // This is 1 until the damage has to be coarser, and again once the limit is raised.
   line_height: LineHeight = 1,
   // The line height at which the extent last grew taller. While it's still that, some rectangles
   // may stop partway through a line. Otherwise, stretching one that's already damaged adds nothing.
@@ -36,7 +36,7 @@ pub type Damage {
 }
   claim @region.rect_count <= @max_rects and @region.is_within(@extent)
   claim lines.is_height(@line_height) and (@is_merged or @line_height == 1)
-  claim every method { @max_rects == old @max_rects }
+  claim every method except [set_max_rects] { @max_rects == old @max_rects }
 
 pub spec fn Damage.has(self, pixel: Pixel) -> Bool { @region.has(pixel) }
 
@@ -91,6 +91,17 @@ pub fn Damage.restart(edit self, changed: Rect) {
   @is_merged = false
   @line_height = 1
   @ragged_height = 0
+}
+
+// Changes the limit, and merges the damage if it no longer fits.
+pub fn Damage.set_max_rects(edit self, max_rects: RectLimit) {
+  // Otherwise, later changes would be stretched as much as the lower limit called for.
+  if max_rects > @max_rects { (@line_height, @ragged_height) = (1, 0) }
+
+  @max_rects = max_rects
+  if @region.rect_count > max_rects {
+    coarsen(edit @region, edit @is_merged, edit @line_height, @extent, max_rects)
+  }
 }
 
 // Whether it's just the pixels that changed.
