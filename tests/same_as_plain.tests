@@ -18,6 +18,7 @@ type Call =
   | draw(u64, Rect)
   | draw_desktop(Rect)
   | reset(Rect)
+  | set_max_rects(Int)
   | frame
   | frame_at_age(Int)
   | ask
@@ -44,6 +45,8 @@ fn Pair.make(edit self, call: Call) {
       both(() => @fast.damage_window(id, part), () => @plain.damage_window(id, part))
     :draw_desktop(rect) => both(() => @fast.damage_desktop(rect), () => @plain.damage_desktop(rect))
     :reset(bounds) => both(() => @fast.reset(bounds), () => @plain.reset(bounds))
+    :set_max_rects(limit) =>
+      both(() => @fast.set_max_rects(limit), () => @plain.set_max_rects(limit))
     :frame => expect @fast.take_frame() == @plain.take_frame()
     :frame_at_age(age) => {
       var fast_frame: Frame? = none, plain_frame: Frame? = none
@@ -177,6 +180,59 @@ test "buffers of any age get the same frames, whenever it's asked if one is need
     }
 
     pair.make(:frame_at_age(world.rng.below(7) - 1))
+  }
+}
+
+fn World.any_limit(edit self) -> Int { 1 + @rng.below([4, 16, 128, 1000][@rng.below(4)]) }
+
+fn World.any_openings(edit self, windows: Int) -> List<Call> {
+  List.filled_by(windows, id => :open(u64(id), @any_rect(@size / 4, @size / 2), @rng.below(4) > 0))
+}
+
+test "a limit that's set at any time gives the same frames" (seed: u64) {
+  var world = any_world(seed)
+  var pair = Pair.new(world.bounds(), world.any_limit())
+  windows = [1, 4, 12, 30][world.rng.below(4)]
+  for call in world.any_openings(windows) { pair.make(call) }
+
+  for _ in 0..6 {
+    for _ in 0..world.rng.below(6) {
+      for at, call in world.any_calls(windows) {
+        pair.make(call)
+        if world.rng.below(if at < 3 { 3 } else { 40 }) == 0 {
+          pair.make(:set_max_rects(world.any_limit()))
+          pair.make(:ask)
+        }
+      }
+    }
+
+    pair.make(:frame_at_age(world.rng.below(6)))
+  }
+}
+
+test "a limit that's set after a frame gives the updates of a screen made with it" (seed: u64) {
+  var world = any_world(seed)
+  max_rects = world.any_limit()
+  var changed = Pair.new(world.bounds(), world.any_limit())
+  var made = Pair.new(world.bounds(), max_rects)
+  windows = [1, 4, 12][world.rng.below(3)]
+  var earlier = world.any_openings(windows)
+  earlier.push(:frame)
+  for _ in 0..4 { earlier.append(world.any_calls(windows)) }
+  earlier.push(:frame)
+  for call in earlier {
+    changed.make(call)
+    made.make(call)
+  }
+
+  changed.fast.set_max_rects(max_rects)
+  var pair = Pair { fast: changed.fast, plain: made.plain }
+  for _ in 0..3 {
+    for _ in 0..world.rng.below(6) {
+      for call in world.any_calls(windows) { pair.make(call) }
+    }
+
+    pair.make(:frame)
   }
 }
 

@@ -23,7 +23,7 @@ pub type Damage {
   pub readonly max_rects: RectLimit,
   // The box around what really changed. The region never grows beyond it.
   pub readonly extent: Rect,
-  // This is 1 until the damage has to be coarser.
+  // This is 1 until the damage has to be coarser, and again once the limit is raised.
   row_height: RowHeight = 1,
 }
   claim @region.rects.size <= @max_rects
@@ -57,6 +57,17 @@ pub fn Damage.add(edit self, changed: Region) {
   if @region.rects.size > @max_rects {
     // This leaves some room, or else each change that followed would set it off again.
     coarsen(edit @region, edit @row_height, @extent, @max_rects - @max_rects / 4)
+  }
+}
+
+pub fn Damage.set_max_rects(edit self, max_rects: RectLimit) {
+  claim grows_within(old @region, @region, @extent) and @extent == old @extent
+  claim @max_rects == max_rects
+
+  if max_rects > @max_rects { @row_height = 1 }
+  @max_rects = max_rects
+  if @region.rects.size > max_rects {
+    coarsen(edit @region, edit @row_height, @extent, max_rects - max_rects / 4)
   }
 }
 

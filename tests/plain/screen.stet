@@ -28,7 +28,7 @@ pub type Screen {
     every i in 0..j { @windows[i].id != @windows[j].id }
   }
   claim every method except [reset] { @bounds == old @bounds }
-  claim every method { @damage.max_rects == old @damage.max_rects }
+  claim every method except [set_max_rects] { @damage.max_rects == old @damage.max_rects }
   // A call that's refused changes nothing.
   claim every method {
     if fails { identical(self, old self) }
@@ -124,6 +124,15 @@ pub fn Screen.reset(edit self, bounds: Rect) fails Problem {
   @damage = Damage.new(bounds, @damage.max_rects)
   @add_reach(Region.of(bounds))
   @updates.clear()
+}
+
+// Gives the screen a new limit, which holds for the damage that it already has too.
+pub fn Screen.set_max_rects(edit self, max_rects: Int) fails Problem {
+  claim fails == (max_rects < 1)
+  claim if succeeds { @damage.max_rects == max_rects and @windows == old @windows }
+
+  limit = RectLimit.of(max_rects) else fail :bad_max_rects
+  @damage.set_max_rects(limit)
 }
 
 // Opens a window on top of the others. It may be partly or wholly off the screen.
