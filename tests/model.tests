@@ -10,6 +10,8 @@ type FewIds = u64 where 1 <= it <= 4  // With so few, most steps name a window t
 
 type Age = Int where 0 <= it <= 5
 
+type AskedLimit = Int where -1 <= it <= 8
+
 const desktop_id: u64 = 0
 
 type Step<Id> =
@@ -23,6 +25,7 @@ type Step<Id> =
   | draw(Id, Corners)
   | draw_desktop(Corners)
   | reset(Corners)
+  | set_max_rects(AskedLimit)
   | frame(Age)
 
 // A window or the desktop, with each rectangle that was drawn in it, in its own coordinates.
@@ -83,6 +86,7 @@ fn Model.after(self, step: Step<u64>) -> Model? {
     :draw(id, corners) => next.layers[try @find(id)].drawn.push(corners.rect())
     :draw_desktop(corners) => next.desktop_drawn.push(corners.rect())
     :reset(corners) => next.bounds = corners.rect()
+    :set_max_rects(limit) => if limit < 1 { return none }
     :frame(_) => {}
   }
 
@@ -118,6 +122,7 @@ fn report(edit screen: Screen, step: Step<u64>) -> Bool {
       :draw(id, corners) => screen.damage_window(id, corners.rect())
       :draw_desktop(corners) => screen.damage_desktop(corners.rect())
       :reset(corners) => screen.reset(corners.rect())
+      :set_max_rects(limit) => screen.set_max_rects(limit)
       :frame(_) => {}
     }
   } catch _ {
@@ -200,10 +205,10 @@ fn check_buffer(frame: Frame, age: Age, frames: [Taken]) {
 // This is a rectangle for every pixel, so damage is never merged.
 const no_limit = grid_size * grid_size
 
-fn check_steps(steps: [Step<u64>], max_rects: Int) {
+fn check_steps(steps: [Step<u64>], first_limit: Int) {
   grid = pixels()
   var model = Model { bounds: ltrb(0, 0, 8, 8) }
-  var screen = Screen.new(model.bounds, max_rects)
+  var screen = Screen.new(model.bounds, first_limit), max_rects = first_limit
   var paints = grid.map(pixel => model.paints(pixel))
   var has_changed = grid.map(pixel => model.bounds.has(pixel)), has_passed_limit = false
   var reached = Set<u64>(), frames = List<Taken>()
@@ -211,6 +216,7 @@ fn check_steps(steps: [Step<u64>], max_rects: Int) {
     after = model.after(step)
     expect report(edit screen, step) == (after is not none)
     next = after else continue
+    if step is :set_max_rects(limit) { max_rects = limit }
     next_paints = grid.map(pixel => next.paints(pixel))
     var stages = model.stages(step, next)
     stages.push(ltrb(-99, -99, 99, 99))
@@ -278,6 +284,7 @@ fn widened(step: Step<FewIds>) -> Step<u64> {
     :draw(id, corners) => :draw(id, corners)
     :draw_desktop(corners) => :draw_desktop(corners)
     :reset(corners) => :reset(corners)
+    :set_max_rects(limit) => :set_max_rects(limit)
     :frame(age) => :frame(age)
   }
 }
@@ -296,7 +303,7 @@ test "a frame paints each layer that shows at a changed pixel once, and nothing 
   windows: [(Corners, Bool); 3],
   steps: List<Step<FewIds>>,
 ) {
-  check_steps(session(windows, steps), no_limit)
+  check_steps(session(windows, steps.filter(step => step is not :set_max_rects(_))), no_limit)
 }
 
 type SmallLimit = Int where 1 <= it <= 4
@@ -338,8 +345,7 @@ fn any_step(edit rng: random.Rng, windows: Int, window_size: Int) -> Step<u64> {
 
 // The largest of these have more opaque windows than a block of covers holds, and more over one
 // change than a grid of holes does.
-test "a crowded screen's damage is exact until it passes the limit, whatever that is" (seed: u64) {
-  var rng = random.new(seed)
+fn crowded_session(edit rng: random.Rng) -> List<Step<u64>> {
   (windows, window_size) = [(8, 6), (24, 4), (60, 2), (100, 1)][rng.below(4)]
   var steps: List<Step<u64>> = [:reset(Corners { x1: -2, y1: -2, x2: 10, y2: 10 })]
   for id in 1..=windows {
@@ -349,5 +355,21 @@ test "a crowded screen's damage is exact until it passes the limit, whatever tha
   steps.push(:frame(1))
   for _ in 0..60 { steps.push(any_step(edit rng, windows, window_size)) }
   steps.push(:frame(1))
+  steps
+}
+
+test "a crowded screen's damage is exact until it passes the limit, whatever that is" (seed: u64) {
+  var rng = random.new(seed)
+  steps = crowded_session(edit rng)
   check_steps(steps, 1 + rng.below([4, 12, 40][rng.below(3)]))
+}
+
+test "damage keeps to the latest limit, and is exact if it kept to each in turn" (seed: u64) {
+  var rng = random.new(seed), steps = List<Step<u64>>()
+  for step in crowded_session(edit rng) {
+    if rng.below(3) == 0 { steps.push(:set_max_rects(AskedLimit(rng.below(10) - 1))) }
+    steps.push(step)
+  }
+
+  check_steps(steps, no_limit)
 }
