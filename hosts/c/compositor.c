@@ -118,6 +118,10 @@ void reset_screen(Compositor *c) {
   for (int at = 0; at < c->buffer_count; at++) fill(c->buffers[at].pixels, c->desktop.rect, SPOILED);
 }
 
+void set_max_rects(Compositor *c, int max_rects) {
+  require_ok(repaint_Screen_set_max_rects(&c->tracker, max_rects));
+}
+
 bool matches_complete_repaint(const Compositor *c) {
   Rect bounds = c->desktop.rect;
   Color *expected = new_pixels(bounds, 0);

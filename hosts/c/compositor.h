@@ -52,6 +52,7 @@ void require(bool condition, const char *what);
 
 void compositor_start(Compositor *c, int width, int height, int max_rects, int buffer_count);
 void compositor_stop(Compositor *c);
+void set_max_rects(Compositor *c, int max_rects);
 
 Window *open_window(Compositor *c, Rect rect, Color color, bool is_opaque);
 void close_window(Compositor *c, Window *window);

@@ -108,10 +108,31 @@ static void test_bad_calls_are_refused(void) {
           "an unknown window is refused");
   require(is_refused(repaint_Screen_damage_desktop(&screen, &inside_out), repaint_Problem_inside_out_rect),
           "an inside-out rectangle is refused");
+  require(is_refused(repaint_Screen_set_max_rects(&screen, 0), repaint_Problem_bad_max_rects),
+          "a limit below 1 is refused");
   repaint_FrameOrProblem taken = repaint_Screen_take_frame_at_age(&screen, -1);
   require(taken.kind == repaint_FrameOrProblem_failed && taken.failed == repaint_Problem_negative_age,
           "a negative age is refused");
   repaint_drop_Screen(&screen);
+}
+
+enum { SPECKS = (1920 / 4) * (1080 / 4) };
+
+static void test_lowering_the_limit_under_many_specks(int max_rects) {
+  Compositor c;
+  compositor_start(&c, 1920, 1080, 1, 1);
+  checked_frame(&c);
+  set_max_rects(&c, INT32_MAX);
+  for (int y = 0; y < 1080; y += 4) {
+    for (int x = 0; x < 1920; x += 4) draw(&c, &c.desktop, rect_at(x, y, 1, 1), WHITE);
+  }
+
+  set_max_rects(&c, max_rects);
+  Cost cost = paint_frame(&c);
+  require(matches_complete_repaint(&c), "a lower limit loses no speck");
+  require(cost.rects <= max_rects, "a lower limit holds for the specks from before it");
+  require((cost.pixels == SPECKS) == (max_rects >= SPECKS), "they're merged just if they don't fit");
+  compositor_stop(&c);
 }
 
 // ---- Random sessions ----
@@ -164,15 +185,21 @@ static void random_change(Compositor *c) {
 }
 
 // An unruly display hands its buffers back in any order, and now and then loses one or all of them.
+// Its limit changes too, at any point in a frame.
 static void test_random_session(int seed, int buffer_count, bool is_unruly) {
   static const int limits[] = {1, 4, 16, repaint_default_max_rects, WIDTH * HEIGHT};
   random_state = (uint64_t)seed;
   Compositor c;
   compositor_start(&c, WIDTH, HEIGHT, limits[seed % 5], buffer_count);
   for (int frame = 0; frame < 200; frame++) {
-    for (int changes = below(5); changes > 0; changes--) random_change(&c);
+    for (int changes = below(5); changes > 0; changes--) {
+      if (is_unruly && below(10) == 0) set_max_rects(&c, limits[below(5)]);
+      random_change(&c);
+    }
+
     if (is_unruly) {
       if (below(40) == 0) reset_screen(&c);
+      if (below(10) == 0) set_max_rects(&c, limits[below(5)]);
 
       // If no frame is needed, the display has to be right without one.
       if (repaint_Screen_needs_frame(&c.tracker) || below(2)) {
@@ -197,6 +224,9 @@ int main(void) {
   test_the_comparison_sees_a_ghost();
   test_bad_calls_are_refused();
   test_the_comparison_sees_a_wrong_age();
+  test_lowering_the_limit_under_many_specks(SPECKS);
+  test_lowering_the_limit_under_many_specks(SPECKS - 1);
+  test_lowering_the_limit_under_many_specks(1);
   for (int buffers = 1; buffers <= MAX_BUFFERS; buffers++) {
     test_a_drag_leaves_no_trail(buffers);
     for (int seed = 0; seed < 100; seed++) {
