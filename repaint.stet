@@ -126,6 +126,10 @@ spec fn Screen.all_damage(self) -> [Rect] {
   if @next_damage() is some(all) { all.region.listed() } else { [] }
 }
 
+spec fn Screen.is_damaged_in_just(self, rects: [Rect]) -> Bool {
+  every pixel: Pixel { covers(@all_damage(), pixel) == covers(rects, pixel) }
+}
+
 // Whether the damage is on the screen, keeps to the limit, and stays in any box around the changes.
 // It has each pixel that changed, and no other unless the changes passed the limit.
 spec fn Screen.has_fair_damage(self) -> Bool {
@@ -194,9 +198,9 @@ spec fn Screen.would_reach(self, id: WindowId, rects: [Rect], level: Int, after:
   }
 }
 
-// Whether the pixels that have changed were within the limit after each change. If so, the next
-// frame is exact.
-spec fn Screen.is_within_limit(self) -> Bool { reports.always_fit(@reported, @damage.max_rects) }
+// Whether the pixels that have changed were within the limit of the time, after each change and
+// each new limit. If so, the next frame is exact.
+spec fn Screen.is_within_limit(self) -> Bool { reports.always_fit(@reported) }
 
 // Whether that would still be so after a change in each of `rects` in turn.
 spec fn Screen.stays_within_limit(self, rects: [Rect], level: Int) -> Bool {
@@ -273,7 +277,8 @@ export fn Screen.new(bounds: Rect, max_rects: Int) -> Screen fails Problem {
   limit = RectLimit.of(max_rects) else fail :bad_max_rects
   damage = Damage.new(bounds, limit)
   proof reports.begin_with(damage, bounds)
-  Screen { bounds, windows: [], damage, reported: proof_only([Report { rect: bounds, above: [] }]) }
+  spec report = Report { rect: bounds, above: [], max_rects: limit }
+  Screen { bounds, windows: [], damage, reported: proof_only([report]) }
 }
 
 // Gives the screen new bounds, or the same ones after its pixels were lost. The windows stay where
@@ -302,7 +307,7 @@ export fn Screen.reset(edit self, bounds: Rect) fails Problem {
   @pending_count = 0
   @damage.restart(bounds)
   @history = History.empty()
-  @reported = proof_only([Report { rect: bounds, above: [] }])
+  @reported = proof_only([Report { rect: bounds, above: [], max_rects: @damage.max_rects }])
   proof reports.begin_with(@damage, bounds)
 }
 
@@ -318,13 +323,35 @@ export fn Screen.set_max_rects(edit self, max_rects: Int) fails Problem {
   claim identical(@history, old @history)
   claim fails == (max_rects < 1)
   claim if succeeds { @damage.max_rects == max_rects }
+  claim if max_rects == old @damage.max_rects { identical(self, old self) }
+
+  // It changes no pixel, and reaches no window.
+  claim every pixel: Pixel { @has_changed(pixel) == (old self).has_changed(pixel) }
+  claim @windows == old @windows and @reach.flags == old @reach.flags
+
+  // It merges nothing unless it has to.
+  claim if (old self).is_within_limit() and reports.fit(old @reported, max_rects) {
+    @is_within_limit()
+  }
+
+  claim every rects: List<Rect> {
+    if (old self).is_damaged_in_just(rects) and is_banded(rects) and rects.size <= max_rects {
+      @is_damaged_in_just(rects)
+    }
+  }
 
   limit = RectLimit.of(max_rects) else fail :bad_max_rects
   if limit == @damage.max_rects { return }
 
   // The pending changes get the old limit, as they would have if `needs_frame` had added them.
   @catch_up()
+  spec before = @damage
   @damage.set_max_rects(limit)
+  spec report = Report { rect: Rect.empty(), above: [], max_rects: limit }
+  proof reports.one_is_added(before, @damage, @reported, report)
+  proof reports.one_more(@reported, report)
+  @reported = proof_only(@reported + [report])
+  proof reports.damage_needs_a_change(@damage, @reported)
 }
 
 // Opens a window on top of the others. It may be partly or wholly off the screen.
@@ -786,7 +813,12 @@ inline fn Screen.queue(edit self, rect: Rect, level: Size) {
   change = Change { rect, level }
   @pending[@pending_count] = change
   @pending_count += Int(not @covers.any_holds(rect, level))
-  spec report = Report { rect: rect.intersection(@bounds), above: @windows[level..] }
+  spec report = Report {
+    rect: rect.intersection(@bounds),
+    above: @windows[level..],
+    max_rects: @damage.max_rects,
+  }
+
   @reported = proof_only(@reported + [report])
   proof change_is_queued(before, @pending[..@pending_count], change, report)
 }

@@ -95,6 +95,13 @@ pub fn Damage.restart(edit self, changed: Rect) {
 
 // Changes the limit, and merges the damage if it no longer fits.
 pub fn Damage.set_max_rects(edit self, max_rects: RectLimit) {
+  claim @max_rects == max_rects and @adds(old self, [])
+  claim every rects: List<Rect> {
+    if (old @region).is_listed_by(rects) and rects.size <= max_rects {
+      @region.has_pixels_of(old @region)
+    }
+  }
+
   // Otherwise, later changes would be stretched as much as the lower limit called for.
   if max_rects > @max_rects { (@line_height, @ragged_height) = (1, 0) }
 
@@ -317,7 +324,9 @@ fn coarsen(
   claim is_merged
     or (not old is_merged and region.has_pixels_of(old region) and line_height == old line_height)
   claim every exact: List<Rect> {
-    if (old region).is_listed_by(exact) and exact.size <= max_rects { is_merged == old is_merged }
+    if (old region).is_listed_by(exact) and exact.size <= max_rects {
+      is_merged == old is_merged and region.has_pixels_of(old region)
+    }
   }
 
   region.join()

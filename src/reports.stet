@@ -1,12 +1,13 @@
 // The changes that were reported since the last frame, and what the damage has to be for them. Only
 // claims use this.
 
-import ./damage { Damage }
+import ./damage { Damage, RectLimit }
 import ./rect { Pixel, Rect, covers, is_banded }
 import ./stack { Window, is_hidden }
 
-// A change in `rect`, which is on the screen, with the windows that were over it at the time.
-pub spec data Report { rect: Rect, above: List<Window> }
+// A change in `rect`, which is on the screen, with the windows that were over it and the limit
+// that held at the time. A new limit is reported as a change in an empty rectangle.
+pub spec data Report { rect: Rect, above: List<Window>, max_rects: RectLimit }
 
 pub spec fn Report.shows(self, pixel: Pixel) -> Bool {
   @rect.has(pixel) and not is_hidden(pixel, @above)
@@ -31,14 +32,14 @@ pub spec fn fit(reports: [Report], limit: Int) -> Bool {
   }
 }
 
-// Whether they did so after each report.
-pub spec fn always_fit(reports: [Report], limit: Int) -> Bool {
+// Whether they did so after each report, within its limit.
+pub spec fn always_fit(reports: [Report]) -> Bool {
   opaque
-  every end in 1..=reports.size { fit(reports[..end], limit) }
+  every end in 1..=reports.size { fit(reports[..end], reports[end - 1].max_rects) }
 }
 
 // Whether the damage has each pixel that changed, and stays in the box around those. It only
-// has others if it says that it isn't exact, and then the changes have passed its limit.
+// has others if it says that it isn't exact, and then the changes have passed a limit.
 pub spec fn accounts_for(damage: Damage, reports: [Report]) -> Bool {
   (every pixel: Pixel {
     if has_changed(reports, pixel) { damage.has(pixel) }
@@ -46,11 +47,7 @@ pub spec fn accounts_for(damage: Damage, reports: [Report]) -> Bool {
     and (every box: Rect {
       if are_within(reports, box) { damage.extent.is_within(box) }
     })
-    and if damage.is_exact() {
-      is_exact_for(damage, reports)
-    } else {
-      not always_fit(reports, damage.max_rects)
-    }
+    and if damage.is_exact() { is_exact_for(damage, reports) } else { not always_fit(reports) }
 }
 
 pub spec fn is_exact_for(damage: Damage, reports: [Report]) -> Bool {
@@ -60,7 +57,7 @@ pub spec fn is_exact_for(damage: Damage, reports: [Report]) -> Bool {
 pub proof fn begin_with(damage: Damage, rect: Rect) {
   require damage.is_only(rect)
 
-  spec reports = [Report { rect, above: [] }]
+  spec reports = [Report { rect, above: [], max_rects: damage.max_rects }]
   claim accounts_for(damage, reports)
   claim every pixel: Pixel { has_changed(reports, pixel) == rect.has(pixel) }
 
@@ -82,17 +79,17 @@ pub proof fn damage_needs_a_change(damage: Damage, reports: [Report]) {
   }
 }
 
-pub proof fn one_rect_fits(reports: [Report], rect: Rect, limit: Int) {
-  require reports.size == 1, limit >= 1
+pub proof fn one_rect_fits(reports: [Report], rect: Rect) {
+  require reports.size == 1
   require every pixel: Pixel { has_changed(reports, pixel) == rect.has(pixel) }
-  claim always_fit(reports, limit)
+  claim always_fit(reports)
 
   spec rects: [Rect] = if rect.is_empty() { [] } else { [rect] }
   prove is_banded(rects) and every pixel: Pixel { covers(rects, pixel) == rect.has(pixel) }
 }
 
 pub proof fn one_is_added(before: Damage, after: Damage, reports: [Report], report: Report) {
-  require accounts_for(before, reports), after.max_rects == before.max_rects
+  require accounts_for(before, reports), after.max_rects == report.max_rects
   require any shown: List<Rect> {
     after.adds(before, shown)
       and (every rect in shown { not rect.is_empty() })
@@ -102,7 +99,7 @@ pub proof fn one_is_added(before: Damage, after: Damage, reports: [Report], repo
   spec more = reports + [report]
   claim accounts_for(after, more)
 
-  one_more(reports, report, after.max_rects)
+  one_more(reports, report)
   prove every box: Rect {
     every rect: Rect {
       if are_within(more, box) and every pixel: Pixel {
@@ -121,13 +118,13 @@ pub proof fn one_is_hidden(damage: Damage, reports: [Report], report: Report) {
   claim accounts_for(damage, reports + [report])
 }
 
-pub proof fn one_more(reports: [Report], report: Report, limit: Int) {
+pub proof fn one_more(reports: [Report], report: Report) {
   spec more = reports + [report]
   claim every pixel: Pixel {
     has_changed(more, pixel) == (has_changed(reports, pixel) or report.shows(pixel))
   }
 
-  claim always_fit(more, limit) == (always_fit(reports, limit) and fit(more, limit))
+  claim always_fit(more) == (always_fit(reports) and fit(more, report.max_rects))
 }
 
 proof fn corners_are_enough(reports: [Report], rect: Rect, box: Rect) {

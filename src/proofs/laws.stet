@@ -12,7 +12,7 @@ fn frame_after_blink(take screen: Screen, cursor: Rect) -> Frame fails Problem {
 
   _ = screen.take_frame()
   screen.damage_window(screen.windows[screen.windows.size - 1].id, cursor)
-  proof reports.one_rect_fits(screen.reported, changed, screen.damage.max_rects)
+  proof reports.one_rect_fits(screen.reported, changed)
   screen.take_frame()
 }
 
@@ -71,4 +71,24 @@ fn is_needed_just_for_an_update(take screen: Screen, age: Size) -> Bool fails Pr
 
   is_needed = screen.needs_frame()
   is_needed != screen.take_frame_at_age(age).update.is_empty()
+}
+
+// Setting the limit never changes whether a frame is needed, even if it's refused.
+fn is_needed_whatever_the_limit(take screen: Screen, max_rects: Int) -> Bool {
+  claim result
+
+  var other = copy screen
+  other.set_max_rects(max_rects) catch _ {}
+  other.needs_frame() == screen.needs_frame()
+}
+
+// A limit that's set just after a frame has a clean start, however that frame was merged.
+fn screen_after_frame_and_limit(take screen: Screen, max_rects: RectLimit) -> Screen fails Problem {
+  claim succeeds and result.damage.max_rects == max_rects
+  claim succeeds and result.is_within_limit() and result.is_damaged_in_just([])
+
+  _ = screen.take_frame()
+  prove is_banded([]) and screen.is_damaged_in_just([])
+  screen.set_max_rects(max_rects)
+  screen
 }

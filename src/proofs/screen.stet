@@ -16,7 +16,8 @@ proof fn change_is_queued(screen: Screen, pending: [Change], change: Change, rep
 
   require change.level <= screen.windows.size
   require report.rect == change.rect.intersection(screen.bounds)
-  require report.above == screen.windows[change.level..]
+  require report.above == screen.windows[change.level..],
+    report.max_rects == screen.damage.max_rects
   require pending == queued + [change] or (pending == queued and is_hidden_change)
 
   spec next = changes.damage_after(screen.damage, pending, screen.bounds, screen.covers)
