@@ -62,6 +62,7 @@ cc -O2 -iquote out hosts/c/demo.c hosts/c/compositor.c out/librepaint.a -pthread
 | `damage_window(id, part)` | its contents change. `part` counts from the window's own corner |
 | `damage_desktop(rect)` | the desktop changes |
 | `reset(bounds)` | the screen changes size, or its pixels are lost |
+| `set_max_rects(max_rects)` | you want fewer pixels to paint, or fewer rectangles |
 | `needs_frame()` | you want to know whether there's anything new to show |
 | `take_frame()` | it's time to paint. Paint the desktop, and then the windows in the order given |
 | `take_frame_at_age(age)` | the same, if the buffer may not hold the last frame |
@@ -161,7 +162,16 @@ so **don't size an array by `max_rects`.**
 
 On a bare 4K desktop, 200 specks all over the screen repaint 15% of it, and 10,000 repaint nearly all
 of it. So do 129 evenly spaced lines across it, since gaps of the same width are all filled at once.
-If you have such damage, raise the limit. That paints less, and makes each change cost more.
+If you have such damage, raise the limit, as in `repaint_Screen_set_max_rects(screen, 4096)`. That
+paints less, but gives you more rectangles and makes each change cost more.
+
+You can set the limit at any time, and it holds through frames and resets until you set another. It
+isn't a change or a frame, so your buffers keep their ages.
+
+- Set it just after taking a frame, and each update is what a screen made with that limit would give.
+- If you lower it later than that, the damage so far is merged at once, unless it fits.
+- If you raise it later than that, what passed the old limit stays merged for that frame. So raise it
+  before you report the scattered changes.
 
 ## Speed and memory
 
@@ -193,6 +203,9 @@ times as long when it's busy. With AVX2 alone, the busy desktop takes about a fi
 `needs_frame` answers at once if it has said yes since the last frame. Until then, it works out what
 shows of the changes since you last asked, which the frame would have had to do. A change that two
 windows hide between them takes about 0.1 µs to report and ask about.
+
+`set_max_rects` takes longer the more damage it has to merge. That's about 0.3 ms for 1,000 specks,
+and 30 ms for every other pixel of a 4K screen.
 
 Finding the windows that a change reaches takes longer the more opaque windows show there. Opening
 a full-screen window over 1,000 icons takes about 1 ms, and over 16,000 it takes 150 ms.
@@ -239,14 +252,19 @@ no opaque window.
 - **Damage is exact below the limit.** It's just the pixels that changed, if after each change those
   could be listed in bands of at most `max_rects` rectangles in all. A move is two changes, the old
   place and then the new, and a restack is one for each window that it passes, from the bottom up.
+  Each counts against the limit of its time, and what has changed has to fit each new limit too.
   So a frame of age 1 with only a cursor in the top window repaints just the cursor, at any limit.
-- The damage never has more than `max_rects` rectangles, and never leaves the box around the pixels
-  that changed. Taking a frame leaves none.
+- The damage never has more rectangles than the latest `max_rects`, and never leaves the box around
+  the pixels that changed. Taking a frame leaves none.
+- **Setting the limit never changes whether a frame is needed.** It leaves the windows, which of them
+  are idle, which pixels have changed and the past frames, all as they were. If the damage fits the
+  new limit, it keeps just the same pixels. Setting the limit that the screen already has does
+  nothing, and no other call changes the limit.
 - **No call panics, and every call finishes.**
 
 The proofs suppose that memory doesn't run out, and don't say how long a call takes. They're about
 the Stet source, so they stop at the C interface. repaint.stet has the claims on each call, which a
-released header lists too, and src/proofs/laws.stet has four about several calls in a row.
+released header lists too, and src/proofs/laws.stet has six about several calls in a row.
 
 ## What's only tested
 
@@ -256,10 +274,14 @@ released header lists too, and src/proofs/laws.stet has four about several calls
   the plain ones. How much extra merging paints is only tested on a few patterns of specks.
 - That a screen that's asked whether it needs a frame goes on to give the very same rectangles as
   one that isn't.
+- That a limit that's set just after a frame gives the very same updates as a screen made with it.
+  They're proved to have the same pixels while the changes fit. How they're merged is only tested.
+- That raising the limit stops later changes from being stretched, in a frame that's already merged.
 - Which reason a refused call gives.
 - The C interface and the compositor. Their tests compare over 100,000 random frames with a complete
   repaint, pixel for pixel, in the buffer and on a display that only reads the updates. They use
-  one, two and three buffers, which also come back out of turn or are lost.
+  one, two and three buffers, which also come back out of turn or are lost, and a limit that
+  changes as they run.
 
 A model that looks at every pixel also tests the proved rules, on up to 100 windows. That a screen's
 memory doesn't grow with the number of frames, or of changes in one, was only measured, up to a
