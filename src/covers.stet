@@ -102,8 +102,9 @@ pub fn Covers.refresh(edit self, windows: [Window], start: Size) {
   var count = @counts_below[start]
   @levels.truncate(count)
   for level in start..windows.size {
+    // The windows beneath `level` are done.
     invariant are_covers_of(windows[..level], @blocks, @counts_below)
-    invariant are_levels_of(windows[..level], @levels, @counts_below)
+      and are_levels_of(windows[..level], @levels, @counts_below)
     invariant count == @counts_below[level]
 
     window = windows[level]
@@ -240,7 +241,6 @@ pub inline fn Covers.highest_beneath(self, rect: Rect, level: Size) -> Size? {
     decreases at
 
     found = @blocks[at].overlapping(rect) & wanted
-    proof bitwise.are_combined(@blocks[at].overlapping(rect), wanted)
     proof bitwise.lowest_is_set(found)
     if found != 0 { return @levels[at * block_size + last_lane(found)] }
     if at == 0 { return none }

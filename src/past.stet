@@ -124,7 +124,6 @@ proof fn only_updates_are_new(frames: [Taken], bounds: Rect, age: Int, pixel: Pi
     looks_the_same(frames, age, pixel)
   }
 
-  each_is_in_step(frames, bounds, age - 1)
   if age > 1 { only_updates_are_new(frames, bounds, age - 1, pixel) }
 }
 
@@ -144,6 +143,8 @@ proof fn idle_is_in_no_update(frames: [Taken], bounds: Rect, age: Int, id: Windo
     // It was idle in that frame, so the pixel didn't change, and it showed there a frame earlier.
     prove reach.shows_idle(pixel, later.windows, later.flags)
     stack.backdrop_is_a_layer(id, pixel, later.windows)
+
+    // The same layers have the same backdrop.
     stack.backdrop_is_a_layer(id, pixel, frames[age].windows)
   }
 }

@@ -20,7 +20,6 @@ pub simd fn plan_frame(
   if damaged.is_empty() { return Frame { desktop: [], windows: redraws, update } }
 
   var outline = damaged.outline(extent), found = Bands.empty()
-  spec first_outline = outline
   for level, window in reverse windows {
     invariant every at in 0..level { redraws[at] == Redraw { id: windows[at].id, rects: [] } }
     invariant every at in level..windows.size {
@@ -34,7 +33,6 @@ pub simd fn plan_frame(
     rect = window.rect.intersection(extent)
     if (rect.left >= rect.right) | (rect.top >= rect.bottom) { continue }
 
-    prove first_outline.spans(rect.left, rect.right)
     damaged.carve(edit outline, rect, window.is_opaque, edit found)
     if found.is_empty() { continue }
 

@@ -398,8 +398,9 @@ inline fn write_union(edit edges: [i32], a: Row, b: Row, start: Size) -> Size {
     spec j += if from_first { 0 } else { 2 }
   }
 
-  // Both rows are used up, so ending the last span makes their union.
   spec done = edges[start..=last]
+
+  // Both rows are used up, so ending the last span makes their union.
   proof merge_ends(first, second, done, right)
   edges[last + 1] = right
   edges[last + 2] = fence

@@ -419,6 +419,7 @@ pub simd fn Strips.join(edit self) {
   edit rows = @rows[..@strip_count]
   var kept = 1, above = rows[0], rect_count: Int = above.span_count()
   for at in 1..rows.size {
+    // No top is overwritten before it's read.
     invariant every i in at..tops.size { tops[i] == (old @tops)[i] }
     invariant tops[0] == i32.min_value()
       and is_rising(tops[..kept])

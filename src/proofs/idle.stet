@@ -65,8 +65,6 @@ proof fn call_is_noted(
     (at < level and reach.shows_in(at, rects, before.bounds, before.windows)) == any pixel: Pixel {
       before.shows(pixel, rects, level) and shows_opaque(window.id, pixel, before.windows)
     }
-  } by {
-    reached_by_id(before, rects, level, before.windows, level, at)
   }
 
   prove every at, window in windows {
@@ -91,16 +89,6 @@ proof fn reached_by_id(
   claim (at < new_level and reach.shows_in(at, rects, before.bounds, windows)) == any pixel: Pixel {
     before.shows(pixel, rects, level) and shows_opaque(windows[at].id, pixel, windows)
   }
-
-  prove every pixel: Pixel {
-    shows_opaque(windows[at].id, pixel, windows) == is_backdrop(at, pixel, windows)
-  }
-
-  prove every pixel: Pixel {
-    if is_backdrop(at, pixel, windows) {
-      is_hidden(pixel, windows[new_level..]) == (at >= new_level)
-    }
-  }
 }
 
 proof fn no_change_is_spared(
@@ -122,10 +110,8 @@ proof fn no_change_is_spared(
       }
     }
   } by {
-    prove shows_opaque(window.id, pixel, windows)
     stack.backdrop_is_a_layer(window.id, pixel, windows)
     stack.backdrop_is_a_layer(window.id, pixel, before.windows)
-    prove before.shows(pixel, rects, level) or shows_opaque(window.id, pixel, before.windows)
   }
 }
 
@@ -133,8 +119,6 @@ proof fn drawing_is_noted(before: Screen, rects: [Rect], level: Int, flags: [Boo
   require 0 <= level <= before.windows.size
   require reach.notes(flags, before.reach.flags, rects, level, before.bounds, before.windows)
   claim before.leads_to(before.windows, flags, rects, level)
-
-  call_is_noted(before, rects, level, before.windows, flags, flags, flags)
 }
 
 proof fn opening_is_noted(before: Screen, window: Window, noted: [Bool], flags: [Bool]) {
@@ -162,7 +146,6 @@ proof fn opening_is_noted(before: Screen, window: Window, noted: [Bool], flags: 
       and is_backdrop(level, corner, windows)
   }
 
-  prove flags[level] == reach.shows_in(level, [window.rect], before.bounds, windows)
   prove every pixel: Pixel {
     every at in 0..level {
       if is_backdrop(at, pixel, windows) { is_backdrop(at, pixel, before.windows) }
@@ -170,7 +153,6 @@ proof fn opening_is_noted(before: Screen, window: Window, noted: [Bool], flags: 
   }
 
   call_is_noted(before, [window.rect], level, windows, noted, noted + [false], flags)
-  no_change_is_spared(before, [window.rect], level, windows, flags)
 }
 
 proof fn closing_is_noted(before: Screen, level: Int, noted: [Bool], flags: [Bool]) {
@@ -238,14 +220,6 @@ proof fn replacing_is_noted(
   claim before.spares_no_change(windows, flags, places, level + 1)
 
   prove every pixel: Pixel {
-    every at in 0..=level {
-      if not (was.is_opaque or window.is_opaque) and is_backdrop(at, pixel, windows) {
-        is_backdrop(at, pixel, before.windows)
-      }
-    }
-  }
-
-  prove every pixel: Pixel {
     if before.bounds.has(pixel) and not before.shows(pixel, places, level + 1) {
       layers_at(pixel, windows) == layers_at(pixel, before.windows)
     }
@@ -255,7 +229,6 @@ proof fn replacing_is_noted(
   }
 
   call_is_noted(before, places, level + 1, windows, noted, noted, flags)
-  no_change_is_spared(before, places, level + 1, windows, flags)
 }
 
 proof fn restack_is_noted(
