@@ -218,7 +218,8 @@ busy desktop, the heap peaks at 82 KB at age 1 and 125 KB at age 3, including th
 
 These are proved of the library that C calls, for any windows, calls and limit. A pixel has
 *changed* if a change that was reported since the last frame showed there, on the screen and under
-no opaque window.
+no opaque window. The *damage* is the changed pixels and any that merging has added. The limit is on
+that, and not on the rectangles that a frame gives you.
 
 - Each call changes the stack of windows as the table of calls says. It's refused only for the
   reasons above, and then changes nothing.
@@ -228,16 +229,16 @@ no opaque window.
 - **The update has all that's new.** At any age, it's just the damaged pixels where no idle window
   shows, in bands that never overlap and are never empty. A pixel outside it hasn't changed.
 - **A frame paints each pixel that its age calls for once in every layer that shows there,** and
-  paints nothing else. Those are its last N updates or the whole screen, as the list above says. So
-  no pixel is in two of a window's rectangles, or is painted outside the window or the screen, or
-  under an opaque window. A change beneath a translucent window redraws both. Each layer's
-  rectangles are in bands from top to bottom, and none is empty or inside out.
+  paints nothing else. At age N, those are the last N updates or the whole screen, as "Two or three
+  buffers" says. So no pixel is in two of a window's rectangles, or is painted outside the window or
+  the screen, or under an opaque window. A change beneath a translucent window redraws both. Each
+  layer's rectangles are in bands from top to bottom, and none is empty or inside out.
 - **An old buffer has no ghosts either.** A pixel that a frame doesn't paint has the same windows
   showing as in the frame that the buffer holds, in the same places and order, and no change has
   shown there since.
 - **`needs_frame` is true just when the next update wouldn't be empty,** which is when some pixel
-  has changed. It leaves the windows, which of them are idle, the past frames, and the next frame's
-  damage and how coarse that is, all as they were.
+  has changed. Asking doesn't change the windows, which of them are idle, the past frames or the
+  next frame's damage.
 - **Idle windows are left alone.** Each call reaches just the opaque windows that the rule above
   says, and taking a frame makes them all idle again. At ages 1 to 4, no layer is painted where
   an opaque window shows that no change has reached since the frame that the buffer holds. No pixel
@@ -249,17 +250,17 @@ no opaque window.
 - **A call changes no more than it should.** Drawing changes what shows of the part drawn, moving
   changes what shows of the old and new places, and restacking changes only where the window
   overlaps those that it passes.
-- **Damage is exact below the limit.** It's just the pixels that changed, if after each change those
-  could be listed in bands of at most `max_rects` rectangles in all. A move is two changes, the old
-  place and then the new, and a restack is one for each window that it passes, from the bottom up.
-  Each counts against the limit of its time, and what has changed has to fit each new limit too.
-  So a frame of age 1 with only a cursor in the top window repaints just the cursor, at any limit.
+- **Damage is exact below the limit.** It's just the pixels that changed, as long as those fit the
+  limit after each change, and each time that you set it. They *fit* if they could be listed in
+  bands, with at most `max_rects` rectangles in all. A move is two changes, the old place and then
+  the new, and a restack is one for each window that it passes, from the bottom up. So a frame of
+  age 1 with only a cursor in the top window repaints just the cursor, at any limit.
 - The damage never has more rectangles than the latest `max_rects`, and never leaves the box around
   the pixels that changed. Taking a frame leaves none.
-- **Setting the limit never changes whether a frame is needed.** It leaves the windows, which of them
-  are idle, which pixels have changed and the past frames, all as they were. If the damage fits the
-  new limit, it keeps just the same pixels. Setting the limit that the screen already has does
-  nothing, and no other call changes the limit.
+- **Setting the limit never changes whether a frame is needed.** Nor does it change the windows,
+  which of them are idle, which pixels have changed or the past frames. Damage that fits the new
+  limit isn't merged any further. Setting the limit that the screen already has does nothing, and no
+  other call changes the limit.
 - **No call panics, and every call finishes.**
 
 The proofs suppose that memory doesn't run out, and don't say how long a call takes. They're about
