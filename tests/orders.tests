@@ -1,5 +1,7 @@
 // What merging costs on a 4K screen, in whichever order the changes are reported.
 
+import math { tau }
+import random { Rng }
 import ../repaint { Screen, default_max_rects }
 import ../src/grid { ltrb }
 import ../src/rect { Rect }
@@ -95,4 +97,148 @@ test "the diagonal line is exact at a high limit, and merged as usual once that'
   screen.set_max_rects(128)
   for piece in diagonal { screen.damage_desktop(piece) }
   expect screen.take_frame().update == painted_on_desktop(diagonal)
+}
+
+// ---- Any shape, in any order ----
+
+type Order = shuffled | from_top | from_bottom | from_left | from_right
+
+// Changes that tie are left in a random order.
+fn Order.arranged(self, changes: [Rect], edit rng: Rng) -> List<Rect> {
+  var shuffled = copy changes
+  rng.shuffle(edit shuffled)
+  shuffled.sorted_by(rect => match self {
+    :shuffled => 0
+    :from_top => rect.top
+    :from_bottom => -rect.top
+    :from_left => rect.left
+    :from_right => -rect.left
+  })
+}
+
+// A thin line with a rectangle for each row. Its ends are often on the edges of the screen.
+fn any_line(edit rng: Rng) -> List<Rect> {
+  (from, to) = (any_place(edit rng, width), any_place(edit rng, width))
+  (one_end, other_end) = (any_place(edit rng, height), any_place(edit rng, height))
+  rows = (one_end - other_end).abs() + 1
+  List.filled_by(rows, row => {
+    (start, end) = (from + (to - from) * row / rows, from + (to - from) * (row + 1) / rows)
+    rect_at(min(start, end), min(one_end, other_end) + row, max((end - start).abs(), 1), 1)
+  })
+}
+
+fn any_place(edit rng: Rng, size: Int) -> Int {
+  if rng.chance(0.5) { rng.below(size) } else { rng.below(2) * (size - 1) }
+}
+
+fn any_specks(edit rng: Rng) -> List<Rect> {
+  List.filled_by(200, _ => rect_at(rng.below(width - 1), rng.below(height - 1), 2, 2))
+}
+
+// A circle's outline, with two rectangles for each row.
+fn any_circle(edit rng: Rng) -> List<Rect> {
+  radius = rng.between(100, height / 2)
+  (x, y) = (rng.between(radius + 1, width - radius - 1), rng.between(radius, height - radius))
+  var outline = List<Rect>()
+  for row in -radius..radius {
+    (upper, lower) =
+      ((radius.pow(2) - row.pow(2)).isqrt(), (radius.pow(2) - (row + 1).pow(2)).isqrt())
+    (inner, wide) = (min(upper, lower), (upper - lower).abs() + 1)
+    outline.extend([
+      rect_at(x - inner - wide, y + row, wide, 1),
+      rect_at(x + inner, y + row, wide, 1),
+    ])
+  }
+
+  outline
+}
+
+// A plot of a wave, with a rectangle for every four columns.
+fn any_curve(edit rng: Rng) -> List<Rect> {
+  (swing, waves) = (F64(rng.between(100, 1000)), 6.0 * rng.float())
+  steps = width / 4
+  ys = List.filled_by(steps + 1, at => {
+    y = F64(height / 2) + swing * (tau * waves * F64(at) / F64(steps)).sin()
+    y.to_int() else panic("it's on the screen")
+  })
+
+  List.filled_by(steps, at => {
+    rect_at(4 * at, min(ys[at], ys[at + 1]), 4, (ys[at] - ys[at + 1]).abs() + 1)
+  })
+}
+
+fn any_text_cells(edit rng: Rng) -> List<Rect> {
+  top = rng.below(16)
+  List.filled_by(300, _ => rect_at(16 * rng.below(240), top + 32 * rng.below(67), 16, 32))
+}
+
+type Shape = line | two_lines | specks | circle | curve | text_cells
+
+fn Shape.any_changes(self, edit rng: Rng) -> List<Rect> {
+  match self {
+    :line => any_line(edit rng)
+    :two_lines => any_line(edit rng) + any_line(edit rng)
+    :specks => any_specks(edit rng)
+    :circle => any_circle(edit rng)
+    :curve => any_curve(edit rng)
+    :text_cells => any_text_cells(edit rng)
+  }
+}
+
+test "a thin line at any slope repaints at most 5%, in any order" (seed: u64, order: Order) {
+  var rng = random.new(seed)
+  changes = order.arranged(any_line(edit rng), edit rng)
+  expect area(painted_on_desktop(changes)) <= percent_of_screen(5)
+}
+
+test "200 specks at random places repaint at most 35%, in any order" (seed: u64, order: Order) {
+  var rng = random.new(seed)
+  changes = order.arranged(any_specks(edit rng), edit rng)
+  expect area(painted_on_desktop(changes)) <= percent_of_screen(35)
+}
+
+// Changes the lowest window, or the desktop if there's none, beneath some opaque icons.
+fn update_area(changes: [Rect], window: Rect?, icons: [Rect], max_rects: Int) -> Int {
+  var screen = screen_with(if window is some(rect) { [rect] + icons } else { icons }, max_rects)
+  for rect in changes {
+    if window is none { screen.damage_desktop(rect) } else { screen.damage_window(1, rect) }
+  }
+
+  area(screen.take_frame().update)
+}
+
+// By luck, one order may just fit where another doesn't, and is merged twice as far both ways.
+test "sorting the changes never turns a small repaint into a large one" (
+  seed: u64,
+  shape: Shape,
+  order: Order,
+) {
+  var rng = random.new(seed)
+  max_rects = 1 + rng.below(8 << rng.below(8))
+  window: Rect? = if rng.chance(0.5) {
+    rect_at(rng.below(200), rng.below(200), width, height)
+  } else {
+    none
+  }
+
+  icons = List.filled_by(rng.below(4), _ => rect_at(rng.below(width), rng.below(height), 200, 200))
+  shuffled = Order.shuffled.arranged(shape.any_changes(edit rng), edit rng)
+  sorted = order.arranged(shuffled, edit rng)
+  expect update_area(sorted, window, icons, max_rects)
+    <= 4 * update_area(shuffled, window, icons, max_rects) + percent_of_screen(5)
+}
+
+// Sorted changes mustn't be made cheap at the cost of these, so each limit has a ceiling on the
+// mean.
+test "shuffled changes of all shapes repaint no more than a set number of pixels, on average" {
+  (max_rects, most) = each((8, 4_239_616), (32, 2_663_113), (128, 894_347), (512, 53_733))
+  var rng = random.new(1), total = 0
+  for shape in Shape.all {
+    for _ in 0..50 {
+      changes = Order.shuffled.arranged(shape.any_changes(edit rng), edit rng)
+      total += update_area(changes, none, [], max_rects)
+    }
+  }
+
+  expect total <= most * 50 * Shape.all.size
 }
