@@ -30,9 +30,9 @@ pub type Damage {
   is_merged: Bool = false,
   // This is 1 until the damage has to be coarser, and again once the limit is raised.
   line_height: LineHeight = 1,
-  // The line height at which the extent last grew taller. While it's still that, some rectangles
+  // Whether the extent has grown taller since the lines were last filled. If so, some rectangles
   // may stop partway through a line. Otherwise, stretching one that's already damaged adds nothing.
-  ragged_height: Int = 0,
+  is_ragged: Bool = false,
 }
   claim @region.rect_count <= @max_rects and @region.is_within(@extent)
   claim lines.is_height(@line_height) and (@is_merged or @line_height == 1)
@@ -90,7 +90,7 @@ pub fn Damage.restart(edit self, changed: Rect) {
   @extent = changed
   @is_merged = false
   @line_height = 1
-  @ragged_height = 0
+  @is_ragged = false
 }
 
 // Changes the limit, and merges the damage if it no longer fits.
@@ -103,11 +103,11 @@ pub fn Damage.set_max_rects(edit self, max_rects: RectLimit) {
   }
 
   // Otherwise, later changes would be stretched as much as the lower limit called for.
-  if max_rects > @max_rects { (@line_height, @ragged_height) = (1, 0) }
+  if max_rects > @max_rects { (@line_height, @is_ragged) = (1, false) }
 
   @max_rects = max_rects
   if @region.rect_count > max_rects {
-    coarsen(edit @region, edit @is_merged, edit @line_height, @extent, max_rects)
+    coarsen(edit @region, edit @is_merged, edit @line_height, edit @is_ragged, @extent, max_rects)
   }
 }
 
@@ -131,7 +131,7 @@ pub simd fn Damage.add(edit self, changed: [Rect]) {
 
   add_stretched(edit @region, changed, @line_height, @extent)
   if @region.rect_count > @max_rects {
-    coarsen(edit @region, edit @is_merged, edit @line_height, @extent, @max_rects)
+    coarsen(edit @region, edit @is_merged, edit @line_height, edit @is_ragged, @extent, @max_rects)
   }
 }
 
@@ -188,12 +188,12 @@ pub inline fn Damage.add_rect(edit self, rect: Rect) {
   proved require not rect.is_empty()
   claim @adds(old self, [rect])
 
-  if @ragged_height == @line_height and @region.holds(rect) { return }
+  if @is_ragged and @region.holds(rect) { return }
 
   @extend_to(rect)
   @region.add(stretched(rect, @line_height, @extent))
   if @region.rect_count > @max_rects {
-    coarsen(edit @region, edit @is_merged, edit @line_height, @extent, @max_rects)
+    coarsen(edit @region, edit @is_merged, edit @line_height, edit @is_ragged, @extent, @max_rects)
   }
 }
 
@@ -216,7 +216,7 @@ inline fn Damage.extend_to(edit self, rect: Rect) {
 
   if @extent.contains(rect) { return }
   if @line_height > 1 and (rect.top < @extent.top or rect.bottom > @extent.bottom) {
-    @ragged_height = @line_height
+    @is_ragged = true
   }
 
   @extent = @extent.hull(rect)
@@ -252,7 +252,7 @@ pub fn Damage.take_frame(
 
   frame = plan.plan_frame(windows, edit @region, @extent, update)
   @region.set_to(Rect.empty())
-  (@extent, @is_merged, @line_height, @ragged_height) = (Rect.empty(), false, 1, 0)
+  (@extent, @is_merged, @line_height, @is_ragged) = (Rect.empty(), false, 1, false)
   frame
 }
 
@@ -307,11 +307,13 @@ fn stretched(rect: Rect, line_height: LineHeight, extent: Rect) -> Rect {
   }
 }
 
-// Grows `region` within `extent`, until it's well inside the limit, unless joining it is enough.
+// Grows `region` within `extent`, until it's well inside the limit, unless joining it or filling
+// its ragged lines is enough.
 fn coarsen(
   edit region: Strips,
   edit is_merged: Bool,
   edit line_height: LineHeight,
+  edit is_ragged: Bool,
   extent: Rect,
   max_rects: RectLimit,
 ) {
@@ -339,6 +341,13 @@ fn coarsen(
   if region.rect_count <= max_rects { return }
 
   is_merged = true
+
+  // Changes that come row by row each end the extent at a new place in its last line, and so each
+  // takes a band. That would go on however tall the lines were, so it's no reason to double them.
+  if replace(edit is_ragged, false) {
+    region.fill_lines(line_height)
+    if region.rect_count <= max_rects { return }
+  }
 
   // This leaves some room, or else each change that followed would set it off again.
   target = max_rects - max_rects / 4

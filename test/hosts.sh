@@ -21,5 +21,5 @@ dist/bench
 
 # The digests are of the frames that the plain version in tests/plain/ gives.
 compile busy hosts/c/busy.c
-test "$(dist/busy 2000)" = 47841077877c6553
-test "$(dist/busy 2000 128 3)" = eb3631c59c37e52d
+test "$(dist/busy 2000)" = 013b282e6015ef67
+test "$(dist/busy 2000 128 3)" = 714f2381c8591015

@@ -55,8 +55,7 @@ pub fn Damage.add(edit self, changed: Region) {
   @extent = @extent.hull(changed.extent())
   @region = @region.union(fill_rows(changed, @row_height, @extent))
   if @region.rects.size > @max_rects {
-    // This leaves some room, or else each change that followed would set it off again.
-    coarsen(edit @region, edit @row_height, @extent, @max_rects - @max_rects / 4)
+    coarsen(edit @region, edit @row_height, @extent, @max_rects)
   }
 }
 
@@ -66,9 +65,7 @@ pub fn Damage.set_max_rects(edit self, max_rects: RectLimit) {
 
   if max_rects > @max_rects { @row_height = 1 }
   @max_rects = max_rects
-  if @region.rects.size > max_rects {
-    coarsen(edit @region, edit @row_height, @extent, max_rects - max_rects / 4)
-  }
+  if @region.rects.size > max_rects { coarsen(edit @region, edit @row_height, @extent, max_rects) }
 }
 
 // Returns the damage, and begins again with none.
@@ -77,11 +74,17 @@ pub fn Damage.take_region(edit self) -> Region {
   taken.region
 }
 
-// Grows `region` within `extent` until it has at most `target` rectangles.
-fn coarsen(edit region: Region, edit row_height: RowHeight, extent: Rect, target: RectLimit) {
+// Grows `region` within `extent` until it has at most `max_rects` rectangles.
+fn coarsen(edit region: Region, edit row_height: RowHeight, extent: Rect, max_rects: RectLimit) {
   proved require region.is_within(extent)
-  claim grows_within(old region, region, extent) and region.rects.size <= target
+  claim grows_within(old region, region, extent) and region.rects.size <= max_rects
 
+  // A rectangle that was stretched when the extent was shorter may not fill its rows.
+  region = fill_rows(region, row_height, extent)
+  if region.rects.size <= max_rects { return }
+
+  // This leaves some room, or else each change that followed would set it off again.
+  target = max_rects - max_rects / 4
   loop {
     decreases max_row_height - row_height
 
