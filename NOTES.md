@@ -31,6 +31,10 @@ None.
     windows, which of them are idle, my buffers' ages and the past updates all stay as they were.
 11. **A new limit is as good as a new screen.** If I set it just after taking a frame, then until I
     set another, each update is the one that a screen made with that limit would give.
+12. **I can report changes in row or column order.** Whether they're shuffled, or sorted from the
+    top, bottom, left or right, the order never turns a small repaint into a large one. On a bare 4K
+    screen at the default limit, a thin straight line with a rectangle for each row repaints at most
+    5% of it, and 200 specks of 2 by 2 at random places at most 35%.
 
 ## Other rules
 - Moving or resizing a window, or changing whether it's opaque, repaints all that shows of it.

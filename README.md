@@ -160,10 +160,21 @@ The limit is on each frame's own damage, as a whole. The update, the desktop or 
 many more rectangles, where opaque windows cut into it, idle ones are left out or the buffer is old,
 so **don't size an array by `max_rects`.**
 
-On a bare 4K desktop, 200 specks all over the screen repaint 15% of it, and 10,000 repaint nearly all
-of it. So do 129 evenly spaced lines across it, since gaps of the same width are all filled at once.
-If you have such damage, raise the limit, as in `repaint_Screen_set_max_rects(screen, 4096)`. That
-paints less, but gives you more rectangles and makes each change cost more.
+These figures are for a bare 4K desktop at the default limit. They hold whether the changes are
+shuffled, or sorted from the top, bottom, left or right.
+
+| The changes | Repaint this much of the screen | The tests allow |
+|-|-|-:|
+| A thin straight line at any slope, with a rectangle for each row | up to 1.5% | 5% |
+| 200 specks of 2 by 2 at random places | 15% on average if they're shuffled, and 12% to 14% if they're sorted. The most in two million tries was 24% | 35% |
+
+The order can still change which rectangles you get, and so how many pixels. That matters most when
+the damage only just fits in one order, and has to be merged further in another.
+
+10,000 specks repaint nearly all of the screen, in any of those orders. So do 129 evenly spaced lines
+across it, since gaps of the same width are all filled at once. If you have such damage, raise the
+limit, as in `repaint_Screen_set_max_rects(screen, 4096)`. That paints less, but makes each change
+cost more, and usually gives you more rectangles.
 
 You can set the limit at any time, and it holds through frames and resets until you set another. It
 isn't a change or a frame, so your buffers keep their ages.
@@ -272,7 +283,11 @@ released header lists too, and src/proofs/laws.stet has six about several calls 
 - Which rectangles the library chooses, such as how it merges damage past the limit, and that a
   window's bands are as few as they can be. Its frames are compared with the plain version's,
   rectangle for rectangle, on generated calls. The busy desktop's frames have to match a digest of
-  the plain ones. How much extra merging paints is only tested on a few patterns of specks.
+  the plain ones.
+- How much extra merging paints, in any order. The bounds above are tested on generated lines and
+  specks. Those, circles, curves and text cells are also tested at limits up to 1,024, in windows and
+  behind them. Sorted, they may repaint at most four times what they do shuffled, plus 5% of the
+  screen.
 - That a screen that's asked whether it needs a frame goes on to give the very same rectangles as
   one that isn't.
 - That a limit that's set just after a frame gives the very same updates as a screen made with it.
