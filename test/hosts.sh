@@ -23,3 +23,13 @@ dist/bench
 compile busy hosts/c/busy.c
 test "$(dist/busy 2000)" = 013b282e6015ef67
 test "$(dist/busy 2000 128 3)" = 714f2381c8591015
+
+# The README's example of running out of memory has to carry on with a new screen.
+awk '/^```c$/ { code = ""; next } /^```$/ && code ~ /repaint_TRY/ { printf "%s", code; exit }
+  { code = /^```/ ? "" : code $0 "\n" }' README.md > dist/guarded.c
+test -s dist/guarded.c || { echo "The README has no example of repaint_TRY."; exit 1; }
+compile guarded dist/guarded.c
+printed=$(dist/guarded)
+test "$printed" = "paint (0, 0) to (3840, 2160)
+out of memory
+paint (0, 0) to (3840, 2160)"
