@@ -13,6 +13,9 @@ compile() {
 compile tests hosts/c/tests.c hosts/c/compositor.c
 dist/tests
 
+compile memory hosts/c/memory.c hosts/c/compositor.c
+dist/memory
+
 compile demo hosts/c/demo.c hosts/c/compositor.c
 dist/demo
 
@@ -24,12 +27,17 @@ compile busy hosts/c/busy.c
 test "$(dist/busy 2000)" = 013b282e6015ef67
 test "$(dist/busy 2000 128 3)" = 714f2381c8591015
 
-# The README's example of running out of memory has to carry on with a new screen.
-awk '/^```c$/ { code = ""; next } /^```$/ && code ~ /repaint_TRY/ { printf "%s", code; exit }
-  { code = /^```/ ? "" : code $0 "\n" }' README.md > dist/guarded.c
-test -s dist/guarded.c || { echo "The README has no example of repaint_TRY."; exit 1; }
-compile guarded dist/guarded.c
-printed=$(dist/guarded)
-test "$printed" = "paint (0, 0) to (3840, 2160)
+# Each of the README's examples has to run as it's shown.
+rm -f dist/example*
+awk '/^```/ { file = /^```c$/ ? "dist/example" ++count ".c" : ""; next } file { print > file }' README.md
+for source in dist/example*.c; do
+  example=$(basename "$source" .c)
+  compile "$example" "$source"
+  "dist/$example" > "dist/$example.txt"
+done
+
+# The one that runs out of memory has to carry on with a new screen.
+guarded=$(grep -l repaint_TRY dist/example*.c) || { echo "The README has no example of repaint_TRY."; exit 1; }
+test "$(cat "${guarded%.c}.txt")" = "paint (0, 0) to (3840, 2160)
 out of memory
 paint (0, 0) to (3840, 2160)"
