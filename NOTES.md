@@ -35,6 +35,8 @@ None.
     top, bottom, left or right, the order never turns a small repaint into a large one. On a bare 4K
     screen at the default limit, a thin straight line with a rectangle for each row repaints at most
     5% of it, and 200 specks of 2 by 2 at random places at most 35%.
+13. **I can survive running out of memory.** If every call on a screen and its frames is guarded with
+    one heap, I lose just those, nothing is leaked, and I can make a new screen.
 
 ## Other rules
 - Moving or resizing a window, or changing whether it's opaque, repaints all that shows of it.

@@ -70,8 +70,7 @@ cc -O2 -iquote out hosts/c/demo.c hosts/c/compositor.c out/librepaint.a -pthread
 A rectangle includes its left and top edges, and not its right and bottom. A call is refused if it
 has an unknown id, an id that's already in use, an inside-out rectangle, a `max_rects` below 1 or a
 negative age. Use a screen from one thread at a time. Running out of memory aborts the process,
-unless the calls are made inside the header's `repaint_TRY`. Even then the screen is lost, and you
-need a new one.
+unless you guard your calls as "Running out of memory" says.
 
 Each call is judged as it's made, and a frame isn't compared with the last one. So a window that's
 opened and then lowered repaints whatever now covers it. To open one behind the others, open it with
@@ -81,7 +80,8 @@ A window is opaque or translucent as a whole. So one with a shadow is two window
 one, and an opaque one just above it.
 
 hosts/c/ has a compositor for a simulated screen with one to three buffers, and its demo, tests and
-benchmarks. test/hosts.sh runs them all. The demo shows how to give a window a shadow.
+benchmarks. test/hosts.sh runs them all, and the examples on this page. The demo shows how to give a
+window a shadow.
 
 ## Two or three buffers
 
@@ -183,6 +183,78 @@ isn't a change or a frame, so your buffers keep their ages.
 - If you lower it later than that, the damage so far is merged at once, unless it fits.
 - If you raise it later than that, what passed the old limit stays merged for that frame. So raise it
   before you report the scattered changes.
+
+## Running out of memory
+
+To carry on when memory runs out, give each screen its own `repaint_Heap`, and make each call inside
+`repaint_TRY(&heap, …)`.
+
+- **Guard every call on the screen and its frames, always with that same heap.** That means
+  `repaint_Screen_new`, every other call in the table, `repaint_drop_Frame` and `repaint_drop_Screen`.
+  One that's outside the guard, or has another heap, can corrupt memory or abort the process, even if
+  there's plenty left. Reading a frame's rectangles needs no guard.
+- Start the heap zeroed, and don't move it. If you set its `limit`, it holds at most that many bytes.
+- If the guard gives anything but `repaint_RETURNED`, take the screen and **all of its frames** as
+  gone, even those that you took earlier. Running out of memory has freed them, so don't read or drop
+  them.
+- Then zero the heap again, make a new screen, and open your windows in it. Its first frame paints
+  everything.
+
+```c
+#include <stdio.h>
+#include "repaint.h"
+
+static repaint_Heap heap;
+static repaint_Screen screen;
+
+// Makes one call. If this is false, the screen and its frames are gone.
+#define GUARDED(call) (repaint_TRY(&heap, call) == repaint_RETURNED)
+
+static bool start(void) {
+  heap = (repaint_Heap){.limit = 256 * 1024};  // Leave out the limit to allow any amount.
+  repaint_Rect bounds = {.right = 3840, .bottom = 2160};
+  repaint_ScreenOrProblem made;
+  if (!GUARDED(made = repaint_Screen_new(&bounds, 1000000))) return false;
+  if (made.kind != repaint_ScreenOrProblem_ok) return false;
+  screen = made.ok;
+  // Open your windows here, from the bottom up, with each call guarded.
+  return true;
+}
+
+static bool change_pixel(int x, int y) {
+  repaint_Rect pixel = {.left = x, .top = y, .right = x + 1, .bottom = y + 1};
+  return GUARDED(repaint_Screen_damage_desktop(&screen, &pixel));
+}
+
+static bool paint_frame(void) {
+  repaint_Frame frame;
+  if (!GUARDED(frame = repaint_Screen_take_frame(&screen))) return false;
+  for (size_t at = 0; at < frame.desktop.size; at++) {
+    repaint_Rect r = frame.desktop.data[at];
+    printf("paint (%d, %d) to (%d, %d)\n", r.left, r.top, r.right, r.bottom);
+  }
+  return GUARDED(repaint_drop_Frame(&frame));
+}
+
+int main(void) {
+  if (!start() || !paint_frame()) return 1;
+
+  // These are more separate pixels than the heap can hold.
+  bool has_screen = true;
+  for (int y = 0; y < 2160 && has_screen; y += 4) {
+    for (int x = 0; x < 3840 && has_screen; x += 4) has_screen = change_pixel(x, y);
+  }
+
+  if (!has_screen || !paint_frame()) {
+    puts("out of memory");
+    if (!start() || !paint_frame()) return 1;  // paint (0, 0) to (3840, 2160)
+  }
+
+  if (!GUARDED(repaint_drop_Screen(&screen))) return 1;
+}
+```
+
+The guard also takes NULL for the heap, but then running out of memory leaks the screen's memory.
 
 ## Speed and memory
 
@@ -294,6 +366,8 @@ released header lists too, and src/proofs/laws.stet has six about several calls 
   They're proved to have the same pixels while the changes fit. How they're merged is only tested.
 - That raising the limit stops later changes from being stretched, in a frame that's already merged.
 - Which reason a refused call gives.
+- That you can carry on after running out of memory, and that nothing is leaked. A test fills a heap
+  of 256 KB, and another makes each allocation fail in turn, in a run that has every call.
 - The C interface and the compositor. Their tests compare over 100,000 random frames with a complete
   repaint, pixel for pixel, in the buffer and on a display that only reads the updates. They use
   one, two and three buffers, which also come back out of turn or are lost, and a limit that
