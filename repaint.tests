@@ -553,3 +553,35 @@ test "after a merge, later changes are only stretched if the limit hasn't been r
   screen.damage_desktop(speck)
   expect screen.take_frame().update.filter(rect => rect.left > 0) == [painted]
 }
+
+// ---- What a low limit can cost ----
+
+const screen_4k = ltrb(0, 0, 3840, 2160)
+
+test "among idle icons, a lower limit can give more rectangles as well as more pixels" {
+  (max_rects, count, pixels) = each((2, 2, 8), (1, 121, 7_884_800))
+  changes = [ltrb(0, 0, 2, 2), ltrb(3838, 2158, 3840, 2160)]
+  var screen = Screen.new(screen_4k, max_rects)
+  for at in 0..100 {
+    (x, y) = (i32(100 + 360 * (at % 10)), i32(100 + 200 * (at / 10)))
+    screen.open(u64(1 + at), ltrb(x, y, x + 64, y + 64), true)
+  }
+
+  _ = screen.take_frame()
+  for rect in changes { screen.damage_desktop(rect) }
+  [(0, desktop)] = screen.painted() else panic("only the desktop should be painted")
+  expect desktop.size == count and area(desktop) == pixels
+  expect changes.all(rect => desktop.any(painted => painted.contains(rect)))
+}
+
+test "at a low limit, a cursor that blinks while the wallpaper changes can repaint its window" {
+  window = ltrb(200, 200, 3640, 1960)
+  (max_rects, is_blinking, pixels) =
+    each((4, false, 0), (4, true, area([window])), (default_max_rects, true, 32))
+  var screen = Screen.new(screen_4k, max_rects)
+  screen.open(editor, window, true)
+  _ = screen.take_frame()
+  screen.damage_desktop(screen_4k)
+  if is_blinking { screen.damage_window(editor, ltrb(1000, 800, 1002, 816)) }
+  expect area(screen.take_frame().windows[0].rects) == pixels
+}
