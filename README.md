@@ -62,7 +62,7 @@ cc -O2 -iquote out hosts/c/demo.c hosts/c/compositor.c out/librepaint.a -pthread
 | `damage_window(id, part)` | its contents change. `part` counts from the window's own corner |
 | `damage_desktop(rect)` | the desktop changes |
 | `reset(bounds)` | the screen changes size, or its pixels are lost |
-| `set_max_rects(max_rects)` | you want fewer pixels to paint, or fewer rectangles |
+| `set_max_rects(max_rects)` | you want scattered damage to be merged less, or more. See "Scattered damage" before you lower it |
 | `needs_frame()` | you want to know whether there's anything new to show |
 | `take_frame()` | it's time to paint. Paint the desktop, and then the windows in the order given |
 | `take_frame_at_age(age)` | the same, if the buffer may not hold the last frame |
@@ -175,6 +175,16 @@ the damage only just fits in one order, and has to be merged further in another.
 across it, since gaps of the same width are all filled at once. If you have such damage, raise the
 limit, as in `repaint_Screen_set_max_rects(screen, 4096)`. That paints less, but makes each change
 cost more, and usually gives you more rectangles.
+
+**A lower limit doesn't promise fewer rectangles,** and a low one can cost a lot:
+
+- Among idle windows, it can give you more rectangles as well as more pixels, since merged damage is
+  cut around each of them. With 100 idle icons on a 4K desktop, two dots in opposite corners give 2
+  rectangles and 8 pixels at a limit of 2. At a limit of 1, they give 121 rectangles and 7.9 million
+  pixels.
+- A cursor that blinks while the wallpaper changes can repaint much or all of its window, since that
+  window is no longer idle. In a window of 3,440 by 1,760, a cursor of 2 by 16 then repaints its own
+  32 pixels at the default limit, and all 6 million at a limit of 4.
 
 You can set the limit at any time, and it holds through frames and resets until you set another. It
 isn't a change or a frame, so your buffers keep their ages.
