@@ -69,6 +69,16 @@ test "damage stays inside its window, however far it reaches" {
   expect screen.painted() == [(cover, [ltrb(40, 40, 90, 50)])]
 }
 
+test "a screen can have negative coordinates, and a window the id 0" {
+  var screen = Screen.new(ltrb(-100, -50, 100, 50), default_max_rects)
+  screen.open(0, ltrb(-120, -60, -60, 0), true)
+  _ = screen.take_frame()
+  screen.damage_window(0, ltrb(10, 0, 30, 20))
+  frame = screen.take_frame()
+  expect frame.desktop == []
+  expect frame.windows == [stack.Redraw { id: 0, rects: [ltrb(-100, -50, -90, -40)] }]
+}
+
 test "a move repaints the window and what it uncovers" {
   var screen = editor_and_cover(true)
   screen.place(cover, ltrb(50, 40, 100, 90))
@@ -77,6 +87,42 @@ test "a move repaints the window and what it uncovers" {
     (editor, [ltrb(40, 40, 50, 60)]),
     (cover, [ltrb(50, 40, 100, 90)]),
   ]
+}
+
+test "a move there and back repaints both places" {
+  var screen = editor_and_cover(true)
+  screen.place(cover, ltrb(50, 40, 100, 90))
+  screen.place(cover, ltrb(40, 40, 90, 90))
+  expect screen.needs_frame()
+  screen.expect_frame(
+    1,
+    [(0, [ltrb(90, 40, 100, 90)]), (cover, [ltrb(40, 40, 90, 90)])],
+    [ltrb(40, 40, 100, 90)],
+  )
+}
+
+test "moving only a hidden edge repaints all that shows of the window" {
+  var screen = Screen.new(whole, default_max_rects)
+  screen.open(editor, ltrb(0, 0, 60, 100), true)
+  screen.open(cover, ltrb(50, 0, 100, 100), true)
+  _ = screen.take_frame()
+  screen.place(editor, ltrb(0, 0, 61, 100))
+  expect screen.painted() == [(editor, [ltrb(0, 0, 50, 100)])]
+}
+
+test "changing whether a window is opaque repaints it, and whatever then shows through it" {
+  place = ltrb(40, 40, 90, 90)
+  var screen = editor_and_cover(true)
+  screen.set_opaque(cover, false)
+  layers: List<(WindowId, List<Rect>)> = [
+    (0, [ltrb(60, 40, 90, 60), ltrb(40, 60, 90, 90)]),
+    (editor, [ltrb(40, 40, 60, 60)]),
+    (cover, [place]),
+  ]
+
+  screen.expect_frame(1, layers, [place])
+  screen.set_opaque(cover, true)
+  screen.expect_frame(1, [(cover, [place])], [place])
 }
 
 test "a second move in one frame repaints what was uncovered since the first" {
@@ -95,6 +141,26 @@ test "closing a window shows a change that it was hiding" {
   screen.close(cover)
   expect screen.painted()
     == [(0, [ltrb(60, 40, 90, 60), ltrb(40, 60, 90, 90)]), (editor, [ltrb(40, 40, 60, 60)])]
+}
+
+test "a window that's opened again with the same id is on top, and is found there" {
+  var screen = editor_and_cover(true)
+  screen.close(editor)
+  screen.open(editor, ltrb(10, 10, 60, 60), true)
+  frame = screen.take_frame()
+  expect frame.windows.map(redraw => redraw.id) == [cover, editor]
+  expect layers_of(frame) == [(editor, [ltrb(10, 10, 60, 60)])]
+  screen.damage_window(editor, ltrb(40, 40, 42, 42))
+  expect screen.painted() == [(editor, [ltrb(50, 50, 52, 52)])]
+}
+
+test "a window that's opened and then lowered repaints what now covers it" {
+  var screen = editor_and_cover(true)
+  screen.open(3, ltrb(45, 45, 55, 55), true)
+  screen.lower(3)
+  frame = screen.take_frame()
+  expect frame.windows.map(redraw => redraw.id) == [3, editor, cover]
+  expect layers_of(frame) == [(cover, [ltrb(45, 45, 55, 55)])]
 }
 
 test "restacking repaints only where the windows overlap" {
@@ -188,6 +254,15 @@ test "a bad call is refused, and paints nothing" {
   expect screen.damage_desktop(inside_out) fails :inside_out_rect
   expect screen.take_frame_at_age(each(-1, Int.min_value())) fails :negative_age
   expect screen.painted() == []
+}
+
+test "a call with a bad id and an inside-out rectangle is refused for its rectangle" {
+  inside_out = ltrb(20, 0, 10, 10)
+  var screen = editor_and_cover(true)
+  expect screen.place(3, inside_out) fails :inside_out_rect
+  expect screen.damage_window(3, inside_out) fails :inside_out_rect
+  expect screen.open(editor, inside_out, true) fails :inside_out_rect
+  expect not screen.needs_frame()
 }
 
 // ---- Idle windows ----
@@ -557,6 +632,14 @@ test "after a merge, later changes are only stretched if the limit hasn't been r
 // ---- What a low limit can cost ----
 
 const screen_4k = ltrb(0, 0, 3840, 2160)
+
+test "one evenly spaced line more than the limit fills every gap between them" {
+  lines = List.filled_by(each(128, 129), i => ltrb(0, i32(16 * i), 3840, i32(16 * i + 1)))
+  var screen = Screen.new(screen_4k, 128)
+  _ = screen.take_frame()
+  for line in lines { screen.damage_desktop(line) }
+  expect screen.painted() == [(0, if lines.size == 128 { lines } else { [ltrb(0, 0, 3840, 2049)] })]
+}
 
 test "among idle icons, a lower limit can give more rectangles as well as more pixels" {
   (max_rects, count, pixels) = each((2, 2, 8), (1, 121, 7_884_800))
