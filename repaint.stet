@@ -5,7 +5,7 @@ must not panic
 part src/proofs/idle, src/proofs/laws, src/proofs/screen
 
 import ./src/changes { Change }
-import ./src/covers as opaque_windows { Covers }
+import ./src/occluders { Occluders }
 import ./src/damage { Damage, RectLimit }
 import ./src/history { History }
 import ./src/levels { LevelCache }
@@ -43,7 +43,7 @@ type PendingCount = Int where 0 <= it <= max_pending
 pub type Screen {
   bounds: Rect,
   windows: List<Window>,
-  covers: Covers = Covers.empty(),
+  occluders: Occluders = Occluders.empty(),
   levels: LevelCache = LevelCache.empty(),
   damage: Damage,
   // Which opaque windows a change has reached since the last frame. A call that changes which of
@@ -61,13 +61,13 @@ pub type Screen {
   // Each change since the last frame, for the claims to speak of.
   reported: ProofOnly<List<Report>>,
 }
-  claim @covers.windows == @windows and @scratch.is_empty()
+  claim @occluders.windows == @windows and @scratch.is_empty()
   claim @reach.flags.size == @windows.size
   claim every change in @pending[..@pending_count] { change.level <= @windows.size }
   // Only pixels on the screen change.
   claim reports.are_within(@reported, @bounds)
   // Once the pending changes are added, the damage has each pixel that changed.
-  claim if changes.damage_after(@damage, @pending[..@pending_count], @bounds, @covers)
+  claim if changes.damage_after(@damage, @pending[..@pending_count], @bounds, @occluders)
       is some(all) {
         reports.accounts_for(all, @reported) and all.max_rects == @damage.max_rects
       }
@@ -118,7 +118,7 @@ spec fn Screen.has_any_change(self) -> Bool {
 }
 
 spec fn Screen.next_damage(self) -> Damage? {
-  changes.damage_after(@damage, @pending[..@pending_count], @bounds, @covers)
+  changes.damage_after(@damage, @pending[..@pending_count], @bounds, @occluders)
 }
 
 // The rectangles that the next frame would repaint.
@@ -302,7 +302,7 @@ export fn Screen.reset(edit self, bounds: Rect) fails Problem {
   }
 
   check_rect(bounds)
-  @reach.add(bounds, @windows.size, bounds, @windows, @covers)
+  @reach.add(bounds, @windows.size, bounds, @windows, @occluders)
   @bounds = bounds
   @pending_count = 0
   @damage.restart(bounds)
@@ -371,12 +371,12 @@ export fn Screen.open(edit self, id: WindowId, rect: Rect, is_opaque: Bool) fail
   check_rect(rect)
   if @windows.any(window => window.id == id) { fail :id_in_use }
 
-  @reach.add(rect, @windows.size, @bounds, @windows, @covers)
+  @reach.add(rect, @windows.size, @bounds, @windows, @occluders)
   @add_damage(rect, @windows.size)
   spec noted = @reach.flags
   @reach.insert(@windows.size, is_opaque and rect.overlaps(@bounds))
   @windows.push(Window { id, rect, is_opaque })
-  @covers.refresh(@windows, @windows.size - 1)
+  @occluders.refresh(@windows, @windows.size - 1)
   proof opening_is_noted(old self, Window { id, rect, is_opaque }, noted, @reach.flags)
 }
 
@@ -396,14 +396,17 @@ export fn Screen.close(edit self, id: WindowId) fails Problem {
   }
 
   level = @level_of(id)
-  @reach.add(@windows[level].rect, level + 1, @bounds, @windows, @covers)
+  @reach.add(@windows[level].rect, level + 1, @bounds, @windows, @occluders)
   @add_damage(@windows[level].rect, level + 1)
   window = @windows.remove(level)
   spec noted = @reach.flags
   _ = @reach.remove(level)
   @replaced.retain(other => other != id)
-  @covers.refresh(@windows, level)
-  if window.is_opaque { @reach.add(window.rect, level, @bounds, @windows, @covers) }
+  @occluders.refresh(@windows, level)
+  if window.is_opaque {
+    @reach.add(window.rect, level, @bounds, @windows, @occluders)
+  }
+
   proof closing_is_noted(old self, level, noted, @reach.flags)
   prove every pixel: Pixel { @is_up_to_date(pixel, old @windows) } by {
     stack.removal_is_unseen(pixel, old @windows, level)
@@ -513,7 +516,7 @@ export simd fn Screen.damage_window(edit self, id: WindowId, part: Rect) fails P
   check_rect(part)
   level = @levels.find(id, @windows) else fail :unknown_window
   rect = @windows[level].rect.part(part)
-  @reach.add(rect, level + 1, @bounds, @windows, @covers)
+  @reach.add(rect, level + 1, @bounds, @windows, @occluders)
   proof drawing_is_noted(old self, [rect], level + 1, @reach.flags)
   @queue(rect, level + 1)
 }
@@ -675,7 +678,7 @@ export fn Screen.take_frame_at_age(edit self, age: Int) -> Frame fails Problem {
   spared: List<Rect> = if @damage.is_exact() {
     []
   } else {
-    @reach.idle_parts(@damage.extent, @windows, @covers)
+    @reach.idle_parts(@damage.extent, @windows, @occluders)
   }
 
   spec (reported, flags) = (@reported, @reach.flags)
@@ -726,10 +729,10 @@ fn Screen.replace_window(edit self, level: Size, window: Window) {
   }
 
   if not was_replaced {
-    @reach.add(before.rect, level + 1, @bounds, @windows, @covers)
+    @reach.add(before.rect, level + 1, @bounds, @windows, @occluders)
   }
 
-  @reach.add_beyond(window.rect, before.rect, level + 1, @bounds, @windows, @covers)
+  @reach.add_beyond(window.rect, before.rect, level + 1, @bounds, @windows, @occluders)
   if not (was_replaced and @damage.is_exact()) { @add_damage(before.rect, level + 1) }
   if not was_replaced { @replaced.push(window.id) }
   spec between = self
@@ -739,15 +742,15 @@ fn Screen.replace_window(edit self, level: Size, window: Window) {
   spec noted = @reach.flags
   @windows[level] = window
   if before.is_opaque != window.is_opaque {
-    @covers.refresh(@windows, level)
+    @occluders.refresh(@windows, level)
   } else {
-    @covers.place(level, window)
+    @occluders.place(level, window)
   }
 
   // Only an opaque window changes which others show.
   if before.is_opaque or window.is_opaque {
-    @reach.add(window.rect, level + 1, @bounds, @windows, @covers)
-    @reach.add_beyond(before.rect, window.rect, level + 1, @bounds, @windows, @covers)
+    @reach.add(window.rect, level + 1, @bounds, @windows, @occluders)
+    @reach.add_beyond(before.rect, window.rect, level + 1, @bounds, @windows, @occluders)
   }
 
   proof replacing_is_noted(old self, level, window, noted, @reach.flags)
@@ -767,7 +770,7 @@ fn Screen.restack(edit self, from: Size, to: Size) {
   above = max(from, to) + 1
   passed = if from < to { @windows[from + 1..=to] } else { @windows[to..from] }
   overlaps = passed.map(other => other.rect.intersection(window.rect))
-  @reach.add_all(overlaps, above, @bounds, @windows, @covers)
+  @reach.add_all(overlaps, above, @bounds, @windows, @occluders)
   spec noted = @reach.flags
   prove overlaps == crossings(@windows, from, to)
   for at, overlap in overlaps {
@@ -781,8 +784,11 @@ fn Screen.restack(edit self, from: Size, to: Size) {
   @windows.insert(to, window)
   was_reached = @reach.remove(from)
   @reach.insert(to, was_reached)
-  @covers.refresh(@windows, min(from, to))
-  if window.is_opaque { @reach.add_all(overlaps, above, @bounds, @windows, @covers) }
+  @occluders.refresh(@windows, min(from, to))
+  if window.is_opaque {
+    @reach.add_all(overlaps, above, @bounds, @windows, @occluders)
+  }
+
   proof restack_is_noted(old self, from, to, @windows, noted, @reach.flags)
 }
 
@@ -812,7 +818,7 @@ inline fn Screen.queue(edit self, rect: Rect, level: Size) {
   spec before = self
   change = Change { rect, level }
   @pending[@pending_count] = change
-  @pending_count += Int(not @covers.any_holds(rect, level))
+  @pending_count += Int(not @occluders.any_holds(rect, level))
   spec report = Report {
     rect: rect.intersection(@bounds),
     above: @windows[level..],
@@ -828,7 +834,7 @@ simd fn Screen.catch_up(edit self) {
   claim identical(@next_damage(), (old self).next_damage()) and @has_settings_of(old self)
   claim @pending_count == 0 and @windows == old @windows and @reported == old @reported
 
-  changes.add_all(edit @damage, @pending[..@pending_count], @bounds, @covers, edit @scratch)
+  changes.add_all(edit @damage, @pending[..@pending_count], @bounds, @occluders, edit @scratch)
   @pending_count = 0
   proof reports.damage_needs_a_change(@damage, @reported)
 }

@@ -1,6 +1,6 @@
 // Adds what shows of some changes to a frame's damage.
 
-import ./covers as opaque_windows { Covers }
+import ./occluders { Occluders }
 import ./damage { Damage }
 import ./holes
 import ./rect { Pixel, Rect, covers }
@@ -11,33 +11,38 @@ pub data Change { rect: Rect, level: Size }
 // A scratch list that grew longer than this is freed.
 const max_kept_scratch = 256
 
-pub spec fn Change.shows(self, pixel: Pixel, bounds: Rect, over: Covers) -> Bool {
-  @rect.has(pixel) and bounds.has(pixel) and not over.hide(pixel, @level)
+pub spec fn Change.shows(self, pixel: Pixel, bounds: Rect, occluders: Occluders) -> Bool {
+  @rect.has(pixel) and bounds.has(pixel) and not occluders.hide(pixel, @level)
 }
 
 // What the damage will be once the changes are added. Those that are hidden play no part in it.
 // It's none only if adding them would run out of memory.
-pub spec fn damage_after(damage: Damage, changes: [Change], bounds: Rect, over: Covers) -> Damage? {
-  require every change in changes { change.level <= over.windows.size }
+pub spec fn damage_after(
+  damage: Damage,
+  changes: [Change],
+  bounds: Rect,
+  occluders: Occluders,
+) -> Damage? {
+  require every change in changes { change.level <= occluders.windows.size }
 
   last = changes.last() else return damage
-  before = try damage_after(damage, changes[..changes.size - 1], bounds, over)
-  if any pixel: Pixel { last.shows(pixel, bounds, over) } {
-    with_change(before, last, bounds, over)
+  before = try damage_after(damage, changes[..changes.size - 1], bounds, occluders)
+  if any pixel: Pixel { last.shows(pixel, bounds, occluders) } {
+    with_change(before, last, bounds, occluders)
   } else {
     before
   }
 }
 
 // Only claims use this.
-pub fn with_change(damage: Damage, change: Change, bounds: Rect, over: Covers) -> Damage? {
-  proved require change.level <= over.windows.size
+pub fn with_change(damage: Damage, change: Change, bounds: Rect, occluders: Occluders) -> Damage? {
+  proved require change.level <= occluders.windows.size
   claim never panics
   claim terminates
-  claim if result is some(after) { has_added(after, damage, change, bounds, over) }
+  claim if result is some(after) { has_added(after, damage, change, bounds, occluders) }
 
   var after = copy damage, scratch = List<Rect>()
-  add(edit after, change, bounds, over, edit scratch)
+  add(edit after, change, bounds, occluders, edit scratch)
   after
 }
 
@@ -46,12 +51,14 @@ pub spec fn has_added(
   before: Damage,
   change: Change,
   bounds: Rect,
-  over: Covers,
+  occluders: Occluders,
 ) -> Bool {
   after.max_rects == before.max_rects and any shown: List<Rect> {
     after.adds(before, shown)
       and (every rect in shown { not rect.is_empty() })
-      and every pixel: Pixel { covers(shown, pixel) == change.shows(pixel, bounds, over) }
+      and every pixel: Pixel {
+        covers(shown, pixel) == change.shows(pixel, bounds, occluders)
+      }
   }
 }
 
@@ -59,19 +66,21 @@ pub inline fn add_all(
   edit damage: Damage,
   changes: [Change],
   bounds: Rect,
-  over: Covers,
+  occluders: Occluders,
   edit scratch: List<Rect>,
 ) {
-  proved require scratch.is_empty(), every change in changes { change.level <= over.windows.size }
-  claim damage_after(old damage, changes, bounds, over) is some(after) and identical(after, damage)
+  proved require scratch.is_empty(),
+    every change in changes { change.level <= occluders.windows.size }
+  claim damage_after(old damage, changes, bounds, occluders) is some(after)
+    and identical(after, damage)
   claim scratch.is_empty() and damage.max_rects == old damage.max_rects
 
   for at, change in changes {
     invariant scratch.is_empty() and damage.max_rects == old damage.max_rects
-    invariant damage_after(old damage, changes[..at], bounds, over) is some(after)
+    invariant damage_after(old damage, changes[..at], bounds, occluders) is some(after)
       and identical(after, damage)
 
-    add_next(edit damage, change, bounds, over, edit scratch)
+    add_next(edit damage, change, bounds, occluders, edit scratch)
   }
 }
 
@@ -80,37 +89,37 @@ inline fn add_next(
   edit damage: Damage,
   change: Change,
   bounds: Rect,
-  over: Covers,
+  occluders: Occluders,
   edit scratch: List<Rect>,
 ) {
-  proved require change.level <= over.windows.size, scratch.is_empty()
-  claim with_change(old damage, change, bounds, over) is some(after)
+  proved require change.level <= occluders.windows.size, scratch.is_empty()
+  claim with_change(old damage, change, bounds, occluders) is some(after)
       and identical(after, damage) by {
     unfold with_change
   }
 
-  add(edit damage, change, bounds, over, edit scratch)
+  add(edit damage, change, bounds, occluders, edit scratch)
 }
 
 inline fn add(
   edit damage: Damage,
   change: Change,
   bounds: Rect,
-  over: Covers,
+  occluders: Occluders,
   edit scratch: List<Rect>,
 ) {
-  proved require change.level <= over.windows.size
-  claim has_added(damage, old damage, change, bounds, over)
-  claim identical(damage, old damage) or any pixel: Pixel { change.shows(pixel, bounds, over) }
+  proved require change.level <= occluders.windows.size
+  claim has_added(damage, old damage, change, bounds, occluders)
+  claim identical(damage, old damage) or any pixel: Pixel { change.shows(pixel, bounds, occluders) }
   claim if (old scratch).is_empty() { scratch.is_empty() }
 
   on_screen = change.rect.intersection(bounds)
   if on_screen.is_empty() { return }
 
-  if over.any_overlaps(on_screen, change.level) {
-    add_visible_part(edit damage, Change { ..change, rect: on_screen }, over, edit scratch)
+  if occluders.any_overlaps(on_screen, change.level) {
+    add_visible_part(edit damage, Change { ..change, rect: on_screen }, occluders, edit scratch)
   } else {
-    prove change.shows(Pixel { x: on_screen.left, y: on_screen.top }, bounds, over)
+    prove change.shows(Pixel { x: on_screen.left, y: on_screen.top }, bounds, occluders)
     damage.add_rect(on_screen)
   }
 }
@@ -118,14 +127,15 @@ inline fn add(
 simd fn add_visible_part(
   edit damage: Damage,
   change: Change,
-  over: Covers,
+  occluders: Occluders,
   edit scratch: List<Rect>,
 ) {
-  proved require change.level <= over.windows.size, not change.rect.is_empty()
-  claim has_added(damage, old damage, change, change.rect, over) and scratch.is_empty()
-  claim identical(damage, old damage) or any pixel: Pixel { change.shows(pixel, change.rect, over) }
+  proved require change.level <= occluders.windows.size, not change.rect.is_empty()
+  claim has_added(damage, old damage, change, change.rect, occluders) and scratch.is_empty()
+  claim identical(damage, old damage)
+    or any pixel: Pixel { change.shows(pixel, change.rect, occluders) }
 
-  over.list_over(change.rect, change.level, edit scratch)
+  occluders.list_over(change.rect, change.level, edit scratch)
   holes.invert(edit scratch, change.rect)
   prove every rect in scratch { covers(scratch, Pixel { x: rect.left, y: rect.top }) }
   damage.add(scratch)

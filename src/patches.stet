@@ -1,6 +1,6 @@
 // Finds which opaque window shows in each part of a rectangle.
 
-import ./covers as opaque_windows { Covers }
+import ./occluders { Occluders }
 import ./rect { Pixel, Rect, covers }
 import ./stack { Window, is_backdrop, is_hidden }
 
@@ -20,8 +20,8 @@ pub fn Patches.empty() -> Patches { Patches {} }
 
 // Fills `found` with the parts of `whole` in which an opaque window shows. The highest one takes
 // its part first, and then what's around that is searched beneath it.
-pub simd fn Patches.find(edit self, whole: Rect, windows: [Window], over: Covers) {
-  proved require over.windows == windows
+pub simd fn Patches.find(edit self, whole: Rect, windows: [Window], occluders: Occluders) {
+  proved require occluders.windows == windows
   claim are_all_in(@found, whole, windows)
 
   @found.clear()
@@ -40,7 +40,7 @@ pub simd fn Patches.find(edit self, whole: Rect, windows: [Window], over: Covers
     decreases work_left(@pieces)
 
     piece = @pieces.pop() else never
-    level = over.highest_beneath(piece.rect, piece.level) else continue
+    level = occluders.highest_beneath(piece.rect, piece.level) else continue
     rect = windows[level].rect.intersection(piece.rect)
     @found.push(Patch { rect, level })
     prove every pixel: Pixel {

@@ -2,9 +2,9 @@ import ./grid { Corners, ltrb, pixels }
 
 // Expects each pixel of `whole` to be in one patch of the highest opaque window there, if any.
 fn check_patches(whole: Rect, windows: [Window]) {
-  var over = Covers.empty(), patches = Patches.empty()
-  over.refresh(windows, 0)
-  patches.find(whole, windows, over)
+  var occluders = Occluders.empty(), patches = Patches.empty()
+  occluders.refresh(windows, 0)
+  patches.find(whole, windows, occluders)
   expect patches.found.all(patch => not patch.rect.is_empty())
   for pixel in pixels() {
     levels = patches.found.filter(patch => patch.rect.has(pixel)).map(patch => patch.level)
@@ -21,7 +21,7 @@ test "each pixel goes to the opaque window that shows there" (
   check_patches(whole.rect(), windows)
 }
 
-test "windows are found in every block of covers" {
+test "windows are found in every block of occluders" {
   windows = List.filled_by(each(31, 32, 33, 64, 65, 100), at => {
     (x, y) = (i32(at % 10), i32(at / 10))
     Window { id: u64(at), rect: ltrb(x - 1, y - 1, x + 1, y + 1), is_opaque: true }

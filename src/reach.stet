@@ -2,7 +2,7 @@
 
 part proofs/reach
 
-import ./covers as opaque_windows { Covers }
+import ./occluders { Occluders }
 import ./patches { Patch, Patches, are_all_in }
 import ./rect { Pixel, Rect, covers }
 import ./stack { Window, is_backdrop }
@@ -90,9 +90,9 @@ pub inline fn Reach.add(
   level: Size,
   bounds: Rect,
   windows: [Window],
-  over: Covers,
+  occluders: Occluders,
 ) {
-  proved require over.windows == windows, level <= windows.size == @flags.size
+  proved require occluders.windows == windows, level <= windows.size == @flags.size
   claim notes(@flags, old @flags, [rect], level, bounds, windows)
 
   // Most changes are in an opaque window that's already reached, or are hidden.
@@ -100,11 +100,12 @@ pub inline fn Reach.add(
   if level == 0 or on_screen.is_empty() { return }
   own = windows[level - 1]
   if @flags[level - 1] and own.is_opaque and own.rect.contains(on_screen) { return }
-  if over.any_holds(on_screen, level) or not @may_reach_idle(on_screen, level, windows, over) {
+  if occluders.any_holds(on_screen, level)
+      or not @may_reach_idle(on_screen, level, windows, occluders) {
     return
   }
 
-  @add_all([rect], level, bounds, windows, over)
+  @add_all([rect], level, bounds, windows, occluders)
 }
 
 // Returns false if all the opaque windows that could show in `rect` beneath `level` are reached
@@ -114,9 +115,11 @@ simd fn Reach.may_reach_idle(
   rect: Rect,
   level: Size,
   windows: [Window],
-  over: Covers,
+  occluders: Occluders,
 ) -> Bool {
-  proved require over.windows == windows, level <= windows.size == @flags.size, not rect.is_empty()
+  proved require occluders.windows == windows,
+    level <= windows.size == @flags.size,
+    not rect.is_empty()
   claim result or has_noted(@flags, [rect], level, rect, windows)
 
   var beneath = level
@@ -124,7 +127,7 @@ simd fn Reach.may_reach_idle(
     invariant every at in beneath..level { @flags[at] or not windows[at].hides_any_of(rect) }
     decreases beneath
 
-    top = over.highest_beneath(rect, beneath) else return false
+    top = occluders.highest_beneath(rect, beneath) else return false
     if not @flags[top] { return true }
     if windows[top].rect.contains(rect) { return false }
     beneath = top
@@ -140,9 +143,9 @@ pub simd fn Reach.add_beyond(
   level: Size,
   bounds: Rect,
   windows: [Window],
-  over: Covers,
+  occluders: Occluders,
 ) {
-  proved require over.windows == windows, level <= windows.size == @flags.size
+  proved require occluders.windows == windows, level <= windows.size == @flags.size
   proved require has_noted(@flags, [noted], level, bounds, windows)
   claim notes(@flags, old @flags, [noted, rect], level, bounds, windows)
 
@@ -150,7 +153,7 @@ pub simd fn Reach.add_beyond(
   for at, part in parts {
     invariant notes(@flags, old @flags, parts[..at], level, bounds, windows)
 
-    @add(part, level, bounds, windows, over)
+    @add(part, level, bounds, windows, occluders)
   }
 }
 
@@ -161,15 +164,15 @@ pub fn Reach.add_all(
   level: Size,
   bounds: Rect,
   windows: [Window],
-  over: Covers,
+  occluders: Occluders,
 ) {
-  proved require over.windows == windows, level <= windows.size == @flags.size
+  proved require occluders.windows == windows, level <= windows.size == @flags.size
   claim notes(@flags, old @flags, rects, level, bounds, windows)
 
   var box = Rect.empty()
   for rect in rects { box = box.hull(rect) }
 
-  @patches.find(box.intersection(bounds), windows, over)
+  @patches.find(box.intersection(bounds), windows, occluders)
   for done, patch in @patches.found {
     invariant every at, flag in @flags {
       flag == ((old @flags)[at] or (at < level and meets(at, @patches.found[..done], rects)))
@@ -185,14 +188,19 @@ pub fn Reach.add_all(
 }
 
 // Returns the parts of `box` in which an idle window shows.
-pub fn Reach.idle_parts(edit self, box: Rect, windows: [Window], over: Covers) -> List<Rect> {
-  proved require over.windows == windows, windows.size == @flags.size
+pub fn Reach.idle_parts(
+  edit self,
+  box: Rect,
+  windows: [Window],
+  occluders: Occluders,
+) -> List<Rect> {
+  proved require occluders.windows == windows, windows.size == @flags.size
   claim @flags == old @flags and every part in result { not part.is_empty() }
   claim every pixel: Pixel {
     covers(result, pixel) == (box.has(pixel) and shows_idle(pixel, windows, @flags))
   }
 
-  @patches.find(box, windows, over)
+  @patches.find(box, windows, occluders)
   var parts = List<Rect>()
   for done, patch in @patches.found {
     invariant every pixel: Pixel {

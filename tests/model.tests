@@ -343,7 +343,7 @@ fn any_step(edit rng: random.Rng, windows: Int, window_size: Int) -> Step<u64> {
   }
 }
 
-// The largest of these have more opaque windows than a block of covers holds, and more over one
+// The largest of these have more opaque windows than a block of occluders holds, and more over one
 // change than a grid of holes does.
 fn crowded_session(edit rng: random.Rng) -> List<Step<u64>> {
   (windows, window_size) = [(8, 6), (24, 4), (60, 2), (100, 1)][rng.below(4)]

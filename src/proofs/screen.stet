@@ -20,7 +20,7 @@ proof fn change_is_queued(screen: Screen, pending: [Change], change: Change, rep
     report.max_rects == screen.damage.max_rects
   require pending == queued + [change] or (pending == queued and is_hidden_change)
 
-  spec next = changes.damage_after(screen.damage, pending, screen.bounds, screen.covers)
+  spec next = changes.damage_after(screen.damage, pending, screen.bounds, screen.occluders)
   spec more = screen.reported + [report]
   claim every pixel: Pixel {
     reports.has_changed(more, pixel)
@@ -35,7 +35,7 @@ proof fn change_is_queued(screen: Screen, pending: [Change], change: Change, rep
     or any pixel: Pixel { screen.shows(pixel, [change.rect], change.level) }
 
   prove every pixel: Pixel {
-    report.shows(pixel) == change.shows(pixel, screen.bounds, screen.covers)
+    report.shows(pixel) == change.shows(pixel, screen.bounds, screen.occluders)
       and report.shows(pixel) == screen.shows(pixel, [change.rect], change.level)
   }
 
@@ -44,7 +44,7 @@ proof fn change_is_queued(screen: Screen, pending: [Change], change: Change, rep
     if next is some(all) { reports.one_is_hidden(all, screen.reported, report) }
   } else {
     if next is some(all) and screen.next_damage() is some(before) {
-      prove changes.has_added(all, before, change, screen.bounds, screen.covers)
+      prove changes.has_added(all, before, change, screen.bounds, screen.occluders)
       reports.one_is_added(before, all, screen.reported, report)
     }
   }

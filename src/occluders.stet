@@ -1,6 +1,7 @@
-// The opaque windows' rectangles, laid out so that a change can be compared with many at once.
+// An occluder is an opaque window's rectangle. They're laid out here so that a change can be
+// compared with many at once.
 
-part proofs/covers
+part proofs/occluders
 
 import masks
 import ./holes { are_inside }
@@ -10,7 +11,7 @@ import ./stack { Window, is_hidden }
 
 const block_size = 32
 
-// Some covers, with an array for each side. A lane that isn't in use holds `nowhere`.
+// Some occluders, with an array for each side. A lane that isn't in use holds `nowhere`.
 type Block {
   lefts: [i32; block_size],
   tops: [i32; block_size],
@@ -59,41 +60,41 @@ inline fn Block.overlapping(self, rect: Rect) -> u32 {
   })
 }
 
-pub type Covers {
-  // The covers, from the bottom up.
+pub type Occluders {
+  // The occluders, from the bottom up.
   blocks: List<Block>,
-  // How many covers are beneath each level, and then how many there are in all.
+  // How many occluders are beneath each level, and then how many there are in all.
   counts_below: List<Size>,
-  // The level of each cover's window.
+  // The level of each occluder's window.
   levels: List<Size>,
-  // The windows that these are the covers of.
+  // The windows that these are the occluders of.
   pub readonly windows: ProofOnly<List<Window>>,
 }
-  claim are_covers_of(@windows, @blocks, @counts_below)
+  claim are_occluders_of(@windows, @blocks, @counts_below)
   claim are_levels_of(@windows, @levels, @counts_below)
   claim @blocks.size == @counts_below[@windows.size].ceil_div(block_size)
   claim every at in @counts_below[@windows.size]..@blocks.size * block_size {
-    cover_at(@blocks, at) == nowhere
+    occluder_at(@blocks, at) == nowhere
   }
 
-pub fn Covers.empty() -> Covers {
+pub fn Occluders.empty() -> Occluders {
   claim result.windows.is_empty()
 
-  Covers { blocks: [], counts_below: [0], levels: [], windows: proof_only([]) }
+  Occluders { blocks: [], counts_below: [0], levels: [], windows: proof_only([]) }
 }
 
 // Whether an opaque window from `level` up is over the pixel.
-pub spec fn Covers.hide(self, pixel: Pixel, level: Int) -> Bool {
+pub spec fn Occluders.hide(self, pixel: Pixel, level: Int) -> Bool {
   0 <= level <= @windows.size and is_hidden(pixel, @windows[level..])
 }
 
 // An empty rectangle would seem to overlap those that it's inside.
-fn cover_of(rect: Rect) -> Rect {
+fn occluder_of(rect: Rect) -> Rect {
   if rect.is_empty() { nowhere } else { rect }
 }
 
 // Catches up with any changes to the windows from the level `start` up.
-pub fn Covers.refresh(edit self, windows: [Window], start: Size) {
+pub fn Occluders.refresh(edit self, windows: [Window], start: Size) {
   proved require start <= windows.size, start <= @windows.size
   proved require every level in 0..start { windows[level] == @windows[level] }
   claim @windows == windows
@@ -103,7 +104,7 @@ pub fn Covers.refresh(edit self, windows: [Window], start: Size) {
   @levels.truncate(count)
   for level in start..windows.size {
     // The windows beneath `level` are done.
-    invariant are_covers_of(windows[..level], @blocks, @counts_below)
+    invariant are_occluders_of(windows[..level], @blocks, @counts_below)
       and are_levels_of(windows[..level], @levels, @counts_below)
     invariant count == @counts_below[level]
 
@@ -125,7 +126,7 @@ pub fn Covers.refresh(edit self, windows: [Window], start: Size) {
 }
 
 // Catches up with a move of the window at `level`.
-pub fn Covers.place(edit self, level: Size, window: Window) {
+pub fn Occluders.place(edit self, level: Size, window: Window) {
   proved require level < @windows.size, window.is_opaque == @windows[level].is_opaque
   claim @windows == (old @windows).with_item_at(level, window)
 
@@ -135,17 +136,17 @@ pub fn Covers.place(edit self, level: Size, window: Window) {
 
 fn put(edit blocks: [Block], at: Size, rect: Rect) {
   proved require at < blocks.size * block_size
-  claim is_cover_of(cover_at(blocks, at), rect)
+  claim is_occluder_of(occluder_at(blocks, at), rect)
   claim every other in 0..blocks.size * block_size {
-    other == at or cover_at(blocks, other) == cover_at(old blocks, other)
+    other == at or occluder_at(blocks, other) == occluder_at(old blocks, other)
   }
 
-  (cover, lane) = (cover_of(rect), at % block_size)
+  (occluder, lane) = (occluder_of(rect), at % block_size)
   edit block = blocks[at / block_size]
-  block.lefts[lane] = cover.left
-  block.tops[lane] = cover.top
-  block.rights[lane] = cover.right
-  block.bottoms[lane] = cover.bottom
+  block.lefts[lane] = occluder.left
+  block.tops[lane] = occluder.top
+  block.rights[lane] = occluder.right
+  block.bottoms[lane] = occluder.bottom
 }
 
 inline fn lanes_from(first: masks.Lane32) -> u32 {
@@ -168,8 +169,8 @@ inline fn last_lane(lanes: u32) -> masks.Lane32 {
   block_size - 1 - lanes.leading_zeros()
 }
 
-// Returns whether `test` finds any of the covers from `level` up.
-inline fn Covers.any_above(self, level: Size, test: fn(Block) -> u32) -> Bool {
+// Returns whether `test` finds any of the occluders from `level` up.
+inline fn Occluders.any_above(self, level: Size, test: fn(Block) -> u32) -> Bool {
   proved require level <= @windows.size
   claim result == any at, block in @blocks {
     any lane in 0..block_size { @is_above(at, lane, level) and has_bit32(test(block), lane) }
@@ -195,9 +196,9 @@ inline fn Covers.any_above(self, level: Size, test: fn(Block) -> u32) -> Bool {
   }
 }
 
-// Returns whether one cover from `level` up hides all of `rect`. For an empty `rect`, it may
+// Returns whether one occluder from `level` up hides all of `rect`. For an empty `rect`, it may
 // return either.
-pub inline fn Covers.any_holds(self, rect: Rect, level: Size) -> Bool {
+pub inline fn Occluders.any_holds(self, rect: Rect, level: Size) -> Bool {
   proved require level <= @windows.size
   claim if result {
     every pixel: Pixel {
@@ -209,7 +210,7 @@ pub inline fn Covers.any_holds(self, rect: Rect, level: Size) -> Bool {
   @any_above(level, block => block.holding(rect))
 }
 
-pub inline fn Covers.any_overlaps(self, rect: Rect, level: Size) -> Bool {
+pub inline fn Occluders.any_overlaps(self, rect: Rect, level: Size) -> Bool {
   proved require level <= @windows.size
   claim result or every pixel: Pixel { not (rect.has(pixel) and @hide(pixel, level)) }
 
@@ -218,7 +219,7 @@ pub inline fn Covers.any_overlaps(self, rect: Rect, level: Size) -> Bool {
 }
 
 // Returns the level of the highest opaque window beneath `level` that overlaps `rect`.
-pub inline fn Covers.highest_beneath(self, rect: Rect, level: Size) -> Size? {
+pub inline fn Occluders.highest_beneath(self, rect: Rect, level: Size) -> Size? {
   proved require level <= @windows.size, not rect.is_empty()
   claim if result is some(top) { top < level and @windows[top].hides_any_of(rect) }
   claim every other in 0..level {
@@ -235,7 +236,7 @@ pub inline fn Covers.highest_beneath(self, rect: Rect, level: Size) -> Size? {
     }
 
     invariant every later in (at + 1) * block_size..end {
-      not seem_to_overlap(cover_at(@blocks, later), rect)
+      not seem_to_overlap(occluder_at(@blocks, later), rect)
     }
 
     decreases at
@@ -249,8 +250,8 @@ pub inline fn Covers.highest_beneath(self, rect: Rect, level: Size) -> Size? {
   }
 }
 
-// Fills `found` with parts of `rect` that together are all that the covers from `level` up hide.
-pub inline fn Covers.list_over(self, rect: Rect, level: Size, edit found: List<Rect>) {
+// Fills `found` with parts of `rect` that together are all that the occluders from `level` up hide.
+pub inline fn Occluders.list_over(self, rect: Rect, level: Size, edit found: List<Rect>) {
   proved require level <= @windows.size, not rect.is_empty()
   claim are_inside(found, rect)
   claim every pixel: Pixel {
@@ -284,7 +285,7 @@ inline fn Block.list_over(
   start: Int,
 ) -> Int {
   proved require 0 <= start <= found.size, are_inside(found[..start], rect), not rect.is_empty()
-  proved require @has_no_empty_cover()
+  proved require @has_no_empty_occluder()
   claim 0 <= result <= found.size and are_inside(found[..result], rect)
   claim every pixel: Pixel {
     covers(found[..result], pixel)
@@ -327,7 +328,7 @@ inline fn Block.list_over(
     proof bitwise.bit_is_cleared(unseen, lane)
     unseen ^= bit
 
-    // A part that another cover hides as well is overwritten.
+    // A part that another occluder hides as well is overwritten.
     part = @get(lane).intersection(rect)
     is_needed = @holding(part) & needed == bit
     proof bitwise.are_combined(@holding(part), needed)
