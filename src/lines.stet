@@ -26,14 +26,14 @@ pub inline fn bottom_of(y: i32, height: Int) -> Int {
   (y + height - 1) & -height
 }
 
-// Which line a strip from `top` to `bottom` ends in, by its reach from the top of its first.
-pub proof fn reach_ends_in(top: Int, bottom: Int, height: Int) {
+// Which line a strip from `top` to `bottom` ends in, by its depth below the top of its first.
+pub proof fn depth_ends_in(top: Int, bottom: Int, height: Int) {
   require is_near(top), is_near(bottom), top < bottom, is_height(height)
 
   spec (first, last) = (top_of(top, height), top_of(bottom, height))
-  spec reach = bottom - first
-  claim if reach < height { last == first } by bits
-  claim if height <= reach < 2 * height { last == first + height } by bits
-  claim if reach >= 2 * height { last >= first + 2 * height } by bits
-  claim (reach & (height - 1) == 0) == (last == bottom) by bits
+  spec depth = bottom - first
+  claim if depth < height { last == first } by bits
+  claim if height <= depth < 2 * height { last == first + height } by bits
+  claim if depth >= 2 * height { last >= first + 2 * height } by bits
+  claim (depth & (height - 1) == 0) == (last == bottom) by bits
 }

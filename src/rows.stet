@@ -26,20 +26,20 @@ pub fn Row.span_count(self) -> Size { @size / 2 }
 fn Row.is_short(self) -> Bool { @size < lane_count }
 
 // A row's edges from the index `from`, up to `to`. An odd index is inside a span of columns.
-pub data Stretch { from: Int, to: Int }
+pub data EdgeRange { from: Int, to: Int }
 
-pub spec fn Stretch.is_between(self, edges: [i32], left: i32, right: i32) -> Bool {
+pub spec fn EdgeRange.is_between(self, edges: [i32], left: i32, right: i32) -> Bool {
   @from == rank(edges, left) and @to == rank(edges, right - 1) and @from <= @to
 }
 
-pub fn Stretch.is_in_span(self) -> Bool {
+pub fn EdgeRange.is_in_span(self) -> Bool {
   proved require 0 <= @from <= @to < Int.max_value()
   claim result == (@from == @to and @from % 2 == 1)
 
   (@from & 1) == 1 + (@to - @from)
 }
 
-pub fn Stretch.is_in_gap(self) -> Bool {
+pub fn EdgeRange.is_in_gap(self) -> Bool {
   proved require 0 <= @from <= @to
   claim result == (@from == @to and @from % 2 == 0)
 
@@ -65,12 +65,12 @@ pub fn Pool.edges_of(self, row: Row) -> [i32] {
   @edges[row.start..row.start + row.size]
 }
 
-// Returns the edges of the spans that a stretch is in or around.
-pub fn Pool.spans_at(self, row: Row, stretch: Stretch) -> [i32] {
-  proved require @has(row), 0 <= stretch.from <= stretch.to <= row.size
-  claim result == @view(row)[stretch.from - stretch.from % 2..stretch.to + stretch.to % 2]
+// Returns the edges of the spans that a range of edges is in or around.
+pub fn Pool.spans_at(self, row: Row, range: EdgeRange) -> [i32] {
+  proved require @has(row), 0 <= range.from <= range.to <= row.size
+  claim result == @view(row)[range.from - range.from % 2..range.to + range.to % 2]
 
-  @edges[row.start + (stretch.from & -2)..row.start + ((stretch.to + 1) & -2)]
+  @edges[row.start + (range.from & -2)..row.start + ((range.to + 1) & -2)]
 }
 
 // Whether a row is one of the pool's.
@@ -203,24 +203,24 @@ inline fn Pool.copy_row(edit self, row: Row) -> Row {
 }
 
 // Returns the edges that are strictly between `left` and `right`.
-pub inline fn Pool.between(self, row: Row, left: i32, right: i32) -> Stretch {
+pub inline fn Pool.between(self, row: Row, left: i32, right: i32) -> EdgeRange {
   proved require @has(row), left < right
   claim result.is_between(@view(row), left, right)
 
   if not row.is_short() { return between_in_long(@edges_of(row), left, right) }
 
   edges = lanes.load(@edges, row.start)
-  Stretch {
+  EdgeRange {
     from: lanes.first_where(lane => edges[lane] > left),
     to: lanes.first_where(lane => edges[lane] >= right),
   }
 }
 
-fn between_in_long(edges: [i32], left: i32, right: i32) -> Stretch {
+fn between_in_long(edges: [i32], left: i32, right: i32) -> EdgeRange {
   proved require is_rising(edges), left < right
   claim result.is_between(edges, left, right)
 
-  Stretch {
+  EdgeRange {
     from: edges.partition_point(edge => edge <= left),
     to: edges.partition_point(edge => edge < right),
   }
@@ -231,7 +231,7 @@ fn between_in_long(edges: [i32], left: i32, right: i32) -> Stretch {
 pub inline fn Pool.splice(
   edit self,
   row: Row,
-  inner: Stretch,
+  inner: EdgeRange,
   left: i32,
   right: i32,
   is_in: Bool,
@@ -253,7 +253,7 @@ pub inline fn Pool.splice(
   // Both edges are written whether or not they're needed, which saves a branch.
   right_at = from + ((from + Int(is_in)) & 1)
   rest_at = right_at + ((to + Int(is_in)) & 1)
-  write_spliced(edit @edges, row, @used, Stretch { from, to }, left, right_at, right, rest_at)
+  write_spliced(edit @edges, row, @used, EdgeRange { from, to }, left, right_at, right, rest_at)
   size = rest_at + row.size - to
   proof splice_is_right(source, @edges[@used..@used + size], from, to, left, right, is_in)
   @finish_row(size)
@@ -265,7 +265,7 @@ inline fn write_spliced(
   edit edges: [i32],
   row: Row,
   start: Size,
-  cut: Stretch,
+  cut: EdgeRange,
   left: i32,
   right_at: Int,
   right: i32,

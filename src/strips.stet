@@ -17,7 +17,7 @@ import ./edges {
   band_has_columns, band_of, edge_is_added, has_column, is_filled, is_rising, is_row, rank,
   rising_is_short,
 }
-import ./rows { Pool, Row, Stretch, empty_row }
+import ./rows { EdgeRange, Pool, Row, empty_row }
 
 // An edit of fewer strips than this is never followed by a `join`.
 const min_tall_edit = 24
@@ -260,7 +260,7 @@ inline fn Strips.fill(edit self, rect: Rect, is_in: Bool) {
 }
 
 // Does the same for the part of `rect` that's in one strip, and returns where that part is.
-inline fn Strips.fill_strip(edit self, at: Int, rect: Rect, inner: Stretch, is_in: Bool) -> Int {
+inline fn Strips.fill_strip(edit self, at: Int, rect: Rect, inner: EdgeRange, is_in: Bool) -> Int {
   proved require @crosses(at, rect), rect.left < rect.right
   proved require inner.is_between(@edges_in(at), rect.left, rect.right)
   claim @is_split_from(old self, at, rect, result)

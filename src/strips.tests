@@ -91,8 +91,8 @@ test "large sets have the plain version's rectangles" (seed: u64) {
   box = ltrb(2, 2, i32(width - 1), i32(height - 1))
   for _ in 0..200 {
     (x, y) = (i32(rng.below(width)), i32(rng.below(height)))
-    reach = if rng.below(30) == 0 { 80 } else { 3 }
-    rect = ltrb(x, y, x + 1 + i32(rng.below(reach)), y + 1 + i32(rng.below(reach)))
+    max_size = if rng.below(30) == 0 { 80 } else { 3 }
+    rect = ltrb(x, y, x + 1 + i32(rng.below(max_size)), y + 1 + i32(rng.below(max_size)))
     if rng.below(3) > 0 {
       strips.add(rect)
       region = region.union(Region.of(rect))

@@ -289,19 +289,19 @@ test "changes that spread from a dragged window give the same frames" (seed: u64
 
   for _ in 0..4 {
     pair.make(:frame)
-    var reach = world.any_rect(world.size / 4, world.size / 2)
-    pair.make(:place(1, reach))
+    var place = world.any_rect(world.size / 4, world.size / 2)
+    pair.make(:place(1, place))
     for _ in 0..4 {
       for _ in 0..world.rng.below(40) {
         speck = world.any_rect(2, 2)
-        if reach.top <= speck.top and speck.bottom <= reach.bottom {
+        if place.top <= speck.top and speck.bottom <= place.bottom {
           pair.make(:draw_desktop(speck))
         }
       }
 
       pair.make(:draw_desktop(world.any_rect(2, 2)))
-      reach = world.any_rect(world.size / 4, world.size / 2)
-      pair.make(:place(u64(world.rng.below(3)), reach))
+      place = world.any_rect(world.size / 4, world.size / 2)
+      pair.make(:place(u64(world.rng.below(3)), place))
     }
   }
 

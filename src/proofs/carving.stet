@@ -84,8 +84,8 @@ proof fn misses_are_empty(
   }
 }
 
-// The spans that a stretch is in or around have all of a row's columns that `band` has.
-proof fn spans_are_inner(edges: [i32], inner: Stretch, band: Rect) {
+// The spans that a range of edges is in or around have all of a row's columns that `band` has.
+proof fn spans_are_inner(edges: [i32], inner: EdgeRange, band: Rect) {
   require is_row(edges), not band.is_empty(), inner.is_between(edges, band.left, band.right)
   require inner.from < inner.to or inner.from % 2 == 1
 

@@ -70,7 +70,7 @@ proof fn edges_are_within(strips: Strips, at: Int, box: Rect) {
 }
 
 // With no edge inside `rect`, a strip has all of its columns or none.
-proof fn strip_is_even(strips: Strips, at: Int, rect: Rect, inner: Stretch) {
+proof fn strip_is_even(strips: Strips, at: Int, rect: Rect, inner: EdgeRange) {
   require 0 <= at < strips.strip_count, inner.from == inner.to
   require inner.is_between(strips.edges_in(at), rect.left, rect.right)
   claim every pixel: Pixel {

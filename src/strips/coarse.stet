@@ -59,8 +59,9 @@ pub simd fn Strips.fill_lines(edit self, height: Int) {
       lines.bottom_of(bottom, height)
     }
 
-    reach = strip_bottom - line_top
-    proof lines.reach_ends_in(tops[at], strip_bottom, height)
+    // This is how far the strip goes below the top of its first line.
+    depth = strip_bottom - line_top
+    proof lines.depth_ends_in(tops[at], strip_bottom, height)
     proof strip_has_its_row(before, at - moved)
     spec (earlier_pool, done_tops, done_rows) = (@pool, tops[..out], rows[..out])
     line_row = @pool.union(line_row, row)
@@ -75,21 +76,21 @@ pub simd fn Strips.fill_lines(edit self, height: Int) {
     rows[out + 1] = row
     spec (middle, last) =
       (min(line_top + height, bottom), min(lines.top_of(strip_bottom, height), bottom))
-    proof if reach >= height {
+    proof if depth >= height {
       strip_is_stretched(before, swept, middle, @pool, done_tops, done_rows, top, line_row)
       prove tops[..out + 1] == done_tops + [tops[out]] and rows[..out + 1] == done_rows + [line_row]
     }
 
-    proof if reach >= 2 * height {
+    proof if depth >= 2 * height {
       strip_is_stretched(before, middle, last, @pool, tops[..out + 1], rows[..out + 1], top, row)
       prove tops[..out + 2] == tops[..out + 1] + [tops[out + 1]]
       prove rows[..out + 2] == rows[..out + 1] + [row]
     }
 
     prove tops[..out] == done_tops and rows[..out] == done_rows
-    out += Int(reach >= height) + Int(reach >= 2 * height)
-    line_row = choose(reach < height, line_row, row)
-    line_row = choose(reach & (height - 1) == 0, empty_row, line_row)
+    out += Int(depth >= height) + Int(depth >= 2 * height)
+    line_row = choose(depth < height, line_row, row)
+    line_row = choose(depth & (height - 1) == 0, empty_row, line_row)
   }
 
   spec (done_tops, done_rows) = (tops[..out], rows[..out])

@@ -1,8 +1,8 @@
 // Collects a frame's damage, and keeps it to a limited number of rectangles.
 //
 // Damage is exact until it passes the limit. Then it's made coarser: rectangles grow up and down to
-// fill rows of the same height, so that they share bands, and the narrowest gaps are filled.
-// The rows double in height until that's enough. A rectangle that's far from the others keeps its
+// fill lines of the same height, so that they share bands, and the narrowest gaps are filled.
+// The lines double in height until that's enough. A rectangle that's far from the others keeps its
 // width, which a grid of tiles or one bounding box wouldn't allow.
 
 import /src/rect { Pixel, Rect }
@@ -10,13 +10,13 @@ import ./region { Region }
 
 pub type RectLimit = Int where it >= 1
 
-// Rows of this height are as coarse as damage gets, short of being one rectangle.
-const max_row_height = 1 << 32
+// Lines of this height are as coarse as damage gets, short of being one rectangle.
+const max_line_height = 1 << 32
 
-type RowHeight = Int where 1 <= it <= max_row_height
+type LineHeight = Int where 1 <= it <= max_line_height
 
-// Gaps of up to this many times the height of a row are filled.
-const gap_per_row_height = 4
+// Gaps of up to this many times the height of a line are filled.
+const gap_per_line_height = 4
 
 pub type Damage {
   pub readonly region: Region,
@@ -24,7 +24,7 @@ pub type Damage {
   // The box around what really changed. The region never grows beyond it.
   pub readonly extent: Rect,
   // This is 1 until the damage has to be coarser, and again once the limit is raised.
-  row_height: RowHeight = 1,
+  line_height: LineHeight = 1,
 }
   claim @region.rects.size <= @max_rects
   claim @region.is_within(@extent)
@@ -53,9 +53,9 @@ pub fn Damage.add(edit self, changed: Region) {
   if changed.rects.all(rect => @region.rects.any(own => own.contains(rect))) { return }
 
   @extent = @extent.hull(changed.extent())
-  @region = @region.union(fill_rows(changed, @row_height, @extent))
+  @region = @region.union(fill_lines(changed, @line_height, @extent))
   if @region.rects.size > @max_rects {
-    coarsen(edit @region, edit @row_height, @extent, @max_rects)
+    coarsen(edit @region, edit @line_height, @extent, @max_rects)
   }
 }
 
@@ -63,9 +63,9 @@ pub fn Damage.set_max_rects(edit self, max_rects: RectLimit) {
   claim grows_within(old @region, @region, @extent) and @extent == old @extent
   claim @max_rects == max_rects
 
-  if max_rects > @max_rects { @row_height = 1 }
+  if max_rects > @max_rects { @line_height = 1 }
   @max_rects = max_rects
-  if @region.rects.size > max_rects { coarsen(edit @region, edit @row_height, @extent, max_rects) }
+  if @region.rects.size > max_rects { coarsen(edit @region, edit @line_height, @extent, max_rects) }
 }
 
 // Returns the damage, and begins again with none.
@@ -75,27 +75,27 @@ pub fn Damage.take_region(edit self) -> Region {
 }
 
 // Grows `region` within `extent` until it has at most `max_rects` rectangles.
-fn coarsen(edit region: Region, edit row_height: RowHeight, extent: Rect, max_rects: RectLimit) {
+fn coarsen(edit region: Region, edit line_height: LineHeight, extent: Rect, max_rects: RectLimit) {
   proved require region.is_within(extent)
   claim grows_within(old region, region, extent) and region.rects.size <= max_rects
 
-  // A rectangle that was stretched when the extent was shorter may not fill its rows.
-  region = fill_rows(region, row_height, extent)
+  // A rectangle that was stretched when the extent was shorter may not fill its lines.
+  region = fill_lines(region, line_height, extent)
   if region.rects.size <= max_rects { return }
 
   // This leaves some room, or else each change that followed would set it off again.
   target = max_rects - max_rects / 4
   loop {
-    decreases max_row_height - row_height
+    decreases max_line_height - line_height
 
-    if gap_to_fit(region.rects, target) is some(gap) and gap <= row_height * gap_per_row_height {
+    if gap_to_fit(region.rects, target) is some(gap) and gap <= line_height * gap_per_line_height {
       region = fill_gaps(region, gap)
     }
 
     if region.rects.size <= target { return }
-    if row_height > max_row_height / 2 { break }
-    row_height *= 2
-    region = fill_rows(region, row_height, extent)
+    if line_height > max_line_height / 2 { break }
+    line_height *= 2
+    region = fill_lines(region, line_height, extent)
   }
 
   region = Region.of(extent)
@@ -107,8 +107,8 @@ spec fn grows_within(before: Region, after: Region, extent: Rect) -> Bool {
   }
 }
 
-// Stretches each rectangle to the top and bottom of the rows that it touches, within `extent`.
-fn fill_rows(region: Region, height: RowHeight, extent: Rect) -> Region {
+// Stretches each rectangle to the top and bottom of the lines that it touches, within `extent`.
+fn fill_lines(region: Region, height: LineHeight, extent: Rect) -> Region {
   claim if region.is_within(extent) { grows_within(region, result, extent) }
 
   Region.of_all(region.rects.map(rect => Rect {

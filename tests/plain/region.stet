@@ -125,7 +125,7 @@ pub fn Region.subtract(edit self, rect: Rect) {
   @rects.extend(below)
 }
 
-// Returns the range of rectangles in the bands that share a row with `rect`, so that a small window
+// Returns the range of rectangles in the bands that are level with `rect`, so that a small window
 // doesn't cost a sweep of a large set. It includes those just above and below, which an edit may
 // have to merge with.
 fn Region.bands_near(self, rect: Rect) -> (Size, Size) {
@@ -176,7 +176,7 @@ fn combine(a: [Rect], b: [Rect], operation: Operation) -> Region {
   Region { rects: take bands.rects }
 }
 
-// A sweep that has reached row `top` is done with `rects[..at]`, and with no others.
+// A sweep that has come down to `top` is done with `rects[..at]`, and with no others.
 spec fn is_swept_to(rects: [Rect], at: Int, top: Int) -> Bool {
   0 <= at <= rects.size and every i in 0..rects.size { (i < at) == (rects[i].bottom <= top) }
 }
@@ -196,11 +196,11 @@ spec fn has_column(band: [Rect], x: Int) -> Bool {
   any rect in band { rect.left <= x < rect.right }
 }
 
-// Some rows that are all alike, down to `bottom`. The rectangles that cross them stop before the
+// A part of the plane that has the same columns down to `bottom`. Its rectangles stop before the
 // index `end`.
 type Strip { end: Size, bottom: i32 }
 
-// Returns the strip that begins at row `top`, given that `rects[..at]` is all that's above it.
+// Returns the strip that begins at `top`, given that `rects[..at]` is all that's above it.
 fn strip_at(rects: [Rect], at: Size, top: i32) -> Strip {
   proved require is_banded(rects), is_swept_to(rects, at, top)
   claim at <= result.end <= rects.size and is_spaced(rects[at..result.end])
