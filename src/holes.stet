@@ -3,6 +3,7 @@
 part proofs/holes
 
 import masks
+import ./bits { bits_between }
 import ./proofs/bitwise
 import ./rect { Pixel, Rect, comes_before, covers, is_banded }
 import ./strips { Strips }
@@ -121,13 +122,6 @@ inline fn cut(edit lines: Lines, edit xs: Axis, edit ys: Axis, hole: Rect) {
         == (has_bit32((old lines)[line], k) and not (top <= line < bottom and left <= k < right))
     }
   }
-}
-
-inline fn bits_between(start: Int, end: Int) -> u32 {
-  proved require 0 <= start <= end < 32
-  claim every k in 0..32 { has_bit32(result, k) == (start <= k < end) }
-
-  (u32(1) << end) - (u32(1) << start)
 }
 
 // Replaces `rects` with the grid's cells, as a banded set.

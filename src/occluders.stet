@@ -4,6 +4,7 @@
 part proofs/occluders
 
 import masks
+import ./bits { bits_between }
 import ./holes { are_inside }
 import ./proofs/bitwise
 import ./rect { Pixel, Rect, covers }
@@ -149,18 +150,6 @@ fn put(edit blocks: [Block], at: Size, rect: Rect) {
   block.bottoms[lane] = occluder.bottom
 }
 
-inline fn lanes_from(first: masks.Lane32) -> u32 {
-  claim every lane in 0..block_size { has_bit32(result, lane) == (lane >= first) }
-
-  u32.max_value() <<% first
-}
-
-inline fn lanes_to(last: masks.Lane32) -> u32 {
-  claim every lane in 0..block_size { has_bit32(result, lane) == (lane <= last) }
-
-  u32.max_value() >> (block_size - 1 - last)
-}
-
 inline fn last_lane(lanes: u32) -> masks.Lane32 {
   proved require lanes != 0
   claim has_bit32(lanes, result)
@@ -177,7 +166,7 @@ inline fn Occluders.any_above(self, level: Size, test: fn(Block) -> u32) -> Bool
   }
 
   first = @counts_below[level]
-  var wanted = lanes_from(first % block_size)
+  var wanted = bits_between(first % block_size, block_size)
   var at = first / block_size
   if at >= @blocks.size { return false }
   loop {
@@ -228,7 +217,7 @@ pub inline fn Occluders.highest_beneath(self, rect: Rect, level: Size) -> Size? 
 
   end = @counts_below[level]
   if end == 0 { return none }
-  var at = (end - 1) / block_size, wanted = lanes_to((end - 1) % block_size)
+  var at = (end - 1) / block_size, wanted = bits_between(0, (end - 1) % block_size + 1)
   loop {
     invariant 0 <= at <= (end - 1) / block_size
     invariant every lane in 0..block_size {
@@ -260,7 +249,7 @@ pub inline fn Occluders.list_over(self, rect: Rect, level: Size, edit found: Lis
 
   proof blocks_hide_the_same(self, level)
   first = @counts_below[level]
-  var wanted = lanes_from(first % block_size), count = 0
+  var wanted = bits_between(first % block_size, block_size), count = 0
   for at in first / block_size..@blocks.size {
     invariant 0 <= count <= found.size and are_inside(found[..count], rect)
     invariant @are_wanted(wanted, at, level)

@@ -9,6 +9,7 @@ part strips/carving, strips/coarse, proofs/strips, proofs/carving, proofs/coarse
 
 import masks
 import ./bands { Bands, touches_all }
+import ./bits { bits_between }
 import ./lanes { lane_count }
 import ./lines
 import ./rect { Pixel, Rect, covers, is_banded, is_spaced, spans }

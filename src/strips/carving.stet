@@ -87,14 +87,7 @@ inline fn Outline.touched(self, left: i32, right: i32) -> u32 {
   proof columns_are_ordered(self, left, right - 1)
 
   (first, last) = ((Int(left) - @left) >> @shift, (Int(right) - 1 - @left) >> @shift)
-  bits_from(first, last)
-}
-
-inline fn bits_from(first: Int, last: Int) -> u32 {
-  proved require 0 <= first <= last < 32
-  claim every k in 0..32 { has_bit32(result, k) == (first <= k <= last) }
-
-  (u32.max_value() <<% first) & (u32.max_value() >> (31 - last))
+  bits_between(first, last + 1)
 }
 
 // Fills `found` with the pixels that are inside `rect`, as a banded set, and may take them out of
@@ -165,15 +158,8 @@ inline fn Strips.hits_from(
 
   (tops, bits) = (lanes.load(@tops, first), outline.bits[first..first + lane_count])
   count = lanes.first_where(lane => tops[lane] >= bottom)
-  hits = u64(masks.bitmask_x32(lane => bits[lane] & wanted != 0))
-  (count, low_bits(hits, count))
-}
-
-inline fn low_bits(mask: u64, count: Int) -> u64 {
-  proved require 0 <= count <= 32
-  claim every k in 0..64 { has_bit(result, k) == (has_bit(mask, k) and k < count) }
-
-  mask & ((u64(1) << count) - 1)
+  hits = masks.bitmask_x32(lane => bits[lane] & wanted != 0)
+  (count, u64(hits & bits_between(0, count)))
 }
 
 // Carves the part of `rect` that's in one strip, and returns where that part is.
