@@ -5,10 +5,11 @@ must not panic
 part src/proofs/idle, src/proofs/laws, src/proofs/screen
 
 import ./src/changes { Change }
-import ./src/occluders { Occluders }
-import ./src/damage { Damage, RectLimit }
+import ./src/damage { Damage }
 import ./src/history { History }
 import ./src/levels { LevelCache }
+import ./src/merging { RectLimit }
+import ./src/occluders { Occluders }
 import ./src/past { Taken }
 import ./src/reach { Reach }
 import ./src/rect { Area, Pixel, Rect, covers, is_banded }

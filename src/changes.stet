@@ -1,8 +1,8 @@
 // Adds what shows of some changes to a frame's damage.
 
-import ./occluders { Occluders }
 import ./damage { Damage }
 import ./holes
+import ./occluders { Occluders }
 import ./rect { Pixel, Rect, covers }
 
 // A change in `rect`, beneath the windows from `level` up.

@@ -1,22 +1,11 @@
-// Collects a frame's damage, and keeps it to a limited number of rectangles.
-//
-// Damage is exact until it passes the limit. Then it's made coarser: rectangles grow up and down to
-// fill lines of the same height, so that they share bands, and the narrowest gaps are filled.
-// The lines double in height until that's enough. A rectangle that's far from the others keeps its
-// width, which a grid of tiles or one bounding box wouldn't allow.
+// Collects a frame's damage, which is exact until it passes a limited number of rectangles. Then
+// it's merged, as merging.stet says.
 
-import ./lines
+import ./merging { Merging, RectLimit }
 import ./plan
 import ./rect { Area, Pixel, Rect, covers, is_banded }
 import ./stack { Frame, Window }
 import ./strips { Strips }
-
-pub type RectLimit = Int where it >= 1
-
-type LineHeight = Int where 1 <= it <= lines.max_height
-
-// Gaps of up to this many times the height of a line are filled.
-const gap_per_line_height = 4
 
 // A band with this many rectangles is added whole.
 const long_band = 8
@@ -26,16 +15,9 @@ pub type Damage {
   pub readonly max_rects: RectLimit,
   // The box around what really changed. The region never grows beyond it.
   pub readonly extent: Rect,
-  // Whether it has passed the limit, and so may have pixels that didn't change.
-  is_merged: Bool = false,
-  // This is 1 until the damage has to be coarser, and again once the limit is raised.
-  line_height: LineHeight = 1,
-  // Whether the extent has grown taller since the lines were last filled. If so, some rectangles
-  // may stop partway through a line. Otherwise, stretching one that's already damaged adds nothing.
-  is_ragged: Bool = false,
+  merging: Merging = Merging.not_begun(),
 }
   claim @region.rect_count <= @max_rects and @region.is_within(@extent)
-  claim lines.is_height(@line_height) and (@is_merged or @line_height == 1)
   claim every method except [set_max_rects] { @max_rects == old @max_rects }
 
 pub spec fn Damage.has(self, pixel: Pixel) -> Bool { @region.has(pixel) }
@@ -88,9 +70,7 @@ pub fn Damage.restart(edit self, changed: Rect) {
 
   @region.set_to(changed)
   @extent = changed
-  @is_merged = false
-  @line_height = 1
-  @is_ragged = false
+  @merging = Merging.not_begun()
 }
 
 // Changes the limit, and merges the damage if it no longer fits.
@@ -103,16 +83,14 @@ pub fn Damage.set_max_rects(edit self, max_rects: RectLimit) {
   }
 
   // Otherwise, later changes would be stretched as much as the lower limit called for.
-  if max_rects > @max_rects { (@line_height, @is_ragged) = (1, false) }
+  if max_rects > @max_rects { @merging.stop_stretching() }
 
   @max_rects = max_rects
-  if @region.rect_count > max_rects {
-    coarsen(edit @region, edit @is_merged, edit @line_height, edit @is_ragged, @extent, max_rects)
-  }
+  if @region.rect_count > max_rects { @merging.coarsen(edit @region, @extent, max_rects) }
 }
 
 // Whether it's just the pixels that changed.
-pub fn Damage.is_exact(self) -> Bool { not @is_merged }
+pub fn Damage.is_exact(self) -> Bool { not @merging.has_begun }
 
 // Adds one change.
 pub simd fn Damage.add(edit self, changed: [Rect]) {
@@ -120,8 +98,9 @@ pub simd fn Damage.add(edit self, changed: [Rect]) {
   claim @adds(old self, changed)
   claim if changed.is_empty() { identical(self, old self) }
 
-  // Stretching could add to a change that's already damaged.
-  if @line_height > 1 and changed.all(rect => @region.holds(rect)) { return }
+  // Stretching could add to a change that's already damaged, if the lines are ragged. If they're
+  // whole it couldn't, but this still saves the pass over the damage that a long band would take.
+  if @merging.line_height > 1 and changed.all(rect => @region.holds(rect)) { return }
 
   for at, rect in changed {
     invariant @only_extended(old self, changed[..at])
@@ -129,21 +108,14 @@ pub simd fn Damage.add(edit self, changed: [Rect]) {
     @extend_to(rect)
   }
 
-  add_stretched(edit @region, changed, @line_height, @extent)
-  if @region.rect_count > @max_rects {
-    coarsen(edit @region, edit @is_merged, edit @line_height, edit @is_ragged, @extent, @max_rects)
-  }
+  add_stretched(edit @region, changed, @merging, @extent)
+  if @region.rect_count > @max_rects { @merging.coarsen(edit @region, @extent, @max_rects) }
 }
 
-inline fn add_stretched(
-  edit region: Strips,
-  changed: [Rect],
-  line_height: LineHeight,
-  extent: Rect,
-) {
+inline fn add_stretched(edit region: Strips, changed: [Rect], merging: Merging, extent: Rect) {
   proved require is_banded(changed), every rect in changed { extent.contains(rect) }
-  proved require lines.is_height(line_height), region.is_within(extent)
-  claim has_stretched(region, old region, changed, line_height) and region.is_within(extent)
+  proved require region.is_within(extent)
+  claim has_stretched(region, old region, changed, merging.line_height) and region.is_within(extent)
   claim if changed.is_empty() { identical(region, old region) }
 
   var at = 0
@@ -151,10 +123,10 @@ inline fn add_stretched(
     invariant 0 <= at <= changed.size and region.is_within(extent)
 
     // The rectangles before `at` have been added.
-    invariant has_stretched(region, old region, changed[..at], line_height)
+    invariant has_stretched(region, old region, changed[..at], merging.line_height)
     decreases changed.size - at
 
-    rect = stretched(changed[at], line_height, extent)
+    rect = merging.stretched(changed[at], extent)
     top = changed[at].top
     if at + long_band <= changed.size and changed[at + long_band - 1].top == top {
       end = changed.partition_point(other => other.top <= top)
@@ -183,25 +155,25 @@ spec fn has_stretched(after: Strips, before: Strips, changed: [Rect], line_heigh
   }
 }
 
-// Does what `add` would for a change that's one rectangle, as most are.
+// Gives the same damage as `add` for a change that's one rectangle, as most are.
 pub inline fn Damage.add_rect(edit self, rect: Rect) {
   proved require not rect.is_empty()
   claim @adds(old self, [rect])
 
-  if @is_ragged and @region.holds(rect) { return }
+  // Unlike `add`, this only looks if the answer depends on it. One rectangle has no long band, and
+  // `region.add` would just make the same search again.
+  if @merging.is_ragged and @region.holds(rect) { return }
 
   @extend_to(rect)
-  @region.add(stretched(rect, @line_height, @extent))
-  if @region.rect_count > @max_rects {
-    coarsen(edit @region, edit @is_merged, edit @line_height, edit @is_ragged, @extent, @max_rects)
-  }
+  @region.add(@merging.stretched(rect, @extent))
+  if @region.rect_count > @max_rects { @merging.coarsen(edit @region, @extent, @max_rects) }
 }
 
 // Whether this is `before`, with its extent grown just enough to hold `changed`.
 spec fn Damage.only_extended(self, before: Damage, changed: [Rect]) -> Bool {
   identical(@region, before.region)
-    and @is_merged == before.is_merged
-    and @line_height == before.line_height
+    and @merging.has_begun == before.merging.has_begun
+    and @merging.line_height == before.merging.line_height
     and @max_rects == before.max_rects
     and (changed.size > 0 or identical(self, before))
     and every box: Rect {
@@ -215,10 +187,7 @@ inline fn Damage.extend_to(edit self, rect: Rect) {
   claim @only_extended(old self, [rect]) and @extent.contains(rect)
 
   if @extent.contains(rect) { return }
-  if @line_height > 1 and (rect.top < @extent.top or rect.bottom > @extent.bottom) {
-    @is_ragged = true
-  }
-
+  @merging.note_growth(@extent, rect)
   @extent = @extent.hull(rect)
 }
 
@@ -252,7 +221,7 @@ pub fn Damage.take_frame(
 
   frame = plan.plan_frame(windows, edit @region, @extent, update)
   @region.set_to(Rect.empty())
-  (@extent, @is_merged, @line_height, @is_ragged) = (Rect.empty(), false, 1, false)
+  (@extent, @merging) = (Rect.empty(), Merging.not_begun())
   frame
 }
 
@@ -291,77 +260,4 @@ simd fn add_exactly(edit region: Strips, edit extent: Rect, sets: [List<Rect>]) 
   }
 
   region.join()
-}
-
-// Stretches a rectangle to the top and bottom of the lines that it touches, within the extent.
-fn stretched(rect: Rect, line_height: LineHeight, extent: Rect) -> Rect {
-  proved require not rect.is_empty(), extent.contains(rect), lines.is_height(line_height)
-  claim result.contains(rect) and extent.contains(result)
-  claim result.left == rect.left and result.right == rect.right
-  claim if line_height == 1 { result == rect }
-
-  Rect {
-    ..rect,
-    top: i32(max(lines.top_of(rect.top, line_height), extent.top)),
-    bottom: i32(min(lines.bottom_of(rect.bottom, line_height), extent.bottom)),
-  }
-}
-
-// Grows `region` within `extent`, until it's well inside the limit, unless joining it or filling
-// its ragged lines is enough.
-fn coarsen(
-  edit region: Strips,
-  edit is_merged: Bool,
-  edit line_height: LineHeight,
-  edit is_ragged: Bool,
-  extent: Rect,
-  max_rects: RectLimit,
-) {
-  proved require region.is_within(extent), lines.is_height(line_height)
-  claim region.rect_count <= max_rects and region.is_within(extent) and lines.is_height(line_height)
-  claim every pixel: Pixel {
-    if (old region).has(pixel) { region.has(pixel) }
-  }
-
-  claim is_merged
-    or (not old is_merged and region.has_pixels_of(old region) and line_height == old line_height)
-  claim every exact: List<Rect> {
-    if (old region).is_listed_by(exact) and exact.size <= max_rects {
-      is_merged == old is_merged and region.has_pixels_of(old region)
-    }
-  }
-
-  region.join()
-  prove every exact: List<Rect> {
-    if (old region).is_listed_by(exact) { region.rect_count <= exact.size }
-  } by {
-    strips.joined_has_fewest(region, exact)
-  }
-
-  if region.rect_count <= max_rects { return }
-
-  is_merged = true
-
-  // Changes that come row by row each end the extent at a new place in its last line, and so each
-  // takes a band. That would go on however tall the lines were, so it's no reason to double them.
-  if replace(edit is_ragged, false) {
-    region.fill_lines(line_height)
-    if region.rect_count <= max_rects { return }
-  }
-
-  // This leaves some room, or else each change that followed would set it off again.
-  target = max_rects - max_rects / 4
-  loop {
-    invariant region.is_joined() and region.is_within(extent) and lines.is_height(line_height)
-
-    decreases lines.max_height - line_height
-
-    region.fill_gaps(target, line_height * gap_per_line_height)
-    if region.rect_count <= target { return }
-    if line_height > lines.max_height / 2 { break }
-    line_height *= 2
-    region.fill_lines(line_height)
-  }
-
-  region.set_to(extent)
 }

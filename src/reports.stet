@@ -1,7 +1,8 @@
 // The changes that were reported since the last frame, and what the damage has to be for them. Only
 // claims use this.
 
-import ./damage { Damage, RectLimit }
+import ./damage { Damage }
+import ./merging { RectLimit }
 import ./rect { Pixel, Rect, covers, is_banded }
 import ./stack { Window, is_hidden }
 
