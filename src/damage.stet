@@ -65,7 +65,7 @@ pub fn Damage.new(changed: Rect, max_rects: RectLimit) -> Damage {
 }
 
 // Forgets all of the damage, and begins again with `changed`, which may be empty.
-pub fn Damage.restart(edit self, changed: Rect) {
+pub inline fn Damage.restart(edit self, changed: Rect) {
   claim @is_only(changed)
 
   @region.set_to(changed)
@@ -207,57 +207,13 @@ pub fn Damage.take_frame(
 
   claim any due: Area {
     result.repaints(windows, due.rects) and every pixel: Pixel {
-      covers(due.rects, pixel) == (covers(result.update, pixel) or any_covers(missed, pixel))
+      covers(due.rects, pixel) == (covers(result.update, pixel) or plan.any_covers(missed, pixel))
     }
   }
 
   claim @is_only(Rect.empty())
 
-  if not spared.is_empty() { subtract_all(edit @region, spared) }
-
-  @region.join()
-  update = @region.rects()
-  if not missed.is_empty() { add_exactly(edit @region, edit @extent, missed) }
-
-  frame = plan.plan_frame(windows, edit @region, @extent, update)
-  @region.set_to(Rect.empty())
-  (@extent, @merging) = (Rect.empty(), Merging.not_begun())
+  frame = plan.plan_frame(windows, edit @region, @extent, spared, missed)
+  @restart(Rect.empty())
   frame
-}
-
-simd fn subtract_all(edit region: Strips, rects: [Rect]) {
-  proved require every rect in rects { not rect.is_empty() }
-  claim every pixel: Pixel {
-    region.has(pixel) == ((old region).has(pixel) and not covers(rects, pixel))
-  }
-
-  for rect in rects { region.subtract(rect) }
-}
-
-pub spec fn any_covers(sets: [List<Rect>], pixel: Pixel) -> Bool {
-  any rects in sets { covers(rects, pixel) }
-}
-
-// Adds banded sets with nothing merged, however many rectangles that takes.
-simd fn add_exactly(edit region: Strips, edit extent: Rect, sets: [List<Rect>]) {
-  proved require region.is_within(extent), every rects in sets { is_banded(rects) }
-  claim region.is_within(extent) and every pixel: Pixel {
-    region.has(pixel) == ((old region).has(pixel) or any_covers(sets, pixel))
-  }
-
-  for at, rects in sets {
-    invariant region.is_within(extent) and every pixel: Pixel {
-      region.has(pixel) == ((old region).has(pixel) or any_covers(sets[..at], pixel))
-    }
-
-    for done, rect in rects {
-      invariant region.is_within(extent) and every i in 0..done { extent.contains(rects[i]) }
-
-      extent = extent.hull(rect)
-    }
-
-    region.add_bands(rects)
-  }
-
-  region.join()
 }
