@@ -12,11 +12,11 @@ import ./src/damage { Damage }
 import ./src/history { History }
 import ./src/levels { LevelCache }
 import ./src/merging { RectLimit }
-import ./src/occluders { Occluders }
 import ./src/past { Taken }
 import ./src/reach { Reach }
 import ./src/rect { Area, Pixel, Rect, covers, is_banded }
 import ./src/reports { Report }
+import ./src/scene { Scene }
 import ./src/stack {
   Frame, Window, WindowId, crossings, has_unique_ids, is_backdrop, is_hidden, is_restacked,
   is_showing, layers_at, never_overlap, shows_opaque,
@@ -45,9 +45,7 @@ type PendingCount = Int where 0 <= it <= max_pending
 
 // A screen's windows, and what has changed on it since the last frame.
 pub type Screen {
-  bounds: Rect,
-  windows: List<Window>,
-  occluders: Occluders = Occluders.empty(),
+  scene: Scene,
   levels: LevelCache = LevelCache.empty(),
   damage: Damage,
   // Which opaque windows a change has reached since the last frame. A call that changes which of
@@ -65,34 +63,39 @@ pub type Screen {
   // Each change since the last frame, for the claims to speak of.
   reported: ProofOnly<List<Report>>,
 }
-  claim @occluders.windows == @windows and @scratch.is_empty()
-  claim @reach.flags.size == @windows.size
-  claim every change in @pending[..@pending_count] { change.level <= @windows.size }
+  claim @scratch.is_empty()
+  claim @reach.flags.size == @scene.windows.size
+  claim every change in @pending[..@pending_count] { change.level <= @scene.windows.size }
   // Only pixels on the screen change.
-  claim reports.are_within(@reported, @bounds)
+  claim reports.are_within(@reported, @scene.bounds)
   // Once the pending changes are added, the damage has each pixel that changed.
-  claim if changes.damage_after(@damage, @pending[..@pending_count], @bounds, @occluders)
-      is some(all) {
-        reports.accounts_for(all, @reported) and all.max_rects == @damage.max_rects
-      }
+  claim if changes.damage_after(
+    @damage,
+    @pending[..@pending_count],
+    @scene.bounds,
+    @scene.occluders,
+  ) is some(all) {
+    reports.accounts_for(all, @reported) and all.max_rects == @damage.max_rects
+  }
   // All that shows of a replaced window has changed.
   claim every id in @replaced {
     every pixel: Pixel {
-      if @bounds.has(pixel) and is_showing(id, pixel, @windows) {
+      if @scene.bounds.has(pixel) and is_showing(id, pixel, @scene.windows) {
         reports.has_changed(@reported, pixel)
       }
     }
   }
   // No pixel has changed where an idle window shows.
   claim every pixel: Pixel {
-    not (reports.has_changed(@reported, pixel) and reach.shows_idle(pixel, @windows, @reach.flags))
+    not (reports.has_changed(@reported, pixel)
+      and reach.shows_idle(pixel, @scene.windows, @reach.flags))
   }
   // A pixel that hasn't changed is as it was in the last frame, and so on back to the last reset.
-  claim past.follows(@windows, @reported, @history.frames, @bounds)
-  claim past.are_in_step(@history.frames, @bounds)
+  claim past.follows(@scene.windows, @reported, @history.frames, @scene.bounds)
+  claim past.are_in_step(@history.frames, @scene.bounds)
   // There's no damage without a change.
   claim @damage.region.is_empty() or any pixel: Pixel { reports.has_changed(@reported, pixel) }
-  claim has_unique_ids(@windows)
+  claim has_unique_ids(@scene.windows)
 
 // The C header calls any `claim every method` "not proved", even if it is. So each call that
 // changes a screen states its own claims, and test/claims.sh checks that none leaves out the common
@@ -107,7 +110,7 @@ export fn Screen.new(bounds: Rect, max_rects: Int) -> Screen fails Problem {
   claim terminates
   claim fails == (bounds.is_inside_out() or max_rects < 1)
   claim if succeeds {
-    result.bounds == bounds and result.is_all_damaged() and result.windows.is_empty()
+    result.scene.bounds == bounds and result.is_all_damaged() and result.scene.windows.is_empty()
   }
 
   claim if succeeds {
@@ -119,7 +122,7 @@ export fn Screen.new(bounds: Rect, max_rects: Int) -> Screen fails Problem {
   damage = Damage.new(bounds, limit)
   proof reports.begin_with(damage, bounds)
   spec report = Report { rect: bounds, above: [], max_rects: limit }
-  Screen { bounds, windows: [], damage, reported: proof_only([report]) }
+  Screen { scene: Scene.new(bounds), damage, reported: proof_only([report]) }
 }
 
 // Gives the screen new bounds, or the same ones after its pixels were lost. The windows stay where
@@ -130,21 +133,21 @@ export fn Screen.reset(edit self, bounds: Rect) fails Problem {
   claim @has_no_ghosts_since(old self) and @damage.max_rects == old @damage.max_rects
   claim fails == bounds.is_inside_out()
   claim if succeeds {
-    @bounds == bounds
-      and @windows == old @windows
+    @scene.bounds == bounds
+      and @scene.windows == old @scene.windows
       and @is_all_damaged()
       and @history.frames.is_empty()
   }
 
   // It reaches every opaque window that shows.
   claim every at, flag in @reach.flags {
-    shows = any pixel: Pixel { bounds.has(pixel) and is_backdrop(at, pixel, @windows) }
+    shows = any pixel: Pixel { bounds.has(pixel) and is_backdrop(at, pixel, @scene.windows) }
     fails or flag == ((old @reach.flags)[at] or shows)
   }
 
   check_rect(bounds)
-  @reach.add(bounds, @windows.size, bounds, @windows, @occluders)
-  @bounds = bounds
+  @scene.set_bounds(bounds)
+  @reach.add(bounds, @scene.windows.size, @scene)
   @pending_count = 0
   @damage.restart(bounds)
   @history = History.empty()
@@ -160,7 +163,7 @@ export fn Screen.reset(edit self, bounds: Rect) fails Problem {
 export fn Screen.set_max_rects(edit self, max_rects: Int) fails Problem {
   claim terminates
   claim if fails { identical(self, old self) }
-  claim @has_no_ghosts_since(old self) and @bounds == old @bounds
+  claim @has_no_ghosts_since(old self) and @scene.bounds == old @scene.bounds
   claim identical(@history, old @history)
   claim fails == (max_rects < 1)
   claim if succeeds { @damage.max_rects == max_rects }
@@ -168,7 +171,7 @@ export fn Screen.set_max_rects(edit self, max_rects: Int) fails Problem {
 
   // It changes no pixel, and reaches no window.
   claim every pixel: Pixel { @has_changed(pixel) == (old self).has_changed(pixel) }
-  claim @windows == old @windows and @reach.flags == old @reach.flags
+  claim @scene.windows == old @scene.windows and @reach.flags == old @reach.flags
 
   // It merges nothing unless it has to.
   claim if (old self).is_within_limit() and reports.fit(old @reported, max_rects) {
@@ -205,19 +208,21 @@ export fn Screen.open(edit self, id: WindowId, rect: Rect, is_opaque: Bool) fail
   claim @has_no_ghosts_since(old self) and @has_settings_of(old self)
   claim identical(@history, old @history)
   claim fails == (rect.is_inside_out() or (old self).is_open(id))
-  claim if succeeds { @windows == old @windows + [Window { id, rect, is_opaque }] }
-  claim if succeeds { @records(old self, [rect], old @windows.size) }
-  claim if succeeds { @reaches(old self, [rect], old @windows.size) }
+  claim if succeeds {
+    @scene.windows == old @scene.windows + [Window { id, rect, is_opaque }]
+  }
+
+  claim if succeeds { @records(old self, [rect], old @scene.windows.size) }
+  claim if succeeds { @reaches(old self, [rect], old @scene.windows.size) }
 
   check_rect(rect)
-  if @windows.any(window => window.id == id) { fail :id_in_use }
+  if @scene.windows.any(window => window.id == id) { fail :id_in_use }
 
-  @reach.add(rect, @windows.size, @bounds, @windows, @occluders)
-  @add_damage(rect, @windows.size)
+  @reach.add(rect, @scene.windows.size, @scene)
+  @add_damage(rect, @scene.windows.size)
   spec noted = @reach.flags
-  @reach.insert(@windows.size, is_opaque and rect.overlaps(@bounds))
-  @windows.push(Window { id, rect, is_opaque })
-  @occluders.refresh(@windows, @windows.size - 1)
+  @reach.insert(@scene.windows.size, is_opaque and rect.overlaps(@scene.bounds))
+  @scene.push(Window { id, rect, is_opaque })
   proof opening_is_noted(old self, Window { id, rect, is_opaque }, noted, @reach.flags)
 }
 
@@ -228,29 +233,26 @@ export fn Screen.close(edit self, id: WindowId) fails Problem {
   claim @has_no_ghosts_since(old self) and @has_settings_of(old self)
   claim identical(@history, old @history)
   claim succeeds == (old self).is_open(id)
-  claim every at, window in old @windows {
+  claim every at, window in old @scene.windows {
     if window.id == id {
-      @windows == (old @windows).without(at)
+      @scene.windows == (old @scene.windows).without(at)
         and @records(old self, [window.rect], at + 1)
         and @reaches(old self, [window.rect], at + 1)
     }
   }
 
   level = @level_of(id)
-  @reach.add(@windows[level].rect, level + 1, @bounds, @windows, @occluders)
-  @add_damage(@windows[level].rect, level + 1)
-  window = @windows.remove(level)
+  window = @scene.windows[level]
+  @reach.add(window.rect, level + 1, @scene)
+  @add_damage(window.rect, level + 1)
   spec noted = @reach.flags
+  @scene.remove(level)
   _ = @reach.remove(level)
   @replaced.retain(other => other != id)
-  @occluders.refresh(@windows, level)
-  if window.is_opaque {
-    @reach.add(window.rect, level, @bounds, @windows, @occluders)
-  }
-
+  if window.is_opaque { @reach.add(window.rect, level, @scene) }
   proof closing_is_noted(old self, level, noted, @reach.flags)
-  prove every pixel: Pixel { @is_up_to_date(pixel, old @windows) } by {
-    stack.removal_is_unseen(pixel, old @windows, level)
+  prove every pixel: Pixel { @is_up_to_date(pixel, old @scene.windows) } by {
+    stack.removal_is_unseen(pixel, old @scene.windows, level)
   }
 }
 
@@ -261,13 +263,13 @@ export fn Screen.place(edit self, id: WindowId, rect: Rect) fails Problem {
   claim @has_no_ghosts_since(old self) and @has_settings_of(old self)
   claim identical(@history, old @history)
   claim succeeds == ((old self).is_open(id) and not rect.is_inside_out())
-  claim every at, window in old @windows {
+  claim every at, window in old @scene.windows {
     if succeeds and window.id == id { @replaces(old self, at, Window { ..window, rect }) }
   }
 
   check_rect(rect)
   level = @level_of(id)
-  @replace_window(level, Window { ..@windows[level], rect })
+  @replace_window(level, Window { ..@scene.windows[level], rect })
 }
 
 // Makes a window opaque or translucent.
@@ -277,12 +279,12 @@ export fn Screen.set_opaque(edit self, id: WindowId, is_opaque: Bool) fails Prob
   claim @has_no_ghosts_since(old self) and @has_settings_of(old self)
   claim identical(@history, old @history)
   claim succeeds == (old self).is_open(id)
-  claim every at, window in old @windows {
+  claim every at, window in old @scene.windows {
     if window.id == id { @replaces(old self, at, Window { ..window, is_opaque }) }
   }
 
   level = @level_of(id)
-  @replace_window(level, Window { ..@windows[level], is_opaque })
+  @replace_window(level, Window { ..@scene.windows[level], is_opaque })
 }
 
 // Puts a window on top of the others.
@@ -292,12 +294,12 @@ export fn Screen.raise(edit self, id: WindowId) fails Problem {
   claim @has_no_ghosts_since(old self) and @has_settings_of(old self)
   claim identical(@history, old @history)
   claim succeeds == (old self).is_open(id)
-  claim every at, window in old @windows {
-    if window.id == id { @restacks(old self, at, @windows.size - 1) }
+  claim every at, window in old @scene.windows {
+    if window.id == id { @restacks(old self, at, @scene.windows.size - 1) }
   }
 
   level = @level_of(id)
-  @restack(level, @windows.size - 1)
+  @restack(level, @scene.windows.size - 1)
 }
 
 // Puts a window beneath the others.
@@ -307,7 +309,7 @@ export fn Screen.lower(edit self, id: WindowId) fails Problem {
   claim @has_no_ghosts_since(old self) and @has_settings_of(old self)
   claim identical(@history, old @history)
   claim succeeds == (old self).is_open(id)
-  claim every at, window in old @windows {
+  claim every at, window in old @scene.windows {
     if window.id == id { @restacks(old self, at, 0) }
   }
 
@@ -322,13 +324,13 @@ export fn Screen.put_below(edit self, id: WindowId, sibling: WindowId) fails Pro
   claim identical(@history, old @history)
   claim succeeds == ((old self).is_open(id) and (old self).is_open(sibling))
   claim if id == sibling {
-    @windows == old @windows and @records(old self, [], 0) and @reaches(old self, [], 0)
+    @scene.windows == old @scene.windows and @records(old self, [], 0) and @reaches(old self, [], 0)
   }
 
-  claim every at, window in old @windows {
+  claim every at, window in old @scene.windows {
     if succeeds and window.id == id and id != sibling {
-      any to in 0..@windows.size - 1 {
-        @restacks(old self, at, to) and @windows[to + 1].id == sibling
+      any to in 0..@scene.windows.size - 1 {
+        @restacks(old self, at, to) and @scene.windows[to + 1].id == sibling
       }
     }
   }
@@ -346,8 +348,8 @@ export simd fn Screen.damage_window(edit self, id: WindowId, part: Rect) fails P
   claim @has_no_ghosts_since(old self) and @has_settings_of(old self)
   claim identical(@history, old @history)
   claim succeeds == ((old self).is_open(id) and not part.is_inside_out())
-  claim @windows == old @windows and (fails or @reported.size == old @reported.size + 1)
-  claim every at, window in old @windows {
+  claim @scene.windows == old @scene.windows and (fails or @reported.size == old @reported.size + 1)
+  claim every at, window in old @scene.windows {
     if succeeds and window.id == id {
       @records(old self, [window.rect.part(part)], at + 1)
         and @reaches(old self, [window.rect.part(part)], at + 1)
@@ -355,9 +357,9 @@ export simd fn Screen.damage_window(edit self, id: WindowId, part: Rect) fails P
   }
 
   check_rect(part)
-  level = @levels.find(id, @windows) else fail :unknown_window
-  rect = @windows[level].rect.part(part)
-  @reach.add(rect, level + 1, @bounds, @windows, @occluders)
+  level = @levels.find(id, @scene.windows) else fail :unknown_window
+  rect = @scene.windows[level].rect.part(part)
+  @reach.add(rect, level + 1, @scene)
   proof drawing_is_noted(old self, [rect], level + 1, @reach.flags)
   @queue(rect, level + 1)
 }
@@ -369,7 +371,7 @@ export simd fn Screen.damage_desktop(edit self, rect: Rect) fails Problem {
   claim @has_no_ghosts_since(old self) and @has_settings_of(old self)
   claim identical(@history, old @history)
   claim fails == rect.is_inside_out()
-  claim @windows == old @windows and (fails or @reported.size == old @reported.size + 1)
+  claim @scene.windows == old @scene.windows and (fails or @reported.size == old @reported.size + 1)
   claim if succeeds {
     @records(old self, [rect], 0) and @reaches(old self, [rect], 0)
   }
@@ -388,7 +390,7 @@ export fn Screen.needs_frame(edit self) -> Bool {
 
   // It changes nothing but when the pending changes are added.
   claim identical(@next_damage(), (old self).next_damage()) and @reported == old @reported
-  claim @windows == old @windows and @reach.flags == old @reach.flags
+  claim @scene.windows == old @scene.windows and @reach.flags == old @reach.flags
   claim @replaced == old @replaced
 
   // A pending change may be hidden by several windows together. Adding it finds that out just once,
@@ -406,7 +408,7 @@ export fn Screen.take_frame(edit self) -> Frame {
   // It paints each damaged pixel once in every layer that shows there, unless an idle window does,
   // and paints nothing else.
   claim any due: Area {
-    result.repaints(@windows, due.rects) and every pixel: Pixel {
+    result.repaints(@scene.windows, due.rects) and every pixel: Pixel {
       covers(due.rects, pixel) == (covers(damaged, pixel) and not (old self).shows_idle(pixel))
     }
   }
@@ -425,7 +427,11 @@ export fn Screen.take_frame(edit self) -> Frame {
 
   // Each pixel that changed is damaged, and none that's off the screen.
   claim every pixel: Pixel {
-    if covers(damaged, pixel) { @bounds.has(pixel) } else { not (old self).has_changed(pixel) }
+    if covers(damaged, pixel) {
+      @scene.bounds.has(pixel)
+    } else {
+      not (old self).has_changed(pixel)
+    }
   }
 
   // The damage keeps to the limit, and nothing is painted outside any box around the changes.
@@ -444,11 +450,11 @@ export fn Screen.take_frame(edit self) -> Frame {
   }
 
   claim @reported.is_empty() and @all_damage().is_empty()
-  claim every window in @windows { not @is_reached(window.id) }
-  claim @windows == old @windows and @has_settings_of(old self)
+  claim every window in @scene.windows { not @is_reached(window.id) }
+  claim @scene.windows == old @scene.windows and @has_settings_of(old self)
 
   frame = @take_frame_at_age(1) catch _ { never }
-  proof stack.due_is_painted(frame, @windows)
+  proof stack.due_is_painted(frame, @scene.windows)
   frame
 }
 
@@ -477,23 +483,23 @@ export fn Screen.take_frame_at_age(edit self, age: Int) -> Frame fails Problem {
   // It paints each pixel that's due at this age once in every layer that shows there, and no other.
   claim if succeeds {
     any due: Area {
-      result.repaints(@windows, due.rects) and every pixel: Pixel {
+      result.repaints(@scene.windows, due.rects) and every pixel: Pixel {
         covers(due.rects, pixel)
-          == (@bounds.has(pixel) and past.is_due(@history.frames, age, pixel))
+          == (@scene.bounds.has(pixel) and past.is_due(@history.frames, age, pixel))
       }
     }
   }
 
   // **No ghosts.** What it doesn't paint is already right in the buffer.
   claim every pixel: Pixel {
-    if succeeds and @bounds.has(pixel) and not result.paints(pixel) {
+    if succeeds and @scene.bounds.has(pixel) and not result.paints(pixel) {
       past.looks_the_same(@history.frames, age, pixel)
     }
   }
 
   // **The update has all that's new.**
   claim every pixel: Pixel {
-    if succeeds and @bounds.has(pixel) and not covers(result.update, pixel) {
+    if succeeds and @scene.bounds.has(pixel) and not covers(result.update, pixel) {
       past.looks_the_same(@history.frames, 1, pixel)
     }
   }
@@ -502,15 +508,15 @@ export fn Screen.take_frame_at_age(edit self, age: Int) -> Frame fails Problem {
   claim every id: WindowId {
     if succeeds and 1 <= age <= 4 and past.has_been_idle(@history.frames, age, id) {
       every pixel: Pixel {
-        not (shows_opaque(id, pixel, @windows) and result.paints(pixel))
+        not (shows_opaque(id, pixel, @scene.windows) and result.paints(pixel))
       }
     }
   }
 
   claim if succeeds { @remembers(old self, result.update) }
   claim if succeeds { @reported.is_empty() and @all_damage().is_empty() }
-  claim fails or every window in @windows { not @is_reached(window.id) }
-  claim @windows == old @windows and @has_settings_of(old self)
+  claim fails or every window in @scene.windows { not @is_reached(window.id) }
+  claim @scene.windows == old @scene.windows and @has_settings_of(old self)
 
   if age < 0 { fail :negative_age }
   @catch_up()
@@ -519,7 +525,7 @@ export fn Screen.take_frame_at_age(edit self, age: Int) -> Frame fails Problem {
   spared: List<Rect> = if @damage.is_exact() {
     []
   } else {
-    @reach.idle_parts(@damage.extent, @windows, @occluders)
+    @reach.idle_parts(@damage.extent, @scene)
   }
 
   spec (reported, flags) = (@reported, @reach.flags)
@@ -527,17 +533,17 @@ export fn Screen.take_frame_at_age(edit self, age: Int) -> Frame fails Problem {
   @replaced.clear()
   @reported = proof_only([])
   frame = if @history.missed_at(age) is some(missed) {
-    @damage.take_frame(@windows, spared, missed)
+    @damage.take_frame(@scene.windows, spared, missed)
   } else {
-    whole: List<Rect> = if @bounds.is_empty() { [] } else { [@bounds] }
-    @damage.take_frame(@windows, spared, [whole])
+    whole: List<Rect> = if @scene.bounds.is_empty() { [] } else { [@scene.bounds] }
+    @damage.take_frame(@scene.windows, spared, [whole])
   }
 
-  spec taken = Taken { windows: @windows, reported, flags, update: frame.update }
+  spec taken = Taken { windows: @scene.windows, reported, flags, update: frame.update }
   @history.add(frame.update, proof_only(taken))
-  proof past.newest_is_in_step(taken, (old @history).frames, @bounds)
-  proof past.old_buffers_are_served(@history.frames, @bounds, age)
-  proof stack.due_is_painted(frame, @windows)
+  proof past.newest_is_in_step(taken, (old @history).frames, @scene.bounds)
+  proof past.old_buffers_are_served(@history.frames, @scene.bounds, age)
+  proof stack.due_is_painted(frame, @scene.windows)
   frame
 }
 
@@ -547,15 +553,15 @@ fn check_rect(rect: Rect) fails Problem {
 }
 
 fn Screen.level_of(self, id: WindowId) -> Size fails Problem {
-  @windows.find_where(window => window.id == id) else fail :unknown_window
+  @scene.windows.find_where(window => window.id == id) else fail :unknown_window
 }
 
 fn Screen.replace_window(edit self, level: Size, window: Window) {
-  proved require level < @windows.size, window.id == @windows[level].id
+  proved require level < @scene.windows.size, window.id == @scene.windows[level].id
   claim @replaces(old self, level, window)
   claim @has_no_ghosts_since(old self) and @has_settings_of(old self)
 
-  before = @windows[level]
+  before = @scene.windows[level]
   proof drawing_is_noted(old self, [], level + 1, @reach.flags)
   if window == before { return }
 
@@ -563,17 +569,15 @@ fn Screen.replace_window(edit self, level: Size, window: Window) {
   @catch_up()
   was_replaced = @replaced.has(window.id)
   prove every pixel: Pixel {
-    (@bounds.has(pixel) and is_showing(window.id, pixel, @windows))
+    (@scene.bounds.has(pixel) and is_showing(window.id, pixel, @scene.windows))
       == @shows(pixel, [before.rect], level + 1)
   } by {
-    stack.showing_is_at_a_level(window.id, pixel, @windows)
+    stack.showing_is_at_a_level(window.id, pixel, @scene.windows)
   }
 
-  if not was_replaced {
-    @reach.add(before.rect, level + 1, @bounds, @windows, @occluders)
-  }
+  if not was_replaced { @reach.add(before.rect, level + 1, @scene) }
 
-  @reach.add_beyond(window.rect, before.rect, level + 1, @bounds, @windows, @occluders)
+  @reach.add_beyond(window.rect, before.rect, level + 1, @scene)
   if not (was_replaced and @damage.is_exact()) { @add_damage(before.rect, level + 1) }
   if not was_replaced { @replaced.push(window.id) }
   spec between = self
@@ -581,39 +585,34 @@ fn Screen.replace_window(edit self, level: Size, window: Window) {
   proof limit_holds_in_turn(old self, between, before.rect, window.rect, level + 1)
   @add_damage(window.rect, level + 1)
   spec noted = @reach.flags
-  @windows[level] = window
-  if before.is_opaque != window.is_opaque {
-    @occluders.refresh(@windows, level)
-  } else {
-    @occluders.place(level, window)
-  }
+  @scene.replace(level, window)
 
   // Only an opaque window changes which others show.
   if before.is_opaque or window.is_opaque {
-    @reach.add(window.rect, level + 1, @bounds, @windows, @occluders)
-    @reach.add_beyond(before.rect, window.rect, level + 1, @bounds, @windows, @occluders)
+    @reach.add(window.rect, level + 1, @scene)
+    @reach.add_beyond(before.rect, window.rect, level + 1, @scene)
   }
 
   proof replacing_is_noted(old self, level, window, noted, @reach.flags)
-  prove every pixel: Pixel { @is_up_to_date(pixel, old @windows) } by {
-    stack.removal_is_unseen(pixel, old @windows, level)
-    stack.removal_is_unseen(pixel, @windows, level)
+  prove every pixel: Pixel { @is_up_to_date(pixel, old @scene.windows) } by {
+    stack.removal_is_unseen(pixel, old @scene.windows, level)
+    stack.removal_is_unseen(pixel, @scene.windows, level)
   }
 }
 
 // Moves a window from one level to another.
 fn Screen.restack(edit self, from: Size, to: Size) {
-  proved require from < @windows.size, to < @windows.size
+  proved require from < @scene.windows.size, to < @scene.windows.size
   claim @restacks(old self, from, to)
   claim @has_no_ghosts_since(old self) and @has_settings_of(old self)
 
-  window = @windows[from]
+  window = @scene.windows[from]
   above = max(from, to) + 1
-  passed = if from < to { @windows[from + 1..=to] } else { @windows[to..from] }
+  passed = if from < to { @scene.windows[from + 1..=to] } else { @scene.windows[to..from] }
   overlaps = passed.map(other => other.rect.intersection(window.rect))
-  @reach.add_all(overlaps, above, @bounds, @windows, @occluders)
+  @reach.add_all(overlaps, above, @scene)
   spec noted = @reach.flags
-  prove overlaps == crossings(@windows, from, to)
+  prove overlaps == crossings(@scene.windows, from, to)
   for at, overlap in overlaps {
     invariant @records(old self, overlaps[..at], above) and @reach.flags == noted
 
@@ -621,24 +620,22 @@ fn Screen.restack(edit self, from: Size, to: Size) {
   }
 
   @catch_up()
-  _ = @windows.remove(from)
-  @windows.insert(to, window)
+  @scene.restack(from, to)
   was_reached = @reach.remove(from)
   @reach.insert(to, was_reached)
-  @occluders.refresh(@windows, min(from, to))
-  if window.is_opaque {
-    @reach.add_all(overlaps, above, @bounds, @windows, @occluders)
-  }
+  if window.is_opaque { @reach.add_all(overlaps, above, @scene) }
 
-  proof restack_is_noted(old self, from, to, @windows, noted, @reach.flags)
+  proof restack_is_noted(old self, from, to, @scene.windows, noted, @reach.flags)
 }
 
 // Records a change in `rect`, beneath the windows from `level` up, and any that were pending.
 // The windows that it reaches have to be noted first.
 simd fn Screen.add_damage(edit self, rect: Rect, level: Size) {
-  proved require level <= @windows.size,
-    reach.has_noted(@reach.flags, [rect], level, @bounds, @windows)
-  claim @records(old self, [rect], level) and @windows == old @windows and @pending_count == 0
+  proved require level <= @scene.windows.size,
+    reach.has_noted(@reach.flags, [rect], level, @scene.bounds, @scene.windows)
+  claim @records(old self, [rect], level)
+    and @scene.windows == old @scene.windows
+    and @pending_count == 0
   claim @has_settings_of(old self)
 
   @queue(rect, level)
@@ -648,9 +645,9 @@ simd fn Screen.add_damage(edit self, rect: Rect, level: Size) {
 // Notes a change in `rect`, beneath the windows from `level` up. `catch_up` has to be called before
 // any window changes.
 inline fn Screen.queue(edit self, rect: Rect, level: Size) {
-  proved require level <= @windows.size,
-    reach.has_noted(@reach.flags, [rect], level, @bounds, @windows)
-  claim @records(old self, [rect], level) and @windows == old @windows
+  proved require level <= @scene.windows.size,
+    reach.has_noted(@reach.flags, [rect], level, @scene.bounds, @scene.windows)
+  claim @records(old self, [rect], level) and @scene.windows == old @scene.windows
   claim @has_settings_of(old self) and @reported.size == old @reported.size + 1
 
   if @pending_count == max_pending { @catch_up() }
@@ -659,10 +656,10 @@ inline fn Screen.queue(edit self, rect: Rect, level: Size) {
   spec before = self
   change = Change { rect, level }
   @pending[@pending_count] = change
-  @pending_count += Int(not @occluders.any_holds(rect, level))
+  @pending_count += Int(not @scene.occluders.any_holds(rect, level))
   spec report = Report {
-    rect: rect.intersection(@bounds),
-    above: @windows[level..],
+    rect: rect.intersection(@scene.bounds),
+    above: @scene.windows[level..],
     max_rects: @damage.max_rects,
   }
 
@@ -673,9 +670,15 @@ inline fn Screen.queue(edit self, rect: Rect, level: Size) {
 // Adds what shows of the pending changes to the damage, one after another.
 simd fn Screen.catch_up(edit self) {
   claim identical(@next_damage(), (old self).next_damage()) and @has_settings_of(old self)
-  claim @pending_count == 0 and @windows == old @windows and @reported == old @reported
+  claim @pending_count == 0 and @scene.windows == old @scene.windows and @reported == old @reported
 
-  changes.add_all(edit @damage, @pending[..@pending_count], @bounds, @occluders, edit @scratch)
+  changes.add_all(
+    edit @damage,
+    @pending[..@pending_count],
+    @scene.bounds,
+    @scene.occluders,
+    edit @scratch,
+  )
   @pending_count = 0
   proof reports.damage_needs_a_change(@damage, @reported)
 }

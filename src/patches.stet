@@ -1,7 +1,7 @@
 // Finds which opaque window shows in each part of a rectangle.
 
-import ./occluders { Occluders }
 import ./rect { Pixel, Rect, covers }
+import ./scene { Scene }
 import ./stack { Window, is_backdrop, is_hidden }
 
 // The opaque window at `level` shows in all of `rect`.
@@ -20,10 +20,10 @@ pub fn Patches.empty() -> Patches { Patches {} }
 
 // Fills `found` with the parts of `whole` in which an opaque window shows. The highest one takes
 // its part first, and then what's around that is searched beneath it.
-pub simd fn Patches.find(edit self, whole: Rect, windows: [Window], occluders: Occluders) {
-  proved require occluders.windows == windows
-  claim are_all_in(@found, whole, windows)
+pub simd fn Patches.find(edit self, whole: Rect, scene: Scene) {
+  claim are_all_in(@found, whole, scene.windows)
 
+  windows = scene.windows[..]
   @found.clear()
   @pieces.clear()
   if not whole.is_empty() { @pieces.push(Piece { rect: whole, level: windows.size }) }
@@ -40,7 +40,7 @@ pub simd fn Patches.find(edit self, whole: Rect, windows: [Window], occluders: O
     decreases work_left(@pieces)
 
     piece = @pieces.pop() else never
-    level = occluders.highest_beneath(piece.rect, piece.level) else continue
+    level = scene.occluders.highest_beneath(piece.rect, piece.level) else continue
     rect = windows[level].rect.intersection(piece.rect)
     @found.push(Patch { rect, level })
     prove every pixel: Pixel {

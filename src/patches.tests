@@ -2,9 +2,9 @@ import ./grid { Corners, ltrb, pixels }
 
 // Expects each pixel of `whole` to be in one patch of the highest opaque window there, if any.
 fn check_patches(whole: Rect, windows: [Window]) {
-  var occluders = Occluders.empty(), patches = Patches.empty()
-  occluders.refresh(windows, 0)
-  patches.find(whole, windows, occluders)
+  var scene = Scene.new(whole), patches = Patches.empty()
+  for window in windows { scene.push(window) }
+  patches.find(whole, scene)
   expect patches.found.all(patch => not patch.rect.is_empty())
   for pixel in pixels() {
     levels = patches.found.filter(patch => patch.rect.has(pixel)).map(patch => patch.level)

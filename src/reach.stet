@@ -2,9 +2,9 @@
 
 part proofs/reach
 
-import ./occluders { Occluders }
 import ./patches { Patch, Patches, are_all_in }
 import ./rect { Pixel, Rect, covers }
+import ./scene { Scene }
 import ./stack { Window, is_backdrop }
 
 pub type Reach {
@@ -83,96 +83,62 @@ pub fn Reach.clear(edit self) {
   @flags.fill(false)
 }
 
-// Notes a change in `rect`, beneath the windows from `level` up. `bounds` is the screen's.
-pub inline fn Reach.add(
-  edit self,
-  rect: Rect,
-  level: Size,
-  bounds: Rect,
-  windows: [Window],
-  occluders: Occluders,
-) {
-  proved require occluders.windows == windows, level <= windows.size == @flags.size
-  claim notes(@flags, old @flags, [rect], level, bounds, windows)
+// Notes a change in `rect`, beneath the windows from `level` up.
+pub inline fn Reach.add(edit self, rect: Rect, level: Size, scene: Scene) {
+  proved require level <= scene.windows.size == @flags.size
+  claim notes(@flags, old @flags, [rect], level, scene.bounds, scene.windows)
 
   // Most changes are in an opaque window that's already reached, or are hidden.
-  on_screen = rect.intersection(bounds)
+  on_screen = rect.intersection(scene.bounds)
   if level == 0 or on_screen.is_empty() { return }
-  own = windows[level - 1]
+  own = scene.windows[level - 1]
   if @flags[level - 1] and own.is_opaque and own.rect.contains(on_screen) { return }
-  if occluders.any_holds(on_screen, level)
-      or not @may_reach_idle(on_screen, level, windows, occluders) {
-    return
-  }
-
-  @add_all([rect], level, bounds, windows, occluders)
+  if scene.occluders.any_holds(on_screen, level) { return }
+  if @may_reach_idle(on_screen, level, scene) { @add_all([rect], level, scene) }
 }
 
 // Returns false if all the opaque windows that could show in `rect` beneath `level` are reached
 // already. That's much quicker to tell than where each shows, if a large change is repeated.
-simd fn Reach.may_reach_idle(
-  self,
-  rect: Rect,
-  level: Size,
-  windows: [Window],
-  occluders: Occluders,
-) -> Bool {
-  proved require occluders.windows == windows,
-    level <= windows.size == @flags.size,
-    not rect.is_empty()
-  claim result or has_noted(@flags, [rect], level, rect, windows)
+simd fn Reach.may_reach_idle(self, rect: Rect, level: Size, scene: Scene) -> Bool {
+  proved require level <= scene.windows.size == @flags.size, not rect.is_empty()
+  claim result or has_noted(@flags, [rect], level, rect, scene.windows)
 
   var beneath = level
   loop {
-    invariant every at in beneath..level { @flags[at] or not windows[at].hides_any_of(rect) }
+    invariant every at in beneath..level { @flags[at] or not scene.windows[at].hides_any_of(rect) }
     decreases beneath
 
-    top = occluders.highest_beneath(rect, beneath) else return false
+    top = scene.occluders.highest_beneath(rect, beneath) else return false
     if not @flags[top] { return true }
-    if windows[top].rect.contains(rect) { return false }
+    if scene.windows[top].rect.contains(rect) { return false }
     beneath = top
   }
 }
 
 // Does what `add` would, when a change in `noted` has been noted already. For a window that's being
 // dragged, that leaves only a thin part to search.
-pub simd fn Reach.add_beyond(
-  edit self,
-  rect: Rect,
-  noted: Rect,
-  level: Size,
-  bounds: Rect,
-  windows: [Window],
-  occluders: Occluders,
-) {
-  proved require occluders.windows == windows, level <= windows.size == @flags.size
-  proved require has_noted(@flags, [noted], level, bounds, windows)
-  claim notes(@flags, old @flags, [noted, rect], level, bounds, windows)
+pub simd fn Reach.add_beyond(edit self, rect: Rect, noted: Rect, level: Size, scene: Scene) {
+  proved require level <= scene.windows.size == @flags.size
+  proved require has_noted(@flags, [noted], level, scene.bounds, scene.windows)
+  claim notes(@flags, old @flags, [noted, rect], level, scene.bounds, scene.windows)
 
   parts = rect.around(noted)
   for at, part in parts {
-    invariant notes(@flags, old @flags, parts[..at], level, bounds, windows)
+    invariant notes(@flags, old @flags, parts[..at], level, scene.bounds, scene.windows)
 
-    @add(part, level, bounds, windows, occluders)
+    @add(part, level, scene)
   }
 }
 
 // Notes a change in each of `rects`, in one search.
-pub fn Reach.add_all(
-  edit self,
-  rects: [Rect],
-  level: Size,
-  bounds: Rect,
-  windows: [Window],
-  occluders: Occluders,
-) {
-  proved require occluders.windows == windows, level <= windows.size == @flags.size
-  claim notes(@flags, old @flags, rects, level, bounds, windows)
+pub fn Reach.add_all(edit self, rects: [Rect], level: Size, scene: Scene) {
+  proved require level <= scene.windows.size == @flags.size
+  claim notes(@flags, old @flags, rects, level, scene.bounds, scene.windows)
 
   var box = Rect.empty()
   for rect in rects { box = box.hull(rect) }
 
-  @patches.find(box.intersection(bounds), windows, occluders)
+  @patches.find(box.intersection(scene.bounds), scene)
   for done, patch in @patches.found {
     invariant every at, flag in @flags {
       flag == ((old @flags)[at] or (at < level and meets(at, @patches.found[..done], rects)))
@@ -183,24 +149,19 @@ pub fn Reach.add_all(
     }
   }
 
-  proof patches_are_met(@patches.found, box, rects, bounds, windows)
+  proof patches_are_met(@patches.found, box, rects, scene.bounds, scene.windows)
   @patches.trim()
 }
 
 // Returns the parts of `box` in which an idle window shows.
-pub fn Reach.idle_parts(
-  edit self,
-  box: Rect,
-  windows: [Window],
-  occluders: Occluders,
-) -> List<Rect> {
-  proved require occluders.windows == windows, windows.size == @flags.size
+pub fn Reach.idle_parts(edit self, box: Rect, scene: Scene) -> List<Rect> {
+  proved require scene.windows.size == @flags.size
   claim @flags == old @flags and every part in result { not part.is_empty() }
   claim every pixel: Pixel {
-    covers(result, pixel) == (box.has(pixel) and shows_idle(pixel, windows, @flags))
+    covers(result, pixel) == (box.has(pixel) and shows_idle(pixel, scene.windows, @flags))
   }
 
-  @patches.find(box, windows, occluders)
+  @patches.find(box, scene)
   var parts = List<Rect>()
   for done, patch in @patches.found {
     invariant every pixel: Pixel {

@@ -6,16 +6,16 @@ part of repaint
 // the same windows, in the same places and the same order.
 spec fn Screen.has_no_ghosts_since(self, before: Screen) -> Bool {
   every pixel: Pixel {
-    if @bounds.has(pixel) and not @has_changed(pixel) {
-      before.bounds.has(pixel)
+    if @scene.bounds.has(pixel) and not @has_changed(pixel) {
+      before.scene.bounds.has(pixel)
         and not before.has_changed(pixel)
-        and layers_at(pixel, @windows) == layers_at(pixel, before.windows)
+        and layers_at(pixel, @scene.windows) == layers_at(pixel, before.scene.windows)
     }
   }
 }
 
 spec fn Screen.has_settings_of(self, before: Screen) -> Bool {
-  @bounds == before.bounds and @damage.max_rects == before.damage.max_rects
+  @scene.bounds == before.scene.bounds and @damage.max_rects == before.damage.max_rects
 }
 
 // Whether a change has shown at the pixel since the last frame.
@@ -26,7 +26,7 @@ spec fn Screen.has_any_change(self) -> Bool {
 }
 
 spec fn Screen.next_damage(self) -> Damage? {
-  changes.damage_after(@damage, @pending[..@pending_count], @bounds, @occluders)
+  changes.damage_after(@damage, @pending[..@pending_count], @scene.bounds, @scene.occluders)
 }
 
 // The rectangles that the next frame would repaint.
@@ -45,7 +45,7 @@ spec fn Screen.has_fair_damage(self) -> Bool {
   damaged.size <= @damage.max_rects
     and (every pixel: Pixel {
       if covers(damaged, pixel) {
-        @bounds.has(pixel) and (@has_changed(pixel) or not @is_within_limit())
+        @scene.bounds.has(pixel) and (@has_changed(pixel) or not @is_within_limit())
       } else {
         not @has_changed(pixel)
       }
@@ -58,11 +58,11 @@ spec fn Screen.has_fair_damage(self) -> Bool {
 }
 
 spec fn Screen.is_open(self, id: WindowId) -> Bool {
-  any window in @windows { window.id == id }
+  any window in @scene.windows { window.id == id }
 }
 
 spec fn Screen.is_all_damaged(self) -> Bool {
-  every pixel: Pixel { @has_changed(pixel) == @bounds.has(pixel) }
+  every pixel: Pixel { @has_changed(pixel) == @scene.bounds.has(pixel) }
 }
 
 // Whether all that has changed since `before` is what showed there of `rects`, beneath the windows
@@ -79,21 +79,22 @@ spec fn Screen.records(self, before: Screen, rects: [Rect], level: Int) -> Bool 
 
 // Whether a change has reached the window since the last frame.
 spec fn Screen.is_reached(self, id: WindowId) -> Bool {
-  any at, window in @windows { window.id == id and @reach.flags[at] }
+  any at, window in @scene.windows { window.id == id and @reach.flags[at] }
 }
 
 // Whether an opaque window that no change has reached shows at the pixel.
 spec fn Screen.shows_idle(self, pixel: Pixel) -> Bool {
-  reach.shows_idle(pixel, @windows, @reach.flags)
+  reach.shows_idle(pixel, @scene.windows, @reach.flags)
 }
 
 // Whether the windows that have been reached since `before` are just those that a change in `rects`
 // reaches, beneath the windows from `level` up.
 spec fn Screen.reaches(self, before: Screen, rects: [Rect], level: Int) -> Bool {
   opaque
-  every at, window in @windows {
+  every at, window in @scene.windows {
     @reach.flags[at]
-      == (before.is_reached(window.id) or before.would_reach(window.id, rects, level, @windows))
+      == (before.is_reached(window.id)
+        or before.would_reach(window.id, rects, level, @scene.windows))
   }
 }
 
@@ -102,7 +103,7 @@ spec fn Screen.reaches(self, before: Screen, rects: [Rect], level: Int) -> Bool 
 spec fn Screen.would_reach(self, id: WindowId, rects: [Rect], level: Int, after: [Window]) -> Bool {
   any pixel: Pixel {
     @shows(pixel, rects, level)
-      and (shows_opaque(id, pixel, @windows) or shows_opaque(id, pixel, after))
+      and (shows_opaque(id, pixel, @scene.windows) or shows_opaque(id, pixel, after))
   }
 }
 
@@ -127,36 +128,36 @@ spec fn Screen.has_room_for(self, rects: [Rect], level: Int) -> Bool {
 // Whether the window at level `from` of `before` went to level `to`. That only changes where it
 // overlaps one that it passes.
 spec fn Screen.restacks(self, before: Screen, from: Int, to: Int) -> Bool {
-  is_restacked(before.windows, @windows, from, to)
-    and to < before.windows.size
-    and @records(before, crossings(before.windows, from, to), max(from, to) + 1)
-    and @reaches(before, crossings(before.windows, from, to), max(from, to) + 1)
+  is_restacked(before.scene.windows, @scene.windows, from, to)
+    and to < before.scene.windows.size
+    and @records(before, crossings(before.scene.windows, from, to), max(from, to) + 1)
+    and @reaches(before, crossings(before.scene.windows, from, to), max(from, to) + 1)
 }
 
 // Whether the window at `level` of `before` became `window`. Unless they're the same, that changes
 // all that shows of either.
 spec fn Screen.replaces(self, before: Screen, level: Int, window: Window) -> Bool {
-  require 0 <= level < before.windows.size
+  require 0 <= level < before.scene.windows.size
 
-  was = before.windows[level]
+  was = before.scene.windows[level]
   places: [Rect] = if window == was { [] } else { [was.rect, window.rect] }
-  @windows == before.windows.with_item_at(level, window)
+  @scene.windows == before.scene.windows.with_item_at(level, window)
     and @records(before, places, level + 1)
     and @reaches(before, places, level + 1)
 }
 
 // Whether the pixel is in `rects` and on the screen, and no window from `level` up hides it.
 spec fn Screen.shows(self, pixel: Pixel, rects: [Rect], level: Int) -> Bool {
-  0 <= level <= @windows.size
+  0 <= level <= @scene.windows.size
     and covers(rects, pixel)
-    and @bounds.has(pixel)
-    and not is_hidden(pixel, @windows[level..])
+    and @scene.bounds.has(pixel)
+    and not is_hidden(pixel, @scene.windows[level..])
 }
 
 // Whether the newest frame is the one that was taken of `before`, and the others are a frame older.
 spec fn Screen.remembers(self, before: Screen, update: [Rect]) -> Bool {
   taken = Taken {
-    windows: before.windows,
+    windows: before.scene.windows,
     reported: before.reported,
     flags: before.reach.flags,
     update,

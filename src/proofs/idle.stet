@@ -7,6 +7,11 @@
 
 part of repaint
 
+// Whether `noted` is this screen's flags, once a change in `rects` has been noted as it is now.
+spec fn Screen.notes_into(self, noted: [Bool], rects: [Rect], level: Int) -> Bool {
+  reach.notes(noted, @reach.flags, rects, level, @scene.bounds, @scene.windows)
+}
+
 // Whether `flags` is right for `windows`, after a change in `rects` on this screen.
 spec fn Screen.leads_to(self, windows: [Window], flags: [Bool], rects: [Rect], level: Int) -> Bool {
   flags.size == windows.size and every at, window in windows {
@@ -31,8 +36,8 @@ spec fn Screen.spares_no_change(
 // Whether each pixel where the change doesn't show looks the same with `windows`.
 spec fn Screen.only_differs_in(self, windows: [Window], rects: [Rect], level: Int) -> Bool {
   every pixel: Pixel {
-    if @bounds.has(pixel) and not @shows(pixel, rects, level) {
-      layers_at(pixel, windows) == layers_at(pixel, @windows)
+    if @scene.bounds.has(pixel) and not @shows(pixel, rects, level) {
+      layers_at(pixel, windows) == layers_at(pixel, @scene.windows)
     }
   }
 }
@@ -47,30 +52,32 @@ proof fn call_is_noted(
   carried: [Bool],
   flags: [Bool],
 ) {
-  spec new_level = level + windows.size - before.windows.size
+  spec new_level = level + windows.size - before.scene.windows.size
 
-  require 0 <= level <= before.windows.size, new_level >= 0, has_unique_ids(windows)
-  require windows[new_level..] == before.windows[level..]
-  require reach.notes(noted, before.reach.flags, rects, level, before.bounds, before.windows)
+  require 0 <= level <= before.scene.windows.size, new_level >= 0, has_unique_ids(windows)
+  require windows[new_level..] == before.scene.windows[level..]
+  require before.notes_into(noted, rects, level)
   require carried.size == windows.size,
     every at, window in windows {
-      carried[at] == any was, same in before.windows { same.id == window.id and noted[was] }
+      carried[at] == any was, same in before.scene.windows { same.id == window.id and noted[was] }
     }
 
-  require reach.notes(flags, carried, rects, new_level, before.bounds, windows)
+  require reach.notes(flags, carried, rects, new_level, before.scene.bounds, windows)
 
   claim before.leads_to(windows, flags, rects, level)
 
-  prove every at, window in before.windows {
-    (at < level and reach.shows_in(at, rects, before.bounds, before.windows)) == any pixel: Pixel {
-      before.shows(pixel, rects, level) and shows_opaque(window.id, pixel, before.windows)
-    }
+  prove every at, window in before.scene.windows {
+    (at < level and reach.shows_in(at, rects, before.scene.bounds, before.scene.windows))
+      == any pixel: Pixel {
+        before.shows(pixel, rects, level) and shows_opaque(window.id, pixel, before.scene.windows)
+      }
   }
 
   prove every at, window in windows {
-    (at < new_level and reach.shows_in(at, rects, before.bounds, windows)) == any pixel: Pixel {
-      before.shows(pixel, rects, level) and shows_opaque(window.id, pixel, windows)
-    }
+    (at < new_level and reach.shows_in(at, rects, before.scene.bounds, windows))
+      == any pixel: Pixel {
+        before.shows(pixel, rects, level) and shows_opaque(window.id, pixel, windows)
+      }
   } by {
     reached_by_id(before, rects, level, windows, new_level, at)
   }
@@ -84,11 +91,14 @@ proof fn reached_by_id(
   new_level: Int,
   at: Int,
 ) {
-  require 0 <= level <= before.windows.size, 0 <= new_level <= windows.size, 0 <= at < windows.size
-  require windows[new_level..] == before.windows[level..], has_unique_ids(windows)
-  claim (at < new_level and reach.shows_in(at, rects, before.bounds, windows)) == any pixel: Pixel {
-    before.shows(pixel, rects, level) and shows_opaque(windows[at].id, pixel, windows)
-  }
+  require 0 <= level <= before.scene.windows.size,
+    0 <= new_level <= windows.size,
+    0 <= at < windows.size
+  require windows[new_level..] == before.scene.windows[level..], has_unique_ids(windows)
+  claim (at < new_level and reach.shows_in(at, rects, before.scene.bounds, windows))
+    == any pixel: Pixel {
+      before.shows(pixel, rects, level) and shows_opaque(windows[at].id, pixel, windows)
+    }
 }
 
 proof fn no_change_is_spared(
@@ -111,44 +121,37 @@ proof fn no_change_is_spared(
     }
   } by {
     stack.backdrop_is_a_layer(window.id, pixel, windows)
-    stack.backdrop_is_a_layer(window.id, pixel, before.windows)
+    stack.backdrop_is_a_layer(window.id, pixel, before.scene.windows)
   }
 }
 
 proof fn drawing_is_noted(before: Screen, rects: [Rect], level: Int, flags: [Bool]) {
-  require 0 <= level <= before.windows.size
-  require reach.notes(flags, before.reach.flags, rects, level, before.bounds, before.windows)
-  claim before.leads_to(before.windows, flags, rects, level)
+  require 0 <= level <= before.scene.windows.size
+  require before.notes_into(flags, rects, level)
+  claim before.leads_to(before.scene.windows, flags, rects, level)
 }
 
 proof fn opening_is_noted(before: Screen, window: Window, noted: [Bool], flags: [Bool]) {
-  spec (level, windows) = (before.windows.size, before.windows + [window])
+  spec (level, windows) = (before.scene.windows.size, before.scene.windows + [window])
 
   require not before.is_open(window.id)
-  require reach.notes(
-    noted,
-    before.reach.flags,
-    [window.rect],
-    level,
-    before.bounds,
-    before.windows,
-  )
-  require flags == noted + [window.is_opaque and window.rect.overlaps(before.bounds)]
+  require before.notes_into(noted, [window.rect], level)
+  require flags == noted + [window.is_opaque and window.rect.overlaps(before.scene.bounds)]
 
   claim before.leads_to(windows, flags, [window.rect], level)
   claim before.spares_no_change(windows, flags, [window.rect], level)
 
-  spec on_screen = window.rect.intersection(before.bounds)
+  spec on_screen = window.rect.intersection(before.scene.bounds)
   spec corner = Pixel { x: on_screen.left, y: on_screen.top }
   prove if flags[level] {
     covers([window.rect], corner)
-      and before.bounds.has(corner)
+      and before.scene.bounds.has(corner)
       and is_backdrop(level, corner, windows)
   }
 
   prove every pixel: Pixel {
     every at in 0..level {
-      if is_backdrop(at, pixel, windows) { is_backdrop(at, pixel, before.windows) }
+      if is_backdrop(at, pixel, windows) { is_backdrop(at, pixel, before.scene.windows) }
     }
   }
 
@@ -156,20 +159,13 @@ proof fn opening_is_noted(before: Screen, window: Window, noted: [Bool], flags: 
 }
 
 proof fn closing_is_noted(before: Screen, level: Int, noted: [Bool], flags: [Bool]) {
-  require 0 <= level < before.windows.size
+  require 0 <= level < before.scene.windows.size
 
-  spec (window, windows) = (before.windows[level], before.windows.without(level))
+  spec (window, windows) = (before.scene.windows[level], before.scene.windows.without(level))
 
-  require reach.notes(
-    noted,
-    before.reach.flags,
-    [window.rect],
-    level + 1,
-    before.bounds,
-    before.windows,
-  )
+  require before.notes_into(noted, [window.rect], level + 1)
   require if window.is_opaque {
-    reach.notes(flags, noted.without(level), [window.rect], level, before.bounds, windows)
+    reach.notes(flags, noted.without(level), [window.rect], level, before.scene.bounds, windows)
   } else {
     flags == noted.without(level)
   }
@@ -180,17 +176,17 @@ proof fn closing_is_noted(before: Screen, level: Int, noted: [Bool], flags: [Boo
   prove every pixel: Pixel {
     every at in 0..level {
       if not window.is_opaque and is_backdrop(at, pixel, windows) {
-        is_backdrop(at, pixel, before.windows)
+        is_backdrop(at, pixel, before.scene.windows)
       }
     }
   }
 
   prove every pixel: Pixel {
-    if before.bounds.has(pixel) and not before.shows(pixel, [window.rect], level + 1) {
-      layers_at(pixel, windows) == layers_at(pixel, before.windows)
+    if before.scene.bounds.has(pixel) and not before.shows(pixel, [window.rect], level + 1) {
+      layers_at(pixel, windows) == layers_at(pixel, before.scene.windows)
     }
   } by {
-    stack.removal_is_unseen(pixel, before.windows, level)
+    stack.removal_is_unseen(pixel, before.scene.windows, level)
   }
 
   call_is_noted(before, [window.rect], level + 1, windows, noted, noted.without(level), flags)
@@ -204,14 +200,15 @@ proof fn replacing_is_noted(
   noted: [Bool],
   flags: [Bool],
 ) {
-  require 0 <= level < before.windows.size, window.id == before.windows[level].id
+  require 0 <= level < before.scene.windows.size, window.id == before.scene.windows[level].id
 
-  spec (was, windows) = (before.windows[level], before.windows.with_item_at(level, window))
+  spec (was, windows) =
+    (before.scene.windows[level], before.scene.windows.with_item_at(level, window))
   spec places = [was.rect, window.rect]
 
-  require reach.notes(noted, before.reach.flags, places, level + 1, before.bounds, before.windows)
+  require before.notes_into(noted, places, level + 1)
   require if was.is_opaque or window.is_opaque {
-    reach.notes(flags, noted, places, level + 1, before.bounds, windows)
+    reach.notes(flags, noted, places, level + 1, before.scene.bounds, windows)
   } else {
     flags == noted
   }
@@ -220,11 +217,11 @@ proof fn replacing_is_noted(
   claim before.spares_no_change(windows, flags, places, level + 1)
 
   prove every pixel: Pixel {
-    if before.bounds.has(pixel) and not before.shows(pixel, places, level + 1) {
-      layers_at(pixel, windows) == layers_at(pixel, before.windows)
+    if before.scene.bounds.has(pixel) and not before.shows(pixel, places, level + 1) {
+      layers_at(pixel, windows) == layers_at(pixel, before.scene.windows)
     }
   } by {
-    stack.removal_is_unseen(pixel, before.windows, level)
+    stack.removal_is_unseen(pixel, before.scene.windows, level)
     stack.removal_is_unseen(pixel, windows, level)
   }
 
@@ -239,16 +236,16 @@ proof fn restack_is_noted(
   noted: [Bool],
   flags: [Bool],
 ) {
-  require is_restacked(before.windows, windows, from, to), to < before.windows.size
+  require is_restacked(before.scene.windows, windows, from, to), to < before.scene.windows.size
 
-  spec (rects, above) = (crossings(before.windows, from, to), max(from, to) + 1)
+  spec (rects, above) = (crossings(before.scene.windows, from, to), max(from, to) + 1)
 
-  require reach.notes(noted, before.reach.flags, rects, above, before.bounds, before.windows)
+  require before.notes_into(noted, rects, above)
 
   spec carried = noted.without(from)[..to] + [noted[from]] + noted.without(from)[to..]
 
   require if windows[to].is_opaque {
-    reach.notes(flags, carried, rects, above, before.bounds, windows)
+    reach.notes(flags, carried, rects, above, before.scene.bounds, windows)
   } else {
     flags == carried
   }
@@ -257,22 +254,22 @@ proof fn restack_is_noted(
   claim before.spares_no_change(windows, flags, rects, above)
   claim before.only_differs_in(windows, rects, above) and has_unique_ids(windows)
 
-  stack.restack_moves_levels(before.windows, windows, from, to)
+  stack.restack_moves_levels(before.scene.windows, windows, from, to)
   prove every at in 0..windows.size { carried[at] == noted[stack.level_before(at, from, to)] }
 
   // Its overlap with each window that it passed has changed, and no other pixel looks different.
   prove every level in min(from, to)..above {
     level == from
       or rects[level - min(from, to) - Int(from < level)]
-        == before.windows[level].rect.intersection(before.windows[from].rect)
+        == before.scene.windows[level].rect.intersection(before.scene.windows[from].rect)
   }
 
   prove every pixel: Pixel {
-    if before.bounds.has(pixel) and not before.shows(pixel, rects, above) {
-      layers_at(pixel, windows) == layers_at(pixel, before.windows)
+    if before.scene.bounds.has(pixel) and not before.shows(pixel, rects, above) {
+      layers_at(pixel, windows) == layers_at(pixel, before.scene.windows)
     }
   } by {
-    stack.restack_is_unseen(pixel, before.windows, windows, from, to)
+    stack.restack_is_unseen(pixel, before.scene.windows, windows, from, to)
   }
 
   call_is_noted(before, rects, above, windows, noted, carried, flags)

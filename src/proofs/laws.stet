@@ -4,14 +4,14 @@ part of repaint
 
 // A cursor that blinks in the top window repaints just the cursor, at any limit.
 fn frame_after_blink(take screen: Screen, cursor: Rect) -> Frame fails Problem {
-  proved require screen.windows.size > 0, not cursor.is_inside_out()
+  proved require screen.scene.windows.size > 0, not cursor.is_inside_out()
 
-  spec top = (old screen).windows[(old screen).windows.size - 1]
-  spec changed = top.rect.part(cursor).intersection((old screen).bounds)
-  claim succeeds and result.repaints((old screen).windows, [changed])
+  spec top = (old screen).scene.windows[(old screen).scene.windows.size - 1]
+  spec changed = top.rect.part(cursor).intersection((old screen).scene.bounds)
+  claim succeeds and result.repaints((old screen).scene.windows, [changed])
 
   _ = screen.take_frame()
-  screen.damage_window(screen.windows[screen.windows.size - 1].id, cursor)
+  screen.damage_window(screen.scene.windows[screen.scene.windows.size - 1].id, cursor)
   proof reports.one_rect_fits(screen.reported, changed)
   screen.take_frame()
 }
@@ -20,23 +20,23 @@ fn frame_after_blink(take screen: Screen, cursor: Rect) -> Frame fails Problem {
 // painted.
 fn frame_after_hidden_calls(take screen: Screen, level: Size, cover: Size, rect: Rect) -> Frame
     fails Problem {
-  spec windows = (old screen).windows
+  spec windows = (old screen).scene.windows
   proved require level < cover < windows.size, windows[cover].is_opaque, not rect.is_inside_out()
   proved require windows[cover].rect.contains(windows[level].rect),
     windows[cover].rect.contains(rect)
   claim succeeds and every pixel: Pixel { not result.paints(pixel) }
 
-  id = screen.windows[level].id
+  id = screen.scene.windows[level].id
   _ = screen.take_frame()
   screen.damage_window(id, rect)
   prove every pixel: Pixel { not screen.has_changed(pixel) }
   screen.lower(id)
   prove every pixel: Pixel { not screen.has_changed(pixel) }
-  prove screen.windows[0] == windows[level] and screen.windows[cover] == windows[cover]
+  prove screen.scene.windows[0] == windows[level] and screen.scene.windows[cover] == windows[cover]
   screen.place(id, rect)
-  prove screen.windows[0].id == id
-    and screen.windows[0].rect == rect
-    and screen.windows[cover] == windows[cover]
+  prove screen.scene.windows[0].id == id
+    and screen.scene.windows[0].rect == rect
+    and screen.scene.windows[cover] == windows[cover]
   screen.close(id)
   prove reports.are_within(screen.reported, Rect.empty())
   screen.take_frame()
@@ -46,7 +46,7 @@ fn frame_after_hidden_calls(take screen: Screen, level: Size, cover: Size, rect:
 // it with an empty rectangle, put it below, and then place it.
 fn frame_after_opening_behind(take screen: Screen, window: Window, cover: Size) -> Frame
     fails Problem {
-  spec windows = (old screen).windows
+  spec windows = (old screen).scene.windows
   proved require cover < windows.size, windows[cover].is_opaque, not screen.is_open(window.id)
   proved require windows[cover].rect.contains(window.rect), not window.rect.is_inside_out()
   claim succeeds and every pixel: Pixel { not result.paints(pixel) }
@@ -54,12 +54,12 @@ fn frame_after_opening_behind(take screen: Screen, window: Window, cover: Size) 
   _ = screen.take_frame()
   screen.open(window.id, Rect.empty(), window.is_opaque)
   prove every pixel: Pixel { not screen.has_changed(pixel) }
-  prove screen.windows[windows.size] == Window { ..window, rect: Rect.empty() }
-  prove screen.windows[cover] == windows[cover]
-  screen.put_below(window.id, screen.windows[cover].id)
+  prove screen.scene.windows[windows.size] == Window { ..window, rect: Rect.empty() }
+  prove screen.scene.windows[cover] == windows[cover]
+  screen.put_below(window.id, screen.scene.windows[cover].id)
   prove every pixel: Pixel { not screen.has_changed(pixel) }
-  prove screen.windows[cover] == Window { ..window, rect: Rect.empty() }
-    and screen.windows[cover + 1] == windows[cover]
+  prove screen.scene.windows[cover] == Window { ..window, rect: Rect.empty() }
+    and screen.scene.windows[cover + 1] == windows[cover]
   screen.place(window.id, window.rect)
   prove reports.are_within(screen.reported, Rect.empty())
   screen.take_frame()

@@ -4,9 +4,9 @@ part of repaint
 
 // Whether the pixel is off the screen, has changed, or looks as it did with the windows `before`.
 spec fn Screen.is_up_to_date(self, pixel: Pixel, before: [Window]) -> Bool {
-  not @bounds.has(pixel)
+  not @scene.bounds.has(pixel)
     or @has_changed(pixel)
-    or layers_at(pixel, @windows) == layers_at(pixel, before)
+    or layers_at(pixel, @scene.windows) == layers_at(pixel, before)
 }
 
 // `pending` is the screen's queue with the change added, or left out because it's hidden.
@@ -14,13 +14,14 @@ proof fn change_is_queued(screen: Screen, pending: [Change], change: Change, rep
   spec queued = screen.pending[..screen.pending_count]
   spec is_hidden_change = every pixel: Pixel { not report.shows(pixel) }
 
-  require change.level <= screen.windows.size
-  require report.rect == change.rect.intersection(screen.bounds)
-  require report.above == screen.windows[change.level..],
+  require change.level <= screen.scene.windows.size
+  require report.rect == change.rect.intersection(screen.scene.bounds)
+  require report.above == screen.scene.windows[change.level..],
     report.max_rects == screen.damage.max_rects
   require pending == queued + [change] or (pending == queued and is_hidden_change)
 
-  spec next = changes.damage_after(screen.damage, pending, screen.bounds, screen.occluders)
+  spec next =
+    changes.damage_after(screen.damage, pending, screen.scene.bounds, screen.scene.occluders)
   spec more = screen.reported + [report]
   claim every pixel: Pixel {
     reports.has_changed(more, pixel)
@@ -35,7 +36,7 @@ proof fn change_is_queued(screen: Screen, pending: [Change], change: Change, rep
     or any pixel: Pixel { screen.shows(pixel, [change.rect], change.level) }
 
   prove every pixel: Pixel {
-    report.shows(pixel) == change.shows(pixel, screen.bounds, screen.occluders)
+    report.shows(pixel) == change.shows(pixel, screen.scene.bounds, screen.scene.occluders)
       and report.shows(pixel) == screen.shows(pixel, [change.rect], change.level)
   }
 
@@ -44,7 +45,7 @@ proof fn change_is_queued(screen: Screen, pending: [Change], change: Change, rep
     if next is some(all) { reports.one_is_hidden(all, screen.reported, report) }
   } else {
     if next is some(all) and screen.next_damage() is some(before) {
-      prove changes.has_added(all, before, change, screen.bounds, screen.occluders)
+      prove changes.has_added(all, before, change, screen.scene.bounds, screen.scene.occluders)
       reports.one_is_added(before, all, screen.reported, report)
     }
   }
@@ -59,7 +60,7 @@ proof fn limit_holds_in_turn(
   level: Int,
 ) {
   require between.records(before, [first], level)
-  require between.has_settings_of(before), between.windows == before.windows
+  require between.has_settings_of(before), between.scene.windows == before.scene.windows
   claim if before.stays_within_limit([first, second], level) {
     between.stays_within_limit([second], level)
   }
