@@ -48,8 +48,9 @@ pub type Screen {
   scene: Scene,
   levels: LevelCache = LevelCache.empty(),
   damage: Damage,
-  // Which opaque windows a change has reached since the last frame. A call that changes which of
-  // them show notes its change here twice, before that and after.
+  // Which opaque windows a change has reached since the last frame. Those are the ones that show
+  // where it does, just before the call or just after. So a call notes its change here before it
+  // edits the scene, and again afterward if an opaque window has come, gone or moved.
   reach: Reach = Reach.empty(),
   // The first `pending_count` of these are changes that aren't in `damage` yet.
   pending: [Change; max_pending] = [Change { rect: Rect.empty(), level: 0 }; max_pending],
@@ -218,12 +219,16 @@ export fn Screen.open(edit self, id: WindowId, rect: Rect, is_opaque: Bool) fail
   check_rect(rect)
   if @scene.windows.any(window => window.id == id) { fail :id_in_use }
 
-  @reach.add(rect, @scene.windows.size, @scene)
-  @add_damage(rect, @scene.windows.size)
+  window = Window { id, rect, is_opaque }
+  level = @scene.windows.size
+  @record(rect, level)
   spec noted = @reach.flags
-  @reach.insert(@scene.windows.size, is_opaque and rect.overlaps(@scene.bounds))
-  @scene.push(Window { id, rect, is_opaque })
-  proof opening_is_noted(old self, Window { id, rect, is_opaque }, noted, @reach.flags)
+  @scene.push(window)
+
+  // This needs no second search. The window uncovers no other, and nothing is over it, so it's
+  // reached if it's opaque and any of it is on the screen.
+  @reach.insert(level, is_opaque and rect.overlaps(@scene.bounds))
+  proof opening_is_noted(old self, window, noted, @reach.flags)
 }
 
 // Closes a window. Its id is then free to use again.
@@ -243,17 +248,13 @@ export fn Screen.close(edit self, id: WindowId) fails Problem {
 
   level = @level_of(id)
   window = @scene.windows[level]
-  @reach.add(window.rect, level + 1, @scene)
-  @add_damage(window.rect, level + 1)
+  @record(window.rect, level + 1)
   spec noted = @reach.flags
   @scene.remove(level)
   _ = @reach.remove(level)
   @replaced.retain(other => other != id)
   if window.is_opaque { @reach.add(window.rect, level, @scene) }
   proof closing_is_noted(old self, level, noted, @reach.flags)
-  prove every pixel: Pixel { @is_up_to_date(pixel, old @scene.windows) } by {
-    stack.removal_is_unseen(pixel, old @scene.windows, level)
-  }
 }
 
 // Moves or resizes a window. An empty rectangle hides it, and keeps its place in the stack.
@@ -357,6 +358,8 @@ export simd fn Screen.damage_window(edit self, id: WindowId, part: Rect) fails P
   }
 
   check_rect(part)
+
+  // This call can come thousands of times a frame, so it skips the search that `level_of` makes.
   level = @levels.find(id, @scene.windows) else fail :unknown_window
   rect = @scene.windows[level].rect.part(part)
   @reach.add(rect, level + 1, @scene)
@@ -377,6 +380,8 @@ export simd fn Screen.damage_desktop(edit self, rect: Rect) fails Problem {
   }
 
   check_rect(rect)
+
+  // The desktop only shows where no opaque window does, so this reaches none.
   @queue(rect, 0)
 }
 
@@ -552,10 +557,13 @@ fn check_rect(rect: Rect) fails Problem {
   if rect.is_inside_out() { fail :inside_out_rect }
 }
 
+// This leaves `levels` alone, so that a call that's refused for its second id has changed nothing.
+// The calls that use it change the stack, which takes longer than the search.
 fn Screen.level_of(self, id: WindowId) -> Size fails Problem {
   @scene.windows.find_where(window => window.id == id) else fail :unknown_window
 }
 
+// Gives the window at `level` a new place or opacity.
 fn Screen.replace_window(edit self, level: Size, window: Window) {
   proved require level < @scene.windows.size, window.id == @scene.windows[level].id
   claim @replaces(old self, level, window)
@@ -565,38 +573,45 @@ fn Screen.replace_window(edit self, level: Size, window: Window) {
   proof drawing_is_noted(old self, [], level + 1, @reach.flags)
   if window == before { return }
 
-  // Damaging the same place again makes no difference, unless that would stretch it.
-  @catch_up()
-  was_replaced = @replaced.has(window.id)
-  prove every pixel: Pixel {
-    (@scene.bounds.has(pixel) and is_showing(window.id, pixel, @scene.windows))
-      == @shows(pixel, [before.rect], level + 1)
-  } by {
-    stack.showing_is_at_a_level(window.id, pixel, @scene.windows)
-  }
-
-  if not was_replaced { @reach.add(before.rect, level + 1, @scene) }
-
-  @reach.add_beyond(window.rect, before.rect, level + 1, @scene)
-  if not (was_replaced and @damage.is_exact()) { @add_damage(before.rect, level + 1) }
-  if not was_replaced { @replaced.push(window.id) }
+  above = level + 1
+  @record_old_place(level)
   spec between = self
-  prove @records(old self, [before.rect], level + 1)
-  proof limit_holds_in_turn(old self, between, before.rect, window.rect, level + 1)
-  @add_damage(window.rect, level + 1)
+
+  // A window that's being dragged mostly overlaps its old place, which needn't be searched again.
+  @reach.add_beyond(window.rect, before.rect, above, @scene)
+  @add_damage(window.rect, above)
   spec noted = @reach.flags
   @scene.replace(level, window)
 
   // Only an opaque window changes which others show.
   if before.is_opaque or window.is_opaque {
-    @reach.add(window.rect, level + 1, @scene)
-    @reach.add_beyond(before.rect, window.rect, level + 1, @scene)
+    @reach.add(window.rect, above, @scene)
+    @reach.add_beyond(before.rect, window.rect, above, @scene)
   }
 
+  proof limit_holds_in_turn(old self, between, before.rect, window.rect, above)
   proof replacing_is_noted(old self, level, window, noted, @reach.flags)
-  prove every pixel: Pixel { @is_up_to_date(pixel, old @scene.windows) } by {
-    stack.removal_is_unseen(pixel, old @scene.windows, level)
-    stack.removal_is_unseen(pixel, @scene.windows, level)
+}
+
+// Does what `record` would for all of a window that's about to be replaced. If it was replaced
+// earlier in this frame, as one that's being dragged is, its place has been recorded already.
+inline fn Screen.record_old_place(edit self, level: Size) {
+  proved require level < @scene.windows.size
+
+  spec was = (old @scene).windows[level]
+  claim @records(old self, [was.rect], level + 1) and @replaced.has(was.id)
+  claim (old self).notes_into(@reach.flags, [was.rect], level + 1)
+  claim @scene.windows == old @scene.windows and @has_settings_of(old self)
+
+  window = @scene.windows[level]
+  proof place_is_what_shows(self, level)
+  @catch_up()
+  if not @replaced.has(window.id) {
+    @record(window.rect, level + 1)
+    @replaced.push(window.id)
+  } else if not @damage.is_exact() {
+    // Once the damage is merged, damaging the same place again may stretch it.
+    @add_damage(window.rect, level + 1)
   }
 }
 
@@ -610,6 +625,8 @@ fn Screen.restack(edit self, from: Size, to: Size) {
   above = max(from, to) + 1
   passed = if from < to { @scene.windows[from + 1..=to] } else { @scene.windows[to..from] }
   overlaps = passed.map(other => other.rect.intersection(window.rect))
+
+  // Each overlap is a change of its own, but one search finds what they all reach.
   @reach.add_all(overlaps, above, @scene)
   spec noted = @reach.flags
   prove overlaps == crossings(@scene.windows, from, to)
@@ -628,8 +645,19 @@ fn Screen.restack(edit self, from: Size, to: Size) {
   proof restack_is_noted(old self, from, to, @scene.windows, noted, @reach.flags)
 }
 
-// Records a change in `rect`, beneath the windows from `level` up, and any that were pending.
-// The windows that it reaches have to be noted first.
+// Records a change in `rect`, beneath the windows from `level` up, before the scene is edited. That
+// notes the windows that it reaches, and adds it to the damage.
+inline fn Screen.record(edit self, rect: Rect, level: Size) {
+  proved require level <= @scene.windows.size
+  claim @records(old self, [rect], level) and (old self).notes_into(@reach.flags, [rect], level)
+  claim @scene.windows == old @scene.windows and @has_settings_of(old self) and @pending_count == 0
+
+  @reach.add(rect, level, @scene)
+  @add_damage(rect, level)
+}
+
+// Adds a change to the damage, after any that were pending. The windows that it reaches have to be
+// noted first.
 simd fn Screen.add_damage(edit self, rect: Rect, level: Size) {
   proved require level <= @scene.windows.size,
     reach.has_noted(@reach.flags, [rect], level, @scene.bounds, @scene.windows)
@@ -642,8 +670,8 @@ simd fn Screen.add_damage(edit self, rect: Rect, level: Size) {
   if @pending_count > 0 { @catch_up() }
 }
 
-// Notes a change in `rect`, beneath the windows from `level` up. `catch_up` has to be called before
-// any window changes.
+// Queues a change in `rect`, beneath the windows from `level` up. `catch_up` has to be called
+// before any window changes.
 inline fn Screen.queue(edit self, rect: Rect, level: Size) {
   proved require level <= @scene.windows.size,
     reach.has_noted(@reach.flags, [rect], level, @scene.bounds, @scene.windows)

@@ -172,6 +172,7 @@ proof fn closing_is_noted(before: Screen, level: Int, noted: [Bool], flags: [Boo
 
   claim before.leads_to(windows, flags, [window.rect], level + 1)
   claim before.spares_no_change(windows, flags, [window.rect], level + 1)
+  claim before.only_differs_in(windows, [window.rect], level + 1)
 
   prove every pixel: Pixel {
     every at in 0..level {
@@ -215,6 +216,7 @@ proof fn replacing_is_noted(
 
   claim before.leads_to(windows, flags, places, level + 1)
   claim before.spares_no_change(windows, flags, places, level + 1)
+  claim before.only_differs_in(windows, places, level + 1)
 
   prove every pixel: Pixel {
     if before.scene.bounds.has(pixel) and not before.shows(pixel, places, level + 1) {

@@ -2,11 +2,17 @@
 
 part of repaint
 
-// Whether the pixel is off the screen, has changed, or looks as it did with the windows `before`.
-spec fn Screen.is_up_to_date(self, pixel: Pixel, before: [Window]) -> Bool {
-  not @scene.bounds.has(pixel)
-    or @has_changed(pixel)
-    or layers_at(pixel, @scene.windows) == layers_at(pixel, before)
+// A window shows just in the part of its place that's on the screen and isn't hidden.
+proof fn place_is_what_shows(screen: Screen, level: Int) {
+  require 0 <= level < screen.scene.windows.size
+
+  spec (windows, window) = (screen.scene.windows, screen.scene.windows[level])
+  claim every pixel: Pixel {
+    (screen.scene.bounds.has(pixel) and is_showing(window.id, pixel, windows))
+      == screen.shows(pixel, [window.rect], level + 1)
+  } by {
+    stack.showing_is_at_a_level(window.id, pixel, windows)
+  }
 }
 
 // `pending` is the screen's queue with the change added, or left out because it's hidden.
