@@ -122,7 +122,7 @@ pub fn Strips.empty() -> Strips {
 }
 
 // Makes the set one rectangle, which may be empty.
-pub fn Strips.set_to(edit self, rect: Rect) {
+pub inline fn Strips.set_to(edit self, rect: Rect) {
   claim every pixel: Pixel { @has(pixel) == rect.has(pixel) }
   claim @rect_count == Int(not rect.is_empty())
 
