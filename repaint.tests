@@ -1,4 +1,5 @@
 import ./src/grid { ltrb }
+import ./tests/screens { area, rect_at, screen_4k, screen_with, width_4k }
 
 const whole = ltrb(0, 0, 100, 100)
 const cursor = ltrb(5, 5, 7, 15)
@@ -7,11 +8,7 @@ const cover: WindowId = 2
 
 // Returns a screen that's up to date, with an opaque editor whose corner is beneath another window.
 fn editor_and_cover(is_cover_opaque: Bool) -> Screen {
-  var screen = Screen.new(whole, default_max_rects)
-  screen.open(editor, ltrb(10, 10, 60, 60), true)
-  screen.open(cover, ltrb(40, 40, 90, 90), is_cover_opaque)
-  _ = screen.take_frame()
-  screen
+  screen_with(whole, [(ltrb(10, 10, 60, 60), true), (ltrb(40, 40, 90, 90), is_cover_opaque)])
 }
 
 // Takes a frame, and lists the layers that have something to paint. The desktop is 0.
@@ -19,6 +16,11 @@ fn Screen.painted(edit self) -> List<(WindowId, List<Rect>)> { layers_of(@take_f
 
 fn Screen.painted_at(edit self, age: Int) -> List<(WindowId, List<Rect>)> {
   layers_of(@take_frame_at_age(age))
+}
+
+fn Screen.expect_frame(edit self, age: Int, layers: [(WindowId, List<Rect>)], update: [Rect]) {
+  frame = @take_frame_at_age(age)
+  expect layers_of(frame) == layers and frame.update == update
 }
 
 fn layers_of(frame: Frame) -> List<(WindowId, List<Rect>)> {
@@ -102,10 +104,7 @@ test "a move there and back repaints both places" {
 }
 
 test "moving only a hidden edge repaints all that shows of the window" {
-  var screen = Screen.new(whole, default_max_rects)
-  screen.open(editor, ltrb(0, 0, 60, 100), true)
-  screen.open(cover, ltrb(50, 0, 100, 100), true)
-  _ = screen.take_frame()
+  var screen = screen_with(whole, [(ltrb(0, 0, 60, 100), true), (ltrb(50, 0, 100, 100), true)])
   screen.place(editor, ltrb(0, 0, 61, 100))
   expect screen.painted() == [(editor, [ltrb(0, 0, 50, 100)])]
 }
@@ -274,55 +273,40 @@ const middle = ltrb(10, 0, 20, 10)
 const sides: List<Rect> = [ltrb(0, 0, 10, 10), ltrb(20, 0, 30, 10)]
 const inset = ltrb(12, 2, 16, 6)
 
-// Returns a screen that's up to date and has a limit of one, with A opaque in the middle. The
-// others are over it, and their ids count up from B's.
-fn around_a(others: [(Rect, Bool)]) -> Screen {
-  var screen = Screen.new(narrow, 1)
-  screen.open(window_a, middle, true)
-  for at, (rect, is_opaque) in others { screen.open(window_b + u64(at), rect, is_opaque) }
-  _ = screen.take_frame()
-  screen
-}
-
-fn area(rects: [Rect]) -> Int {
-  rects.sum(rect => Int(rect.right - rect.left) * (rect.bottom - rect.top))
-}
+// Window A is opaque, and is the lowest.
+const a = (middle, true)
 
 test "a new wallpaper leaves 30 idle windows alone" {
-  bounds = ltrb(0, 0, 3840, 2160)
-  var screen = Screen.new(bounds, default_max_rects)
-  for column in 0..6 {
-    for row in 0..5 {
-      (x, y) = (i32(40 + 620 * column), i32(40 + 400 * row + 13 * column))
-      screen.open(u64(1 + 5 * column + row), ltrb(x, y, x + 400, y + 300), true)
-    }
-  }
+  windows = List.filled_by(30, at => {
+    (column, row) = (at / 5, at % 5)
+    (rect_at(40 + 620 * column, 40 + 400 * row + 13 * column, 400, 300), true)
+  })
 
-  _ = screen.take_frame()
-  screen.damage_desktop(bounds)
+  var screen = screen_with(screen_4k, windows)
+  screen.damage_desktop(screen_4k)
   expect screen.painted().map(((id, rects)) => (id, area(rects))) == [(0, 4_694_400)]
 }
 
 test "merged damage leaves an idle window alone" {
-  var screen = around_a([])
+  var screen = screen_with(narrow, [a], max_rects: 1)
   screen.damage_desktop(narrow)
   expect screen.painted() == [(0, sides)]
 }
 
 test "a translucent window isn't painted where an idle one shows through it" {
-  var screen = around_a([(ltrb(5, 0, 25, 10), false)])
+  var screen = screen_with(narrow, [a, (ltrb(5, 0, 25, 10), false)], max_rects: 1)
   screen.damage_desktop(narrow)
   expect screen.painted() == [(0, sides), (window_b, [ltrb(5, 0, 10, 10), ltrb(20, 0, 25, 10)])]
 }
 
 test "an idle window is left alone between two that change" {
-  var screen = around_a([(sides[0], true), (sides[1], true)])
+  var screen = screen_with(narrow, [a, (sides[0], true), (sides[1], true)], max_rects: 1)
   for id in [2, 3] { screen.damage_window(u64(id), ltrb(0, 0, 2, 2)) }
   expect screen.painted() == [(2, [ltrb(0, 0, 10, 2)]), (3, [ltrb(20, 0, 22, 2)])]
 }
 
 test "a window that changed is repainted, and is idle again in the next frame" {
-  var screen = around_a([])
+  var screen = screen_with(narrow, [a], max_rects: 1)
   screen.damage_desktop(narrow)
   screen.damage_window(window_a, ltrb(0, 0, 2, 2))
   expect screen.painted() == [(0, sides), (window_a, [middle])]
@@ -331,7 +315,7 @@ test "a window that changed is repainted, and is idle again in the next frame" {
 }
 
 test "closing a window reaches the one that it uncovers" {
-  var screen = around_a([(inset, true)])
+  var screen = screen_with(narrow, [a, (inset, true)], max_rects: 1)
   is_closed_first = each(true, false)
   if is_closed_first { screen.close(window_b) }
   screen.damage_desktop(narrow)
@@ -340,14 +324,14 @@ test "closing a window reaches the one that it uncovers" {
 }
 
 test "a hidden change reaches no window" {
-  var screen = around_a([(inset, true)])
+  var screen = screen_with(narrow, [a, (inset, true)], max_rects: 1)
   screen.damage_desktop(narrow)
   screen.damage_window(window_a, ltrb(3, 3, 5, 5))
   expect screen.painted() == [(0, sides)]
 }
 
 test "a reset reaches every window that shows" {
-  var screen = around_a([])
+  var screen = screen_with(narrow, [a], max_rects: 1)
   screen.reset(narrow)
   expect screen.painted() == [(0, sides), (window_a, [middle])]
 }
@@ -363,7 +347,7 @@ test "the update is one list in bands, whichever layers are painted" {
 }
 
 test "the update has what merging adds, except where an idle window shows" {
-  var screen = around_a([])
+  var screen = screen_with(narrow, [a], max_rects: 1)
   screen.damage_desktop(ltrb(0, 0, 1, 1))
   screen.damage_desktop(ltrb(29, 9, 30, 10))
   expect screen.take_frame().update == sides
@@ -375,22 +359,11 @@ const corner = ltrb(0, 0, 2, 2)
 const corner_of_a = ltrb(10, 0, 12, 2)
 const far_corner = ltrb(28, 8, 30, 10)
 
-// Returns a screen with the windows of `around_a`, on which five frames have been taken.
-fn settled(others: [(Rect, Bool)], max_rects: Int = default_max_rects) -> Screen {
-  var screen = Screen.new(narrow, max_rects)
-  screen.open(window_a, middle, true)
-  for at, (rect, is_opaque) in others { screen.open(window_b + u64(at), rect, is_opaque) }
-  for _ in 0..5 { _ = screen.take_frame() }
-  screen
-}
-
-fn Screen.expect_frame(edit self, age: Int, layers: [(WindowId, List<Rect>)], update: [Rect]) {
-  frame = @take_frame_at_age(age)
-  expect layers_of(frame) == layers and frame.update == update
-}
+// After this many frames, no buffer of age 1 to 4 has missed the first, which paints everything.
+const settled = 5
 
 test "with two buffers, a change is painted twice and is in one update" {
-  var screen = settled([])
+  var screen = screen_with(narrow, [a], frames: settled)
   screen.damage_desktop(corner)
   screen.expect_frame(2, [(0, [corner])], [corner])
   screen.damage_window(window_a, corner)
@@ -401,7 +374,7 @@ test "with two buffers, a change is painted twice and is in one update" {
 
 test "an old buffer is repainted in each place that a window has been" {
   (first, second, third) = (ltrb(0, 0, 4, 4), ltrb(22, 0, 26, 4), ltrb(26, 6, 30, 10))
-  var screen = settled([(first, true)])
+  var screen = screen_with(narrow, [a, (first, true)], frames: settled)
   screen.place(window_b, second)
   _ = screen.take_frame()
   screen.place(window_b, third)
@@ -409,7 +382,7 @@ test "an old buffer is repainted in each place that a window has been" {
 }
 
 test "an update from three frames ago is painted in every layer at age 4, and not at age 3" {
-  var screen = settled([(ltrb(5, 0, 25, 10), false)])
+  var screen = screen_with(narrow, [a, (ltrb(5, 0, 25, 10), false)], frames: settled)
   screen.damage_window(window_a, corner)
   for _ in 0..3 { _ = screen.take_frame() }
   var other = copy screen
@@ -419,7 +392,7 @@ test "an update from three frames ago is painted in every layer at age 4, and no
 
 test "an old update is painted in the layers that show there now" {
   place = ltrb(0, 0, 4, 4)
-  var screen = settled([])
+  var screen = screen_with(narrow, [a], frames: settled)
   screen.damage_desktop(corner)
   _ = screen.take_frame()
   screen.open(window_b, place, true)
@@ -431,13 +404,13 @@ test "an old update is painted in the layers that show there now" {
 }
 
 test "an unknown or very old buffer is painted in full, and that's no change" {
-  var screen = settled([])
+  var screen = screen_with(narrow, [a], frames: settled)
   screen.expect_frame(each(0, 5, Int.max_value()), [(0, sides), (window_a, [middle])], [])
   screen.expect_frame(2, [], [])
 }
 
 test "old updates spare idle windows, and aren't merged with each other" {
-  var screen = settled([], 1)
+  var screen = screen_with(narrow, [a], max_rects: 1, frames: settled)
   screen.damage_desktop(narrow)
   expect screen.take_frame().update == sides
   expect screen.painted_at(2) == [(0, sides)]
@@ -450,7 +423,7 @@ test "old updates spare idle windows, and aren't merged with each other" {
 test "a buffer from before a reset is painted in full, and only on the new screen" {
   half = ltrb(0, 0, 15, 10)
   all: List<(WindowId, List<Rect>)> = [(0, [sides[0]]), (window_a, [ltrb(10, 0, 15, 10)])]
-  var screen = settled([])
+  var screen = screen_with(narrow, [a], frames: settled)
   screen.damage_desktop(far_corner)
   _ = screen.take_frame()
   screen.reset(half)
@@ -467,7 +440,7 @@ test "a buffer from before the first frame is painted in full" {
 }
 
 test "painting an old buffer doesn't reach a window" {
-  var screen = settled([], 1)
+  var screen = screen_with(narrow, [a], max_rects: 1, frames: settled)
   screen.damage_window(window_a, corner)
   _ = screen.take_frame()
   screen.damage_desktop(narrow)
@@ -477,7 +450,7 @@ test "painting an old buffer doesn't reach a window" {
 }
 
 test "a screen with no pixels needs no frame, and paints nothing at any age" {
-  var screen = settled([])
+  var screen = screen_with(narrow, [a], frames: settled)
   screen.reset(ltrb(12, 0, 12, 10))
   expect not screen.needs_frame()
   screen.expect_frame(each(0..=5), [], [])
@@ -486,7 +459,7 @@ test "a screen with no pixels needs no frame, and paints nothing at any age" {
 // ---- Whether a frame is needed ----
 
 test "a frame is needed from when a change shows until one is taken" {
-  var screen = settled([])
+  var screen = screen_with(narrow, [a], frames: settled)
   screen.damage_desktop(ltrb(12, 2, 14, 4))
   expect not screen.needs_frame()
   screen.damage_desktop(corner)
@@ -501,13 +474,13 @@ test "a frame is needed from when a change shows until one is taken" {
 }
 
 test "no frame is needed for a change that's off the screen, or that two windows hide together" {
-  var screen = settled([(sides[0], true)])
+  var screen = screen_with(narrow, [a, (sides[0], true)], frames: settled)
   screen.damage_desktop(each(ltrb(5, 0, 15, 10), ltrb(25, 10, 40, 20), ltrb(25, 0, 25, 10)))
   expect not screen.needs_frame()
 }
 
 test "asking after every change doesn't alter how they're merged" {
-  var asked = settled([], each(1..=8))
+  var asked = screen_with(narrow, [a], max_rects: each(1..=8), frames: settled)
   var other = copy asked
   for at in 0..50 {
     (x, y) = (i32(at * 7 % 30), i32(at * 3 % 10))
@@ -523,19 +496,12 @@ test "asking after every change doesn't alter how they're merged" {
 
 const dots: List<Rect> = [corner, far_corner]
 
-// Returns a screen with no windows, on which five frames have been taken.
-fn bare(max_rects: Int) -> Screen {
-  var screen = Screen.new(narrow, max_rects)
-  for _ in 0..5 { _ = screen.take_frame() }
-  screen
-}
-
 fn Screen.change_dots(edit self) {
   for dot in dots { @damage_desktop(dot) }
 }
 
 test "raising the limit needs no frame, and keeps later changes apart" {
-  var screen = bare(1)
+  var screen = screen_with(narrow, [], max_rects: 1, frames: settled)
   screen.set_max_rects(each(128, Int.max_value()))
   expect not screen.needs_frame()
   screen.change_dots()
@@ -543,7 +509,7 @@ test "raising the limit needs no frame, and keeps later changes apart" {
 }
 
 test "a limit holds from frame to frame, until another is set" {
-  var screen = bare(128)
+  var screen = screen_with(narrow, [], max_rects: 128, frames: settled)
   screen.set_max_rects(1)
   for _ in 0..2 {
     screen.change_dots()
@@ -556,7 +522,7 @@ test "a limit holds from frame to frame, until another is set" {
 }
 
 test "a lower limit leaves an idle window alone, whether it's set before the changes or after" {
-  var screen = settled([], 128)
+  var screen = screen_with(narrow, [a], max_rects: 128, frames: settled)
   is_set_first = each(true, false)
   if is_set_first { screen.set_max_rects(1) }
   screen.change_dots()
@@ -565,7 +531,7 @@ test "a lower limit leaves an idle window alone, whether it's set before the cha
 }
 
 test "a lower limit leaves the buffers' ages and the past updates as they were" {
-  var screen = bare(128)
+  var screen = screen_with(narrow, [], max_rects: 128, frames: settled)
   screen.change_dots()
   _ = screen.take_frame()
   screen.set_max_rects(1)
@@ -574,7 +540,7 @@ test "a lower limit leaves the buffers' ages and the past updates as they were" 
 }
 
 test "a limit below 1 is refused, and the old one stays" {
-  var screen = bare(2)
+  var screen = screen_with(narrow, [], max_rects: 2, frames: settled)
   for max_rects in [0, -1, Int.min_value()] {
     expect screen.set_max_rects(max_rects) fails :bad_max_rects
   }
@@ -584,7 +550,7 @@ test "a limit below 1 is refused, and the old one stays" {
 }
 
 test "a reset keeps the new limit" {
-  var screen = bare(128)
+  var screen = screen_with(narrow, [], max_rects: 128, frames: settled)
   screen.set_max_rects(1)
   screen.reset(narrow)
   _ = screen.take_frame()
@@ -593,7 +559,7 @@ test "a reset keeps the new limit" {
 }
 
 test "a limit that's raised between two changes makes room for the second" {
-  var screen = bare(1)
+  var screen = screen_with(narrow, [], max_rects: 1, frames: settled)
   screen.damage_desktop(corner)
   screen.set_max_rects(2)
   expect screen.needs_frame()
@@ -603,7 +569,7 @@ test "a limit that's raised between two changes makes room for the second" {
 
 test "a lower limit merges the damage at once, unless it fits" {
   max_rects = each(1, 2)
-  var screen = bare(128)
+  var screen = screen_with(narrow, [], max_rects: 128, frames: settled)
   screen.change_dots()
   screen.set_max_rects(max_rects)
   screen.set_max_rects(each(max_rects, 128))
@@ -612,7 +578,7 @@ test "a lower limit merges the damage at once, unless it fits" {
 }
 
 test "changes count against the limit that they were reported under, with or without asking" {
-  var screen = bare(1)
+  var screen = screen_with(narrow, [], max_rects: 1, frames: settled)
   screen.change_dots()
   if each(true, false) { expect screen.needs_frame() }
   screen.set_max_rects(128)
@@ -622,7 +588,7 @@ test "changes count against the limit that they were reported under, with or wit
 test "after a merge, later changes are only stretched if the limit hasn't been raised" {
   (speck, stretched) = (ltrb(20, 1, 21, 2), ltrb(20, 0, 21, 2))
   (max_rects, painted) = each((5, speck), (4, stretched), (3, stretched))
-  var screen = bare(4)
+  var screen = screen_with(narrow, [], max_rects: 4, frames: settled)
   for y in 0..10 by 2 { screen.damage_desktop(ltrb(0, i32(y), 1, i32(y + 1))) }
   screen.set_max_rects(max_rects)
   screen.damage_desktop(speck)
@@ -631,26 +597,19 @@ test "after a merge, later changes are only stretched if the limit hasn't been r
 
 // ---- What a low limit can cost ----
 
-const screen_4k = ltrb(0, 0, 3840, 2160)
-
 test "one evenly spaced line more than the limit fills every gap between them" {
-  lines = List.filled_by(each(128, 129), i => ltrb(0, i32(16 * i), 3840, i32(16 * i + 1)))
-  var screen = Screen.new(screen_4k, 128)
-  _ = screen.take_frame()
+  lines = List.filled_by(each(128, 129), i => rect_at(0, 16 * i, width_4k, 1))
+  var screen = screen_with(screen_4k, [], max_rects: 128)
   for line in lines { screen.damage_desktop(line) }
-  expect screen.painted() == [(0, if lines.size == 128 { lines } else { [ltrb(0, 0, 3840, 2049)] })]
+  expect screen.painted()
+    == [(0, if lines.size == 128 { lines } else { [ltrb(0, 0, width_4k, 2049)] })]
 }
 
 test "among idle icons, a lower limit can give more rectangles as well as more pixels" {
   (max_rects, count, pixels) = each((2, 2, 8), (1, 121, 7_884_800))
   changes = [ltrb(0, 0, 2, 2), ltrb(3838, 2158, 3840, 2160)]
-  var screen = Screen.new(screen_4k, max_rects)
-  for at in 0..100 {
-    (x, y) = (i32(100 + 360 * (at % 10)), i32(100 + 200 * (at / 10)))
-    screen.open(u64(1 + at), ltrb(x, y, x + 64, y + 64), true)
-  }
-
-  _ = screen.take_frame()
+  icons = List.filled_by(100, at => rect_at(100 + 360 * (at % 10), 100 + 200 * (at / 10), 64, 64))
+  var screen = screen_with(screen_4k, icons.map(icon => (icon, true)), max_rects)
   for rect in changes { screen.damage_desktop(rect) }
   [(0, desktop)] = screen.painted() else panic("only the desktop should be painted")
   expect desktop.size == count and area(desktop) == pixels
@@ -661,9 +620,7 @@ test "at a low limit, a cursor that blinks while the wallpaper changes can repai
   window = ltrb(200, 200, 3640, 1960)
   (max_rects, is_blinking, pixels) =
     each((4, false, 0), (4, true, area([window])), (default_max_rects, true, 32))
-  var screen = Screen.new(screen_4k, max_rects)
-  screen.open(editor, window, true)
-  _ = screen.take_frame()
+  var screen = screen_with(screen_4k, [(window, true)], max_rects)
   screen.damage_desktop(screen_4k)
   if is_blinking { screen.damage_window(editor, ltrb(1000, 800, 1002, 816)) }
   expect area(screen.take_frame().windows[0].rects) == pixels

@@ -1,5 +1,6 @@
 import random
 import ./grid { Corners, ltrb, pixels, times_covered }
+import /tests/screens { area, height_4k, screen_4k, width_4k }
 
 fn dot(x: Int, y: Int) -> Rect { ltrb(i32(x), i32(y), i32(x + 1), i32(y + 1)) }
 
@@ -35,10 +36,9 @@ test "only the narrowest gaps are filled" {
 
 test "dots all over a 4K screen don't repaint most of it" {
   var rng = random.new(each(1, 2, 3))
-  dots = List.filled_by(200, _ => dot(rng.below(3840), rng.below(2160)))
+  dots = List.filled_by(200, _ => dot(rng.below(width_4k), rng.below(height_4k)))
   kept = damage_from(dots, 128).region.rects()
-  area = kept.sum(rect => Int(rect.right - rect.left) * (rect.bottom - rect.top))
-  expect kept.size <= 128 and area < 3840 * 2160 / 4
+  expect kept.size <= 128 and area(kept) < area([screen_4k]) / 4
 }
 
 test "with a limit of one, damage is the box around the changes" {

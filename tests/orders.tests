@@ -2,101 +2,86 @@
 
 import math { tau }
 import random { Rng }
-import ../repaint { Screen, default_max_rects }
+import ../repaint { default_max_rects }
 import ../src/grid { ltrb }
 import ../src/rect { Rect }
+import ../src/stack { Frame }
+import ./screens { area, height_4k, rect_at, screen_4k, screen_with, width_4k }
 
-const width = 3840
-const height = 2160
-const whole = ltrb(0, 0, width, height)
-
-fn rect_at(x: Int, y: Int, wide: Int, tall: Int) -> Rect {
-  ltrb(i32(x), i32(y), i32(x + wide), i32(y + tall))
-}
-
-fn area(rects: [Rect]) -> Int {
-  rects.sum(rect => Int(rect.right - rect.left) * (rect.bottom - rect.top))
-}
-
-fn percent_of_screen(percent: Int) -> Int { width * height * percent / 100 }
+fn percent_of_screen(percent: Int) -> Int { area([screen_4k]) * percent / 100 }
 
 // How many of a rectangle's pixels are in `rects`, which don't overlap.
 fn area_in(rect: Rect, rects: [Rect]) -> Int {
   rects.sum(other => if other.overlaps(rect) { area([other.intersection(rect)]) } else { 0 })
 }
 
-// Returns a screen that's up to date, with opaque windows whose ids count up from 1.
-fn screen_with(windows: [Rect], max_rects: Int = default_max_rects) -> Screen {
-  var screen = Screen.new(whole, max_rects)
-  for at, rect in windows { screen.open(u64(1 + at), rect, true) }
-  _ = screen.take_frame()
-  screen
+// Changes a window, or the desktop if there's none, beneath some icons. Those are all opaque.
+fn frame_after(changes: [Rect], window: Rect?, icons: [Rect], max_rects: Int) -> Frame {
+  places = if window is some(rect) { [rect] + icons } else { icons }
+  var screen = screen_with(screen_4k, places.map(rect => (rect, true)), max_rects)
+  for rect in changes {
+    if window is none { screen.damage_desktop(rect) } else { screen.damage_window(1, rect) }
+  }
+
+  screen.take_frame()
 }
 
-// Changes a bare desktop, and returns what it has to paint.
-fn painted_on_desktop(changes: [Rect], max_rects: Int = default_max_rects) -> List<Rect> {
-  var screen = screen_with([], max_rects)
-  for rect in changes { screen.damage_desktop(rect) }
-  painted = screen.take_frame().desktop
-  expect painted.size <= max_rects and changes.all(rect => area_in(rect, painted) == area([rect]))
-  painted
+// Returns what a bare desktop has to paint, or a window that fills the screen. That has to keep to
+// the limit, and hold every change.
+fn painted(
+  changes: [Rect],
+  max_rects: Int = default_max_rects,
+  in_window: Bool = false,
+) -> List<Rect> {
+  frame = frame_after(changes, if in_window { screen_4k } else { none }, [], max_rects)
+  rects = if in_window { frame.windows[0].rects } else { frame.desktop }
+  expect not in_window or frame.desktop == []
+  expect rects.size <= max_rects and changes.all(rect => area_in(rect, rects) == area([rect]))
+  rects
 }
 
-// The same, for a window that fills the screen.
-fn painted_in_window(changes: [Rect], max_rects: Int = default_max_rects) -> List<Rect> {
-  var screen = screen_with([whole], max_rects)
-  for rect in changes { screen.damage_window(1, rect) }
-  frame = screen.take_frame()
-  painted = frame.windows[0].rects
-  expect frame.desktop == []
-  expect painted.size <= max_rects and changes.all(rect => area_in(rect, painted) == area([rect]))
-  painted
-}
-
-const diagonal: List<Rect> = List.filled_by(height, i => rect_at(16 * i / 9, i, 2, 1))
+const diagonal: List<Rect> = List.filled_by(height_4k, i => rect_at(16 * i / 9, i, 2, 1))
 
 test "a diagonal line that's reported row by row repaints at most 5%" {
   changes = if each(true, false) { diagonal } else { diagonal.reversed() }
-  expect area(painted_on_desktop(changes)) <= percent_of_screen(5)
-  expect area(painted_in_window(changes)) <= percent_of_screen(5)
+  expect area(painted(changes)) <= percent_of_screen(5)
+  expect area(painted(changes, in_window: true)) <= percent_of_screen(5)
 }
 
 test "200 specks that are reported row by row repaint at most 35%" {
   var specks = List.filled_by(200, i => rect_at(1237 * i % 3838, 54 * i / 5, 2, 2))
   if each(true, false) { specks.reverse() }
-  expect area(painted_on_desktop(specks)) <= percent_of_screen(35)
+  expect area(painted(specks)) <= percent_of_screen(35)
 }
 
 test "an X that's reported row by row repaints at most 10%" {
   var changes = List<Rect>()
   for piece in diagonal {
-    changes.extend([piece, rect_at(3838 - piece.left, piece.top, 2, 1)])
+    changes.extend([piece, rect_at(width_4k - 2 - piece.left, piece.top, 2, 1)])
   }
 
-  expect area(painted_on_desktop(changes)) <= percent_of_screen(10)
+  expect area(painted(changes)) <= percent_of_screen(10)
 }
 
 test "at a limit of 32, the diagonal line repaints at most 20%" {
-  expect area(painted_on_desktop(diagonal, 32)) <= percent_of_screen(20)
+  expect area(painted(diagonal, 32)) <= percent_of_screen(20)
 }
 
 test "the diagonal line costs no more for passing behind an idle window" {
   window = ltrb(1800, 1000, 2000, 1200)
-  var screen = screen_with([window])
-  for piece in diagonal { screen.damage_desktop(piece) }
-  frame = screen.take_frame()
+  frame = frame_after(diagonal, none, [window], default_max_rects)
   expect frame.windows[0].rects == [] and area_in(window, frame.desktop) == 0
   expect diagonal.all(piece => area_in(piece, frame.desktop) + area_in(piece, [window]) == 2)
   expect area(frame.desktop) <= percent_of_screen(5)
 }
 
 test "the diagonal line is exact at a high limit, and merged as usual once that's lowered" {
-  var screen = screen_with([], 4096)
+  var screen = screen_with(screen_4k, [], max_rects: 4096)
   for piece in diagonal { screen.damage_desktop(piece) }
   expect screen.take_frame().desktop == diagonal
   screen.set_max_rects(128)
   for piece in diagonal { screen.damage_desktop(piece) }
-  expect screen.take_frame().update == painted_on_desktop(diagonal)
+  expect screen.take_frame().update == painted(diagonal)
 }
 
 // ---- Any shape, in any order ----
@@ -118,8 +103,8 @@ fn Order.arranged(self, changes: [Rect], edit rng: Rng) -> List<Rect> {
 
 // A thin line with a rectangle for each row. Its ends are often on the edges of the screen.
 fn any_line(edit rng: Rng) -> List<Rect> {
-  (from, to) = (any_place(edit rng, width), any_place(edit rng, width))
-  (one_end, other_end) = (any_place(edit rng, height), any_place(edit rng, height))
+  (from, to) = (any_place(edit rng, width_4k), any_place(edit rng, width_4k))
+  (one_end, other_end) = (any_place(edit rng, height_4k), any_place(edit rng, height_4k))
   rows = (one_end - other_end).abs() + 1
   List.filled_by(rows, row => {
     (start, end) = (from + (to - from) * row / rows, from + (to - from) * (row + 1) / rows)
@@ -132,13 +117,13 @@ fn any_place(edit rng: Rng, size: Int) -> Int {
 }
 
 fn any_specks(edit rng: Rng) -> List<Rect> {
-  List.filled_by(200, _ => rect_at(rng.below(width - 1), rng.below(height - 1), 2, 2))
+  List.filled_by(200, _ => rect_at(rng.below(width_4k - 1), rng.below(height_4k - 1), 2, 2))
 }
 
 // A circle's outline, with two rectangles for each row.
 fn any_circle(edit rng: Rng) -> List<Rect> {
-  radius = rng.between(100, height / 2)
-  (x, y) = (rng.between(radius + 1, width - radius - 1), rng.between(radius, height - radius))
+  radius = rng.between(100, height_4k / 2)
+  (x, y) = (rng.between(radius + 1, width_4k - radius - 1), rng.between(radius, height_4k - radius))
   var outline = List<Rect>()
   for row in -radius..radius {
     (upper, lower) =
@@ -156,9 +141,9 @@ fn any_circle(edit rng: Rng) -> List<Rect> {
 // A plot of a wave, with a rectangle for every four columns.
 fn any_curve(edit rng: Rng) -> List<Rect> {
   (swing, waves) = (F64(rng.between(100, 1000)), 6.0 * rng.float())
-  steps = width / 4
+  steps = width_4k / 4
   ys = List.filled_by(steps + 1, at => {
-    y = F64(height / 2) + swing * (tau * waves * F64(at) / F64(steps)).sin()
+    y = F64(height_4k / 2) + swing * (tau * waves * F64(at) / F64(steps)).sin()
     y.to_int() else panic("it's on the screen")
   })
 
@@ -188,23 +173,13 @@ fn Shape.any_changes(self, edit rng: Rng) -> List<Rect> {
 test "a thin line at any slope repaints at most 5%, in any order" (seed: u64, order: Order) {
   var rng = random.new(seed)
   changes = order.arranged(any_line(edit rng), edit rng)
-  expect area(painted_on_desktop(changes)) <= percent_of_screen(5)
+  expect area(painted(changes)) <= percent_of_screen(5)
 }
 
 test "200 specks at random places repaint at most 35%, in any order" (seed: u64, order: Order) {
   var rng = random.new(seed)
   changes = order.arranged(any_specks(edit rng), edit rng)
-  expect area(painted_on_desktop(changes)) <= percent_of_screen(35)
-}
-
-// Changes the lowest window, or the desktop if there's none, beneath some opaque icons.
-fn update_area(changes: [Rect], window: Rect?, icons: [Rect], max_rects: Int) -> Int {
-  var screen = screen_with(if window is some(rect) { [rect] + icons } else { icons }, max_rects)
-  for rect in changes {
-    if window is none { screen.damage_desktop(rect) } else { screen.damage_window(1, rect) }
-  }
-
-  area(screen.take_frame().update)
+  expect area(painted(changes)) <= percent_of_screen(35)
 }
 
 // By luck, one order may just fit where another doesn't, and is merged twice as far both ways.
@@ -216,27 +191,30 @@ test "sorting the changes never turns a small repaint into a large one" (
   var rng = random.new(seed)
   max_rects = 1 + rng.below(8 << rng.below(8))
   window: Rect? = if rng.chance(0.5) {
-    rect_at(rng.below(200), rng.below(200), width, height)
+    rect_at(rng.below(200), rng.below(200), width_4k, height_4k)
   } else {
     none
   }
 
-  icons = List.filled_by(rng.below(4), _ => rect_at(rng.below(width), rng.below(height), 200, 200))
+  icons =
+    List.filled_by(rng.below(4), _ => rect_at(rng.below(width_4k), rng.below(height_4k), 200, 200))
   shuffled = Order.shuffled.arranged(shape.any_changes(edit rng), edit rng)
   sorted = order.arranged(shuffled, edit rng)
-  expect update_area(sorted, window, icons, max_rects)
-    <= 4 * update_area(shuffled, window, icons, max_rects) + percent_of_screen(5)
+  expect area(frame_after(sorted, window, icons, max_rects).update)
+    <= 4 * area(frame_after(shuffled, window, icons, max_rects).update) + percent_of_screen(5)
 }
 
 // Sorted changes mustn't be made cheap at the cost of these, so each limit has a ceiling on the
-// mean.
+// mean. Each ceiling is the mean, rounded up, that these very changes had at commit a09086c, just
+// before merging learned to fill ragged lines. If the shapes or the seed change, measure it again
+// there.
 test "shuffled changes of all shapes repaint no more than a set number of pixels, on average" {
   (max_rects, most) = each((8, 4_239_616), (32, 2_663_113), (128, 894_347), (512, 53_733))
   var rng = random.new(1), total = 0
   for shape in Shape.all {
     for _ in 0..50 {
       changes = Order.shuffled.arranged(shape.any_changes(edit rng), edit rng)
-      total += update_area(changes, none, [], max_rects)
+      total += area(frame_after(changes, none, [], max_rects).update)
     }
   }
 
