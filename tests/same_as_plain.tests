@@ -60,6 +60,10 @@ fn Pair.make(edit self, call: Call) {
   }
 }
 
+fn Pair.make_all(edit self, calls: [Call]) {
+  for call in calls { @make(call) }
+}
+
 fn both(fast: fn() fails repaint.Problem, slow: fn() fails plain.Problem) {
   var fast_problem = "", plain_problem = ""
   fast() catch problem { fast_problem = problem.name }
@@ -72,7 +76,7 @@ const plane = ltrb(i32.min_value(), i32.min_value(), i32.max_value(), i32.max_va
 test "any calls give the same answers" (calls: List<Call>, limit: u8) {
   var pair = Pair.new(plane, Int(limit) + 1)
   pair.make(:frame)
-  for call in calls { pair.make(call) }
+  pair.make_all(calls)
   pair.make(:frame)
 }
 
@@ -120,6 +124,20 @@ fn any_world(seed: u64) -> World {
   World { rng, origin, size, cell }
 }
 
+fn World.any_tall_rect(edit self) -> Rect { @any_rect(@size / 4, @size / 2) }
+
+// Opens windows whose ids count up from 0, each at a place that `any_place` chooses.
+fn World.any_openings(
+  edit self,
+  windows: Int,
+  any_place: fn(edit World) -> Rect,
+  opaque_in_four: Int = 3,
+) -> List<Call> {
+  List.filled_by(windows, id => {
+    :open(u64(id), any_place(edit self), @rng.below(4) >= 4 - opaque_in_four)
+  })
+}
+
 fn World.any_calls(edit self, windows: Int) -> List<Call> {
   id = u64(@rng.below(windows))
   large = @any_rect(@size / 2, @size / 2)
@@ -148,15 +166,11 @@ test "crowded screens give the same frames, at any limit" (seed: u64) {
   windows = [1, 4, 12, 30, 90][world.rng.below(5)]
   window_size = world.size / [2, 4, 12][world.rng.below(3)]
   var pair = Pair.new(world.bounds(), max_rects)
-  for id in 0..windows {
-    pair.make(:open(u64(id), world.any_rect(window_size, window_size), world.rng.below(4) > 0))
-  }
+  pair.make_all(world.any_openings(windows, (edit own) => own.any_rect(window_size, window_size)))
 
   for _ in 0..6 {
     pair.make(:frame)
-    for _ in 0..world.rng.below(8) {
-      for call in world.any_calls(windows) { pair.make(call) }
-    }
+    for _ in 0..world.rng.below(8) { pair.make_all(world.any_calls(windows)) }
   }
 
   pair.make(:frame)
@@ -166,10 +180,9 @@ test "buffers of any age get the same frames, whenever it's asked if one is need
   var world = any_world(seed)
   var pair = Pair.new(world.bounds(), [1, 5, 40, default_max_rects, 1000][world.rng.below(5)])
   windows = [1, 4, 12, 30][world.rng.below(4)]
-  for id in 0..windows {
-    rect = world.any_rect([1, world.size / 4][world.rng.below(2)], world.size / 2)
-    pair.make(:open(u64(id), rect, world.rng.below(4) > 0))
-  }
+  pair.make_all(world.any_openings(windows, (edit own) => {
+    own.any_rect([1, own.size / 4][own.rng.below(2)], own.size / 2)
+  }))
 
   for _ in 0..12 {
     for _ in 0..world.rng.below(3) {
@@ -185,15 +198,11 @@ test "buffers of any age get the same frames, whenever it's asked if one is need
 
 fn World.any_limit(edit self) -> Int { 1 + @rng.below([4, 16, 128, 1000][@rng.below(4)]) }
 
-fn World.any_openings(edit self, windows: Int) -> List<Call> {
-  List.filled_by(windows, id => :open(u64(id), @any_rect(@size / 4, @size / 2), @rng.below(4) > 0))
-}
-
 test "a limit that's set at any time gives the same frames" (seed: u64) {
   var world = any_world(seed)
   var pair = Pair.new(world.bounds(), world.any_limit())
   windows = [1, 4, 12, 30][world.rng.below(4)]
-  for call in world.any_openings(windows) { pair.make(call) }
+  pair.make_all(world.any_openings(windows, World.any_tall_rect))
 
   for _ in 0..6 {
     for _ in 0..world.rng.below(6) {
@@ -216,21 +225,17 @@ test "a limit that's set after a frame gives the updates of a screen made with i
   var changed = Pair.new(world.bounds(), world.any_limit())
   var made = Pair.new(world.bounds(), max_rects)
   windows = [1, 4, 12][world.rng.below(3)]
-  var earlier = world.any_openings(windows)
+  var earlier = world.any_openings(windows, World.any_tall_rect)
   earlier.push(:frame)
   for _ in 0..4 { earlier.append(world.any_calls(windows)) }
   earlier.push(:frame)
-  for call in earlier {
-    changed.make(call)
-    made.make(call)
-  }
+  changed.make_all(earlier)
+  made.make_all(earlier)
 
   changed.fast.set_max_rects(max_rects)
   var pair = Pair { fast: changed.fast, plain: made.plain }
   for _ in 0..3 {
-    for _ in 0..world.rng.below(6) {
-      for call in world.any_calls(windows) { pair.make(call) }
-    }
+    for _ in 0..world.rng.below(6) { pair.make_all(world.any_calls(windows)) }
 
     pair.make(:frame)
   }
@@ -239,9 +244,7 @@ test "a limit that's set after a frame gives the updates of a screen made with i
 test "changes behind a fence of thin windows give the same frames" (seed: u64) {
   var world = any_world(seed)
   var pair = Pair.new(world.bounds(), [16, default_max_rects, 1000][world.rng.below(3)])
-  for id in 0..40 {
-    pair.make(:open(u64(id), world.any_rect(1, world.size), true))
-  }
+  pair.make_all(world.any_openings(40, (edit own) => own.any_rect(1, own.size), opaque_in_four: 4))
 
   for _ in 0..4 {
     pair.make(:frame)
@@ -283,13 +286,11 @@ test "a window that moves again after coarse damage got taller gives the same fr
 test "changes that spread from a dragged window give the same frames" (seed: u64) {
   var world = any_world(seed)
   var pair = Pair.new(world.bounds(), [4, 8, 16, 40][world.rng.below(4)])
-  for id in 0..3 {
-    pair.make(:open(u64(id), world.any_empty_rect(), world.rng.below(2) > 0))
-  }
+  pair.make_all(world.any_openings(3, World.any_empty_rect, opaque_in_four: 2))
 
   for _ in 0..4 {
     pair.make(:frame)
-    var place = world.any_rect(world.size / 4, world.size / 2)
+    var place = world.any_tall_rect()
     pair.make(:place(1, place))
     for _ in 0..4 {
       for _ in 0..world.rng.below(40) {
@@ -300,7 +301,7 @@ test "changes that spread from a dragged window give the same frames" (seed: u64
       }
 
       pair.make(:draw_desktop(world.any_rect(2, 2)))
-      place = world.any_rect(world.size / 4, world.size / 2)
+      place = world.any_tall_rect()
       pair.make(:place(u64(world.rng.below(3)), place))
     }
   }
