@@ -202,73 +202,115 @@ fn check_buffer(frame: Frame, age: Age, frames: [Taken]) {
   }
 }
 
+// What the model has seen since the last frame.
+type Changes {
+  // This has an item for each of `pixels()`.
+  has_changed: List<Bool>,
+  has_passed_limit: Bool = false,
+  reached: Set<u64> = Set(),
+}
+
+fn Changes.all_of(rect: Rect) -> Changes {
+  Changes { has_changed: pixels().map(pixel => rect.has(pixel)) }
+}
+
+// The model as it goes through a session, with all that it takes to judge the next frame.
+type Run {
+  model: Model,
+  // The model's picture, at each of `pixels()`.
+  paints: List<List<Paint>>,
+  max_rects: Int,
+  changes: Changes,
+  // These go back to the last reset.
+  frames: List<Taken> = [],
+}
+
+fn Model.picture(self) -> List<List<Paint>> { pixels().map(pixel => @paints(pixel)) }
+
+fn Run.new(bounds: Rect, max_rects: Int) -> Run {
+  model = Model { bounds }
+  Run { model, paints: model.picture(), max_rects, changes: Changes.all_of(bounds) }
+}
+
+// Makes a step in the model, and returns false if it should be refused.
+fn Run.make(edit self, step: Step<u64>) -> Bool {
+  next = @model.after(step) else return false
+  next_paints = next.picture()
+  if step is :set_max_rects(limit) { @max_rects = limit }
+
+  for stage in @model.stages(step, next) + [ltrb(-99, -99, 99, 99)] {
+    for at, pixel in pixels() {
+      if stage.has(pixel) and next_paints[at] != @paints[at] { @changes.has_changed[at] = true }
+    }
+
+    if rect_count(@changes.has_changed) > @max_rects { @changes.has_passed_limit = true }
+  }
+
+  // A change reaches the windows that show where it does, just before or just after the call.
+  is_reset = step is :reset(_)
+  is_changed = List.filled_by(@paints.size, at => is_reset or next_paints[at] != @paints[at])
+  @changes.reached.add_all(opaque_ids(@paints, is_changed))
+  @changes.reached.add_all(opaque_ids(next_paints, is_changed))
+
+  if is_reset {
+    @changes = Changes { ..Changes.all_of(next.bounds), reached: @changes.reached }
+    @frames.clear()
+  }
+
+  (@model, @paints) = (next, next_paints)
+  true
+}
+
+// Checks that an update has what changed, and nothing else but what merging may add.
+fn Run.check_update(self, update: [Rect]) {
+  grid = pixels()
+  extent = box_around(grid, @changes.has_changed)
+  is_updated = grid.map(pixel => times_covered(update, pixel) > 0)
+  var may_be_cut = false
+  for at, pixel in grid {
+    shown = @paints[at].map(paint => paint.window.id)
+    is_idle = shown.first() is some(id) and id != desktop_id and not @changes.reached.has(id)
+    may_merge = @changes.has_passed_limit and extent.has(pixel)
+    is_merged_in = may_merge and not is_idle and is_updated[at]
+    expect times_covered(update, pixel) == Int(@changes.has_changed[at] or is_merged_in)
+    if may_merge and is_idle { may_be_cut = true }
+  }
+
+  expect update.size == rect_count(is_updated)
+
+  // Only leaving out an idle window can take the update past the limit.
+  expect may_be_cut or update.size <= @max_rects
+}
+
+// Checks a frame that was taken at some age, and begins the next.
+fn Run.check_frame(edit self, frame: Frame, age: Age) {
+  expect frame.windows.map(redraw => redraw.id) == @model.layers.map(layer => layer.window.id)
+  @check_update(frame.update)
+  @frames.push(Taken { paints: @paints, update: frame.update, reached: @changes.reached })
+  check_buffer(frame, age, @frames)
+  @changes = Changes.all_of(Rect.empty())
+}
+
 // This is a rectangle for every pixel, so damage is never merged.
 const no_limit = grid_size * grid_size
 
 fn check_steps(steps: [Step<u64>], first_limit: Int) {
-  grid = pixels()
-  var model = Model { bounds: ltrb(0, 0, 8, 8) }
-  var screen = Screen.new(model.bounds, first_limit), max_rects = first_limit
-  var paints = grid.map(pixel => model.paints(pixel))
-  var has_changed = grid.map(pixel => model.bounds.has(pixel)), has_passed_limit = false
-  var reached = Set<u64>(), frames = List<Taken>()
+  bounds = ltrb(0, 0, 8, 8)
+  var run = Run.new(bounds, first_limit), screen = Screen.new(bounds, first_limit)
   for step in steps {
-    after = model.after(step)
-    expect report(edit screen, step) == (after is not none)
-    next = after else continue
-    if step is :set_max_rects(limit) { max_rects = limit }
-    next_paints = grid.map(pixel => next.paints(pixel))
-    var stages = model.stages(step, next)
-    stages.push(ltrb(-99, -99, 99, 99))
-    for stage in stages {
-      for at, pixel in grid {
-        if stage.has(pixel) and next_paints[at] != paints[at] { has_changed[at] = true }
-      }
-
-      if rect_count(has_changed) > max_rects { has_passed_limit = true }
-    }
-
-    // A change reaches the windows that show where it does, just before or just after the call.
-    is_changed = List.filled_by(grid.size, at => step is :reset(_) or next_paints[at] != paints[at])
-    reached.add_all(opaque_ids(paints, is_changed))
-    reached.add_all(opaque_ids(next_paints, is_changed))
-
-    (model, paints) = (next, next_paints)
-    if step is :reset(_) {
-      (has_changed, has_passed_limit) = (grid.map(pixel => model.bounds.has(pixel)), false)
-      frames.clear()
-    }
+    is_accepted = run.make(step)
+    expect report(edit screen, step) == is_accepted
+    if not is_accepted { continue }
 
     // A copy is asked, so that the screen itself still has changes pending.
     var asked = copy screen
     is_needed = asked.needs_frame()
-    expect is_needed == has_changed.has(true)
+    expect is_needed == run.changes.has_changed.has(true)
 
     :frame(age) = step else continue
     frame = screen.take_frame_at_age(age)
     expect is_needed == not frame.update.is_empty() and asked.take_frame_at_age(age) == frame
-    extent = box_around(grid, has_changed)
-    expect frame.windows.map(redraw => redraw.id) == model.layers.map(layer => layer.window.id)
-    is_updated = grid.map(pixel => times_covered(frame.update, pixel) > 0)
-    var may_be_cut = false
-    for at, pixel in grid {
-      shown = paints[at].map(paint => paint.window.id)
-      is_idle = shown.first() is some(id) and id != desktop_id and not reached.has(id)
-      may_merge = has_passed_limit and extent.has(pixel)
-      is_merged_in = may_merge and not is_idle and is_updated[at]
-      expect times_covered(frame.update, pixel) == Int(has_changed[at] or is_merged_in)
-      if may_merge and is_idle { may_be_cut = true }
-    }
-
-    expect frame.update.size == rect_count(is_updated)
-
-    // Only leaving out an idle window can take the update past the limit.
-    expect may_be_cut or frame.update.size <= max_rects
-    frames.push(Taken { paints, update: frame.update, reached })
-    check_buffer(frame, age, frames)
-    reached.clear()
-    has_changed.fill(false)
-    has_passed_limit = false
+    run.check_frame(frame, age)
   }
 }
 
