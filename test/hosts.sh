@@ -13,7 +13,7 @@ compile() {
 compile tests hosts/c/tests.c hosts/c/compositor.c
 dist/tests
 
-compile memory hosts/c/memory.c hosts/c/compositor.c
+compile memory hosts/c/memory.c
 dist/memory
 
 compile demo hosts/c/demo.c hosts/c/compositor.c

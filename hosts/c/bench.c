@@ -1,30 +1,18 @@
-// Times the library on a 4K screen, with no pixels, and shows how much each load repaints.
+// Times one load at a time on a 4K screen, with no pixels, and shows how much each repaints.
+//
+// Use this to find a load that's slow, since it goes up to 1,000 windows and 10,000 changes. Each
+// runs for a fixed time, so no two runs make the same calls. To compare two builds, use busy.c.
 #include <stdio.h>
-#include <stdlib.h>
 #include <time.h>
 
-#include "repaint.h"
+#include "common.h"
+#include "random.h"
 
 enum { WIDTH = 3840, HEIGHT = 2160 };
-
-static uint64_t random_state;
-
-static int below(int limit) {
-  random_state = random_state * 6364136223846793005u + 1442695040888963407u;
-  return (int)((random_state >> 33) % (uint64_t)limit);
-}
-
-static repaint_Rect rect_at(int x, int y, int width, int height) {
-  return (repaint_Rect){.left = x, .top = y, .right = x + width, .bottom = y + height};
-}
 
 static repaint_Rect random_rect(int width, int height) {
   int x = below(WIDTH - width), y = below(HEIGHT - height);
   return rect_at(x, y, width, height);
-}
-
-static void require_ok(repaint_NothingOrProblem result) {
-  if (result.kind != repaint_NothingOrProblem_ok) abort();
 }
 
 // ---- Loads. Each makes one frame's changes, to windows whose ids are 0 to `windows - 1`. ----

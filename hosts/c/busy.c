@@ -1,5 +1,8 @@
 // Times the library on a busy 4K desktop, with no pixels. Usage: busy [ROUNDS [MAX_RECTS [AGE]]]
 //
+// Use this to tune the library, or to compare two builds. It mixes the loads of an ordinary day, and
+// makes the same calls in every run. bench.c has the extreme loads, one at a time.
+//
 // The times go to standard error. Standard output has a digest of every frame, which is the same
 // for two builds only if they give the same rectangles. If an age is given, it covers the updates too.
 #include <inttypes.h>
@@ -7,7 +10,8 @@
 #include <stdlib.h>
 #include <time.h>
 
-#include "repaint.h"
+#include "common.h"
+#include "random.h"
 
 enum { WIDTH = 3840, HEIGHT = 2160, APPS = 40, SHADOW = 16 };
 enum { CELL_WIDTH = 16, CELL_HEIGHT = 32, MAX_CHANGES = 2000 };
@@ -30,21 +34,8 @@ static App *top_app = &apps[APPS - 1];
 
 static uint64_t id_of(const repaint_Rect *rect) { return (uintptr_t)rect; }
 
-static int below(int limit) {
-  static uint64_t state = 1;
-  state = state * 6364136223846793005u + 1442695040888963407u;
-  return (int)((state >> 32) * (uint64_t)limit >> 32);
-}
-
-static int width_of(repaint_Rect rect) { return rect.right - rect.left; }
-static int height_of(repaint_Rect rect) { return rect.bottom - rect.top; }
-
-static repaint_Rect rect_at(int x, int y, int width, int height) {
-  return (repaint_Rect){.left = x, .top = y, .right = x + width, .bottom = y + height};
-}
-
 static repaint_Rect random_part(repaint_Rect of, int width, int height) {
-  int x = below(width_of(of) - width + 1), y = below(height_of(of) - height + 1);
+  int x = scaled_below(width_of(of) - width + 1), y = scaled_below(height_of(of) - height + 1);
   return rect_at(x, y, width, height);
 }
 
@@ -52,10 +43,6 @@ static void set_rect(App *app, repaint_Rect rect) {
   app->window = rect;
   app->shadow = rect_at(rect.left - SHADOW, rect.top - SHADOW, width_of(rect) + 2 * SHADOW,
                         height_of(rect) + 2 * SHADOW);
-}
-
-static void require_ok(repaint_NothingOrProblem result) {
-  if (result.kind != repaint_NothingOrProblem_ok) abort();
 }
 
 // ---- Measuring ----
@@ -123,10 +110,10 @@ static void blink(void) {
 
 // The window heads for a random place, so that the windows stay spread over the screen.
 static void drag(void) {
-  App *app = &apps[below(APPS)];
+  App *app = &apps[scaled_below(APPS)];
   int width = width_of(app->window), height = height_of(app->window);
   repaint_Rect goal = random_part(rect_at(0, 0, WIDTH, HEIGHT), width, height);
-  int dx = 1 + below(12), dy = 1 + below(12);
+  int dx = 1 + scaled_below(12), dy = 1 + scaled_below(12);
   if (goal.left < app->window.left) dx = -dx;
   if (goal.top < app->window.top) dy = -dy;
   lap();
@@ -138,7 +125,7 @@ static void drag(void) {
 }
 
 static void raise_one(void) {
-  top_app = &apps[below(APPS)];
+  top_app = &apps[scaled_below(APPS)];
   lap();
   require_ok(repaint_Screen_raise(&screen, id_of(&top_app->shadow)));
   require_ok(repaint_Screen_raise(&screen, id_of(&top_app->window)));
@@ -146,7 +133,7 @@ static void raise_one(void) {
 
 static void change_widgets(void) {
   for (int at = 0; at < 200; at++) {
-    App *app = &apps[below(APPS)];
+    App *app = &apps[scaled_below(APPS)];
     changes[at] = (Change){id_of(&app->window), random_part(app->window, 60, 20)};
   }
   report_changes(200);
@@ -155,14 +142,14 @@ static void change_widgets(void) {
 // The terminal is on top half of the time. One with too few cells goes over them again.
 static void change_cells(bool is_in_order) {
   static const int counts[] = {100, 300, 1000};
-  App *app = below(2) ? top_app : &apps[below(APPS)];
-  int columns = width_of(app->window) / CELL_WIDTH, count = counts[below(3)];
+  App *app = scaled_below(2) ? top_app : &apps[scaled_below(APPS)];
+  int columns = width_of(app->window) / CELL_WIDTH, count = counts[scaled_below(3)];
   int cells = columns * (height_of(app->window) / CELL_HEIGHT);
   int passes = (count + cells - 1) / cells;
   for (int seen = 0, chosen = 0; chosen < count; seen++) {
-    if (below(cells * passes - seen) >= count - chosen) continue;
+    if (scaled_below(cells * passes - seen) >= count - chosen) continue;
     int x = seen % cells % columns * CELL_WIDTH, y = seen % cells / columns * CELL_HEIGHT;
-    int at = is_in_order ? chosen : below(chosen + 1);
+    int at = is_in_order ? chosen : scaled_below(chosen + 1);
     changes[chosen++] = changes[at];
     changes[at] = (Change){id_of(&app->window), rect_at(x, y, CELL_WIDTH, CELL_HEIGHT)};
   }
@@ -178,7 +165,7 @@ static void change_specks(void) {
 static void open_apps(void) {
   for (int at = 0; at < APPS; at++) {
     App *app = &apps[at];
-    int width = 400 + below(1521), height = 300 + below(981);
+    int width = 400 + scaled_below(1521), height = 300 + scaled_below(981);
     repaint_Rect rect = random_part(rect_at(0, 0, WIDTH, HEIGHT), width, height);
     set_rect(app, rect);
     require_ok(repaint_Screen_open(&screen, id_of(&app->shadow), &app->shadow, false));

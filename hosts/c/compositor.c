@@ -1,18 +1,7 @@
 #include "compositor.h"
 
-#include <stdio.h>
 #include <stdlib.h>
 #include <string.h>
-
-void require(bool condition, const char *what) {
-  if (condition) return;
-  fprintf(stderr, "FAILED: %s\n", what);
-  exit(1);
-}
-
-static void require_ok(repaint_NothingOrProblem result) {
-  require(result.kind == repaint_NothingOrProblem_ok, "the library accepts the change");
-}
 
 // A window's id is its address, so a frame leads straight back to the window.
 static uint64_t id_of(const Window *window) { return (uintptr_t)window; }

@@ -4,11 +4,10 @@
 #ifndef COMPOSITOR_H
 #define COMPOSITOR_H
 
-#include "repaint.h"
+#include "common.h"
 
 enum { MAX_WINDOWS = 64, MAX_BUFFERS = 3 };
 
-typedef repaint_Rect Rect;
 typedef uint32_t Color;  // 0xAARRGGBB. An opaque window ignores its alpha.
 
 typedef struct {
@@ -39,16 +38,6 @@ typedef struct {
   long rects;
   long pixels;
 } Cost;
-
-static inline Rect rect_at(int x, int y, int width, int height) {
-  return (Rect){.left = x, .top = y, .right = x + width, .bottom = y + height};
-}
-
-static inline int width_of(Rect rect) { return rect.right - rect.left; }
-static inline int height_of(Rect rect) { return rect.bottom - rect.top; }
-
-// Ends the program with a message, unless the condition holds.
-void require(bool condition, const char *what);
 
 void compositor_start(Compositor *c, int width, int height, int max_rects, int buffer_count);
 void compositor_stop(Compositor *c);

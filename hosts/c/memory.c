@@ -2,7 +2,7 @@
 #include <stdio.h>
 #include <stdlib.h>
 
-#include "compositor.h"
+#include "common.h"
 
 enum { WIDTH = 3840, HEIGHT = 2160 };
 

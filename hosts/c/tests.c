@@ -2,6 +2,7 @@
 #include <stdio.h>
 
 #include "compositor.h"
+#include "random.h"
 
 enum { WIDTH = 96, HEIGHT = 64 };
 
@@ -136,13 +137,6 @@ static void test_lowering_the_limit_under_many_specks(int max_rects) {
 }
 
 // ---- Random sessions ----
-
-static uint64_t random_state;
-
-static int below(int limit) {
-  random_state = random_state * 6364136223846793005u + 1442695040888963407u;
-  return (int)((random_state >> 33) % (uint64_t)limit);
-}
 
 static Color random_color(void) { return (Color)below(1 << 16) << 16 | (Color)below(1 << 16); }
 
