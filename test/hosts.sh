@@ -1,5 +1,6 @@
 #!/bin/sh
-# Builds the library, and runs the C programs that call it. It runs in the package's folder.
+# Builds the library, and runs the C programs that call it, except for busy.c, which digests.sh
+# runs. It runs in the package's folder.
 set -eu
 
 stet build --lib c repaint.stet -o dist/c
@@ -21,11 +22,6 @@ dist/demo
 
 compile bench hosts/c/bench.c
 dist/bench
-
-# The digests are of the frames that the plain version in tests/plain/ gives.
-compile busy hosts/c/busy.c
-test "$(dist/busy 2000)" = 013b282e6015ef67
-test "$(dist/busy 2000 128 3)" = 714f2381c8591015
 
 # Each of the README's examples has to run as it's shown.
 rm -f dist/example*

@@ -1,5 +1,6 @@
 // The plain version of repaint.stet, which is slow, simple and proved. It's never built into the
-// library. The tests expect the two to give the same frames, rectangle for rectangle.
+// library. The tests expect the two to give the same frames, rectangle for rectangle. It has the
+// same exports, so that test/digests.sh can build a C program against either.
 
 must not panic
 
@@ -10,6 +11,8 @@ import ./plan
 import ./region { Region }
 
 pub type Problem = unknown_window | id_in_use | inside_out_rect | bad_max_rects | negative_age
+
+export const default_max_rects = 128
 
 // A screen's windows, and what has changed on it since the last frame.
 pub type Screen {
@@ -98,7 +101,7 @@ spec fn Screen.shows(self, pixel: Pixel, rect: Rect, level: Int) -> Bool {
 //
 // A frame's damage is exact while it fits in `max_rects` rectangles. Beyond that, nearby ones are
 // merged, so some pixels are repainted that didn't change.
-pub fn Screen.new(bounds: Rect, max_rects: Int) -> Screen fails Problem {
+export fn Screen.new(bounds: Rect, max_rects: Int) -> Screen fails Problem {
   claim fails == (bounds.is_inside_out() or max_rects < 1)
   claim if succeeds {
     result.bounds == bounds and result.is_all_damaged() and result.windows.is_empty()
@@ -113,7 +116,7 @@ pub fn Screen.new(bounds: Rect, max_rects: Int) -> Screen fails Problem {
 
 // Gives the screen new bounds, or the same ones after its pixels were lost. The windows stay where
 // they are, and the next frame paints everything.
-pub fn Screen.reset(edit self, bounds: Rect) fails Problem {
+export fn Screen.reset(edit self, bounds: Rect) fails Problem {
   claim fails == bounds.is_inside_out()
   claim if succeeds {
     @bounds == bounds and @is_all_damaged() and @windows == old @windows
@@ -127,7 +130,7 @@ pub fn Screen.reset(edit self, bounds: Rect) fails Problem {
 }
 
 // Gives the screen a new limit, which holds for the damage that it already has too.
-pub fn Screen.set_max_rects(edit self, max_rects: Int) fails Problem {
+export fn Screen.set_max_rects(edit self, max_rects: Int) fails Problem {
   claim fails == (max_rects < 1)
   claim if succeeds { @damage.max_rects == max_rects and @windows == old @windows }
 
@@ -136,7 +139,7 @@ pub fn Screen.set_max_rects(edit self, max_rects: Int) fails Problem {
 }
 
 // Opens a window on top of the others. It may be partly or wholly off the screen.
-pub fn Screen.open(edit self, id: WindowId, rect: Rect, is_opaque: Bool) fails Problem {
+export fn Screen.open(edit self, id: WindowId, rect: Rect, is_opaque: Bool) fails Problem {
   claim fails == (rect.is_inside_out() or (old self).is_open(id))
   claim if succeeds { @windows == old @windows + [Window { id, rect, is_opaque }] }
 
@@ -149,7 +152,7 @@ pub fn Screen.open(edit self, id: WindowId, rect: Rect, is_opaque: Bool) fails P
 }
 
 // Closes a window. Its id is then free to use again.
-pub fn Screen.close(edit self, id: WindowId) fails Problem {
+export fn Screen.close(edit self, id: WindowId) fails Problem {
   claim succeeds == (old self).is_open(id)
   claim every at, window in old @windows {
     if window.id == id { @windows == (old @windows).without(at) }
@@ -166,7 +169,7 @@ pub fn Screen.close(edit self, id: WindowId) fails Problem {
 }
 
 // Moves or resizes a window. An empty rectangle hides it, and keeps its place in the stack.
-pub fn Screen.place(edit self, id: WindowId, rect: Rect) fails Problem {
+export fn Screen.place(edit self, id: WindowId, rect: Rect) fails Problem {
   claim succeeds == ((old self).is_open(id) and not rect.is_inside_out())
   claim every at, window in old @windows {
     if succeeds and window.id == id {
@@ -180,7 +183,7 @@ pub fn Screen.place(edit self, id: WindowId, rect: Rect) fails Problem {
 }
 
 // Makes a window opaque or translucent.
-pub fn Screen.set_opaque(edit self, id: WindowId, is_opaque: Bool) fails Problem {
+export fn Screen.set_opaque(edit self, id: WindowId, is_opaque: Bool) fails Problem {
   claim succeeds == (old self).is_open(id)
   claim every at, window in old @windows {
     if window.id == id {
@@ -193,7 +196,7 @@ pub fn Screen.set_opaque(edit self, id: WindowId, is_opaque: Bool) fails Problem
 }
 
 // Puts a window on top of the others.
-pub fn Screen.raise(edit self, id: WindowId) fails Problem {
+export fn Screen.raise(edit self, id: WindowId) fails Problem {
   claim succeeds == (old self).is_open(id)
   claim every at, window in old @windows {
     if window.id == id { is_restacked(old @windows, @windows, at, @windows.size - 1) }
@@ -204,7 +207,7 @@ pub fn Screen.raise(edit self, id: WindowId) fails Problem {
 }
 
 // Puts a window beneath the others.
-pub fn Screen.lower(edit self, id: WindowId) fails Problem {
+export fn Screen.lower(edit self, id: WindowId) fails Problem {
   claim succeeds == (old self).is_open(id)
   claim every at, window in old @windows {
     if window.id == id { is_restacked(old @windows, @windows, at, 0) }
@@ -214,7 +217,7 @@ pub fn Screen.lower(edit self, id: WindowId) fails Problem {
 }
 
 // Puts a window just beneath `sibling`. If they're the same window, it stays where it is.
-pub fn Screen.put_below(edit self, id: WindowId, sibling: WindowId) fails Problem {
+export fn Screen.put_below(edit self, id: WindowId, sibling: WindowId) fails Problem {
   claim succeeds == ((old self).is_open(id) and (old self).is_open(sibling))
   claim if id == sibling { @windows == old @windows }
   claim every at, window in old @windows {
@@ -232,7 +235,7 @@ pub fn Screen.put_below(edit self, id: WindowId, sibling: WindowId) fails Proble
 
 // Reports that a window's contents changed in `part`, which counts from the window's own top left
 // corner. Whatever reaches outside the window is ignored.
-pub fn Screen.damage_window(edit self, id: WindowId, part: Rect) fails Problem {
+export fn Screen.damage_window(edit self, id: WindowId, part: Rect) fails Problem {
   claim succeeds == ((old self).is_open(id) and not part.is_inside_out())
   claim every at, window in old @windows {
     if succeeds and window.id == id { @records(old self, window.rect.part(part), at + 1) }
@@ -244,7 +247,7 @@ pub fn Screen.damage_window(edit self, id: WindowId, part: Rect) fails Problem {
 }
 
 // Reports that the desktop changed in `rect`.
-pub fn Screen.damage_desktop(edit self, rect: Rect) fails Problem {
+export fn Screen.damage_desktop(edit self, rect: Rect) fails Problem {
   claim fails == rect.is_inside_out()
   claim if succeeds { @records(old self, rect, 0) }
 
@@ -253,14 +256,14 @@ pub fn Screen.damage_desktop(edit self, rect: Rect) fails Problem {
 }
 
 // Returns whether the next update would have any pixels.
-pub fn Screen.needs_frame(self) -> Bool {
+export fn Screen.needs_frame(self) -> Bool {
   var update = copy @damage.region
   plan.spare_idle(edit update, @windows, @reached)
   not update.rects.is_empty()
 }
 
 // Returns what has to be painted to bring the last frame up to date, and forgets that damage.
-pub fn Screen.take_frame(edit self) -> Frame {
+export fn Screen.take_frame(edit self) -> Frame {
   claim any rest: List<Rect> {
     result.repaints(@windows, rest) and every pixel: Pixel {
       covers(rest, pixel) == ((old @damage).has(pixel) and not (old self).shows_idle(pixel))
@@ -274,7 +277,7 @@ pub fn Screen.take_frame(edit self) -> Frame {
 }
 
 // Does the same for a buffer that holds the frame from `age` frames ago.
-pub fn Screen.take_frame_at_age(edit self, age: Int) -> Frame fails Problem {
+export fn Screen.take_frame_at_age(edit self, age: Int) -> Frame fails Problem {
   if age < 0 { fail :negative_age }
 
   update = @take_update()
