@@ -32,6 +32,9 @@ for source in dist/example*.c; do
   "dist/$example" > "dist/$example.txt"
 done
 
+# The first has to print what the README says that it does.
+awk '/^```/ { is_output = /^```text$/; next } is_output' README.md | diff - dist/example1.txt
+
 # The one that runs out of memory has to carry on with a new screen.
 guarded=$(grep -l repaint_TRY dist/example*.c) || { echo "The README has no example of repaint_TRY."; exit 1; }
 test "$(cat "${guarded%.c}.txt")" = "paint (0, 0) to (3840, 2160)
