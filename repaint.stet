@@ -64,7 +64,7 @@ pub type Screen {
   // Each change since the last frame, for the claims to speak of.
   reported: ProofOnly<List<Report>>,
 }
-  claim @scratch.is_empty()
+  claim @scene.occluders.windows == @scene.windows and @scratch.is_empty()
   claim @reach.flags.size == @scene.windows.size
   claim every change in @pending[..@pending_count] { change.level <= @scene.windows.size }
   // Only pixels on the screen change.
