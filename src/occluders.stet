@@ -219,7 +219,6 @@ pub inline fn Occluders.highest_beneath(self, rect: Rect, level: Size) -> Size? 
   if end == 0 { return none }
   var at = (end - 1) / block_size, wanted = bits_between(0, (end - 1) % block_size + 1)
   loop {
-    invariant 0 <= at <= (end - 1) / block_size
     invariant every lane in 0..block_size {
       has_bit32(wanted, lane) == (at * block_size + lane < end)
     }

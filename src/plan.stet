@@ -109,6 +109,7 @@ simd fn hand_out(
     damaged.carve(edit outline, rect, window.is_opaque, edit found)
     if found.is_empty() { continue }
 
+    // This is why no pixel is painted twice.
     proof bands_never_overlap(found.listed())
     redraws[level].rects = found.take_rects()
     if damaged.is_empty() { return Frame { desktop: [], windows: redraws, update } }
